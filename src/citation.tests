@@ -1,0 +1,34 @@
+test "a well-formed citation parses, and prints as it was written" {
+  title = each("1", "12", "2A", "99999999999999999999")
+  section = each("1", "101", "101a", "45A", "3.05", "2000e-2", "1.2-3b")
+  citation = Citation.parse("{title} § {section}") else panic("it didn't parse")
+  expect citation.title == title and citation.section == section
+  expect "{citation}" == "{title} § {section}"
+}
+
+test "a malformed title number is refused" {
+  title = each("", "0", "012", "-1", "+1", "A", "2a", "2A3", "1.2", "1 2", "١٢")
+  expect Citation.parse("{title} § 101") is none
+}
+
+test "a malformed section number is refused" {
+  section = each("", "0", "01", "a", ".1", "1.", "1-", "1..2", "1-a", "1 2", "1(a)", "1é", "1 ")
+  expect Citation.parse("12 § {section}") is none
+}
+
+test "a citation needs one section sign between its numbers" {
+  expect Citation.parse(each("", "12", "12 101", "§ 101", "12 §§ 101", "12 § § 101")) is none
+}
+
+test "citations sort as a code is arranged" {
+  in_order = [
+    "2 § 9", "2 § 10", "2 § 10-1", "2 § 10.1", "2 § 10.2", "2 § 10.10", "2 § 10a", "2A § 1",
+    "10 § 1",
+  ]
+  citations = in_order.reversed().filter_map(text => Citation.parse(text))
+  expect citations
+      .sorted_by(citation => citation.sort_key())
+      .map(citation => "{citation}")
+      .join(", ")
+    == in_order.join(", ")
+}
