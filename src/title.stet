@@ -1,0 +1,151 @@
+// Reads a title's file. Records start at the margin, and a section's text is indented.
+import time { Date }
+import unicode
+import ./citation { Citation, SectionNumber, TitleNumber }
+
+pub data Section {
+  citation: Citation,
+  heading: Text,
+  enacted: Date,
+  sunset: Date?,
+  repeals: Set<Citation>,
+  revives: Set<Citation>,
+  paragraphs: List<Text>,  // each on one line, and spaced by `evenly_spaced`
+}
+
+pub data Mistake { line: Int, problem: Problem }
+
+pub table Problem | message: Str {
+  no_title        | "expected a title and its number, as in `title: 12`"
+  second_title    | "a file holds only one title"
+  no_section      | "expected a section first, as in `section: 101 Heading`"
+  unknown_record  | "expected section:, enacted:, sunset:, repeals:, revives: or indented text"
+  indented_record | "a record can't be indented"
+  bad_section     | "expected a section number, such as 101, 101a or 2000e-2"
+  bad_date        | "expected a date, such as 2027-06-30"
+  bad_citation    | "expected one citation, such as 12 § 101"
+  second_date     | "the section already has this date"
+  not_enacted     | "the section has no enacted: date"
+  early_sunset    | "the section's sunset is before its enactment"
+}
+
+type Record =
+  | title(TitleNumber)
+  | section(number: SectionNumber, heading: Text)
+  | enacted(Date)
+  | sunset(Date)
+  | repeals(Citation)
+  | revives(Citation)
+
+// A section whose lines are still being read.
+type Draft {
+  line: Int,
+  citation: Citation,
+  heading: Text,
+  enacted: Date? = none,
+  sunset: Date? = none,
+  repeals: Set<Citation> = Set(),
+  revives: Set<Citation> = Set(),
+  paragraphs: List<Text> = [],
+}
+
+type Reader { title: TitleNumber? = none, drafts: List<Draft> = [], is_in_paragraph: Bool = false }
+
+pub fn parse_title(text: Str) -> List<Section> fails Mistake {
+  var reader = Reader {}
+  for index, line in text.lines() {
+    reader.read(line, index + 1) catch problem { fail Mistake { line: index + 1, problem } }
+  }
+
+  if reader.title is none { fail Mistake { line: 1, problem: :no_title } }
+
+  var sections = List<Section>()
+  for draft in take reader.drafts { sections.push(draft.finish()) }
+  sections
+}
+
+// Leaves one space between words and on each side of a section sign, so that a citation has one
+// spelling however it was typed.
+pub fn evenly_spaced(line: Str) -> Text { unicode.words(line.replace("§", " § ")).join(" ") }
+
+fn Reader.read(edit self, line: Str, line_number: Int) fails Problem {
+  content = evenly_spaced(line)
+  if content.is_empty() {
+    @is_in_paragraph = false
+  } else if line.starts_with(" ") or line.starts_with("\t") {
+    @add_text(content)
+    @is_in_paragraph = true
+  } else {
+    @add_record(parse_record(content), line_number)
+    @is_in_paragraph = false
+  }
+}
+
+fn Reader.add_text(edit self, take content: Text) fails Problem {
+  // Taking a sunset for text would leave its section off the review list with no warning.
+  if is_record(content) { fail Problem.indented_record }
+  if @title is none { fail Problem.no_title }
+
+  edit draft = @drafts.last() else fail Problem.no_section
+  if @is_in_paragraph and edit draft.paragraphs.last() is some(paragraph) {
+    paragraph.add(" {content}")
+  } else {
+    draft.paragraphs.push(content)
+  }
+}
+
+fn Reader.add_record(edit self, take record: Record, line: Int) fails Problem {
+  title = @title else {
+    :title(number) = record else fail Problem.no_title
+    @title = number
+    return
+  }
+
+  match record {
+    :title(_) => fail Problem.second_title
+    :section(section, heading) => {
+      @drafts.push(Draft { line, citation: Citation { title, section }, heading })
+    }
+    :enacted(date) => set_once(edit @draft().enacted, date)
+    :sunset(date) => set_once(edit @draft().sunset, date)
+    :repeals(target) => @draft().repeals.add(target)
+    :revives(target) => @draft().revives.add(target)
+  }
+}
+
+fn Reader.draft(self) -> edit Draft fails Problem { @drafts.last() else fail Problem.no_section }
+
+fn set_once(edit field: Date?, date: Date) fails Problem {
+  if field is not none { fail Problem.second_date }
+  field = date
+}
+
+fn Draft.finish(take self) -> Section fails Mistake {
+  Draft { line, citation, heading, enacted: given, sunset, repeals, revives, paragraphs } =
+    take self
+  enacted = given else fail Mistake { line, problem: :not_enacted }
+  if sunset is some(date) and date < enacted { fail Mistake { line, problem: :early_sunset } }
+  Section { citation, heading, enacted, sunset, repeals, revives, paragraphs }
+}
+
+fn is_record(content: Str) -> Bool {
+  _ = parse_record(content) catch _ { return false }
+  true
+}
+
+fn parse_record(content: Str) -> Record fails Problem {
+  (key, some(rest)) = content.cut(':') else fail Problem.unknown_record
+  value = rest.trim()
+  match key {
+    "title" => :title(TitleNumber.of(value) else fail Problem.no_title)
+    "section" => {
+      (number, heading) = value.cut(' ')
+      :section(SectionNumber.of(number) else fail Problem.bad_section, heading else "")
+    }
+    "enacted" => :enacted(Date.parse(value) else fail Problem.bad_date)
+    "sunset" => :sunset(Date.parse(value) else fail Problem.bad_date)
+    "repeals" => :repeals(Citation.parse(value) else fail Problem.bad_citation)
+    "revives" => :revives(Citation.parse(value) else fail Problem.bad_citation)
+    else => fail Problem.unknown_record
+  }
+}

@@ -1,0 +1,75 @@
+const sample = """
+  title: 12
+
+  section: 101a Small lender grants
+  enacted: 2019-07-01
+  sunset: 2027-06-30
+  repeals: 12 § 90
+  repeals: 30§4
+  revives: 12 § 80
+    A grant under 7
+    §2 is   paid yearly.
+
+  \tIt isn't taxed.
+
+  section: 102
+  enacted: 2020-01-01
+  """
+
+fn cite(text: Str) -> Citation { Citation.parse(text) else panic("not a citation") }
+
+test "a title has sections, with their records and paragraphs" {
+  sections = parse_title(each(sample, "\u{feff}" + sample.replace("\n", "\r\n")))
+  expect sections.size == 2
+  expect sections[0] == Section {
+    citation: cite("12 § 101a"),
+    heading: "Small lender grants",
+    enacted: Date { year: 2019, month: 7, day: 1 },
+    sunset: Date { year: 2027, month: 6, day: 30 },
+    repeals: Set.of([cite("12 § 90"), cite("30 § 4")]),
+    revives: Set.of([cite("12 § 80")]),
+    paragraphs: ["A grant under 7 § 2 is paid yearly.", "It isn't taxed."],
+  }
+
+  expect sections[1].citation == cite("12 § 102")
+  expect sections[1].heading == "" and sections[1].sunset is none
+  expect sections[1].paragraphs.is_empty()
+}
+
+test "a title may have no sections" { expect parse_title("title: 12\n").is_empty() }
+
+expect evenly_spaced("  12\u{a0}§\u{2009}1,\t§§2 ") == "12 § 1, § § 2"
+
+test "a file begins with its title, and then a section" {
+  expect parse_title(
+    each("", "section: 1", " Text.", "title: 012", "title: 1\rsection: 1")
+  ) fails Mistake { line: 1, problem: :no_title }
+  expect parse_title(
+    "title: 1\n" + each(" Text.", "sunset: 2020-01-01", "repeals: 1 § 1")
+  ) fails Mistake { line: 2, problem: :no_section }
+}
+
+fn mistake_in(lines: Str) -> (Int, Problem)? {
+  _ = parse_title("title: 1\nsection: 1\nenacted: 2020-01-01\n{lines}") catch mistake {
+    return (mistake.line, mistake.problem)
+  }
+
+  none
+}
+
+test mistake_in {
+  "title: 2"                               => (4, :second_title)
+  "sunet: 2030-01-01"                      => (4, :unknown_record)
+  "Text at the margin."                    => (4, :unknown_record)
+  "  sunset: 2030-01-01"                   => (4, :indented_record)
+  "  sunset: the end of the day"           => none
+  "section: 01"                            => (4, :bad_section)
+  "sunset: 2030-02-30"                     => (4, :bad_date)
+  "repeals: 1 § 2, 1 § 3"                  => (4, :bad_citation)
+  "revives: § 2"                           => (4, :bad_citation)
+  "enacted: 2020-01-01"                    => (4, :second_date)
+  "sunset: 2030-01-01\nsunset: 2031-01-01" => (5, :second_date)
+  "section: 2\n  Text."                    => (4, :not_enacted)
+  "sunset: 2019-12-31"                     => (2, :early_sunset)
+  "sunset: 2020-01-01"                     => none
+}
