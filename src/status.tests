@@ -1,4 +1,4 @@
-fn year(number: Int) -> Date { Date.of(number, 1, 1) else panic("no such year") }
+import ./helpers { year }
 
 fn acts(years: [Int]) -> List<Act> {
   years.map(number => Act { by: Citation { title: "1", section: "1" }, date: year(number) })

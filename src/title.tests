@@ -1,3 +1,5 @@
+import ./helpers { cite }
+
 const sample = """
   title: 12
 
@@ -15,8 +17,6 @@ const sample = """
   section: 102
   enacted: 2020-01-01
   """
-
-fn cite(text: Str) -> Citation { Citation.parse(text) else panic("not a citation") }
 
 test "a title has sections, with their records and paragraphs" {
   sections = parse_title(each(sample, "\u{feff}" + sample.replace("\n", "\r\n")))
