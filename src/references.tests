@@ -1,0 +1,44 @@
+import ./helpers { cite }
+import ./title { evenly_spaced }
+
+// What a text in title 7 cites, out of a few sections.
+fn found_in(text: Str) -> Text {
+  wanted = ["12 § 101", "12 § 101a", "12 § 3.5", "2 § 9", "2A § 1", "7 § 101", "7 § 2000e-2"]
+  finder = Finder.new(wanted.map(written => cite(written))) catch _ { panic("too many") }
+  finder.references_in(evenly_spaced(text), "7").map(cited => "{cited}").join(", ")
+}
+
+test found_in {
+  "12 § 101"                       => "12 § 101"
+  "as 12§101 and 12 § 101a say"    => "12 § 101, 12 § 101a"
+  "under 12 § 101(b)(2)."          => "12 § 101"
+  "Under 12 § 101. Also 12 § 3.5." => "12 § 101, 12 § 3.5"
+  "(12 § 101), “2 § 9” and—2A § 1" => "12 § 101, 2 § 9, 2A § 1"
+  "a 12 § 101-based grant"         => "12 § 101"
+  "12 § 101 2 § 9"                 => "12 § 101, 2 § 9"
+  "12 U.S.C. § 101 and 2 VSA § 9"  => "12 § 101, 2 § 9"
+}
+
+test "a citation with no title is of the section's own title" {
+  expect found_in(each("§ 101", "see § 101", "In 2012, § 101", "A § 101", "café § 101"))
+    == "7 § 101"
+  expect found_in("§ 2000e-2") == "7 § 2000e-2"
+}
+
+test "part of a longer number isn't a reference" {
+  expect found_in(each("12 § 1010", "12 § 101b", "12 § 101.5", "12 § 101-2", "12 § 3.55")) == ""
+  expect found_in(each("112 § 101", "12 § 9", "12A § 101", "17 § 101", "§ 2000e")) == ""
+}
+
+test "a malformed citation isn't a reference" {
+  expect found_in(each("012 § 101", "12x § 101", "12 § 0101", "12 101", "12 §", "")) == ""
+}
+
+test "a finder of nothing finds nothing" {
+  expect Finder.new([]).references_in("12 § 101", "12").is_empty()
+}
+
+test "any citation is found where it's printed" (cited: Citation, other: Citation) {
+  finder = Finder.new([cited, other])
+  expect finder.references_in("See {cited}, and ({other}).", "1") == [cited, other]
+}
