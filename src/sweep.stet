@@ -1,0 +1,61 @@
+// Sweeps the titles for lapsed sections, and then their text for references to those, on all cores.
+import cores
+import time { Date }
+import ./citation { Citation }
+import ./code { Code }
+import ./flags { Board, Flag, Flags, flag }
+import ./references { Finder }
+import ./title { Section }
+
+// Both lists are in the code's order.
+pub data Findings { lapsed: List<Citation>, flags: List<Flag> }
+
+type Passage { section: read Section, paragraph: Str }
+
+// Titles and sections differ greatly in length, so a worker takes a batch of paragraphs at a time.
+// Several workers may then have parts of one section.
+pub fn sweep(code: Code, last_day: Date, batch_size: Size = 512) -> Findings {
+  require batch_size > 0
+
+  lapsed = cores.map(code.titles, sections => lapsed_in(code, sections, last_day)).flatten()
+  finder = Finder.new(lapsed)
+  passages = passages_of(code)
+  with Flags = Board.new() {
+    _ = cores.map(passages.chunks(batch_size).list(), batch => scan(finder, batch))
+    Findings {
+      lapsed: lapsed.sorted_by(citation => citation.sort_key()),
+      flags: Flags.all().sorted_by(raised => raised.section.sort_key()),
+    }
+  }
+}
+
+fn lapsed_in(code: Code, sections: [Section], day: Date) -> List<Citation> {
+  sections
+    .map(section => section.citation)
+    .filter(citation => code.history(citation).status_on(day).has_lapsed())
+}
+
+fn passages_of(code: Code) -> List<Passage> {
+  var passages = List<Passage>()
+  for sections in code.titles {
+    for section in sections {
+      for paragraph in section.paragraphs { passages.push(Passage { section, paragraph }) }
+    }
+  }
+
+  passages
+}
+
+fn scan(finder: Finder, batch: [Passage]) {
+  for passage in batch {
+    section = passage.section
+    mentioned = finder.references_in(passage.paragraph, section.citation.title)
+    cites = mentioned.filter(cited => incorporates(section, cited))
+    if not cites.is_empty() { flag(section.citation, cites) }
+  }
+}
+
+// A section doesn't incorporate itself, and a repealer names its target only to repeal it.
+fn incorporates(section: Section, mentioned: Citation) -> Bool {
+  mentioned != section.citation and not section.repeals.has(mentioned)
+}

@@ -1,0 +1,55 @@
+import ./helpers { cite, year }
+
+const grants = """
+  title: 12
+  section: 101
+  enacted: 2000-01-01
+  sunset: 2020-01-01
+    This § 101 pays grants.
+  section: 90
+  enacted: 2000-01-01
+    Loans follow § 101.
+  """
+
+const taxes = """
+  title: 7
+  section: 1
+  enacted: 2000-01-01
+    Grants under 12 § 101 aren't taxed.
+
+    Nor are loans under 12
+    § 90.
+
+    Terms are as in 12 § 101.
+  section: 2
+  enacted: 2010-01-01
+  repeals: 12 § 90
+    12 § 90 is repealed.
+  section: 3
+  enacted: 2000-01-01
+    § 1 applies here too.
+  """
+
+fn code_of(texts: [Str]) -> Code { Code.link(texts.map(text => title.parse_title(text))) }
+
+fn flag_of(section: Str, cites: [Str]) -> Flag {
+  Flag { section: cite(section), cites: Set.of(cites.map(cited => cite(cited))) }
+}
+
+test "each section that incorporates a lapsed one has one flag, whichever worker is first" {
+  code = code_of(each([grants, taxes], [taxes, grants]))
+  batch_size = each(1, 2, 100)
+  expect simulate(only: [], () => sweep(code, year(2020), batch_size)) == Findings {
+    lapsed: [cite("12 § 90"), cite("12 § 101")],
+    flags: [flag_of("7 § 1", ["12 § 90", "12 § 101"]), flag_of("12 § 90", ["12 § 101"])],
+  }
+}
+
+test "only what has lapsed by the last day counts" {
+  code = code_of([grants, taxes])
+  expect sweep(code, year(2009)) == Findings { lapsed: [], flags: [] }
+  expect sweep(code, year(2010))
+    == Findings { lapsed: [cite("12 § 90")], flags: [flag_of("7 § 1", ["12 § 90"])] }
+}
+
+expect sweep(code_of([]), year(2020)) == Findings { lapsed: [], flags: [] }
