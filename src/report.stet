@@ -1,0 +1,52 @@
+// Writes the review list.
+import printf
+import time { Date }
+import ./citation { Citation }
+import ./code { Code }
+import ./flags { Flag }
+import ./sweep { Findings }
+
+// Every status in the list is as of the last day.
+type Report { code: read Code, last_day: Date, headings: Map<Citation, Str> }
+
+pub fn review_list(code: Code, findings: Findings, last_day: Date) -> Text {
+  var headings = Map<Citation, Str>()
+  for sections in code.titles {
+    for section in sections { headings[section.citation] = section.heading }
+  }
+
+  report = Report { code, last_day, headings }
+  var out = "Review list, through {last_day}\n"
+  add_part(edit out, "Lapsing sections", findings.lapsed.map(lapsed => report.entry(lapsed)))
+  add_part(edit out, "Sections to review", findings.flags.map(flag => report.flag_entry(flag)))
+  out
+}
+
+fn add_part(edit out: Text, name: Str, entries: [Text]) {
+  out.add("\n{name}: {entries.size}\n")
+  for entry in entries { out.add(entry) }
+}
+
+fn Report.entry(self, section: Citation) -> Text {
+  heading = @headings.get(section) else panic("every section has a heading")
+  shown = if heading.is_empty() { "" } else { " {printf.replace_control_chars(heading)}" }
+  "  {section}{shown} [{@status_of(section)}]\n"
+}
+
+fn Report.flag_entry(self, flag: Flag) -> Text {
+  var entry = @entry(flag.section)
+  for cited in flag.cites.keys().sorted_by(citation => citation.sort_key()) {
+    entry.add("    cites {cited} [{@status_of(cited)}]\n")
+  }
+
+  entry
+}
+
+fn Report.status_of(self, section: Citation) -> Text {
+  match @code.history(section).status_on(@last_day) {
+    :not_yet_enacted => "not yet enacted"
+    :in_force => "in force"
+    :expired(date) => "sunset {date}"
+    :repealed(date) => "repealed {date}"
+  }
+}
