@@ -1,14 +1,5 @@
-import ./helpers { cite, year }
+import ./helpers { cite, one_section, year }
 import ./status { Status }
-
-// A title with only a section 1.
-fn one_section(title_number: Int, enacted: Int, records: Str = "") -> List<Section> {
-  title.parse_title(
-    "title: {title_number}\nsection: 1\nenacted: {enacted}-01-01\n{records}"
-  ) catch e {
-    panic("{e.problem.message}")
-  }
-}
 
 // Title 1 has the original, and title 2 repeals it in 2010.
 fn with_repeal(later: [List<Section>]) -> Code {

@@ -4,6 +4,7 @@ import time { Date }
 import ./citation { Citation }
 import ./code { Code }
 import ./flags { Flag }
+import ./repealers { Chain, repealed_repealers }
 import ./sweep { Findings }
 
 // Every status in the list is as of the last day.
@@ -19,6 +20,11 @@ pub fn review_list(code: Code, findings: Findings, last_day: Date) -> Text {
   var out = "Review list, through {last_day}\n"
   add_part(edit out, "Lapsing sections", findings.lapsed.map(lapsed => report.entry(lapsed)))
   add_part(edit out, "Sections to review", findings.flags.map(flag => report.flag_entry(flag)))
+  add_part(
+    edit out,
+    "Sections whose repealer is repealed",
+    repealed_repealers(code, last_day).map(chain => report.chain_entry(chain)),
+  )
   out
 }
 
@@ -37,6 +43,19 @@ fn Report.flag_entry(self, flag: Flag) -> Text {
   var entry = @entry(flag.section)
   for cited in flag.cites.keys().sorted_by(citation => citation.sort_key()) {
     entry.add("    cites {cited} [{@status_of(cited)}]\n")
+  }
+
+  entry
+}
+
+fn Report.chain_entry(self, chain: Chain) -> Text {
+  var entry = @entry(chain.original)
+  for step in chain.steps {
+    outcome = if step.revives { "which revives" } else { "which doesn't revive" }
+    entry.add(
+      "    repealed {step.repeal.date} by {step.repeal.by}, itself repealed {step.later.date} "
+    )
+    entry.add("by {step.later.by}, {outcome} it\n")
   }
 
   entry

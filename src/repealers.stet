@@ -1,0 +1,39 @@
+// Follows each repealer to the later acts that repeal it, to show what became of the original.
+import time { Date }
+import ./citation { Citation }
+import ./code { Code }
+import ./status { Act }
+
+pub data Chain { original: Citation, steps: List<Step> }
+
+// `later` repeals the section that made `repeal`, and may state that the original is revived.
+pub data Step { repeal: Act, later: Act, revives: Bool }
+
+// The chains are in the code's order, and their steps are by date.
+pub fn repealed_repealers(code: Code, last_day: Date) -> List<Chain> {
+  var chains = List<Chain>()
+  for sections in code.titles {
+    for section in sections {
+      steps = steps_from(code, section.citation, last_day)
+      if not steps.is_empty() { chains.push(Chain { original: section.citation, steps }) }
+    }
+  }
+
+  chains.sort_by(chain => chain.original.sort_key())
+  chains
+}
+
+fn steps_from(code: Code, original: Citation, last_day: Date) -> List<Step> {
+  history = code.history(original)
+  var steps = List<Step>()
+  for repeal in history.repeals {
+    for later in code.history(repeal.by).repeals {
+      if later.date <= last_day {
+        steps.push(Step { repeal, later, revives: history.revivals.has(later) })
+      }
+    }
+  }
+
+  steps.sort_by(step => (step.later.date, step.later.by.sort_key(), step.repeal.by.sort_key()))
+  steps
+}
