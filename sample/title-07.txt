@@ -9,4 +9,4 @@ enacted: 2020-01-01
 
 section: 11 Interest
 enacted: 2005-01-01
-  Late tax bears interest at the rate in 12 § 80.
+  Late tax bears interest at the rate in 12 § 80, except as 12 §§ 100-105 provide.

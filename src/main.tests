@@ -26,6 +26,9 @@ const sample_list = """
     12 § 102 Reports [in force]
       cites 12 § 101 [sunset 2027-06-30]
 
+  Sections with citations to check by hand: 1
+    7 § 11 Interest [in force]
+
   Sections whose repealer is repealed: 2
     12 § 80 Legal rate of interest [in force]
       repealed 2010-01-01 by 30 § 1, itself repealed 2015-01-01 by 30 § 2, which revives it

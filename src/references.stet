@@ -13,6 +13,7 @@ pub type Finder {
 pub data TooManyToFind {}
 
 const capitals_and_periods = ascii_set_where(c => c is 'A'..='Z' | '.')
+const citing_words: List<Text> = ["section", "sections", "sec", "secs", "title", "titles", "tit"]
 
 pub fn Finder.new(wanted: [Citation]) -> Finder fails TooManyToFind {
   numbers = Set.of(wanted.map(citation => citation.section)).keys()
@@ -29,7 +30,10 @@ pub fn Finder.references_in(self, paragraph: Str, own_title: Str) -> List<Citati
   @searcher.each_match(paragraph, hit => {
     // § 101 is also the start of § 1010 and § 101.5.
     is_whole = hit.end == paragraph.size or not continues_number(paragraph, hit.end)
-    title = title_ending(paragraph[..hit.start]) else own_title
+    before = paragraph[..hit.start]
+    if before.ends_with("§ ") { return }  // It's the start of a list or a range.
+
+    title = title_ending(before) else own_title
     if is_whole and Citation.of(title, @numbers[hit.index]) is some(cited) and @wanted.has(cited) {
       found.push(cited)
     }
@@ -38,11 +42,30 @@ pub fn Finder.references_in(self, paragraph: Str, own_title: Str) -> List<Citati
   found
 }
 
+// Whether the paragraph cites in a way that a Finder doesn't follow: a list or a range after §§, or
+// words such as "section 101 of title 12".
+pub fn has_loose_citation(paragraph: Str) -> Bool {
+  var previous: Str = ""
+  for word in paragraph.words() {
+    if previous == "§" and word == "§" { return true }
+    if word.get(0) is some('1'..='9') and ends_with_citing_word(previous) { return true }
+    previous = word
+  }
+
+  false
+}
+
+fn ends_with_citing_word(text: Str) -> Bool {
+  word = alphanumeric_end(text.trim_suffix("."))
+  citing_words.any(citing => word.equals_no_case_ascii(citing))
+}
+
 // Returns the number that ends this text, which may be followed by a code's initials, as in
 // "42 U.S.C.". It needn't be a well-formed title number.
 fn title_ending(text: Str) -> Str? {
   (earlier, word) = last_word(text.trim_end())
-  number_ending(if is_initials(word) { last_word(earlier).1 } else { word })
+  number = alphanumeric_end(if is_initials(word) { last_word(earlier).1 } else { word })
+  if number.get(0) is some('0'..='9') { number } else { none }
 }
 
 fn last_word(text: Str) -> (Str, Str) {
@@ -52,9 +75,9 @@ fn last_word(text: Str) -> (Str, Str) {
 
 fn is_initials(word: Str) -> Bool { word.bytes.skip(0, capitals_and_periods) == word.size }
 
-// Leaves out whatever is joined to the front of the number, such as a bracket or a dash.
-fn number_ending(word: Str) -> Str? {
+// Leaves out whatever is joined to the front of a word or a number, such as a bracket or a dash.
+fn alphanumeric_end(word: Str) -> Str {
   var start = word.size
   while start > 0 and (word[start - 1].is_digit() or word[start - 1].is_letter()) { start -= 1 }
-  if start < word.size and word[start].is_digit() { word[start..] } else { none }
+  word[start..]
 }

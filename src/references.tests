@@ -34,6 +34,21 @@ test "a malformed citation isn't a reference" {
   expect found_in(each("012 § 101", "12x § 101", "12 § 0101", "12 101", "12 §", "")) == ""
 }
 
+test "a list, a range or a citation in words is loose, and isn't taken for a reference" {
+  text =
+    each("12 §§ 101, 102", "§§ 100-105", "Section 101 of this title", "(sec. 101)", "in title 12")
+  expect has_loose_citation(evenly_spaced(text))
+  expect found_in(text) == ""
+}
+
+test "a section sign whose title is in words is loose too" {
+  expect has_loose_citation(each("§ 101 of title 12", "tit. 12, § 101"))
+}
+
+test "other text isn't loose" {
+  expect not has_loose_citation(each("", "12 § 101 and § 5", "subsection 2", "this section ends"))
+}
+
 test "a finder of nothing finds nothing" {
   expect Finder.new([]).references_in("12 § 101", "12").is_empty()
 }

@@ -22,6 +22,11 @@ pub fn review_list(code: Code, findings: Findings, last_day: Date) -> Text {
   add_part(edit out, "Sections to review", findings.flags.map(flag => report.flag_entry(flag)))
   add_part(
     edit out,
+    "Sections with citations to check by hand",
+    findings.loosely_citing.map(section => report.entry(section)),
+  )
+  add_part(
+    edit out,
     "Sections whose repealer is repealed",
     repealed_repealers(code, last_day).map(chain => report.chain_entry(chain)),
   )

@@ -4,11 +4,15 @@ import time { Date }
 import ./citation { Citation }
 import ./code { Code }
 import ./flags { Board, Flag, Flags, flag }
-import ./references { Finder }
+import ./references { Finder, has_loose_citation }
 import ./title { Section }
 
-// Both lists are in the code's order.
-pub data Findings { lapsed: List<Citation>, flags: List<Flag> }
+// The lists are in the code's order.
+pub data Findings {
+  lapsed: List<Citation>,
+  flags: List<Flag>,
+  loosely_citing: List<Citation>,  // these may cite a lapsed section in a way that isn't followed
+}
 
 type Passage { section: read Section, paragraph: Str }
 
@@ -18,6 +22,7 @@ pub fn sweep(code: Code, last_day: Date, batch_size: Size = 512) -> Findings {
   require batch_size > 0
 
   lapsed = cores.map(code.titles, sections => lapsed_in(code, sections, last_day)).flatten()
+  loosely_citing = cores.map(code.titles, sections => loosely_citing_in(sections)).flatten()
   finder = Finder.new(lapsed)
   passages = passages_of(code)
   with Flags = Board.new() {
@@ -25,6 +30,7 @@ pub fn sweep(code: Code, last_day: Date, batch_size: Size = 512) -> Findings {
     Findings {
       lapsed: lapsed.sorted_by(citation => citation.sort_key()),
       flags: Flags.all().sorted_by(raised => raised.section.sort_key()),
+      loosely_citing: loosely_citing.sorted_by(citation => citation.sort_key()),
     }
   }
 }
@@ -33,6 +39,14 @@ fn lapsed_in(code: Code, sections: [Section], day: Date) -> List<Citation> {
   sections
     .map(section => section.citation)
     .filter(citation => code.history(citation).status_on(day).has_lapsed())
+}
+
+fn loosely_citing_in(sections: [Section]) -> List<Citation> {
+  sections.filter_map(section => if section.paragraphs.any(text => has_loose_citation(text)) {
+    section.citation
+  } else {
+    none
+  })
 }
 
 fn passages_of(code: Code) -> List<Passage> {

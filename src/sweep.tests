@@ -27,7 +27,7 @@ const taxes = """
     12 § 90 is repealed.
   section: 3
   enacted: 2000-01-01
-    § 1 applies here too.
+    § 1 applies here too, and so do §§ 4 to 6.
   """
 
 fn code_of(texts: [Str]) -> Code { Code.link(texts.map(text => title.parse_title(text))) }
@@ -42,14 +42,19 @@ test "each section that incorporates a lapsed one has one flag, whichever worker
   expect simulate(only: [], () => sweep(code, year(2020), batch_size)) == Findings {
     lapsed: [cite("12 § 90"), cite("12 § 101")],
     flags: [flag_of("7 § 1", ["12 § 90", "12 § 101"]), flag_of("12 § 90", ["12 § 101"])],
+    loosely_citing: [cite("7 § 3")],
   }
 }
 
 test "only what has lapsed by the last day counts" {
   code = code_of([grants, taxes])
-  expect sweep(code, year(2009)) == Findings { lapsed: [], flags: [] }
-  expect sweep(code, year(2010))
-    == Findings { lapsed: [cite("12 § 90")], flags: [flag_of("7 § 1", ["12 § 90"])] }
+  loosely_citing: List<Citation> = [cite("7 § 3")]
+  expect sweep(code, year(2009)) == Findings { lapsed: [], flags: [], loosely_citing }
+  expect sweep(code, year(2010)) == Findings {
+    lapsed: [cite("12 § 90")],
+    flags: [flag_of("7 § 1", ["12 § 90"])],
+    loosely_citing,
+  }
 }
 
-expect sweep(code_of([]), year(2020)) == Findings { lapsed: [], flags: [] }
+expect sweep(code_of([]), year(2020)) == Findings { lapsed: [], flags: [], loosely_citing: [] }
