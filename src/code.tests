@@ -64,3 +64,11 @@ test "a revival has to come with the repeal of an earlier repealer" {
   expect conflicts(3, enacted, "revives: 1 § 1\n{records}")
     == "3 § 1 revives 1 § 1, but repeals no earlier repealer of it"
 }
+
+test "repealing some other section, or another's repealer, is no ground for a revival" {
+  unrelated = [one_section(3, 2000), one_section(4, 2010, "repeals: 3 § 1")]
+  reviver = one_section(5, 2020, "revives: 1 § 1\nrepeals: {each("3 § 1", "4 § 1")}")
+  expect with_repeal(unrelated + [reviver]) fails Conflicts {
+    all: [Conflict { section: cite("5 § 1"), reason: :revives_unrepealed(cite("1 § 1")) }],
+  }
+}

@@ -73,6 +73,14 @@ test "every bad title is reported, in order, and there's no list" with scenarios
   })
 }
 
+test "the exit code is the worst file's, wherever that file comes" with scenarios {
+  with_sample(() => {
+    write_file("bad", "")
+    outcome = run_command("--before 2028-01-01 {each("gone bad", "bad gone", "bad gone bad")}")
+    expect outcome.exit_code == 2 and outcome.stdout == ""
+  })
+}
+
 test "every conflict is reported, and there's no list" with scenarios {
   with_sample(() => {
     expect run_command("--before 2028-01-01 title-07.txt title-07.txt")

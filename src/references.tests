@@ -41,6 +41,13 @@ test "a list, a range or a citation in words is loose, and isn't taken for a ref
   expect found_in(text) == ""
 }
 
+test "each citing word is loose before a number, in any case, and not before a word" {
+  word = each("section", "sections", "sec", "secs", "title", "titles", "tit")
+  written = each("", "see ", "(") + each(copy word, word.upper_ascii()) + each("", ".")
+  expect has_loose_citation("{written} {each("101 and 102", "9")}")
+  expect not has_loose_citation("{written} of 102")
+}
+
 test "a section sign whose title is in words is loose too" {
   expect has_loose_citation(each("§ 101 of title 12", "tit. 12, § 101"))
 }

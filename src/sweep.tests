@@ -57,4 +57,16 @@ test "only what has lapsed by the last day counts" {
   }
 }
 
+test "one loose citation in any paragraph lists a section to check, once, in the code's order" {
+  (loose, plain) = ("  See §§ 1-3.\n\n", "  No more.\n\n")
+  text = each(loose + plain, plain + loose, loose + loose)
+  section = "enacted: 2000-01-01\n{text}"
+  code = code_of([
+    "title: 10\nsection: 1\n{section}",
+    "title: 9\nsection: 10\n{section}section: 9\n{section}section: 8\nenacted: 2000-01-01",
+  ])
+
+  expect sweep(code, year(2020)).loosely_citing == [cite("9 § 9"), cite("9 § 10"), cite("10 § 1")]
+}
+
 expect sweep(code_of([]), year(2020)) == Findings { lapsed: [], flags: [], loosely_citing: [] }

@@ -36,6 +36,12 @@ test "a title has sections, with their records and paragraphs" {
   expect sections[1].paragraphs.is_empty()
 }
 
+test "a record ends a paragraph" {
+  record = each("enacted: 2020-01-01", "enacted: 2020-01-01\nrepeals: 1 § 2")
+  sections = parse_title("title: 1\nsection: 1\n  Until 2020\n{record}\n  § 5 applies.")
+  expect sections[0].paragraphs == ["Until 2020", "§ 5 applies."]
+}
+
 test "a title may have no sections" { expect parse_title("title: 12\n").is_empty() }
 
 expect evenly_spaced("  12\u{a0}§\u{2009}1,\t§§2 ") == "12 § 1, § § 2"
