@@ -1,0 +1,121 @@
+// Draws a small code at random, and writes it out in all the ways that README.md allows.
+import random { Rng }
+
+// These are in the code's order. The numbers are parts of one another, to tempt a false match.
+const titles: List<Text> = ["1", "2", "12"]
+const numbers: List<Text> = ["2", "2.1", "21"]
+pub const section_count = 9
+
+// A section's id is its position in the code.
+pub data Law {
+  enacted: Int,
+  sunset: Int?,
+  repeals: List<Int> = [],
+  revives: List<Int> = [],
+  cites: List<Int> = [],
+  cites_loosely: List<Int> = [],
+}
+
+pub fn name(id: Int) -> Text { "{titles[id / 3]} § {numbers[id % 3]}" }
+
+pub fn draw_laws(edit rng: Rng) -> List<Law> {
+  var laws = List<Law>()
+  for _ in 0..section_count {
+    enacted = 2000 + rng.below(6)
+    laws.push(Law {
+      enacted,
+      sunset: if rng.below(3) == 0 { enacted + rng.below(5) } else { none },
+    })
+  }
+
+  for id in 0..section_count {
+    for other in 0..section_count {
+      may_repeal = other != id and laws[other].enacted <= laws[id].enacted
+      if may_repeal and rng.below(4) == 0 { laws[id].repeals.push(other) }
+      if rng.below(4) == 0 { laws[id].cites.push(other) }
+      if rng.below(20) == 0 { laws[id].cites_loosely.push(other) }
+    }
+  }
+
+  for id in 0..section_count {
+    for other in 0..section_count {
+      may_revive = laws[id].repeals.any(
+        repealer => laws[repealer].enacted < laws[id].enacted and laws[repealer].repeals.has(other)
+      )
+      if may_revive and rng.below(2) == 0 { laws[id].revives.push(other) }
+    }
+  }
+
+  laws
+}
+
+// Each title is spread over two files, and the files and their sections are in any order.
+pub fn draw_files(laws: [Law], edit rng: Rng) -> List<Text> {
+  var files = List.filled_by(6, file => "title: {titles[file / 2]}\n")
+  var ids = List.filled_by(section_count, id => id)
+  rng.shuffle(edit ids)
+  for id in ids {
+    file = id / 3 * 2 + rng.below(2)
+    files[file].add(section_text(laws[id], id, edit rng))
+  }
+
+  rng.shuffle(edit files)
+  files
+}
+
+// A heading isn't scanned, so it cites a section as a decoy.
+pub fn heading(id: Int) -> Text { "On {name((id + 1) % section_count)} and section 5" }
+
+fn section_text(law: Law, id: Int, edit rng: Rng) -> Text {
+  var lines: List<Text> = ["enacted: {law.enacted}-01-01\n"]
+  if law.sunset is some(sunset) { lines.push("sunset: {sunset}-01-01\n") }
+  for other in law.repeals { lines.push("repeals: {name(other)}\n") }
+  for other in law.revives { lines.push("revives: {name(other)}\n") }
+
+  for other in law.cites {
+    forms = if other / 3 == id / 3 { full_forms + own_title_forms } else { full_forms }
+    lines.push(sentence(forms, other, edit rng))
+  }
+
+  for other in law.cites_loosely { lines.push(sentence(loose_forms, other, edit rng)) }
+  for _ in 0..2 {
+    lines.push(sentence(decoy_forms, rng.below(section_count), edit rng))
+  }
+
+  rng.shuffle(edit lines)
+  "section: {numbers[id % 3]} {heading(id)}\n{lines.join("")}"
+}
+
+// In these, # stands for a title's number, @ for a section's, and _ for any kind of space.
+const full_forms: List<Text> = [
+  "#_§_@", "#§@", "#_§_@(a)(1)", "(#_§_@)", "“#_§_@”", "this—#_§_@", "#_U.S.C._§_@", "#_VSA_§@",
+  "#_§_@-based rules",
+]
+
+const own_title_forms: List<Text> = ["§_@", "§@(b)", "(§_@)", "in 2020,_§_@", "A_§_@"]
+
+const loose_forms: List<Text> = [
+  "#_§§_@,_5", "§§@-30", "section_@_of_title_#", "Sections_@_and_5", "(secs._@_to_5)",
+  "titles_#_and_5",
+]
+
+const decoy_forms: List<Text> = [
+  "#_§_@0", "#_§_@a", "#_§_@.7", "#_§_@-1", "#_§_0@", "3#_§_@", "#A_§_@", "0#_§_@", "#_@",
+  "subsection_@", "#_§\n\n  @", "section\n\n  @",
+]
+
+const spaces: List<Text> = [" ", " ", "   ", "\t", "\u{a0}", "\n  ", "\r\n\t"]
+const endings: List<Text> = [".\n", ", too.\n", "\n", ".\n\n", "\n \n"]
+
+fn sentence(forms: [Text], id: Int, edit rng: Rng) -> Text {
+  form = pick(forms, edit rng).replace("#", titles[id / 3]).replace("@", numbers[id % 3])
+  var text = "  See"
+  for word in form.split('_') {
+    text.add(pick(spaces, edit rng))
+    text.add(word)
+  }
+
+  text + pick(endings, edit rng)
+}
+
+fn pick(choices: [Text], edit rng: Rng) -> Text { choices[rng.below(choices.size)] }
