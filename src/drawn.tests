@@ -1,8 +1,9 @@
 // Draws a small code at random, and writes it out in all the ways that README.md allows.
 import random { Rng }
 
-// These are in the code's order. The numbers are parts of one another, to tempt a false match.
-const titles: List<Text> = ["1", "2", "12"]
+// These are in the code's order. The numbers are parts of one another, to tempt a false match. The
+// last title has no sections, and only a slip names it.
+const titles: List<Text> = ["1", "2", "12", "21"]
 const numbers: List<Text> = ["2", "2.1", "21"]
 pub const section_count = 9
 
@@ -14,6 +15,7 @@ pub data Law {
   revives: List<Int> = [],
   cites: List<Int> = [],
   cites_loosely: List<Int> = [],
+  copies: Int = 1,  // how many times it's written out
 }
 
 pub fn name(id: Int) -> Text { "{titles[id / 3]} § {numbers[id % 3]}" }
@@ -49,14 +51,29 @@ pub fn draw_laws(edit rng: Rng) -> List<Law> {
   laws
 }
 
+// Changes a record at random. That may be a mistake or not, which is for the model to say.
+pub fn add_slip(edit laws: List<Law>, edit rng: Rng) {
+  edit law = laws[rng.below(section_count)]
+  target = rng.below(section_count + 1)
+  match rng.below(10) {
+    0..=2 => law.repeals.push_unique(target)
+    3..=5 => law.revives.push_unique(target)
+    6 => law.repeals.clear()
+    7 | 8 => law.enacted = 2000 + rng.below(6)
+    else => law.copies = 2
+  }
+}
+
 // Each title is spread over two files, and the files and their sections are in any order.
 pub fn draw_files(laws: [Law], edit rng: Rng) -> List<Text> {
   var files = List.filled_by(6, file => "title: {titles[file / 2]}\n")
   var ids = List.filled_by(section_count, id => id)
   rng.shuffle(edit ids)
   for id in ids {
-    file = id / 3 * 2 + rng.below(2)
-    files[file].add(section_text(laws[id], id, edit rng))
+    for _ in 0..laws[id].copies {
+      file = id / 3 * 2 + rng.below(2)
+      files[file].add(section_text(laws[id], id, edit rng))
+    }
   }
 
   rng.shuffle(edit files)
@@ -83,8 +100,10 @@ fn section_text(law: Law, id: Int, edit rng: Rng) -> Text {
   }
 
   rng.shuffle(edit lines)
-  "section: {numbers[id % 3]} {heading(id)}\n{lines.join("")}"
+  "{first_line(id)}\n{lines.join("")}"
 }
+
+pub fn first_line(id: Int) -> Text { "section: {numbers[id % 3]} {heading(id)}" }
 
 // In these, # stands for a title's number, @ for a section's, and _ for any kind of space.
 const full_forms: List<Text> = [

@@ -1,5 +1,8 @@
 // These tests run the real main on a simulated machine.
+import random
 import server/scenarios { CommandResult, run_command, start_command, write_file }
+import ./drawn { add_slip, draw_files, draw_laws }
+import ./model { model_complaints, model_list }
 
 const sample = embed "../sample/"
 const sample_titles = "title-07.txt title-12.txt title-30.txt"
@@ -85,6 +88,28 @@ test "every conflict is reported, and there's no list" with scenarios {
   with_sample(() => {
     expect run_command("--before 2028-01-01 title-07.txt title-07.txt")
       == refusal(1, ["7 § 10 appears more than once", "7 § 11 appears more than once"])
+  })
+}
+
+test "a drawn code with slips gets the model's complaints, or else its list" (seed: u64)
+    with scenarios {
+  scenarios.run(main, autostart: false, () => {
+    var rng = random.new(seed)
+    var laws = draw_laws(edit rng)
+    for _ in 0..3 {
+      add_slip(edit laws, edit rng)
+      files = draw_files(laws, edit rng)
+      for file, text in files { write_file("{file}", text) }
+
+      outcome = run_command("--before 2005-01-02 0 1 2 3 4 5")
+      complaints = model_complaints(laws, files)
+      if complaints.is_empty() {
+        expect outcome == CommandResult { stdout: model_list(laws, 2005) }
+      } else {
+        expect outcome.exit_code == 1 and outcome.stdout == ""
+        expect outcome.stderr.lines().sorted() == refusal(1, complaints).stderr.lines().sorted()
+      }
+    }
   })
 }
 

@@ -1,7 +1,7 @@
 // Compares the whole review list with a slow model's, which replays a small code year by year.
 import random
 import ./code { Code }
-import ./drawn { Law, draw_files, draw_laws, heading, name, section_count }
+import ./drawn { Law, add_slip, draw_files, draw_laws, first_line, heading, name, section_count }
 import ./helpers { year }
 import ./report { review_list }
 import ./sweep { sweep }
@@ -28,7 +28,7 @@ fn status(laws: [Law], id: Int, last_year: Int) -> Text {
 
 fn part(label: Str, entries: [Text]) -> Text { "\n{label}: {entries.size}\n{entries.join("")}" }
 
-fn model_list(laws: [Law], last_year: Int) -> Text {
+pub fn model_list(laws: [Law], last_year: Int) -> Text {
   ids = List.filled_by(section_count, id => id)
   statuses = ids.map(id => status(laws, id, last_year))
   entries = ids.map(id => "  {name(id)} {heading(id)} [{statuses[id]}]\n")
@@ -70,6 +70,68 @@ fn model_steps(laws: [Law], id: Int, last_year: Int) -> Text {
   }
 
   steps
+}
+
+// The complaints about a code whose files are named for their positions, in no particular order.
+pub fn model_complaints(laws: [Law], files: [Text]) -> List<Text> {
+  ids = List.filled_by(section_count, id => id)
+  early = ids.filter(id => laws[id].sunset is some(sunset) and sunset < laws[id].enacted)
+
+  var complaints = List<Text>()
+  for file, text in files {
+    if text.lines().find_where(line => early.any(id => line == first_line(id))) is some(index) {
+      complaints.push("{file}:{index + 1}: the section's sunset is before its enactment")
+    }
+  }
+
+  if complaints.size > 0 { return complaints }
+
+  repeated = ids.filter(id => laws[id].copies > 1)
+  if repeated.size > 0 {
+    return repeated.map(id => "{name(id)} appears more than once")
+  }
+
+  ids.flat_map(id => misfits(laws, id).map(misfit => "{name(id)} {misfit}"))
+}
+
+fn misfits(laws: [Law], id: Int) -> List<Text> {
+  law = laws[id]
+  var found = List<Text>()
+  for other in law.repeals {
+    if other == id {
+      found.push("repeals itself; give it a sunset instead")
+    } else if other >= section_count {
+      found.push("repeals {name(other)}, which isn't in these titles")
+    } else if laws[other].enacted > law.enacted {
+      found.push("repeals {name(other)}, which is enacted after it")
+    }
+  }
+
+  repealed = law.repeals.filter_map(other => laws.get(other))
+  for other in law.revives {
+    has_ground =
+      repealed.any(earlier => earlier.enacted < law.enacted and earlier.repeals.has(other))
+    if other >= section_count or not has_ground {
+      found.push("revives {name(other)}, but repeals no earlier repealer of it")
+    }
+  }
+
+  found
+}
+
+test "slips make every kind of mistake, and sometimes none" {
+  var outcomes = List<Text>()
+  for seed in 0..100 {
+    var rng = random.new(u64(seed))
+    var laws = draw_laws(edit rng)
+    add_slip(edit laws, edit rng)
+    outcomes.push(model_complaints(laws, draw_files(laws, edit rng)).join("\n"))
+  }
+
+  expect outcomes.has("")
+  for kind in ["sunset is before", "more than once", "itself", "isn't in", "after it", "revives"] {
+    expect outcomes.any(outcome => outcome.contains(kind))
+  }
 }
 
 type BatchSize = Int where 1 <= it <= 4
