@@ -1,9 +1,15 @@
 // The whole code: its titles, and each section's history, which acts in any title may add to.
 import ./citation { Citation }
+import ./rules { is_history_of, repeals_of, revivals_of, sections_of }
 import ./status { Act, History }
 import ./title { Section }
 
 pub type Code { pub readonly titles: List<List<Section>>, histories: Map<Citation, History> }
+  // Every act in every title is in the history of each section that it names, and nothing else is.
+  claim every section in sections_of(@titles) {
+    @histories.get(section.citation) is some(history)
+      and is_history_of(sections_of(@titles), section, history)
+  }
 
 // Records that don't agree with the rest of the code.
 pub data Conflicts { all: List<Conflict> }
@@ -30,25 +36,17 @@ Conflict is Shown {
 }
 
 pub fn Code.link(take titles: List<List<Section>>) -> Code fails Conflicts {
-  var histories = Map<Citation, History>(), conflicts = List<Conflict>()
-  each_section(titles, section => {
-    if histories.has(section.citation) {
-      conflicts.push(Conflict { section: section.citation, reason: :duplicate })
-    }
+  claim if succeeds { identical(result.titles, titles) }
 
-    histories[section.citation] = History { enacted: section.enacted, sunset: section.sunset }
-  })
+  var histories = own_histories(titles)
+  record_all_acts(edit histories, titles)
 
-  // The other checks would go by whichever duplicate came last.
-  if not conflicts.is_empty() { fail Conflicts { all: conflicts } }
-
-  each_section(titles, section => record_acts(edit histories, section))
-  each_section(titles, section => {
-    for reason in conflicts_of(section, histories) {
-      conflicts.push(Conflict { section: section.citation, reason })
-    }
-  })
-
+  conflicts = titles.flat_map(
+    sections => sections.flat_map(
+      section => conflicts_of(section, histories)
+        .map(reason => Conflict { section: section.citation, reason })
+    )
+  )
   if not conflicts.is_empty() { fail Conflicts { all: conflicts } }
 
   Code { titles, histories }
@@ -59,9 +57,81 @@ pub fn Code.history(self, citation: Citation) -> read History {
   @histories.get(citation) else panic("every section has a history")
 }
 
-fn each_section(titles: [List<Section>], visit: fn(Section)) {
-  for sections in titles {
-    for section in sections { visit(section) }
+spec fn has_own_histories(histories: Map<Citation, History>, all: [Section]) -> Bool {
+  every section in all {
+    histories.get(section.citation) == History { enacted: section.enacted, sunset: section.sunset }
+  }
+}
+
+spec fn has_only(histories: Map<Citation, History>, all: [Section]) -> Bool {
+  every cited, _ in histories {
+    any section in all { section.citation == cited }
+  }
+}
+
+// Starts each section's history with its own dates. It fails if there are duplicates, since the
+// other checks would go by whichever came last.
+fn own_histories(titles: [List<Section>]) -> Map<Citation, History> fails Conflicts {
+  claim succeeds == sections_of(titles).all_distinct(section => section.citation)
+  claim if succeeds {
+    has_own_histories(result, sections_of(titles)) and has_only(result, sections_of(titles))
+  }
+
+  var histories = Map<Citation, History>(), conflicts = List<Conflict>()
+  for title_at, sections in titles {
+    spec earlier = sections_of(titles[..title_at])
+
+    invariant has_only(histories, earlier)
+    invariant every section in earlier { histories.has(section.citation) }
+    invariant conflicts.is_empty() == earlier.all_distinct(section => section.citation)
+    invariant if conflicts.is_empty() { has_own_histories(histories, earlier) }
+
+    for at, section in sections {
+      spec done = earlier + sections[..at]
+
+      invariant has_only(histories, done)
+      invariant every each in done { histories.has(each.citation) }
+      invariant conflicts.is_empty() == done.all_distinct(each => each.citation)
+      invariant if conflicts.is_empty() { has_own_histories(histories, done) }
+
+      if histories.has(section.citation) {
+        conflicts.push(Conflict { section: section.citation, reason: :duplicate })
+      }
+
+      histories[section.citation] = History { enacted: section.enacted, sunset: section.sunset }
+    }
+  }
+
+  if not conflicts.is_empty() { fail Conflicts { all: conflicts } }
+
+  histories
+}
+
+spec fn has_acts(
+  before: Map<Citation, History>,
+  after: Map<Citation, History>,
+  acts: [Section],
+) -> Bool {
+  every cited, was in before {
+    after.get(cited) is some(now)
+      and now.enacted == was.enacted
+      and now.sunset == was.sunset
+      and now.repeals == was.repeals + repeals_of(acts, cited)
+      and now.revivals == was.revivals + revivals_of(acts, cited)
+  }
+}
+
+fn record_all_acts(edit histories: Map<Citation, History>, titles: [List<Section>]) {
+  claim has_acts(old histories, histories, sections_of(titles))
+
+  for title_at, sections in titles {
+    invariant has_acts(old histories, histories, sections_of(titles[..title_at]))
+
+    for at, section in sections {
+      invariant has_acts(old histories, histories, sections_of(titles[..title_at]) + sections[..at])
+
+      record_acts(edit histories, section)
+    }
   }
 }
 
