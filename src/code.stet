@@ -1,15 +1,23 @@
 // The whole code: its titles, and each section's history, which acts in any title may add to.
+part proofs/code
+
 import ./citation { Citation }
-import ./rules { is_history_of, repeals_of, revivals_of, sections_of }
+import ./rules {
+  fits, is_history_of, is_sound, may_repeal, may_revive, repeals_of, revivals_of, sections_of,
+}
 import ./status { Act, History }
 import ./title { Section }
 
 pub type Code { pub readonly titles: List<List<Section>>, histories: Map<Citation, History> }
+  claim is_sound(sections_of(@titles))
   // Every act in every title is in the history of each section that it names, and nothing else is.
-  claim every section in sections_of(@titles) {
-    @histories.get(section.citation) is some(history)
-      and is_history_of(sections_of(@titles), section, history)
+  claim are_histories_of(@histories, sections_of(@titles))
+
+spec fn are_histories_of(histories: Map<Citation, History>, all: [Section]) -> Bool {
+  has_only(histories, all) and every section in all {
+    histories.get(section.citation) is some(history) and is_history_of(all, section, history)
   }
+}
 
 // Records that don't agree with the rest of the code.
 pub data Conflicts { all: List<Conflict> }
@@ -36,17 +44,21 @@ Conflict is Shown {
 }
 
 pub fn Code.link(take titles: List<List<Section>>) -> Code fails Conflicts {
+  // A code is refused exactly when its records don't make sense, and never without a reason.
+  claim succeeds == is_sound(sections_of(titles))
+  claim if fails Conflicts(conflicts) { not conflicts.all.is_empty() }
   claim if succeeds { identical(result.titles, titles) }
 
   var histories = own_histories(titles)
   record_all_acts(edit histories, titles)
 
-  conflicts = titles.flat_map(
-    sections => sections.flat_map(
-      section => conflicts_of(section, histories)
-        .map(reason => Conflict { section: section.citation, reason })
-    )
-  )
+  spec all = sections_of(titles)
+  prove are_histories_of(histories, all)
+  prove every act in all { agrees_with(histories, act) == fits(all, act) } by {
+    agreeing_is_fitting(histories, all, act)
+  }
+
+  conflicts = misfits(titles, histories)
   if not conflicts.is_empty() { fail Conflicts { all: conflicts } }
 
   Code { titles, histories }
@@ -57,21 +69,10 @@ pub fn Code.history(self, citation: Citation) -> read History {
   @histories.get(citation) else panic("every section has a history")
 }
 
-spec fn has_own_histories(histories: Map<Citation, History>, all: [Section]) -> Bool {
-  every section in all {
-    histories.get(section.citation) == History { enacted: section.enacted, sunset: section.sunset }
-  }
-}
-
-spec fn has_only(histories: Map<Citation, History>, all: [Section]) -> Bool {
-  every cited, _ in histories {
-    any section in all { section.citation == cited }
-  }
-}
-
 // Starts each section's history with its own dates. It fails if there are duplicates, since the
 // other checks would go by whichever came last.
 fn own_histories(titles: [List<Section>]) -> Map<Citation, History> fails Conflicts {
+  claim if fails Conflicts(found) { not found.all.is_empty() }
   claim succeeds == sections_of(titles).all_distinct(section => section.citation)
   claim if succeeds {
     has_own_histories(result, sections_of(titles)) and has_only(result, sections_of(titles))
@@ -107,21 +108,8 @@ fn own_histories(titles: [List<Section>]) -> Map<Citation, History> fails Confli
   histories
 }
 
-spec fn has_acts(
-  before: Map<Citation, History>,
-  after: Map<Citation, History>,
-  acts: [Section],
-) -> Bool {
-  every cited, was in before {
-    after.get(cited) is some(now)
-      and now.enacted == was.enacted
-      and now.sunset == was.sunset
-      and now.repeals == was.repeals + repeals_of(acts, cited)
-      and now.revivals == was.revivals + revivals_of(acts, cited)
-  }
-}
-
 fn record_all_acts(edit histories: Map<Citation, History>, titles: [List<Section>]) {
+  claim every cited, _ in histories { (old histories).has(cited) }
   claim has_acts(old histories, histories, sections_of(titles))
 
   for title_at, sections in titles {
@@ -185,9 +173,37 @@ fn record_acts(edit histories: Map<Citation, History>, section: Section) {
   }
 }
 
+fn misfits(titles: [List<Section>], histories: Map<Citation, History>) -> List<Conflict> {
+  claim result.is_empty() == every act in sections_of(titles) { agrees_with(histories, act) }
+
+  var conflicts = List<Conflict>()
+  for title_at, sections in titles {
+    spec earlier = sections_of(titles[..title_at])
+
+    invariant conflicts.is_empty() == every act in earlier { agrees_with(histories, act) }
+
+    spec had_none = conflicts.is_empty()
+    for at, section in sections {
+      invariant conflicts.is_empty()
+        == (had_none and every act in sections[..at] { agrees_with(histories, act) })
+
+      reasons = conflicts_of(section, histories)
+      conflicts.append(reasons.map(reason => Conflict { section: section.citation, reason }))
+    }
+  }
+
+  conflicts
+}
+
 fn conflicts_of(section: Section, histories: Map<Citation, History>) -> List<Reason> {
+  claim result.is_empty() == agrees_with(histories, section)
+
   var reasons = List<Reason>()
   for target in section.repeals {
+    invariant reasons.is_empty() == every each in section.repeals {
+      _rest.has(each) or is_repealable(histories, section, each)
+    }
+
     match histories.get(target) {
       none => reasons.push(:repeals_missing(target))
       some(_) if target == section.citation => reasons.push(:repeals_itself)
@@ -195,7 +211,13 @@ fn conflicts_of(section: Section, histories: Map<Citation, History>) -> List<Rea
     }
   }
 
+  spec repeals_agree = reasons.is_empty()
   for target in section.revives {
+    invariant reasons.is_empty()
+      == (repeals_agree and every each in section.revives {
+        _rest.has(each) or is_revivable(histories, section, each)
+      })
+
     if not (histories.get(target) is some(history) and repeals_a_repealer(section, history)) {
       reasons.push(:revives_unrepealed(target))
     }

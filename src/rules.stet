@@ -21,3 +21,27 @@ pub spec fn is_history_of(all: [Section], section: Section, history: History) ->
     and history.repeals == repeals_of(all, section.citation)
     and history.revivals == revivals_of(all, section.citation)
 }
+
+// The records make sense: no section appears twice, and each one's repeals and revivals fit.
+pub spec fn is_sound(all: [Section]) -> Bool {
+  all.all_distinct(section => section.citation) and every act in all { fits(all, act) }
+}
+
+pub spec fn fits(all: [Section], act: Section) -> Bool {
+  (every target in act.repeals { may_repeal(all, act, target) })
+    and every target in act.revives { may_revive(all, act, target) }
+}
+
+pub spec fn may_repeal(all: [Section], act: Section, target: Citation) -> Bool {
+  target != act.citation and any section in all {
+    section.citation == target and section.enacted <= act.enacted
+  }
+}
+
+pub spec fn may_revive(all: [Section], act: Section, target: Citation) -> Bool {
+  (any section in all { section.citation == target }) and any repealer in all {
+    repealer.repeals.has(target)
+      and repealer.enacted < act.enacted
+      and act.repeals.has(repealer.citation)
+  }
+}
