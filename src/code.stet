@@ -1,11 +1,13 @@
 // The whole code: its titles, and each section's history, which acts in any title may add to.
 part proofs/code
 
+import time { Date }
 import ./citation { Citation }
 import ./rules {
-  fits, is_history_of, is_sound, may_repeal, may_revive, repeals_of, revivals_of, sections_of,
+  fits, has_lapsed, is_repealed, is_revived, is_history_of, is_sound, may_repeal, may_revive,
+  repeals_of, revivals_of, sections_of,
 }
-import ./status { Act, History }
+import ./status { Act, History, Status, order_of_records_is_ignored, stands }
 import ./title { Section }
 
 pub type Code { pub readonly titles: List<List<Section>>, histories: Map<Citation, History> }
@@ -67,6 +69,51 @@ pub fn Code.link(take titles: List<List<Section>>) -> Code fails Conflicts {
 // The citation has to be of one of the code's sections, as every act's is.
 pub fn Code.history(self, citation: Citation) -> read History {
   @histories.get(citation) else panic("every section has a history")
+}
+
+// Every status in the list comes from here.
+pub fn Code.status_on(self, citation: Citation, day: Date) -> Status {
+  spec all = sections_of(@titles)
+  claim every section in all {
+    if section.citation == citation {
+      (result is :not_yet_enacted) == (day < section.enacted)
+        and result.has_lapsed() == has_lapsed(all, section, day)
+    }
+  }
+
+  history = @history(citation)
+  prove every section in all {
+    if section.citation == citation {
+      is_repealed(all, citation, day)
+        == any repeal in history.repeals { stands(history, repeal, day) }
+    }
+  } by {
+    repealed_as_its_history_says(all, section, history, day)
+  }
+
+  history.status_on(day)
+}
+
+// Nothing but a stated revival brings a repealed section back, whatever else is in the code, such
+// as a repeal of its repealer.
+pub proof fn stays_repealed_unless_revived(code: Code, original: Citation, day: Date) {
+  spec all = sections_of(code.titles)
+
+  require any repealer in all { repealer.repeals.has(original) and repealer.enacted <= day }
+  require every act in all { not (act.revives.has(original) and act.enacted <= day) }
+
+  claim code.status_on(original, day) is :repealed(_) | :expired(_)
+}
+
+// The same sections have the same statuses, however they're ordered and spread over files.
+pub proof fn order_of_sections_is_ignored(a: Code, b: Code, day: Date) {
+  require is_permutation(sections_of(a.titles), sections_of(b.titles))
+
+  claim every section in sections_of(a.titles) {
+    a.status_on(section.citation, day) == b.status_on(section.citation, day)
+  } by {
+    status_ignores_order(a, b, section, day)
+  }
 }
 
 // Starts each section's history with its own dates. It fails if there are duplicates, since the

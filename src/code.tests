@@ -1,14 +1,11 @@
 import ./helpers { cite, one_section, year }
-import ./status { Status }
 
 // Title 1 has the original, and title 2 repeals it in 2010.
 fn with_repeal(later: [List<Section>]) -> Code {
   Code.link([one_section(1, 2000), one_section(2, 2010, "repeals: 1 § 1")] + later)
 }
 
-fn Code.status_in(self, text: Str, number: Int) -> Status {
-  @history(cite(text)).status_on(year(number))
-}
+fn Code.status_in(self, text: Str, number: Int) -> Status { @status_on(cite(text), year(number)) }
 
 test "repealing a repealer leaves the original repealed" {
   code = with_repeal([one_section(3, 2020, "repeals: 2 § 1")])

@@ -67,7 +67,7 @@ fn Report.chain_entry(self, chain: Chain) -> Text {
 }
 
 fn Report.status_of(self, section: Citation) -> Text {
-  match @code.history(section).status_on(@last_day) {
+  match @code.status_on(section, @last_day) {
     :not_yet_enacted => "not yet enacted"
     :in_force => "in force"
     :expired(date) => "sunset {date}"

@@ -1,5 +1,6 @@
 // The rules that claims are about, stated from the sections' own records. None of this is built,
 // and none of it calls the code that it judges.
+import time { Date }
 import ./citation { Citation }
 import ./status { Act, History }
 import ./title { Section }
@@ -44,4 +45,26 @@ pub spec fn may_revive(all: [Section], act: Section, target: Citation) -> Bool {
       and repealer.enacted < act.enacted
       and act.repeals.has(repealer.citation)
   }
+}
+
+// Whether any act after this repealer, and by this day, states that the original is revived. What
+// becomes of the repealer itself plays no part.
+pub spec fn is_revived(all: [Section], original: Citation, repealer: Section, day: Date) -> Bool {
+  any act in all {
+    act.revives.has(original) and repealer.enacted < act.enacted <= day
+  }
+}
+
+pub spec fn is_repealed(all: [Section], original: Citation, day: Date) -> Bool {
+  any repealer in all {
+    repealer.repeals.has(original)
+      and repealer.enacted <= day
+      and not is_revived(all, original, repealer, day)
+  }
+}
+
+pub spec fn has_lapsed(all: [Section], section: Section, day: Date) -> Bool {
+  section.enacted <= day
+    and ((section.sunset is some(sunset) and sunset <= day)
+      or is_repealed(all, section.citation, day))
 }

@@ -19,7 +19,7 @@ pub fn Status.has_lapsed(self) -> Bool { self is :expired(_) | :repealed(_) }
 
 // A repeal stands from its date until a later act states a revival. What becomes of the repealer
 // plays no part.
-spec fn stands(history: History, repeal: Act, day: Date) -> Bool {
+pub spec fn stands(history: History, repeal: Act, day: Date) -> Bool {
   repeal.date <= day and not history.revivals.any(revival => repeal.date < revival.date <= day)
 }
 

@@ -38,7 +38,7 @@ pub fn sweep(code: Code, last_day: Date, batch_size: Size = 512) -> Findings {
 fn lapsed_in(code: Code, sections: [Section], day: Date) -> List<Citation> {
   sections
     .map(section => section.citation)
-    .filter(citation => code.history(citation).status_on(day).has_lapsed())
+    .filter(citation => code.status_on(citation, day).has_lapsed())
 }
 
 fn loosely_citing_in(sections: [Section]) -> List<Citation> {

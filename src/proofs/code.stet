@@ -58,3 +58,51 @@ proof fn agreeing_is_fitting(histories: Map<Citation, History>, all: [Section], 
     is_revivable(histories, act, target) == may_revive(all, act, target)
   }
 }
+
+proof fn standing_is_not_being_revived(
+  all: [Section],
+  section: Section,
+  history: History,
+  repealer: Section,
+  day: Date,
+) {
+  require is_history_of(all, section, history)
+  claim stands(history, Act { by: repealer.citation, date: repealer.enacted }, day)
+    == (repealer.enacted <= day and not is_revived(all, section.citation, repealer, day))
+}
+
+proof fn repealed_as_its_history_says(
+  all: [Section],
+  section: Section,
+  history: History,
+  day: Date,
+) {
+  require is_history_of(all, section, history)
+  claim is_repealed(all, section.citation, day)
+    == any repeal in history.repeals { stands(history, repeal, day) }
+
+  prove every repealer in all {
+    stands(history, Act { by: repealer.citation, date: repealer.enacted }, day)
+      == (repealer.enacted <= day and not is_revived(all, section.citation, repealer, day))
+  } by {
+    standing_is_not_being_revived(all, section, history, repealer, day)
+  }
+}
+
+proof fn acts_are_only_reordered(a: [Section], b: [Section], cited: Citation) {
+  require is_permutation(a, b)
+  claim is_permutation(repeals_of(a, cited), repeals_of(b, cited))
+  claim is_permutation(revivals_of(a, cited), revivals_of(b, cited))
+}
+
+proof fn status_ignores_order(a: Code, b: Code, section: Section, day: Date) {
+  require is_permutation(sections_of(a.titles), sections_of(b.titles))
+  require a.histories.get(section.citation) is some(history)
+    and is_history_of(sections_of(a.titles), section, history)
+  require b.histories.get(section.citation) is some(history)
+    and is_history_of(sections_of(b.titles), section, history)
+  claim a.status_on(section.citation, day) == b.status_on(section.citation, day)
+
+  acts_are_only_reordered(sections_of(a.titles), sections_of(b.titles), section.citation)
+  order_of_records_is_ignored(a.history(section.citation), b.history(section.citation), day)
+}
