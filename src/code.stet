@@ -68,6 +68,10 @@ pub fn Code.link(take titles: List<List<Section>>) -> Code fails Conflicts {
 
 // The citation has to be of one of the code's sections, as every act's is.
 pub fn Code.history(self, citation: Citation) -> read History {
+  spec all = sections_of(@titles)
+  claim result.repeals == repeals_of(all, citation)
+    and result.revivals == revivals_of(all, citation)
+
   @histories.get(citation) else panic("every section has a history")
 }
 
