@@ -1,14 +1,22 @@
 // Finds the references to a set of sections, in one pass over each paragraph.
+part proofs/references
+
 import extra/multi_search
 import ./citation { Citation, SectionNumber, continues_number }
 
 // A reference may leave out its title, so the needles are a section sign and a section's number.
 // The title is read from what comes before each match.
 pub type Finder {
-  wanted: Set<Citation>,
+  pub readonly wanted: Set<Citation>,
   numbers: List<SectionNumber>,
   searcher: multi_search.Searcher,
 }
+  claim every cited in @wanted { @numbers.has(cited.section) }
+  claim every text: List<u8> {
+    every from in 0..=text.size {
+      is_next_match(@numbers, text, from, @searcher.find(text, from))
+    }
+  }
 
 pub data TooManyToFind {}
 
@@ -16,6 +24,10 @@ const capitals_and_periods = ascii_set_where(c => c is 'A'..='Z' | '.')
 const citing_words: List<Text> = ["section", "sections", "sec", "secs", "title", "titles", "tit"]
 
 pub fn Finder.new(wanted: [Citation]) -> Finder fails TooManyToFind {
+  claim if succeeds {
+    every cited: Citation { result.wanted.has(cited) == wanted.has(cited) }
+  }
+
   numbers = Set.of(wanted.map(citation => citation.section)).keys()
   needles = numbers.map(number => "§ {number}")
   searcher = multi_search.compile(needles.map(needle => needle.bytes), :longest, ignore_case: false)
@@ -24,22 +36,75 @@ pub fn Finder.new(wanted: [Citation]) -> Finder fails TooManyToFind {
   Finder { wanted: Set.of(wanted), numbers, searcher }
 }
 
+// What it is for a paragraph in this title to cite a section, with no searcher involved.
+pub spec fn is_cited(paragraph: Str, own_title: Str, cited: Citation) -> Bool {
+  opaque
+
+  any at in 0..paragraph.size { is_cited_at(paragraph, own_title, cited, at) }
+}
+
+spec fn is_cited_at(paragraph: Str, own_title: Str, cited: Citation, at: Int) -> Bool {
+  end = at + "§ ".size + cited.section.size
+  is_signed_at(paragraph, cited.section, at)
+    and (end == paragraph.size or not continues_number(paragraph, end))
+    and title_at(paragraph, at, own_title) == some(cited.title)
+}
+
+spec fn is_signed_at(text: [u8], number: [u8], at: Int) -> Bool {
+  appears_at(text, "§ ".bytes + number, at)
+}
+
 // The paragraph has to be evenly spaced, as a section's are.
 pub fn Finder.references_in(self, paragraph: Str, own_title: Str) -> List<Citation> {
-  var found = List<Citation>()
-  @searcher.each_match(paragraph, hit => {
+  claim every cited in @wanted {
+    if is_cited(paragraph, own_title, cited) { result.has(cited) }
+  }
+
+  claim every cited in result { @wanted.has(cited) and is_cited(paragraph, own_title, cited) }
+
+  var found = List<Citation>(), from = 0
+  while @searcher.find(paragraph, from) is some(hit) {
+    invariant 0 <= from <= paragraph.size
+    invariant every cited in found { @wanted.has(cited) and is_cited(paragraph, own_title, cited) }
+    invariant every cited in @wanted {
+      every at in 0..from {
+        if is_cited_at(paragraph, own_title, cited, at) { found.has(cited) }
+      }
+    }
+
+    prove is_next_match(@numbers, paragraph, from, some(hit))
+    prove every cited in @wanted {
+      every at in from..hit.end {
+        if is_cited_at(paragraph, own_title, cited, at) {
+          at == hit.start and cited.section == @numbers[hit.index]
+        }
+      }
+    } by {
+      only_the_match_is_whole(@numbers, paragraph, from, hit, cited.section, at)
+    }
+
     // § 101 is also the start of § 1010 and § 101.5.
     is_whole = hit.end == paragraph.size or not continues_number(paragraph, hit.end)
-    before = paragraph[..hit.start]
-    if before.ends_with("§ ") { return }  // It's the start of a list or a range.
-
-    title = title_ending(before) else own_title
-    if is_whole and Citation.of(title, @numbers[hit.index]) is some(cited) and @wanted.has(cited) {
+    if is_whole
+        and title_at(paragraph, hit.start, own_title) is some(title)
+        and Citation.of(title, @numbers[hit.index]) is some(cited)
+        and @wanted.has(cited) {
+      prove is_cited_at(paragraph, own_title, cited, hit.start)
       found.push(cited)
     }
-  })
+
+    from = hit.end
+  }
 
   found
+}
+
+// Returns the title of the citation whose section sign is here, or none if the sign is the second
+// of two, which start a list or a range.
+fn title_at(paragraph: Str, sign: Int, own_title: Str) -> Str? {
+  before = paragraph[..sign]
+  if before.ends_with("§ ") { return none }
+  some(title_ending(before) else own_title)
 }
 
 // Whether the paragraph cites in a way that a Finder doesn't follow: a list or a range after §§, or
