@@ -2,7 +2,7 @@
 part proofs/references
 
 import extra/multi_search
-import ./citation { Citation, SectionNumber, continues_number }
+import ./citation { Citation, SectionNumber, TitleNumber, continues_number }
 
 // A reference may leave out its title, so the needles are a section sign and a section's number.
 // The title is read from what comes before each match.
@@ -53,6 +53,24 @@ spec fn is_cited_at(paragraph: Str, own_title: Str, cited: Citation, at: Int) ->
 spec fn is_signed_at(text: [u8], number: [u8], at: Int) -> Bool {
   appears_at(text, "§ ".bytes + number, at)
 }
+
+// A citation in its printed form counts wherever it stands apart from the words around it.
+pub proof fn printed_form_is_cited(paragraph: Str, own_title: Str, cited: Citation, start: Int) {
+  spec end = start + cited.text().size
+
+  require appears_at(paragraph, cited.text(), start)
+  require start == 0 or not is_alphanumeric(paragraph[start - 1])
+  require end == paragraph.size or not continues_number(paragraph, end)
+
+  claim is_cited(paragraph, own_title, cited)
+
+  spec sign = start + cited.title.size + 1
+  prove is_signed_at(paragraph, cited.section, sign)
+  prove ends_with_title(paragraph[..sign], cited.title)
+  prove is_cited_at(paragraph, own_title, cited, sign)
+}
+
+spec fn is_alphanumeric(byte: u8) -> Bool { byte is '0'..='9' | 'A'..='Z' | 'a'..='z' }
 
 // The paragraph has to be evenly spaced, as a section's are.
 pub fn Finder.references_in(self, paragraph: Str, own_title: Str) -> List<Citation> {
@@ -128,7 +146,29 @@ fn ends_with_citing_word(text: Str) -> Bool {
 // Returns the number that ends this text, which may be followed by a code's initials, as in
 // "42 U.S.C.". It needn't be a well-formed title number.
 fn title_ending(text: Str) -> Str? {
+  claim every title: TitleNumber {
+    if ends_with_title(text, title) { result == some(title) }
+  }
+
   (earlier, word) = last_word(text.trim_end())
+  prove every title: TitleNumber {
+    if ends_with_title(text, title) { text.trim_end() == text[..text.size - 1] }
+  }
+
+  prove every title: TitleNumber {
+    if ends_with_title(text, title) { ends_with_number(text.trim_end(), title) }
+  }
+
+  prove every title: TitleNumber {
+    if ends_with_title(text, title) { ends_with_number(word, title) }
+  }
+
+  prove every title: TitleNumber {
+    if ends_with_title(text, title) {
+      word[word.size - title.size] == title[0] and not is_initials(word)
+    }
+  }
+
   number = alphanumeric_end(if is_initials(word) { last_word(earlier).1 } else { word })
   if number.get(0) is some('0'..='9') { number } else { none }
 }
@@ -142,7 +182,16 @@ fn is_initials(word: Str) -> Bool { word.bytes.skip(0, capitals_and_periods) == 
 
 // Leaves out whatever is joined to the front of a word or a number, such as a bracket or a dash.
 fn alphanumeric_end(word: Str) -> Str {
+  claim every title: TitleNumber {
+    if ends_with_number(word, title) { result == title }
+  }
+
   var start = word.size
-  while start > 0 and (word[start - 1].is_digit() or word[start - 1].is_letter()) { start -= 1 }
+  while start > 0 and (word[start - 1].is_digit() or word[start - 1].is_letter()) {
+    invariant every at in start..word.size { is_alphanumeric(word[at]) }
+
+    start -= 1
+  }
+
   word[start..]
 }

@@ -43,3 +43,12 @@ proof fn only_the_match_is_whole(
     at == hit.start and number == numbers[hit.index]
   }
 }
+
+spec fn ends_with_number(text: [u8], number: [u8]) -> Bool {
+  start = text.size - number.size
+  appears_at(text, number, start) and (start == 0 or not is_alphanumeric(text[start - 1]))
+}
+
+spec fn ends_with_title(text: [u8], title: [u8]) -> Bool {
+  text.last() == some(' ') and ends_with_number(text[..text.size - 1], title)
+}
