@@ -3,6 +3,9 @@ import ./citation { Citation }
 
 pub data Flag { section: Citation, cites: Set<Citation> }
 
+// The sections that one paragraph incorporates, as a worker found them.
+pub data Find { section: Citation, cites: List<Citation> }
+
 pub locked port Flags = Board { has, raise, add_to, all }
 
 pub type Board { cites: Map<Citation, Set<Citation>> = Map() }
@@ -22,11 +25,35 @@ pub fn Board.add_to(edit self, section: Citation, cites: [Citation]) {
   known.extend(cites)
 }
 
-pub fn Board.all(self) -> List<Flag> { @cites.map((section, cites) => Flag { section, cites }) }
+pub fn Board.all(self) -> Map<Citation, Set<Citation>> { @cites }
 
 // The check and the flag are one step, or two workers could both find the section unflagged.
 pub fn flag(section: Citation, cites: [Citation]) {
   atomic Flags {
     if Flags.has(section) { Flags.add_to(section, cites) } else { Flags.raise(section, cites) }
   }
+}
+
+pub spec fn is_flagged(flags: [Flag], section: Citation, cited: Citation) -> Bool {
+  any raised in flags { raised.section == section and raised.cites.has(cited) }
+}
+
+// Reads the board once the workers are done. A proof can't follow what's on a shared board, so this
+// checks it against all that they found.
+pub fn raised_flags(finds: [Find]) -> List<Flag> {
+  claim result.all_distinct(raised => raised.section)
+  claim every find in finds {
+    every cited in find.cites { is_flagged(result, find.section, cited) }
+  }
+
+  board = Flags.all()
+  for find in finds {
+    if not (board.get(find.section) is some(cites) and find.cites.all(cited => cites.has(cited))) {
+      panic("a flag was lost")
+    }
+  }
+
+  var flags = board.map((section, cites) => Flag { section, cites })
+  flags.sort_by(raised => raised.section.sort_key())
+  flags
 }

@@ -1,10 +1,12 @@
 // Sweeps the titles for lapsed sections, and then their text for references to those, on all cores.
+part proofs/sweep
+
 import cores
 import time { Date }
 import ./citation { Citation }
 import ./code { Code }
-import ./flags { Board, Flag, Flags, flag }
-import ./references { Finder, has_loose_citation }
+import ./flags { Board, Find, Flag, Flags, flag, is_flagged, raised_flags }
+import ./references { Finder, has_loose_citation, is_cited }
 import ./rules { has_lapsed, sections_of }
 import ./title { Section }
 
@@ -35,18 +37,37 @@ pub fn sweep(code: Code, last_day: Date, batch_size: Size = 512) -> Findings {
     }
   }
 
+  // Each section that relies on a lapsed one is flagged for it, and has only the one flag.
+  claim if succeeds { result.flags.all_distinct(raised => raised.section) }
+  claim if succeeds {
+    every section in all {
+      every lapsed in all {
+        if has_lapsed(all, lapsed, last_day) and relies_on(section, lapsed.citation) {
+          is_flagged(result.flags, section.citation, lapsed.citation)
+        }
+      }
+    }
+  }
+
   lapsed = all_lapsed(code, last_day)
   loosely_citing = all_loosely_citing(code)
   finder = Finder.new(lapsed)
-  passages = passages_of(code)
-  with Flags = Board.new() {
-    _ = cores.map(passages.chunks(batch_size).list(), batch => scan(finder, batch))
-    Findings {
-      lapsed: lapsed.sorted_by(citation => citation.sort_key()),
-      flags: Flags.all().sorted_by(raised => raised.section.sort_key()),
-      loosely_citing: loosely_citing.sorted_by(citation => citation.sort_key()),
-    }
+  Findings {
+    lapsed: lapsed.sorted_by(citation => citation.sort_key()),
+    flags: all_flags(code, finder, batch_size),
+    loosely_citing: loosely_citing.sorted_by(citation => citation.sort_key()),
   }
+}
+
+// A section relies on each other one that its text cites, unless it repeals that one.
+spec fn relies_on(section: Section, cited: Citation) -> Bool {
+  any paragraph in section.paragraphs { relies_in(section, paragraph, cited) }
+}
+
+spec fn relies_in(section: Section, paragraph: Str, cited: Citation) -> Bool {
+  cited != section.citation
+    and not section.repeals.has(cited)
+    and is_cited(paragraph, section.citation.title, cited)
 }
 
 fn all_lapsed(code: Code, day: Date) -> List<Citation> {
@@ -95,24 +116,70 @@ fn loosely_citing_in(sections: [Section]) -> List<Citation> {
   })
 }
 
+fn all_flags(code: Code, finder: Finder, batch_size: Size) -> List<Flag> {
+  require batch_size > 0
+  claim result.all_distinct(raised => raised.section)
+  claim every section in sections_of(code.titles) {
+    every cited in finder.wanted {
+      if relies_on(section, cited) { is_flagged(result, section.citation, cited) }
+    }
+  }
+
+  passages = passages_of(code)
+  batches = passages.chunks(batch_size).list()
+  with Flags = Board.new() {
+    found = cores.map(batches, batch => scan(finder, batch))
+    finds = found.flatten()
+    prove every at, batch in batches {
+      every passage in batch { covers(found[at], finder, passage) }
+    }
+
+    prove every batch in batches {
+      every passage in batch { covers(finds, finder, passage) }
+    }
+
+    prove every passage in passages { covers(finds, finder, passage) }
+    raised_flags(finds)
+  }
+}
+
 fn passages_of(code: Code) -> List<Passage> {
+  claim every section in sections_of(code.titles) { has_passages(result, section) }
+
   var passages = List<Passage>()
-  for sections in code.titles {
-    for section in sections {
-      for paragraph in section.paragraphs { passages.push(Passage { section, paragraph }) }
+  for title_at, sections in code.titles {
+    spec earlier = sections_of(code.titles[..title_at])
+
+    invariant every done in earlier { has_passages(passages, done) }
+
+    for at, section in sections {
+      invariant every done in earlier + sections[..at] { has_passages(passages, done) }
+
+      passages.append(section.paragraphs.map(paragraph => Passage { section, paragraph }))
     }
   }
 
   passages
 }
 
-fn scan(finder: Finder, batch: [Passage]) {
-  for passage in batch {
+// Flags what it finds, and also returns that, for the board to be checked against.
+fn scan(finder: Finder, batch: [Passage]) -> List<Find> {
+  claim every passage in batch { covers(result, finder, passage) }
+
+  var finds = List<Find>()
+  for at, passage in batch {
+    invariant every done in batch[..at] { covers(finds, finder, done) }
+
     section = passage.section
     mentioned = finder.references_in(passage.paragraph, section.citation.title)
     cites = mentioned.filter(cited => incorporates(section, cited))
-    if not cites.is_empty() { flag(section.citation, cites) }
+    if not cites.is_empty() {
+      flag(section.citation, cites)
+      finds.push(Find { section: section.citation, cites })
+    }
   }
+
+  finds
 }
 
 // A section doesn't incorporate itself, and a repealer names its target only to repeal it.
