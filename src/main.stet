@@ -32,6 +32,12 @@ type Complaints { all: List<Complaint> }
 type Reading = read(List<Section>) | refused(Complaint)
 
 fn read_title(file: cli.File) -> Reading {
+  claim if result is :read(sections) {
+    any io.read_text(path, _) returned text {
+      path == file.path() and parse_title(text) succeeds and identical(parse_title(text), sections)
+    }
+  }
+
   text = io.read_text(file.path()) catch e {
     return :refused(Complaint { exit_code: unreadable, message: e.unquoted() })
   }
@@ -45,9 +51,32 @@ fn read_title(file: cli.File) -> Reading {
 }
 
 fn read_code(files: [cli.File]) -> Code fails Complaints {
+  // No file is left out of a code, and none is refused in silence.
+  claim if succeeds { result.titles.size == files.size }
+  claim if succeeds {
+    every at, file in files {
+      any read_title(named) returned :read(sections) {
+        named == file and identical(sections, result.titles[at])
+      }
+    }
+  }
+
+  claim if fails Complaints(complaints) { not complaints.all.is_empty() }
+
   var titles = List<List<Section>>(), complaints = List<Complaint>()
   readings = cores.map(files, read_title)
-  for reading in take readings {
+  prove every at, file in files {
+    any read_title(named) returned each { named == file and identical(each, readings[at]) }
+  }
+
+  spec all = readings
+  for done, reading in take readings {
+    invariant if complaints.is_empty() {
+      titles.size == done and every at in 0..done {
+        all[at] is :read(sections) and identical(sections, titles[at])
+      }
+    }
+
     match take reading {
       :read(sections) => titles.push(sections)
       :refused(complaint) => complaints.push(complaint)
@@ -68,6 +97,18 @@ fn complain(exit_code: u8, message: Str) -> u8 {
 }
 
 fn main() -> u8 {
+  // Nothing of a list is written unless every title was read, and the whole code was swept.
+  claim before io.with_stdout(_) { read_code returned _ and sweep returned _ }
+  claim before review_list(listed, findings, day) {
+    (any read_code(_) returned whole { identical(whole, listed) })
+      and any sweep(swept, swept_day, _) returned found {
+        identical(swept, listed) and swept_day == day and identical(found, findings)
+      }
+  }
+
+  claim if read_code failed _ { result != 0 }
+  claim never uses Stdout except [cli.read, cli.report, io.with_stdout]
+
   options = cli.read<Options>("sunset-sweep") catch e { return cli.report(e) }
   last_day = options.before.plus_days(-1) else panic("a cutoff has a day before it")
 
