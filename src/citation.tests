@@ -16,6 +16,41 @@ test "a malformed section number is refused" {
   expect Citation.parse("12 § {section}") is none
 }
 
+// README.md's words for a well-formed number, written without the code's helpers.
+const decimal = ascii_set("0123456789")
+const capitals = ascii_set("ABCDEFGHIJKLMNOPQRSTUVWXYZ")
+const small_letters = ascii_set("abcdefghijklmnopqrstuvwxyz")
+
+fn starts_well(text: Str) -> Bool { text.size > 0 and "123456789".has(text[0]) }
+
+fn reads_as_title(text: Str) -> Bool {
+  starts_well(text) and text.bytes.skip(text.bytes.skip(0, decimal), capitals) == text.size
+}
+
+fn reads_as_section(text: Str) -> Bool {
+  starts_well(text)
+    and text.replace("-", ".")
+      .split('.')
+      .all(
+        part => part.size > 0
+          and decimal.has(part[0])
+          and part.bytes.all(
+            byte => decimal.has(byte) or capitals.has(byte) or small_letters.has(byte)
+          )
+      )
+}
+
+test "a number is well-formed just as README.md says, with any character in any short context" {
+  before = each("", "1", "10", "1A", "1Z", "1a", "1.", "1-")
+  for code in 0..256 {
+    for after in ["", "0", "9", "A", "z", ".", ".1", "-1"] {
+      number = "{before}{Char(u8(code))}{after}"
+      expect (Citation.parse("{number} § 1") is not none) == reads_as_title(number)
+      expect (Citation.parse("1 § {number}") is not none) == reads_as_section(number)
+    }
+  }
+}
+
 test "a citation needs one section sign between its numbers" {
   expect Citation.parse(each("", "12", "12 101", "§ 101", "12 §§ 101", "12 § § 101")) is none
 }

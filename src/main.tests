@@ -61,6 +61,14 @@ test "a heading can't send codes to the terminal" with scenarios {
   })
 }
 
+test "a section may have no heading" with scenarios {
+  with_sample(() => {
+    write_file("bare", "title: 1\nsection: 1\nenacted: 2000-01-01\nsunset: 2001-01-01")
+    expect run_command("--before 2028-01-01 bare").stdout
+      .contains("\n  1 § 1 [sunset 2001-01-01]\n")
+  })
+}
+
 fn refusal(exit_code: u8, messages: [Str]) -> CommandResult {
   CommandResult { exit_code, stderr: messages.map(message => "sunset-sweep: {message}\n").join("") }
 }

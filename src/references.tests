@@ -30,6 +30,26 @@ test "part of a longer number isn't a reference" {
   expect found_in(each("112 § 101", "12 § 9", "12A § 101", "17 § 101", "§ 2000e")) == ""
 }
 
+test "the letters in a number are compared exactly" {
+  expect found_in(each("12 § 101A", "2a § 1", "§ 2000E-2")) == ""
+}
+
+test "a code's initials may be any capitals" {
+  expect found_in("12 {Char(u8(each(65..=90)))}.C. § 101") == "12 § 101"
+}
+
+// NOTES.md asks the owner about these, which are misread with no warning.
+test "other ways of citing are read by the same rules" {
+  (text, read) = each(
+    ("in 2020 § 101", ""),
+    ("12 Del. C. § 101", "7 § 101"),
+    ("12 § 101-105", ""),
+    ("12 § 101 and 101a", "12 § 101"),
+  )
+
+  expect found_in(text) == read and not has_loose_citation(text)
+}
+
 test "a malformed citation isn't a reference" {
   expect found_in(each("012 § 101", "12x § 101", "12 § 0101", "12 101", "12 §", "")) == ""
 }

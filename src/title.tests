@@ -63,6 +63,18 @@ fn mistake_in(lines: Str) -> (Int, Problem)? {
   none
 }
 
+test "no kind of record can be indented" {
+  record = each(
+    "title: 2",
+    "section: 2 Heading",
+    "enacted: 2020-01-01",
+    "sunset: 2030-01-01",
+    "repeals: 1 § 2",
+    "revives: 1§2",
+  )
+  expect mistake_in(each(" ", "\t", "  Text.\n\n  ") + record) is some((_, :indented_record))
+}
+
 test mistake_in {
   "title: 2"                               => (4, :second_title)
   "sunet: 2030-01-01"                      => (4, :unknown_record)
