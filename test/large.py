@@ -5,40 +5,78 @@ import random
 import subprocess
 import sys
 import time
+from itertools import zip_longest
 
 TITLES = 50
-SECTIONS = int(sys.argv[1]) if len(sys.argv) > 1 else 1200  # in each title
+SECTIONS = int(sys.argv[1]) if len(sys.argv) > 1 else 1200  # in each title, a multiple of ten
 FILLER = "  The agency shall, within 30 days, publish a notice of each rule under this section.\n" * 4
 
 
-def expires(section):
-    return section % 10 == 0
+def status(section):
+    """In each ten sections, 5 repeals 4, 6 repeals 5 and may revive 4, and the last has a sunset."""
+    if section % 20 == 4:
+        return "in force"
+    ends = {4: "repealed 2010-01-01", 5: "repealed 2015-01-01", 0: "sunset 2027-06-30"}
+    return ends.get(section % 10, "in force")
+
+
+def records(title, section):
+    year = {5: 2010, 6: 2015}.get(section % 10, 2000)
+    yield f"section: {section}\nenacted: {year}-01-01\n"
+    if section % 10 == 0:
+        yield "sunset: 2027-06-30\n"
+    if section % 10 in (5, 6):
+        yield f"repeals: {title} § {section - 1}\n"
+    if section % 20 == 6:
+        yield f"revives: {title} § {section - 2}\n"
 
 
 def write_code():
-    """Returns the files' names, and the lines that the sections to review should take."""
+    """Returns the files' names, and the review list that they should get."""
     rng = random.Random(1)
-    names, expected = [], []
+    names, lapsing, to_review, by_hand, chains = [], [], [], [], []
     for title in range(1, TITLES + 1):
         names.append(f"title-{title}.txt")
         with open(names[-1], "w", encoding="utf-8") as file:
             file.write(f"title: {title}\n")
             for section in range(1, SECTIONS + 1):
-                file.write(f"section: {section}\nenacted: 2000-01-01\n")
-                if expires(section):
-                    file.write("sunset: 2027-06-30\n")
+                file.writelines(records(title, section))
+                entry = f"  {title} § {section} [{status(section)}]\n"
+                if status(section) != "in force":
+                    lapsing.append(entry)
 
                 # Each title's first section is long enough for several workers to share.
                 count = 3000 if section == 1 else 3
                 cites = [(rng.randint(1, TITLES), rng.randint(1, SECTIONS)) for _ in range(count)]
                 file.writelines(f"{FILLER}  See {t} § {s}.\n\n" for t, s in cites)
 
-                lapsed = sorted({c for c in cites if expires(c[1]) and c != (title, section)})
+                exempt = {(title, section)}
+                if section % 10 in (5, 6):
+                    exempt.add((title, section - 1))
+                lapsed = sorted(c for c in set(cites) - exempt if status(c[1]) != "in force")
                 if lapsed:
-                    status = "sunset 2027-06-30" if expires(section) else "in force"
-                    expected.append(f"  {title} § {section} [{status}]")
-                    expected += [f"    cites {t} § {s} [sunset 2027-06-30]" for t, s in lapsed]
-    return names, expected
+                    lines = (f"    cites {t} § {s} [{status(s)}]\n" for t, s in lapsed)
+                    to_review.append(entry + "".join(lines))
+
+                if section % 10 == 1:
+                    file.write("  See also §§ 1-9.\n")
+                    by_hand.append(entry)
+
+                if section % 10 == 4:
+                    outcome = "revives" if section % 20 == 4 else "doesn't revive"
+                    chains.append(
+                        f"{entry}    repealed 2010-01-01 by {title} § {section + 1}, itself "
+                        f"repealed 2015-01-01 by {title} § {section + 2}, which {outcome} it\n"
+                    )
+
+    parts = {
+        "Lapsing sections": lapsing,
+        "Sections to review": to_review,
+        "Sections with citations to check by hand": by_hand,
+        "Sections whose repealer is repealed": chains,
+    }
+    body = "".join(f"\n{name}: {len(part)}\n{''.join(part)}" for name, part in parts.items())
+    return names, f"Review list, through 2027-12-31\n{body}"
 
 
 def sweep(names, **settings):
@@ -51,7 +89,6 @@ def sweep(names, **settings):
 
 names, expected = write_code()
 output = sweep(names)
-_, lapsing, to_review, *_ = [part.splitlines() for part in output.split("\n\n")]
-assert lapsing[0] == f"Lapsing sections: {TITLES * (SECTIONS // 10)}", lapsing[0]
-assert to_review[1:] == expected, "the sections to review are wrong"
+for line, expected_line in zip_longest(output.split("\n"), expected.split("\n")):
+    assert line == expected_line, f"expected {expected_line!r}, but got {line!r}"
 assert sweep(names[::-1], STET_CORES="1") == output, "the list depends on the workers"
