@@ -1,4 +1,5 @@
 // The flags that the workers raise, on a board that they all share.
+import cores
 import ./citation { Citation }
 
 pub data Flag { section: Citation, cites: Set<Citation> }
@@ -40,20 +41,34 @@ pub spec fn is_flagged(flags: [Flag], section: Citation, cited: Citation) -> Boo
 
 // Reads the board once the workers are done. A proof can't follow what's on a shared board, so this
 // checks it against all that they found.
-pub fn raised_flags(finds: [Find]) -> List<Flag> {
+pub fn raised_flags(found: [List<Find>]) -> List<Flag> {
   claim result.all_distinct(raised => raised.section)
-  claim every find in finds {
-    every cited in find.cites { is_flagged(result, find.section, cited) }
-  }
-
-  board = Flags.all()
-  for find in finds {
-    if not (board.get(find.section) is some(cites) and find.cites.all(cited => cites.has(cited))) {
-      panic("a flag was lost")
+  claim every finds in found {
+    every find in finds {
+      every cited in find.cites { is_flagged(result, find.section, cited) }
     }
   }
 
-  var flags = board.map((section, cites) => Flag { section, cites })
+  board = Flags.all()
+  are_held = cores.map(found, finds => finds.all(find => holds(board, find)))
+  if are_held.has(false) { panic("a flag was lost") }
+
+  var flags = as_flags(board)
   flags.sort_by(raised => raised.section.sort_key())
+  flags
+}
+
+fn holds(board: Map<Citation, Set<Citation>>, find: Find) -> Bool {
+  board.get(find.section) is some(cites) and find.cites.all(cited => cites.has(cited))
+}
+
+fn as_flags(take board: Map<Citation, Set<Citation>>) -> List<Flag> {
+  claim result.all_distinct(raised => raised.section)
+  claim every section, cites in board {
+    every cited in cites { is_flagged(result, section, cited) }
+  }
+
+  var flags = List<Flag>()
+  for section, cites in take board { flags.push(Flag { section, cites }) }
   flags
 }

@@ -129,7 +129,7 @@ fn all_flags(code: Code, finder: Finder, batch_size: Size) -> List<Flag> {
   batches = passages.chunks(batch_size).list()
   with Flags = Board.new() {
     found = cores.map(batches, batch => scan(finder, batch))
-    finds = found.flatten()
+    spec finds = found.flat_map(each => each)
     prove every at, batch in batches {
       every passage in batch { covers(found[at], finder, passage) }
     }
@@ -139,7 +139,7 @@ fn all_flags(code: Code, finder: Finder, batch_size: Size) -> List<Flag> {
     }
 
     prove every passage in passages { covers(finds, finder, passage) }
-    raised_flags(finds)
+    raised_flags(found)
   }
 }
 
