@@ -55,7 +55,6 @@ pub fn Code.link(take titles: List<List<Section>>) -> Code fails Conflicts {
   record_all_acts(edit histories, titles)
 
   spec all = sections_of(titles)
-  prove are_histories_of(histories, all)
   prove every act in all { agrees_with(histories, act) == fits(all, act) } by {
     agreeing_is_fitting(histories, all, act)
   }
@@ -133,8 +132,6 @@ fn own_histories(titles: [List<Section>]) -> Map<Citation, History> fails Confli
   for title_at, sections in titles {
     spec earlier = sections_of(titles[..title_at])
 
-    invariant has_only(histories, earlier)
-    invariant every section in earlier { histories.has(section.citation) }
     invariant conflicts.is_empty() == earlier.all_distinct(section => section.citation)
     invariant if conflicts.is_empty() { has_own_histories(histories, earlier) }
 
@@ -228,11 +225,7 @@ fn misfits(titles: [List<Section>], histories: Map<Citation, History>) -> List<C
   claim result.is_empty() == every act in sections_of(titles) { agrees_with(histories, act) }
 
   var conflicts = List<Conflict>()
-  for title_at, sections in titles {
-    spec earlier = sections_of(titles[..title_at])
-
-    invariant conflicts.is_empty() == every act in earlier { agrees_with(histories, act) }
-
+  for sections in titles {
     spec had_none = conflicts.is_empty()
     for at, section in sections {
       invariant conflicts.is_empty()

@@ -12,6 +12,8 @@ pub type Finder {
   searcher: multi_search.Searcher,
 }
   claim every cited in @wanted { @numbers.has(cited.section) }
+  // The searcher finds the leftmost of these numbers that follows a sign, and the longest one
+  // there.
   claim every text: List<u8> {
     every from in 0..=text.size {
       is_next_match(@numbers, text, from, @searcher.find(text, from))
@@ -66,8 +68,6 @@ pub proof fn printed_form_is_cited(paragraph: Str, own_title: Str, cited: Citati
 
   spec sign = start + cited.title.size + 1
   prove is_signed_at(paragraph, cited.section, sign)
-  prove ends_with_title(paragraph[..sign], cited.title)
-  prove is_cited_at(paragraph, own_title, cited, sign)
 }
 
 spec fn is_alphanumeric(byte: u8) -> Bool { byte is '0'..='9' | 'A'..='Z' | 'a'..='z' }
@@ -90,6 +90,7 @@ pub fn Finder.references_in(self, paragraph: Str, own_title: Str) -> List<Citati
       }
     }
 
+    // The only citation that can start between here and the end of the match is the match itself.
     prove is_next_match(@numbers, paragraph, from, some(hit))
     prove every cited in @wanted {
       every at in from..hit.end {
@@ -151,22 +152,9 @@ fn title_ending(text: Str) -> Str? {
   }
 
   (earlier, word) = last_word(text.trim_end())
-  prove every title: TitleNumber {
-    if ends_with_title(text, title) { text.trim_end() == text[..text.size - 1] }
-  }
 
   prove every title: TitleNumber {
     if ends_with_title(text, title) { ends_with_number(text.trim_end(), title) }
-  }
-
-  prove every title: TitleNumber {
-    if ends_with_title(text, title) { ends_with_number(word, title) }
-  }
-
-  prove every title: TitleNumber {
-    if ends_with_title(text, title) {
-      word[word.size - title.size] == title[0] and not is_initials(word)
-    }
   }
 
   number = alphanumeric_end(if is_initials(word) { last_word(earlier).1 } else { word })
@@ -187,11 +175,7 @@ fn alphanumeric_end(word: Str) -> Str {
   }
 
   var start = word.size
-  while start > 0 and (word[start - 1].is_digit() or word[start - 1].is_letter()) {
-    invariant every at in start..word.size { is_alphanumeric(word[at]) }
-
-    start -= 1
-  }
+  while start > 0 and (word[start - 1].is_digit() or word[start - 1].is_letter()) { start -= 1 }
 
   word[start..]
 }

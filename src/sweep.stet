@@ -150,8 +150,6 @@ fn passages_of(code: Code) -> List<Passage> {
   for title_at, sections in code.titles {
     spec earlier = sections_of(code.titles[..title_at])
 
-    invariant every done in earlier { has_passages(passages, done) }
-
     for at, section in sections {
       invariant every done in earlier + sections[..at] { has_passages(passages, done) }
 
@@ -167,9 +165,7 @@ fn scan(finder: Finder, batch: [Passage]) -> List<Find> {
   claim every passage in batch { covers(result, finder, passage) }
 
   var finds = List<Find>()
-  for at, passage in batch {
-    invariant every done in batch[..at] { covers(finds, finder, done) }
-
+  for passage in batch {
     section = passage.section
     mentioned = finder.references_in(passage.paragraph, section.citation.title)
     cites = mentioned.filter(cited => incorporates(section, cited))

@@ -50,25 +50,9 @@ proof fn agreeing_is_fitting(histories: Map<Citation, History>, all: [Section], 
   require are_histories_of(histories, all)
   claim agrees_with(histories, act) == fits(all, act)
 
-  prove every target in act.repeals {
-    is_repealable(histories, act, target) == may_repeal(all, act, target)
-  }
-
   prove every target in act.revives {
     is_revivable(histories, act, target) == may_revive(all, act, target)
   }
-}
-
-proof fn standing_is_not_being_revived(
-  all: [Section],
-  section: Section,
-  history: History,
-  repealer: Section,
-  day: Date,
-) {
-  require is_history_of(all, section, history)
-  claim stands(history, Act { by: repealer.citation, date: repealer.enacted }, day)
-    == (repealer.enacted <= day and not is_revived(all, section.citation, repealer, day))
 }
 
 proof fn repealed_as_its_history_says(
@@ -84,8 +68,6 @@ proof fn repealed_as_its_history_says(
   prove every repealer in all {
     stands(history, Act { by: repealer.citation, date: repealer.enacted }, day)
       == (repealer.enacted <= day and not is_revived(all, section.citation, repealer, day))
-  } by {
-    standing_is_not_being_revived(all, section, history, repealer, day)
   }
 }
 
