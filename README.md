@@ -65,18 +65,44 @@ has one is listed to be checked by hand.
 
 ## What's proved, and what's tested
 
+The proofs start from the sections that were read, and end at the findings that the list is written
+from. Reading a file's text into sections, and putting the findings into words, are only tested. A
+proof says nothing of a run that panics. src/rules.stet has the rules on records in full.
+
 Proved:
-- A citation's printed form parses back to the same citation, and no other text parses. Both its
-  numbers pass the test of being well-formed. That the test matches the words above is only tested.
-- A section is in force exactly when it's been enacted, its sunset hasn't come, and each repeal so far
-  has been followed by a revival. A lapsed section stays lapsed unless a revival follows.
-- The order of a section's repeal and revival records never changes its status.
-- Recording an act adds a repeal or a revival to just the sections that it names for one, and takes
-  none away. So repealing a repealer doesn't touch the original. That every act is read and recorded
+- **Records.** A code is accepted exactly when no section appears twice, each repeal names another
+  section that's enacted no later, and each revival comes with the repeal of an earlier repealer.
+  Which complaints a refused code gets is only tested.
+- **Status.** A section is in force exactly when it's been enacted, its sunset hasn't come, and each
+  repeal of it so far, in any title, has been followed by an act that states its revival. So
+  repealing a repealer doesn't bring the original back. The order of the files, and of the sections in
+  them, never changes a status.
+- **Lapsing sections.** The sweep finds just the sections that have lapsed by its last day. That this
+  is the day before the chosen date is only tested.
+- **Finding references.** The search finds each citation of a lapsed section in a paragraph, and
+  nothing else. `12 § 101` counts as one wherever it stands apart from the words around it. Evening
+  out the spaces, and reading the title in the other forms (`§ 101`, `12 U.S.C. § 101`), are only
+  tested.
+- **Sections to review.** Every paragraph of every section is searched, and each lapsed section that
+  it cites is found, other than itself and those that it repeals. No section is among the flags
+  twice. That each find ends up as a flag rests on the check below. That nothing else is flagged is
+  only tested.
+- **Checking by hand.** A section is among these if any of its paragraphs has a list, a range or a
+  citation in words. Recognizing those, and that no other section is listed, are only tested.
+- **Repealed repealers.** An act is said to revive the original exactly when it states that. That
+  every such act is shown is only tested.
+- **No partial list.** Nothing of a list is written unless every file was read and accepted, and the
+  sweep finished. If a file or a record is refused, the exit code isn't 0. Which code it is, is only
+  tested.
+- **Citations.** A citation's printed form parses back to the same citation, and no other text
+  parses. Both its numbers pass the test of being well-formed. That the test matches the words above
   is only tested.
 
-Checked at run time: no section's flag is raised twice.
+Checked on every run, since a proof can't follow the board of flags that the workers share: no
+section's flag is raised twice, and the board ends up with all that the workers found. If either
+check fails, the program panics and writes no list.
 
-Only tested: reading titles, refusing bad records, finding references, sharing the work and writing
-the list. Whole lists are compared with a slow model's on generated codes, under many orders of the
-workers, and the built program is run on 60,000 sections.
+Also only tested: the order of the list, and that the sweep succeeds. Whole lists and complaints are
+compared with a slow model's, on generated codes that cite in each form above and have slips in their
+records, and lists under many orders of the workers too. The built program's whole list is checked on
+60,000 sections.
