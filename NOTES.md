@@ -31,8 +31,8 @@
 - A section isn't flagged for citing itself, or a section that it repeals.
 - Only a section's text is scanned, and not its heading. A citation can't span two paragraphs, and a
   record ends a paragraph as a blank line does.
-- A citation in words is "section", "sections", "sec", "secs", "title", "titles" or "tit", in any case
-  and with or without a period, and then a space and a number.
+- A citation in words is "section", "sections", "sec", "secs", "title", "titles" or "tit", in any
+  case and with or without a period, and then a space and a number.
 - The letters in a number are compared exactly, so § 45a and § 45A are different sections.
 - A repeal or a revival happens once. It stands if the act that made it expires or is repealed, and
   reviving a repealer doesn't repeal anything again.

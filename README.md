@@ -75,10 +75,10 @@ Proved:
   Which complaints a refused code gets is only tested.
 - **Status.** A section is in force exactly when it's been enacted, its sunset hasn't come, and each
   repeal of it so far, in any title, has been followed by an act that states its revival. So
-  repealing a repealer doesn't bring the original back. The order of the files, and of the sections in
-  them, never changes a status.
-- **Lapsing sections.** The sweep finds just the sections that have lapsed by its last day. That this
-  is the day before the chosen date is only tested.
+  repealing a repealer doesn't bring the original back. The order of the files, and of the sections
+  in them, never changes a status.
+- **Lapsing sections.** The sweep finds just the sections that have lapsed by its last day. That
+  this is the day before the chosen date is only tested.
 - **Finding references.** The search finds each citation of a lapsed section in a paragraph, and
   nothing else. `12 § 101` counts as one wherever it stands apart from the words around it. Evening
   out the spaces, and reading the title in the other forms (`§ 101`, `12 U.S.C. § 101`), are only
@@ -103,6 +103,6 @@ section's flag is raised twice, and the board ends up with all that the workers 
 check fails, the program panics and writes no list.
 
 Also only tested: the order of the list, and that the sweep succeeds. Whole lists and complaints are
-compared with a slow model's, on generated codes that cite in each form above and have slips in their
-records, and lists under many orders of the workers too. The built program's whole list is checked on
-60,000 sections.
+compared with a slow model's, on generated codes that cite in each form above and have slips in
+their records, and lists under many orders of the workers too. The built program's whole list is
+checked on 60,000 sections.

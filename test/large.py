@@ -13,7 +13,7 @@ FILLER = "  The agency shall, within 30 days, publish a notice of each rule unde
 
 
 def status(section):
-    """In each ten sections, 5 repeals 4, 6 repeals 5 and may revive 4, and the last has a sunset."""
+    """Of each ten sections, 5 repeals 4, 6 repeals 5 and may revive 4, and 10 has a sunset."""
     if section % 20 == 4:
         return "in force"
     ends = {4: "repealed 2010-01-01", 5: "repealed 2015-01-01", 0: "sunset 2027-06-30"}
