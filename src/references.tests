@@ -38,6 +38,10 @@ test "a code's initials may be any capitals" {
   expect found_in("12 {Char(u8(each(65..=90)))}.C. § 101") == "12 § 101"
 }
 
+test "a code's initials may be spaced out, wrapped or joined to the title" {
+  expect found_in(each("12 U. S. C. § 101", "12 U.S.\nC. § 101", "12U.S.C.§101")) == "12 § 101"
+}
+
 // NOTES.md asks the owner about these, which are misread with no warning.
 test "other ways of citing are read by the same rules" {
   (text, read) = each(
