@@ -108,7 +108,7 @@ pub fn first_line(id: Int) -> Text { "section: {numbers[id % 3]} {heading(id)}" 
 // In these, # stands for a title's number, @ for a section's, and _ for any kind of space.
 const full_forms: List<Text> = [
   "#_§_@", "#§@", "#_§_@(a)(1)", "(#_§_@)", "“#_§_@”", "this—#_§_@", "#_U.S.C._§_@", "#_VSA_§@",
-  "#_§_@-based rules",
+  "#_§_@-based rules", "#_U._S._C._§_@", "#U.S.C.§@",
 ]
 
 const own_title_forms: List<Text> = ["§_@", "§@(b)", "(§_@)", "in 2020,_§_@", "A_§_@"]

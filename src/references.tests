@@ -42,6 +42,15 @@ test "a code's initials may be spaced out, wrapped or joined to the title" {
   expect found_in(each("12 U. S. C. § 101", "12 U.S.\nC. § 101", "12U.S.C.§101")) == "12 § 101"
 }
 
+test "a citation is the same with or without a space between any two of its parts" {
+  (title, section) = each(("12", "101"), ("2A", "1"))
+  initials = each("", "U. S. C.", "V. S. A.", "O. S.", "M. R. S. A.")
+  var text = each("", "see (") + title
+  for part in "{initials} § {section}".words() { text.add(each("", " ", "\n") + part) }
+
+  expect found_in(text) == "{title} § {section}"
+}
+
 // NOTES.md asks the owner about these, which are misread with no warning.
 test "other ways of citing are read by the same rules" {
   (text, read) = each(
