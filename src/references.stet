@@ -151,14 +151,41 @@ fn title_ending(text: Str) -> Str? {
     if ends_with_title(text, title) { result == some(title) }
   }
 
-  (earlier, word) = last_word(text.trim_end())
-
   prove every title: TitleNumber {
     if ends_with_title(text, title) { ends_with_number(text.trim_end(), title) }
   }
 
-  number = alphanumeric_end(if is_initials(word) { last_word(earlier).1 } else { word })
+  number_ending(without_initials(text.trim_end()))
+}
+
+fn number_ending(text: Str) -> Str? {
+  claim every title: TitleNumber {
+    if ends_with_number(text, title) { result == some(title) }
+  }
+
+  number = alphanumeric_end(text)
   if number.get(0) is some('0'..='9') { number } else { none }
+}
+
+// Initials are one word of capitals, as in "42 USC", or several letters with periods, however
+// they're spaced. One such letter may end a number and a sentence, as in "§ 2A."
+fn without_initials(text: Str) -> Str {
+  claim every title: TitleNumber {
+    if ends_with_number(text, title) { result == text }
+  }
+
+  var rest = text, letters = 0
+  while rest.ends_with(".") and rest.get(rest.size - 2) is some('A'..='Z') {
+    invariant text.ends_with(".") or (rest == text and letters == 0)
+
+    rest = rest[..rest.size - 2].trim_end()
+    letters += 1
+  }
+
+  if letters >= 2 and number_ending(rest) is not none { return rest }
+
+  (earlier, word) = last_word(text)
+  if is_initials(word) { earlier } else { text }
 }
 
 fn last_word(text: Str) -> (Str, Str) {

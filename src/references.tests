@@ -51,6 +51,12 @@ test "a citation is the same with or without a space between any two of its part
   expect found_in(text) == "{title} § {section}"
 }
 
+test "capitals that end a sentence aren't a code's initials" {
+  expect found_in(each("under § 2A. § 101", "IN 12 DAYS. A § 101", "12. A. B. § 101")) == "7 § 101"
+}
+
+expect found_in("12 PA.C.S. § 101") == "12 § 101"
+
 // NOTES.md asks the owner about these, which are misread with no warning.
 test "other ways of citing are read by the same rules" {
   (text, read) = each(
