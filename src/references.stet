@@ -1,5 +1,5 @@
 // Finds the references to a set of sections, in one pass over each paragraph.
-part proofs/references
+part loose, proofs/references
 
 import extra/multi_search
 import ./citation { Citation, SectionNumber, TitleNumber, continues_number }
@@ -23,7 +23,6 @@ pub type Finder {
 pub data TooManyToFind {}
 
 const capitals_and_periods = ascii_set_where(c => c is 'A'..='Z' | '.')
-const citing_words: List<Text> = ["section", "sections", "sec", "secs", "title", "titles", "tit"]
 
 pub fn Finder.new(wanted: [Citation]) -> Finder fails TooManyToFind {
   claim if succeeds {
@@ -124,24 +123,6 @@ fn title_at(paragraph: Str, sign: Int, own_title: Str) -> Str? {
   before = paragraph[..sign]
   if before.ends_with("§ ") { return none }
   some(title_ending(before) else own_title)
-}
-
-// Whether the paragraph cites in a way that a Finder doesn't follow: a list or a range after §§, or
-// words such as "section 101 of title 12".
-pub fn has_loose_citation(paragraph: Str) -> Bool {
-  var previous: Str = ""
-  for word in paragraph.words() {
-    if previous == "§" and word == "§" { return true }
-    if word.get(0) is some('1'..='9') and ends_with_citing_word(previous) { return true }
-    previous = word
-  }
-
-  false
-}
-
-fn ends_with_citing_word(text: Str) -> Bool {
-  word = alphanumeric_end(text.trim_suffix("."))
-  citing_words.any(citing => word.equals_no_case_ascii(citing))
 }
 
 // Returns the number that ends this text, which may be followed by a code's initials, as in
