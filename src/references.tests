@@ -59,12 +59,7 @@ expect found_in("12 PA.C.S. § 101") == "12 § 101"
 
 // NOTES.md asks the owner about these, which are misread with no warning.
 test "other ways of citing are read by the same rules" {
-  (text, read) = each(
-    ("in 2020 § 101", ""),
-    ("12 Del. C. § 101", "7 § 101"),
-    ("12 § 101-105", ""),
-    ("12 § 101 and 101a", "12 § 101"),
-  )
+  (text, read) = each(("in 2020 § 101", ""), ("12 Del. C. § 101", "7 § 101"), ("12 § 101-105", ""))
 
   expect found_in(text) == read and not has_loose_citation(text)
 }
@@ -78,6 +73,12 @@ test "a list, a range or a citation in words is loose, and isn't taken for a ref
     each("12 §§ 101, 102", "§§ 100-105", "Section 101 of this title", "(sec. 101)", "in title 12")
   expect has_loose_citation(evenly_spaced(text))
   expect found_in(text) == ""
+}
+
+test "a list or a range after one sign is loose, and its first section is still found" {
+  text = "12 § 101" + each(" and 101a", ", 102", "–105", " through § 105", " et seq.")
+  expect has_loose_citation(text)
+  expect found_in(text) == "12 § 101"
 }
 
 test "each citing word is loose before a number, in any case, and not before a word" {
