@@ -1,0 +1,82 @@
+// However a drafter cites a section, the one that cites it is on the list when it lapses. These
+// tests go by what the drafter means, and not by how the tool reads a citation.
+import ./code { Code }
+import ./helpers { cite, year }
+import ./sweep { Findings, sweep }
+import ./title { parse_title }
+
+// Both titles have every number, so a citation that's misread still names a section.
+fn title_text(title: Str, lapsed: Str) -> Text {
+  var text = "title: {title}\n"
+  for number in ["12", "101", "102", "105", "2000e", "2000e-2"] {
+    text.add("section: {number}\nenacted: 2000-01-01\n")
+    if "{title} § {number}" == lapsed { text.add("sunset: 2010-01-01\n") }
+  }
+
+  text
+}
+
+// Sweeps a code in which one section has lapsed, and only 7 § 1 has any text.
+fn swept(text: Str, lapsed: Str) -> Findings {
+  citing = "section: 1\nenacted: 2000-01-01\n  Subject to {text}, a grant is paid."
+  titles = [parse_title(title_text("7", lapsed) + citing), parse_title(title_text("12", lapsed))]
+  sweep(Code.link(titles), year(2020))
+}
+
+fn is_listed(text: Str, lapsed: Str) -> Bool {
+  findings = swept(text, lapsed)
+  findings.loosely_citing == [cite("7 § 1")]
+    or findings.flags.any(flag => flag.cites.has(cite(lapsed)))
+}
+
+fn is_only_flagged(text: Str, lapsed: Str) -> Bool {
+  findings = swept(text, lapsed)
+  findings.loosely_citing.is_empty() and findings.flags.any(flag => flag.cites.has(cite(lapsed)))
+}
+
+// The start of a citation, and the title that it means.
+fn each_start() -> (Text, Text) {
+  (start, title) = each(("§", "7"), ("12 §", "12"), ("12 U.S.C. §", "12"))
+  (start, title)
+}
+
+fn each_subdivision() -> Text { each("", "(a)(1)", " (a) and (b)") }
+
+fn each_list_joiner() -> Text {
+  each(", ", "; ", " and ", ", or ", " AND/OR ", " nor ", " & ")
+}
+
+test "a section that's named later in a list" {
+  (start, title) = each_start()
+  text = "{start} 101{each_subdivision()}{each_list_joiner()}102{each("", "(c) and § 105")}"
+  expect is_listed(text, "{title} § 102")
+}
+
+test "a section that's inside a range" {
+  (start, title) = each_start()
+  joiner = each(" through ", " THRU ", " to\n  ", " - ", "–", "—", "\u{2010}", "\u{2212}")
+  text = "{start} 101{each_subdivision()}{joiner}{each("", "{start} ")}105"
+  expect is_listed(text, "{title} § 102")
+}
+
+test "a section that's in a range with no end" {
+  (start, title) = each_start()
+  text = "{start} 101{each_subdivision()}{each(" et seq.", ", et. seq.", " ff.", " and following")}"
+  expect is_listed(text, "{title} § 102")
+}
+
+test "a section whose hyphen is typeset as a dash, or ends a line" {
+  (start, title) = each_start()
+  expect is_listed("{start} 2000e{each("–", "\u{2011}", "-\n  ")}2", "{title} § 2000e-2")
+}
+
+test "whole citations in a row are followed, and needn't be checked by hand" {
+  (start, title) = each_start()
+  text = "§ 101{each_subdivision()}{each_list_joiner()}{start} 102"
+  expect is_only_flagged(text, "{title} § 102")
+}
+
+test "other words after a citation don't make it a list" {
+  rest = each("-based rules", " to a lender", "(a) through (c)", ". 30 days later", ", in 2020")
+  expect is_only_flagged("§ 101{rest}", "7 § 101")
+}
