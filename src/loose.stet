@@ -1,15 +1,47 @@
-// Recognizes the citations that a Finder doesn't follow, which have to be checked by hand.
+// Recognizes the citations that a Finder doesn't follow, which have to be checked by hand. Listing
+// a section needlessly costs a look, and missing one costs far more, so doubtful text counts.
 part of references
 
 const citing_words: List<Text> = ["section", "sections", "sec", "secs", "title", "titles", "tit"]
 
-// Whether the paragraph cites in a way that a Finder doesn't follow: a list or a range after §§, or
-// words such as "section 101 of title 12".
+const list_joiners: List<Text> = [",", ";", "&", "/", "and", "or", "nor"]
+
+const range_joiners: List<Text> = [
+  "through",
+  "thru",
+  "to",
+  "-",
+  "\u{2010}",
+  "\u{2011}",
+  "\u{2012}",
+  "–",
+  "—",
+  "\u{2212}",
+]
+
+const open_ends: List<Text> = ["et seq", "et. seq", "ff", "and following"]
+
+// Whether the paragraph cites in a way that a Finder doesn't follow: a list, a range, or words such
+// as "section 101 of title 12".
 pub fn has_loose_citation(paragraph: Str) -> Bool {
+  has_citation_in_words(paragraph)
+    or signs_in(paragraph).any(sign => starts_list_or_range(paragraph[sign + "§".size..]))
+}
+
+fn signs_in(paragraph: Str) -> List<Int> {
+  var signs = List<Int>(), from = 0
+  while paragraph[from..].find_bytes("§") is some(offset) {
+    signs.push(from + offset)
+    from += offset + "§".size
+  }
+
+  signs
+}
+
+fn has_citation_in_words(paragraph: Str) -> Bool {
   var previous: Str = ""
   for word in paragraph.words() {
-    if previous == "§" and word == "§" { return true }
-    if word.get(0) is some('1'..='9') and ends_with_citing_word(previous) { return true }
+    if starts_with_number(word) and ends_with_citing_word(previous) { return true }
     previous = word
   }
 
@@ -19,4 +51,62 @@ pub fn has_loose_citation(paragraph: Str) -> Bool {
 fn ends_with_citing_word(text: Str) -> Bool {
   word = alphanumeric_end(text.trim_suffix("."))
   citing_words.any(citing => word.equals_no_case_ascii(citing))
+}
+
+// Whether the text after a sign takes in more than one section, as "101(a), 102" or "101 to § 105"
+// does. In a list, a citation that has its own sign is followed like any other.
+fn starts_list_or_range(after_sign: Str) -> Bool {
+  cited = after_sign.trim_start()
+  if cited.starts_with("§") { return true }
+
+  var rest = cited[number_size(cited)..], is_range = false
+  loop {
+    rest = rest.trim_start()
+    if after_any(rest, open_ends) is not none { return true }
+
+    if after_any(rest, range_joiners) is some(later) {
+      rest = later
+      is_range = true
+    } else if (after_any(rest, list_joiners) else after_subdivision(rest)) is some(later) {
+      rest = later
+      is_range = false
+    } else if is_range {
+      return starts_with_number(rest) or rest.starts_with("§")
+    } else {
+      return starts_with_number(rest) and not starts_with_title(rest)
+    }
+  }
+}
+
+fn starts_with_number(text: Str) -> Bool { text.get(0) is some('1'..='9') }
+
+// The size of the section number that starts this text, which is 0 if none does.
+fn number_size(text: Str) -> Int {
+  if not starts_with_number(text) { return 0 }
+
+  var size = 1
+  while size < text.size and continues_number(text, size) { size += 1 }
+
+  size
+}
+
+fn after_any(text: Str, prefixes: [Text]) -> Str? {
+  from text
+
+  found =
+    try prefixes.first_where(prefix => text.first_bytes(prefix.size).equals_no_case_ascii(prefix))
+  text[found.size..]
+}
+
+// A subdivision is a part of a section, such as (a) or (12).
+fn after_subdivision(text: Str) -> Str? {
+  (try text.strip_prefix("(")).trim_start_chars(letters_and_digits).strip_prefix(")")
+}
+
+const letters_and_digits = ascii_set_where(c => c is '0'..='9' | 'A'..='Z' | 'a'..='z')
+
+// Whether the number that starts this text is the title of a citation, as in "12 U.S.C. § 101".
+fn starts_with_title(text: Str) -> Bool {
+  sign = text.find_bytes("§") else return false
+  is_title_number(without_initials(text[..sign].trim_end()))
 }
