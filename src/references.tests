@@ -59,7 +59,7 @@ expect found_in("12 PA.C.S. § 101") == "12 § 101"
 
 // NOTES.md asks the owner about these, which are misread with no warning.
 test "other ways of citing are read by the same rules" {
-  (text, read) = each(("in 2020 § 101", ""), ("12 Del. C. § 101", "7 § 101"), ("12 § 101-105", ""))
+  (text, read) = each(("in 2020 § 101", ""), ("12 § 101-105", ""))
 
   expect found_in(text) == read and not has_loose_citation(text)
 }
@@ -79,6 +79,16 @@ test "a list or a range after one sign is loose, and its first section is still 
   text = "12 § 101" + each(" and 101a", ", 102", "–105", " through § 105", " et seq.")
   expect has_loose_citation(text)
   expect found_in(text) == "12 § 101"
+}
+
+test "a citation whose title may be misread is loose" {
+  (text, read) = each(
+    ("12 Del. C. § 101", "7 § 101"),
+    ("12 U.S. Code § 101", "7 § 101"),
+    ("§ 12 AND § 101", "12 § 101"),
+  )
+
+  expect found_in(text) == read and has_loose_citation(text)
 }
 
 test "each citing word is loose before a number, in any case, and not before a word" {
