@@ -70,6 +70,17 @@ test "a section whose hyphen is typeset as a dash, or ends a line" {
   expect is_listed("{start} 2000e{each("–", "\u{2011}", "-\n  ")}2", "{title} § 2000e-2")
 }
 
+test "a section of another title, whatever its code is called" {
+  name = each("", " U.S.", " Del.", " Pa.C.S.", " USC", " United States", " Code of Guam")
+    + each(" C.", " Ann.", " Code", " Cons. Stat.", " U.S.C.", " Health & Safety Code")
+  expect is_listed("12{name}{each(" ", ", ", " (", "\n  ")}§ 101", "12 § 101")
+}
+
+test "a section that's cited straight after another" {
+  (start, _) = each_start()
+  expect is_listed("{start} {each("12", "1-12")}{each(" ", " AND ", " OR\n  ")}§ 101", "7 § 101")
+}
+
 test "whole citations in a row are followed, and needn't be checked by hand" {
   (start, title) = each_start()
   text = "§ 101{each_subdivision()}{each_list_joiner()}{start} 102"
@@ -79,4 +90,10 @@ test "whole citations in a row are followed, and needn't be checked by hand" {
 test "other words after a citation don't make it a list" {
   rest = each("-based rules", " to a lender", "(a) through (c)", ". 30 days later", ", in 2020")
   expect is_only_flagged("§ 101{rest}", "7 § 101")
+}
+
+test "other words before a sign don't put its title in doubt" {
+  before =
+    each("30 days under", "2020. Under", "(12) Under", "the Banking Act,", "§ 12 See", "part 2 of")
+  expect is_only_flagged("{before} § 101", "7 § 101")
 }
