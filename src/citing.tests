@@ -97,3 +97,5 @@ test "other words before a sign don't put its title in doubt" {
     each("30 days under", "2020. Under", "(12) Under", "the Banking Act,", "§ 12 See", "part 2 of")
   expect is_only_flagged("{before} § 101", "7 § 101")
 }
+
+expect is_only_flagged("2 See A § 101", "7 § 101")

@@ -21,11 +21,17 @@ const range_joiners: List<Text> = [
 
 const open_ends: List<Text> = ["et seq", "et. seq", "ff", "and following"]
 
-// Whether the paragraph cites in a way that a Finder doesn't follow: a list, a range, or words such
-// as "section 101 of title 12".
+const name_joiners: List<Text> = ["of", "&", "("]
+
+// Whether the paragraph cites in a way that a Finder doesn't follow: by a list or a range, with a
+// title that may be misread, or in words such as "section 101 of title 12".
 pub fn has_loose_citation(paragraph: Str) -> Bool {
-  has_citation_in_words(paragraph)
-    or signs_in(paragraph).any(sign => starts_list_or_range(paragraph[sign + "§".size..]))
+  has_citation_in_words(paragraph) or signs_in(paragraph).any(sign => is_loose_at(paragraph, sign))
+}
+
+fn is_loose_at(paragraph: Str, sign: Int) -> Bool {
+  has_doubtful_title(paragraph[..sign].trim_end())
+    or starts_list_or_range(paragraph[sign + "§".size..])
 }
 
 fn signs_in(paragraph: Str) -> List<Int> {
@@ -51,6 +57,34 @@ fn has_citation_in_words(paragraph: Str) -> Bool {
 fn ends_with_citing_word(text: Str) -> Bool {
   word = alphanumeric_end(text.trim_suffix("."))
   citing_words.any(citing => word.equals_no_case_ascii(citing))
+}
+
+// Whether the text before a sign ends with what's read as a title but is an earlier citation's
+// section, as in "§ 12 AND", or with a title that a code's name hides, as in "12 Del. C."
+fn has_doubtful_title(before_sign: Str) -> Bool {
+  read_as_title = without_initials(before_sign)
+  if number_ending(read_as_title) is not none { return ends_with_section(read_as_title) }
+
+  before_name = without_name(before_sign)
+  number_ending(before_name) is not none and not ends_with_section(before_name)
+}
+
+fn ends_with_section(text: Str) -> Bool { last_word(text).0.ends_with("§") }
+
+// Leaves out the words at the end that could be a code's name, such as "Health & Safety Code".
+// "See" isn't part of one, though it often follows a footnote's number.
+fn without_name(text: Str) -> Str {
+  var rest = text, before_name = text
+  loop {
+    (earlier, word) = last_word(rest)
+    if word.get(0) is some('A'..='Z') and word != "See" {
+      before_name = earlier
+    } else if not name_joiners.any(joiner => joiner == word) {
+      return before_name
+    }
+
+    rest = earlier
+  }
 }
 
 // Whether the text after a sign takes in more than one section, as "101(a), 102" or "101 to § 105"
