@@ -81,6 +81,10 @@ test "a section that's cited straight after another" {
   expect is_listed("{start} {each("12", "1-12")}{each(" ", " AND ", " OR\n  ")}§ 101", "7 § 101")
 }
 
+test "a section that's cited after a year, or in a range with a hyphen" {
+  expect is_listed(each("what in 2020 § 101 said", "§ 101-105"), "7 § 101")
+}
+
 test "whole citations in a row are followed, and needn't be checked by hand" {
   (start, title) = each_start()
   text = "§ 101{each_subdivision()}{each_list_joiner()}{start} 102"

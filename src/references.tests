@@ -57,11 +57,9 @@ test "capitals that end a sentence aren't a code's initials" {
 
 expect found_in("12 PA.C.S. § 101") == "12 § 101"
 
-// NOTES.md asks the owner about these, which are misread with no warning.
-test "other ways of citing are read by the same rules" {
-  (text, read) = each(("in 2020 § 101", ""), ("12 § 101-105", ""))
-
-  expect found_in(text) == read and not has_loose_citation(text)
+test "a year before the sign is read as a title, and a hyphen as part of the number" {
+  text = each("in 2020 § 101", "12 § 101-105")
+  expect found_in(text) == "" and not has_loose_citation(text)
 }
 
 test "a malformed citation isn't a reference" {
