@@ -44,7 +44,7 @@ pub spec fn is_cited(paragraph: Str, own_title: Str, cited: Citation) -> Bool {
   any at in 0..paragraph.size { is_cited_at(paragraph, own_title, cited, at) }
 }
 
-spec fn is_cited_at(paragraph: Str, own_title: Str, cited: Citation, at: Int) -> Bool {
+pub spec fn is_cited_at(paragraph: Str, own_title: Str, cited: Citation, at: Int) -> Bool {
   end = at + "§ ".size + cited.section.size
   is_signed_at(paragraph, cited.section, at)
     and (end == paragraph.size or not continues_number(paragraph, end))

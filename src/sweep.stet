@@ -6,7 +6,7 @@ import time { Date }
 import ./citation { Citation }
 import ./code { Code }
 import ./flags { Board, Find, Flag, Flags, flag, is_flagged, raised_flags }
-import ./references { Finder, has_loose_citation, is_cited }
+import ./references { Finder, has_loose_citation, is_cited, is_cited_at }
 import ./rules { has_lapsed, sections_of }
 import ./title { Section }
 
@@ -34,6 +34,13 @@ pub fn sweep(code: Code, last_day: Date, batch_size: Size = 512) -> Findings {
   claim if succeeds {
     every section in all {
       if cites_loosely(section) { result.loosely_citing.has(section.citation) }
+    }
+  }
+
+  // No section sign is passed over. It cites one of the code's sections, or it's checked by hand.
+  claim if succeeds {
+    every section in all {
+      has_known_signs(all, section) or result.loosely_citing.has(section.citation)
     }
   }
 
@@ -68,6 +75,18 @@ spec fn relies_in(section: Section, paragraph: Str, cited: Citation) -> Bool {
   cited != section.citation
     and not section.repeals.has(cited)
     and is_cited(paragraph, section.citation.title, cited)
+}
+
+spec fn has_known_signs(all: [Section], section: Section) -> Bool {
+  every paragraph in section.paragraphs { are_signs_known(all, paragraph, section.citation.title) }
+}
+
+spec fn are_signs_known(all: [Section], paragraph: Str, own_title: Str) -> Bool {
+  every at in 0..paragraph.size {
+    if appears_at(paragraph, "§", at) {
+      any cited in all { is_cited_at(paragraph, own_title, cited.citation, at) }
+    }
+  }
 }
 
 fn all_lapsed(code: Code, day: Date) -> List<Citation> {
