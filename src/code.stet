@@ -65,6 +65,12 @@ pub fn Code.link(take titles: List<List<Section>>) -> Code fails Conflicts {
   Code { titles, histories }
 }
 
+pub fn Code.has(self, citation: Citation) -> Bool {
+  claim result == any section in sections_of(@titles) { section.citation == citation }
+
+  @histories.has(citation)
+}
+
 // The citation has to be of one of the code's sections, as every act's is.
 pub fn Code.history(self, citation: Citation) -> read History {
   spec all = sections_of(@titles)

@@ -15,6 +15,7 @@ pub data Law {
   revives: List<Int> = [],
   cites: List<Int> = [],
   cites_loosely: List<Int> = [],
+  nearly_cites: List<Int> = [],
   copies: Int = 1,  // how many times it's written out
 }
 
@@ -36,6 +37,7 @@ pub fn draw_laws(edit rng: Rng) -> List<Law> {
       if may_repeal and rng.below(4) == 0 { laws[id].repeals.push(other) }
       if rng.below(4) == 0 { laws[id].cites.push(other) }
       if rng.below(20) == 0 { laws[id].cites_loosely.push(other) }
+      if rng.below(20) == 0 { laws[id].nearly_cites.push(other) }
     }
   }
 
@@ -95,6 +97,7 @@ fn section_text(law: Law, id: Int, edit rng: Rng) -> Text {
   }
 
   for other in law.cites_loosely { lines.push(sentence(loose_forms, other, edit rng)) }
+  for other in law.nearly_cites { lines.push(sentence(stray_forms, other, edit rng)) }
   for _ in 0..2 {
     lines.push(sentence(decoy_forms, rng.below(section_count), edit rng))
   }
@@ -118,10 +121,23 @@ const loose_forms: List<Text> = [
   "titles_#_and_5",
 ]
 
-const decoy_forms: List<Text> = [
-  "#_§_@0", "#_§_@a", "#_§_@.7", "#_§_@-1", "#_§_0@", "3#_§_@", "#A_§_@", "0#_§_@", "#_@",
-  "subsection_@", "#_§\n\n  @", "section\n\n  @",
+// These are near misses, which name no section of the code.
+const stray_forms: List<Text> = [
+  "#_§_@0",
+  "#_§_@a",
+  "#_§_@.7",
+  "#_§_@-1",
+  "#_§_0@",
+  "3#_§_@",
+  "#A_§_@",
+  "0#_§_@",
+  "#_§\n\n  @",
+  "in 2020_§_@",
+  "§._@",
+  "#_§_\u{200b}@",
 ]
+
+const decoy_forms: List<Text> = ["#_@", "subsection_@", "section\n\n  @"]
 
 const spaces: List<Text> = [" ", " ", "   ", "\t", "\u{a0}", "\n  ", "\r\n\t"]
 const endings: List<Text> = [".\n", ", too.\n", "\n", ".\n\n", "\n \n"]

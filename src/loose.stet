@@ -34,16 +34,6 @@ fn is_loose_at(paragraph: Str, sign: Int) -> Bool {
     or starts_list_or_range(paragraph[sign + "§".size..])
 }
 
-fn signs_in(paragraph: Str) -> List<Int> {
-  var signs = List<Int>(), from = 0
-  while paragraph[from..].find_bytes("§") is some(offset) {
-    signs.push(from + offset)
-    from += offset + "§".size
-  }
-
-  signs
-}
-
 fn has_citation_in_words(paragraph: Str) -> Bool {
   var previous: Str = ""
   for word in paragraph.words() {
@@ -93,7 +83,7 @@ fn starts_list_or_range(after_sign: Str) -> Bool {
   cited = after_sign.trim_start()
   if cited.starts_with("§") { return true }
 
-  var rest = cited[number_size(cited)..], is_range = false
+  var rest = cited[number_end(cited, 0)..], is_range = false
   loop {
     rest = rest.trim_start()
     if after_any(rest, open_ends) is not none { return true }
@@ -113,16 +103,6 @@ fn starts_list_or_range(after_sign: Str) -> Bool {
 }
 
 fn starts_with_number(text: Str) -> Bool { text.get(0) is some('1'..='9') }
-
-// The size of the section number that starts this text, which is 0 if none does.
-fn number_size(text: Str) -> Int {
-  if not starts_with_number(text) { return 0 }
-
-  var size = 1
-  while size < text.size and continues_number(text, size) { size += 1 }
-
-  size
-}
 
 fn after_any(text: Str, prefixes: [Text]) -> Str? {
   from text

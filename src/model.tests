@@ -33,7 +33,7 @@ pub fn model_list(laws: [Law], last_year: Int) -> Text {
   statuses = ids.map(id => status(laws, id, last_year))
   entries = ids.map(id => "  {name(id)} {heading(id)} [{statuses[id]}]\n")
   lapsed = ids.filter(id => statuses[id].contains("sunset") or statuses[id].contains("repealed"))
-  loose = ids.filter(id => laws[id].cites_loosely.size > 0)
+  loose = ids.filter(id => laws[id].cites_loosely.size > 0 or laws[id].nearly_cites.size > 0)
 
   var flagged = List<Text>(), followed = List<Text>()
   for id, law in laws {

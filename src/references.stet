@@ -117,6 +117,42 @@ pub fn Finder.references_in(self, paragraph: Str, own_title: Str) -> List<Citati
   found
 }
 
+// Returns where each section sign starts.
+pub fn signs_in(paragraph: Str) -> List<Int> {
+  claim every at in 0..paragraph.size {
+    if appears_at(paragraph, "§", at) { result.has(at) }
+  }
+
+  var signs = List<Int>(), from = 0
+  while paragraph.bytes[from..].find_bytes("§") is some(offset) {
+    signs.push(from + offset)
+    from += offset + 1
+  }
+
+  signs
+}
+
+// Returns what the sign here cites, whether or not the code has such a section.
+pub fn citation_at(paragraph: Str, own_title: Str, sign: Int) -> Citation? {
+  claim if result is some(cited) { is_cited_at(paragraph, own_title, cited, sign) }
+
+  if not paragraph[sign..].starts_with("§ ") { return none }
+
+  start = sign + "§ ".size
+  Citation.of(
+    try title_at(paragraph, sign, own_title),
+    paragraph[start..number_end(paragraph, start)],
+  )
+}
+
+// Returns where the run of characters that could be a section's number ends.
+fn number_end(text: Str, start: Int) -> Int {
+  var end = start
+  while end < text.size and continues_number(text, end) { end += 1 }
+
+  end
+}
+
 // Returns the title of the citation whose section sign is here, or none if the sign is the second
 // of two, which start a list or a range.
 fn title_at(paragraph: Str, sign: Int, own_title: Str) -> Str? {

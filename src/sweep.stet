@@ -6,7 +6,7 @@ import time { Date }
 import ./citation { Citation }
 import ./code { Code }
 import ./flags { Board, Find, Flag, Flags, flag, is_flagged, raised_flags }
-import ./references { Finder, has_loose_citation, is_cited, is_cited_at }
+import ./references { Finder, citation_at, has_loose_citation, is_cited, is_cited_at, signs_in }
 import ./rules { has_lapsed, sections_of }
 import ./title { Section }
 
@@ -115,24 +115,41 @@ spec fn cites_loosely(section: Section) -> Bool {
   any paragraph in section.paragraphs { has_loose_citation(paragraph) }
 }
 
-fn all_loosely_citing(code: Code) -> List<Citation> {
-  claim every section in sections_of(code.titles) {
-    if cites_loosely(section) { result.has(section.citation) }
-  }
-
-  cores.map(code.titles, sections => loosely_citing_in(sections)).flatten()
+spec fn needs_checking(all: [Section], section: Section) -> Bool {
+  cites_loosely(section) or not has_known_signs(all, section)
 }
 
-fn loosely_citing_in(sections: [Section]) -> List<Citation> {
-  claim every section in sections {
-    if cites_loosely(section) { result.has(section.citation) }
+fn all_loosely_citing(code: Code) -> List<Citation> {
+  spec all = sections_of(code.titles)
+  claim every section in all {
+    if needs_checking(all, section) { result.has(section.citation) }
   }
 
-  sections.filter_map(section => if section.paragraphs.any(text => has_loose_citation(text)) {
-    section.citation
-  } else {
-    none
-  })
+  cores.map(code.titles, sections => loosely_citing_in(code, sections)).flatten()
+}
+
+fn loosely_citing_in(code: Code, sections: [Section]) -> List<Citation> {
+  claim every section in sections {
+    if needs_checking(sections_of(code.titles), section) { result.has(section.citation) }
+  }
+
+  sections.filter_map(section => if is_doubtful(code, section) { section.citation } else { none })
+}
+
+fn is_doubtful(code: Code, section: Section) -> Bool {
+  claim if needs_checking(sections_of(code.titles), section) { result }
+
+  section.paragraphs.any(
+    text => has_loose_citation(text) or has_stray_sign(code, text, section.citation.title)
+  )
+}
+
+// A sign that names no section of the code may have been misread, as in "in 2020 § 101".
+fn has_stray_sign(code: Code, paragraph: Str, own_title: Str) -> Bool {
+  claim result or are_signs_known(sections_of(code.titles), paragraph, own_title)
+
+  not signs_in(paragraph)
+    .all(sign => citation_at(paragraph, own_title, sign) is some(cited) and code.has(cited))
 }
 
 fn all_flags(code: Code, finder: Finder, batch_size: Size) -> List<Flag> {
