@@ -89,6 +89,10 @@ test "a citation whose title may be misread is loose" {
   expect found_in(text) == read and has_loose_citation(text)
 }
 
+test "a citation with no sign is loose" {
+  expect has_loose_citation(each("(42 U.S.C. 1983)", "Sec.101"))
+}
+
 test "each citing word is loose before a number, in any case, and not before a word" {
   word = each("section", "sections", "sec", "secs", "title", "titles", "tit")
   written = each("", "see ", "(") + each(copy word, word.upper_ascii()) + each("", ".")
