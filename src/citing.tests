@@ -85,6 +85,12 @@ test "a section that's cited after a year, or in a range with a hyphen" {
   expect is_listed(each("what in 2020 § 101 said", "§ 101-105"), "7 § 101")
 }
 
+test "a section that's cited with no sign, after a code's initials or a citing word" {
+  start = each("12 U.S.C.", "12 U. S. C.", "12U.S.C.", "12 V.S.A.", "Sec.", "secs.", "Tit.12, sec.")
+  text = each("", "the Act (") + start + each("", " ", "\n  ") + "101" + each_subdivision()
+  expect is_listed(text, "12 § 101")
+}
+
 test "whole citations in a row are followed, and needn't be checked by hand" {
   (start, title) = each_start()
   text = "§ 101{each_subdivision()}{each_list_joiner()}{start} 102"
@@ -103,3 +109,8 @@ test "other words before a sign don't put its title in doubt" {
 }
 
 expect is_only_flagged("2 See A § 101", "7 § 101")
+
+test "other numbers aren't citations" {
+  other = each("1 July 2020", "10 or 20 days", "12 101", "$1,000.50", "the U.S. 50", "Form W-2")
+  expect is_only_flagged("§ 101 and to a limit of {other}", "7 § 101")
+}

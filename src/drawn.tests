@@ -118,7 +118,7 @@ const own_title_forms: List<Text> = ["§_@", "§@(b)", "(§_@)", "in 2020,_§_@"
 
 const loose_forms: List<Text> = [
   "#_§§_@,_5", "§§@-30", "section_@_of_title_#", "Sections_@_and_5", "(secs._@_to_5)",
-  "titles_#_and_5",
+  "titles_#_and_5", "#_U.S.C._@", "(#_USC_@(a))", "Sec.@",
 ]
 
 // These are near misses, which name no section of the code.
