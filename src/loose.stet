@@ -2,6 +2,7 @@
 // a section needlessly costs a look, and missing one costs far more, so doubtful text counts.
 part of references
 
+const letters_and_digits = ascii_set_where(c => c is '0'..='9' | 'A'..='Z' | 'a'..='z')
 const citing_words: List<Text> = ["section", "sections", "sec", "secs", "title", "titles", "tit"]
 
 const list_joiners: List<Text> = [",", ";", "&", "/", "and", "or", "nor"]
@@ -24,9 +25,10 @@ const open_ends: List<Text> = ["et seq", "et. seq", "ff", "and following"]
 const name_joiners: List<Text> = ["of", "&", "("]
 
 // Whether the paragraph cites in a way that a Finder doesn't follow: by a list or a range, with a
-// title that may be misread, or in words such as "section 101 of title 12".
+// title that may be misread, or with no sign, as in "section 101" and "12 U.S.C. 101".
 pub fn has_loose_citation(paragraph: Str) -> Bool {
-  has_citation_in_words(paragraph) or signs_in(paragraph).any(sign => is_loose_at(paragraph, sign))
+  has_citation_without_sign(paragraph)
+    or signs_in(paragraph).any(sign => is_loose_at(paragraph, sign))
 }
 
 fn is_loose_at(paragraph: Str, sign: Int) -> Bool {
@@ -34,14 +36,20 @@ fn is_loose_at(paragraph: Str, sign: Int) -> Bool {
     or starts_list_or_range(paragraph[sign + "§".size..])
 }
 
-fn has_citation_in_words(paragraph: Str) -> Bool {
-  var previous: Str = ""
-  for word in paragraph.words() {
-    if starts_with_number(word) and ends_with_citing_word(previous) { return true }
-    previous = word
+fn has_citation_without_sign(paragraph: Str) -> Bool {
+  for at in 1..paragraph.size {
+    if paragraph[at] is '1'..='9' and not letters_and_digits.has(paragraph[at - 1]) {
+      before = paragraph[..at].trim_end()
+      if ends_with_citing_word(before) or ends_with_title_and_initials(before) { return true }
+    }
   }
 
   false
+}
+
+fn ends_with_title_and_initials(text: Str) -> Bool {
+  rest = without_initials(text)
+  rest.size < text.size and number_ending(rest) is not none
 }
 
 fn ends_with_citing_word(text: Str) -> Bool {
@@ -117,10 +125,13 @@ fn after_subdivision(text: Str) -> Str? {
   (try text.strip_prefix("(")).trim_start_chars(letters_and_digits).strip_prefix(")")
 }
 
-const letters_and_digits = ascii_set_where(c => c is '0'..='9' | 'A'..='Z' | 'a'..='z')
-
 // Whether the number that starts this text is the title of a citation, as in "12 U.S.C. § 101".
 fn starts_with_title(text: Str) -> Bool {
   sign = text.find_bytes("§") else return false
   is_title_number(without_initials(text[..sign].trim_end()))
+}
+
+fn last_word(text: Str) -> (Str, Str) {
+  (earlier, some(word)) = text.cut_last(' ') else return ("", text)
+  (earlier, word)
 }

@@ -201,16 +201,9 @@ fn without_initials(text: Str) -> Str {
 
   if letters >= 2 and number_ending(rest) is not none { return rest }
 
-  (earlier, word) = last_word(text)
-  if is_initials(word) { earlier } else { text }
+  earlier = text.trim_end_chars(capitals_and_periods)
+  earlier.strip_suffix(" ") else text
 }
-
-fn last_word(text: Str) -> (Str, Str) {
-  (earlier, some(word)) = text.cut_last(' ') else return ("", text)
-  (earlier, word)
-}
-
-fn is_initials(word: Str) -> Bool { word.bytes.skip(0, capitals_and_periods) == word.size }
 
 // Leaves out whatever is joined to the front of a word or a number, such as a bracket or a dash.
 fn alphanumeric_end(word: Str) -> Str {
