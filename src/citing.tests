@@ -40,7 +40,9 @@ fn each_start() -> (Text, Text) {
   (start, title)
 }
 
-fn each_subdivision() -> Text { each("", "(a)(1)", " (a) and (b)") }
+fn each_subdivision() -> Text {
+  each("", "(a-1)(2)", " (a) and (b)", " (relating to grants)")
+}
 
 fn each_list_joiner() -> Text {
   each(", ", "; ", " and ", ", or ", " AND/OR ", " nor ", " & ")

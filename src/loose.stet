@@ -3,10 +3,12 @@
 part of references
 
 const letters_and_digits = ascii_set_where(c => c is '0'..='9' | 'A'..='Z' | 'a'..='z')
+const brackets = ascii_set("()")
 const citing_words: List<Text> = ["section", "sections", "sec", "secs", "title", "titles", "tit"]
 
 const list_joiners: List<Text> = [",", ";", "&", "/", "and", "or", "nor"]
 
+// A range may be typeset with any kind of hyphen or dash, or a minus sign.
 const range_joiners: List<Text> = [
   "through",
   "thru",
@@ -99,7 +101,7 @@ fn starts_list_or_range(after_sign: Str) -> Bool {
     if after_any(rest, range_joiners) is some(later) {
       rest = later
       is_range = true
-    } else if (after_any(rest, list_joiners) else after_subdivision(rest)) is some(later) {
+    } else if (after_any(rest, list_joiners) else after_brackets(rest)) is some(later) {
       rest = later
       is_range = false
     } else if is_range {
@@ -120,9 +122,10 @@ fn after_any(text: Str, prefixes: [Text]) -> Str? {
   text[found.size..]
 }
 
-// A subdivision is a part of a section, such as (a) or (12).
-fn after_subdivision(text: Str) -> Str? {
-  (try text.strip_prefix("(")).trim_start_chars(letters_and_digits).strip_prefix(")")
+// Skips a subdivision such as (a), or an aside such as (relating to grants).
+fn after_brackets(text: Str) -> Str? {
+  inside = try text.strip_prefix("(")
+  inside[try inside.find_in(brackets)..].strip_prefix(")")
 }
 
 // Whether the number that starts this text is the title of a citation, as in "12 U.S.C. § 101".

@@ -116,3 +116,9 @@ test "any citation is found where it's printed" (cited: Citation, other: Citatio
   finder = Finder.new([cited, other])
   expect finder.references_in("See {cited}, and ({other}).", "1") == [cited, other]
 }
+
+test "any text can be read, wherever its signs fall" (pieces: List<Text>) {
+  paragraph = evenly_spaced(pieces.join("§"))
+  expect has_loose_citation(paragraph) succeeds
+  for sign in signs_in(paragraph) { expect citation_at(paragraph, "7", sign) succeeds }
+}
