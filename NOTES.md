@@ -5,11 +5,20 @@
   lapsed section does, so a section lapses by repeal as well as by sunset. The list says which.
 - **How far back does a sweep look?** All the way. A section that ended years ago is still listed,
   and so are the sections that still cite it. Today's date plays no part.
-- **Which ways of citing count?** The spec gives none, so README.md lists them. Any others are
-  read by those same rules: a number just before § is taken for a title, even in "in 2020 § 101", a
-  code's name of several words ("12 Del. C. § 101") hides its title, and one § cites one section, so
-  "§ 101-105" isn't a range and "§ 101 and 102" leaves out 102. None of these is listed to check by
-  hand, so rule 1 doesn't hold for a code that cites in these ways.
+- **Which ways of citing count?** The spec gives none, so README.md lists them. Others can be missed
+  with no warning, so rule 1 doesn't hold for a code that uses them. These are the known ones:
+  - A sign that's misread as another section that exists. "12 § 101 and § 102" and "12, § 102" are
+    taken for the section's own title's § 102, and "chapter 12 § 101" for 12 § 101.
+  - Other words, as in "s. 101", "subsection 101(a)", "12 Del. C. 101" and "between § 1 and § 5".
+- **Should a citation of another body of law be told apart?** It isn't. "12 C.F.R. § 101" is read as
+  12 § 101, and "§ 101 of the Banking Act" as the section's own title's, so either may raise a false
+  flag. Telling them apart needs the code's own name.
+- **Should a citation of a section that isn't in the files be checked by hand?** It is, since it may
+  be misread, or may have lapsed. That makes a long list if only some titles are given, or if the
+  code often cites federal law. The alternative is to name the titles to ignore.
+- **Should text that's nearly a record be refused?** It isn't. An indented "Sunset: 2027-06-30" or
+  "sunset: 2027-02-30" is text, and so is a record after a lone carriage return in a line of text,
+  so that sunset is lost with no warning. Refusing them would refuse some real text too.
 - **Can a repeal be called off before it takes effect?** Not here. A repeal takes effect on its
   repealer's enactment date, and a repeal that's dated before its target's enactment is refused.
 - **What if two sections repealed it, and the later act repeals only one?** If that act states the
@@ -32,7 +41,11 @@
 - Only a section's text is scanned, and not its heading. A citation can't span two paragraphs, and a
   record ends a paragraph as a blank line does.
 - A citation in words is "section", "sections", "sec", "secs", "title", "titles" or "tit", in any
-  case and with or without a period, and then a space and a number.
+  case, and then a period or a space or both, and a number.
+- Citations that each have their own sign, as in "§ 101, § 102", are followed and aren't a list. Any
+  other number after a citation and a comma, "and" or "or" makes a list, even in "§ 101, 30 days".
+- A title is doubtful if it's the number of the section just cited, or if words with capitals, other
+  than one set of initials, stand between it and the sign. "See" isn't such a word.
 - The letters in a number are compared exactly, so § 45a and § 45A are different sections.
 - A repeal or a revival happens once. It stands if the act that made it expires or is repealed, and
   reviving a repealer doesn't repeal anything again.

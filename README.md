@@ -31,7 +31,9 @@ Sections whose repealer is repealed: 2
 ```
 
 Each status is as of the day before the chosen date. The exit code is 0 for a list, 1 for a mistake
-in the titles, 2 for a bad command line or an unreadable file, and 3 if the list couldn't be written.
+in the titles, 2 for a bad command line or an unreadable file, and 3 if the list couldn't be written
+(141 for a closed pipe).
+
 A million sections (1.1 GB) took about 4 seconds and 2 GB of memory on four cores.
 
 ## A title's file
@@ -58,10 +60,17 @@ A title number is digits and then any capitals (`12`, `2A`). A section number is
 with a period or a hyphen only before a digit (`101`, `101a`, `3.5`, `2000e-2`). Both start with a
 digit from 1 to 9.
 
-In text, `12 § 101`, `12 § 101(a)` and `12 U.S.C. § 101` all cite the same section, however they're
-spaced or wrapped. With no number before it, `§ 101` is in the section's own title. Lists and ranges
-(`§§ 101-105`) and citations in words (`section 101 of title 12`) aren't followed, so a section that
-has one is listed to be checked by hand.
+In text, `12 § 101`, `12 § 101(a)` and `12 U.S.C. § 101` all cite the same section, however their
+parts are spaced or wrapped. With no number before it, `§ 101` is in the section's own title.
+
+These aren't followed, so a section that has one is listed to be checked by hand:
+- A list or a range: `§§ 101-105`, `§ 101 and 102`, `§ 101 through 105` or `§ 101 et seq.`
+- A citation with no sign: `section 101 of title 12` or `12 U.S.C. 101`.
+- A title that may be misread: `12 Del. C. § 101` or `§ 12 AND § 101`.
+- A sign that names no section in the files given, as `in 2020 § 101` doesn't.
+
+Such a section may also be flagged for what it seems to cite, so check its flags too. NOTES.md has
+the ways of citing that are still missed.
 
 ## What's proved, and what's tested
 
@@ -87,8 +96,10 @@ Proved:
   it cites is found, other than itself and those that it repeals. No section is among the flags
   twice. That each find ends up as a flag rests on the check below. That nothing else is flagged is
   only tested.
-- **Checking by hand.** A section is among these if any of its paragraphs has a list, a range or a
-  citation in words. Recognizing those, and that no other section is listed, are only tested.
+- **Checking by hand.** No section sign is passed over: it's read as citing a section in the files,
+  or the section that has it is listed. A section is also listed if a list, a range, a doubtful
+  title or a citation with no sign is recognized in any of its paragraphs. Recognizing those, and
+  that no other section is listed, are only tested.
 - **Repealed repealers.** An act is said to revive the original exactly when it states that. That
   every such act is shown is only tested.
 - **No partial list.** Nothing of a list is written unless every file was read and accepted, and the
