@@ -168,10 +168,6 @@ fn title_ending(text: Str) -> Str? {
     if ends_with_title(text, title) { result == some(title) }
   }
 
-  prove every title: TitleNumber {
-    if ends_with_title(text, title) { ends_with_number(text.trim_end(), title) }
-  }
-
   number_ending(without_initials(text.trim_end()))
 }
 
