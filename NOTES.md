@@ -1,28 +1,14 @@
 # Notes
 
 ## Open questions
-- **Do sections that cite a repealed section need review?** The spec says that everything citing a
-  lapsed section does, so a section lapses by repeal as well as by sunset. The list says which.
-- **How far back does a sweep look?** All the way. A section that ended years ago is still listed,
-  and so are the sections that still cite it. Today's date plays no part.
 - **Which ways of citing count?** The spec gives none, so README.md lists them. Others can be missed
   with no warning, so rule 1 doesn't hold for a code that uses them. These are the known ones:
   - A sign that's misread as another section that exists. "12 § 101 and § 102" and "12, § 102" are
     taken for the section's own title's § 102, and "chapter 12 § 101" for 12 § 101.
   - Other words, as in "s. 101", "subsection 101(a)", "12 Del. C. 101" and "between § 1 and § 5".
-- **Should a citation of another body of law be told apart?** It isn't. "12 C.F.R. § 101" is read as
-  12 § 101, and "§ 101 of the Banking Act" as the section's own title's, so either may raise a false
-  flag. Telling them apart needs the code's own name.
-- **Should a citation of a section that isn't in the files be checked by hand?** It is, since it may
-  be misread, or may have lapsed. That makes a long list if only some titles are given, or if the
-  code often cites federal law. The alternative is to name the titles to ignore.
 - **Should text that's nearly a record be refused?** It isn't. An indented "Sunset: 2027-06-30" or
   "sunset: 2027-02-30" is text, and so is a record after a lone carriage return in a line of text,
   so that sunset is lost with no warning. Refusing them would refuse some real text too.
-- **Can a repeal be called off before it takes effect?** Not here. A repeal takes effect on its
-  repealer's enactment date, and a repeal that's dated before its target's enactment is refused.
-- **What if two sections repealed it, and the later act repeals only one?** If that act states the
-  revival, the section is revived: the latest word of the legislature wins.
 
 ## Rules that must always hold
 1. Every section that incorporates a lapsing section is on the review list.
@@ -35,6 +21,9 @@
 6. If a title can't be read, or its records don't make sense, I'm told, and get no partial list.
 
 ## Other rules
+- A sweep looks back without limit. A section that ended years ago is still listed, and so are the
+  sections that still cite it. Today's date plays no part.
+- A repeal is a lapse, just as a sunset is. The list says which it was.
 - Only a direct citation raises a flag. Citing a flagged section doesn't.
 - A section is flagged whatever its own status, which the list shows.
 - A section isn't flagged for citing itself, or a section that it repeals.
@@ -46,7 +35,13 @@
   other number after a citation and a comma, "and" or "or" makes a list, even in "§ 101, 30 days".
 - A title is doubtful if it's the number of the section just cited, or if words with capitals, other
   than one set of initials, stand between it and the sign. "See" isn't such a word.
+- A citation of a section that isn't in the files is checked by hand, even if its title wasn't given.
+- A citation of another body of law isn't told apart, even if that raises a false flag.
+  "12 C.F.R. § 101" is read as 12 § 101, and "§ 101 of the Banking Act" as the section's own title's.
 - The letters in a number are compared exactly, so § 45a and § 45A are different sections.
+- A repeal takes effect on its repealer's enactment, and can't be called off. One that's dated before
+  its target's enactment is refused.
+- A stated revival wins, even though a second, earlier repealer still stands.
 - A repeal or a revival happens once. It stands if the act that made it expires or is repealed, and
   reviving a repealer doesn't repeal anything again.
 - A repeal wins over a revival on the same day, and no revival outlasts a sunset.
