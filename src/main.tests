@@ -69,6 +69,50 @@ test "a section may have no heading" with scenarios {
   })
 }
 
+fn section(heading: Str, lines: Str = "") -> Text {
+  "\nsection: {heading}\nenacted: 2000-01-01\n{lines}"
+}
+
+// In this title, § 101 lapses.
+const title_12 = "title: 12\n"
+  + section("100 Definitions")
+  + section("101 Grants", "sunset: 2027-06-30\n")
+  + section("105 Audits")
+
+const title_7 = "title: 7\n" + section("100 Scope") + section("101 Rates")
+
+// Sweeps files that are named for their titles.
+fn run_on(titles: [(Int, Text)]) -> CommandResult {
+  for (number, text) in titles { write_file("{number}.txt", text) }
+  run_command("--before 2028-01-01 {titles.map(((number, _)) => "{number}.txt").join(" ")}")
+}
+
+// The outcome when one section lapses, and the others that are listed are in force.
+fn listing(by_hand: [Str], flagged: [Str] = [], lapsed: Str = "12 § 101") -> CommandResult {
+  cites = "    cites {lapsed} [sunset 2027-06-30]\n"
+  CommandResult {
+    stdout: "Review list, through 2027-12-31\n"
+      + "\nLapsing sections: 1\n  {lapsed} Grants [sunset 2027-06-30]\n"
+      + "\nSections to review: {flagged.size}\n"
+      + flagged.map(name => "  {name} [in force]\n{cites}").join("")
+      + "\nSections with citations to check by hand: {by_hand.size}\n"
+      + by_hand.map(name => "  {name} [in force]\n").join("")
+      + "\nSections whose repealer is repealed: 0\n",
+  }
+}
+
+test "a sign with no title is checked by hand after another title's citation" with scenarios {
+  citing = section("1 Exempt income", "  Income under 12 § 100 and § 101 is exempt.\n")
+    + section("2 Two paragraphs", "  Terms are as in 12 § 100.\n\n  Tax is due as in § 101.\n")
+    + section("3 Own title first", "  Tax under § 101 and 12 § 100 is due.\n")
+    + section("4 Both lists", "  Income under 12 § 101, but not § 100, is exempt.\n")
+    + section("5 Own title named", "  Tax under 7 § 100 and § 101 is due.\n")
+  scenarios.run(main, autostart: false, () => {
+    expect run_on([(12, title_12), (7, title_7 + citing)])
+      == listing(["7 § 1 Exempt income", "7 § 4 Both lists"], flagged: ["7 § 4 Both lists"])
+  })
+}
+
 fn refusal(exit_code: u8, messages: [Str]) -> CommandResult {
   CommandResult { exit_code, stderr: messages.map(message => "sunset-sweep: {message}\n").join("") }
 }
