@@ -83,6 +83,12 @@ test "a section that's cited straight after another" {
   expect is_listed("{start} {each("12", "1-12")}{each(" ", " AND ", " OR\n  ")}§ 101", "7 § 101")
 }
 
+test "a section whose title was last named earlier in its paragraph" {
+  start = each("12 §", "12 U.S.C. §", "§ 105 and 12 §")
+  gap = each(" and ", "(a), ", ". It's read with\n  ", ", 7 § 105 or ", " (but not ")
+  expect is_listed("{start} 101{gap}§ 102", each("12 § 102", "7 § 102"))
+}
+
 test "a section that's cited after a year, or in a range with a hyphen" {
   expect is_listed(each("what in 2020 § 101 said", "§ 101-105"), "7 § 101")
 }

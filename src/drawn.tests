@@ -13,11 +13,14 @@ pub data Law {
   sunset: Int?,
   repeals: List<Int> = [],
   revives: List<Int> = [],
-  cites: List<Int> = [],
+  paragraphs: List<List<Cite>> = [],
   cites_loosely: List<Int> = [],
   nearly_cites: List<Int> = [],
   copies: Int = 1,  // how many times it's written out
 }
+
+// A citation that's followed. Only one of the section's own title may leave the title out.
+pub data Cite { id: Int, has_title: Bool }
 
 pub fn name(id: Int) -> Text { "{titles[id / 3]} § {numbers[id % 3]}" }
 
@@ -35,10 +38,11 @@ pub fn draw_laws(edit rng: Rng) -> List<Law> {
     for other in 0..section_count {
       may_repeal = other != id and laws[other].enacted <= laws[id].enacted
       if may_repeal and rng.below(4) == 0 { laws[id].repeals.push(other) }
-      if rng.below(4) == 0 { laws[id].cites.push(other) }
       if rng.below(20) == 0 { laws[id].cites_loosely.push(other) }
       if rng.below(20) == 0 { laws[id].nearly_cites.push(other) }
     }
+
+    laws[id].paragraphs = draw_paragraphs(id, edit rng)
   }
 
   for id in 0..section_count {
@@ -51,6 +55,19 @@ pub fn draw_laws(edit rng: Rng) -> List<Law> {
   }
 
   laws
+}
+
+fn draw_paragraphs(id: Int, edit rng: Rng) -> List<List<Cite>> {
+  var paragraphs = List.filled(2, List<Cite>())
+  for other in 0..section_count {
+    if rng.below(4) == 0 {
+      has_title = other / 3 != id / 3 or rng.below(2) == 0
+      paragraphs[rng.below(2)].push(Cite { id: other, has_title })
+    }
+  }
+
+  for edit cites in paragraphs { rng.shuffle(edit cites) }
+  paragraphs
 }
 
 // Changes a record at random. That may be a mistake or not, which is for the model to say.
@@ -91,11 +108,7 @@ fn section_text(law: Law, id: Int, edit rng: Rng) -> Text {
   for other in law.repeals { lines.push("repeals: {name(other)}\n") }
   for other in law.revives { lines.push("revives: {name(other)}\n") }
 
-  for other in law.cites {
-    forms = if other / 3 == id / 3 { full_forms + own_title_forms } else { full_forms }
-    lines.push(sentence(forms, other, edit rng))
-  }
-
+  for cites in law.paragraphs { lines.push(paragraph(cites, edit rng)) }
   for other in law.cites_loosely { lines.push(sentence(loose_forms, other, edit rng)) }
   for other in law.nearly_cites { lines.push(sentence(stray_forms, other, edit rng)) }
   for _ in 0..2 {
@@ -140,7 +153,17 @@ const stray_forms: List<Text> = [
 const decoy_forms: List<Text> = ["#_@", "subsection_@", "section\n\n  @"]
 
 const spaces: List<Text> = [" ", " ", "   ", "\t", "\u{a0}", "\n  ", "\r\n\t"]
-const endings: List<Text> = [".\n", ", too.\n", "\n", ".\n\n", "\n \n"]
+const endings: List<Text> = [".\n", ", too.\n", "\n"]
+const blank_lines: List<Text> = ["\n", " \n"]
+
+fn paragraph(cites: [Cite], edit rng: Rng) -> Text {
+  var text = ""
+  for cite in cites {
+    text.add(sentence(if cite.has_title { full_forms } else { own_title_forms }, cite.id, edit rng))
+  }
+
+  text + pick(blank_lines, edit rng)
+}
 
 fn sentence(forms: [Text], id: Int, edit rng: Rng) -> Text {
   form = pick(forms, edit rng).replace("#", titles[id / 3]).replace("@", numbers[id % 3])

@@ -26,6 +26,16 @@ fn status(laws: [Law], id: Int, last_year: Int) -> Text {
   "in force"
 }
 
+fn needs_checking(law: Law, id: Int) -> Bool {
+  for cites in law.paragraphs {
+    for at, cite in cites {
+      if not cite.has_title and cites[..at].any(earlier => earlier.id / 3 != id / 3) { return true }
+    }
+  }
+
+  law.cites_loosely.size > 0 or law.nearly_cites.size > 0
+}
+
 fn part(label: Str, entries: [Text]) -> Text { "\n{label}: {entries.size}\n{entries.join("")}" }
 
 pub fn model_list(laws: [Law], last_year: Int) -> Text {
@@ -33,12 +43,12 @@ pub fn model_list(laws: [Law], last_year: Int) -> Text {
   statuses = ids.map(id => status(laws, id, last_year))
   entries = ids.map(id => "  {name(id)} {heading(id)} [{statuses[id]}]\n")
   lapsed = ids.filter(id => statuses[id].contains("sunset") or statuses[id].contains("repealed"))
-  loose = ids.filter(id => laws[id].cites_loosely.size > 0 or laws[id].nearly_cites.size > 0)
+  loose = ids.filter(id => needs_checking(laws[id], id))
 
   var flagged = List<Text>(), followed = List<Text>()
   for id, law in laws {
-    cites =
-      lapsed.filter(other => law.cites.has(other) and other != id and not law.repeals.has(other))
+    cited = law.paragraphs.flatten().map(cite => cite.id)
+    cites = lapsed.filter(other => cited.has(other) and other != id and not law.repeals.has(other))
     if cites.size > 0 {
       lines = cites.map(other => "    cites {name(other)} [{statuses[other]}]\n")
       flagged.push(entries[id] + lines.join(""))
@@ -121,7 +131,7 @@ fn misfits(laws: [Law], id: Int) -> List<Text> {
 
 test "slips make every kind of mistake, and sometimes none" {
   var outcomes = List<Text>()
-  for seed in 0..100 {
+  for seed in 0..500 {
     var rng = random.new(u64(seed))
     var laws = draw_laws(edit rng)
     add_slip(edit laws, edit rng)
