@@ -3,7 +3,7 @@
 ## Open questions
 - **Which ways of citing count?** The spec gives none, so README.md lists them. Others can be missed
   with no warning, so rule 1 doesn't hold for a code that uses them. These are the known ones:
-  - A sign that's misread as another section that exists. "12 § 101 and § 102" and "12, § 102" are
+  - A sign that's misread as another section that exists. "12, § 102" is
     taken for the section's own title's § 102, and "chapter 12 § 101" for 12 § 101.
   - Other words, as in "s. 101", "subsection 101(a)", "12 Del. C. 101" and "between § 1 and § 5".
 - **Should text that's nearly a record be refused?** It isn't. An indented "Sunset: 2027-06-30" or

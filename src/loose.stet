@@ -33,6 +33,20 @@ pub fn has_loose_citation(paragraph: Str) -> Bool {
     or signs_in(paragraph).any(sign => is_loose_at(paragraph, sign))
 }
 
+// Whether a sign with no title, which is read as the section's own title's, may mean another's, as
+// the second does in "12 § 100 and § 101".
+pub fn may_mean_another_title(paragraph: Str, own_title: Str) -> Bool {
+  var has_cited_another = false
+  for sign in signs_in(paragraph) {
+    match title_ending(paragraph[..sign]) {
+      some(title) => if title != own_title { has_cited_another = true }
+      none => if has_cited_another { return true }
+    }
+  }
+
+  false
+}
+
 fn is_loose_at(paragraph: Str, sign: Int) -> Bool {
   has_doubtful_title(paragraph[..sign].trim_end())
     or starts_list_or_range(paragraph[sign + "§".size..])

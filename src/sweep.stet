@@ -6,7 +6,9 @@ import time { Date }
 import ./citation { Citation }
 import ./code { Code }
 import ./flags { Board, Find, Flag, Flags, flag, is_flagged, raised_flags }
-import ./references { Finder, citation_at, has_loose_citation, is_cited, is_cited_at, signs_in }
+import ./references {
+  Finder, citation_at, has_loose_citation, is_cited, is_cited_at, may_mean_another_title, signs_in,
+}
 import ./rules { has_lapsed, sections_of }
 import ./title { Section }
 
@@ -112,7 +114,9 @@ fn lapsed_in(code: Code, sections: [Section], day: Date) -> List<Citation> {
 }
 
 spec fn cites_loosely(section: Section) -> Bool {
-  any paragraph in section.paragraphs { has_loose_citation(paragraph) }
+  any paragraph in section.paragraphs {
+    has_loose_citation(paragraph) or may_mean_another_title(paragraph, section.citation.title)
+  }
 }
 
 spec fn needs_checking(all: [Section], section: Section) -> Bool {
@@ -139,8 +143,11 @@ fn loosely_citing_in(code: Code, sections: [Section]) -> List<Citation> {
 fn is_doubtful(code: Code, section: Section) -> Bool {
   claim if needs_checking(sections_of(code.titles), section) { result }
 
+  own_title = section.citation.title
   section.paragraphs.any(
-    text => has_loose_citation(text) or has_stray_sign(code, text, section.citation.title)
+    text => has_loose_citation(text)
+      or may_mean_another_title(text, own_title)
+      or has_stray_sign(code, text, own_title)
   )
 }
 
