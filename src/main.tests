@@ -113,6 +113,18 @@ test "a sign with no title is checked by hand after another title's citation" wi
   })
 }
 
+test "a title after a word such as chapter, or before a comma, is checked by hand" with scenarios {
+  title_5 = "title: 5\n" + section("101 Agencies")
+  in_12 = section("200 Reports", "  A grant under chapter 5 § 101 is reported.\n")
+    + section("201 Notices", "  After July 1, 2026, § 101 applies to lenders.\n")
+    + section("202 Forms", "  Each counterpart 5 § 101 names is filed.\n")
+  in_7 = section("1 Exempt income", "  Income under 12, § 101 is exempt.\n")
+  scenarios.run(main, autostart: false, () => {
+    expect run_on([(5, title_5), (12, title_12 + in_12), (7, title_7 + in_7)])
+      == listing(["7 § 1 Exempt income", "12 § 200 Reports"], flagged: ["12 § 201 Notices"])
+  })
+}
+
 fn refusal(exit_code: u8, messages: [Str]) -> CommandResult {
   CommandResult { exit_code, stderr: messages.map(message => "sunset-sweep: {message}\n").join("") }
 }
