@@ -89,6 +89,17 @@ test "a section whose title was last named earlier in its paragraph" {
   expect is_listed("{start} 101{gap}§ 102", each("12 § 102", "7 § 102"))
 }
 
+test "a section that's cited after the number of its chapter, part or article" {
+  word = each("chapter", "subchapter", "part", "article", "ch.", "art.")
+  written = each(copy word, word.upper_ascii(), "(" + word[..1].upper_ascii() + word[1..])
+  expect is_listed("{written}{each(" ", "\n  ")}12 {each("", "U.S.C. ")}§ 101", "7 § 101")
+}
+
+test "a section whose title is set off by a comma" {
+  before = each("", "(", "§ 105 of ", "§ 105(", "§ 105:")
+  expect is_listed("{before}12{each(", ", ",", " , ", ",\n  ")}§ 101", "12 § 101")
+}
+
 test "a section that's cited after a year, or in a range with a hyphen" {
   expect is_listed(each("what in 2020 § 101 said", "§ 101-105"), "7 § 101")
 }
@@ -114,6 +125,16 @@ test "other words before a sign don't put its title in doubt" {
   before =
     each("30 days under", "2020. Under", "(12) Under", "the Banking Act,", "§ 12 See", "part 2 of")
   expect is_only_flagged("{before} § 101", "7 § 101")
+}
+
+test "a number and a comma aren't a title unless the files have it, and nor is a section" {
+  before = each("July 1, 2026", "5", "112", "12A", "§ 12", "7 § 12")
+  expect is_only_flagged("{before}, § 101", "7 § 101")
+}
+
+test "other words before a title don't put it in doubt" {
+  before = each("each counterpart", "this chapter.", "in part,", "the start.", "such", "art")
+  expect is_only_flagged("{before} 12 § 101", "12 § 101")
 }
 
 expect is_only_flagged("2 See A § 101", "7 § 101")

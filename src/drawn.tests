@@ -19,8 +19,9 @@ pub data Law {
   copies: Int = 1,  // how many times it's written out
 }
 
-// A citation that's followed. Only one of the section's own title may leave the title out.
-pub data Cite { id: Int, has_title: Bool }
+// A citation that's followed. Only one of the section's own title may leave the title out. A
+// doubtful one is also checked by hand.
+pub data Cite { id: Int, has_title: Bool, is_doubtful: Bool }
 
 pub fn name(id: Int) -> Text { "{titles[id / 3]} § {numbers[id % 3]}" }
 
@@ -62,7 +63,7 @@ fn draw_paragraphs(id: Int, edit rng: Rng) -> List<List<Cite>> {
   for other in 0..section_count {
     if rng.below(4) == 0 {
       has_title = other / 3 != id / 3 or rng.below(2) == 0
-      paragraphs[rng.below(2)].push(Cite { id: other, has_title })
+      paragraphs[rng.below(2)].push(Cite { id: other, has_title, is_doubtful: rng.below(10) == 0 })
     }
   }
 
@@ -124,10 +125,20 @@ pub fn first_line(id: Int) -> Text { "section: {numbers[id % 3]} {heading(id)}" 
 // In these, # stands for a title's number, @ for a section's, and _ for any kind of space.
 const full_forms: List<Text> = [
   "#_§_@", "#§@", "#_§_@(a)(1)", "(#_§_@)", "“#_§_@”", "this—#_§_@", "#_U.S.C._§_@", "#_VSA_§@",
-  "#_§_@-based rules", "#_U._S._C._§_@", "#U.S.C.§@",
+  "#_§_@-based rules", "#_U._S._C._§_@", "#U.S.C.§@", "counterpart_#_§_@",
 ]
 
-const own_title_forms: List<Text> = ["§_@", "§@(b)", "(§_@)", "in 2020,_§_@", "A_§_@"]
+const own_title_forms: List<Text> = ["§_@", "§@(b)", "(§_@)", "in 2020,_§_@", "A_§_@", "21,_§_@"]
+
+const doubtful_full_forms: List<Text> = ["chapter_#_§_@", "(Art.#§@)", "PART_#_U.S.C._§_@"]
+const doubtful_own_title_forms: List<Text> = ["#,_§_@", "(12,§@)"]
+
+table forms_of(has_title: Bool, is_doubtful: Bool) -> [Text] {
+  true  | false => full_forms
+  true  | true  => doubtful_full_forms
+  false | false => own_title_forms
+  false | true  => doubtful_own_title_forms
+}
 
 const loose_forms: List<Text> = [
   "#_§§_@,_5", "§§@-30", "section_@_of_title_#", "Sections_@_and_5", "(secs._@_to_5)",
@@ -159,7 +170,7 @@ const blank_lines: List<Text> = ["\n", " \n"]
 fn paragraph(cites: [Cite], edit rng: Rng) -> Text {
   var text = ""
   for cite in cites {
-    text.add(sentence(if cite.has_title { full_forms } else { own_title_forms }, cite.id, edit rng))
+    text.add(sentence(forms_of(cite.has_title, cite.is_doubtful), cite.id, edit rng))
   }
 
   text + pick(blank_lines, edit rng)

@@ -29,6 +29,7 @@ fn status(laws: [Law], id: Int, last_year: Int) -> Text {
 fn needs_checking(law: Law, id: Int) -> Bool {
   for cites in law.paragraphs {
     for at, cite in cites {
+      if cite.is_doubtful { return true }
       if not cite.has_title and cites[..at].any(earlier => earlier.id / 3 != id / 3) { return true }
     }
   }

@@ -69,4 +69,10 @@ test "one loose citation in any paragraph lists a section to check, once, in the
   expect sweep(code, year(2020)).loosely_citing == [cite("9 § 9"), cite("9 § 10"), cite("10 § 1")]
 }
 
+test "a title before a comma is doubtful even if its file has no sections" {
+  citing = "title: 7\nsection: 1\nenacted: 2000-01-01\n  See 12, § 1."
+  expect sweep(code_of([citing, "title: 12"]), year(2020)).loosely_citing == [cite("7 § 1")]
+  expect sweep(code_of([citing]), year(2020)).loosely_citing.is_empty()
+}
+
 expect sweep(code_of([]), year(2020)) == Findings { lapsed: [], flags: [], loosely_citing: [] }
