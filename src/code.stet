@@ -8,9 +8,9 @@ import ./rules {
   repeals_of, revivals_of, sections_of,
 }
 import ./status { Act, History, Status, order_of_records_is_ignored, stands }
-import ./title { Section }
+import ./title { Section, Title }
 
-pub type Code { pub readonly titles: List<List<Section>>, histories: Map<Citation, History> }
+pub type Code { pub readonly titles: List<Title>, histories: Map<Citation, History> }
   claim is_sound(sections_of(@titles))
   // Every act in every title is in the history of each section that it names, and nothing else is.
   claim are_histories_of(@histories, sections_of(@titles))
@@ -45,7 +45,7 @@ Conflict is Shown {
   }
 }
 
-pub fn Code.link(take titles: List<List<Section>>) -> Code fails Conflicts {
+pub fn Code.link(take titles: List<Title>) -> Code fails Conflicts {
   // A code is refused exactly when its records don't make sense, and never without a reason.
   claim succeeds == is_sound(sections_of(titles))
   claim if fails Conflicts(conflicts) { not conflicts.all.is_empty() }
@@ -127,7 +127,7 @@ pub proof fn order_of_sections_is_ignored(a: Code, b: Code, day: Date) {
 
 // Starts each section's history with its own dates. It fails if there are duplicates, since the
 // other checks would go by whichever came last.
-fn own_histories(titles: [List<Section>]) -> Map<Citation, History> fails Conflicts {
+fn own_histories(titles: [Title]) -> Map<Citation, History> fails Conflicts {
   claim if fails Conflicts(found) { not found.all.is_empty() }
   claim succeeds == sections_of(titles).all_distinct(section => section.citation)
   claim if succeeds {
@@ -135,14 +135,14 @@ fn own_histories(titles: [List<Section>]) -> Map<Citation, History> fails Confli
   }
 
   var histories = Map<Citation, History>(), conflicts = List<Conflict>()
-  for title_at, sections in titles {
+  for title_at, title in titles {
     spec earlier = sections_of(titles[..title_at])
 
     invariant conflicts.is_empty() == earlier.all_distinct(section => section.citation)
     invariant if conflicts.is_empty() { has_own_histories(histories, earlier) }
 
-    for at, section in sections {
-      spec done = earlier + sections[..at]
+    for at, section in title.sections {
+      spec done = earlier + title.sections[..at]
 
       invariant has_only(histories, done)
       invariant every each in done { histories.has(each.citation) }
@@ -162,15 +162,19 @@ fn own_histories(titles: [List<Section>]) -> Map<Citation, History> fails Confli
   histories
 }
 
-fn record_all_acts(edit histories: Map<Citation, History>, titles: [List<Section>]) {
+fn record_all_acts(edit histories: Map<Citation, History>, titles: [Title]) {
   claim every cited, _ in histories { (old histories).has(cited) }
   claim has_acts(old histories, histories, sections_of(titles))
 
-  for title_at, sections in titles {
+  for title_at, title in titles {
     invariant has_acts(old histories, histories, sections_of(titles[..title_at]))
 
-    for at, section in sections {
-      invariant has_acts(old histories, histories, sections_of(titles[..title_at]) + sections[..at])
+    for at, section in title.sections {
+      invariant has_acts(
+        old histories,
+        histories,
+        sections_of(titles[..title_at]) + title.sections[..at],
+      )
 
       record_acts(edit histories, section)
     }
@@ -227,15 +231,15 @@ fn record_acts(edit histories: Map<Citation, History>, section: Section) {
   }
 }
 
-fn misfits(titles: [List<Section>], histories: Map<Citation, History>) -> List<Conflict> {
+fn misfits(titles: [Title], histories: Map<Citation, History>) -> List<Conflict> {
   claim result.is_empty() == every act in sections_of(titles) { agrees_with(histories, act) }
 
   var conflicts = List<Conflict>()
-  for sections in titles {
+  for title in titles {
     spec had_none = conflicts.is_empty()
-    for at, section in sections {
+    for at, section in title.sections {
       invariant conflicts.is_empty()
-        == (had_none and every act in sections[..at] { agrees_with(histories, act) })
+        == (had_none and every act in title.sections[..at] { agrees_with(histories, act) })
 
       reasons = conflicts_of(section, histories)
       conflicts.append(reasons.map(reason => Conflict { section: section.citation, reason }))

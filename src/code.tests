@@ -1,7 +1,7 @@
 import ./helpers { cite, one_section, year }
 
 // Title 1 has the original, and title 2 repeals it in 2010.
-fn with_repeal(later: [List<Section>]) -> Code {
+fn with_repeal(later: [Title]) -> Code {
   Code.link([one_section(1, 2000), one_section(2, 2010, "repeals: 1 § 1")] + later)
 }
 

@@ -1,13 +1,13 @@
 import time { Date }
 import ./citation { Citation }
-import ./title { Section, parse_title }
+import ./title { Title, parse_title }
 
 pub fn cite(text: Str) -> Citation { Citation.parse(text) else panic("not a citation") }
 
 pub fn year(number: Int) -> Date { Date.of(number, 1, 1) else panic("no such year") }
 
 // A title with only a section 1.
-pub fn one_section(title_number: Int, enacted: Int, records: Str = "") -> List<Section> {
+pub fn one_section(title_number: Int, enacted: Int, records: Str = "") -> Title {
   parse_title("title: {title_number}\nsection: 1\nenacted: {enacted}-01-01\n{records}") catch e {
     panic("{e.problem.message}")
   }

@@ -7,7 +7,7 @@ import time { Date }
 import ./code { Code }
 import ./report { review_list }
 import ./sweep { sweep }
-import ./title { Section, parse_title }
+import ./title { Title, parse_title }
 
 // Lists the sections that lapse before a date, and the sections that cite them.
 data Options {
@@ -29,12 +29,12 @@ type Complaints { all: List<Complaint> }
 
 // A failure is returned as a value, so that what's reported doesn't depend on which worker is
 // first.
-type Reading = read(List<Section>) | refused(Complaint)
+type Reading = read(Title) | refused(Complaint)
 
 fn read_title(file: cli.File) -> Reading {
-  claim if result is :read(sections) {
+  claim if result is :read(title) {
     any io.read_text(path, _) returned text {
-      path == file.path() and parse_title(text) succeeds and identical(parse_title(text), sections)
+      path == file.path() and parse_title(text) succeeds and identical(parse_title(text), title)
     }
   }
 
@@ -42,12 +42,12 @@ fn read_title(file: cli.File) -> Reading {
     return :refused(Complaint { exit_code: unreadable, message: e.unquoted() })
   }
 
-  sections = parse_title(text) catch mistake {
+  title = parse_title(text) catch mistake {
     message = "{file.path()}:{mistake.line}: {mistake.problem.message}"
     return :refused(Complaint { exit_code: bad_code, message })
   }
 
-  :read(sections)
+  :read(title)
 }
 
 fn read_code(files: [cli.File]) -> Code fails Complaints {
@@ -55,15 +55,15 @@ fn read_code(files: [cli.File]) -> Code fails Complaints {
   claim if succeeds { result.titles.size == files.size }
   claim if succeeds {
     every at, file in files {
-      any read_title(named) returned :read(sections) {
-        named == file and identical(sections, result.titles[at])
+      any read_title(named) returned :read(title) {
+        named == file and identical(title, result.titles[at])
       }
     }
   }
 
   claim if fails Complaints(complaints) { not complaints.all.is_empty() }
 
-  var titles = List<List<Section>>(), complaints = List<Complaint>()
+  var titles = List<Title>(), complaints = List<Complaint>()
   readings = cores.map(files, read_title)
   prove every at, file in files {
     any read_title(named) returned each { named == file and identical(each, readings[at]) }
@@ -72,13 +72,12 @@ fn read_code(files: [cli.File]) -> Code fails Complaints {
   spec all = readings
   for done, reading in take readings {
     invariant if complaints.is_empty() {
-      titles.size == done and every at in 0..done {
-        all[at] is :read(sections) and identical(sections, titles[at])
-      }
+      titles.size == done
+        and every at in 0..done { all[at] is :read(title) and identical(title, titles[at]) }
     }
 
     match take reading {
-      :read(sections) => titles.push(sections)
+      :read(title) => titles.push(title)
       :refused(complaint) => complaints.push(complaint)
     }
   }

@@ -27,8 +27,8 @@ pub fn repealed_repealers(code: Code, last_day: Date) -> List<Chain> {
   }
 
   var chains = List<Chain>()
-  for sections in code.titles {
-    for section in sections {
+  for title in code.titles {
+    for section in title.sections {
       steps = steps_from(code, section.citation, last_day)
       if not steps.is_empty() { chains.push(Chain { original: section.citation, steps }) }
     }

@@ -12,8 +12,8 @@ type Report { code: read Code, last_day: Date, headings: Map<Citation, Str> }
 
 pub fn review_list(code: Code, findings: Findings, last_day: Date) -> Text {
   var headings = Map<Citation, Str>()
-  for sections in code.titles {
-    for section in sections { headings[section.citation] = section.heading }
+  for title in code.titles {
+    for section in title.sections { headings[section.citation] = section.heading }
   }
 
   report = Report { code, last_day, headings }

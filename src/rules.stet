@@ -3,9 +3,9 @@
 import time { Date }
 import ./citation { Citation }
 import ./status { Act, History }
-import ./title { Section }
+import ./title { Section, Title }
 
-pub spec fn sections_of(titles: [List<Section>]) -> [Section] { titles.flat_map(title => title) }
+pub spec fn sections_of(titles: [Title]) -> [Section] { titles.flat_map(title => title.sections) }
 
 pub spec fn repeals_of(all: [Section], cited: Citation) -> [Act] {
   all.filter(act => act.repeals.has(cited)).map(act => Act { by: act.citation, date: act.enacted })

@@ -97,7 +97,7 @@ fn all_lapsed(code: Code, day: Date) -> List<Citation> {
     result.has(section.citation) == has_lapsed(all, section, day)
   }
 
-  cores.map(code.titles, sections => lapsed_in(code, sections, day)).flatten()
+  cores.map(code.titles, title => lapsed_in(code, title.sections, day)).flatten()
 }
 
 fn lapsed_in(code: Code, sections: [Section], day: Date) -> List<Citation> {
@@ -129,7 +129,7 @@ fn all_loosely_citing(code: Code) -> List<Citation> {
     if needs_checking(all, section) { result.has(section.citation) }
   }
 
-  cores.map(code.titles, sections => loosely_citing_in(code, sections)).flatten()
+  cores.map(code.titles, title => loosely_citing_in(code, title.sections)).flatten()
 }
 
 fn loosely_citing_in(code: Code, sections: [Section]) -> List<Citation> {
@@ -190,11 +190,11 @@ fn passages_of(code: Code) -> List<Passage> {
   claim every section in sections_of(code.titles) { has_passages(result, section) }
 
   var passages = List<Passage>()
-  for title_at, sections in code.titles {
+  for title_at, title in code.titles {
     spec earlier = sections_of(code.titles[..title_at])
 
-    for at, section in sections {
-      invariant every done in earlier + sections[..at] { has_passages(passages, done) }
+    for at, section in title.sections {
+      invariant every done in earlier + title.sections[..at] { has_passages(passages, done) }
 
       passages.append(section.paragraphs.map(paragraph => Passage { section, paragraph }))
     }

@@ -3,6 +3,9 @@ import time { Date }
 import unicode
 import ./citation { Citation, SectionNumber, TitleNumber }
 
+// What one file holds, which may be only part of its title.
+pub data Title { number: TitleNumber, sections: List<Section> }
+
 pub data Section {
   citation: Citation,
   heading: Text,
@@ -51,17 +54,17 @@ type Draft {
 
 type Reader { title: TitleNumber? = none, drafts: List<Draft> = [], is_in_paragraph: Bool = false }
 
-pub fn parse_title(text: Str) -> List<Section> fails Mistake {
+pub fn parse_title(text: Str) -> Title fails Mistake {
   var reader = Reader {}
   for index, line in text.lines() {
     reader.read(line, index + 1) catch problem { fail Mistake { line: index + 1, problem } }
   }
 
-  if reader.title is none { fail Mistake { line: 1, problem: :no_title } }
+  number = reader.title else fail Mistake { line: 1, problem: :no_title }
 
   var sections = List<Section>()
   for draft in take reader.drafts { sections.push(draft.finish()) }
-  sections
+  Title { number, sections }
 }
 
 // Leaves one space between words and on each side of a section sign, so that a citation has one

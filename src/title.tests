@@ -19,7 +19,7 @@ const sample = """
   """
 
 test "a title has sections, with their records and paragraphs" {
-  sections = parse_title(each(sample, "\u{feff}" + sample.replace("\n", "\r\n")))
+  sections = parse_title(each(sample, "\u{feff}" + sample.replace("\n", "\r\n"))).sections
   expect sections.size == 2
   expect sections[0] == Section {
     citation: cite("12 § 101a"),
@@ -38,11 +38,13 @@ test "a title has sections, with their records and paragraphs" {
 
 test "a record ends a paragraph" {
   record = each("enacted: 2020-01-01", "enacted: 2020-01-01\nrepeals: 1 § 2")
-  sections = parse_title("title: 1\nsection: 1\n  Until 2020\n{record}\n  § 5 applies.")
+  sections = parse_title("title: 1\nsection: 1\n  Until 2020\n{record}\n  § 5 applies.").sections
   expect sections[0].paragraphs == ["Until 2020", "§ 5 applies."]
 }
 
-test "a title may have no sections" { expect parse_title("title: 12\n").is_empty() }
+test "a title may have no sections" {
+  expect parse_title("title: 12\n") == Title { number: "12", sections: [] }
+}
 
 expect evenly_spaced("  12\u{a0}§\u{2009}1,\t§§2 ") == "12 § 1, § § 2"
 
