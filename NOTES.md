@@ -3,8 +3,6 @@
 ## Open questions
 - **Which ways of citing count?** The spec gives none, so README.md lists them. Others can be missed
   with no warning, so rule 1 doesn't hold for a code that uses them. These are the known ones:
-  - A sign that's misread as another section that exists. "12, § 102" is
-    taken for the section's own title's § 102, and "chapter 12 § 101" for 12 § 101.
   - Other words, as in "s. 101", "subsection 101(a)", "12 Del. C. 101" and "between § 1 and § 5".
 - **Should text that's nearly a record be refused?** It isn't. An indented "Sunset: 2027-06-30" or
   "sunset: 2027-02-30" is text, and so is a record after a lone carriage return in a line of text,
@@ -35,6 +33,10 @@
   other number after a citation and a comma, "and" or "or" makes a list, even in "§ 101, 30 days".
 - A title is doubtful if it's the number of the section just cited, or if words with capitals, other
   than one set of initials, stand between it and the sign. "See" isn't such a word.
+- A title is doubtful straight after the word "chapter", "subchapter", "part", "article", "ch." or
+  "art.", in any case.
+- A title is doubtful when the number of a title in the files, and then a comma, stand straight before
+  the sign, unless that number is the section just cited. A title with no sections counts.
 - A citation of a section that isn't in the files is checked by hand, even if its title wasn't given.
 - A citation of another body of law isn't told apart, even if that raises a false flag.
   "12 C.F.R. § 101" is read as 12 § 101, and "§ 101 of the Banking Act" as the section's own title's.

@@ -2,7 +2,7 @@
 part proofs/code
 
 import time { Date }
-import ./citation { Citation }
+import ./citation { Citation, TitleNumber }
 import ./rules {
   fits, has_lapsed, is_repealed, is_revived, is_history_of, is_sound, may_repeal, may_revive,
   repeals_of, revivals_of, sections_of,
@@ -10,7 +10,12 @@ import ./rules {
 import ./status { Act, History, Status, order_of_records_is_ignored, stands }
 import ./title { Section, Title }
 
-pub type Code { pub readonly titles: List<Title>, histories: Map<Citation, History> }
+pub type Code {
+  pub readonly titles: List<Title>,
+  pub readonly title_numbers: Set<TitleNumber>,
+  histories: Map<Citation, History>,
+}
+  claim every title in @titles { @title_numbers.has(title.number) }
   claim is_sound(sections_of(@titles))
   // Every act in every title is in the history of each section that it names, and nothing else is.
   claim are_histories_of(@histories, sections_of(@titles))
@@ -62,7 +67,8 @@ pub fn Code.link(take titles: List<Title>) -> Code fails Conflicts {
   conflicts = misfits(titles, histories)
   if not conflicts.is_empty() { fail Conflicts { all: conflicts } }
 
-  Code { titles, histories }
+  title_numbers = Set.of(titles.map(title => title.number))
+  Code { titles, title_numbers, histories }
 }
 
 pub fn Code.has(self, citation: Citation) -> Bool {

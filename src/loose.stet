@@ -4,6 +4,7 @@ part of references
 
 const letters_and_digits = ascii_set_where(c => c is '0'..='9' | 'A'..='Z' | 'a'..='z')
 const brackets = ascii_set("()")
+const division_words: List<Text> = ["chapter", "subchapter", "part", "article", "ch.", "art."]
 const citing_words: List<Text> = ["section", "sections", "sec", "secs", "title", "titles", "tit"]
 
 const list_joiners: List<Text> = [",", ";", "&", "/", "and", "or", "nor"]
@@ -34,17 +35,24 @@ pub fn has_loose_citation(paragraph: Str) -> Bool {
 }
 
 // Whether a sign with no title, which is read as the section's own title's, may mean another's, as
-// the second does in "12 § 100 and § 101".
-pub fn may_mean_another_title(paragraph: Str, own_title: Str) -> Bool {
+// the last does in "12 § 100 and § 101" and in "12, § 101".
+pub fn may_mean_another_title(paragraph: Str, own_title: Str, titles: Set<TitleNumber>) -> Bool {
   var has_cited_another = false
   for sign in signs_in(paragraph) {
-    match title_ending(paragraph[..sign]) {
+    before = paragraph[..sign].trim_end()
+    match title_ending(before) {
       some(title) => if title != own_title { has_cited_another = true }
-      none => if has_cited_another { return true }
+      none => if has_cited_another or ends_with_title_and_comma(before, titles) { return true }
     }
   }
 
   false
+}
+
+fn ends_with_title_and_comma(text: Str, titles: Set<TitleNumber>) -> Bool {
+  rest = (text.strip_suffix(",") else return false).trim_end()
+  is_just_cited = ends_with_section(rest) and is_section_number(last_word(rest).1)
+  titles.has(alphanumeric_end(rest)) and not is_just_cited
 }
 
 fn is_loose_at(paragraph: Str, sign: Int) -> Bool {
@@ -74,13 +82,24 @@ fn ends_with_citing_word(text: Str) -> Bool {
 }
 
 // Whether the text before a sign ends with what's read as a title but is an earlier citation's
-// section, as in "§ 12 AND", or with a title that a code's name hides, as in "12 Del. C."
+// section, as in "§ 12 AND", or a division of a title, as in "chapter 5", or with a title that a
+// code's name hides, as in "12 Del. C."
 fn has_doubtful_title(before_sign: Str) -> Bool {
   read_as_title = without_initials(before_sign)
-  if number_ending(read_as_title) is not none { return ends_with_section(read_as_title) }
+  if number_ending(read_as_title) is some(title) {
+    before_title = read_as_title.trim_suffix(title).trim_end()
+    return ends_with_section(read_as_title)
+      or division_words.any(word => ends_with_word(before_title, word))
+  }
 
   before_name = without_name(before_sign)
   number_ending(before_name) is not none and not ends_with_section(before_name)
+}
+
+// The word may be in any case, but can't be just the end of a longer one.
+fn ends_with_word(text: Str, word: Str) -> Bool {
+  ending = text.last_bytes(word.size)
+  ending.equals_no_case_ascii(word) and alphanumeric_end(text.trim_suffix(ending)).is_empty()
 }
 
 fn ends_with_section(text: Str) -> Bool { last_word(text).0.ends_with("§") }

@@ -2,7 +2,9 @@
 part loose, proofs/references
 
 import extra/multi_search
-import ./citation { Citation, SectionNumber, TitleNumber, continues_number, is_title_number }
+import ./citation {
+  Citation, SectionNumber, TitleNumber, continues_number, is_section_number, is_title_number,
+}
 
 // A reference may leave out its title, so the needles are a section sign and a section's number.
 // The title is read from what comes before each match.

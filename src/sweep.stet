@@ -35,7 +35,7 @@ pub fn sweep(code: Code, last_day: Date, batch_size: Size = 512) -> Findings {
 
   claim if succeeds {
     every section in all {
-      if cites_loosely(section) { result.loosely_citing.has(section.citation) }
+      if cites_loosely(code, section) { result.loosely_citing.has(section.citation) }
     }
   }
 
@@ -113,20 +113,20 @@ fn lapsed_in(code: Code, sections: [Section], day: Date) -> List<Citation> {
     .filter(citation => code.status_on(citation, day).has_lapsed())
 }
 
-spec fn cites_loosely(section: Section) -> Bool {
+spec fn cites_loosely(code: Code, section: Section) -> Bool {
   any paragraph in section.paragraphs {
-    has_loose_citation(paragraph) or may_mean_another_title(paragraph, section.citation.title)
+    has_loose_citation(paragraph)
+      or may_mean_another_title(paragraph, section.citation.title, code.title_numbers)
   }
 }
 
-spec fn needs_checking(all: [Section], section: Section) -> Bool {
-  cites_loosely(section) or not has_known_signs(all, section)
+spec fn needs_checking(code: Code, section: Section) -> Bool {
+  cites_loosely(code, section) or not has_known_signs(sections_of(code.titles), section)
 }
 
 fn all_loosely_citing(code: Code) -> List<Citation> {
-  spec all = sections_of(code.titles)
-  claim every section in all {
-    if needs_checking(all, section) { result.has(section.citation) }
+  claim every section in sections_of(code.titles) {
+    if needs_checking(code, section) { result.has(section.citation) }
   }
 
   cores.map(code.titles, title => loosely_citing_in(code, title.sections)).flatten()
@@ -134,19 +134,19 @@ fn all_loosely_citing(code: Code) -> List<Citation> {
 
 fn loosely_citing_in(code: Code, sections: [Section]) -> List<Citation> {
   claim every section in sections {
-    if needs_checking(sections_of(code.titles), section) { result.has(section.citation) }
+    if needs_checking(code, section) { result.has(section.citation) }
   }
 
   sections.filter_map(section => if is_doubtful(code, section) { section.citation } else { none })
 }
 
 fn is_doubtful(code: Code, section: Section) -> Bool {
-  claim if needs_checking(sections_of(code.titles), section) { result }
+  claim if needs_checking(code, section) { result }
 
   own_title = section.citation.title
   section.paragraphs.any(
     text => has_loose_citation(text)
-      or may_mean_another_title(text, own_title)
+      or may_mean_another_title(text, own_title, code.title_numbers)
       or has_stray_sign(code, text, own_title)
   )
 }
