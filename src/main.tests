@@ -125,6 +125,17 @@ test "a title after a word such as chapter, or before a comma, is checked by han
   })
 }
 
+test "a range in words is checked by hand" with scenarios {
+  citing = section("200 Reports", "  Each grant made between § 100 and § 105 is reported.\n")
+    + section("201 Notices", "  Notice is given under § 100 through and including § 105.\n")
+    + section("202 Forms", "  Forms are filed from § 100 up to § 105.\n")
+    + section("203 Fines", "  A fine under § 100 and § 105 is paid.\n")
+  scenarios.run(main, autostart: false, () => {
+    expect run_on([(12, title_12 + citing)])
+      == listing(["12 § 200 Reports", "12 § 201 Notices", "12 § 202 Forms"])
+  })
+}
+
 fn refusal(exit_code: u8, messages: [Str]) -> CommandResult {
   CommandResult { exit_code, stderr: messages.map(message => "sunset-sweep: {message}\n").join("") }
 }
