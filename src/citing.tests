@@ -61,6 +61,20 @@ test "a section that's inside a range" {
   expect is_listed(text, "{title} § 102")
 }
 
+test "a section that's inside a range that's joined by several words" {
+  (start, title) = each_start()
+  words = each("through and including", "to and including", "up to", "up to and including")
+  joiner = each(copy words, words.upper_ascii(), words.replace(" ", "\n  "))
+  text = "{start} 101{each_subdivision()}{each("", ",")} {joiner} {each("", "{start} ")}105"
+  expect is_listed(text, "{title} § 102")
+}
+
+test "a section that's between two others" {
+  (start, title) = each_start()
+  opening = each("between ", "what's BETWEEN ", "(Between\n  ", "rules made in 2020 between ")
+  expect is_listed("{opening}{start} 101{each_subdivision()} and {start} 105", "{title} § 102")
+}
+
 test "a section that's in a range with no end" {
   (start, title) = each_start()
   text = "{start} 101{each_subdivision()}{each(" et seq.", ", et. seq.", " ff.", " and following")}"
@@ -117,7 +131,15 @@ test "whole citations in a row are followed, and needn't be checked by hand" {
 }
 
 test "other words after a citation don't make it a list" {
-  rest = each("-based rules", " to a lender", "(a) through (c)", ". 30 days later", ", in 2020")
+  rest = each(
+    "-based rules",
+    " to a lender",
+    "(a) through (c)",
+    ". 30 days later",
+    ", in 2020",
+    " up to date",
+    " and including § 105",
+  )
   expect is_only_flagged("§ 101{rest}", "7 § 101")
 }
 
@@ -135,6 +157,12 @@ test "a number and a comma aren't a title unless the files have it, and nor is a
 test "other words before a title don't put it in doubt" {
   before = each("each counterpart", "this chapter.", "in part,", "the start.", "such", "art")
   expect is_only_flagged("{before} 12 § 101", "12 § 101")
+}
+
+test "a citation doesn't start a range unless it's straight after the word between" {
+  (start, title) = each_start()
+  before = each("a deal between lenders under", "what lies between.", "inbetween")
+  expect is_only_flagged("{before} {start} 101 and {start} 105", "{title} § 101")
 }
 
 expect is_only_flagged("2 See A § 101", "7 § 101")

@@ -130,8 +130,14 @@ const full_forms: List<Text> = [
 
 const own_title_forms: List<Text> = ["§_@", "§@(b)", "(§_@)", "in 2020,_§_@", "A_§_@", "21,_§_@"]
 
-const doubtful_full_forms: List<Text> = ["chapter_#_§_@", "(Art.#§@)", "PART_#_U.S.C._§_@"]
-const doubtful_own_title_forms: List<Text> = ["#,_§_@", "(12,§@)"]
+const doubtful_full_forms: List<Text> = [
+  "chapter_#_§_@", "(Art.#§@)", "PART_#_U.S.C._§_@", "between_#_§_@_and_5", "Between_#_U.S.C._§_@",
+  "#_§_@_up_to_5",
+]
+
+const doubtful_own_title_forms: List<Text> = [
+  "#,_§_@", "(12,§@)", "BETWEEN_§_@", "§_@_to_and_including_5",
+]
 
 table forms_of(has_title: Bool, is_doubtful: Bool) -> [Text] {
   true  | false => full_forms
