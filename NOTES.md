@@ -3,7 +3,7 @@
 ## Open questions
 - **Which ways of citing count?** The spec gives none, so README.md lists them. Others can be missed
   with no warning, so rule 1 doesn't hold for a code that uses them. These are the known ones:
-  - Other words, as in "s. 101", "subsection 101(a)", "12 Del. C. 101" and "between § 1 and § 5".
+  - Other words, as in "s. 101", "subsection 101(a)" and "12 Del. C. 101".
 - **Should text that's nearly a record be refused?** It isn't. An indented "Sunset: 2027-06-30" or
   "sunset: 2027-02-30" is text, and so is a record after a lone carriage return in a line of text,
   so that sunset is lost with no warning. Refusing them would refuse some real text too.
@@ -31,6 +31,9 @@
   case, and then a period or a space or both, and a number.
 - Citations that each have their own sign, as in "§ 101, § 102", are followed and aren't a list. Any
   other number after a citation and a comma, "and" or "or" makes a list, even in "§ 101, 30 days".
+- A citation straight after the word "between" starts a range. "Through", "thru", "to", "up to",
+  "through and including", "to and including", "up to and including" and any dash join one. All of
+  these may be in any case.
 - A title is doubtful if it's the number of the section just cited, or if words with capitals, other
   than one set of initials, stand between it and the sign. "See" isn't such a word.
 - A title is doubtful straight after the word "chapter", "subchapter", "part", "article", "ch." or

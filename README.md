@@ -64,7 +64,8 @@ In text, `12 § 101`, `12 § 101(a)` and `12 U.S.C. § 101` all cite the same se
 parts are spaced or wrapped. With no number before it, `§ 101` is in the section's own title.
 
 These aren't followed, so a section that has one is listed to be checked by hand:
-- A list or a range: `§§ 101-105`, `§ 101 and 102`, `§ 101 through 105` or `§ 101 et seq.`
+- A list or a range: `§§ 101-105`, `§ 101 and 102`, `§ 101 through 105`, `§ 101 up to § 105`,
+  `§ 101 through and including § 105`, `between § 101 and § 105` or `§ 101 et seq.`
 - A citation with no sign: `section 101 of title 12` or `12 U.S.C. 101`.
 - A title that may be misread: `12 Del. C. § 101`, `§ 12 AND § 101` or `chapter 5 § 101`, and
   `12, § 101` if title 12 is in the files.

@@ -9,8 +9,13 @@ const citing_words: List<Text> = ["section", "sections", "sec", "secs", "title",
 
 const list_joiners: List<Text> = [",", ";", "&", "/", "and", "or", "nor"]
 
-// A range may be typeset with any kind of hyphen or dash, or a minus sign.
+// A range may be typeset with any kind of hyphen or dash, or a minus sign. The first joiner that
+// fits is taken, so a phrase comes before any shorter one that it starts with.
 const range_joiners: List<Text> = [
+  "through and including",
+  "to and including",
+  "up to and including",
+  "up to",
   "through",
   "thru",
   "to",
@@ -56,7 +61,9 @@ fn ends_with_title_and_comma(text: Str, titles: Set<TitleNumber>) -> Bool {
 }
 
 fn is_loose_at(paragraph: Str, sign: Int) -> Bool {
-  has_doubtful_title(paragraph[..sign].trim_end())
+  before_sign = paragraph[..sign].trim_end()
+  has_doubtful_title(before_sign)
+    or follows_between(before_sign)
     or starts_list_or_range(paragraph[sign + "§".size..])
 }
 
@@ -86,14 +93,24 @@ fn ends_with_citing_word(text: Str) -> Bool {
 // code's name hides, as in "12 Del. C."
 fn has_doubtful_title(before_sign: Str) -> Bool {
   read_as_title = without_initials(before_sign)
-  if number_ending(read_as_title) is some(title) {
-    before_title = read_as_title.trim_suffix(title).trim_end()
+  if number_ending(read_as_title) is not none {
     return ends_with_section(read_as_title)
-      or division_words.any(word => ends_with_word(before_title, word))
+      or division_words.any(word => ends_with_word(without_title(before_sign), word))
   }
 
   before_name = without_name(before_sign)
   number_ending(before_name) is not none and not ends_with_section(before_name)
+}
+
+// The text is also tried whole, since "BETWEEN" after a number is read as a code's initials.
+fn follows_between(before_sign: Str) -> Bool {
+  ends_with_word(before_sign, "between") or ends_with_word(without_title(before_sign), "between")
+}
+
+// Leaves out what's read as the title of the sign that follows, and any initials after that.
+fn without_title(before_sign: Str) -> Str {
+  rest = without_initials(before_sign)
+  rest.trim_suffix(number_ending(rest) else return before_sign).trim_end()
 }
 
 // The word may be in any case, but can't be just the end of a longer one.
