@@ -136,6 +136,20 @@ test "a range in words is checked by hand" with scenarios {
   })
 }
 
+test "s., subsection and a code's name, with no sign, are checked by hand" with scenarios {
+  in_12 = section("200 Reports", "  A grant under s. 101 is reported.\n")
+    + section("201 Notices", "  Notice is given under subsection 101(a).\n")
+    + section(
+      "202 Forms",
+      "  It binds lenders. 30 days are allowed, and the U.S. 50 index is used.\n",
+    )
+  in_7 = section("1 Exempt income", "  Income under 12 Del. C. 101 is exempt.\n")
+  scenarios.run(main, autostart: false, () => {
+    expect run_on([(12, title_12 + in_12), (7, title_7 + in_7)])
+      == listing(["7 § 1 Exempt income", "12 § 200 Reports", "12 § 201 Notices"])
+  })
+}
+
 fn refusal(exit_code: u8, messages: [Str]) -> CommandResult {
   CommandResult { exit_code, stderr: messages.map(message => "sunset-sweep: {message}\n").join("") }
 }
