@@ -124,6 +124,18 @@ test "a section that's cited with no sign, after a code's initials or a citing w
   expect is_listed(text, "12 § 101")
 }
 
+test "a section that's cited with no sign, after s., ss. or subsection" {
+  opening = each("", "the Act,", "(", "“", "'", "the Act—", "the ‘")
+  word = each("s.", "ss.", "subsection ", "Subsections ", "SUBSECTION ")
+  expect is_listed("{opening}{word}{each("", " ", "\n  ")}101{each("", "(a)")}", "7 § 101")
+}
+
+test "a section that's cited with no sign, after its title and a code's short name" {
+  name = each("", "Del. ", "Del.", "Pa. Cons. ", "Del. Code ", "N.Y.\n  ", "Gov't ")
+    + each("C.", "Stat.", "Ann.")
+  expect is_listed("{each("12", "(12", "2A")} {name}{each("", " ", "\n  ")}101", "12 § 101")
+}
+
 test "whole citations in a row are followed, and needn't be checked by hand" {
   (start, title) = each_start()
   text = "§ 101{each_subdivision()}{each_list_joiner()}{start} 102"
@@ -168,6 +180,22 @@ test "a citation doesn't start a range unless it's straight after the word betwe
 expect is_only_flagged("2 See A § 101", "7 § 101")
 
 test "other numbers aren't citations" {
-  other = each("1 July 2020", "10 or 20 days", "12 101", "$1,000.50", "the U.S. 50", "Form W-2")
+  other = each(
+    "1 July 2020",
+    "10 or 20 days",
+    "12 101",
+    "$1,000.50",
+    "the U.S. 50",
+    "Form W-2",
+    "12 Days 30",
+  )
   expect is_only_flagged("§ 101 and to a limit of {other}", "7 § 101")
+}
+
+test "a number after a period isn't cited unless a citing word or a code's name has that period" {
+  ending = each(
+    each("lenders", "cafés", "the lender's", "the lender’s", "the 1990s", "u.s", "Form S", "SS"),
+    each("what's in § 101", "12A", "12 days", "12 Business days", "2020. The Act", "B12 Co"),
+  )
+  expect is_only_flagged("§ 101 and to a limit of {ending}. 30 more", "7 § 101")
 }

@@ -148,7 +148,8 @@ table forms_of(has_title: Bool, is_doubtful: Bool) -> [Text] {
 
 const loose_forms: List<Text> = [
   "#_§§_@,_5", "§§@-30", "section_@_of_title_#", "Sections_@_and_5", "(secs._@_to_5)",
-  "titles_#_and_5", "#_U.S.C._@", "(#_USC_@(a))", "Sec.@",
+  "titles_#_and_5", "#_U.S.C._@", "(#_USC_@(a))", "Sec.@", "subsection_@", "Subsections_@(a)_and_5",
+  "s._@", "(ss.@-30)", "#_Del._C._@", "#_Pa._Cons._Stat._@",
 ]
 
 // These are near misses, which name no section of the code.
@@ -167,7 +168,7 @@ const stray_forms: List<Text> = [
   "#_§_\u{200b}@",
 ]
 
-const decoy_forms: List<Text> = ["#_@", "subsection_@", "section\n\n  @"]
+const decoy_forms: List<Text> = ["#_@", "lenders._@", "the U.S._@", "section\n\n  @"]
 
 const spaces: List<Text> = [" ", " ", "   ", "\t", "\u{a0}", "\n  ", "\r\n\t"]
 const endings: List<Text> = [".\n", ", too.\n", "\n"]

@@ -94,7 +94,17 @@ test "a citation with no sign is loose" {
 }
 
 test "each citing word is loose before a number, in any case, and not before a word" {
-  word = each("section", "sections", "sec", "secs", "title", "titles", "tit")
+  word = each(
+    "section",
+    "sections",
+    "subsection",
+    "subsections",
+    "sec",
+    "secs",
+    "title",
+    "titles",
+    "tit",
+  )
   written = each("", "see ", "(") + each(copy word, word.upper_ascii()) + each("", ".")
   expect has_loose_citation("{written} {each("101 and 102", "9")}")
   expect not has_loose_citation("{written} of 102")
@@ -105,7 +115,7 @@ test "a section sign whose title is in words is loose too" {
 }
 
 test "other text isn't loose" {
-  expect not has_loose_citation(each("", "12 § 101 and § 5", "subsection 2", "this section ends"))
+  expect not has_loose_citation(each("", "12 § 101 and § 5", "subsection (2)", "this section ends"))
 }
 
 test "a finder of nothing finds nothing" {
