@@ -2,8 +2,7 @@
 
 ## Open questions
 - **Which ways of citing count?** The spec gives none, so README.md lists them. Others can be missed
-  with no warning, so rule 1 doesn't hold for a code that uses them. These are the known ones:
-  - Other words, as in "s. 101", "subsection 101(a)" and "12 Del. C. 101".
+  with no warning, so rule 1 doesn't hold for a code that uses them.
 - **Should text that's nearly a record be refused?** It isn't. An indented "Sunset: 2027-06-30" or
   "sunset: 2027-02-30" is text, and so is a record after a lone carriage return in a line of text,
   so that sunset is lost with no warning. Refusing them would refuse some real text too.
@@ -27,8 +26,11 @@
 - A section isn't flagged for citing itself, or a section that it repeals.
 - Only a section's text is scanned, and not its heading. A citation can't span two paragraphs, and a
   record ends a paragraph as a blank line does.
-- A citation in words is "section", "sections", "sec", "secs", "title", "titles" or "tit", in any
-  case, and then a period or a space or both, and a number.
+- A citation in words is "section", "sections", "subsection", "subsections", "sec", "secs", "title",
+  "titles" or "tit", in any case, and then a period or a space or both, and a number. So is "s." or
+  "ss." and a number, in lower case and as a word of its own, which it isn't in "lender's." or "u.s."
+- A number, then capitalized words, then a number is a citation with no sign if the last of those
+  words ends in a period, as in "12 Del. Code Ann. 101", and even in "10 Business Days. 30".
 - Citations that each have their own sign, as in "§ 101, § 102", are followed and aren't a list. Any
   other number after a citation and a comma, "and" or "or" makes a list, even in "§ 101, 30 days".
 - A citation straight after the word "between" starts a range. "Through", "thru", "to", "up to",

@@ -66,15 +66,15 @@ parts are spaced or wrapped. With no number before it, `§ 101` is in the sectio
 These aren't followed, so a section that has one is listed to be checked by hand:
 - A list or a range: `§§ 101-105`, `§ 101 and 102`, `§ 101 through 105`, `§ 101 up to § 105`,
   `§ 101 through and including § 105`, `between § 101 and § 105` or `§ 101 et seq.`
-- A citation with no sign: `section 101 of title 12` or `12 U.S.C. 101`.
+- A citation with no sign: `section 101 of title 12`, `subsection 101(a)`, `s. 101`, `ss. 101-105`,
+  `12 U.S.C. 101` or `12 Del. C. 101`.
 - A title that may be misread: `12 Del. C. § 101`, `§ 12 AND § 101` or `chapter 5 § 101`, and
   `12, § 101` if title 12 is in the files.
 - A sign with no title, after a citation of another title in the same paragraph: `12 § 100 and § 101`
   in title 7.
 - A sign that names no section in the files given, such as `in 2020 § 101` or `§ 101-105`.
 
-Such a section may also be flagged for what it seems to cite, so check its flags too. NOTES.md has
-the ways of citing that are still missed.
+Such a section may also be flagged for what it seems to cite, so check its flags too.
 
 ## What's proved, and what's tested
 

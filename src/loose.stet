@@ -5,7 +5,10 @@ part of references
 const letters_and_digits = ascii_set_where(c => c is '0'..='9' | 'A'..='Z' | 'a'..='z')
 const brackets = ascii_set("()")
 const division_words: List<Text> = ["chapter", "subchapter", "part", "article", "ch.", "art."]
-const citing_words: List<Text> = ["section", "sections", "sec", "secs", "title", "titles", "tit"]
+
+const citing_words: List<Text> = [
+  "section", "sections", "subsection", "subsections", "sec", "secs", "title", "titles", "tit",
+]
 
 const list_joiners: List<Text> = [",", ";", "&", "/", "and", "or", "nor"]
 
@@ -71,7 +74,12 @@ fn has_citation_without_sign(paragraph: Str) -> Bool {
   for at in 1..paragraph.size {
     if paragraph[at] is '1'..='9' and not letters_and_digits.has(paragraph[at - 1]) {
       before = paragraph[..at].trim_end()
-      if ends_with_citing_word(before) or ends_with_title_and_initials(before) { return true }
+      if ends_with_citing_word(before)
+          or ends_with_citing_letter(before)
+          or ends_with_title_and_initials(before)
+          or ends_with_title_and_short_name(before) {
+        return true
+      }
     }
   }
 
@@ -81,6 +89,26 @@ fn has_citation_without_sign(paragraph: Str) -> Bool {
 fn ends_with_title_and_initials(text: Str) -> Bool {
   rest = without_initials(text)
   rest.size < text.size and number_ending(rest) is not none
+}
+
+// Whether the text ends with a number and then capitalized words, as in "12 Del. Code Ann." This is
+// asked before every number, so it never looks back past the one before.
+fn ends_with_title_and_short_name(text: Str) -> Bool {
+  if not text.ends_with(".") { return false }
+
+  last_digit = text.bytes.find_last_where(byte => byte.is_digit()) else return false
+  (_, some(name)) = text[last_digit..].cut(' ') else return false
+  name.words().all(is_capitalized) and number_ending(text.trim_suffix(name).trim_end()) is not none
+}
+
+fn is_capitalized(word: Str) -> Bool { word.get(0) is some('A'..='Z') }
+
+// Whether the text ends with "s." or "ss." as a word of its own, unlike "lender's." or "cafés."
+fn ends_with_citing_letter(text: Str) -> Bool {
+  rest = text.strip_suffix("ss.") else text.strip_suffix("s.") else return false
+  unjoined = rest.strip_suffix("'") else rest.strip_suffix("’") else rest.trim_suffix(".")
+  last = unjoined.last_bytes(4).char_list().last() else return true
+  not (last.is_digit() or unicode.is_letter(last))
 }
 
 fn ends_with_citing_word(text: Str) -> Bool {
@@ -127,7 +155,7 @@ fn without_name(text: Str) -> Str {
   var rest = text, before_name = text
   loop {
     (earlier, word) = last_word(rest)
-    if word.get(0) is some('A'..='Z') and word != "See" {
+    if is_capitalized(word) and word != "See" {
       before_name = earlier
     } else if not name_joiners.any(joiner => joiner == word) {
       return before_name

@@ -1,6 +1,7 @@
 // Finds the references to a set of sections, in one pass over each paragraph.
 part loose, proofs/references
 
+import unicode
 import extra/multi_search
 import ./citation {
   Citation, SectionNumber, TitleNumber, continues_number, is_section_number, is_title_number,
