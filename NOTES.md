@@ -1,14 +1,13 @@
 # Notes
 
 ## Open questions
-- **Which ways of citing count?** The spec gives none, so README.md lists them. Others can be missed
-  with no warning, so rule 1 doesn't hold for a code that uses them.
 - **Should text that's nearly a record be refused?** It isn't. An indented "Sunset: 2027-06-30" or
   "sunset: 2027-02-30" is text, and so is a record after a lone carriage return in a line of text,
   so that sunset is lost with no warning. Refusing them would refuse some real text too.
 
 ## Rules that must always hold
-1. Every section that incorporates a lapsing section is on the review list.
+1. Every section that cites a lapsing section, in any way that README.md gives, is flagged or listed
+   to check by hand, wherever in its text the citation stands. This covers only those ways.
 2. A section is flagged once, however many workers find it.
 3. Repealing a repealer leaves the original repealed, unless the later act states that it's revived.
 4. A section's status on a date depends only on its enactment, sunset and repeal records, and never

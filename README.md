@@ -74,7 +74,12 @@ These aren't followed, so a section that has one is listed to be checked by hand
   in title 7.
 - A sign that names no section in the files given, such as `in 2020 § 101` or `§ 101-105`.
 
-Such a section may also be flagged for what it seems to cite, so check its flags too.
+Such a section may also be flagged for what it seems to cite, so check its flags too. NOTES.md has
+the exact words that count.
+
+**Any other way of citing is missed, with no warning.** A section that only says "the preceding
+section" or "this chapter" is in neither list when what it means lapses. Nor is one whose citation is
+misread as another section that exists, as `paragraph 5 § 101` is if there's a 5 § 101.
 
 ## What's proved, and what's tested
 
