@@ -154,6 +154,19 @@ fn refusal(exit_code: u8, messages: [Str]) -> CommandResult {
   CommandResult { exit_code, stderr: messages.map(message => "sunset-sweep: {message}\n").join("") }
 }
 
+test "a sunset that's indented, or follows a lone carriage return, is refused" with scenarios {
+  windows = (
+    "title: 12\n" + section("101 Grants", "  Sunset: the director reports on it.\n")
+  ).replace("\n", "\r\n")
+  lone_return = "title: 12\n" + section("101 Grants", "  A grant is paid.\rsunset: 2027-06-30\n")
+  scenarios.run(main, autostart: false, () => {
+    expect run_on([(12, windows + "  Sunset: 2027-6-30\r\n")])
+      == refusal(1, ["12.txt:6: a record can't be indented"])
+    expect run_on([(12, lone_return)])
+      == refusal(1, ["12.txt:5: text follows a carriage return; end each line with LF or CR LF"])
+  })
+}
+
 test "every bad title is reported, in order, and there's no list" with scenarios {
   with_sample(() => {
     write_file("bad", "title: 1\nsection: 1\nenacted: soon")
