@@ -77,6 +77,44 @@ test "no kind of record can be indented" {
   expect mistake_in(each(" ", "\t", "  Text.\n\n  ") + record) is some((_, :indented_record))
 }
 
+fn each_record() -> (Text, Text) {
+  (key, value) = each(("sunset", "2030-01-01"), ("repeals", "1 § 2"), ("revives", "1 § 2"))
+  (key, value)
+}
+
+test "an indented sunset, repeal or revival is refused, in any case and however it's spaced" {
+  (key, value) = each_record()
+  written = each(copy key, key.upper_ascii(), key[..1].upper_ascii() + key[1..])
+  colon = each("", " ", "\u{a0}") + ":" + each("", " ", "\t\u{2009}")
+  line = each(" ", "\t", " \u{a0}") + written + colon + value
+  expect mistake_in(each("\n", "  Text.\n") + line) == (5, :indented_record)
+}
+
+test "an indented sunset, repeal or revival is refused, whatever follows its first digit" (
+  rest: Text,
+) {
+  (key, _) = each_record()
+  expect mistake_in("  {key}: {each(0..10)}{rest}") is some((4, _))
+}
+
+test "no record is lost after a carriage return, whatever the line starts with" {
+  (key, value) = each_record()
+  start = each("  Text.", "section: 2 Heading", "repeals: 1 § 3", "", " ")
+  line = start + each("\r", "\r\r", " \r  ") + each("{key}: {value}", "More text.")
+  expect mistake_in(line + each("", "\n", "\r\n", "\r")) is some((4, _))
+}
+
+test "a carriage return with no text after it only ends its line" {
+  ending = each("\r\n", "\r\r\n", "\r \t\n", "\r\u{a0}\r\n")
+  text = sample + each("", "\r")
+  expect parse_title(text.replace("\n", ending)) == parse_title(sample)
+}
+
+test "other text with a colon is still text" {
+  line = each("Sunset: June 30", "Repeals:", "Sunsets: 2", "The sunset: 2030", "Sunset 2030: 1")
+  expect mistake_in("  " + each(copy line, "Enacted: 2020", "Title: 2")) is none
+}
+
 test mistake_in {
   "title: 2"                               => (4, :second_title)
   "sunet: 2030-01-01"                      => (4, :unknown_record)
