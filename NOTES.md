@@ -1,9 +1,7 @@
 # Notes
 
 ## Open questions
-- **Should text that's nearly a record be refused?** It isn't. An indented "Sunset: 2027-06-30" or
-  "sunset: 2027-02-30" is text, and so is a record after a lone carriage return in a line of text,
-  so that sunset is lost with no warning. Refusing them would refuse some real text too.
+None.
 
 ## Rules that must always hold
 1. Every section that cites a lapsing section, in any way that README.md gives, is flagged or listed
@@ -15,6 +13,9 @@
 5. A citation parses only when its title and section numbers are well-formed, and its printed form
    parses back to the same citation.
 6. If a title can't be read, or its records don't make sense, I'm told, and get no partial list.
+7. A sunset, repeal or revival is never taken for text when it's on an indented line that starts with
+   "sunset", "repeals" or "revives", in any case, then a colon and a digit, however they're spaced,
+   or when it follows a carriage return in its line.
 
 ## Other rules
 - A sweep looks back without limit. A section that ended years ago is still listed, and so are the
@@ -55,7 +56,8 @@
   tie.
 - A title may be spread over several files. The list is in the code's order, whatever the files' is.
 - These are mistakes in the titles: a section that appears twice or repeals itself, a sunset before
-  the enactment, and an indented line that would otherwise be a valid record.
+  the enactment, an indented line that would otherwise be a valid record or that starts as rule 7
+  says, and any line in which text follows a carriage return. Spaces after one aren't text.
 - The first mistake in each file is reported. Once the files are sound, duplicates are, and then
   every repeal and revival that doesn't fit.
 - If one file is unreadable and another has a mistake, the exit code is 2, whichever comes first.

@@ -49,7 +49,11 @@ revives: 12 § 80
   A section's text is indented, and a blank line ends a paragraph.
 ```
 
-Files are UTF-8. Every section needs `enacted`, the day that it and its repeals and revivals take
+Files are UTF-8, and lines end with LF or CR LF. So that a record isn't taken for text, a line is
+refused if text follows a carriage return in it, or if it's indented and starts like a sunset, a
+repeal or a revival: that record's word in any case, a colon and a digit.
+
+Every section needs `enacted`, the day that it and its repeals and revivals take
 effect. `sunset` is the first day that it's no longer in force. `repeals` and `revives` may be
 repeated, and name a section in one of the files given. A section may revive another only if it also
 repeals an earlier repealer of that one.

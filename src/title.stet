@@ -24,6 +24,7 @@ pub table Problem | message: Str {
   no_section      | "expected a section first, as in `section: 101 Heading`"
   unknown_record  | "expected section:, enacted:, sunset:, repeals:, revives: or indented text"
   indented_record | "a record can't be indented"
+  carriage_return | "text follows a carriage return; end each line with LF or CR LF"
   bad_section     | "expected a section number, such as 101, 101a or 2000e-2"
   bad_date        | "expected a date, such as 2027-06-30"
   bad_citation    | "expected one citation, such as 12 § 101"
@@ -72,6 +73,11 @@ pub fn parse_title(text: Str) -> Title fails Mistake {
 pub fn evenly_spaced(line: Str) -> Text { unicode.words(line.replace("§", " § ")).join(" ") }
 
 fn Reader.read(edit self, line: Str, line_number: Int) fails Problem {
+  // An editor may show this as two lines, and a record on the second would be lost.
+  if line.cut('\r').1 is some(rest) and not unicode.trim(rest).is_empty() {
+    fail Problem.carriage_return
+  }
+
   content = evenly_spaced(line)
   if content.is_empty() {
     @is_in_paragraph = false
@@ -86,7 +92,7 @@ fn Reader.read(edit self, line: Str, line_number: Int) fails Problem {
 
 fn Reader.add_text(edit self, take content: Text) fails Problem {
   // Taking a sunset for text would leave its section off the review list with no warning.
-  if is_record(content) { fail Problem.indented_record }
+  if is_record(content) or is_nearly_record(content) { fail Problem.indented_record }
   if @title is none { fail Problem.no_title }
 
   edit draft = @drafts.last() else fail Problem.no_section
@@ -134,6 +140,13 @@ fn Draft.finish(take self) -> Section fails Mistake {
 fn is_record(content: Str) -> Bool {
   _ = parse_record(content) catch _ { return false }
   true
+}
+
+// Whether this looks like a record that ends or revives a section, as "Sunset : 2027-6-30" does.
+fn is_nearly_record(content: Str) -> Bool {
+  (key, some(value)) = content.cut(':') else return false
+  ["sunset", "repeals", "revives"].any(name => key.trim().equals_no_case_ascii(name))
+    and value.trim().get(0) is some('0'..='9')
 }
 
 fn parse_record(content: Str) -> Record fails Problem {

@@ -49,13 +49,17 @@ test "a title may have no sections" {
 expect evenly_spaced("  12\u{a0}§\u{2009}1,\t§§2 ") == "12 § 1, § § 2"
 
 test "a file begins with its title, and then a section" {
-  expect parse_title(
-    each("", "section: 1", " Text.", "title: 012", "title: 1\rsection: 1")
-  ) fails Mistake { line: 1, problem: :no_title }
+  expect parse_title(each("", "section: 1", " Text.", "title: 012")) fails Mistake {
+    line: 1,
+    problem: :no_title,
+  }
+
   expect parse_title(
     "title: 1\n" + each(" Text.", "sunset: 2020-01-01", "repeals: 1 § 1")
   ) fails Mistake { line: 2, problem: :no_section }
 }
+
+expect parse_title("title: 1\rsection: 1") fails Mistake { line: 1, problem: :carriage_return }
 
 fn mistake_in(lines: Str) -> (Int, Problem)? {
   _ = parse_title("title: 1\nsection: 1\nenacted: 2020-01-01\n{lines}") catch mistake {
@@ -120,6 +124,8 @@ test mistake_in {
   "sunet: 2030-01-01"                      => (4, :unknown_record)
   "Text at the margin."                    => (4, :unknown_record)
   "  sunset: 2030-01-01"                   => (4, :indented_record)
+  "  Sunset: 2030-02-30"                   => (4, :indented_record)
+  "  Text.\rsunset: 2030-01-01"            => (4, :carriage_return)
   "  sunset: the end of the day"           => none
   "section: 01"                            => (4, :bad_section)
   "sunset: 2030-02-30"                     => (4, :bad_date)
