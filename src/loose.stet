@@ -38,6 +38,15 @@ const name_joiners: List<Text> = ["of", "&", "("]
 // Whether the paragraph cites in a way that a Finder doesn't follow: by a list or a range, with a
 // title that may be misread, or with no sign, as in "section 101" and "12 U.S.C. 101".
 pub fn has_loose_citation(paragraph: Str) -> Bool {
+  // No place in the paragraph is passed over.
+  claim every at in 0..paragraph.size {
+    if appears_at(paragraph, "§", at) and is_loose_at(paragraph, at) { result }
+  }
+
+  claim every at in 1..paragraph.size {
+    if is_cited_without_sign_at(paragraph, at) { result }
+  }
+
   has_citation_without_sign(paragraph)
     or signs_in(paragraph).any(sign => is_loose_at(paragraph, sign))
 }
@@ -45,9 +54,28 @@ pub fn has_loose_citation(paragraph: Str) -> Bool {
 // Whether a sign with no title, which is read as the section's own title's, may mean another's, as
 // the last does in "12 § 100 and § 101" and in "12, § 101".
 pub fn may_mean_another_title(paragraph: Str, own_title: Str, titles: Set<TitleNumber>) -> Bool {
+  claim every earlier in 0..paragraph.size {
+    every later in earlier..paragraph.size {
+      if names_another_title(paragraph, own_title, earlier) and has_no_title(paragraph, later) {
+        result
+      }
+    }
+  }
+
+  claim every at in 0..paragraph.size {
+    if has_no_title(paragraph, at) and ends_with_title_and_comma(paragraph[..at], titles) { result }
+  }
+
+  signs = signs_in(paragraph)
   var has_cited_another = false
-  for sign in signs_in(paragraph) {
-    before = paragraph[..sign].trim_end()
+  for done, sign in signs {
+    invariant every at in 0..done {
+      if names_another_title(paragraph, own_title, signs[at]) {
+        has_cited_another and every later in at..done { not has_no_title(paragraph, signs[later]) }
+      }
+    }
+
+    before = paragraph[..sign]
     match title_ending(before) {
       some(title) => if title != own_title { has_cited_another = true }
       none => if has_cited_another or ends_with_title_and_comma(before, titles) { return true }
@@ -57,8 +85,18 @@ pub fn may_mean_another_title(paragraph: Str, own_title: Str, titles: Set<TitleN
   false
 }
 
+spec fn names_another_title(paragraph: Str, own_title: Str, sign: Int) -> Bool {
+  appears_at(paragraph, "§", sign)
+    and title_ending(paragraph[..sign]) is some(title)
+    and title != own_title
+}
+
+spec fn has_no_title(paragraph: Str, sign: Int) -> Bool {
+  appears_at(paragraph, "§", sign) and title_ending(paragraph[..sign]) is none
+}
+
 fn ends_with_title_and_comma(text: Str, titles: Set<TitleNumber>) -> Bool {
-  rest = (text.strip_suffix(",") else return false).trim_end()
+  rest = (text.trim_end().strip_suffix(",") else return false).trim_end()
   is_just_cited = ends_with_section(rest) and is_section_number(last_word(rest).1)
   titles.has(alphanumeric_end(rest)) and not is_just_cited
 }
@@ -72,18 +110,20 @@ fn is_loose_at(paragraph: Str, sign: Int) -> Bool {
 
 fn has_citation_without_sign(paragraph: Str) -> Bool {
   for at in 1..paragraph.size {
-    if paragraph[at] is '1'..='9' and not letters_and_digits.has(paragraph[at - 1]) {
-      before = paragraph[..at].trim_end()
-      if ends_with_citing_word(before)
-          or ends_with_citing_letter(before)
-          or ends_with_title_and_initials(before)
-          or ends_with_title_and_short_name(before) {
-        return true
-      }
-    }
+    if is_cited_without_sign_at(paragraph, at) { return true }
   }
 
   false
+}
+
+fn is_cited_without_sign_at(paragraph: Str, at: Int) -> Bool {
+  if paragraph[at] is not '1'..='9' or letters_and_digits.has(paragraph[at - 1]) { return false }
+
+  before = paragraph[..at].trim_end()
+  ends_with_citing_word(before)
+    or ends_with_citing_letter(before)
+    or ends_with_title_and_initials(before)
+    or ends_with_title_and_short_name(before)
 }
 
 fn ends_with_title_and_initials(text: Str) -> Bool {

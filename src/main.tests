@@ -150,6 +150,18 @@ test "s., subsection and a code's name, with no sign, are checked by hand" with 
   })
 }
 
+test "a list is checked by hand late in a long paragraph" with scenarios {
+  text = """
+      The agency shall, within 30 days after the end of each fiscal year, publish a notice of each rule
+      that it has made, and shall send a copy of that notice to each lender that has asked for one in
+      writing, and to the committee, with a statement of what was paid in that year under § 100 and 101.
+
+    """
+  scenarios.run(main, autostart: false, () => {
+    expect run_on([(12, title_12 + section("200 Reports", text))]) == listing(["12 § 200 Reports"])
+  })
+}
+
 fn refusal(exit_code: u8, messages: [Str]) -> CommandResult {
   CommandResult { exit_code, stderr: messages.map(message => "sunset-sweep: {message}\n").join("") }
 }

@@ -126,8 +126,12 @@ pub fn signs_in(paragraph: Str) -> List<Int> {
     if appears_at(paragraph, "§", at) { result.has(at) }
   }
 
+  claim result.is_sorted()
+
   var signs = List<Int>(), from = 0
   while paragraph.bytes[from..].find_bytes("§") is some(offset) {
+    invariant signs.is_sorted() and every sign in signs { sign < from }
+
     signs.push(from + offset)
     from += offset + 1
   }

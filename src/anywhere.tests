@@ -1,0 +1,91 @@
+// Each way of citing that README.md gives counts wherever in a section's text it stands.
+import ./code { Code }
+import ./helpers { cite, year }
+import ./sweep { Findings, sweep }
+import ./title { parse_title }
+
+// In these, # stands for a title's number and @ for a section's.
+const followed_forms: List<Text> = ["# § @", "# § @(a)", "# U.S.C. § @"]
+
+const loose_forms: List<Text> = [
+  "§§ @-105",
+  "§ 100 and @",
+  "# § 100, @",
+  "§ 100 through @",
+  "§ 100 up to § @",
+  "§ 100 through and including # § @",
+  "between § @ and § 100",
+  "§ @ et seq.",
+  "section @",
+  "title #",
+  "subsection @(a)",
+  "s. @",
+  "ss. @-105",
+  "# U.S.C. @",
+  "# Del. C. @",
+  "# Del. C. § @",
+  "§ # AND § @",
+  "chapter # § @",
+  "#, § @",
+  "# § 100 and § @",
+  "# § @-105",
+  "in 2020 § @",
+]
+
+fn written(form: Str, title: Str, section: Str) -> Text {
+  form.replace("#", title).replace("@", section)
+}
+
+// Sweeps a code in which only this title's section has lapsed, and only 777 § 100 has any text.
+// Both titles have every number, so a citation that's misread still names a section.
+fn swept(text: Str, title: Str, section: Str) -> Findings {
+  var citing = "title: 777\n", cited = "title: {title}\n"
+  for number in Set.of([section, title, "100"]) {
+    record = "section: {number}\nenacted: 2000-01-01\n"
+    citing.add(record + if number == "100" { "  {text}\n" } else { "" })
+    cited.add(record + if number == section { "sunset: 2010-01-01\n" } else { "" })
+  }
+
+  sweep(Code.link([parse_title(citing), parse_title(cited)]), year(2020))
+}
+
+fn is_flagged(text: Str, title: Str = "12", section: Str = "101") -> Bool {
+  swept(text, title, section).flags.any(flag => flag.cites.has(cite("{title} § {section}")))
+}
+
+fn is_checked_by_hand(text: Str, title: Str = "12", section: Str = "101") -> Bool {
+  swept(text, title, section).loosely_citing == [cite("777 § 100")]
+}
+
+// Text that lists nothing by itself: none, or many words, numbers, signs, lines or paragraphs.
+fn each_filler() -> Text {
+  each("", "It's due. ", "In 30 days it's due. ", "Under § 100 it's due. ", "Then\n  ", "So.\n\n  ")
+    .repeat(300)
+}
+
+fn each_place(citation: Str) -> Text {
+  filler = each_filler()
+  each(filler + citation, "{citation} applies. {filler.replace("§", "777 §")}")
+}
+
+test "a citation is followed wherever it stands" {
+  expect is_flagged(each_place(written(each(followed_forms), "12", "101")))
+}
+
+test "a loose citation is checked by hand wherever it stands" {
+  expect is_checked_by_hand(each_place(written(each(loose_forms), "12", "101")))
+}
+
+test "the text around those citations isn't what lists them" {
+  expect not is_checked_by_hand(each_place("12 § 101"))
+}
+
+test "a citation is checked by hand however far apart its parts are" {
+  text = each(
+    "§ 100{"(a)".repeat(300)} and 101",
+    "§ 100 ({"very ".repeat(300)}long) through § 101",
+    "12 {"Long ".repeat(300)}Ann. {each("", "§ ")}101",
+    "12 § 100 applies. {"So does 777 § 100. ".repeat(300)} So does § 101.",
+  )
+  expect is_checked_by_hand(text)
+}
