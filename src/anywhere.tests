@@ -1,4 +1,6 @@
-// Each way of citing that README.md gives counts wherever in a section's text it stands.
+// Each way of citing that README.md gives counts wherever in a section's text it stands, and
+// whatever its numbers are.
+import ./citation { Citation }
 import ./code { Code }
 import ./helpers { cite, year }
 import ./sweep { Findings, sweep }
@@ -29,17 +31,17 @@ const loose_forms: List<Text> = [
   "#, § @",
   "# § 100 and § @",
   "# § @-105",
-  "in 2020 § @",
+  "in 20# § @",
 ]
 
 fn written(form: Str, title: Str, section: Str) -> Text {
   form.replace("#", title).replace("@", section)
 }
 
-// Sweeps a code in which only this title's section has lapsed, and only 777 § 100 has any text.
-// Both titles have every number, so a citation that's misread still names a section.
+// Sweeps a code in which only this title's section has lapsed, and only one of another title has
+// any text. Both titles have every number, so a citation that's misread still names a section.
 fn swept(text: Str, title: Str, section: Str) -> Findings {
-  var citing = "title: 777\n", cited = "title: {title}\n"
+  var citing = "title: {if title == "777" { 778 } else { 777 }}\n", cited = "title: {title}\n"
   for number in Set.of([section, title, "100"]) {
     record = "section: {number}\nenacted: 2000-01-01\n"
     citing.add(record + if number == "100" { "  {text}\n" } else { "" })
@@ -54,7 +56,7 @@ fn is_flagged(text: Str, title: Str = "12", section: Str = "101") -> Bool {
 }
 
 fn is_checked_by_hand(text: Str, title: Str = "12", section: Str = "101") -> Bool {
-  swept(text, title, section).loosely_citing == [cite("777 § 100")]
+  swept(text, title, section).loosely_citing.size == 1
 }
 
 // Text that lists nothing by itself: none, or many words, numbers, signs, lines or paragraphs.
@@ -88,4 +90,29 @@ test "a citation is checked by hand however far apart its parts are" {
     "12 § 100 applies. {"So does 777 § 100. ".repeat(300)} So does § 101.",
   )
   expect is_checked_by_hand(text)
+}
+
+fn check_every_form(title: Str, section: Str) {
+  for form in followed_forms {
+    expect is_flagged(written(form, title, section), title, section)
+  }
+
+  for form in loose_forms {
+    expect is_checked_by_hand(written(form, title, section), title, section)
+  }
+}
+
+test "a citation counts whichever digits its numbers start and end with" {
+  number = "{each(1..10)}{each(0..10)}"
+  check_every_form(number, each(copy number, number[..1]))
+}
+
+test "a citation counts whatever its numbers are" (cited: Citation) {
+  check_every_form(cited.title, cited.section)
+}
+
+test "a citation counts whichever letter is in its numbers or starts its code's name" {
+  capital = "{Char(u8(each(65..=90)))}"
+  check_every_form("12{capital}", "101{each(copy capital, capital.lower_ascii())}")
+  expect is_checked_by_hand("12 {capital}el. Stat. {each("", "§ ")}101")
 }

@@ -56,7 +56,18 @@ test "a section that's named later in a list" {
 
 test "a section that's inside a range" {
   (start, title) = each_start()
-  joiner = each(" through ", " THRU ", " to\n  ", " - ", "–", "—", "\u{2010}", "\u{2212}")
+  joiner = each(
+    " through ",
+    " THRU ",
+    " to\n  ",
+    " - ",
+    "–",
+    "—",
+    "\u{2010}",
+    "\u{2011}",
+    "\u{2012}",
+    "\u{2212}",
+  )
   text = "{start} 101{each_subdivision()}{joiner}{each("", "{start} ")}105"
   expect is_listed(text, "{title} § 102")
 }

@@ -230,7 +230,17 @@ fn starts_list_or_range(after_sign: Str) -> Bool {
   }
 }
 
-fn starts_with_number(text: Str) -> Bool { text.get(0) is some('1'..='9') }
+fn starts_with_number(text: Str) -> Bool {
+  claim every number: SectionNumber {
+    if text.starts_with(number) { result }
+  }
+
+  claim every number: TitleNumber {
+    if text.starts_with(number) { result }
+  }
+
+  text.get(0) is some('1'..='9')
+}
 
 fn after_any(text: Str, prefixes: [Text]) -> Str? {
   from text

@@ -162,6 +162,16 @@ test "a list is checked by hand late in a long paragraph" with scenarios {
   })
 }
 
+test "a list is checked by hand when its next number starts with a 9" with scenarios {
+  text = "title: 12\n"
+    + section("100 Definitions")
+    + section("200 Reports", "  A grant under § 100 and 901 is reported.\n")
+    + section("901 Grants", "sunset: 2027-06-30\n")
+  scenarios.run(main, autostart: false, () => {
+    expect run_on([(12, text)]) == listing(["12 § 200 Reports"], lapsed: "12 § 901")
+  })
+}
+
 fn refusal(exit_code: u8, messages: [Str]) -> CommandResult {
   CommandResult { exit_code, stderr: messages.map(message => "sunset-sweep: {message}\n").join("") }
 }
