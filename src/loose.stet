@@ -3,6 +3,7 @@
 part of references
 
 const letters_and_digits = ascii_set_where(c => c is '0'..='9' | 'A'..='Z' | 'a'..='z')
+const first_digits = ascii_set("123456789")
 const brackets = ascii_set("()")
 const division_words: List<Text> = ["chapter", "subchapter", "part", "article", "ch.", "art."]
 
@@ -109,15 +110,25 @@ fn is_loose_at(paragraph: Str, sign: Int) -> Bool {
 }
 
 fn has_citation_without_sign(paragraph: Str) -> Bool {
-  for at in 1..paragraph.size {
-    if is_cited_without_sign_at(paragraph, at) { return true }
+  claim every at in 1..paragraph.size {
+    if is_cited_without_sign_at(paragraph, at) { result }
+  }
+
+  var from = 0
+  while paragraph.bytes[from..].find_in(first_digits) is some(offset) {
+    invariant every at in 1..from { not is_cited_without_sign_at(paragraph, at) }
+
+    if is_cited_without_sign_at(paragraph, from + offset) { return true }
+    from += offset + 1
   }
 
   false
 }
 
 fn is_cited_without_sign_at(paragraph: Str, at: Int) -> Bool {
-  if paragraph[at] is not '1'..='9' or letters_and_digits.has(paragraph[at - 1]) { return false }
+  if at == 0 or not first_digits.has(paragraph[at]) or letters_and_digits.has(paragraph[at - 1]) {
+    return false
+  }
 
   before = paragraph[..at].trim_end()
   ends_with_citing_word(before)
@@ -162,8 +173,9 @@ fn ends_with_citing_word(text: Str) -> Bool {
 fn has_doubtful_title(before_sign: Str) -> Bool {
   read_as_title = without_initials(before_sign)
   if number_ending(read_as_title) is not none {
+    before_title = without_title(before_sign)
     return ends_with_section(read_as_title)
-      or division_words.any(word => ends_with_word(without_title(before_sign), word))
+      or division_words.any(word => ends_with_word(before_title, word))
   }
 
   before_name = without_name(before_sign)
