@@ -86,6 +86,8 @@ test "a section that's between two others" {
   expect is_listed("{opening}{start} 101{each_subdivision()} and {start} 105", "{title} § 102")
 }
 
+expect is_listed("what lies in 12 BETWEEN § 101 and 12 § 105", "12 § 102")
+
 test "a section that's in a range with no end" {
   (start, title) = each_start()
   text = "{start} 101{each_subdivision()}{each(" et seq.", ", et. seq.", " ff.", " and following")}"
