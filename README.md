@@ -53,10 +53,10 @@ Files are UTF-8, and lines end with LF or CR LF. So that a record isn't taken fo
 refused if text follows a carriage return in it, or if it's indented and starts like a sunset, a
 repeal or a revival: that record's word in any case, a colon and a digit.
 
-Every section needs `enacted`, the day that it and its repeals and revivals take
-effect. `sunset` is the first day that it's no longer in force. `repeals` and `revives` may be
-repeated, and name a section in one of the files given. A section may revive another only if it also
-repeals an earlier repealer of that one.
+Every section needs `enacted`, the day that it and its repeals and revivals take effect. `sunset` is
+the first day that it's no longer in force. `repeals` and `revives` may be repeated, and name a
+section in one of the files given. A section may revive another only if it also repeals an earlier
+repealer of that one.
 
 ## Citations
 
@@ -74,16 +74,17 @@ These aren't followed, so a section that has one is listed to be checked by hand
   `12 U.S.C. 101` or `12 Del. C. 101`.
 - A title that may be misread: `12 Del. C. § 101`, `§ 12 AND § 101` or `chapter 5 § 101`, and
   `12, § 101` if title 12 is in the files.
-- A sign with no title, after a citation of another title in the same paragraph: `12 § 100 and § 101`
-  in title 7.
+- A sign with no title, after a citation of another title in the same paragraph:
+  `12 § 100 and § 101` in title 7.
 - A sign that names no section in the files given, such as `in 2020 § 101` or `§ 101-105`.
 
 Such a section may also be flagged for what it seems to cite, so check its flags too. NOTES.md has
 the exact words that count.
 
-**Any other way of citing is missed, with no warning.** A section that only says "the preceding
-section" or "this chapter" is in neither list when what it means lapses. Nor is one whose citation is
-misread as another section that exists, as `paragraph 5 § 101` is if there's a 5 § 101.
+**Any other way of citing is missed, with no warning.** A section that only says
+"the preceding section" or "this chapter" is in neither list when what it means lapses. Nor is one
+whose citation is misread as another section that exists, as `paragraph 5 § 101` is if there's a
+5 § 101.
 
 ## What's proved, and what's tested
 
@@ -110,9 +111,11 @@ Proved:
   twice. That each find ends up as a flag rests on the check below. That nothing else is flagged is
   only tested.
 - **Checking by hand.** No section sign is passed over: it's read as citing a section in the files,
-  or the section that has it is listed. A section is also listed if a list, a range, a doubtful
-  title or a citation with no sign is recognized in any of its paragraphs. Recognizing those, and
-  that no other section is listed, are only tested.
+  or the section that has it is listed. A section is listed if a sign that's read with no title
+  follows one that's read with another title, in the same paragraph. It's also listed if a list, a
+  range, a doubtful title or a citation with no sign is recognized, and those are looked for at
+  every place in every paragraph. Recognizing them at a given place, and that no other section is
+  listed, are only tested.
 - **Repealed repealers.** An act is said to revive the original exactly when it states that. That
   every such act is shown is only tested.
 - **No partial list.** Nothing of a list is written unless every file was read and accepted, and the
@@ -126,7 +129,8 @@ Checked on every run, since a proof can't follow the board of flags that the wor
 section's flag is raised twice, and the board ends up with all that the workers found. If either
 check fails, the program panics and writes no list.
 
-Also only tested: the order of the list, and that the sweep succeeds. Whole lists and complaints are
-compared with a slow model's, on generated codes that cite in each form above and have slips in
-their records, and lists under many orders of the workers too. The built program's whole list is
-checked on 60,000 sections.
+Also only tested: the order of the list, that the sweep succeeds, and that a line that may hide a
+record is refused. Whole lists and complaints are compared with a slow model's, on generated codes
+that cite in many of the forms above and have slips in their records, and lists under many orders of
+the workers too. Each form that's checked by hand is tried with generated numbers, and at either end
+of a long text. The built program's whole list is checked on 60,000 sections.
