@@ -105,6 +105,8 @@ test "a section of another title, whatever its code is called" {
   expect is_listed("12{name}{each(" ", ", ", " (", "\n  ")}§ 101", "12 § 101")
 }
 
+expect is_listed(each("the Act—12 Del. C. § 101", "§ 105(12 Del. C. § 101)"), "12 § 101")
+
 test "a section that's cited straight after another" {
   (start, _) = each_start()
   expect is_listed("{start} {each("12", "1-12")}{each(" ", " AND ", " OR\n  ")}§ 101", "7 § 101")
