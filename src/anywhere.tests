@@ -78,6 +78,17 @@ test "a loose citation is checked by hand wherever it stands" {
   expect is_checked_by_hand(each_place(written(each(loose_forms), "12", "101")))
 }
 
+test "a citation counts whatever joins it to the words around it" {
+  (word, joiner) = (each("it", "the Act", "§ 100"), each(" ", ", ", "—", "(", "[", ":", "/", "“"))
+  for form in followed_forms {
+    expect is_flagged("{word}{joiner}{written(form, "12", "101")}{joiner}{word}")
+  }
+
+  for form in loose_forms {
+    expect is_checked_by_hand("{word}{joiner}{written(form, "12", "101")}{joiner}{word}")
+  }
+}
+
 test "the text around those citations isn't what lists them" {
   expect not is_checked_by_hand(each_place("12 § 101"))
 }
