@@ -98,8 +98,7 @@ spec fn has_no_title(paragraph: Str, sign: Int) -> Bool {
 
 fn ends_with_title_and_comma(text: Str, titles: Set<TitleNumber>) -> Bool {
   rest = (text.trim_end().strip_suffix(",") else return false).trim_end()
-  is_just_cited = ends_with_section(rest) and is_section_number(last_word(rest).1)
-  titles.has(alphanumeric_end(rest)) and not is_just_cited
+  titles.has(alphanumeric_end(rest)) and not ends_with_section(rest)
 }
 
 fn is_loose_at(paragraph: Str, sign: Int) -> Bool {
@@ -174,7 +173,7 @@ fn has_doubtful_title(before_sign: Str) -> Bool {
   read_as_title = without_initials(before_sign)
   if number_ending(read_as_title) is not none {
     before_title = without_title(before_sign)
-    return ends_with_section(read_as_title)
+    return last_word_follows_sign(read_as_title)
       or division_words.any(word => ends_with_word(before_title, word))
   }
 
@@ -199,7 +198,12 @@ fn ends_with_word(text: Str, word: Str) -> Bool {
   ending.equals_no_case_ascii(word) and alphanumeric_end(text.trim_suffix(ending)).is_empty()
 }
 
-fn ends_with_section(text: Str) -> Bool { last_word(text).0.ends_with("§") }
+// The last word may hold more than the section's number, as in "§ 105(12".
+fn last_word_follows_sign(text: Str) -> Bool { last_word(text).0.ends_with("§") }
+
+fn ends_with_section(text: Str) -> Bool {
+  last_word_follows_sign(text) and is_section_number(last_word(text).1)
+}
 
 // Leaves out the words at the end that could be a code's name, such as "Health & Safety Code".
 // "See" isn't part of one, though it often follows a footnote's number.
@@ -208,6 +212,9 @@ fn without_name(text: Str) -> Str {
   loop {
     (earlier, word) = last_word(rest)
     if is_capitalized(word) and word != "See" {
+      // The title may be joined to a capitalized word, as in "Act—12".
+      if number_ending(earlier) is not none { return earlier }
+
       before_name = earlier
     } else if not name_joiners.any(joiner => joiner == word) {
       return before_name
