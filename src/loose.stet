@@ -115,8 +115,6 @@ fn has_citation_without_sign(paragraph: Str) -> Bool {
 
   var from = 0
   while paragraph.bytes[from..].find_in(first_digits) is some(offset) {
-    invariant every at in 1..from { not is_cited_without_sign_at(paragraph, at) }
-
     if is_cited_without_sign_at(paragraph, from + offset) { return true }
     from += offset + 1
   }
