@@ -1,15 +1,16 @@
 # Notes
 
 ## Open questions
-- **Should more near-records be refused?** These are outside rule 7, so they're text, and the record
-  is lost with no warning: an indented "Sunset: June 30, 2027" or "repeals: § 101", an indented
-  "Sunset:" whose date is on the next line, and a record after a form feed or a Unicode line
-  separator in a line of text.
+- **Should a title that's given only in the middle of a list or a range cover it?** For now these
+  are checked by hand, in title 7: "§ 100 through 12 § 105", "section 100 of title 12 through 105"
+  and "section 100 of title 12 and 101". So is "§ 101 of this title, 30 days", which reads alike.
+- **Should "section 100 of title 12, section 101 of title 7" be followed?** "12," stands straight
+  before the second citation, which makes its title doubtful, so for now it's checked by hand.
 
 ## Rules that must always hold
 1. Every section that incorporates a lapsing section is flagged or listed to check by hand, wherever
    in its text the citation stands. This covers the ways of citing that README.md gives.
-2. A section is flagged once, however many workers find it.
+2. A section is flagged once, with the same places, however many workers find it.
 3. Repealing a repealer leaves the original repealed, unless the later act states that it's revived.
 4. A section's status on a date depends only on its enactment, sunset and repeal records, and never
    on which worker read it first.
@@ -19,6 +20,9 @@
 7. A sunset, repeal or revival is never taken for text when it's on an indented line that starts
    with "sunset", "repeals" or "revives", in any case, then a colon and a digit, however they're
    spaced, or when it follows a carriage return in its line.
+8. A range that's followed raises exactly the flags that citing each section in it would.
+9. A section leaves the list to check by hand only when every citation that put it there is
+   followed. A citation is followed whole or not at all.
 
 ## Other rules
 - A sweep looks back without limit. A section that ended years ago is still listed, and so are the
@@ -26,31 +30,49 @@
 - A repeal is a lapse, just as a sunset is. The list says which it was.
 - Only a direct citation raises a flag. Citing a flagged section doesn't.
 - A section is flagged whatever its own status, which the list shows.
-- A section isn't flagged for citing itself, or a section that it repeals.
+- A section isn't flagged for citing itself, or a section that it repeals, even inside a range.
 - Only a section's text is scanned, and not its heading. A citation can't span two paragraphs, and a
   record ends a paragraph as a blank line does.
-- A citation in words is "section", "sections", "subsection", "subsections", "sec", "secs", "title",
-  "titles" or "tit", in any case, and then a period or a space or both, and a number. So is "s." or
-  "ss." and a number, in lower case and as a word of its own, which it isn't in "lender's." or
-  "u.s."
+- "s." and "ss." work as a sign only in lower case and as a word of their own, which they aren't in
+  "lender's." or "u.s."
+- These are checked by hand before a number, in any case: "subsection", "sub-section", "title", their
+  plurals and "tit", with or without a period, "sec" and "secs" without one, and "section" and
+  "sections" with one. "Of title 12" isn't, when it ends a citation that's followed.
 - A number, then capitalized words, then a number is a citation with no sign if the last of those
-  words ends in a period, as in "12 Del. Code Ann. 101", and even in "10 Business Days. 30".
-- Citations that each have their own sign, as in "§ 101, § 102", are followed and aren't a list. Any
-  other number after a citation and a comma, "and" or "or" makes a list, even in "§ 101, 30 days".
-- A citation straight after the word "between" starts a range. "Through", "thru", "to", "up to",
-  "through and including", "to and including", "up to and including" and any dash join one. All of
-  these may be in any case.
-- A title is doubtful if it's the number of the section just cited, or if words with capitals, other
-  than one set of initials, stand between it and the sign. "See" isn't such a word.
+  words ends in a period, as in "12 Del. Code Ann. 101", and even in "10 Business Days. 30". It's
+  followed only if the words are initials that each have a period.
+- A comma, a semicolon, "&", "/", "and", "or" and "nor" join a list. Citations that each have their
+  own sign, as in "§ 101, § 102", aren't a list.
+- "Through", "thru", "to", "up to", "through and including", "to and including", "up to and
+  including" and any dash join a range. "Et seq", "et. seq", "ff" and "and following" leave one open.
+  All of these, the words that join a list, "of" and "between" may be in any case.
+- A range may give its title after both ends, as in "section 100 of title 12 through section 105 of
+  title 12".
+- A citation is checked by hand if it's unclear how it goes on: with no joining word ("§ 100 101"),
+  from the end of a range ("§ 100 to 103 to 105"), with brackets or a comma after a range's word
+  ("§ 100 through (a) 105"), or past brackets that hold brackets.
+- A plural has to name two different sections, so "sections 101(a) and 101(b)" is checked by hand.
+- A hyphen is read as a range only if both ends are in the files and in order, and never in a number
+  that's itself the end of a range. "§ 1–1" is checked by hand if there's a § 1-1.
+- Only the citation straight after "between" is in doubt for it. In "between section 100 and section
+  105", the second is followed.
+- An "of" after "of title 12" is another "of", as in "of title 12 of the Banking Act". One after a
+  comma or "and" isn't part of the citation.
+- A paragraph cites another title by "title 12" alone too, and by any number that may be the title of
+  a citation that isn't followed.
+- A title is doubtful if it's the number that ends the citation before, or if words with capitals,
+  other than one set of initials, stand between it and the sign. "See" isn't such a word.
 - A title is doubtful straight after the word "chapter", "subchapter", "part", "article", "ch." or
   "art.", in any case.
 - A title is doubtful when the number of a title in the files, and then a comma, stand straight
-  before the sign, unless that number is the section just cited. A title with no sections counts.
+  before the sign, unless that number is the section just cited, by its own sign or as the end of a
+  range. A title with no sections counts.
 - A citation of a section that isn't in the files is checked by hand, even if its title wasn't
   given.
 - A citation of another body of law isn't told apart, even if that raises a false flag.
-  "12 C.F.R. § 101" is read as 12 § 101, and "§ 101 of the Banking Act" as the section's own
-  title's.
+  "12 C.F.R. § 101" is read as 12 § 101. "§ 101 of the Banking Act" is checked by hand, and still
+  flagged as the section's own title's.
+- A control character in a file's name is shown as U+FFFD in a place, as it is in a heading.
 - The letters in a number are compared exactly, so § 45a and § 45A are different sections.
 - A repeal takes effect on its repealer's enactment, and can't be called off. One that's dated
   before its target's enactment is refused.
