@@ -2,7 +2,7 @@
 // whatever its numbers are.
 import ./citation { Citation }
 import ./code { Code }
-import ./helpers { cite, year }
+import ./helpers { is_flagged_for, year }
 import ./sweep { Findings, sweep }
 import ./title { parse_title }
 
@@ -52,7 +52,7 @@ fn swept(text: Str, title: Str, section: Str) -> Findings {
 }
 
 fn is_flagged(text: Str, title: Str = "12", section: Str = "101") -> Bool {
-  swept(text, title, section).flags.any(flag => flag.cites.has(cite("{title} § {section}")))
+  is_flagged_for(swept(text, title, section).flags, "{title} § {section}")
 }
 
 fn is_checked_by_hand(text: Str, title: Str = "12", section: Str = "101") -> Bool {

@@ -1,7 +1,7 @@
 // However a drafter cites a section, the one that cites it is on the list when it lapses. These
 // tests go by what the drafter means, and not by how the tool reads a citation.
 import ./code { Code }
-import ./helpers { cite, year }
+import ./helpers { cite, is_flagged_for, year }
 import ./sweep { Findings, sweep }
 import ./title { parse_title }
 
@@ -25,13 +25,12 @@ fn swept(text: Str, lapsed: Str) -> Findings {
 
 fn is_listed(text: Str, lapsed: Str) -> Bool {
   findings = swept(text, lapsed)
-  findings.loosely_citing == [cite("7 § 1")]
-    or findings.flags.any(flag => flag.cites.has(cite(lapsed)))
+  findings.loosely_citing == [cite("7 § 1")] or is_flagged_for(findings.flags, lapsed)
 }
 
 fn is_only_flagged(text: Str, lapsed: Str) -> Bool {
   findings = swept(text, lapsed)
-  findings.loosely_citing.is_empty() and findings.flags.any(flag => flag.cites.has(cite(lapsed)))
+  findings.loosely_citing.is_empty() and is_flagged_for(findings.flags, lapsed)
 }
 
 // The start of a citation, and the title that it means.

@@ -13,10 +13,14 @@ pub data Law {
   sunset: Int?,
   repeals: List<Int> = [],
   revives: List<Int> = [],
-  paragraphs: List<List<Cite>> = [],
-  cites_loosely: List<Int> = [],
-  nearly_cites: List<Int> = [],
+  paragraphs: List<Paragraph> = [],
   copies: Int = 1,  // how many times it's written out
+}
+
+pub data Paragraph {
+  cites: List<Cite> = [],
+  cites_loosely: List<Int> = [],
+  nearly_cites: Int? = none,  // this comes last, since it may end the paragraph
 }
 
 // A citation that's followed. Only one of the section's own title may leave the title out. A
@@ -39,8 +43,6 @@ pub fn draw_laws(edit rng: Rng) -> List<Law> {
     for other in 0..section_count {
       may_repeal = other != id and laws[other].enacted <= laws[id].enacted
       if may_repeal and rng.below(4) == 0 { laws[id].repeals.push(other) }
-      if rng.below(20) == 0 { laws[id].cites_loosely.push(other) }
-      if rng.below(20) == 0 { laws[id].nearly_cites.push(other) }
     }
 
     laws[id].paragraphs = draw_paragraphs(id, edit rng)
@@ -58,16 +60,24 @@ pub fn draw_laws(edit rng: Rng) -> List<Law> {
   laws
 }
 
-fn draw_paragraphs(id: Int, edit rng: Rng) -> List<List<Cite>> {
-  var paragraphs = List.filled(2, List<Cite>())
+fn draw_paragraphs(id: Int, edit rng: Rng) -> List<Paragraph> {
+  var paragraphs = List.filled(3, Paragraph {})
   for other in 0..section_count {
-    if rng.below(4) == 0 {
-      has_title = other / 3 != id / 3 or rng.below(2) == 0
-      paragraphs[rng.below(2)].push(Cite { id: other, has_title, is_doubtful: rng.below(10) == 0 })
-    }
+    edit paragraph = paragraphs[rng.below(3)]
+    if rng.below(20) == 0 { paragraph.cites_loosely.push(other) }
+    if rng.below(20) == 0 { paragraph.nearly_cites = other }
   }
 
-  for edit cites in paragraphs { rng.shuffle(edit cites) }
+  for _ in 0..rng.below(7) {
+    other = rng.below(section_count)
+    has_title = other / 3 != id / 3 or rng.below(2) == 0
+    paragraphs[rng.below(3)].cites.push(Cite {
+      id: other,
+      has_title,
+      is_doubtful: rng.below(10) == 0,
+    })
+  }
+
   paragraphs
 }
 
@@ -109,9 +119,10 @@ fn section_text(law: Law, id: Int, edit rng: Rng) -> Text {
   for other in law.repeals { lines.push("repeals: {name(other)}\n") }
   for other in law.revives { lines.push("revives: {name(other)}\n") }
 
-  for cites in law.paragraphs { lines.push(paragraph(cites, edit rng)) }
-  for other in law.cites_loosely { lines.push(sentence(loose_forms, other, edit rng)) }
-  for other in law.nearly_cites { lines.push(sentence(stray_forms, other, edit rng)) }
+  for at, paragraph in law.paragraphs {
+    lines.push("  {tag(id, at)}\n{paragraph_text(paragraph, edit rng)}")
+  }
+
   for _ in 0..2 {
     lines.push(sentence(decoy_forms, rng.below(section_count), edit rng))
   }
@@ -121,6 +132,9 @@ fn section_text(law: Law, id: Int, edit rng: Rng) -> Text {
 }
 
 pub fn first_line(id: Int) -> Text { "section: {numbers[id % 3]} {heading(id)}" }
+
+// Marks a paragraph, so that the model can find it in the files.
+pub fn tag(id: Int, paragraph: Int) -> Text { "[{id}:{paragraph}]" }
 
 // In these, # stands for a title's number, @ for a section's, and _ for any kind of space.
 const full_forms: List<Text> = [
@@ -174,12 +188,14 @@ const spaces: List<Text> = [" ", " ", "   ", "\t", "\u{a0}", "\n  ", "\r\n\t"]
 const endings: List<Text> = [".\n", ", too.\n", "\n"]
 const blank_lines: List<Text> = ["\n", " \n"]
 
-fn paragraph(cites: [Cite], edit rng: Rng) -> Text {
+fn paragraph_text(paragraph: Paragraph, edit rng: Rng) -> Text {
   var text = ""
-  for cite in cites {
+  for cite in paragraph.cites {
     text.add(sentence(forms_of(cite.has_title, cite.is_doubtful), cite.id, edit rng))
   }
 
+  for other in paragraph.cites_loosely { text.add(sentence(loose_forms, other, edit rng)) }
+  if paragraph.nearly_cites is some(other) { text.add(sentence(stray_forms, other, edit rng)) }
   text + pick(blank_lines, edit rng)
 }
 

@@ -34,7 +34,9 @@ type Reading = read(Title) | refused(Complaint)
 fn read_title(file: cli.File) -> Reading {
   claim if result is :read(title) {
     any io.read_text(path, _) returned text {
-      path == file.path() and parse_title(text) succeeds and identical(parse_title(text), title)
+      path == file.path()
+        and parse_title(text, file.text()) succeeds
+        and identical(parse_title(text, file.text()), title)
     }
   }
 
@@ -42,7 +44,7 @@ fn read_title(file: cli.File) -> Reading {
     return :refused(Complaint { exit_code: unreadable, message: e.unquoted() })
   }
 
-  title = parse_title(text) catch mistake {
+  title = parse_title(text, file.text()) catch mistake {
     message = "{file.path()}:{mistake.line}: {mistake.problem.message}"
     return :refused(Complaint { exit_code: bad_code, message })
   }

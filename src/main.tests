@@ -24,10 +24,10 @@ const sample_list = """
 
   Sections to review: 2
     7 § 10 Exempt income [in force]
-      cites 12 § 90 [repealed 2010-01-01]
-      cites 12 § 101 [sunset 2027-06-30]
+      cites 12 § 90 [repealed 2010-01-01] at title-07.txt:5
+      cites 12 § 101 [sunset 2027-06-30] at title-07.txt:5, title-07.txt:8
     12 § 102 Reports [in force]
-      cites 12 § 101 [sunset 2027-06-30]
+      cites 12 § 101 [sunset 2027-06-30] at title-12.txt:19
 
   Sections with citations to check by hand: 1
     7 § 11 Interest [in force]
@@ -61,6 +61,14 @@ test "a heading can't send codes to the terminal" with scenarios {
   })
 }
 
+test "a place has its file's name as given, but can't send codes to the terminal" with scenarios {
+  with_sample(() => {
+    write_file("a\u{1b}b", "title: 1\nsection: 1\nenacted: 2000-01-01\n  See 12 § 101.")
+    list = run_command("--before 2028-01-01 a\u{1b}b ./title-12.txt").stdout
+    expect list.contains("] at a\u{fffd}b:4\n") and list.contains("] at ./title-12.txt:19\n")
+  })
+}
+
 test "a section may have no heading" with scenarios {
   with_sample(() => {
     write_file("bare", "title: 1\nsection: 1\nenacted: 2000-01-01\nsunset: 2001-01-01")
@@ -87,14 +95,15 @@ fn run_on(titles: [(Int, Text)]) -> CommandResult {
   run_command("--before 2028-01-01 {titles.map(((number, _)) => "{number}.txt").join(" ")}")
 }
 
-// The outcome when one section lapses, and the others that are listed are in force.
-fn listing(by_hand: [Str], flagged: [Str] = [], lapsed: Str = "12 § 101") -> CommandResult {
-  cites = "    cites {lapsed} [sunset 2027-06-30]\n"
+// The outcome when one section lapses, and the others that are listed are in force. Each one
+// comes with its places.
+fn listing(by_hand: [Str], flagged: [(Str, Str)] = [], lapsed: Str = "12 § 101") -> CommandResult {
+  cites = "    cites {lapsed} [sunset 2027-06-30]"
   CommandResult {
     stdout: "Review list, through 2027-12-31\n"
       + "\nLapsing sections: 1\n  {lapsed} Grants [sunset 2027-06-30]\n"
       + "\nSections to review: {flagged.size}\n"
-      + flagged.map(name => "  {name} [in force]\n{cites}").join("")
+      + flagged.map(((name, places)) => "  {name} [in force]\n{cites} at {places}\n").join("")
       + "\nSections with citations to check by hand: {by_hand.size}\n"
       + by_hand.map(name => "  {name} [in force]\n").join("")
       + "\nSections whose repealer is repealed: 0\n",
@@ -109,7 +118,9 @@ test "a sign with no title is checked by hand after another title's citation" wi
     + section("5 Own title named", "  Tax under 7 § 100 and § 101 is due.\n")
   scenarios.run(main, autostart: false, () => {
     expect run_on([(12, title_12), (7, title_7 + citing)])
-      == listing(["7 § 1 Exempt income", "7 § 4 Both lists"], flagged: ["7 § 4 Both lists"])
+      == listing(["7 § 1 Exempt income", "7 § 4 Both lists"], flagged: [
+        ("7 § 4 Both lists", "7.txt:25"),
+      ])
   })
 }
 
@@ -121,7 +132,9 @@ test "a title after a word such as chapter, or before a comma, is checked by han
   in_7 = section("1 Exempt income", "  Income under 12, § 101 is exempt.\n")
   scenarios.run(main, autostart: false, () => {
     expect run_on([(5, title_5), (12, title_12 + in_12), (7, title_7 + in_7)])
-      == listing(["7 § 1 Exempt income", "12 § 200 Reports"], flagged: ["12 § 201 Notices"])
+      == listing(["7 § 1 Exempt income", "12 § 200 Reports"], flagged: [
+        ("12 § 201 Notices", "12.txt:19"),
+      ])
   })
 }
 
@@ -228,7 +241,7 @@ test "a drawn code with slips gets the model's complaints, or else its list" (se
       outcome = run_command("--before 2005-01-02 0 1 2 3 4 5")
       complaints = model_complaints(laws, files)
       if complaints.is_empty() {
-        expect outcome == CommandResult { stdout: model_list(laws, 2005) }
+        expect outcome == CommandResult { stdout: model_list(laws, files, 2005) }
       } else {
         expect outcome.exit_code == 1 and outcome.stdout == ""
         expect outcome.stderr.lines().sorted() == refusal(1, complaints).stderr.lines().sorted()

@@ -1,7 +1,9 @@
 // Compares the whole review list with a slow model's, which replays a small code year by year.
 import random
 import ./code { Code }
-import ./drawn { Law, add_slip, draw_files, draw_laws, first_line, heading, name, section_count }
+import ./drawn {
+  Law, Paragraph, add_slip, draw_files, draw_laws, first_line, heading, name, section_count, tag,
+}
 import ./helpers { year }
 import ./report { review_list }
 import ./sweep { sweep }
@@ -26,34 +28,52 @@ fn status(laws: [Law], id: Int, last_year: Int) -> Text {
   "in force"
 }
 
-fn needs_checking(law: Law, id: Int) -> Bool {
-  for cites in law.paragraphs {
-    for at, cite in cites {
-      if cite.is_doubtful { return true }
-      if not cite.has_title and cites[..at].any(earlier => earlier.id / 3 != id / 3) { return true }
+fn needs_checking(paragraph: Paragraph, id: Int) -> Bool {
+  cites = paragraph.cites
+  for at, cite in cites {
+    if cite.is_doubtful { return true }
+    if not cite.has_title and cites[..at].any(earlier => earlier.id / 3 != id / 3) { return true }
+  }
+
+  paragraph.cites_loosely.size > 0 or paragraph.nearly_cites is not none
+}
+
+// The places of those of a section's paragraphs that count. Files are named for their positions.
+fn places(files: [Text], id: Int, counts: [Bool]) -> Text {
+  var found = List<Text>()
+  for file, text in files {
+    var start = 1
+    for index, line in text.lines() {
+      if line.is_blank() or not (line[0] is ' ' | '\t') { start = index + 2 }
+      for at, does_count in counts {
+        if does_count and line.contains(tag(id, at)) { found.push("{file}:{start}") }
+      }
     }
   }
 
-  law.cites_loosely.size > 0 or law.nearly_cites.size > 0
+  found.join(", ")
 }
 
 fn part(label: Str, entries: [Text]) -> Text { "\n{label}: {entries.size}\n{entries.join("")}" }
 
-pub fn model_list(laws: [Law], last_year: Int) -> Text {
+pub fn model_list(laws: [Law], files: [Text], last_year: Int) -> Text {
   ids = List.filled_by(section_count, id => id)
   statuses = ids.map(id => status(laws, id, last_year))
   entries = ids.map(id => "  {name(id)} {heading(id)} [{statuses[id]}]\n")
   lapsed = ids.filter(id => statuses[id].contains("sunset") or statuses[id].contains("repealed"))
-  loose = ids.filter(id => needs_checking(laws[id], id))
+  loose = ids.filter(id => laws[id].paragraphs.any(paragraph => needs_checking(paragraph, id)))
 
   var flagged = List<Text>(), followed = List<Text>()
   for id, law in laws {
-    cited = law.paragraphs.flatten().map(cite => cite.id)
-    cites = lapsed.filter(other => cited.has(other) and other != id and not law.repeals.has(other))
-    if cites.size > 0 {
-      lines = cites.map(other => "    cites {name(other)} [{statuses[other]}]\n")
-      flagged.push(entries[id] + lines.join(""))
+    var lines = ""
+    for other in lapsed {
+      counts = law.paragraphs.map(paragraph => paragraph.cites.any(cite => cite.id == other))
+      if counts.has(true) and other != id and not law.repeals.has(other) {
+        lines.add("    cites {name(other)} [{statuses[other]}] at {places(files, id, counts)}\n")
+      }
     }
+
+    if lines != "" { flagged.push(entries[id] + lines) }
 
     steps = model_steps(laws, id, last_year)
     if steps != "" { followed.push(entries[id] + steps) }
@@ -153,10 +173,11 @@ test "the list is the model's, for any order of titles and workers" (
 ) {
   var rng = random.new(seed)
   laws = draw_laws(edit rng)
-  code = Code.link(draw_files(laws, edit rng).map(text => parse_title(text)))
+  files = draw_files(laws, edit rng)
+  code = Code.link(List.filled_by(files.size, file => parse_title(files[file], "{file}")))
 
   for last_year in 2001..=2007 by 2 {
     findings = simulate(only: [], () => sweep(code, year(last_year), batch_size))
-    expect review_list(code, findings, year(last_year)) == model_list(laws, last_year)
+    expect review_list(code, findings, year(last_year)) == model_list(laws, files, last_year)
   }
 }

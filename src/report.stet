@@ -8,15 +8,19 @@ import ./repealers { Chain, repealed_repealers }
 import ./sweep { Findings }
 
 // Every status in the list is as of the last day.
-type Report { code: read Code, last_day: Date, headings: Map<Citation, Str> }
+type Report { code: read Code, last_day: Date, labels: Map<Citation, Label> }
+
+type Label { heading: Str, file: Str }
 
 pub fn review_list(code: Code, findings: Findings, last_day: Date) -> Text {
-  var headings = Map<Citation, Str>()
+  var labels = Map<Citation, Label>()
   for title in code.titles {
-    for section in title.sections { headings[section.citation] = section.heading }
+    for section in title.sections {
+      labels[section.citation] = Label { heading: section.heading, file: title.file }
+    }
   }
 
-  report = Report { code, last_day, headings }
+  report = Report { code, last_day, labels }
   var out = "Review list, through {last_day}\n"
   add_part(edit out, "Lapsing sections", findings.lapsed.map(lapsed => report.entry(lapsed)))
   add_part(edit out, "Sections to review", findings.flags.map(flag => report.flag_entry(flag)))
@@ -38,19 +42,31 @@ fn add_part(edit out: Text, name: Str, entries: [Text]) {
   for entry in entries { out.add(entry) }
 }
 
+fn Report.label(self, section: Citation) -> read Label {
+  @labels.get(section) else panic("every section has a label")
+}
+
 fn Report.entry(self, section: Citation) -> Text {
-  heading = @headings.get(section) else panic("every section has a heading")
+  heading = @label(section).heading
   shown = if heading.is_empty() { "" } else { " {printf.replace_control_chars(heading)}" }
   "  {section}{shown} [{@status_of(section)}]\n"
 }
 
 fn Report.flag_entry(self, flag: Flag) -> Text {
   var entry = @entry(flag.section)
-  for cited in flag.cites.keys().sorted_by(citation => citation.sort_key()) {
-    entry.add("    cites {cited} [{@status_of(cited)}]\n")
+  in_order = flag.cites.keys().sorted_by(cite => (cite.cited.sort_key(), cite.line))
+  for cites in in_order.chunks_by(cite => cite.cited) {
+    cited = cites[0].cited
+    places = @places(flag.section, cites.map(cite => cite.line))
+    entry.add("    cites {cited} [{@status_of(cited)}] at {places}\n")
   }
 
   entry
+}
+
+fn Report.places(self, section: Citation, lines: [Int]) -> Text {
+  file = printf.replace_control_chars(@label(section).file)
+  lines.map(line => "{file}:{line}").join(", ")
 }
 
 fn Report.chain_entry(self, chain: Chain) -> Text {

@@ -5,12 +5,12 @@ import cores
 import time { Date }
 import ./citation { Citation }
 import ./code { Code }
-import ./flags { Board, Find, Flag, Flags, flag, is_flagged, raised_flags }
+import ./flags { Board, Cite, Find, Flag, Flags, flag, is_flagged, raised_flags }
 import ./references {
   Finder, citation_at, has_loose_citation, is_cited, is_cited_at, may_mean_another_title, signs_in,
 }
 import ./rules { has_lapsed, sections_of }
-import ./title { Section }
+import ./title { Paragraph, Section }
 
 // The lists are in the code's order.
 pub data Findings {
@@ -19,7 +19,7 @@ pub data Findings {
   loosely_citing: List<Citation>,  // these may cite a lapsed section in a way that isn't followed
 }
 
-type Passage { section: read Section, paragraph: Str }
+type Passage { section: read Section, paragraph: read Paragraph }
 
 // Titles and sections differ greatly in length, so a worker takes a batch of paragraphs at a time.
 // Several workers may then have parts of one section.
@@ -46,14 +46,13 @@ pub fn sweep(code: Code, last_day: Date, batch_size: Size = 512) -> Findings {
     }
   }
 
-  // Each section that relies on a lapsed one is flagged for it, and has only the one flag.
+  // Each section that relies on a lapsed one is flagged for it at each such place, and has only the
+  // one flag.
   claim if succeeds { result.flags.all_distinct(raised => raised.section) }
   claim if succeeds {
     every section in all {
       every lapsed in all {
-        if has_lapsed(all, lapsed, last_day) and relies_on(section, lapsed.citation) {
-          is_flagged(result.flags, section.citation, lapsed.citation)
-        }
+        if has_lapsed(all, lapsed, last_day) { has_flags(result.flags, section, lapsed.citation) }
       }
     }
   }
@@ -68,11 +67,15 @@ pub fn sweep(code: Code, last_day: Date, batch_size: Size = 512) -> Findings {
   }
 }
 
-// A section relies on each other one that its text cites, unless it repeals that one.
-spec fn relies_on(section: Section, cited: Citation) -> Bool {
-  any paragraph in section.paragraphs { relies_in(section, paragraph, cited) }
+spec fn has_flags(flags: [Flag], section: Section, cited: Citation) -> Bool {
+  every paragraph in section.paragraphs {
+    if relies_in(section, paragraph.text, cited) {
+      is_flagged(flags, section.citation, Cite { cited, line: paragraph.line })
+    }
+  }
 }
 
+// A section relies on each other one that its text cites, unless it repeals that one.
 spec fn relies_in(section: Section, paragraph: Str, cited: Citation) -> Bool {
   cited != section.citation
     and not section.repeals.has(cited)
@@ -80,7 +83,9 @@ spec fn relies_in(section: Section, paragraph: Str, cited: Citation) -> Bool {
 }
 
 spec fn has_known_signs(all: [Section], section: Section) -> Bool {
-  every paragraph in section.paragraphs { are_signs_known(all, paragraph, section.citation.title) }
+  every paragraph in section.paragraphs {
+    are_signs_known(all, paragraph.text, section.citation.title)
+  }
 }
 
 spec fn are_signs_known(all: [Section], paragraph: Str, own_title: Str) -> Bool {
@@ -115,8 +120,8 @@ fn lapsed_in(code: Code, sections: [Section], day: Date) -> List<Citation> {
 
 spec fn cites_loosely(code: Code, section: Section) -> Bool {
   any paragraph in section.paragraphs {
-    has_loose_citation(paragraph)
-      or may_mean_another_title(paragraph, section.citation.title, code.title_numbers)
+    has_loose_citation(paragraph.text)
+      or may_mean_another_title(paragraph.text, section.citation.title, code.title_numbers)
   }
 }
 
@@ -145,9 +150,9 @@ fn is_doubtful(code: Code, section: Section) -> Bool {
 
   own_title = section.citation.title
   section.paragraphs.any(
-    text => has_loose_citation(text)
-      or may_mean_another_title(text, own_title, code.title_numbers)
-      or has_stray_sign(code, text, own_title)
+    paragraph => has_loose_citation(paragraph.text)
+      or may_mean_another_title(paragraph.text, own_title, code.title_numbers)
+      or has_stray_sign(code, paragraph.text, own_title)
   )
 }
 
@@ -163,9 +168,7 @@ fn all_flags(code: Code, finder: Finder, batch_size: Size) -> List<Flag> {
   require batch_size > 0
   claim result.all_distinct(raised => raised.section)
   claim every section in sections_of(code.titles) {
-    every cited in finder.wanted {
-      if relies_on(section, cited) { is_flagged(result, section.citation, cited) }
-    }
+    every cited in finder.wanted { has_flags(result, section, cited) }
   }
 
   passages = passages_of(code)
@@ -210,8 +213,10 @@ fn scan(finder: Finder, batch: [Passage]) -> List<Find> {
   var finds = List<Find>()
   for passage in batch {
     section = passage.section
-    mentioned = finder.references_in(passage.paragraph, section.citation.title)
-    cites = mentioned.filter(cited => incorporates(section, cited))
+    mentioned = finder.references_in(passage.paragraph.text, section.citation.title)
+    cites = mentioned
+      .filter(cited => incorporates(section, cited))
+      .map(cited => Cite { cited, line: passage.paragraph.line })
     if not cites.is_empty() {
       flag(section.citation, cites)
       finds.push(Find { section: section.citation, cites })

@@ -1,4 +1,4 @@
-import ./helpers { cite, year }
+import ./helpers { cite, flag_of, year }
 
 const grants = """
   title: 12
@@ -32,16 +32,15 @@ const taxes = """
 
 fn code_of(texts: [Str]) -> Code { Code.link(texts.map(text => title.parse_title(text))) }
 
-fn flag_of(section: Str, cites: [Str]) -> Flag {
-  Flag { section: cite(section), cites: Set.of(cites.map(cited => cite(cited))) }
-}
-
 test "each section that incorporates a lapsed one has one flag, whichever worker is first" {
   code = code_of(each([grants, taxes], [taxes, grants]))
   batch_size = each(1, 2, 100)
   expect simulate(only: [], () => sweep(code, year(2020), batch_size)) == Findings {
     lapsed: [cite("12 § 90"), cite("12 § 101")],
-    flags: [flag_of("7 § 1", ["12 § 90", "12 § 101"]), flag_of("12 § 90", ["12 § 101"])],
+    flags: [
+      flag_of("7 § 1", [("12 § 90", 6), ("12 § 101", 4), ("12 § 101", 9)]),
+      flag_of("12 § 90", [("12 § 101", 8)]),
+    ],
     loosely_citing: [cite("7 § 3")],
   }
 }
@@ -52,7 +51,7 @@ test "only what has lapsed by the last day counts" {
   expect sweep(code, year(2009)) == Findings { lapsed: [], flags: [], loosely_citing }
   expect sweep(code, year(2010)) == Findings {
     lapsed: [cite("12 § 90")],
-    flags: [flag_of("7 § 1", ["12 § 90"])],
+    flags: [flag_of("7 § 1", [("12 § 90", 6)])],
     loosely_citing,
   }
 }

@@ -4,7 +4,7 @@ import unicode
 import ./citation { Citation, SectionNumber, TitleNumber }
 
 // What one file holds, which may be only part of its title.
-pub data Title { number: TitleNumber, sections: List<Section> }
+pub data Title { file: Text, number: TitleNumber, sections: List<Section> }
 
 pub data Section {
   citation: Citation,
@@ -13,7 +13,12 @@ pub data Section {
   sunset: Date?,
   repeals: Set<Citation>,
   revives: Set<Citation>,
-  paragraphs: List<Text>,  // each on one line, and spaced by `evenly_spaced`
+  paragraphs: List<Paragraph>,
+}
+
+pub data Paragraph {
+  line: Int,   // where it starts in its file
+  text: Text,  // all on one line, and spaced by `evenly_spaced`
 }
 
 pub data Mistake { line: Int, problem: Problem }
@@ -50,12 +55,12 @@ type Draft {
   sunset: Date? = none,
   repeals: Set<Citation> = Set(),
   revives: Set<Citation> = Set(),
-  paragraphs: List<Text> = [],
+  paragraphs: List<Paragraph> = [],
 }
 
 type Reader { title: TitleNumber? = none, drafts: List<Draft> = [], is_in_paragraph: Bool = false }
 
-pub fn parse_title(text: Str) -> Title fails Mistake {
+pub fn parse_title(text: Str, file: Str = "") -> Title fails Mistake {
   var reader = Reader {}
   for index, line in text.lines() {
     reader.read(line, index + 1) catch problem { fail Mistake { line: index + 1, problem } }
@@ -65,7 +70,7 @@ pub fn parse_title(text: Str) -> Title fails Mistake {
 
   var sections = List<Section>()
   for draft in take reader.drafts { sections.push(draft.finish()) }
-  Title { number, sections }
+  Title { file, number, sections }
 }
 
 // Leaves one space between words and on each side of a section sign, so that a citation has one
@@ -82,7 +87,7 @@ fn Reader.read(edit self, line: Str, line_number: Int) fails Problem {
   if content.is_empty() {
     @is_in_paragraph = false
   } else if line.starts_with(" ") or line.starts_with("\t") {
-    @add_text(content)
+    @add_text(content, line_number)
     @is_in_paragraph = true
   } else {
     @add_record(parse_record(content), line_number)
@@ -90,16 +95,16 @@ fn Reader.read(edit self, line: Str, line_number: Int) fails Problem {
   }
 }
 
-fn Reader.add_text(edit self, take content: Text) fails Problem {
+fn Reader.add_text(edit self, take content: Text, line: Int) fails Problem {
   // Taking a sunset for text would leave its section off the review list with no warning.
   if is_record(content) or is_nearly_record(content) { fail Problem.indented_record }
   if @title is none { fail Problem.no_title }
 
   edit draft = @drafts.last() else fail Problem.no_section
   if @is_in_paragraph and edit draft.paragraphs.last() is some(paragraph) {
-    paragraph.add(" {content}")
+    paragraph.text.add(" {content}")
   } else {
-    draft.paragraphs.push(content)
+    draft.paragraphs.push(Paragraph { line, text: content })
   }
 }
 

@@ -28,7 +28,10 @@ test "a title has sections, with their records and paragraphs" {
     sunset: Date { year: 2027, month: 6, day: 30 },
     repeals: Set.of([cite("12 § 90"), cite("30 § 4")]),
     revives: Set.of([cite("12 § 80")]),
-    paragraphs: ["A grant under 7 § 2 is paid yearly.", "It isn't taxed."],
+    paragraphs: [
+      Paragraph { line: 9, text: "A grant under 7 § 2 is paid yearly." },
+      Paragraph { line: 12, text: "It isn't taxed." },
+    ],
   }
 
   expect sections[1].citation == cite("12 § 102")
@@ -39,11 +42,12 @@ test "a title has sections, with their records and paragraphs" {
 test "a record ends a paragraph" {
   record = each("enacted: 2020-01-01", "enacted: 2020-01-01\nrepeals: 1 § 2")
   sections = parse_title("title: 1\nsection: 1\n  Until 2020\n{record}\n  § 5 applies.").sections
-  expect sections[0].paragraphs == ["Until 2020", "§ 5 applies."]
+  expect sections[0].paragraphs.map(paragraph => paragraph.text) == ["Until 2020", "§ 5 applies."]
 }
 
 test "a title may have no sections" {
-  expect parse_title("title: 12\n") == Title { number: "12", sections: [] }
+  expect parse_title("title: 12\n", "12.txt")
+    == Title { file: "12.txt", number: "12", sections: [] }
 }
 
 expect evenly_spaced("  12\u{a0}§\u{2009}1,\t§§2 ") == "12 § 1, § § 2"

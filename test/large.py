@@ -5,6 +5,7 @@ import random
 import subprocess
 import sys
 import time
+from collections import defaultdict
 from itertools import zip_longest
 
 TITLES = 50
@@ -31,31 +32,48 @@ def records(title, section):
         yield f"revives: {title} § {section - 2}\n"
 
 
+class TitleFile:
+    def __init__(self, out):
+        self.out, self.line = out, 1
+
+    def write(self, text):
+        """Returns the place where the text starts."""
+        place = f"{self.out.name}:{self.line}"
+        self.out.write(text)
+        self.line += text.count("\n")
+        return place
+
+
 def write_code():
     """Returns the files' names, and the review list that they should get."""
     rng = random.Random(1)
     names, lapsing, to_review, by_hand, chains = [], [], [], [], []
     for title in range(1, TITLES + 1):
         names.append(f"title-{title}.txt")
-        with open(names[-1], "w", encoding="utf-8") as file:
+        with open(names[-1], "w", encoding="utf-8") as out:
+            file = TitleFile(out)
             file.write(f"title: {title}\n")
             for section in range(1, SECTIONS + 1):
-                file.writelines(records(title, section))
+                file.write("".join(records(title, section)))
                 entry = f"  {title} § {section} [{status(section)}]\n"
                 if status(section) != "in force":
                     lapsing.append(entry)
 
                 # Each title's first section is long enough for several workers to share.
-                count = 3000 if section == 1 else 3
-                cites = [(rng.randint(1, TITLES), rng.randint(1, SECTIONS)) for _ in range(count)]
-                file.writelines(f"{FILLER}  See {t} § {s}.\n\n" for t, s in cites)
+                places = defaultdict(list)
+                for _ in range(3000 if section == 1 else 3):
+                    t, s = rng.randint(1, TITLES), rng.randint(1, SECTIONS)
+                    places[t, s].append(file.write(f"{FILLER}  See {t} § {s}.\n\n"))
 
                 exempt = {(title, section)}
                 if section % 10 in (5, 6):
                     exempt.add((title, section - 1))
-                lapsed = sorted(c for c in set(cites) - exempt if status(c[1]) != "in force")
-                if lapsed:
-                    lines = (f"    cites {t} § {s} [{status(s)}]\n" for t, s in lapsed)
+                lines = [
+                    f"    cites {t} § {s} [{status(s)}] at {', '.join(places[t, s])}\n"
+                    for t, s in sorted(places.keys() - exempt)
+                    if status(s) != "in force"
+                ]
+                if lines:
                     to_review.append(entry + "".join(lines))
 
                 if section % 10 == 1:

@@ -22,7 +22,7 @@ printf 'title: 1\nsection: 1\nenacted: 2000-01-01\nsunset: 2020-01-01\n' > one
 printf 'title: 2\nsection: 5\nenacted: 2000-01-01\n  See 1 § 1.\n' > two
 expect_exit 0 "$PROGRAM" --before 2021-01-01 one two
 expect_text out 'Sections to review: 1'
-expect_text out 'cites 1 § 1 [sunset 2020-01-01]'
+expect_text out 'cites 1 § 1 [sunset 2020-01-01] at two:4'
 
 expect_exit 1 "$PROGRAM" --before 2021-01-01 one one
 expect_text err 'appears more than once'

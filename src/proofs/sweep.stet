@@ -3,9 +3,10 @@ part of sweep
 
 spec fn covers(finds: [Find], finder: Finder, passage: Passage) -> Bool {
   every cited in finder.wanted {
-    if relies_in(passage.section, passage.paragraph, cited) {
+    if relies_in(passage.section, passage.paragraph.text, cited) {
       any find in finds {
-        find.section == passage.section.citation and find.cites.has(cited)
+        find.section == passage.section.citation
+          and find.cites.has(Cite { cited, line: passage.paragraph.line })
       }
     }
   }
