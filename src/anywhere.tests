@@ -56,7 +56,7 @@ fn is_flagged(text: Str, title: Str = "12", section: Str = "101") -> Bool {
 }
 
 fn is_checked_by_hand(text: Str, title: Str = "12", section: Str = "101") -> Bool {
-  swept(text, title, section).loosely_citing.size == 1
+  swept(text, title, section).doubts.size == 1
 }
 
 // Text that lists nothing by itself: none, or many words, numbers, signs, lines or paragraphs.

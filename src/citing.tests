@@ -25,12 +25,13 @@ fn swept(text: Str, lapsed: Str) -> Findings {
 
 fn is_listed(text: Str, lapsed: Str) -> Bool {
   findings = swept(text, lapsed)
-  findings.loosely_citing == [cite("7 § 1")] or is_flagged_for(findings.flags, lapsed)
+  findings.doubts.map(doubt => doubt.section) == [cite("7 § 1")]
+    or is_flagged_for(findings.flags, lapsed)
 }
 
 fn is_only_flagged(text: Str, lapsed: Str) -> Bool {
   findings = swept(text, lapsed)
-  findings.loosely_citing.is_empty() and is_flagged_for(findings.flags, lapsed)
+  findings.doubts.is_empty() and is_flagged_for(findings.flags, lapsed)
 }
 
 // The start of a citation, and the title that it means.

@@ -31,6 +31,7 @@ const sample_list = """
 
   Sections with citations to check by hand: 1
     7 § 11 Interest [in force]
+      at title-07.txt:12
 
   Sections whose repealer is repealed: 2
     12 § 80 Legal rate of interest [in force]
@@ -97,7 +98,11 @@ fn run_on(titles: [(Int, Text)]) -> CommandResult {
 
 // The outcome when one section lapses, and the others that are listed are in force. Each one
 // comes with its places.
-fn listing(by_hand: [Str], flagged: [(Str, Str)] = [], lapsed: Str = "12 § 101") -> CommandResult {
+fn listing(
+  by_hand: [(Str, Str)],
+  flagged: [(Str, Str)] = [],
+  lapsed: Str = "12 § 101",
+) -> CommandResult {
   cites = "    cites {lapsed} [sunset 2027-06-30]"
   CommandResult {
     stdout: "Review list, through 2027-12-31\n"
@@ -105,7 +110,7 @@ fn listing(by_hand: [Str], flagged: [(Str, Str)] = [], lapsed: Str = "12 § 101"
       + "\nSections to review: {flagged.size}\n"
       + flagged.map(((name, places)) => "  {name} [in force]\n{cites} at {places}\n").join("")
       + "\nSections with citations to check by hand: {by_hand.size}\n"
-      + by_hand.map(name => "  {name} [in force]\n").join("")
+      + by_hand.map(((name, places)) => "  {name} [in force]\n    at {places}\n").join("")
       + "\nSections whose repealer is repealed: 0\n",
   }
 }
@@ -118,7 +123,7 @@ test "a sign with no title is checked by hand after another title's citation" wi
     + section("5 Own title named", "  Tax under 7 § 100 and § 101 is due.\n")
   scenarios.run(main, autostart: false, () => {
     expect run_on([(12, title_12), (7, title_7 + citing)])
-      == listing(["7 § 1 Exempt income", "7 § 4 Both lists"], flagged: [
+      == listing([("7 § 1 Exempt income", "7.txt:11"), ("7 § 4 Both lists", "7.txt:25")], flagged: [
         ("7 § 4 Both lists", "7.txt:25"),
       ])
   })
@@ -132,9 +137,10 @@ test "a title after a word such as chapter, or before a comma, is checked by han
   in_7 = section("1 Exempt income", "  Income under 12, § 101 is exempt.\n")
   scenarios.run(main, autostart: false, () => {
     expect run_on([(5, title_5), (12, title_12 + in_12), (7, title_7 + in_7)])
-      == listing(["7 § 1 Exempt income", "12 § 200 Reports"], flagged: [
-        ("12 § 201 Notices", "12.txt:19"),
-      ])
+      == listing(
+        [("7 § 1 Exempt income", "7.txt:11"), ("12 § 200 Reports", "12.txt:15")],
+        flagged: [("12 § 201 Notices", "12.txt:19")],
+      )
   })
 }
 
@@ -144,8 +150,11 @@ test "a range in words is checked by hand" with scenarios {
     + section("202 Forms", "  Forms are filed from § 100 up to § 105.\n")
     + section("203 Fines", "  A fine under § 100 and § 105 is paid.\n")
   scenarios.run(main, autostart: false, () => {
-    expect run_on([(12, title_12 + citing)])
-      == listing(["12 § 200 Reports", "12 § 201 Notices", "12 § 202 Forms"])
+    expect run_on([(12, title_12 + citing)]) == listing([
+      ("12 § 200 Reports", "12.txt:15"),
+      ("12 § 201 Notices", "12.txt:19"),
+      ("12 § 202 Forms", "12.txt:23"),
+    ])
   })
 }
 
@@ -158,8 +167,11 @@ test "s., subsection and a code's name, with no sign, are checked by hand" with 
     )
   in_7 = section("1 Exempt income", "  Income under 12 Del. C. 101 is exempt.\n")
   scenarios.run(main, autostart: false, () => {
-    expect run_on([(12, title_12 + in_12), (7, title_7 + in_7)])
-      == listing(["7 § 1 Exempt income", "12 § 200 Reports", "12 § 201 Notices"])
+    expect run_on([(12, title_12 + in_12), (7, title_7 + in_7)]) == listing([
+      ("7 § 1 Exempt income", "7.txt:11"),
+      ("12 § 200 Reports", "12.txt:15"),
+      ("12 § 201 Notices", "12.txt:19"),
+    ])
   })
 }
 
@@ -171,7 +183,8 @@ test "a list is checked by hand late in a long paragraph" with scenarios {
 
     """
   scenarios.run(main, autostart: false, () => {
-    expect run_on([(12, title_12 + section("200 Reports", text))]) == listing(["12 § 200 Reports"])
+    expect run_on([(12, title_12 + section("200 Reports", text))])
+      == listing([("12 § 200 Reports", "12.txt:15")])
   })
 }
 
@@ -181,7 +194,7 @@ test "a list is checked by hand when its next number starts with a 9" with scena
     + section("200 Reports", "  A grant under § 100 and 901 is reported.\n")
     + section("901 Grants", "sunset: 2027-06-30\n")
   scenarios.run(main, autostart: false, () => {
-    expect run_on([(12, text)]) == listing(["12 § 200 Reports"], lapsed: "12 § 901")
+    expect run_on([(12, text)]) == listing([("12 § 200 Reports", "12.txt:8")], lapsed: "12 § 901")
   })
 }
 

@@ -61,9 +61,8 @@ pub fn model_list(laws: [Law], files: [Text], last_year: Int) -> Text {
   statuses = ids.map(id => status(laws, id, last_year))
   entries = ids.map(id => "  {name(id)} {heading(id)} [{statuses[id]}]\n")
   lapsed = ids.filter(id => statuses[id].contains("sunset") or statuses[id].contains("repealed"))
-  loose = ids.filter(id => laws[id].paragraphs.any(paragraph => needs_checking(paragraph, id)))
 
-  var flagged = List<Text>(), followed = List<Text>()
+  var flagged = List<Text>(), by_hand = List<Text>(), followed = List<Text>()
   for id, law in laws {
     var lines = ""
     for other in lapsed {
@@ -75,6 +74,11 @@ pub fn model_list(laws: [Law], files: [Text], last_year: Int) -> Text {
 
     if lines != "" { flagged.push(entries[id] + lines) }
 
+    doubts = law.paragraphs.map(paragraph => needs_checking(paragraph, id))
+    if doubts.has(true) {
+      by_hand.push("{entries[id]}    at {places(files, id, doubts)}\n")
+    }
+
     steps = model_steps(laws, id, last_year)
     if steps != "" { followed.push(entries[id] + steps) }
   }
@@ -82,7 +86,7 @@ pub fn model_list(laws: [Law], files: [Text], last_year: Int) -> Text {
   "Review list, through {last_year}-01-01\n"
     + part("Lapsing sections", lapsed.map(id => entries[id]))
     + part("Sections to review", flagged)
-    + part("Sections with citations to check by hand", loose.map(id => entries[id]))
+    + part("Sections with citations to check by hand", by_hand)
     + part("Sections whose repealer is repealed", followed)
 }
 

@@ -5,7 +5,7 @@ import ./citation { Citation }
 import ./code { Code }
 import ./flags { Flag }
 import ./repealers { Chain, repealed_repealers }
-import ./sweep { Findings }
+import ./sweep { Doubt, Findings }
 
 // Every status in the list is as of the last day.
 type Report { code: read Code, last_day: Date, labels: Map<Citation, Label> }
@@ -27,7 +27,7 @@ pub fn review_list(code: Code, findings: Findings, last_day: Date) -> Text {
   add_part(
     edit out,
     "Sections with citations to check by hand",
-    findings.loosely_citing.map(section => report.entry(section)),
+    findings.doubts.chunks_by(doubt => doubt.section).map(doubts => report.doubt_entry(doubts)),
   )
   add_part(
     edit out,
@@ -62,6 +62,12 @@ fn Report.flag_entry(self, flag: Flag) -> Text {
   }
 
   entry
+}
+
+// The doubts are all of one section's.
+fn Report.doubt_entry(self, doubts: [Doubt]) -> Text {
+  section = doubts[0].section
+  "{@entry(section)}    at {@places(section, doubts.map(doubt => doubt.line))}\n"
 }
 
 fn Report.places(self, section: Citation, lines: [Int]) -> Text {

@@ -13,13 +13,15 @@ import ./rules { has_lapsed, sections_of }
 import ./title { Paragraph, Section }
 
 // The lists are in the code's order.
-pub data Findings {
-  lapsed: List<Citation>,
-  flags: List<Flag>,
-  loosely_citing: List<Citation>,  // these may cite a lapsed section in a way that isn't followed
-}
+pub data Findings { lapsed: List<Citation>, flags: List<Flag>, doubts: List<Doubt> }
+
+// A paragraph that may cite a lapsed section in a way that isn't followed, by its first line.
+pub data Doubt { section: Citation, line: Int }
 
 type Passage { section: read Section, paragraph: read Paragraph }
+
+// What a worker finds in a batch of paragraphs.
+data Scan { finds: List<Find>, doubts: List<Doubt> }
 
 // Titles and sections differ greatly in length, so a worker takes a batch of paragraphs at a time.
 // Several workers may then have parts of one section.
@@ -34,16 +36,7 @@ pub fn sweep(code: Code, last_day: Date, batch_size: Size = 512) -> Findings {
   }
 
   claim if succeeds {
-    every section in all {
-      if cites_loosely(code, section) { result.loosely_citing.has(section.citation) }
-    }
-  }
-
-  // No section sign is passed over. It cites one of the code's sections, or it's checked by hand.
-  claim if succeeds {
-    every section in all {
-      has_known_signs(all, section) or result.loosely_citing.has(section.citation)
-    }
+    every section in all { has_doubts(result.doubts, code, section) }
   }
 
   // Each section that relies on a lapsed one is flagged for it at each such place, and has only the
@@ -58,12 +51,12 @@ pub fn sweep(code: Code, last_day: Date, batch_size: Size = 512) -> Findings {
   }
 
   lapsed = all_lapsed(code, last_day)
-  loosely_citing = all_loosely_citing(code)
   finder = Finder.new(lapsed)
+  (flags, doubts) = scan_all(code, finder, batch_size)
   Findings {
     lapsed: lapsed.sorted_by(citation => citation.sort_key()),
-    flags: all_flags(code, finder, batch_size),
-    loosely_citing: loosely_citing.sorted_by(citation => citation.sort_key()),
+    flags,
+    doubts: doubts.sorted_by(doubt => (doubt.section.sort_key(), doubt.line)),
   }
 }
 
@@ -82,10 +75,19 @@ spec fn relies_in(section: Section, paragraph: Str, cited: Citation) -> Bool {
     and is_cited(paragraph, section.citation.title, cited)
 }
 
-spec fn has_known_signs(all: [Section], section: Section) -> Bool {
+spec fn has_doubts(doubts: [Doubt], code: Code, section: Section) -> Bool {
   every paragraph in section.paragraphs {
-    are_signs_known(all, paragraph.text, section.citation.title)
+    if needs_checking(code, paragraph.text, section.citation.title) {
+      doubts.has(Doubt { section: section.citation, line: paragraph.line })
+    }
   }
+}
+
+// No section sign is passed over. It cites one of the code's sections, or it's checked by hand.
+spec fn needs_checking(code: Code, paragraph: Str, own_title: Str) -> Bool {
+  has_loose_citation(paragraph)
+    or may_mean_another_title(paragraph, own_title, code.title_numbers)
+    or not are_signs_known(sections_of(code.titles), paragraph, own_title)
 }
 
 spec fn are_signs_known(all: [Section], paragraph: Str, own_title: Str) -> Bool {
@@ -118,42 +120,12 @@ fn lapsed_in(code: Code, sections: [Section], day: Date) -> List<Citation> {
     .filter(citation => code.status_on(citation, day).has_lapsed())
 }
 
-spec fn cites_loosely(code: Code, section: Section) -> Bool {
-  any paragraph in section.paragraphs {
-    has_loose_citation(paragraph.text)
-      or may_mean_another_title(paragraph.text, section.citation.title, code.title_numbers)
-  }
-}
+fn is_doubtful(code: Code, paragraph: Str, own_title: Str) -> Bool {
+  claim if needs_checking(code, paragraph, own_title) { result }
 
-spec fn needs_checking(code: Code, section: Section) -> Bool {
-  cites_loosely(code, section) or not has_known_signs(sections_of(code.titles), section)
-}
-
-fn all_loosely_citing(code: Code) -> List<Citation> {
-  claim every section in sections_of(code.titles) {
-    if needs_checking(code, section) { result.has(section.citation) }
-  }
-
-  cores.map(code.titles, title => loosely_citing_in(code, title.sections)).flatten()
-}
-
-fn loosely_citing_in(code: Code, sections: [Section]) -> List<Citation> {
-  claim every section in sections {
-    if needs_checking(code, section) { result.has(section.citation) }
-  }
-
-  sections.filter_map(section => if is_doubtful(code, section) { section.citation } else { none })
-}
-
-fn is_doubtful(code: Code, section: Section) -> Bool {
-  claim if needs_checking(code, section) { result }
-
-  own_title = section.citation.title
-  section.paragraphs.any(
-    paragraph => has_loose_citation(paragraph.text)
-      or may_mean_another_title(paragraph.text, own_title, code.title_numbers)
-      or has_stray_sign(code, paragraph.text, own_title)
-  )
+  has_loose_citation(paragraph)
+    or may_mean_another_title(paragraph, own_title, code.title_numbers)
+    or has_stray_sign(code, paragraph, own_title)
 }
 
 // A sign that names no section of the code may have been misread, as in "in 2020 § 101".
@@ -164,17 +136,20 @@ fn has_stray_sign(code: Code, paragraph: Str, own_title: Str) -> Bool {
     .all(sign => citation_at(paragraph, own_title, sign) is some(cited) and code.has(cited))
 }
 
-fn all_flags(code: Code, finder: Finder, batch_size: Size) -> List<Flag> {
+fn scan_all(code: Code, finder: Finder, batch_size: Size) -> (List<Flag>, List<Doubt>) {
   require batch_size > 0
-  claim result.all_distinct(raised => raised.section)
+  claim result.0.all_distinct(raised => raised.section)
   claim every section in sections_of(code.titles) {
-    every cited in finder.wanted { has_flags(result, section, cited) }
+    every cited in finder.wanted { has_flags(result.0, section, cited) }
   }
+
+  claim every section in sections_of(code.titles) { has_doubts(result.1, code, section) }
 
   passages = passages_of(code)
   batches = passages.chunks(batch_size).list()
   with Flags = Board.new() {
-    found = cores.map(batches, batch => scan(finder, batch))
+    scans = cores.map(batches, batch => scan(code, finder, batch))
+    found = scans.map(each => each.finds)
     spec finds = found.flat_map(each => each)
     prove every at, batch in batches {
       every passage in batch { covers(found[at], finder, passage) }
@@ -185,7 +160,7 @@ fn all_flags(code: Code, finder: Finder, batch_size: Size) -> List<Flag> {
     }
 
     prove every passage in passages { covers(finds, finder, passage) }
-    raised_flags(found)
+    (raised_flags(found), scans.flat_map(each => each.doubts))
   }
 }
 
@@ -207,10 +182,10 @@ fn passages_of(code: Code) -> List<Passage> {
 }
 
 // Flags what it finds, and also returns that, for the board to be checked against.
-fn scan(finder: Finder, batch: [Passage]) -> List<Find> {
-  claim every passage in batch { covers(result, finder, passage) }
+fn scan(code: Code, finder: Finder, batch: [Passage]) -> Scan {
+  claim every passage in batch { covers(result.finds, finder, passage) }
 
-  var finds = List<Find>()
+  var finds = List<Find>(), doubts = List<Doubt>()
   for passage in batch {
     section = passage.section
     mentioned = finder.references_in(passage.paragraph.text, section.citation.title)
@@ -221,9 +196,13 @@ fn scan(finder: Finder, batch: [Passage]) -> List<Find> {
       flag(section.citation, cites)
       finds.push(Find { section: section.citation, cites })
     }
+
+    if is_doubtful(code, passage.paragraph.text, section.citation.title) {
+      doubts.push(Doubt { section: section.citation, line: passage.paragraph.line })
+    }
   }
 
-  finds
+  Scan { finds, doubts }
 }
 
 // A section doesn't incorporate itself, and a repealer names its target only to repeal it.

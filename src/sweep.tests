@@ -32,6 +32,8 @@ const taxes = """
 
 fn code_of(texts: [Str]) -> Code { Code.link(texts.map(text => title.parse_title(text))) }
 
+fn doubt_of(section: Str, line: Int) -> Doubt { Doubt { section: cite(section), line } }
+
 test "each section that incorporates a lapsed one has one flag, whichever worker is first" {
   code = code_of(each([grants, taxes], [taxes, grants]))
   batch_size = each(1, 2, 100)
@@ -41,37 +43,38 @@ test "each section that incorporates a lapsed one has one flag, whichever worker
       flag_of("7 § 1", [("12 § 90", 6), ("12 § 101", 4), ("12 § 101", 9)]),
       flag_of("12 § 90", [("12 § 101", 8)]),
     ],
-    loosely_citing: [cite("7 § 3")],
+    doubts: [doubt_of("7 § 3", 16)],
   }
 }
 
 test "only what has lapsed by the last day counts" {
   code = code_of([grants, taxes])
-  loosely_citing: List<Citation> = [cite("7 § 3")]
-  expect sweep(code, year(2009)) == Findings { lapsed: [], flags: [], loosely_citing }
-  expect sweep(code, year(2010)) == Findings {
-    lapsed: [cite("12 § 90")],
-    flags: [flag_of("7 § 1", [("12 § 90", 6)])],
-    loosely_citing,
-  }
+  doubts: List<Doubt> = [doubt_of("7 § 3", 16)]
+  expect sweep(code, year(2009)) == Findings { lapsed: [], flags: [], doubts }
+  expect sweep(code, year(2010))
+    == Findings { lapsed: [cite("12 § 90")], flags: [flag_of("7 § 1", [("12 § 90", 6)])], doubts }
 }
 
-test "one loose citation in any paragraph lists a section to check, once, in the code's order" {
-  (loose, plain) = ("  See §§ 1-3.\n\n", "  No more.\n\n")
-  text = each(loose + plain, plain + loose, loose + loose)
+test "each paragraph with a loose citation is to be checked, once, in the code's order" {
+  (loose, plain) = ("  See §§ 1-3, or §§ 2-3.\n\n", "  No more.\n\n")
+  (text, lines) =
+    each((loose + plain, [4].list()), (plain + loose, [6].list()), (loose + loose, [4, 6].list()))
   section = "enacted: 2000-01-01\n{text}"
   code = code_of([
     "title: 10\nsection: 1\n{section}",
     "title: 9\nsection: 10\n{section}section: 9\n{section}section: 8\nenacted: 2000-01-01",
   ])
 
-  expect sweep(code, year(2020)).loosely_citing == [cite("9 § 9"), cite("9 § 10"), cite("10 § 1")]
+  expect simulate(only: [], () => sweep(code, year(2020), 1)).doubts
+    == lines.map(line => doubt_of("9 § 9", line + 6))
+      + lines.map(line => doubt_of("9 § 10", line))
+      + lines.map(line => doubt_of("10 § 1", line))
 }
 
 test "a title before a comma is doubtful even if its file has no sections" {
   citing = "title: 7\nsection: 1\nenacted: 2000-01-01\n  See 12, § 1."
-  expect sweep(code_of([citing, "title: 12"]), year(2020)).loosely_citing == [cite("7 § 1")]
-  expect sweep(code_of([citing]), year(2020)).loosely_citing.is_empty()
+  expect sweep(code_of([citing, "title: 12"]), year(2020)).doubts == [doubt_of("7 § 1", 4)]
+  expect sweep(code_of([citing]), year(2020)).doubts.is_empty()
 }
 
-expect sweep(code_of([]), year(2020)) == Findings { lapsed: [], flags: [], loosely_citing: [] }
+expect sweep(code_of([]), year(2020)) == Findings { lapsed: [], flags: [], doubts: [] }

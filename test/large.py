@@ -77,8 +77,8 @@ def write_code():
                     to_review.append(entry + "".join(lines))
 
                 if section % 10 == 1:
-                    file.write("  See also §§ 1-9.\n")
-                    by_hand.append(entry)
+                    place = file.write("  See also §§ 1-9.\n")
+                    by_hand.append(f"{entry}    at {place}\n")
 
                 if section % 10 == 4:
                     outcome = "revives" if section % 20 == 4 else "doesn't revive"
