@@ -1,5 +1,5 @@
 // Finds the references to a set of sections, in one pass over each paragraph.
-part loose, proofs/references
+part openings, joints, phrases, proofs/references
 
 import unicode
 import extra/multi_search
@@ -121,7 +121,7 @@ pub fn Finder.references_in(self, paragraph: Str, own_title: Str) -> List<Citati
 }
 
 // Returns where each section sign starts.
-pub fn signs_in(paragraph: Str) -> List<Int> {
+fn signs_in(paragraph: Str) -> List<Int> {
   claim every at in 0..paragraph.size {
     if appears_at(paragraph, "§", at) { result.has(at) }
   }
@@ -137,19 +137,6 @@ pub fn signs_in(paragraph: Str) -> List<Int> {
   }
 
   signs
-}
-
-// Returns what the sign here cites, whether or not the code has such a section.
-pub fn citation_at(paragraph: Str, own_title: Str, sign: Int) -> Citation? {
-  claim if result is some(cited) { is_cited_at(paragraph, own_title, cited, sign) }
-
-  if not paragraph[sign..].starts_with("§ ") { return none }
-
-  start = sign + "§ ".size
-  Citation.of(
-    try title_at(paragraph, sign, own_title),
-    paragraph[start..number_end(paragraph, start)],
-  )
 }
 
 // Returns where the run of characters that could be a section's number ends.

@@ -6,9 +6,8 @@ import time { Date }
 import ./citation { Citation }
 import ./code { Code }
 import ./flags { Board, Cite, Find, Flag, Flags, flag, is_flagged, raised_flags }
-import ./references {
-  Finder, citation_at, has_loose_citation, is_cited, is_cited_at, may_mean_another_title, signs_in,
-}
+import ./following { follow }
+import ./references { Finder, is_cited }
 import ./rules { has_lapsed, sections_of }
 import ./title { Paragraph, Section }
 
@@ -77,23 +76,8 @@ spec fn relies_in(section: Section, paragraph: Str, cited: Citation) -> Bool {
 
 spec fn has_doubts(doubts: [Doubt], code: Code, section: Section) -> Bool {
   every paragraph in section.paragraphs {
-    if needs_checking(code, paragraph.text, section.citation.title) {
+    if follow(code, paragraph.text, section.citation.title).is_doubtful {
       doubts.has(Doubt { section: section.citation, line: paragraph.line })
-    }
-  }
-}
-
-// No section sign is passed over. It cites one of the code's sections, or it's checked by hand.
-spec fn needs_checking(code: Code, paragraph: Str, own_title: Str) -> Bool {
-  has_loose_citation(paragraph)
-    or may_mean_another_title(paragraph, own_title, code.title_numbers)
-    or not are_signs_known(sections_of(code.titles), paragraph, own_title)
-}
-
-spec fn are_signs_known(all: [Section], paragraph: Str, own_title: Str) -> Bool {
-  every at in 0..paragraph.size {
-    if appears_at(paragraph, "§", at) {
-      any cited in all { is_cited_at(paragraph, own_title, cited.citation, at) }
     }
   }
 }
@@ -118,22 +102,6 @@ fn lapsed_in(code: Code, sections: [Section], day: Date) -> List<Citation> {
   sections
     .map(section => section.citation)
     .filter(citation => code.status_on(citation, day).has_lapsed())
-}
-
-fn is_doubtful(code: Code, paragraph: Str, own_title: Str) -> Bool {
-  claim if needs_checking(code, paragraph, own_title) { result }
-
-  has_loose_citation(paragraph)
-    or may_mean_another_title(paragraph, own_title, code.title_numbers)
-    or has_stray_sign(code, paragraph, own_title)
-}
-
-// A sign that names no section of the code may have been misread, as in "in 2020 § 101".
-fn has_stray_sign(code: Code, paragraph: Str, own_title: Str) -> Bool {
-  claim result or are_signs_known(sections_of(code.titles), paragraph, own_title)
-
-  not signs_in(paragraph)
-    .all(sign => citation_at(paragraph, own_title, sign) is some(cited) and code.has(cited))
 }
 
 fn scan_all(code: Code, finder: Finder, batch_size: Size) -> (List<Flag>, List<Doubt>) {
@@ -197,7 +165,7 @@ fn scan(code: Code, finder: Finder, batch: [Passage]) -> Scan {
       finds.push(Find { section: section.citation, cites })
     }
 
-    if is_doubtful(code, passage.paragraph.text, section.citation.title) {
+    if follow(code, passage.paragraph.text, section.citation.title).is_doubtful {
       doubts.push(Doubt { section: section.citation, line: passage.paragraph.line })
     }
   }

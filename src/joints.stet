@@ -1,0 +1,84 @@
+// Reads the words that join a citation's number to whatever comes next.
+part of references
+
+const brackets = ascii_set("()")
+
+const list_joiners: List<Text> = [",", ";", "&", "/", "and", "or", "nor"]
+
+// A range may be typeset with any kind of hyphen or dash, or a minus sign. The first joiner that
+// fits is taken, so a phrase comes before any shorter one that it starts with.
+const range_joiners: List<Text> = [
+  "through and including",
+  "to and including",
+  "up to and including",
+  "up to",
+  "through",
+  "thru",
+  "to",
+  "-",
+  "\u{2010}",
+  "\u{2011}",
+  "\u{2012}",
+  "–",
+  "—",
+  "\u{2212}",
+]
+
+const open_ends: List<Text> = ["et seq", "et. seq", "ff", "and following"]
+
+// The joining words and brackets after a number, and where the text goes on after them.
+type Joint { kind: JointKind, end: Int }
+
+type JointKind =
+  | bare        // as in "101(a)"
+  | list        // as in "101(a), or"
+  | range       // as in "101 through"
+  | open_ended  // as in "101 et seq."
+
+fn joint_at(paragraph: Str, start: Int) -> Joint {
+  var rest = paragraph[start..], kind = JointKind.bare
+  loop {
+    rest = rest.trim_start()
+    end = paragraph.size - rest.size
+    if after_any(rest, open_ends) is not none { return Joint { kind: :open_ended, end } }
+
+    if after_any(rest, range_joiners) is some(later) {
+      rest = later
+      kind = :range
+    } else if after_any(rest, list_joiners) is some(later) {
+      rest = later
+      kind = :list
+    } else if after_brackets(rest) is some(later) {
+      rest = later
+      if kind is :range { kind = :bare }
+    } else {
+      return Joint { kind, end }
+    }
+  }
+}
+
+fn starts_with_number(text: Str) -> Bool {
+  claim every number: SectionNumber {
+    if text.starts_with(number) { result }
+  }
+
+  claim every number: TitleNumber {
+    if text.starts_with(number) { result }
+  }
+
+  text.get(0) is some('1'..='9')
+}
+
+fn after_any(text: Str, prefixes: [Text]) -> Str? {
+  from text
+
+  found =
+    try prefixes.first_where(prefix => text.first_bytes(prefix.size).equals_no_case_ascii(prefix))
+  text[found.size..]
+}
+
+// Skips a subdivision such as (a), or an aside such as (relating to grants).
+fn after_brackets(text: Str) -> Str? {
+  inside = try text.strip_prefix("(")
+  inside[try inside.find_in(brackets)..].strip_prefix(")")
+}

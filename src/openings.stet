@@ -1,0 +1,174 @@
+// Finds each place where a citation may open, and what stands before it as its title. Listing a
+// section needlessly costs a look, and missing one costs far more, so doubtful text counts.
+part of references
+
+const letters_and_digits = ascii_set_where(c => c is '0'..='9' | 'A'..='Z' | 'a'..='z')
+const first_digits = ascii_set("123456789")
+const division_words: List<Text> = ["chapter", "subchapter", "part", "article", "ch.", "art."]
+
+const citing_words: List<Text> = [
+  "section", "sections", "subsection", "subsections", "sec", "secs", "title", "titles", "tit",
+]
+
+const name_joiners: List<Text> = ["of", "&", "("]
+
+// A citation as far as its first number, as in "12 U.S.C. § 101".
+type Opening {
+  mark: Int,    // where its sign is, or its number if it has none
+  start: Int,   // where its sign, or the word for one, starts
+  number: Int,  // where its number starts
+  sign: Sign,
+  prefix: Prefix?,
+}
+
+// A loose one is never followed.
+type Sign = single | loose
+
+// A number before a sign that may be its title.
+type Prefix { title: Str, end: Int, form: PrefixForm }
+
+type PrefixForm =
+  | plain  // as in "12 §" or "12 U.S.C. §"
+  | named  // as in "12 Del. C. §"
+  | comma  // as in "12, §"
+
+// Whether there's a section sign here, or the number of a citation that has none.
+pub spec fn is_mark(paragraph: Str, at: Int) -> Bool {
+  appears_at(paragraph, "§", at) or is_cited_without_sign_at(paragraph, at)
+}
+
+fn marks_in(paragraph: Str) -> List<Int> {
+  claim every at in 0..paragraph.size {
+    if is_mark(paragraph, at) { result.has(at) }
+  }
+
+  var marks = signs_in(paragraph), from = 0
+  while paragraph.bytes[from..].find_in(first_digits) is some(offset) {
+    if is_cited_without_sign_at(paragraph, from + offset) { marks.push(from + offset) }
+    from += offset + 1
+  }
+
+  marks.sort()
+  marks
+}
+
+fn opening_at(paragraph: Str, mark: Int, titles: Set<TitleNumber>) -> Opening {
+  claim result.mark == mark
+
+  before = paragraph[..mark].trim_end()
+  after_sign = paragraph[mark..].strip_prefix("§")
+    else return Opening { mark, start: mark, number: mark, sign: :loose, prefix: none }
+
+  Opening {
+    mark,
+    start: mark,
+    number: paragraph.size - after_sign.trim_start().size,
+    sign: if before.ends_with("§") { :loose } else { :single },
+    prefix: prefix_ending(before, titles),
+  }
+}
+
+fn prefix_ending(text: Str, titles: Set<TitleNumber>) -> Prefix? {
+  from text
+
+  if prefix_of(without_initials(text), :plain) is some(prefix) { return prefix }
+  if prefix_of(without_name(text), :named) is some(prefix) { return prefix }
+
+  prefix = try prefix_of((try text.strip_suffix(",")).trim_end(), :comma)
+  if titles.has(prefix.title) { prefix } else { none }
+}
+
+fn prefix_of(text: Str, form: PrefixForm) -> Prefix? {
+  Prefix { title: try number_ending(text), end: text.size, form }
+}
+
+fn is_cited_without_sign_at(paragraph: Str, at: Int) -> Bool {
+  if at == 0 or not first_digits.has(paragraph[at]) or letters_and_digits.has(paragraph[at - 1]) {
+    return false
+  }
+
+  before = paragraph[..at].trim_end()
+  ends_with_citing_word(before)
+    or ends_with_citing_letter(before)
+    or ends_with_title_and_initials(before)
+    or ends_with_title_and_short_name(before)
+}
+
+fn ends_with_title_and_initials(text: Str) -> Bool {
+  rest = without_initials(text)
+  rest.size < text.size and number_ending(rest) is not none
+}
+
+// Whether the text ends with a number and then capitalized words, as in "12 Del. Code Ann." This is
+// asked before every number, so it never looks back past the one before.
+fn ends_with_title_and_short_name(text: Str) -> Bool {
+  if not text.ends_with(".") { return false }
+
+  last_digit = text.bytes.find_last_where(byte => byte.is_digit()) else return false
+  (_, some(name)) = text[last_digit..].cut(' ') else return false
+  name.words().all(is_capitalized) and number_ending(text.trim_suffix(name).trim_end()) is not none
+}
+
+fn is_capitalized(word: Str) -> Bool { word.get(0) is some('A'..='Z') }
+
+// Whether the text ends with "s." or "ss." as a word of its own, unlike "lender's." or "cafés."
+fn ends_with_citing_letter(text: Str) -> Bool {
+  rest = text.strip_suffix("ss.") else text.strip_suffix("s.") else return false
+  unjoined = rest.strip_suffix("'") else rest.strip_suffix("’") else rest.trim_suffix(".")
+  last = unjoined.last_bytes(4).char_list().last() else return true
+  not (last.is_digit() or unicode.is_letter(last))
+}
+
+fn ends_with_citing_word(text: Str) -> Bool {
+  word = alphanumeric_end(text.trim_suffix("."))
+  citing_words.any(citing => word.equals_no_case_ascii(citing))
+}
+
+// Whether the text before a sign ends with what's read as a title but is part of an earlier
+// citation, as in "§ 105(12", or a division of a title, as in "chapter 5".
+fn has_doubtful_title(before_sign: Str) -> Bool {
+  before_title = without_title(before_sign)
+  last_word(without_initials(before_sign)).0.ends_with("§")
+    or division_words.any(word => ends_with_word(before_title, word))
+}
+
+// The text is also tried whole, since "BETWEEN" after a number is read as a code's initials.
+fn follows_between(before_sign: Str) -> Bool {
+  ends_with_word(before_sign, "between") or ends_with_word(without_title(before_sign), "between")
+}
+
+// Leaves out what's read as the title of the sign that follows, and any initials after that.
+fn without_title(before_sign: Str) -> Str {
+  rest = without_initials(before_sign)
+  rest.trim_suffix(number_ending(rest) else return before_sign).trim_end()
+}
+
+// The word may be in any case, but can't be just the end of a longer one.
+fn ends_with_word(text: Str, word: Str) -> Bool {
+  ending = text.last_bytes(word.size)
+  ending.equals_no_case_ascii(word) and alphanumeric_end(text.trim_suffix(ending)).is_empty()
+}
+
+// Leaves out the words at the end that could be a code's name, such as "Health & Safety Code".
+// "See" isn't part of one, though it often follows a footnote's number.
+fn without_name(text: Str) -> Str {
+  var rest = text, before_name = text
+  loop {
+    (earlier, word) = last_word(rest)
+    if is_capitalized(word) and word != "See" {
+      // The title may be joined to a capitalized word, as in "Act—12".
+      if number_ending(earlier) is not none { return earlier }
+
+      before_name = earlier
+    } else if not name_joiners.any(joiner => joiner == word) {
+      return before_name
+    }
+
+    rest = earlier
+  }
+}
+
+fn last_word(text: Str) -> (Str, Str) {
+  (earlier, some(word)) = text.cut_last(' ') else return ("", text)
+  (earlier, word)
+}
