@@ -1,22 +1,27 @@
 // Decides which of a paragraph's citations are followed, and what those cite.
 import ./citation { Citation }
 import ./code { Code }
-import ./references { Phrase, phrases_in }
+import ./references { Phrase, phrases_in, retitled_signs }
 import ./rules { sections_of }
 
 pub data Reading {
   cited: List<Citation> = [],
-  is_doubtful: Bool = false,  // whether any citation isn't followed
+  retitled: Set<Int> = Set(),  // the signs that would cite another title if they stood alone
+  is_doubtful: Bool = false,   // whether any citation isn't followed
 }
 
 pub fn follow(code: Code, paragraph: Str, own_title: Str) -> Reading {
-  spec all = phrases_in(paragraph, code.title_numbers)
+  spec all = phrases_in(paragraph, own_title, code.title_numbers)
   claim result.is_doubtful == any at in 0..all.size { not is_followed(code, all, at, own_title) }
 
+  phrases = phrases_in(paragraph, own_title, code.title_numbers)
+  last_of_another = phrases.find_last_where(phrase => phrase.is_of_another_title)
   var reading = Reading {}, has_cited_another = false
-  for phrase in phrases_in(paragraph, code.title_numbers) {
-    has_clear_title = not phrase.titles.is_empty() or not has_cited_another
+  for at, phrase in phrases {
+    is_near_another = has_cited_another or (last_of_another is some(last) and at < last)
+    has_clear_title = not phrase.titles.is_empty() or not is_near_another
     if has_clear_title and cited_by(code, phrase, own_title) is some(cited) {
+      reading.retitled.extend(retitled_signs(paragraph, own_title, phrase.marks, cited.title))
       reading.cited.push(cited)
     } else {
       reading.is_doubtful = true
@@ -33,11 +38,14 @@ spec fn is_followed(code: Code, phrases: [Phrase], at: Int, own_title: Str) -> B
     and cited_by(code, phrases[at], own_title) is not none
 }
 
-// The last sign in "12 § 100 and § 101" may mean title 12.
+// The § 101 may be title 12's in "12 § 100 and § 101", and in "§ 101 or § 100 of title 12".
 spec fn may_mean_another_title(phrases: [Phrase], at: Int, own_title: Str) -> Bool {
-  phrases[at].titles.is_empty() and any earlier in 0..at {
-    any title in phrases[earlier].titles { title != own_title }
+  follows_another = any earlier in phrases[..at] {
+    any title in earlier.titles { title != own_title }
   }
+
+  precedes_another = any later in phrases[at + 1..] { later.is_of_another_title }
+  phrases[at].titles.is_empty() and (follows_another or precedes_another)
 }
 
 // A citation that names no section of the code may have been misread, as in "in 2020 § 101".
@@ -46,8 +54,9 @@ fn cited_by(code: Code, phrase: Phrase, own_title: Str) -> Citation? {
     not phrase.is_doubtful and any section in sections_of(code.titles) { section.citation == cited }
   }
 
-  if phrase.is_doubtful { return none }
+  title = phrase.titles.first() else own_title
+  if phrase.is_doubtful or phrase.titles.any(other => other != title) { return none }
 
-  cited = try Citation.of(phrase.titles.first() else own_title, phrase.number)
+  cited = try Citation.of(title, phrase.number)
   if code.has(cited) { cited } else { none }
 }

@@ -27,7 +27,11 @@ const range_joiners: List<Text> = [
 const open_ends: List<Text> = ["et seq", "et. seq", "ff", "and following"]
 
 // The joining words and brackets after a number, and where the text goes on after them.
-type Joint { kind: JointKind, end: Int }
+type Joint {
+  kind: JointKind,
+  end: Int,
+  ends_with_joiner: Bool,  // as "101(a) and" does, and "101(a) and (b)" doesn't
+}
 
 type JointKind =
   | bare        // as in "101(a)"
@@ -36,23 +40,28 @@ type JointKind =
   | open_ended  // as in "101 et seq."
 
 fn joint_at(paragraph: Str, start: Int) -> Joint {
-  var rest = paragraph[start..], kind = JointKind.bare
+  var rest = paragraph[start..], kind = JointKind.bare, ends_with_joiner = false
   loop {
     rest = rest.trim_start()
     end = paragraph.size - rest.size
-    if after_any(rest, open_ends) is not none { return Joint { kind: :open_ended, end } }
+    if after_any(rest, open_ends) is not none {
+      return Joint { kind: :open_ended, end, ends_with_joiner: true }
+    }
 
     if after_any(rest, range_joiners) is some(later) {
       rest = later
       kind = :range
+      ends_with_joiner = true
     } else if after_any(rest, list_joiners) is some(later) {
       rest = later
       kind = :list
+      ends_with_joiner = true
     } else if after_brackets(rest) is some(later) {
       rest = later
       if kind is :range { kind = :bare }
+      ends_with_joiner = false
     } else {
-      return Joint { kind, end }
+      return Joint { kind, end, ends_with_joiner }
     }
   }
 }
@@ -75,6 +84,14 @@ fn after_any(text: Str, prefixes: [Text]) -> Str? {
   found =
     try prefixes.first_where(prefix => text.first_bytes(prefix.size).equals_no_case_ascii(prefix))
   text[found.size..]
+}
+
+// The word may be in any case, but can't be just the start of a longer one.
+fn after_word(text: Str, word: Str) -> Str? {
+  from text
+
+  end = text.bytes.skip(0, letters_and_digits)
+  if text[..end].equals_no_case_ascii(word) { text[end..].trim_start() } else { none }
 }
 
 // Skips a subdivision such as (a), or an aside such as (relating to grants).

@@ -21,11 +21,13 @@ type Opening {
   prefix: Prefix?,
 }
 
-// A loose one is never followed.
-type Sign = single | loose
+type Sign =
+  | single
+  | loose  // is never followed
+  | title  // as in "title 12", whose number isn't a section's
 
 // A number before a sign that may be its title.
-type Prefix { title: Str, end: Int, form: PrefixForm }
+type Prefix { start: Int, end: Int, form: PrefixForm }
 
 type PrefixForm =
   | plain  // as in "12 §" or "12 U.S.C. §"
@@ -56,8 +58,12 @@ fn opening_at(paragraph: Str, mark: Int, titles: Set<TitleNumber>) -> Opening {
   claim result.mark == mark
 
   before = paragraph[..mark].trim_end()
-  after_sign = paragraph[mark..].strip_prefix("§")
-    else return Opening { mark, start: mark, number: mark, sign: :loose, prefix: none }
+  after_sign = paragraph[mark..].strip_prefix("§") else {
+    word = citing_word_ending(before) else ""
+    start = if word.is_empty() { mark } else { before.size - word.size }
+    prefix = prefix_ending(paragraph[..start].trim_end(), titles)
+    return Opening { mark, start, number: mark, sign: sign_of(word.lower_ascii()), prefix }
+  }
 
   Opening {
     mark,
@@ -68,18 +74,22 @@ fn opening_at(paragraph: Str, mark: Int, titles: Set<TitleNumber>) -> Opening {
   }
 }
 
-fn prefix_ending(text: Str, titles: Set<TitleNumber>) -> Prefix? {
-  from text
+table sign_of(word: Str) -> Sign {
+  "title" or "title." or "titles" or "titles." or "tit" or "tit." => :title
+  else => :loose
+}
 
+fn prefix_ending(text: Str, titles: Set<TitleNumber>) -> Prefix? {
   if prefix_of(without_initials(text), :plain) is some(prefix) { return prefix }
   if prefix_of(without_name(text), :named) is some(prefix) { return prefix }
 
   prefix = try prefix_of((try text.strip_suffix(",")).trim_end(), :comma)
-  if titles.has(prefix.title) { prefix } else { none }
+  if titles.has(text[prefix.start..prefix.end]) { prefix } else { none }
 }
 
 fn prefix_of(text: Str, form: PrefixForm) -> Prefix? {
-  Prefix { title: try number_ending(text), end: text.size, form }
+  title = try number_ending(text)
+  Prefix { start: text.size - title.size, end: text.size, form }
 }
 
 fn is_cited_without_sign_at(paragraph: Str, at: Int) -> Bool {
@@ -88,8 +98,7 @@ fn is_cited_without_sign_at(paragraph: Str, at: Int) -> Bool {
   }
 
   before = paragraph[..at].trim_end()
-  ends_with_citing_word(before)
-    or ends_with_citing_letter(before)
+  citing_word_ending(before) is not none
     or ends_with_title_and_initials(before)
     or ends_with_title_and_short_name(before)
 }
@@ -111,17 +120,21 @@ fn ends_with_title_and_short_name(text: Str) -> Bool {
 
 fn is_capitalized(word: Str) -> Bool { word.get(0) is some('A'..='Z') }
 
+// Returns the word, such as "section" or "sec.", with any period.
+fn citing_word_ending(text: Str) -> Str? {
+  unpunctuated = text.trim_suffix(".")
+  word = alphanumeric_end(unpunctuated)
+  is_citing =
+    citing_words.any(citing => word.equals_no_case_ascii(citing)) or ends_with_citing_letter(text)
+  if is_citing { text[unpunctuated.size - word.size..] } else { none }
+}
+
 // Whether the text ends with "s." or "ss." as a word of its own, unlike "lender's." or "cafés."
 fn ends_with_citing_letter(text: Str) -> Bool {
   rest = text.strip_suffix("ss.") else text.strip_suffix("s.") else return false
   unjoined = rest.strip_suffix("'") else rest.strip_suffix("’") else rest.trim_suffix(".")
   last = unjoined.last_bytes(4).char_list().last() else return true
   not (last.is_digit() or unicode.is_letter(last))
-}
-
-fn ends_with_citing_word(text: Str) -> Bool {
-  word = alphanumeric_end(text.trim_suffix("."))
-  citing_words.any(citing => word.equals_no_case_ascii(citing))
 }
 
 // Whether the text before a sign ends with what's read as a title but is part of an earlier

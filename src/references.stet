@@ -40,11 +40,14 @@ pub fn Finder.new(wanted: [Citation]) -> Finder fails TooManyToFind {
   Finder { wanted: Set.of(wanted), numbers, searcher }
 }
 
-// What it is for a paragraph in this title to cite a section, with no searcher involved.
-pub spec fn is_cited(paragraph: Str, own_title: Str, cited: Citation) -> Bool {
+// What it is for a paragraph in this title to cite a section, with no searcher involved. The
+// retitled signs are left out, since the words around them give them another title.
+pub spec fn is_cited(paragraph: Str, own_title: Str, retitled: Set<Int>, cited: Citation) -> Bool {
   opaque
 
-  any at in 0..paragraph.size { is_cited_at(paragraph, own_title, cited, at) }
+  any at in 0..paragraph.size {
+    is_cited_at(paragraph, own_title, cited, at) and not retitled.has(at)
+  }
 }
 
 pub spec fn is_cited_at(paragraph: Str, own_title: Str, cited: Citation, at: Int) -> Bool {
@@ -59,14 +62,21 @@ spec fn is_signed_at(text: [u8], number: [u8], at: Int) -> Bool {
 }
 
 // A citation in its printed form counts wherever it stands apart from the words around it.
-pub proof fn printed_form_is_cited(paragraph: Str, own_title: Str, cited: Citation, start: Int) {
+pub proof fn printed_form_is_cited(
+  paragraph: Str,
+  own_title: Str,
+  retitled: Set<Int>,
+  cited: Citation,
+  start: Int,
+) {
   spec end = start + cited.text().size
 
   require appears_at(paragraph, cited.text(), start)
   require start == 0 or not is_alphanumeric(paragraph[start - 1])
   require end == paragraph.size or not continues_number(paragraph, end)
+  require every at in retitled { may_be_retitled(paragraph, at) }
 
-  claim is_cited(paragraph, own_title, cited)
+  claim is_cited(paragraph, own_title, retitled, cited)
 
   spec sign = start + cited.title.size + 1
   prove is_signed_at(paragraph, cited.section, sign)
@@ -75,20 +85,32 @@ pub proof fn printed_form_is_cited(paragraph: Str, own_title: Str, cited: Citati
 spec fn is_alphanumeric(byte: u8) -> Bool { byte is '0'..='9' | 'A'..='Z' | 'a'..='z' }
 
 // The paragraph has to be evenly spaced, as a section's are.
-pub fn Finder.references_in(self, paragraph: Str, own_title: Str) -> List<Citation> {
+pub fn Finder.references_in(
+  self,
+  paragraph: Str,
+  own_title: Str,
+  retitled: Set<Int>,
+) -> List<Citation> {
   claim every cited in @wanted {
-    if is_cited(paragraph, own_title, cited) { result.has(cited) }
+    if is_cited(paragraph, own_title, retitled, cited) { result.has(cited) }
   }
 
-  claim every cited in result { @wanted.has(cited) and is_cited(paragraph, own_title, cited) }
+  claim every cited in result {
+    @wanted.has(cited) and is_cited(paragraph, own_title, retitled, cited)
+  }
 
   var found = List<Citation>(), from = 0
   while @searcher.find(paragraph, from) is some(hit) {
     invariant 0 <= from <= paragraph.size
-    invariant every cited in found { @wanted.has(cited) and is_cited(paragraph, own_title, cited) }
+    invariant every cited in found {
+      @wanted.has(cited) and is_cited(paragraph, own_title, retitled, cited)
+    }
+
     invariant every cited in @wanted {
       every at in 0..from {
-        if is_cited_at(paragraph, own_title, cited, at) { found.has(cited) }
+        if is_cited_at(paragraph, own_title, cited, at) and not retitled.has(at) {
+          found.has(cited)
+        }
       }
     }
 
@@ -107,6 +129,7 @@ pub fn Finder.references_in(self, paragraph: Str, own_title: Str) -> List<Citati
     // § 101 is also the start of § 1010 and § 101.5.
     is_whole = hit.end == paragraph.size or not continues_number(paragraph, hit.end)
     if is_whole
+        and not retitled.has(hit.start)
         and title_at(paragraph, hit.start, own_title) is some(title)
         and Citation.of(title, @numbers[hit.index]) is some(cited)
         and @wanted.has(cited) {
@@ -118,6 +141,21 @@ pub fn Finder.references_in(self, paragraph: Str, own_title: Str) -> List<Citati
   }
 
   found
+}
+
+// Returns those signs of a citation in this title that would be read with another if they stood
+// alone, as the one in "§ 101 of title 12" would.
+pub fn retitled_signs(paragraph: Str, own_title: Str, marks: [Int], title: Str) -> List<Int> {
+  marks.filter(
+    mark => may_be_retitled(paragraph, mark)
+      and title_at(paragraph, mark, own_title) is some(alone)
+      and alone != title
+  )
+}
+
+// A sign that has a number straight before it keeps that as its title.
+pub fn may_be_retitled(paragraph: Str, at: Int) -> Bool {
+  paragraph[at..].starts_with("§") and number_ending(paragraph[..at].trim_end()) is none
 }
 
 // Returns where each section sign starts.

@@ -5,12 +5,12 @@ import ./title { evenly_spaced }
 fn found_in(text: Str) -> Text {
   wanted = ["12 § 101", "12 § 101a", "12 § 3.5", "2 § 9", "2A § 1", "7 § 101", "7 § 2000e-2"]
   finder = Finder.new(wanted.map(written => cite(written))) catch _ { panic("too many") }
-  finder.references_in(evenly_spaced(text), "7").map(cited => "{cited}").join(", ")
+  finder.references_in(evenly_spaced(text), "7", Set()).map(cited => "{cited}").join(", ")
 }
 
 // Whether the wording alone puts any of the text's citations in doubt.
 fn has_loose_citation(text: Str) -> Bool {
-  phrases_in(text, Set()).any(phrase => phrase.is_doubtful)
+  phrases_in(text, "7", Set()).any(phrase => phrase.is_doubtful)
 }
 
 test found_in {
@@ -115,8 +115,8 @@ test "each citing word is loose before a number, in any case, and not before a w
   expect not has_loose_citation("{written} of 102")
 }
 
-test "a section sign whose title is in words is loose too" {
-  expect has_loose_citation(each("§ 101 of title 12", "tit. 12, § 101"))
+test "a section sign whose title is in words before it is loose too" {
+  expect has_loose_citation(each("title 12 § 101", "tit. 12, § 101"))
 }
 
 test "other text isn't loose" {
@@ -124,12 +124,12 @@ test "other text isn't loose" {
 }
 
 test "a finder of nothing finds nothing" {
-  expect Finder.new([]).references_in("12 § 101", "12").is_empty()
+  expect Finder.new([]).references_in("12 § 101", "12", Set()).is_empty()
 }
 
 test "any citation is found where it's printed" (cited: Citation, other: Citation) {
   finder = Finder.new([cited, other])
-  expect finder.references_in("See {cited}, and ({other}).", "1") == [cited, other]
+  expect finder.references_in("See {cited}, and ({other}).", "1", Set()) == [cited, other]
 }
 
 test "any text can be read, wherever its signs fall" (pieces: List<Text>) {

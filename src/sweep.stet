@@ -44,7 +44,9 @@ pub fn sweep(code: Code, last_day: Date, batch_size: Size = 512) -> Findings {
   claim if succeeds {
     every section in all {
       every lapsed in all {
-        if has_lapsed(all, lapsed, last_day) { has_flags(result.flags, section, lapsed.citation) }
+        if has_lapsed(all, lapsed, last_day) {
+          has_flags(result.flags, code, section, lapsed.citation)
+        }
       }
     }
   }
@@ -59,19 +61,21 @@ pub fn sweep(code: Code, last_day: Date, batch_size: Size = 512) -> Findings {
   }
 }
 
-spec fn has_flags(flags: [Flag], section: Section, cited: Citation) -> Bool {
+spec fn has_flags(flags: [Flag], code: Code, section: Section, cited: Citation) -> Bool {
   every paragraph in section.paragraphs {
-    if relies_in(section, paragraph.text, cited) {
+    if relies_in(code, section, paragraph.text, cited) {
       is_flagged(flags, section.citation, Cite { cited, line: paragraph.line })
     }
   }
 }
 
 // A section relies on each other one that its text cites, unless it repeals that one.
-spec fn relies_in(section: Section, paragraph: Str, cited: Citation) -> Bool {
+spec fn relies_in(code: Code, section: Section, paragraph: Str, cited: Citation) -> Bool {
+  reading = follow(code, paragraph, section.citation.title)
   cited != section.citation
     and not section.repeals.has(cited)
-    and is_cited(paragraph, section.citation.title, cited)
+    and (reading.cited.has(cited)
+      or is_cited(paragraph, section.citation.title, reading.retitled, cited))
 }
 
 spec fn has_doubts(doubts: [Doubt], code: Code, section: Section) -> Bool {
@@ -108,7 +112,7 @@ fn scan_all(code: Code, finder: Finder, batch_size: Size) -> (List<Flag>, List<D
   require batch_size > 0
   claim result.0.all_distinct(raised => raised.section)
   claim every section in sections_of(code.titles) {
-    every cited in finder.wanted { has_flags(result.0, section, cited) }
+    every cited in finder.wanted { has_flags(result.0, code, section, cited) }
   }
 
   claim every section in sections_of(code.titles) { has_doubts(result.1, code, section) }
@@ -120,14 +124,14 @@ fn scan_all(code: Code, finder: Finder, batch_size: Size) -> (List<Flag>, List<D
     found = scans.map(each => each.finds)
     spec finds = found.flat_map(each => each)
     prove every at, batch in batches {
-      every passage in batch { covers(found[at], finder, passage) }
+      every passage in batch { covers(found[at], code, finder, passage) }
     }
 
     prove every batch in batches {
-      every passage in batch { covers(finds, finder, passage) }
+      every passage in batch { covers(finds, code, finder, passage) }
     }
 
-    prove every passage in passages { covers(finds, finder, passage) }
+    prove every passage in passages { covers(finds, code, finder, passage) }
     (raised_flags(found), scans.flat_map(each => each.doubts))
   }
 }
@@ -151,12 +155,15 @@ fn passages_of(code: Code) -> List<Passage> {
 
 // Flags what it finds, and also returns that, for the board to be checked against.
 fn scan(code: Code, finder: Finder, batch: [Passage]) -> Scan {
-  claim every passage in batch { covers(result.finds, finder, passage) }
+  claim every passage in batch { covers(result.finds, code, finder, passage) }
 
   var finds = List<Find>(), doubts = List<Doubt>()
   for passage in batch {
     section = passage.section
-    mentioned = finder.references_in(passage.paragraph.text, section.citation.title)
+    (text, own_title) = (passage.paragraph.text[..], section.citation.title[..])
+    reading = follow(code, text, own_title)
+    mentioned = finder.references_in(text, own_title, reading.retitled)
+      + reading.cited.filter(cited => finder.wanted.has(cited))
     cites = mentioned
       .filter(cited => incorporates(section, cited))
       .map(cited => Cite { cited, line: passage.paragraph.line })
@@ -165,7 +172,7 @@ fn scan(code: Code, finder: Finder, batch: [Passage]) -> Scan {
       finds.push(Find { section: section.citation, cites })
     }
 
-    if follow(code, passage.paragraph.text, section.citation.title).is_doubtful {
+    if reading.is_doubtful {
       doubts.push(Doubt { section: section.citation, line: passage.paragraph.line })
     }
   }

@@ -1,0 +1,84 @@
+// What a text in title 7 is flagged for when every section has lapsed, and whether it's left to be
+// checked by hand.
+import ./helpers { year }
+import ./sweep { sweep }
+import ./title { parse_title }
+
+// Both titles have every number, so a citation that's misread still names a section.
+const numbers: List<Text> = [
+  "5", "5-5", "10", "10-15", "12", "15", "99", "100", "101", "101a", "104.5", "105", "105a",
+  "300-1", "300-2", "300-3", "1010",
+]
+
+fn title_text(title: Str) -> Text {
+  "title: {title}\n"
+    + numbers.map(number => "section: {number}\nenacted: 2000-01-01\nsunset: 2010-01-01\n").join("")
+}
+
+// Each section is written as in "12:101", and a "?" at the end stands for checking by hand.
+fn outcome(text: Str) -> Text {
+  citing = "section: 2000\nenacted: 2000-01-01\n  {text}"
+  code = Code.link([parse_title(title_text("7") + citing), parse_title(title_text("12"))])
+  findings = sweep(code, year(2020))
+  var words = findings.flags
+    .flat_map(flag => flag.cites.keys().map(cite => cite.cited))
+    .sorted_by(cited => cited.sort_key())
+    .map(cited => "{cited.title}:{cited.section}")
+  if not findings.doubts.is_empty() { words.push("?") }
+  words.join(" ")
+}
+
+test "a title after the number is the citation's, and the section's own isn't cited" {
+  aside = each("", "(a)(1)", " (relating to grants)", "(a) and (b)", "(a) through (c)")
+  expect outcome("§ 101{aside} {each("of title", "OF TITLE", "of\n  Title")} 12.") == "12:101"
+}
+
+test "of this and any word is the section's own title, whatever else the paragraph cites" {
+  own = "§ 101 {each("of this title", "OF THIS Act", "of this sub-part")}"
+  expect outcome(each("12 § 100 and {own}", "{own} and § 100 of title 12")) == "7:101 12:100"
+}
+
+test "titles that agree are followed" {
+  expect outcome(each("12 § 101 of title 12", "12 U.S.C. § 101 of title 12")) == "12:101"
+  expect outcome(each("7 § 101 of this title", "§ 101 of title 7")) == "7:101"
+}
+
+test "titles that disagree are checked by hand, and the sign is read alone" {
+  expect outcome(each("12 § 101 of title 7", "12 § 101 of this title")) == "12:101 ?"
+}
+
+test "any other of is checked by hand, and the sign is read alone" {
+  rest = each(
+    "the Banking Act",
+    "title 99",
+    "title 12a",
+    "title 12.5",
+    "titles 12 and 7",
+    "title XII",
+    "thistle",
+    "this",
+    "",
+    "title 12 of the Banking Act",
+    "title 12 or 7",
+    "title 12 et seq.",
+  )
+  expect outcome("§ 101{each("", "(a)")} of {rest}") == "7:101 ?"
+}
+
+test "an of that isn't straight after the number isn't the citation's" {
+  expect outcome("§ 101{each(", of course", " and of the Act", " offers", ". Of these")}")
+    == "7:101"
+  expect outcome("§ 101 and of title 12") == "7:101 ?"
+}
+
+test "a sign with no title is checked by hand near another title" {
+  expect outcome(each("§ 101 or § 100 of title 12", "§ 100 of title 12, or § 101"))
+    == "7:101 12:100 ?"
+  expect outcome("§ 101 or § 100 of title 7") == "7:100 7:101"
+  expect outcome("§ 101 or 12 § 100") == "7:101 12:100"
+}
+
+test "the title that ends one citation is doubtful as the next one's" {
+  expect outcome("§ 100 of title 12 AND § 101") == "12:100 12:101 ?"
+  expect outcome("§ 100 of title 12, § 101 of this title") == "7:101 12:100 ?"
+}
