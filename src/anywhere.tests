@@ -7,7 +7,17 @@ import ./sweep { Findings, sweep }
 import ./title { parse_title }
 
 // In these, # stands for a title's number and @ for a section's.
-const followed_forms: List<Text> = ["# § @", "# § @(a)", "# U.S.C. § @"]
+const printed_forms: List<Text> = ["# § @", "# § @(a)", "# U.S.C. § @"]
+
+// These raise no flag when they're in doubt, as they may be straight after another citation.
+const worded_forms: List<Text> = [
+  "# U.S.C. @",
+  "§ @ of title #",
+  "section @ of title #",
+  "s. @ of title #",
+]
+
+const followed_forms = printed_forms + worded_forms
 
 const loose_forms: List<Text> = [
   "§§ @-105",
@@ -18,12 +28,13 @@ const loose_forms: List<Text> = [
   "§ 100 through and including # § @",
   "between § @ and § 100",
   "§ @ et seq.",
-  "section @",
+  "# section @",
+  "section @ of the Banking Act",
+  "# § @ of this title",
   "title #",
   "subsection @(a)",
-  "s. @",
   "ss. @-105",
-  "# U.S.C. @",
+  "# USC @",
   "# Del. C. @",
   "# Del. C. § @",
   "§ # AND § @",
@@ -80,8 +91,13 @@ test "a loose citation is checked by hand wherever it stands" {
 
 test "a citation counts whatever joins it to the words around it" {
   (word, joiner) = (each("it", "the Act", "§ 100"), each(" ", ", ", "—", "(", "[", ":", "/", "“"))
-  for form in followed_forms {
+  for form in printed_forms {
     expect is_flagged("{word}{joiner}{written(form, "12", "101")}{joiner}{word}")
+  }
+
+  for form in worded_forms {
+    text = "{word}{joiner}{written(form, "12", "101")}{joiner}{word}"
+    expect is_flagged(text) or (word == "§ 100" and is_checked_by_hand(text))
   }
 
   for form in loose_forms {

@@ -136,7 +136,7 @@ test "a section that's cited after a year, or in a range with a hyphen" {
 test "a section that's cited with no sign, after a code's initials or a citing word" {
   start = each("12 U.S.C.", "12 U. S. C.", "12U.S.C.", "12 V.S.A.", "Sec.", "secs.", "Tit.12, sec.")
   text = each("", "the Act (") + start + each("", " ", "\n  ") + "101" + each_subdivision()
-  expect is_listed(text, "12 § 101")
+  expect is_listed(text, if start.contains("12") { "12 § 101" } else { "7 § 101" })
 }
 
 test "a section that's cited with no sign, after s., ss. or subsection" {

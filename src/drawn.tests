@@ -23,9 +23,24 @@ pub data Paragraph {
   nearly_cites: Int? = none,  // this comes last, since it may end the paragraph
 }
 
-// A citation that's followed. Only one of the section's own title may leave the title out. A
-// doubtful one is also checked by hand.
-pub data Cite { id: Int, has_title: Bool, is_doubtful: Bool }
+pub data Cite { id: Int, style: Style }
+
+// Only a citation of the section's own title may leave the title out, or say "of this". One with a
+// sign raises its flag even if it's checked by hand.
+pub table Style  | naming: Naming | has_sign: Bool | is_doubtful: Bool {
+  full           | :before        | true           | false
+  full_in_words  | :before        | false          | false
+  doubtful_full  | :before        | true           | true
+  title_after    | :after         | false          | false
+  doubtful_after | :after         | false          | true
+  of_this        | :of_this       | false          | false
+  own            | :untitled      | true           | false
+  own_in_words   | :untitled      | false          | false
+  doubtful_own   | :untitled      | true           | true
+  after_12       | :untitled      | true           | true
+}
+
+pub type Naming = before | after | of_this | untitled
 
 pub fn name(id: Int) -> Text { "{titles[id / 3]} § {numbers[id % 3]}" }
 
@@ -69,13 +84,12 @@ fn draw_paragraphs(id: Int, edit rng: Rng) -> List<Paragraph> {
   }
 
   for _ in 0..rng.below(7) {
-    other = rng.below(section_count)
-    has_title = other / 3 != id / 3 or rng.below(2) == 0
-    paragraphs[rng.below(3)].cites.push(Cite {
-      id: other,
-      has_title,
-      is_doubtful: rng.below(10) == 0,
-    })
+    other = if rng.below(3) == 0 { id / 3 * 3 + rng.below(3) } else { rng.below(section_count) }
+    styles = Style.all.filter(
+      style => (other / 3 == id / 3 or style.naming is :before | :after)
+        and (not style.is_doubtful or rng.below(4) == 0)
+    )
+    paragraphs[rng.below(3)].cites.push(Cite { id: other, style: styles[rng.below(styles.size)] })
   }
 
   paragraphs
@@ -149,21 +163,25 @@ const doubtful_full_forms: List<Text> = [
   "#_§_@_up_to_5",
 ]
 
-const doubtful_own_title_forms: List<Text> = [
-  "#,_§_@", "(12,§@)", "BETWEEN_§_@", "§_@_to_and_including_5",
-]
-
-table forms_of(has_title: Bool, is_doubtful: Bool) -> [Text] {
-  true  | false => full_forms
-  true  | true  => doubtful_full_forms
-  false | false => own_title_forms
-  false | true  => doubtful_own_title_forms
+fn forms_of(style: Style) -> List<Text> {
+  match style {
+    :full => full_forms
+    :full_in_words => ["#_U.S.C._@", "(#_U._S._C._@(a))"]
+    :doubtful_full => doubtful_full_forms
+    :title_after => ["section_@_of_title_#", "§@_(on_loans)_OF_TITLE_#", "#_§_@_of_title_#"]
+    :doubtful_after => ["section_@_of_title_#_of_the_Act", "chapter_@_of_title_#"]
+    :of_this => ["section_@_of_this_title", "§_@(a)_of_this_Act"]
+    :own => own_title_forms
+    :own_in_words => ["Sec.@", "s._@", "(SECTION_@(a))"]
+    :doubtful_own => ["#,_§_@", "BETWEEN_§_@", "§_@_to_and_including_5", "§_@_of_the_Act"]
+    :after_12 => ["(12,§@)"]
+  }
 }
 
 const loose_forms: List<Text> = [
-  "#_§§_@,_5", "§§@-30", "section_@_of_title_#", "Sections_@_and_5", "(secs._@_to_5)",
-  "titles_#_and_5", "#_U.S.C._@", "(#_USC_@(a))", "Sec.@", "subsection_@", "Subsections_@(a)_and_5",
-  "s._@", "(ss.@-30)", "#_Del._C._@", "#_Pa._Cons._Stat._@",
+  "#_§§_@,_5", "§§@-30", "#_section_@", "Sections_@_and_5", "(secs._@_to_5)",
+  "titles_#_and_5", "(#_USC_@(a))", "sec_@", "subsection_@", "Subsections_@(a)_and_5",
+  "s._@_ff.", "(ss.@-30)", "#_Del._C._@", "#_Pa._Cons._Stat._@",
 ]
 
 // These are near misses, which name no section of the code.
@@ -190,9 +208,7 @@ const blank_lines: List<Text> = ["\n", " \n"]
 
 fn paragraph_text(paragraph: Paragraph, edit rng: Rng) -> Text {
   var text = ""
-  for cite in paragraph.cites {
-    text.add(sentence(forms_of(cite.has_title, cite.is_doubtful), cite.id, edit rng))
-  }
+  for cite in paragraph.cites { text.add(sentence(forms_of(cite.style), cite.id, edit rng)) }
 
   for other in paragraph.cites_loosely { text.add(sentence(loose_forms, other, edit rng)) }
   if paragraph.nearly_cites is some(other) { text.add(sentence(stray_forms, other, edit rng)) }

@@ -82,3 +82,52 @@ test "the title that ends one citation is doubtful as the next one's" {
   expect outcome("§ 100 of title 12 AND § 101") == "12:100 12:101 ?"
   expect outcome("§ 100 of title 12, § 101 of this title") == "7:101 12:100 ?"
 }
+
+test "a word works as a sign" {
+  word = each("section ", "SECTION ", "Section\n  ", "sec. ", "Sec.", "SEC. ", "s. ", "s.")
+  expect outcome("{word}101{each("", "(a)", " of this chapter")}") == "7:101"
+  expect outcome("{word}101 of title 12") == "12:101"
+}
+
+test "a title and its initials need no sign when each initial has its period" {
+  expect outcome("12{each(" U.S.C. ", "U.S.C.", " U. S. C. ", " V.S.A.\n  ")}101") == "12:101"
+  expect outcome("12 {each("USC", "USC.", "U.S.C", "PA.C.S.", "U..S.", "Del. C.", ".")} 101") == "?"
+}
+
+test "other words are checked by hand" {
+  word = each("subsection", "sub-section", "Sub-Section", "sec", "section.", "title", "tit.")
+  expect outcome("{word} 101") == "?"
+  expect outcome("section 101 of this title, under title 12") == "7:101 ?"
+}
+
+test "a citation in words that's in doubt raises no flag" {
+  before = each(
+    "12",
+    "7",
+    "12 U.S.C.",
+    "12 Del. C.",
+    "12,",
+    "chapter 5",
+    "between",
+    "under title 12 or",
+    "12 USC 5 or",
+    "12 Del. C. 5 or",
+  )
+  after = each(" of the Act", " et seq.", " 105", "0000", " or chapter 5 of title 12")
+  expect outcome("{before} section 101") == "?"
+  expect outcome("section 101{after}") == "?"
+  expect outcome("{each("chapter", "between")} 12 U.S.C. 101") == "?"
+}
+
+test "a section that's cited in words isn't the next citation's title" {
+  start = each("section 12", "Sec.12", "7 U.S.C. 12")
+  expect outcome("{start}{each(", ", " Banking Act ")}{each("§", "section")} 101") == "7:12 7:101"
+  expect outcome("{start} AND § 101") == "7:12 12:101 ?"
+  expect outcome("{start} AND SECTION 101") == "7:12 ?"
+}
+
+test "a citation in brackets is read for itself" {
+  expect outcome("section 101 (as in 7 U.S.C. 100) of title 12") == "7:100 12:101"
+  expect outcome("section 101 (as in subsection 5) of title 12") == "12:101 ?"
+  expect outcome("section 101 (as in section 5) of title 12") == "12:101 ?"
+}

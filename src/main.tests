@@ -82,6 +82,8 @@ fn section(heading: Str, lines: Str = "") -> Text {
   "\nsection: {heading}\nenacted: 2000-01-01\n{lines}"
 }
 
+fn lapsing(heading: Str) -> Text { section(heading, "sunset: 2027-06-30\n") }
+
 // In this title, § 101 lapses.
 const title_12 = "title: 12\n"
   + section("100 Definitions")
@@ -158,7 +160,7 @@ test "a range in words is checked by hand" with scenarios {
   })
 }
 
-test "s., subsection and a code's name, with no sign, are checked by hand" with scenarios {
+test "s. is followed, and subsection and a code's name are checked by hand" with scenarios {
   in_12 = section("200 Reports", "  A grant under s. 101 is reported.\n")
     + section("201 Notices", "  Notice is given under subsection 101(a).\n")
     + section(
@@ -167,11 +169,11 @@ test "s., subsection and a code's name, with no sign, are checked by hand" with 
     )
   in_7 = section("1 Exempt income", "  Income under 12 Del. C. 101 is exempt.\n")
   scenarios.run(main, autostart: false, () => {
-    expect run_on([(12, title_12 + in_12), (7, title_7 + in_7)]) == listing([
-      ("7 § 1 Exempt income", "7.txt:11"),
-      ("12 § 200 Reports", "12.txt:15"),
-      ("12 § 201 Notices", "12.txt:19"),
-    ])
+    expect run_on([(12, title_12 + in_12), (7, title_7 + in_7)])
+      == listing(
+        [("7 § 1 Exempt income", "7.txt:11"), ("12 § 201 Notices", "12.txt:19")],
+        flagged: [("12 § 200 Reports", "12.txt:15")],
+      )
   })
 }
 
@@ -195,6 +197,101 @@ test "a list is checked by hand when its next number starts with a 9" with scena
     + section("901 Grants", "sunset: 2027-06-30\n")
   scenarios.run(main, autostart: false, () => {
     expect run_on([(12, text)]) == listing([("12 § 200 Reports", "12.txt:8")], lapsed: "12 § 901")
+  })
+}
+
+test "citations in words are followed, in the title that they give" with scenarios {
+  in_12 = "title: 12\n"
+    + section("100 Definitions")
+    + lapsing("101 Grants")
+    + section("200 Reports", "  A grant under section 101(a) of this title is reported.\n")
+    + section("201 Notices", "  Sec. 101 applies to each lender.\n")
+    + section("202 Forms", "  Terms are as in SECTION 100 of this chapter.\n")
+  in_7 = "title: 7\n"
+    + lapsing("100 Scope")
+    + section("101 Rates")
+    + section(
+      "1 Exempt income",
+      "  Income under section 101 (relating to grants)\n  of Title 12 is exempt.\n",
+    )
+    + section("2 Terms", "  Terms are as in § 100 of title 12.\n")
+    + section("3 Credits", "  A grant (12 U.S.C. 101) earns no credit.\n")
+  stdout = """
+    Review list, through 2027-12-31
+
+    Lapsing sections: 2
+      7 § 100 Scope [sunset 2027-06-30]
+      12 § 101 Grants [sunset 2027-06-30]
+
+    Sections to review: 4
+      7 § 1 Exempt income [in force]
+        cites 12 § 101 [sunset 2027-06-30] at 7.txt:12
+      7 § 3 Credits [in force]
+        cites 12 § 101 [sunset 2027-06-30] at 7.txt:21
+      12 § 200 Reports [in force]
+        cites 12 § 101 [sunset 2027-06-30] at 12.txt:12
+      12 § 201 Notices [in force]
+        cites 12 § 101 [sunset 2027-06-30] at 12.txt:16
+
+    Sections with citations to check by hand: 0
+
+    Sections whose repealer is repealed: 0
+
+    """
+  scenarios.run(main, autostart: false, () => {
+    expect run_on([(12, in_12), (7, in_7)]) == CommandResult { stdout }
+  })
+}
+
+test "a citation with no title is checked by hand if its paragraph has another" with scenarios {
+  in_12 = "title: 12\n" + section("100 Definitions") + lapsing("101 Grants") + section("105 Audits")
+  in_7 = "title: 7\n"
+    + section("100 Scope")
+    + section("101 Rates")
+    + lapsing("105 Relief")
+    + section("1 Title after", "  Income under section 101 or section 100 of title 12 is exempt.\n")
+    + section("2 Title before", "  Income under section 100 of title 12, or § 101, is exempt.\n")
+    + section(
+      "3 Both named",
+      "  Income under section 101 of title 12 and section 105 of this title is exempt.\n",
+    )
+    + section(
+      "4 Two paragraphs",
+      "  Relief under section 105 is allowed.\n\n  Terms are as in section 100 of title 12.\n",
+    )
+    + section(
+      "5 Title alone",
+      "  Relief under section 105 of this title is denied to a bank under title 12.\n",
+    )
+  stdout = """
+    Review list, through 2027-12-31
+
+    Lapsing sections: 2
+      7 § 105 Relief [sunset 2027-06-30]
+      12 § 101 Grants [sunset 2027-06-30]
+
+    Sections to review: 3
+      7 § 3 Both named [in force]
+        cites 7 § 105 [sunset 2027-06-30] at 7.txt:23
+        cites 12 § 101 [sunset 2027-06-30] at 7.txt:23
+      7 § 4 Two paragraphs [in force]
+        cites 7 § 105 [sunset 2027-06-30] at 7.txt:27
+      7 § 5 Title alone [in force]
+        cites 7 § 105 [sunset 2027-06-30] at 7.txt:33
+
+    Sections with citations to check by hand: 3
+      7 § 1 Title after [in force]
+        at 7.txt:15
+      7 § 2 Title before [in force]
+        at 7.txt:19
+      7 § 5 Title alone [in force]
+        at 7.txt:33
+
+    Sections whose repealer is repealed: 0
+
+    """
+  scenarios.run(main, autostart: false, () => {
+    expect run_on([(12, in_12), (7, in_7)]) == CommandResult { stdout }
   })
 }
 

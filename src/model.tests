@@ -2,7 +2,8 @@
 import random
 import ./code { Code }
 import ./drawn {
-  Law, Paragraph, add_slip, draw_files, draw_laws, first_line, heading, name, section_count, tag,
+  Cite, Law, Paragraph, add_slip, draw_files, draw_laws, first_line, heading, name, section_count,
+  tag,
 }
 import ./helpers { year }
 import ./report { review_list }
@@ -28,11 +29,29 @@ fn status(laws: [Law], id: Int, last_year: Int) -> Text {
   "in force"
 }
 
+fn is_followed(cites: [Cite], at: Int, id: Int) -> Bool {
+  own = id / 3
+  follows_another = cites[..at].any(
+    cite => cite.id / 3 != own or (cite.style is :after_12 and not name(id).starts_with("12 "))
+  )
+  precedes_another = cites[at + 1..].any(cite => cite.style.naming is :after and cite.id / 3 != own)
+  style = cites[at].style
+  not style.is_doubtful
+    and not (style.naming is :untitled and (follows_another or precedes_another))
+}
+
+fn flagged_in(paragraph: Paragraph, id: Int) -> List<Int> {
+  var cited = List<Int>()
+  for at, cite in paragraph.cites {
+    if cite.style.has_sign or is_followed(paragraph.cites, at, id) { cited.push(cite.id) }
+  }
+
+  cited
+}
+
 fn needs_checking(paragraph: Paragraph, id: Int) -> Bool {
-  cites = paragraph.cites
-  for at, cite in cites {
-    if cite.is_doubtful { return true }
-    if not cite.has_title and cites[..at].any(earlier => earlier.id / 3 != id / 3) { return true }
+  for at in 0..paragraph.cites.size {
+    if not is_followed(paragraph.cites, at, id) { return true }
   }
 
   paragraph.cites_loosely.size > 0 or paragraph.nearly_cites is not none
@@ -66,7 +85,7 @@ pub fn model_list(laws: [Law], files: [Text], last_year: Int) -> Text {
   for id, law in laws {
     var lines = ""
     for other in lapsed {
-      counts = law.paragraphs.map(paragraph => paragraph.cites.any(cite => cite.id == other))
+      counts = law.paragraphs.map(paragraph => flagged_in(paragraph, id).has(other))
       if counts.has(true) and other != id and not law.repeals.has(other) {
         lines.add("    cites {name(other)} [{statuses[other]}] at {places(files, id, counts)}\n")
       }

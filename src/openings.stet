@@ -62,7 +62,7 @@ fn opening_at(paragraph: Str, mark: Int, titles: Set<TitleNumber>) -> Opening {
     word = citing_word_ending(before) else ""
     start = if word.is_empty() { mark } else { before.size - word.size }
     prefix = prefix_ending(paragraph[..start].trim_end(), titles)
-    return Opening { mark, start, number: mark, sign: sign_of(word.lower_ascii()), prefix }
+    return Opening { mark, start, number: mark, sign: sign_ending(before, word), prefix }
   }
 
   Opening {
@@ -74,9 +74,19 @@ fn opening_at(paragraph: Str, mark: Int, titles: Set<TitleNumber>) -> Opening {
   }
 }
 
+// What stands for a sign at the end of this text, which is the citing word if it has one.
+fn sign_ending(text: Str, word: Str) -> Sign {
+  if word.is_empty() {
+    return if ends_with_dotted_initials(text) { :single } else { :loose }
+  }
+
+  if ends_with_word(text.trim_suffix(word), "sub-") { :loose } else { sign_of(word.lower_ascii()) }
+}
+
 table sign_of(word: Str) -> Sign {
+  "section" or "sec." or "s." => :single
   "title" or "title." or "titles" or "titles." or "tit" or "tit." => :title
-  else => :loose
+  else                        => :loose
 }
 
 fn prefix_ending(text: Str, titles: Set<TitleNumber>) -> Prefix? {
@@ -106,6 +116,13 @@ fn is_cited_without_sign_at(paragraph: Str, at: Int) -> Bool {
 fn ends_with_title_and_initials(text: Str) -> Bool {
   rest = without_initials(text)
   rest.size < text.size and number_ending(rest) is not none
+}
+
+// Whether each initial after a title has its period, as in "12 U. S. C." and not in "12 PA.C.S."
+fn ends_with_dotted_initials(text: Str) -> Bool {
+  initials = text[without_initials(text).size..].replace(" ", "")
+  ends_with_title_and_initials(text)
+    and initials.bytes.chunks(2).all(initial => initial is ['A'..='Z', '.'])
 }
 
 // Whether the text ends with a number and then capitalized words, as in "12 Del. Code Ann." This is

@@ -55,7 +55,7 @@ fn PhraseReader.read(edit self, opening: Opening) -> Phrase {
   }
 
   if opening.sign is :loose or follows_between(before) { phrase.is_doubtful = true }
-  if opening.prefix is some(prefix) { @read_prefix(edit phrase, prefix, before) }
+  @read_prefix(edit phrase, opening)
 
   end = opening.number + number.size
   @number_ends[end] = :section
@@ -69,16 +69,23 @@ fn PhraseReader.read(edit self, opening: Opening) -> Phrase {
   phrase
 }
 
-fn PhraseReader.read_prefix(self, edit phrase: Phrase, prefix: Prefix, before_sign: Str) {
+fn PhraseReader.read_prefix(self, edit phrase: Phrase, opening: Opening) {
   from self
 
+  prefix = opening.prefix else return
   role = @number_ends.get(prefix.end)
   if prefix.form is not :plain and role is some(:section) { return }
 
   phrase.titles.push(@paragraph[prefix.start..prefix.end])
-  if prefix.form is not :plain or role is not none or has_doubtful_title(before_sign) {
+  before_sign = @paragraph[..opening.start].trim_end()
+  if not has_plain_title(opening) or role is not none or has_doubtful_title(before_sign) {
     phrase.is_doubtful = true
   }
+}
+
+// A title can't stand before a word, as in "5 section 101".
+fn has_plain_title(opening: Opening) -> Bool {
+  opening.prefix is some(prefix) and prefix.form is :plain and opening.start == opening.mark
 }
 
 // Returns where the text goes on, if "of" comes straight after a number and its brackets.

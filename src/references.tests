@@ -71,9 +71,8 @@ test "a malformed citation isn't a reference" {
   expect found_in(each("012 § 101", "12x § 101", "12 § 0101", "12 101", "12 §", "")) == ""
 }
 
-test "a list, a range or a citation in words is loose, and isn't taken for a reference" {
-  text =
-    each("12 §§ 101, 102", "§§ 100-105", "Section 101 of this title", "(sec. 101)", "in title 12")
+test "a list, a range or a title in words is loose, and isn't taken for a reference" {
+  text = each("12 §§ 101, 102", "§§ 100-105", "in title 12")
   expect has_loose_citation(evenly_spaced(text))
   expect found_in(text) == ""
 }
@@ -94,11 +93,13 @@ test "a citation whose title may be misread is loose" {
   expect found_in(text) == read and has_loose_citation(text)
 }
 
-test "a citation with no sign is loose" {
-  expect has_loose_citation(each("(42 U.S.C. 1983)", "Sec.101"))
+test "a citation with no sign is read as a phrase, and not by the search" {
+  text = each("(12 U.S.C. 101)", "Sec.101", "Section 101 of this title", "(sec. 101)")
+  expect phrases_in(text, "7", Set()).map(phrase => phrase.number) == ["101"]
+  expect found_in(text) == "" and not has_loose_citation(text)
 }
 
-test "each citing word is loose before a number, in any case, and not before a word" {
+test "each citing word opens a citation before a number, in any case, and not before a word" {
   word = each(
     "section",
     "sections",
@@ -111,8 +112,8 @@ test "each citing word is loose before a number, in any case, and not before a w
     "tit",
   )
   written = each("", "see ", "(") + each(copy word, word.upper_ascii()) + each("", ".")
-  expect has_loose_citation("{written} {each("101 and 102", "9")}")
-  expect not has_loose_citation("{written} of 102")
+  expect phrases_in("{written} {each("101 and 102", "9")}", "7", Set()).size == 1
+  expect phrases_in("{written} of 102", "7", Set()).is_empty()
 }
 
 test "a section sign whose title is in words before it is loose too" {
