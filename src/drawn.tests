@@ -23,24 +23,29 @@ pub data Paragraph {
   nearly_cites: Int? = none,  // this comes last, since it may end the paragraph
 }
 
-pub data Cite { id: Int, style: Style }
+// A list also names a second section, of the same title.
+pub data Cite { id: Int, second: Int, style: Style }
 
 // Only a citation of the section's own title may leave the title out, or say "of this". One with a
 // sign raises its flag even if it's checked by hand.
-pub table Style  | naming: Naming | has_sign: Bool | is_doubtful: Bool {
-  full           | :before        | true           | false
-  full_in_words  | :before        | false          | false
-  doubtful_full  | :before        | true           | true
-  title_after    | :after         | false          | false
-  doubtful_after | :after         | false          | true
-  of_this        | :of_this       | false          | false
-  own            | :untitled      | true           | false
-  own_in_words   | :untitled      | false          | false
-  doubtful_own   | :untitled      | true           | true
-  after_12       | :untitled      | true           | true
+pub table Style  | naming: Naming | reach: Reach | has_sign: Bool | is_doubtful: Bool {
+  full           | :before        | :one         | true           | false
+  full_in_words  | :before        | :one         | false          | false
+  doubtful_full  | :before        | :one         | true           | true
+  title_after    | :after         | :one         | false          | false
+  doubtful_after | :after         | :one         | false          | true
+  of_this        | :of_this       | :one         | false          | false
+  own            | :untitled      | :one         | true           | false
+  own_in_words   | :untitled      | :one         | false          | false
+  doubtful_own   | :untitled      | :one         | true           | true
+  after_12       | :untitled      | :one         | true           | true
+  full_list      | :before        | :list        | true           | false
+  list_of_title  | :after         | :plural      | false          | false
+  own_list       | :untitled      | :plural      | false          | false
 }
 
 pub type Naming = before | after | of_this | untitled
+pub type Reach = one | list | plural
 
 pub fn name(id: Int) -> Text { "{titles[id / 3]} § {numbers[id % 3]}" }
 
@@ -85,11 +90,16 @@ fn draw_paragraphs(id: Int, edit rng: Rng) -> List<Paragraph> {
 
   for _ in 0..rng.below(7) {
     other = if rng.below(3) == 0 { id / 3 * 3 + rng.below(3) } else { rng.below(section_count) }
+    second = other / 3 * 3 + rng.below(3)
     styles = Style.all.filter(
       style => (other / 3 == id / 3 or style.naming is :before | :after)
         and (not style.is_doubtful or rng.below(4) == 0)
     )
-    paragraphs[rng.below(3)].cites.push(Cite { id: other, style: styles[rng.below(styles.size)] })
+    paragraphs[rng.below(3)].cites.push(Cite {
+      id: other,
+      second,
+      style: styles[rng.below(styles.size)],
+    })
   }
 
   paragraphs
@@ -150,7 +160,7 @@ pub fn first_line(id: Int) -> Text { "section: {numbers[id % 3]} {heading(id)}" 
 // Marks a paragraph, so that the model can find it in the files.
 pub fn tag(id: Int, paragraph: Int) -> Text { "[{id}:{paragraph}]" }
 
-// In these, # stands for a title's number, @ for a section's, and _ for any kind of space.
+// In these, # stands for a title's number, @ and $ for sections', and _ for any kind of space.
 const full_forms: List<Text> = [
   "#_§_@", "#§@", "#_§_@(a)(1)", "(#_§_@)", "“#_§_@”", "this—#_§_@", "#_U.S.C._§_@", "#_VSA_§@",
   "#_§_@-based rules", "#_U._S._C._§_@", "#U.S.C.§@", "counterpart_#_§_@",
@@ -175,6 +185,9 @@ fn forms_of(style: Style) -> List<Text> {
     :own_in_words => ["Sec.@", "s._@", "(SECTION_@(a))"]
     :doubtful_own => ["#,_§_@", "BETWEEN_§_@", "§_@_to_and_including_5", "§_@_of_the_Act"]
     :after_12 => ["(12,§@)"]
+    :full_list => ["#_§_@(a),_$", "#_U.S.C._§_@_AND_$"]
+    :list_of_title => ["sections_@(a),_(b)_or_$_of_title_#", "#_§§@;_$_of_title_#"]
+    :own_list => ["§§_@_and_$", "(ss.@,$)", "Secs._@_&_$"]
   }
 }
 
@@ -208,7 +221,11 @@ const blank_lines: List<Text> = ["\n", " \n"]
 
 fn paragraph_text(paragraph: Paragraph, edit rng: Rng) -> Text {
   var text = ""
-  for cite in paragraph.cites { text.add(sentence(forms_of(cite.style), cite.id, edit rng)) }
+  for cite in paragraph.cites {
+    text.add(
+      sentence(forms_of(cite.style), cite.id, edit rng).replace("$", numbers[cite.second % 3])
+    )
+  }
 
   for other in paragraph.cites_loosely { text.add(sentence(loose_forms, other, edit rng)) }
   if paragraph.nearly_cites is some(other) { text.add(sentence(stray_forms, other, edit rng)) }

@@ -21,8 +21,10 @@ pub fn follow(code: Code, paragraph: Str, own_title: Str) -> Reading {
     is_near_another = has_cited_another or (last_of_another is some(last) and at < last)
     has_clear_title = not phrase.titles.is_empty() or not is_near_another
     if has_clear_title and cited_by(code, phrase, own_title) is some(cited) {
-      reading.retitled.extend(retitled_signs(paragraph, own_title, phrase.marks, cited.title))
-      reading.cited.push(cited)
+      reading.retitled.extend(
+        retitled_signs(paragraph, own_title, phrase.marks, title_of(phrase, own_title))
+      )
+      reading.cited.append(cited)
     } else {
       reading.is_doubtful = true
     }
@@ -48,15 +50,31 @@ spec fn may_mean_another_title(phrases: [Phrase], at: Int, own_title: Str) -> Bo
   phrases[at].titles.is_empty() and (follows_another or precedes_another)
 }
 
-// A citation that names no section of the code may have been misread, as in "in 2020 § 101".
-fn cited_by(code: Code, phrase: Phrase, own_title: Str) -> Citation? {
-  claim if result is some(cited) {
-    not phrase.is_doubtful and any section in sections_of(code.titles) { section.citation == cited }
+fn title_of(phrase: Phrase, own_title: Str) -> Str {
+  from phrase, own_title
+
+  phrase.titles.first() else own_title
+}
+
+// A citation that names a section that isn't in the code may have been misread, as in
+// "in 2020 § 101", so none of it is followed.
+fn cited_by(code: Code, phrase: Phrase, own_title: Str) -> List<Citation>? {
+  claim if result is some(all) {
+    not phrase.is_doubtful and all.size == phrase.numbers.size and every cited in all {
+      any section in sections_of(code.titles) { section.citation == cited }
+    }
   }
 
-  title = phrase.titles.first() else own_title
+  title = title_of(phrase, own_title)
   if phrase.is_doubtful or phrase.titles.any(other => other != title) { return none }
 
-  cited = try Citation.of(title, phrase.number)
+  var all = List<Citation>()
+  for number in phrase.numbers { all.push(try section_in(code, title, number)) }
+  if phrase.is_plural and all.all(cited => cited == all[0]) { return none }
+  all
+}
+
+fn section_in(code: Code, title: Str, number: Str) -> Citation? {
+  cited = try Citation.of(title, number)
   if code.has(cited) { cited } else { none }
 }

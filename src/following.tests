@@ -131,3 +131,70 @@ test "a citation in brackets is read for itself" {
   expect outcome("section 101 (as in subsection 5) of title 12") == "12:101 ?"
   expect outcome("section 101 (as in section 5) of title 12") == "12:101 ?"
 }
+
+fn each_plural() -> Text {
+  each("§§ ", "§§", "sections ", "SECTIONS ", "Secs. ", "secs.", "ss. ")
+}
+
+fn each_list_joiner() -> Text {
+  each(", ", ",", "; ", " and ", " AND ", ", or ", " OR ", " and/or ", " Nor ", " & ", "/")
+}
+
+test "each number in a list is cited" {
+  joiner = each_list_joiner()
+  start = each(each_plural(), "§ ", "section ")
+  expect outcome("{start}99{joiner}101{joiner}105") == "7:99 7:101 7:105"
+}
+
+test "brackets in a list are skipped" {
+  aside = each("(a)(1)", " (relating to 12 grants)", "(a), (b)", "(a) through (c)", "(a)-(c)")
+  expect outcome("section 99{aside}, 101{aside}, or 105{aside} of title 12")
+    == "12:99 12:101 12:105"
+}
+
+test "a title covers the whole list" {
+  list = "100{each_list_joiner()}101"
+  text = each("12 § {list}", "12 U.S.C. §§ {list}", "12 U.S.C. {list}", "SECS. {list} OF TITLE 12")
+  expect outcome(text) == "12:100 12:101"
+}
+
+test "a number that's the next citation's title ends the list" {
+  list = "§§ 99 and 100{each(", ", " and ", " AND ")}12"
+  expect outcome("{list} {each("§", "U.S.C. §", "U.S.C.", "ORS §")} 101") == "7:99 7:100 12:101"
+  expect outcome("{list} {each("section", "USC", "Del. C.")} 101") == "7:99 7:100 ?"
+}
+
+test "a number that may be in the list or be the next citation's title is checked by hand" {
+  expect outcome("§§ 99 and 12, § 101") == "7:12 7:99 7:101 ?"
+  expect outcome("§§ 99 AND 12 OR § 101") == "7:12 7:99 12:101 ?"
+}
+
+expect outcome("§ 101, 15 days after notice") == "7:15 7:101"
+expect outcome("§ 101 of this chapter 15 days after notice") == "7:101"
+
+test "a list that's in doubt raises only the flag that its one sign would" {
+  list = each(
+    "100, 101 and 102",
+    "100, 102 and 101",
+    "100 and 101 of the Act",
+    "100 and 101 et seq.",
+    "100 and 101 105",
+    "100 of title 12 and 101",
+    "100 of this title, 101",
+    "100 (as in (a) or (b)) and 101",
+    "100 and 101 (as in (a)) of title 12",
+  )
+  expect outcome("§ {list}") == "7:100 ?"
+  expect outcome("{each("§§", "sections", "section")} {list}") == "?"
+}
+
+test "brackets that hold brackets are no cause for doubt if the citation ends there" {
+  expect outcome("section 101 (as in section 5(a)) and the rest") == "7:5 7:101"
+}
+
+test "a plural that names just one section is checked by hand" {
+  rest = each("", "(a) and (b)", "(a) and 101(b)", " as well as 105")
+  expect outcome("{each_plural()}101{rest}") == "?"
+}
+
+expect outcome(each("§§§ 100, 101", "between sections 100 and 101", "secs 100 and 101")) == "?"

@@ -28,9 +28,10 @@ const open_ends: List<Text> = ["et seq", "et. seq", "ff", "and following"]
 
 // The joining words and brackets after a number, and where the text goes on after them.
 type Joint {
-  kind: JointKind,
+  kind: JointKind = :bare,
   end: Int,
-  ends_with_joiner: Bool,  // as "101(a) and" does, and "101(a) and (b)" doesn't
+  ends_with_joiner: Bool = false,  // as "101(a) and" does, and "101(a) and (b)" doesn't
+  has_nested_brackets: Bool = false,
 }
 
 type JointKind =
@@ -40,30 +41,36 @@ type JointKind =
   | open_ended  // as in "101 et seq."
 
 fn joint_at(paragraph: Str, start: Int) -> Joint {
-  var rest = paragraph[start..], kind = JointKind.bare, ends_with_joiner = false
+  var joint = Joint { end: start }, rest = paragraph[start..]
   loop {
     rest = rest.trim_start()
-    end = paragraph.size - rest.size
-    if after_any(rest, open_ends) is not none {
-      return Joint { kind: :open_ended, end, ends_with_joiner: true }
-    }
+    joint.end = paragraph.size - rest.size
+    if after_any(rest, open_ends) is not none { return Joint { ..joint, kind: :open_ended } }
 
     if after_any(rest, range_joiners) is some(later) {
       rest = later
-      kind = :range
-      ends_with_joiner = true
+      joint.kind = :range
+      joint.ends_with_joiner = true
     } else if after_any(rest, list_joiners) is some(later) {
       rest = later
-      kind = :list
-      ends_with_joiner = true
-    } else if after_brackets(rest) is some(later) {
+      joint.kind = :list
+      joint.ends_with_joiner = true
+    } else if (after_brackets(rest) else after_nested_brackets(rest)) is some(later) {
+      if after_brackets(rest) is none { joint.has_nested_brackets = true }
       rest = later
-      if kind is :range { kind = :bare }
-      ends_with_joiner = false
+      if joint.kind is :range { joint.kind = :bare }
+      joint.ends_with_joiner = false
     } else {
-      return Joint { kind, end, ends_with_joiner }
+      return joint
     }
   }
+}
+
+// In capitals, such a word could be taken for a code's initials or name.
+fn starts_with_joining_word(text: Str) -> Bool {
+  after_word(text, "of") is not none
+    or ((after_any(text, range_joiners) else after_any(text, list_joiners)) is some(rest)
+      and rest.starts_with(" "))
 }
 
 fn starts_with_number(text: Str) -> Bool {
@@ -98,4 +105,14 @@ fn after_word(text: Str, word: Str) -> Str? {
 fn after_brackets(text: Str) -> Str? {
   inside = try text.strip_prefix("(")
   inside[try inside.find_in(brackets)..].strip_prefix(")")
+}
+
+// Skips an aside such as (as in § 5(a)).
+fn after_nested_brackets(text: Str) -> Str? {
+  var rest = try text.strip_prefix("(")
+  loop {
+    rest = rest[try rest.find_in(brackets)..]
+    if rest.strip_prefix(")") is some(later) { return later }
+    rest = try after_brackets(rest)
+  }
 }

@@ -177,7 +177,7 @@ test "s. is followed, and subsection and a code's name are checked by hand" with
   })
 }
 
-test "a list is checked by hand late in a long paragraph" with scenarios {
+test "a list is followed late in a long paragraph" with scenarios {
   text = """
       The agency shall, within 30 days after the end of each fiscal year, publish a notice of each rule
       that it has made, and shall send a copy of that notice to each lender that has asked for one in
@@ -186,17 +186,18 @@ test "a list is checked by hand late in a long paragraph" with scenarios {
     """
   scenarios.run(main, autostart: false, () => {
     expect run_on([(12, title_12 + section("200 Reports", text))])
-      == listing([("12 § 200 Reports", "12.txt:15")])
+      == listing([], flagged: [("12 § 200 Reports", "12.txt:15")])
   })
 }
 
-test "a list is checked by hand when its next number starts with a 9" with scenarios {
+test "a list is followed when its next number starts with a 9" with scenarios {
   text = "title: 12\n"
     + section("100 Definitions")
     + section("200 Reports", "  A grant under § 100 and 901 is reported.\n")
     + section("901 Grants", "sunset: 2027-06-30\n")
   scenarios.run(main, autostart: false, () => {
-    expect run_on([(12, text)]) == listing([("12 § 200 Reports", "12.txt:8")], lapsed: "12 § 901")
+    expect run_on([(12, text)])
+      == listing([], flagged: [("12 § 200 Reports", "12.txt:8")], lapsed: "12 § 901")
   })
 }
 

@@ -37,13 +37,19 @@ fn is_followed(cites: [Cite], at: Int, id: Int) -> Bool {
   precedes_another = cites[at + 1..].any(cite => cite.style.naming is :after and cite.id / 3 != own)
   style = cites[at].style
   not style.is_doubtful
+    and not (style.reach is :plural and cites[at].id == cites[at].second)
     and not (style.naming is :untitled and (follows_another or precedes_another))
 }
 
 fn flagged_in(paragraph: Paragraph, id: Int) -> List<Int> {
   var cited = List<Int>()
   for at, cite in paragraph.cites {
-    if cite.style.has_sign or is_followed(paragraph.cites, at, id) { cited.push(cite.id) }
+    if is_followed(paragraph.cites, at, id) {
+      cited.push(cite.id)
+      if cite.style.reach is not :one { cited.push(cite.second) }
+    } else if cite.style.has_sign {
+      cited.push(cite.id)
+    }
   }
 
   cited

@@ -23,6 +23,7 @@ type Opening {
 
 type Sign =
   | single
+  | plural
   | loose  // is never followed
   | title  // as in "title 12", whose number isn't a section's
 
@@ -65,11 +66,12 @@ fn opening_at(paragraph: Str, mark: Int, titles: Set<TitleNumber>) -> Opening {
     return Opening { mark, start, number: mark, sign: sign_ending(before, word), prefix }
   }
 
+  is_plural = after_sign.starts_with(" §")
   Opening {
     mark,
     start: mark,
-    number: paragraph.size - after_sign.trim_start().size,
-    sign: if before.ends_with("§") { :loose } else { :single },
+    number: paragraph.size - after_sign.trim_prefix(" §").trim_start().size,
+    sign: if before.ends_with("§") { :loose } else if is_plural { :plural } else { :single },
     prefix: prefix_ending(before, titles),
   }
 }
@@ -84,9 +86,10 @@ fn sign_ending(text: Str, word: Str) -> Sign {
 }
 
 table sign_of(word: Str) -> Sign {
-  "section" or "sec." or "s." => :single
+  "section" or "sec." or "s."    => :single
+  "sections" or "secs." or "ss." => :plural
   "title" or "title." or "titles" or "titles." or "tit" or "tit." => :title
-  else                        => :loose
+  else                           => :loose
 }
 
 fn prefix_ending(text: Str, titles: Set<TitleNumber>) -> Prefix? {

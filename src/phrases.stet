@@ -4,7 +4,8 @@ part of references
 pub data Phrase {
   marks: List<Int>,        // the signs, and the numbers with no sign, that it accounts for
   titles: List<Str> = [],  // each that it gives, or may be meant to
-  number: Str,
+  numbers: List<Str> = [],
+  is_plural: Bool = false,
   is_of_another_title: Bool = false,  // whether it says "of title", and not of its section's own
   is_doubtful: Bool = false,
 }
@@ -16,7 +17,12 @@ type PhraseReader {
   number_ends: Map<Int, Role> = Map(),  // where each number that's been read ends
 }
 
-type Role = section | title
+// A number that's only listed may be the next citation's title after all, as in "§ 5 and 12, §
+// 101".
+type Role = section | listed | title
+
+// How a citation goes on after a number or a title.
+type Next = of(start: Int) | listed(start: Int) | unclear
 
 // The paragraph has to be evenly spaced, as a section's are.
 pub fn phrases_in(paragraph: Str, own_title: Str, titles: Set<TitleNumber>) -> List<Phrase> {
@@ -44,29 +50,77 @@ pub fn phrases_in(paragraph: Str, own_title: Str, titles: Set<TitleNumber>) -> L
 }
 
 fn PhraseReader.read(edit self, opening: Opening) -> Phrase {
-  number = @number_at(opening.number)
-  var phrase = Phrase { marks: [opening.mark], number }
+  var phrase = Phrase { marks: marks_of(opening), is_plural: opening.sign is :plural }
   before = @paragraph[..opening.start].trim_end()
   if opening.sign is :title {
-    phrase.titles.push(number)
-    phrase.is_of_another_title = number != @own_title and ends_with_word(before, "of")
+    title = @number_at(opening.number)
+    phrase.titles.push(title)
+    phrase.is_of_another_title = title != @own_title and ends_with_word(before, "of")
     phrase.is_doubtful = true
     return phrase
   }
 
   if opening.sign is :loose or follows_between(before) { phrase.is_doubtful = true }
   @read_prefix(edit phrase, opening)
+  @read_rest(edit phrase, @read_number(edit phrase, opening.number, :section))
+  phrase
+}
 
-  end = opening.number + number.size
-  @number_ends[end] = :section
-  var joint = joint_at(@paragraph, end)
-  if @after_of(joint) is some(start) {
-    joint = joint_at(@paragraph, @read_title(edit phrase, start))
-    if @after_of(joint) is not none { phrase.is_doubtful = true }
+fn marks_of(opening: Opening) -> List<Int> {
+  has_two_signs = opening.sign is :plural and opening.mark < opening.number
+  if has_two_signs { [opening.mark, opening.mark + "§ ".size] } else { [opening.mark] }
+}
+
+// Reads all that comes after the first number, which ends here.
+fn PhraseReader.read_rest(edit self, edit phrase: Phrase, first_end: Int) {
+  var end = first_end, is_after_title = false
+  loop {
+    joint = joint_at(@paragraph, end)
+
+    // The 101 in "100 AND 101" only looks like a citation of its own, with a code's initials.
+    if joint.ends_with_joiner and starts_with_number(@paragraph[joint.end..]) {
+      phrase.marks.push(joint.end)
+    }
+
+    next = @next_after(joint, is_after_title) else return
+    if joint.has_nested_brackets or is_after_title { phrase.is_doubtful = true }
+    match next {
+      :of(start) => end = @read_title(edit phrase, start)
+      :listed(start) => end = @read_number(edit phrase, start, :listed)
+      :unclear => {
+        phrase.is_doubtful = true
+        return
+      }
+    }
+
+    is_after_title = next is :of(_)
+  }
+}
+
+// In a list, a citation that has its own sign or title is a phrase of its own.
+fn PhraseReader.next_after(self, joint: Joint, is_after_title: Bool) -> Next? {
+  rest = @paragraph[joint.end..]
+  if not joint.ends_with_joiner and after_word(rest, "of") is some(named) {
+    return :of(@offset_of(named))
   }
 
-  if @goes_on(joint) { phrase.is_doubtful = true }
-  phrase
+  opening = @opening_from(joint.end)
+  has_number = opening is none and starts_with_number(rest)
+  match joint.kind {
+    :bare if has_number and not is_after_title => :unclear
+    :list if has_number => :listed(joint.end)
+    :range if has_number or opening is not none => :unclear
+    :open_ended => :unclear
+    :bare | :list | :range => none
+  }
+}
+
+// Returns where the number ends.
+fn PhraseReader.read_number(edit self, edit phrase: Phrase, start: Int, role: Role) -> Int {
+  number = @number_at(start)
+  phrase.numbers.push(number)
+  @number_ends[start + number.size] = role
+  start + number.size
 }
 
 fn PhraseReader.read_prefix(self, edit phrase: Phrase, opening: Opening) {
@@ -86,12 +140,6 @@ fn PhraseReader.read_prefix(self, edit phrase: Phrase, opening: Opening) {
 // A title can't stand before a word, as in "5 section 101".
 fn has_plain_title(opening: Opening) -> Bool {
   opening.prefix is some(prefix) and prefix.form is :plain and opening.start == opening.mark
-}
-
-// Returns where the text goes on, if "of" comes straight after a number and its brackets.
-fn PhraseReader.after_of(self, joint: Joint) -> Int? {
-  if joint.ends_with_joiner { return none }
-  @offset_of(try after_word(@paragraph[joint.end..], "of"))
 }
 
 // Reads "title 12" or "this chapter" after an "of", and returns where that ends.
@@ -122,27 +170,20 @@ fn PhraseReader.number_at(self, start: Int) -> Str {
 
 fn PhraseReader.offset_of(self, rest: Str) -> Int { @paragraph.size - rest.size }
 
-// In a list, a citation that has its own sign is a phrase of its own.
-fn PhraseReader.goes_on(self, joint: Joint) -> Bool {
-  has_number = starts_with_number(@paragraph[joint.end..])
-  has_opening = @opening_from(joint.end) is not none
-  match joint.kind {
-    :bare | :list => has_number and not has_opening
-    :range => has_number or has_opening
-    :open_ended => true
-  }
-}
-
-// Returns the citation that starts here, with its title or else with its sign.
+// Returns the citation of a section that starts here, with its title or else with its sign.
 fn PhraseReader.opening_from(self, at: Int) -> Opening? {
-  if not starts_with_number(@paragraph[at..]) {
-    next = try @first_opening(at)
-    return if next.start == at { next } else { none }
+  has_number = starts_with_number(@paragraph[at..])
+  next = try @first_opening(if has_number { at + 1 } else { at })
+  starts_here = if has_number {
+    next.prefix is some(prefix)
+      and prefix.start == at
+      and prefix.form is not :comma
+      and not starts_with_joining_word(@paragraph[prefix.end..].trim_start())
+  } else {
+    next.start == at
   }
 
-  next = try @first_opening(at + 1)
-  prefix = try next.prefix
-  if prefix.start == at and prefix.form is :plain { next } else { none }
+  if starts_here and next.sign is not :title { next } else { none }
 }
 
 fn PhraseReader.first_opening(self, from: Int) -> read Opening? {

@@ -71,15 +71,12 @@ test "a malformed citation isn't a reference" {
   expect found_in(each("012 § 101", "12x § 101", "12 § 0101", "12 101", "12 §", "")) == ""
 }
 
-test "a list, a range or a title in words is loose, and isn't taken for a reference" {
-  text = each("12 §§ 101, 102", "§§ 100-105", "in title 12")
-  expect has_loose_citation(evenly_spaced(text))
-  expect found_in(text) == ""
+test "the search takes nothing after two signs for a reference" {
+  expect found_in(each("12 §§ 101, 102", "§§ 100-105")) == ""
 }
 
-test "a list or a range after one sign is loose, and its first section is still found" {
+test "the search finds just the first section of a list or a range after one sign" {
   text = "12 § 101" + each(" and 101a", ", 102", "–105", " through § 105", " et seq.")
-  expect has_loose_citation(text)
   expect found_in(text) == "12 § 101"
 }
 
@@ -95,7 +92,7 @@ test "a citation whose title may be misread is loose" {
 
 test "a citation with no sign is read as a phrase, and not by the search" {
   text = each("(12 U.S.C. 101)", "Sec.101", "Section 101 of this title", "(sec. 101)")
-  expect phrases_in(text, "7", Set()).map(phrase => phrase.number) == ["101"]
+  expect phrases_in(text, "7", Set()).flat_map(phrase => phrase.numbers) == ["101"]
   expect found_in(text) == "" and not has_loose_citation(text)
 }
 
@@ -116,8 +113,8 @@ test "each citing word opens a citation before a number, in any case, and not be
   expect phrases_in("{written} of 102", "7", Set()).is_empty()
 }
 
-test "a section sign whose title is in words before it is loose too" {
-  expect has_loose_citation(each("title 12 § 101", "tit. 12, § 101"))
+test "a title in words is loose, even before a section sign" {
+  expect has_loose_citation(each("in title 12", "title 12 § 101", "tit. 12, § 101"))
 }
 
 test "other text isn't loose" {
