@@ -16,6 +16,7 @@ const worded_forms: List<Text> = [
   "section @ of title #",
   "s. @ of title #",
   "# § 100, @",
+  "section 100 and @ through @(c) of title #",
   "section 100 and @ of title #",
 ]
 
@@ -25,8 +26,8 @@ const loose_forms: List<Text> = [
   "§§ @-105",
   "# § 100, @ and 7777",
   "sections @ of title #",
-  "§ 100 through @",
-  "§ 100 up to § @",
+  "# § @ through 7777",
+  "§ 7777 up to § @",
   "§ 100 through and including # § @",
   "between § @ and § 100",
   "§ @ et seq.",
@@ -112,14 +113,18 @@ test "the text around those citations isn't what lists them" {
 }
 
 test "a citation is followed however far apart its parts are" {
-  text = each("12 § 100{"(a)".repeat(300)} and 101", "§§ {"100, ".repeat(300)}101 of title 12")
+  text = each(
+    "12 § 100{"(a)".repeat(300)} and 101",
+    "12 § 100 ({"very ".repeat(300)}long) through § 101",
+    "§§ {"100, ".repeat(300)}101 of title 12",
+  )
   expect is_flagged(text) and not is_checked_by_hand(text)
 }
 
 test "a citation is checked by hand however far apart its parts are" {
   text = each(
     "§ 100{"(a)".repeat(300)} and 7777",
-    "§ 100 ({"very ".repeat(300)}long) through § 101",
+    "§ 100 ({"very ".repeat(300)}long) through § 7777",
     "12 {"Long ".repeat(300)}Ann. {each("", "§ ")}101",
     "12 § 100 applies. {"So does 777 § 100. ".repeat(300)} So does § 101.",
   )

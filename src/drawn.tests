@@ -23,7 +23,7 @@ pub data Paragraph {
   nearly_cites: Int? = none,  // this comes last, since it may end the paragraph
 }
 
-// A list also names a second section, of the same title.
+// A list or a range also names a second section, of the same title.
 pub data Cite { id: Int, second: Int, style: Style }
 
 // Only a citation of the section's own title may leave the title out, or say "of this". One with a
@@ -42,10 +42,13 @@ pub table Style  | naming: Naming | reach: Reach | has_sign: Bool | is_doubtful:
   full_list      | :before        | :list        | true           | false
   list_of_title  | :after         | :plural      | false          | false
   own_list       | :untitled      | :plural      | false          | false
+  full_range     | :before        | :range       | true           | false
+  range_of_title | :after         | :range       | false          | false
+  own_range      | :untitled      | :range       | false          | false
 }
 
 pub type Naming = before | after | of_this | untitled
-pub type Reach = one | list | plural
+pub type Reach = one | list | plural | range
 
 pub fn name(id: Int) -> Text { "{titles[id / 3]} § {numbers[id % 3]}" }
 
@@ -188,6 +191,11 @@ fn forms_of(style: Style) -> List<Text> {
     :full_list => ["#_§_@(a),_$", "#_U.S.C._§_@_AND_$"]
     :list_of_title => ["sections_@(a),_(b)_or_$_of_title_#", "#_§§@;_$_of_title_#"]
     :own_list => ["§§_@_and_$", "(ss.@,$)", "Secs._@_&_$"]
+    :full_range => ["#_§_@_through_$", "#_§_@(a)–$", "#_§_@_TO_#_U.S.C._$"]
+    :range_of_title => [
+      "section_@_up_to_section_$_of_title_#", "s._@_of_title_#_to_s._$_of_title_#",
+    ]
+    :own_range => ["section_@_thru_$", "(Sec.@_-_$)"]
   }
 }
 

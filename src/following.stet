@@ -1,11 +1,12 @@
 // Decides which of a paragraph's citations are followed, and what those cite.
 import ./citation { Citation }
 import ./code { Code }
-import ./references { Phrase, phrases_in, retitled_signs }
+import ./references { Item, Phrase, phrases_in, retitled_signs }
 import ./rules { sections_of }
+import ./spans { Span }
 
 pub data Reading {
-  cited: List<Citation> = [],
+  spans: List<Span> = [],
   retitled: Set<Int> = Set(),  // the signs that would cite another title if they stood alone
   is_doubtful: Bool = false,   // whether any citation isn't followed
 }
@@ -20,11 +21,11 @@ pub fn follow(code: Code, paragraph: Str, own_title: Str) -> Reading {
   for at, phrase in phrases {
     is_near_another = has_cited_another or (last_of_another is some(last) and at < last)
     has_clear_title = not phrase.titles.is_empty() or not is_near_another
-    if has_clear_title and cited_by(code, phrase, own_title) is some(cited) {
+    if has_clear_title and spans_of(code, phrase, own_title) is some(spans) {
       reading.retitled.extend(
         retitled_signs(paragraph, own_title, phrase.marks, title_of(phrase, own_title))
       )
-      reading.cited.append(cited)
+      reading.spans.append(spans)
     } else {
       reading.is_doubtful = true
     }
@@ -37,7 +38,7 @@ pub fn follow(code: Code, paragraph: Str, own_title: Str) -> Reading {
 
 spec fn is_followed(code: Code, phrases: [Phrase], at: Int, own_title: Str) -> Bool {
   not may_mean_another_title(phrases, at, own_title)
-    and cited_by(code, phrases[at], own_title) is not none
+    and spans_of(code, phrases[at], own_title) is not none
 }
 
 // The § 101 may be title 12's in "12 § 100 and § 101", and in "§ 101 or § 100 of title 12".
@@ -58,20 +59,40 @@ fn title_of(phrase: Phrase, own_title: Str) -> Str {
 
 // A citation that names a section that isn't in the code may have been misread, as in
 // "in 2020 § 101", so none of it is followed.
-fn cited_by(code: Code, phrase: Phrase, own_title: Str) -> List<Citation>? {
-  claim if result is some(all) {
-    not phrase.is_doubtful and all.size == phrase.numbers.size and every cited in all {
-      any section in sections_of(code.titles) { section.citation == cited }
-    }
+fn spans_of(code: Code, phrase: Phrase, own_title: Str) -> List<Span>? {
+  claim if result is some(spans) {
+    not phrase.is_doubtful
+      and spans.size == phrase.items.size
+      and every span in spans { is_in(code, span.first) and is_in(code, span.last) }
   }
 
   title = title_of(phrase, own_title)
   if phrase.is_doubtful or phrase.titles.any(other => other != title) { return none }
 
-  var all = List<Citation>()
-  for number in phrase.numbers { all.push(try section_in(code, title, number)) }
-  if phrase.is_plural and all.all(cited => cited == all[0]) { return none }
-  all
+  var spans = List<Span>()
+  for item in phrase.items { spans.push(try span_of(code, title, item)) }
+  names_one = spans.all(span => span.first == spans[0].first and span.last == span.first)
+  if phrase.is_plural and names_one { none } else { spans }
+}
+
+spec fn is_in(code: Code, cited: Citation) -> Bool {
+  any section in sections_of(code.titles) { section.citation == cited }
+}
+
+fn span_of(code: Code, title: Str, item: Item) -> Span? {
+  last = item.last else {
+    cited = try section_in(code, title, item.first)
+    return Span { first: cited, last: cited }
+  }
+
+  // A dash may stand for the hyphen in a number. Any other such range holds that section too.
+  if last == item.first and section_in(code, title, "{last}-{last}") is not none { return none }
+  range_in(code, title, item.first, last)
+}
+
+fn range_in(code: Code, title: Str, first: Str, last: Str) -> Span? {
+  span = Span { first: try section_in(code, title, first), last: try section_in(code, title, last) }
+  if span.first.sort_key() <= span.last.sort_key() { span } else { none }
 }
 
 fn section_in(code: Code, title: Str, number: Str) -> Citation? {

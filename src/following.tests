@@ -198,3 +198,74 @@ test "a plural that names just one section is checked by hand" {
 }
 
 expect outcome(each("§§§ 100, 101", "between sections 100 and 101", "secs 100 and 101")) == "?"
+
+fn each_range_joiner() -> Text {
+  words = each(
+    "through",
+    "thru",
+    "to",
+    "up to",
+    "through and including",
+    "to and including",
+    "up to and including",
+  )
+  each(" {words} ", ", {words} ", " {words.upper_ascii()} ")
+}
+
+fn each_dash() -> Text {
+  each(" - ", "- ", "–", "—", "\u{2010}", "\u{2011}", "\u{2012}", "\u{2212}")
+}
+
+const from_100_to_105 = "12:100 12:101 12:101a 12:104.5 12:105"
+
+test "a range cites its ends and what's between them, in its title alone" {
+  joiner = each(each_range_joiner(), each_dash())
+  (start, end) = each(("12 § ", ""), ("12 U.S.C. ", ""), ("sections ", " of title 12"))
+  expect outcome("{start}100{each("", "(a)")}{joiner}105{end}") == from_100_to_105
+}
+
+test "a range's second end may repeat the sign and the title" {
+  joiner = each(" through ", " TO ", " Up To ", "–")
+  text = each(
+    "12 § 100{joiner}{each("§", "12 §", "12 U.S.C. §", "12 U.S.C.", "section")} 105",
+    "section 100{joiner}{each("§", "sec.", "12 §")} 105 of title 12",
+    "section 100 of title 12{joiner}section 105 of title 12",
+  )
+  expect outcome(text) == from_100_to_105
+}
+
+test "a list may hold ranges" {
+  text = each("§§ 5, 99 to 101 and 105a–1010", "SECTIONS 5 AND 99 TO 101 AND 105a THRU 1010")
+  expect outcome(text) == "7:5 7:99 7:100 7:101 7:105a 7:300-1 7:300-2 7:300-3 7:1010"
+}
+
+expect outcome("§ 100 of this title to § 101 of this title") == "7:100 7:101"
+expect outcome("sections 10 to 12, section 101") == "7:10 7:10-15 7:12 7:101"
+expect outcome("§ 100 THROUGH § 101 and section 5") == "7:5 7:100 7:101"
+expect outcome("section 100(a) through 100(c)") == "7:100"
+expect outcome("under section 100— (a) section 105 applies") == "7:100 7:105"
+
+test "a range that's in doubt raises only the flags that its signs would" {
+  rest = each(
+    "to 106",
+    "to 99",
+    "to 101 to 105",
+    "to 105 et seq.",
+    "to 105 of the Act",
+    "to 105 and 106",
+    "to subsection 105",
+    "to 7 section 105",
+    "to 12 U.S.C. 105",
+    "of title 12 to 105",
+    "of title 12 to section 105 of this title",
+    "through (and including) {each("", "section ")}105",
+    "through, 105",
+  )
+  expect outcome("§ 100 {rest}") == "7:100 ?"
+  expect outcome("section 100 {rest}") == "?"
+}
+
+expect outcome(each("12 § 100 to 7 § 105", "12 § 100 to § 105 of this title")) == "7:105 12:100 ?"
+expect outcome("section 105 to section 100") == "?"
+expect outcome("between section 100 and section 105") == "7:105 ?"
+expect outcome(each("sections 100 to 100", "section 5–5")) == "?"

@@ -5,9 +5,8 @@ const brackets = ascii_set("()")
 
 const list_joiners: List<Text> = [",", ";", "&", "/", "and", "or", "nor"]
 
-// A range may be typeset with any kind of hyphen or dash, or a minus sign. The first joiner that
-// fits is taken, so a phrase comes before any shorter one that it starts with.
-const range_joiners: List<Text> = [
+// The first that fits is taken, so a phrase comes before any shorter one that it starts with.
+const range_words: List<Text> = [
   "through and including",
   "to and including",
   "up to and including",
@@ -15,14 +14,10 @@ const range_joiners: List<Text> = [
   "through",
   "thru",
   "to",
-  "-",
-  "\u{2010}",
-  "\u{2011}",
-  "\u{2012}",
-  "–",
-  "—",
-  "\u{2212}",
 ]
+
+// A range may be typeset with any kind of hyphen or dash, or a minus sign.
+const dashes: List<Text> = ["-", "\u{2010}", "\u{2011}", "\u{2012}", "–", "—", "\u{2212}"]
 
 const open_ends: List<Text> = ["et seq", "et. seq", "ff", "and following"]
 
@@ -35,10 +30,12 @@ type Joint {
 }
 
 type JointKind =
-  | bare        // as in "101(a)"
-  | list        // as in "101(a), or"
-  | range       // as in "101 through"
-  | open_ended  // as in "101 et seq."
+  | bare          // as in "101(a)"
+  | list          // as in "101(a), or"
+  | range         // as in "101 through"
+  | dash          // as in "101–"
+  | broken_range  // as in "101 through (and including)"
+  | open_ended    // as in "101 et seq."
 
 fn joint_at(paragraph: Str, start: Int) -> Joint {
   var joint = Joint { end: start }, rest = paragraph[start..]
@@ -47,18 +44,14 @@ fn joint_at(paragraph: Str, start: Int) -> Joint {
     joint.end = paragraph.size - rest.size
     if after_any(rest, open_ends) is not none { return Joint { ..joint, kind: :open_ended } }
 
-    if after_any(rest, range_joiners) is some(later) {
+    if after_joiner(rest) is some((kind, later)) {
       rest = later
-      joint.kind = :range
-      joint.ends_with_joiner = true
-    } else if after_any(rest, list_joiners) is some(later) {
-      rest = later
-      joint.kind = :list
+      joint.kind = joined(joint.kind, kind)
       joint.ends_with_joiner = true
     } else if (after_brackets(rest) else after_nested_brackets(rest)) is some(later) {
       if after_brackets(rest) is none { joint.has_nested_brackets = true }
       rest = later
-      if joint.kind is :range { joint.kind = :bare }
+      joint.kind = joined(joint.kind, :bare)
       joint.ends_with_joiner = false
     } else {
       return joint
@@ -66,11 +59,24 @@ fn joint_at(paragraph: Str, start: Int) -> Joint {
   }
 }
 
+// What a joint becomes with one more joiner, or with brackets, which are bare.
+table joined(earlier: JointKind, later: JointKind) -> JointKind {
+  :range | :bare or :list => :broken_range
+  :dash  | :bare          => :bare
+  _      | :bare          => earlier
+  _      | _              => later
+}
+
+fn after_joiner(text: Str) -> (JointKind, Str)? {
+  if after_any(text, range_words) is some(rest) { return (:range, rest) }
+  if after_any(text, dashes) is some(rest) { return (:dash, rest) }
+  (:list, try after_any(text, list_joiners))
+}
+
 // In capitals, such a word could be taken for a code's initials or name.
 fn starts_with_joining_word(text: Str) -> Bool {
   after_word(text, "of") is not none
-    or ((after_any(text, range_joiners) else after_any(text, list_joiners)) is some(rest)
-      and rest.starts_with(" "))
+    or (after_joiner(text) is some((_, rest)) and rest.starts_with(" "))
 }
 
 fn starts_with_number(text: Str) -> Bool {

@@ -146,17 +146,17 @@ test "a title after a word such as chapter, or before a comma, is checked by han
   })
 }
 
-test "a range in words is checked by hand" with scenarios {
+test "a range in words is followed, unless it follows between" with scenarios {
   citing = section("200 Reports", "  Each grant made between § 100 and § 105 is reported.\n")
     + section("201 Notices", "  Notice is given under § 100 through and including § 105.\n")
     + section("202 Forms", "  Forms are filed from § 100 up to § 105.\n")
     + section("203 Fines", "  A fine under § 100 and § 105 is paid.\n")
   scenarios.run(main, autostart: false, () => {
-    expect run_on([(12, title_12 + citing)]) == listing([
-      ("12 § 200 Reports", "12.txt:15"),
-      ("12 § 201 Notices", "12.txt:19"),
-      ("12 § 202 Forms", "12.txt:23"),
-    ])
+    expect run_on([(12, title_12 + citing)])
+      == listing([("12 § 200 Reports", "12.txt:15")], flagged: [
+        ("12 § 201 Notices", "12.txt:19"),
+        ("12 § 202 Forms", "12.txt:23"),
+      ])
   })
 }
 
@@ -287,6 +287,109 @@ test "a citation with no title is checked by hand if its paragraph has another" 
         at 7.txt:19
       7 § 5 Title alone [in force]
         at 7.txt:33
+
+    Sections whose repealer is repealed: 0
+
+    """
+  scenarios.run(main, autostart: false, () => {
+    expect run_on([(12, in_12), (7, in_7)]) == CommandResult { stdout }
+  })
+}
+
+test "each number in a list is cited" with scenarios {
+  in_12 = "title: 12\n"
+    + lapsing("7 Pilot")
+    + section("100 Definitions")
+    + lapsing("101 Grants")
+    + lapsing("103 Loans")
+    + section("105 Audits")
+    + section("200 Reports", "  Aid under section 100(a), (b), 101, or 105 is reported.\n")
+    + section("201 Notices", "  Notice is given under §§ 100 and 105.\n")
+    + section("202 Forms", "  Forms are filed under § 100 and 7 § 101.\n")
+    + section("203 Appeals", "  An appeal lies under § 100, 7 days after notice.\n")
+  in_7 = "title: 7\n"
+    + section("101 Rates")
+    + section("1 Exempt income", "  Income under 12 U.S.C. §§ 100, 101 and 103 is exempt.\n")
+    + section(
+      "2 Credits",
+      "  No credit is given under sections 7 and 101 through 105 of title 12.\n",
+    )
+  stdout = """
+    Review list, through 2027-12-31
+
+    Lapsing sections: 3
+      12 § 7 Pilot [sunset 2027-06-30]
+      12 § 101 Grants [sunset 2027-06-30]
+      12 § 103 Loans [sunset 2027-06-30]
+
+    Sections to review: 4
+      7 § 1 Exempt income [in force]
+        cites 12 § 101 [sunset 2027-06-30] at 7.txt:8
+        cites 12 § 103 [sunset 2027-06-30] at 7.txt:8
+      7 § 2 Credits [in force]
+        cites 12 § 7 [sunset 2027-06-30] at 7.txt:12
+        cites 12 § 101 [sunset 2027-06-30] at 7.txt:12
+        cites 12 § 103 [sunset 2027-06-30] at 7.txt:12
+      12 § 200 Reports [in force]
+        cites 12 § 101 [sunset 2027-06-30] at 12.txt:23
+      12 § 203 Appeals [in force]
+        cites 12 § 7 [sunset 2027-06-30] at 12.txt:35
+
+    Sections with citations to check by hand: 0
+
+    Sections whose repealer is repealed: 0
+
+    """
+  scenarios.run(main, autostart: false, () => {
+    expect run_on([(12, in_12), (7, in_7)]) == CommandResult { stdout }
+  })
+}
+
+test "a range cites every section of its title from one end to the other" with scenarios {
+  in_12 = "title: 12\n"
+    + lapsing("99 Pilot")
+    + lapsing("100 Definitions")
+    + lapsing("101a Grants")
+    + section("103 Fees")
+    + lapsing("104.5 Loans")
+    + lapsing("105 Audits")
+    + lapsing("105a Reviews")
+    + lapsing("1010 Bonds")
+    + section("2000 Reports", "  Aid under §§ 100–105 is reported.\n")
+  in_7 = "title: 7\n"
+    + lapsing("104 Rates")
+    + section("1 Exempt income", "  Income under 12 § 103 through § 105 is exempt.\n")
+    + section("2 Credits", "  No credit is given from 12 § 105a to 12 § 1010.\n")
+    + section("3 Debts", "  Debts under section 101a up to section 103 of title 12 are void.\n")
+  stdout = """
+    Review list, through 2027-12-31
+
+    Lapsing sections: 8
+      7 § 104 Rates [sunset 2027-06-30]
+      12 § 99 Pilot [sunset 2027-06-30]
+      12 § 100 Definitions [sunset 2027-06-30]
+      12 § 101a Grants [sunset 2027-06-30]
+      12 § 104.5 Loans [sunset 2027-06-30]
+      12 § 105 Audits [sunset 2027-06-30]
+      12 § 105a Reviews [sunset 2027-06-30]
+      12 § 1010 Bonds [sunset 2027-06-30]
+
+    Sections to review: 4
+      7 § 1 Exempt income [in force]
+        cites 12 § 104.5 [sunset 2027-06-30] at 7.txt:9
+        cites 12 § 105 [sunset 2027-06-30] at 7.txt:9
+      7 § 2 Credits [in force]
+        cites 12 § 105a [sunset 2027-06-30] at 7.txt:13
+        cites 12 § 1010 [sunset 2027-06-30] at 7.txt:13
+      7 § 3 Debts [in force]
+        cites 12 § 101a [sunset 2027-06-30] at 7.txt:17
+      12 § 2000 Reports [in force]
+        cites 12 § 100 [sunset 2027-06-30] at 12.txt:36
+        cites 12 § 101a [sunset 2027-06-30] at 12.txt:36
+        cites 12 § 104.5 [sunset 2027-06-30] at 12.txt:36
+        cites 12 § 105 [sunset 2027-06-30] at 12.txt:36
+
+    Sections with citations to check by hand: 0
 
     Sections whose repealer is repealed: 0
 

@@ -38,6 +38,7 @@ fn is_followed(cites: [Cite], at: Int, id: Int) -> Bool {
   style = cites[at].style
   not style.is_doubtful
     and not (style.reach is :plural and cites[at].id == cites[at].second)
+    and not (style.reach is :range and cites[at].id > cites[at].second)
     and not (style.naming is :untitled and (follows_another or precedes_another))
 }
 
@@ -47,6 +48,9 @@ fn flagged_in(paragraph: Paragraph, id: Int) -> List<Int> {
     if is_followed(paragraph.cites, at, id) {
       cited.push(cite.id)
       if cite.style.reach is not :one { cited.push(cite.second) }
+      if cite.style.reach is :range {
+        for inside in cite.id..cite.second { cited.push(inside) }
+      }
     } else if cite.style.has_sign {
       cited.push(cite.id)
     }

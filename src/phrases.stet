@@ -4,11 +4,14 @@ part of references
 pub data Phrase {
   marks: List<Int>,        // the signs, and the numbers with no sign, that it accounts for
   titles: List<Str> = [],  // each that it gives, or may be meant to
-  numbers: List<Str> = [],
+  items: List<Item> = [],
   is_plural: Bool = false,
   is_of_another_title: Bool = false,  // whether it says "of title", and not of its section's own
   is_doubtful: Bool = false,
 }
+
+// A section's number, or those at the ends of a range.
+pub data Item { first: Str, last: Str? = none }
 
 type PhraseReader {
   paragraph: Str,
@@ -22,7 +25,7 @@ type PhraseReader {
 type Role = section | listed | title
 
 // How a citation goes on after a number or a title.
-type Next = of(start: Int) | listed(start: Int) | unclear
+type Next = of(start: Int) | listed(start: Int) | range_end(start: Int) | unclear
 
 // The paragraph has to be evenly spaced, as a section's are.
 pub fn phrases_in(paragraph: Str, own_title: Str, titles: Set<TitleNumber>) -> List<Phrase> {
@@ -62,7 +65,7 @@ fn PhraseReader.read(edit self, opening: Opening) -> Phrase {
 
   if opening.sign is :loose or follows_between(before) { phrase.is_doubtful = true }
   @read_prefix(edit phrase, opening)
-  @read_rest(edit phrase, @read_number(edit phrase, opening.number, :section))
+  @read_rest(edit phrase, @read_item(edit phrase, opening.number, :section))
   phrase
 }
 
@@ -73,6 +76,7 @@ fn marks_of(opening: Opening) -> List<Int> {
 
 // Reads all that comes after the first number, which ends here.
 fn PhraseReader.read_rest(edit self, edit phrase: Phrase, first_end: Int) {
+  has_prefix = not phrase.titles.is_empty()
   var end = first_end, is_after_title = false
   loop {
     joint = joint_at(@paragraph, end)
@@ -82,18 +86,29 @@ fn PhraseReader.read_rest(edit self, edit phrase: Phrase, first_end: Int) {
       phrase.marks.push(joint.end)
     }
 
-    next = @next_after(joint, is_after_title) else return
-    if joint.has_nested_brackets or is_after_title { phrase.is_doubtful = true }
+    next = @next_after(joint, is_after_title) else break
+    if joint.has_nested_brackets or (joint.kind is :broken_range and next is :range_end(_)) {
+      phrase.is_doubtful = true
+    }
+
+    if is_after_title and next is not :range_end(_) { phrase.is_doubtful = true }
+
     match next {
       :of(start) => end = @read_title(edit phrase, start)
-      :listed(start) => end = @read_number(edit phrase, start, :listed)
+      :listed(start) => end = @read_item(edit phrase, start, :listed)
+      :range_end(start) => end = @read_range_end(edit phrase, start)
       :unclear => {
         phrase.is_doubtful = true
-        return
+        break
       }
     }
 
     is_after_title = next is :of(_)
+  }
+
+  // A title in the middle doesn't cover both ends, so it has to agree with the section's own.
+  if not has_prefix and not is_after_title and not phrase.titles.is_empty() {
+    phrase.titles.push(@own_title)
   }
 }
 
@@ -104,23 +119,47 @@ fn PhraseReader.next_after(self, joint: Joint, is_after_title: Bool) -> Next? {
     return :of(@offset_of(named))
   }
 
-  opening = @opening_from(joint.end)
-  has_number = opening is none and starts_with_number(rest)
+  has_opening = @opening_from(joint.end) is not none
+  has_number = not has_opening and starts_with_number(rest)
   match joint.kind {
     :bare if has_number and not is_after_title => :unclear
     :list if has_number => :listed(joint.end)
-    :range if has_number or opening is not none => :unclear
+    :range | :dash | :broken_range if has_number or has_opening => :range_end(joint.end)
     :open_ended => :unclear
-    :bare | :list | :range => none
+    :bare | :list | :range | :dash | :broken_range => none
   }
 }
 
 // Returns where the number ends.
-fn PhraseReader.read_number(edit self, edit phrase: Phrase, start: Int, role: Role) -> Int {
+fn PhraseReader.read_item(edit self, edit phrase: Phrase, start: Int, role: Role) -> Int {
   number = @number_at(start)
-  phrase.numbers.push(number)
+  phrase.items.push(Item { first: number })
   @number_ends[start + number.size] = role
   start + number.size
+}
+
+// Reads a range's second end, which may repeat the sign and the title, and returns where it ends.
+fn PhraseReader.read_range_end(edit self, edit phrase: Phrase, start: Int) -> Int {
+  var number_start = start
+  if @opening_from(start) is some(opening) {
+    number_start = opening.number
+    phrase.marks.append(marks_of(opening))
+    if opening.sign is :loose { phrase.is_doubtful = true }
+
+    // In "§ 100 THROUGH § 105", what looks like a title is the first end.
+    if opening.prefix is some(prefix) and prefix.start == start {
+      phrase.titles.push(@paragraph[prefix.start..prefix.end])
+      if not has_plain_title(opening) { phrase.is_doubtful = true }
+    }
+  }
+
+  number = @number_at(number_start)
+  edit item = phrase.items.last() else panic("a range has a first end")
+  is_chained = item.last is not none
+  item.last = number
+  if is_chained { phrase.is_doubtful = true }
+  @number_ends[number_start + number.size] = :section
+  number_start + number.size
 }
 
 fn PhraseReader.read_prefix(self, edit phrase: Phrase, opening: Opening) {

@@ -92,7 +92,7 @@ test "a citation whose title may be misread is loose" {
 
 test "a citation with no sign is read as a phrase, and not by the search" {
   text = each("(12 U.S.C. 101)", "Sec.101", "Section 101 of this title", "(sec. 101)")
-  expect phrases_in(text, "7", Set()).flat_map(phrase => phrase.numbers) == ["101"]
+  expect phrases_in(text, "7", Set()).flat_map(phrase => phrase.items) == [Item { first: "101" }]
   expect found_in(text) == "" and not has_loose_citation(text)
 }
 

@@ -9,6 +9,7 @@ import ./flags { Board, Cite, Find, Flag, Flags, flag, is_flagged, raised_flags 
 import ./following { follow }
 import ./references { Finder, is_cited }
 import ./rules { has_lapsed, sections_of }
+import ./spans { Index, holds }
 import ./title { Paragraph, Section }
 
 // The lists are in the code's order.
@@ -74,7 +75,7 @@ spec fn relies_in(code: Code, section: Section, paragraph: Str, cited: Citation)
   reading = follow(code, paragraph, section.citation.title)
   cited != section.citation
     and not section.repeals.has(cited)
-    and (reading.cited.has(cited)
+    and ((any span in reading.spans { holds(span, cited) })
       or is_cited(paragraph, section.citation.title, reading.retitled, cited))
 }
 
@@ -117,10 +118,11 @@ fn scan_all(code: Code, finder: Finder, batch_size: Size) -> (List<Flag>, List<D
 
   claim every section in sections_of(code.titles) { has_doubts(result.1, code, section) }
 
+  index = Index.new(finder.wanted.keys())
   passages = passages_of(code)
   batches = passages.chunks(batch_size).list()
   with Flags = Board.new() {
-    scans = cores.map(batches, batch => scan(code, finder, batch))
+    scans = cores.map(batches, batch => scan(code, finder, index, batch))
     found = scans.map(each => each.finds)
     spec finds = found.flat_map(each => each)
     prove every at, batch in batches {
@@ -154,7 +156,7 @@ fn passages_of(code: Code) -> List<Passage> {
 }
 
 // Flags what it finds, and also returns that, for the board to be checked against.
-fn scan(code: Code, finder: Finder, batch: [Passage]) -> Scan {
+fn scan(code: Code, finder: Finder, index: Index, batch: [Passage]) -> Scan {
   claim every passage in batch { covers(result.finds, code, finder, passage) }
 
   var finds = List<Find>(), doubts = List<Doubt>()
@@ -163,7 +165,7 @@ fn scan(code: Code, finder: Finder, batch: [Passage]) -> Scan {
     (text, own_title) = (passage.paragraph.text[..], section.citation.title[..])
     reading = follow(code, text, own_title)
     mentioned = finder.references_in(text, own_title, reading.retitled)
-      + reading.cited.filter(cited => finder.wanted.has(cited))
+      + reading.spans.flat_map(span => index.within(span))
     cites = mentioned
       .filter(cited => incorporates(section, cited))
       .map(cited => Cite { cited, line: passage.paragraph.line })
