@@ -28,27 +28,28 @@ pub data Cite { id: Int, second: Int, style: Style }
 
 // Only a citation of the section's own title may leave the title out, or say "of this". One with a
 // sign raises its flag even if it's checked by hand.
-pub table Style  | naming: Naming | reach: Reach | has_sign: Bool | is_doubtful: Bool {
-  full           | :before        | :one         | true           | false
-  full_in_words  | :before        | :one         | false          | false
-  doubtful_full  | :before        | :one         | true           | true
-  title_after    | :after         | :one         | false          | false
-  doubtful_after | :after         | :one         | false          | true
-  of_this        | :of_this       | :one         | false          | false
-  own            | :untitled      | :one         | true           | false
-  own_in_words   | :untitled      | :one         | false          | false
-  doubtful_own   | :untitled      | :one         | true           | true
-  after_12       | :untitled      | :one         | true           | true
-  full_list      | :before        | :list        | true           | false
-  list_of_title  | :after         | :plural      | false          | false
-  own_list       | :untitled      | :plural      | false          | false
-  full_range     | :before        | :range       | true           | false
-  range_of_title | :after         | :range       | false          | false
-  own_range      | :untitled      | :range       | false          | false
+pub table Style  | naming: Naming | reach: Reach  | has_sign: Bool | is_doubtful: Bool {
+  full           | :before        | :one          | true           | false
+  full_in_words  | :before        | :one          | false          | false
+  doubtful_full  | :before        | :one          | true           | true
+  title_after    | :after         | :one          | false          | false
+  doubtful_after | :after         | :one          | false          | true
+  of_this        | :of_this       | :one          | false          | false
+  own            | :untitled      | :one          | true           | false
+  own_in_words   | :untitled      | :one          | false          | false
+  doubtful_own   | :untitled      | :one          | true           | true
+  after_12       | :untitled      | :one          | true           | true
+  full_list      | :before        | :list         | true           | false
+  list_of_title  | :after         | :plural       | false          | false
+  own_list       | :untitled      | :plural       | false          | false
+  full_range     | :before        | :range        | true           | false
+  range_of_title | :after         | :range        | false          | false
+  own_range      | :untitled      | :range        | false          | false
+  hyphen_range   | :before        | :plural_range | false          | false
 }
 
 pub type Naming = before | after | of_this | untitled
-pub type Reach = one | list | plural | range
+pub type Reach = one | list | plural | range | plural_range
 
 pub fn name(id: Int) -> Text { "{titles[id / 3]} § {numbers[id % 3]}" }
 
@@ -192,6 +193,7 @@ fn forms_of(style: Style) -> List<Text> {
     :list_of_title => ["sections_@(a),_(b)_or_$_of_title_#", "#_§§@;_$_of_title_#"]
     :own_list => ["§§_@_and_$", "(ss.@,$)", "Secs._@_&_$"]
     :full_range => ["#_§_@_through_$", "#_§_@(a)–$", "#_§_@_TO_#_U.S.C._$"]
+    :hyphen_range => ["#_§§_@-$", "#_U.S.C._§§@-$(a)"]
     :range_of_title => [
       "section_@_up_to_section_$_of_title_#", "s._@_of_title_#_to_s._$_of_title_#",
     ]

@@ -70,7 +70,7 @@ fn spans_of(code: Code, phrase: Phrase, own_title: Str) -> List<Span>? {
   if phrase.is_doubtful or phrase.titles.any(other => other != title) { return none }
 
   var spans = List<Span>()
-  for item in phrase.items { spans.push(try span_of(code, title, item)) }
+  for item in phrase.items { spans.push(try span_of(code, title, item, phrase.is_plural)) }
   names_one = spans.all(span => span.first == spans[0].first and span.last == span.first)
   if phrase.is_plural and names_one { none } else { spans }
 }
@@ -79,15 +79,30 @@ spec fn is_in(code: Code, cited: Citation) -> Bool {
   any section in sections_of(code.titles) { section.citation == cited }
 }
 
-fn span_of(code: Code, title: Str, item: Item) -> Span? {
-  last = item.last else {
-    cited = try section_in(code, title, item.first)
-    return Span { first: cited, last: cited }
-  }
+fn span_of(code: Code, title: Str, item: Item, is_plural: Bool) -> Span? {
+  last = item.last else return only_reading(code, title, item.first, is_plural)
 
   // A dash may stand for the hyphen in a number. Any other such range holds that section too.
   if last == item.first and section_in(code, title, "{last}-{last}") is not none { return none }
   range_in(code, title, item.first, last)
+}
+
+// After a plural, "100-105" is one section or a range, so long as the code allows just one reading.
+fn only_reading(code: Code, title: Str, number: Str, is_plural: Bool) -> Span? {
+  var readings = List<Span>()
+  if section_in(code, title, number) is some(cited) {
+    readings.push(Span { first: cited, last: cited })
+  }
+
+  for at, byte in number.bytes {
+    if is_plural
+        and byte == '-'
+        and range_in(code, title, number[..at], number[at + 1..]) is some(range) {
+      readings.push(range)
+    }
+  }
+
+  if readings.size == 1 { readings.pop() } else { none }
 }
 
 fn range_in(code: Code, title: Str, first: Str, last: Str) -> Span? {

@@ -4,9 +4,10 @@ import ./helpers { year }
 import ./sweep { sweep }
 import ./title { parse_title }
 
-// Both titles have every number, so a citation that's misread still names a section.
+// These are in the code's order. Both titles have every one, so a citation that's misread still
+// names a section.
 const numbers: List<Text> = [
-  "5", "5-5", "10", "10-15", "12", "15", "99", "100", "101", "101a", "104.5", "105", "105a",
+  "5", "5-5", "10", "10-15", "12", "15", "15-5", "99", "100", "101", "101a", "104.5", "105", "105a",
   "300-1", "300-2", "300-3", "1010",
 ]
 
@@ -269,3 +270,38 @@ expect outcome(each("12 § 100 to 7 § 105", "12 § 100 to § 105 of this title"
 expect outcome("section 105 to section 100") == "?"
 expect outcome("between section 100 and section 105") == "7:105 ?"
 expect outcome(each("sections 100 to 100", "section 5–5")) == "?"
+
+test "after a plural, a hyphen is a range or part of a number, whichever the files allow" {
+  plural = each_plural()
+  expect outcome("{plural}100-105 of title 12") == from_100_to_105
+  expect outcome("{plural}300-1-300-3") == "7:300-1 7:300-2 7:300-3"
+  expect outcome("{plural}300-1 and 300-3") == "7:300-1 7:300-3"
+  expect outcome("{plural}5, 99-100(a) and 300-2 to 300-3") == "7:5 7:99 7:100 7:300-2 7:300-3"
+}
+
+test "a hyphen with two readings, or none, is checked by hand" {
+  number = each("10-15", "5-5", "100-106", "105-100", "99-100-101", "99-100 to 105")
+  expect outcome("{each_plural()}{number} and 1010") == "?"
+}
+
+test "a hyphen is only part of a number where there's no plural" {
+  expect outcome("{each("§", "section", "7 U.S.C.")} 100-105") == "?"
+  expect outcome("{each("§", "section", "7 U.S.C.")} 10-15") == "7:10-15"
+}
+
+expect outcome("§§ 300-1") == "?"
+expect outcome("§§ 10–15") == "7:10 7:10-15 7:12 7:15"
+
+test "a hyphen that would run backward as a range has only the one reading" {
+  expect outcome("§§ 15-5 and 1010") == "7:15-5 7:1010"
+}
+
+test "a range raises exactly the flags that citing each section in it would" {
+  (first, last) = (each(0..numbers.size), each(0..numbers.size))
+  range = outcome("section {numbers[first]}(a) through {numbers[last]} of title 12")
+  if first > last or numbers[first..=last] == ["5"] {
+    expect range == "?"
+  } else {
+    expect range == outcome(numbers[first..=last].map(number => "12 § {number}").join(". "))
+  }
+}

@@ -399,6 +399,107 @@ test "a range cites every section of its title from one end to the other" with s
   })
 }
 
+test "a hyphen after a plural is a range or one section, whichever the files allow" with scenarios {
+  in_12 = "title: 12\n"
+    + section("10 Scope")
+    + lapsing("12 Pilot")
+    + section("15 Fees")
+    + section("10-15 Waivers")
+    + section("100 Definitions")
+    + lapsing("101 Grants")
+    + section("105 Audits")
+    + section("200 Reports", "  Aid under §§ 100-105 is reported.\n")
+    + section("201 Notices", "  Notice is given under § 100-105.\n")
+    + section("202 Forms", "  Forms are filed under sections 10-15 and 100.\n")
+    + section("203 Fines", "  A fine under § 10-15 is paid.\n")
+    + section("204 Appeals", "  An appeal lies under ss. 300-1-300-3.\n")
+    + section("205 Costs", "  Costs are paid under secs. 300-1 and 300-3.\n")
+    + section("300-1 Courts")
+    + lapsing("300-2 Juries")
+    + section("300-3 Clerks")
+  stdout = """
+    Review list, through 2027-12-31
+
+    Lapsing sections: 3
+      12 § 12 Pilot [sunset 2027-06-30]
+      12 § 101 Grants [sunset 2027-06-30]
+      12 § 300-2 Juries [sunset 2027-06-30]
+
+    Sections to review: 2
+      12 § 200 Reports [in force]
+        cites 12 § 101 [sunset 2027-06-30] at 12.txt:28
+      12 § 204 Appeals [in force]
+        cites 12 § 300-2 [sunset 2027-06-30] at 12.txt:44
+
+    Sections with citations to check by hand: 2
+      12 § 201 Notices [in force]
+        at 12.txt:32
+      12 § 202 Forms [in force]
+        at 12.txt:36
+
+    Sections whose repealer is repealed: 0
+
+    """
+  scenarios.run(main, autostart: false, () => {
+    expect run_on([(12, in_12)]) == CommandResult { stdout }
+  })
+}
+
+test "a citation that's in doubt is checked by hand, and flagged only for its sign" with scenarios {
+  in_12 = "title: 12\n"
+    + section("100 Definitions")
+    + lapsing("101 Grants")
+    + section("105 Audits")
+    + section("200 Unknown end", "  Aid under sections 100 through 106 is reported.\n")
+    + section("201 Backward", "  Aid under sections 105 to 100 is reported.\n")
+    + section("202 One section", "  Aid under sections 101 as well as the rest is reported.\n")
+    + section("203 Another act", "  Aid under section 101 of the Banking Act is reported.\n")
+    + section("204 Another act with a sign", "  Aid under § 101 of the Banking Act is reported.\n")
+    + section("205 Open end", "  Aid under section 101 et seq. is reported.\n")
+    + section("206 Two titles", "  Aid under 12 §§ 100 and 101 of title 7 is reported.\n")
+    + section("207 Title before a word", "  Aid under 12 section 101 is reported.\n")
+    + section("208 Part unknown", "  Aid under § 101 and 106 is reported.\n")
+  in_7 = "title: 7\n" + section("100 Scope") + section("101 Rates")
+  stdout = """
+    Review list, through 2027-12-31
+
+    Lapsing sections: 1
+      12 § 101 Grants [sunset 2027-06-30]
+
+    Sections to review: 2
+      12 § 204 Another act with a sign [in force]
+        cites 12 § 101 [sunset 2027-06-30] at 12.txt:31
+      12 § 208 Part unknown [in force]
+        cites 12 § 101 [sunset 2027-06-30] at 12.txt:47
+
+    Sections with citations to check by hand: 9
+      12 § 200 Unknown end [in force]
+        at 12.txt:15
+      12 § 201 Backward [in force]
+        at 12.txt:19
+      12 § 202 One section [in force]
+        at 12.txt:23
+      12 § 203 Another act [in force]
+        at 12.txt:27
+      12 § 204 Another act with a sign [in force]
+        at 12.txt:31
+      12 § 205 Open end [in force]
+        at 12.txt:35
+      12 § 206 Two titles [in force]
+        at 12.txt:39
+      12 § 207 Title before a word [in force]
+        at 12.txt:43
+      12 § 208 Part unknown [in force]
+        at 12.txt:47
+
+    Sections whose repealer is repealed: 0
+
+    """
+  scenarios.run(main, autostart: false, () => {
+    expect run_on([(12, in_12), (7, in_7)]) == CommandResult { stdout }
+  })
+}
+
 fn refusal(exit_code: u8, messages: [Str]) -> CommandResult {
   CommandResult { exit_code, stderr: messages.map(message => "sunset-sweep: {message}\n").join("") }
 }

@@ -37,8 +37,8 @@ fn is_followed(cites: [Cite], at: Int, id: Int) -> Bool {
   precedes_another = cites[at + 1..].any(cite => cite.style.naming is :after and cite.id / 3 != own)
   style = cites[at].style
   not style.is_doubtful
-    and not (style.reach is :plural and cites[at].id == cites[at].second)
-    and not (style.reach is :range and cites[at].id > cites[at].second)
+    and not (style.reach is :plural | :plural_range and cites[at].id == cites[at].second)
+    and not (style.reach is :range | :plural_range and cites[at].id > cites[at].second)
     and not (style.naming is :untitled and (follows_another or precedes_another))
 }
 
@@ -48,7 +48,7 @@ fn flagged_in(paragraph: Paragraph, id: Int) -> List<Int> {
     if is_followed(paragraph.cites, at, id) {
       cited.push(cite.id)
       if cite.style.reach is not :one { cited.push(cite.second) }
-      if cite.style.reach is :range {
+      if cite.style.reach is :range | :plural_range {
         for inside in cite.id..cite.second { cited.push(inside) }
       }
     } else if cite.style.has_sign {
