@@ -500,6 +500,99 @@ test "a citation that's in doubt is checked by hand, and flagged only for its si
   })
 }
 
+test "each place is given once and in order, by its paragraph's first line" with scenarios {
+  in_b = "title: 12\n"
+    + section("200 Reports")
+    + "  Each lender reports on aid under\n"
+    + "  § 101, and again on aid under § 101(b).\n\n"
+    + "  A loan under § 103 is reported, as subsection 2 says.\n\n"
+    + "  Nothing else is reported.\n\n"
+    + "  Aid under sections 100 through 105 is audited.\n\n"
+    + "  So is aid under § 900 or § 901.\n"
+  in_a = "title: 12\n"
+    + section("100 Definitions")
+    + lapsing("101 Grants")
+    + lapsing("103 Loans")
+    + section("105 Audits")
+    + "\nsection: 300 Forms\n  Forms are filed under § 101.\n"
+    + "enacted: 2000-01-01\n  They are kept under § 101.\n"
+  stdout = """
+    Review list, through 2027-12-31
+
+    Lapsing sections: 2
+      12 § 101 Grants [sunset 2027-06-30]
+      12 § 103 Loans [sunset 2027-06-30]
+
+    Sections to review: 2
+      12 § 200 Reports [in force]
+        cites 12 § 101 [sunset 2027-06-30] at b.txt:5, b.txt:12
+        cites 12 § 103 [sunset 2027-06-30] at b.txt:8, b.txt:12
+      12 § 300 Forms [in force]
+        cites 12 § 101 [sunset 2027-06-30] at a.txt:18, a.txt:20
+
+    Sections with citations to check by hand: 1
+      12 § 200 Reports [in force]
+        at b.txt:8, b.txt:14
+
+    Sections whose repealer is repealed: 0
+
+    """
+  scenarios.run(main, autostart: false, () => {
+    write_file("b.txt", in_b.replace("\n", "\r\n"))
+    write_file("a.txt", in_a)
+    expect run_command("--before 2028-01-01 b.txt a.txt") == CommandResult { stdout }
+  })
+}
+
+test "a range doesn't flag a section for itself or for what it repeals" with scenarios {
+  in_12 = "title: 12\n"
+    + section("100 Definitions")
+    + section("101 Grants")
+    + section("102 Loans")
+    + section(
+      "103 Reports",
+      "sunset: 2027-06-30\n  Aid under sections 100 through 105 is reported.\n",
+    )
+    + "\nsection: 104 Bonds\nenacted: 2030-01-01\n"
+    + section("105 Audits")
+  in_30 = "title: 30\n"
+    + "\nsection: 1 Deregulation Act\nenacted: 2010-01-01\n"
+    + "repeals: 12 § 101\n"
+    + "repeals: 12 § 102\n"
+    + "  Sections 101 to 102 of title 12 are repealed.\n"
+    + "\nsection: 2 Restoration Act\nenacted: 2015-01-01\n"
+    + "repeals: 30 § 1\n"
+    + "revives: 12 § 101\n"
+    + "  Section 1 of this title is repealed, and 12 §§ 100-105 are to be reprinted.\n"
+  stdout = """
+    Review list, through 2027-12-31
+
+    Lapsing sections: 3
+      12 § 102 Loans [repealed 2010-01-01]
+      12 § 103 Reports [sunset 2027-06-30]
+      30 § 1 Deregulation Act [repealed 2015-01-01]
+
+    Sections to review: 2
+      12 § 103 Reports [sunset 2027-06-30]
+        cites 12 § 102 [repealed 2010-01-01] at 12.txt:15
+      30 § 2 Restoration Act [in force]
+        cites 12 § 102 [repealed 2010-01-01] at 30.txt:13
+        cites 12 § 103 [sunset 2027-06-30] at 30.txt:13
+
+    Sections with citations to check by hand: 0
+
+    Sections whose repealer is repealed: 2
+      12 § 101 Grants [in force]
+        repealed 2010-01-01 by 30 § 1, itself repealed 2015-01-01 by 30 § 2, which revives it
+      12 § 102 Loans [repealed 2010-01-01]
+        repealed 2010-01-01 by 30 § 1, itself repealed 2015-01-01 by 30 § 2, which doesn't revive it
+
+    """
+  scenarios.run(main, autostart: false, () => {
+    expect run_on([(12, in_12), (30, in_30)]) == CommandResult { stdout }
+  })
+}
+
 fn refusal(exit_code: u8, messages: [Str]) -> CommandResult {
   CommandResult { exit_code, stderr: messages.map(message => "sunset-sweep: {message}\n").join("") }
 }
