@@ -54,9 +54,10 @@ pub fn sweep(code: Code, last_day: Date, batch_size: Size = 512) -> Findings {
 
   lapsed = all_lapsed(code, last_day)
   finder = Finder.new(lapsed)
-  (flags, doubts) = scan_all(code, finder, batch_size)
+  index = Index.new(lapsed)
+  (flags, doubts) = scan_all(code, finder, index, batch_size)
   Findings {
-    lapsed: lapsed.sorted_by(citation => citation.sort_key()),
+    lapsed: index.in_order(),
     flags,
     doubts: doubts.sorted_by(doubt => (doubt.section.sort_key(), doubt.line)),
   }
@@ -109,7 +110,12 @@ fn lapsed_in(code: Code, sections: [Section], day: Date) -> List<Citation> {
     .filter(citation => code.status_on(citation, day).has_lapsed())
 }
 
-fn scan_all(code: Code, finder: Finder, batch_size: Size) -> (List<Flag>, List<Doubt>) {
+fn scan_all(
+  code: Code,
+  finder: Finder,
+  index: Index,
+  batch_size: Size,
+) -> (List<Flag>, List<Doubt>) {
   require batch_size > 0
   claim result.0.all_distinct(raised => raised.section)
   claim every section in sections_of(code.titles) {
@@ -118,7 +124,6 @@ fn scan_all(code: Code, finder: Finder, batch_size: Size) -> (List<Flag>, List<D
 
   claim every section in sections_of(code.titles) { has_doubts(result.1, code, section) }
 
-  index = Index.new(finder.wanted.keys())
   passages = passages_of(code)
   batches = passages.chunks(batch_size).list()
   with Flags = Board.new() {
@@ -164,8 +169,9 @@ fn scan(code: Code, finder: Finder, index: Index, batch: [Passage]) -> Scan {
     section = passage.section
     (text, own_title) = (passage.paragraph.text[..], section.citation.title[..])
     reading = follow(code, text, own_title)
-    mentioned = finder.references_in(text, own_title, reading.retitled)
-      + reading.spans.flat_map(span => index.within(span))
+    var mentioned = Set.of(finder.references_in(text, own_title, reading.retitled))
+    for span in reading.spans { mentioned.extend(index.within(span)) }
+
     cites = mentioned
       .filter(cited => incorporates(section, cited))
       .map(cited => Cite { cited, line: passage.paragraph.line })
