@@ -32,6 +32,19 @@ def records(title, section):
         yield f"revives: {title} § {section - 2}\n"
 
 
+def citation(rng, title, first):
+    """Returns some way of citing this section, and the numbers of all that it cites."""
+    last = first + rng.randint(1, 5)
+    forms = [
+        (f"{title} § {first}", [first]),
+        (f"{title} U.S.C. {first}", [first]),
+        (f"section {first}(a) or {last} of title {title}", [first, last]),
+        (f"sections {first} through {last} of title {title}", range(first, last + 1)),
+        (f"{title} §§ {first}-{last}", range(first, last + 1)),
+    ]
+    return rng.choice(forms) if last <= SECTIONS else forms[0]
+
+
 class TitleFile:
     def __init__(self, out):
         self.out, self.line = out, 1
@@ -63,7 +76,10 @@ def write_code():
                 places = defaultdict(list)
                 for _ in range(3000 if section == 1 else 3):
                     t, s = rng.randint(1, TITLES), rng.randint(1, SECTIONS)
-                    places[t, s].append(file.write(f"{FILLER}  See {t} § {s}.\n\n"))
+                    text, cited = citation(rng, t, s)
+                    place = file.write(f"{FILLER}  See {text}.\n\n")
+                    for number in cited:
+                        places[t, number].append(place)
 
                 exempt = {(title, section)}
                 if section % 10 in (5, 6):
@@ -77,7 +93,7 @@ def write_code():
                     to_review.append(entry + "".join(lines))
 
                 if section % 10 == 1:
-                    place = file.write("  See also §§ 1-9.\n")
+                    place = file.write("  See also §§ 1-9 et seq.\n")
                     by_hand.append(f"{entry}    at {place}\n")
 
                 if section % 10 == 4:
