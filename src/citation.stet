@@ -50,10 +50,18 @@ pub proof fn printed_form_parses_back(citation: Citation) {
 }
 
 // Sorts citations as a code is arranged, with § 9 before § 10, and § 10 before § 10a.
-pub fn Citation.sort_key(self) -> (List<(Int, Text)>, Text) {
-  var parts: List<(Int, Text)> = [part_key(@title)]
-  for part in @section.split_in(separators) { parts.push(part_key(part)) }
-  (parts, @section)
+pub fn Citation.sort_key(self) -> SortKey {
+  claim result == order_of(self)
+
+  (part_key(@title), @section.split_in(separators).map(part => part_key(part)), @section)
+}
+
+pub type SortKey = ((Int, Text), List<(Int, Text)>, Text)
+
+// The same order, for claims, which can't suppose that code that builds a list returns.
+pub spec fn order_of(citation: Citation) -> ((Int, Text), [(Int, Text)], Text) {
+  parts = citation.section.split_in(separators)
+  (part_key(citation.title), parts.map(part => part_key(part)), citation.section)
 }
 
 const separators = ascii_set(".-")

@@ -1,7 +1,9 @@
 // Decides which of a paragraph's citations are followed, and what those cite.
-import ./citation { Citation }
+part proofs/following
+
+import ./citation { Citation, order_of }
 import ./code { Code }
-import ./references { Item, Phrase, phrases_in, retitled_signs }
+import ./references { Item, Phrase, is_mark, may_be_retitled, phrases_in, retitled_signs }
 import ./rules { sections_of }
 import ./spans { Span }
 
@@ -15,12 +17,41 @@ pub fn follow(code: Code, paragraph: Str, own_title: Str) -> Reading {
   spec all = phrases_in(paragraph, own_title, code.title_numbers)
   claim result.is_doubtful == any at in 0..all.size { not is_followed(code, all, at, own_title) }
 
+  // A paragraph is off the list to check by hand only if each citation in it is followed.
+  claim result.is_doubtful or every mark in 0..paragraph.size {
+    if is_mark(paragraph, mark) { has_followed_mark(code, all, all.size, own_title, mark) }
+  }
+
+  // All that a followed citation names is cited, and nothing that another one names is.
+  claim every span: Span {
+    result.spans.has(span) == has_followed_span(code, all, all.size, own_title, span)
+  }
+
+  claim every sign in result.retitled {
+    may_be_retitled(paragraph, sign) and has_followed_mark(code, all, all.size, own_title, sign)
+  }
+
   phrases = phrases_in(paragraph, own_title, code.title_numbers)
   last_of_another = phrases.find_last_where(phrase => phrase.is_of_another_title)
   var reading = Reading {}, has_cited_another = false
   for at, phrase in phrases {
+    invariant has_cited_another == any earlier in phrases[..at] {
+      any title in earlier.titles { title != own_title }
+    }
+
+    invariant reading.is_doubtful
+      == any done in 0..at { not is_followed(code, all, done, own_title) }
+    invariant every span: Span {
+      reading.spans.has(span) == has_followed_span(code, all, at, own_title, span)
+    }
+
+    invariant every sign in reading.retitled {
+      may_be_retitled(paragraph, sign) and has_followed_mark(code, all, at, own_title, sign)
+    }
+
     is_near_another = has_cited_another or (last_of_another is some(last) and at < last)
     has_clear_title = not phrase.titles.is_empty() or not is_near_another
+    prove has_clear_title == not may_mean_another_title(all, at, own_title)
     if has_clear_title and spans_of(code, phrase, own_title) is some(spans) {
       reading.retitled.extend(
         retitled_signs(paragraph, own_title, phrase.marks, title_of(phrase, own_title))
@@ -60,26 +91,59 @@ fn title_of(phrase: Phrase, own_title: Str) -> Str {
 // A citation that names a section that isn't in the code may have been misread, as in
 // "in 2020 § 101", so none of it is followed.
 fn spans_of(code: Code, phrase: Phrase, own_title: Str) -> List<Span>? {
+  spec covering = title_of(phrase, own_title)
+  claim if result is not none {
+    not phrase.is_doubtful and every other in phrase.titles { other == covering }
+  }
+
   claim if result is some(spans) {
-    not phrase.is_doubtful
-      and spans.size == phrase.items.size
-      and every span in spans { is_in(code, span.first) and is_in(code, span.last) }
+    spans.size == phrase.items.size and every at, span in spans {
+      is_sound_span(code, covering, span)
+        and is_written_as(span, phrase.items[at], phrase.is_plural)
+    }
   }
 
   title = title_of(phrase, own_title)
   if phrase.is_doubtful or phrase.titles.any(other => other != title) { return none }
 
   var spans = List<Span>()
-  for item in phrase.items { spans.push(try span_of(code, title, item, phrase.is_plural)) }
+  for done, item in phrase.items {
+    invariant spans.size == done and every at, span in spans {
+      is_sound_span(code, title, span) and is_written_as(span, phrase.items[at], phrase.is_plural)
+    }
+
+    spans.push(try span_of(code, title, item, phrase.is_plural))
+  }
+
   names_one = spans.all(span => span.first == spans[0].first and span.last == span.first)
   if phrase.is_plural and names_one { none } else { spans }
 }
 
-spec fn is_in(code: Code, cited: Citation) -> Bool {
-  any section in sections_of(code.titles) { section.citation == cited }
+// Both ends are sections of this title in the files, and it doesn't run backward.
+spec fn is_sound_span(code: Code, title: Str, span: Span) -> Bool {
+  is_in(code, title, span.first)
+    and is_in(code, title, span.last)
+    and order_of(span.first) <= order_of(span.last)
+}
+
+spec fn is_in(code: Code, title: Str, cited: Citation) -> Bool {
+  cited.title == title and any section in sections_of(code.titles) { section.citation == cited }
+}
+
+spec fn is_written_as(span: Span, item: Item, is_plural: Bool) -> Bool {
+  (first, last) = (span.first.section, span.last.section)
+  match item.last {
+    some(end) => first == item.first and last == end
+    none => (first == item.first and last == first)
+      or (is_plural and item.first.bytes == first.bytes + "-".bytes + last.bytes)
+  }
 }
 
 fn span_of(code: Code, title: Str, item: Item, is_plural: Bool) -> Span? {
+  claim if result is some(span) {
+    is_sound_span(code, title, span) and is_written_as(span, item, is_plural)
+  }
+
   last = item.last else return only_reading(code, title, item.first, is_plural)
 
   // A dash may stand for the hyphen in a number. Any other such range holds that section too.
@@ -89,12 +153,20 @@ fn span_of(code: Code, title: Str, item: Item, is_plural: Bool) -> Span? {
 
 // After a plural, "100-105" is one section or a range, so long as the code allows just one reading.
 fn only_reading(code: Code, title: Str, number: Str, is_plural: Bool) -> Span? {
+  claim if result is some(span) {
+    is_sound_span(code, title, span) and is_written_as(span, Item { first: number }, is_plural)
+  }
+
   var readings = List<Span>()
   if section_in(code, title, number) is some(cited) {
     readings.push(Span { first: cited, last: cited })
   }
 
   for at, byte in number.bytes {
+    invariant every span in readings {
+      is_sound_span(code, title, span) and is_written_as(span, Item { first: number }, is_plural)
+    }
+
     if is_plural
         and byte == '-'
         and range_in(code, title, number[..at], number[at + 1..]) is some(range) {

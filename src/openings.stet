@@ -47,6 +47,12 @@ fn marks_in(paragraph: Str) -> List<Int> {
 
   var marks = signs_in(paragraph), from = 0
   while paragraph.bytes[from..].find_in(first_digits) is some(offset) {
+    invariant every at in 0..paragraph.size {
+      if appears_at(paragraph, "§", at) or (at < from and is_cited_without_sign_at(paragraph, at)) {
+        marks.has(at)
+      }
+    }
+
     if is_cited_without_sign_at(paragraph, from + offset) { marks.push(from + offset) }
     from += offset + 1
   }

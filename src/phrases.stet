@@ -41,7 +41,12 @@ pub fn phrases_in(paragraph: Str, own_title: Str, titles: Set<TitleNumber>) -> L
   openings = marks_in(paragraph).map(mark => opening_at(paragraph, mark, titles))
   var reader = PhraseReader { paragraph, own_title, openings }
   var phrases = List<Phrase>(), taken = Set<Int>()
-  for opening in openings {
+  for done, opening in openings {
+    invariant every earlier in openings[..done] { taken.has(earlier.mark) }
+    invariant every mark in taken {
+      any phrase in phrases { phrase.marks.has(mark) }
+    }
+
     if taken.has(opening.mark) { continue }
 
     phrase = reader.read(opening)
@@ -53,6 +58,8 @@ pub fn phrases_in(paragraph: Str, own_title: Str, titles: Set<TitleNumber>) -> L
 }
 
 fn PhraseReader.read(edit self, opening: Opening) -> Phrase {
+  claim result.marks.has(opening.mark)
+
   var phrase = Phrase { marks: marks_of(opening), is_plural: opening.sign is :plural }
   before = @paragraph[..opening.start].trim_end()
   if opening.sign is :title {
@@ -76,6 +83,8 @@ fn marks_of(opening: Opening) -> List<Int> {
 
 // Reads all that comes after the first number, which ends here.
 fn PhraseReader.read_rest(edit self, edit phrase: Phrase, first_end: Int) {
+  claim every mark in old phrase.marks { phrase.marks.has(mark) }
+
   has_prefix = not phrase.titles.is_empty()
   var end = first_end, is_after_title = false
   loop {

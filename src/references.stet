@@ -146,6 +146,8 @@ pub fn Finder.references_in(
 // Returns those signs of a citation in this title that would be read with another if they stood
 // alone, as the one in "§ 101 of title 12" would.
 pub fn retitled_signs(paragraph: Str, own_title: Str, marks: [Int], title: Str) -> List<Int> {
+  claim every sign in result { marks.has(sign) and may_be_retitled(paragraph, sign) }
+
   marks.filter(
     mark => may_be_retitled(paragraph, mark)
       and title_at(paragraph, mark, own_title) is some(alone)

@@ -6,7 +6,7 @@ import time { Date }
 import ./citation { Citation }
 import ./code { Code }
 import ./flags { Board, Cite, Find, Flag, Flags, flag, is_flagged, raised_flags }
-import ./following { follow }
+import ./following { Reading, follow }
 import ./references { Finder, is_cited }
 import ./rules { has_lapsed, sections_of }
 import ./spans { Index, holds }
@@ -64,6 +64,8 @@ pub fn sweep(code: Code, last_day: Date, batch_size: Size = 512) -> Findings {
 }
 
 spec fn has_flags(flags: [Flag], code: Code, section: Section, cited: Citation) -> Bool {
+  opaque
+
   every paragraph in section.paragraphs {
     if relies_in(code, section, paragraph.text, cited) {
       is_flagged(flags, section.citation, Cite { cited, line: paragraph.line })
@@ -73,7 +75,14 @@ spec fn has_flags(flags: [Flag], code: Code, section: Section, cited: Citation) 
 
 // A section relies on each other one that its text cites, unless it repeals that one.
 spec fn relies_in(code: Code, section: Section, paragraph: Str, cited: Citation) -> Bool {
-  reading = follow(code, paragraph, section.citation.title)
+  opaque
+
+  relies_by(follow(code, paragraph, section.citation.title), section, paragraph, cited)
+}
+
+spec fn relies_by(reading: Reading, section: Section, paragraph: Str, cited: Citation) -> Bool {
+  opaque
+
   cited != section.citation
     and not section.repeals.has(cited)
     and ((any span in reading.spans { holds(span, cited) })
@@ -82,10 +91,16 @@ spec fn relies_in(code: Code, section: Section, paragraph: Str, cited: Citation)
 
 spec fn has_doubts(doubts: [Doubt], code: Code, section: Section) -> Bool {
   every paragraph in section.paragraphs {
-    if follow(code, paragraph.text, section.citation.title).is_doubtful {
+    if needs_checking(code, section, paragraph.text) {
       doubts.has(Doubt { section: section.citation, line: paragraph.line })
     }
   }
+}
+
+spec fn needs_checking(code: Code, section: Section, paragraph: Str) -> Bool {
+  opaque
+
+  follow(code, paragraph, section.citation.title).is_doubtful
 }
 
 fn all_lapsed(code: Code, day: Date) -> List<Citation> {
@@ -117,6 +132,7 @@ fn scan_all(
   batch_size: Size,
 ) -> (List<Flag>, List<Doubt>) {
   require batch_size > 0
+  proved require index.sections == finder.wanted
   claim result.0.all_distinct(raised => raised.section)
   claim every section in sections_of(code.titles) {
     every cited in finder.wanted { has_flags(result.0, code, section, cited) }
@@ -129,17 +145,36 @@ fn scan_all(
   with Flags = Board.new() {
     scans = cores.map(batches, batch => scan(code, finder, index, batch))
     found = scans.map(each => each.finds)
+    doubts = scans.flat_map(each => each.doubts)
     spec finds = found.flat_map(each => each)
     prove every at, batch in batches {
-      every passage in batch { covers(found[at], code, finder, passage) }
+      every passage in batch {
+        covers(found[at], code, finder, passage) and notes(scans[at].doubts, code, passage)
+      }
     }
 
     prove every batch in batches {
       every passage in batch { covers(finds, code, finder, passage) }
     }
 
+    prove every each in scans {
+      every doubt in each.doubts { doubts.has(doubt) }
+    }
+
+    prove every batch in batches {
+      every passage in batch { notes(doubts, code, passage) }
+    }
+
     prove every passage in passages { covers(finds, code, finder, passage) }
-    (raised_flags(found), scans.flat_map(each => each.doubts))
+    prove every passage in passages { notes(doubts, code, passage) }
+    flags = raised_flags(found)
+    prove every section in sections_of(code.titles) {
+      every cited in finder.wanted { has_flags(flags, code, section, cited) }
+    } by {
+      covered_is_flagged(flags, finds, passages, code, finder, section, cited)
+    }
+
+    (flags, doubts)
   }
 }
 
@@ -162,30 +197,53 @@ fn passages_of(code: Code) -> List<Passage> {
 
 // Flags what it finds, and also returns that, for the board to be checked against.
 fn scan(code: Code, finder: Finder, index: Index, batch: [Passage]) -> Scan {
+  proved require index.sections == finder.wanted
   claim every passage in batch { covers(result.finds, code, finder, passage) }
+  claim every passage in batch { notes(result.doubts, code, passage) }
 
   var finds = List<Find>(), doubts = List<Doubt>()
-  for passage in batch {
-    section = passage.section
-    (text, own_title) = (passage.paragraph.text[..], section.citation.title[..])
-    reading = follow(code, text, own_title)
-    var mentioned = Set.of(finder.references_in(text, own_title, reading.retitled))
-    for span in reading.spans { mentioned.extend(index.within(span)) }
+  for at, passage in batch {
+    invariant every done in batch[..at] { covers(finds, code, finder, done) }
+    invariant every done in batch[..at] { notes(doubts, code, done) }
 
-    cites = mentioned
-      .filter(cited => incorporates(section, cited))
-      .map(cited => Cite { cited, line: passage.paragraph.line })
+    (section, line) = (passage.section.citation, passage.paragraph.line)
+    reading = follow(code, passage.paragraph.text, section.title)
+    cites = relied_on(finder, index, passage, reading).map(cited => Cite { cited, line })
     if not cites.is_empty() {
-      flag(section.citation, cites)
-      finds.push(Find { section: section.citation, cites })
+      flag(section, cites)
+      finds.push(Find { section, cites })
     }
 
-    if reading.is_doubtful {
-      doubts.push(Doubt { section: section.citation, line: passage.paragraph.line })
-    }
+    if reading.is_doubtful { doubts.push(Doubt { section, line }) }
   }
 
   Scan { finds, doubts }
+}
+
+// Returns the lapsed sections that a paragraph relies on, by its signs or by what's followed in it.
+fn relied_on(finder: Finder, index: Index, passage: Passage, reading: Reading) -> Set<Citation> {
+  proved require index.sections == finder.wanted
+  claim every cited: Citation {
+    result.has(cited)
+      == (finder.wanted.has(cited)
+        and relies_by(reading, passage.section, passage.paragraph.text, cited))
+  }
+
+  section = passage.section
+  signed = finder.references_in(passage.paragraph.text, section.citation.title, reading.retitled)
+  var mentioned = Set.of(signed)
+  for done, span in reading.spans {
+    invariant every cited: Citation {
+      mentioned.has(cited)
+        == (signed.has(cited)
+          or (finder.wanted.has(cited)
+            and any each in reading.spans[..done] { holds(each, cited) }))
+    }
+
+    mentioned.extend(index.within(span))
+  }
+
+  mentioned.filter(cited => incorporates(section, cited))
 }
 
 // A section doesn't incorporate itself, and a repealer names its target only to repeal it.

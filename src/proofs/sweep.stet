@@ -12,10 +12,34 @@ spec fn covers(finds: [Find], code: Code, finder: Finder, passage: Passage) -> B
   }
 }
 
+spec fn notes(doubts: [Doubt], code: Code, passage: Passage) -> Bool {
+  if needs_checking(code, passage.section, passage.paragraph.text) {
+    doubts.has(Doubt { section: passage.section.citation, line: passage.paragraph.line })
+  }
+}
+
 spec fn has_passages(passages: [Passage], section: Section) -> Bool {
   every paragraph in section.paragraphs {
     any passage in passages {
       identical(passage.section, section) and passage.paragraph == paragraph
     }
   }
+}
+
+proof fn covered_is_flagged(
+  flags: [Flag],
+  finds: [Find],
+  passages: [Passage],
+  code: Code,
+  finder: Finder,
+  section: Section,
+  cited: Citation,
+) {
+  require has_passages(passages, section), finder.wanted.has(cited)
+  require every passage in passages { covers(finds, code, finder, passage) }
+  require every find in finds {
+    every cite in find.cites { is_flagged(flags, find.section, cite) }
+  }
+
+  claim has_flags(flags, code, section, cited)
 }
