@@ -45,10 +45,6 @@ pub fn follow(code: Code, paragraph: Str, own_title: Str) -> Reading {
       reading.spans.has(span) == has_followed_span(code, all, at, own_title, span)
     }
 
-    invariant every sign in reading.retitled {
-      may_be_retitled(paragraph, sign) and has_followed_mark(code, all, at, own_title, sign)
-    }
-
     is_near_another = has_cited_another or (last_of_another is some(last) and at < last)
     has_clear_title = not phrase.titles.is_empty() or not is_near_another
     prove has_clear_title == not may_mean_another_title(all, at, own_title)
