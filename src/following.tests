@@ -305,3 +305,8 @@ test "a range raises exactly the flags that citing each section in it would" {
     expect range == outcome(numbers[first..=last].map(number => "12 § {number}").join(". "))
   }
 }
+
+test "a long row of citations with no spaces in them is read in good time" {
+  expect outcome("Sec.101, ".repeat(20_000)) == "7:101"
+  expect outcome("12 Sec.100, § 101") == "7:101 ?"
+}

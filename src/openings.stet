@@ -189,12 +189,13 @@ fn ends_with_word(text: Str, word: Str) -> Bool {
 }
 
 // Leaves out the words at the end that could be a code's name, such as "Health & Safety Code".
-// "See" isn't part of one, though it often follows a footnote's number.
+// "See" isn't part of one, though it often follows a footnote's number. Nor is "Sec.1,", or
+// each citation in a long row of those would look back over all the others.
 fn without_name(text: Str) -> Str {
   var rest = text, before_name = text
   loop {
     (earlier, word) = last_word(rest)
-    if is_capitalized(word) and word != "See" {
+    if is_capitalized(word) and word != "See" and not holds_citation(word) {
       // The title may be joined to a capitalized word, as in "Act—12".
       if number_ending(earlier) is not none { return earlier }
 
@@ -205,6 +206,10 @@ fn without_name(text: Str) -> Str {
 
     rest = earlier
   }
+}
+
+fn holds_citation(word: Str) -> Bool {
+  word.find_in(first_digits) is some(at) and is_cited_without_sign_at(word, at)
 }
 
 fn last_word(text: Str) -> (Str, Str) {

@@ -20,8 +20,8 @@ type PhraseReader {
   number_ends: Map<Int, Role> = Map(),  // where each number that's been read ends
 }
 
-// A number that's only listed may be the next citation's title after all, as in "§ 5 and 12, §
-// 101".
+// A number that's only listed may be the next citation's title after all, as the 12 may be in
+// "§ 5 and 12, § 101".
 type Role = section | listed | title
 
 // How a citation goes on after a number or a title.
