@@ -57,8 +57,19 @@ pub fn phrases_in(paragraph: Str, own_title: Str, titles: Set<TitleNumber>) -> L
   phrases
 }
 
+// A phrase has the title that stands before it, and is in doubt if the way that it opens is.
+spec fn heeds(phrase: Phrase, paragraph: Str, opening: Opening) -> Bool {
+  before = paragraph[..opening.start].trim_end()
+  if opening.sign is :loose | :title or follows_between(before) { return phrase.is_doubtful }
+
+  if opening.prefix is some(prefix) and prefix.form is :plain {
+    phrase.titles.has(paragraph[prefix.start..prefix.end])
+      and if opening.start < opening.mark or has_doubtful_title(before) { phrase.is_doubtful }
+  }
+}
+
 fn PhraseReader.read(edit self, opening: Opening) -> Phrase {
-  claim result.marks.has(opening.mark)
+  claim result.marks.has(opening.mark) and heeds(result, @paragraph, opening)
 
   var phrase = Phrase { marks: marks_of(opening), is_plural: opening.sign is :plural }
   before = @paragraph[..opening.start].trim_end()
@@ -84,6 +95,9 @@ fn marks_of(opening: Opening) -> List<Int> {
 // Reads all that comes after the first number, which ends here.
 fn PhraseReader.read_rest(edit self, edit phrase: Phrase, first_end: Int) {
   claim every mark in old phrase.marks { phrase.marks.has(mark) }
+  claim every title in old phrase.titles { phrase.titles.has(title) }
+  claim if old phrase.is_doubtful { phrase.is_doubtful }
+  claim @paragraph == old @paragraph
 
   has_prefix = not phrase.titles.is_empty()
   var end = first_end, is_after_title = false
