@@ -35,8 +35,8 @@
   record ends a paragraph as a blank line does.
 - "s." and "ss." work as a sign only in lower case and as a word of their own, which they aren't in
   "lender's." or "u.s."
-- These are checked by hand before a number, in any case: "subsection", "sub-section", "title", their
-  plurals and "tit", with or without a period, "sec" and "secs" without one, and "section" and
+- These are checked by hand before a number, in any case: "subsection", "sub-section", "title",
+  their plurals and "tit", with or without a period, "sec" and "secs" without one, and "section" and
   "sections" with one. "Of title 12" isn't, when it ends a citation that's followed.
 - A number, then capitalized words, then a number is a citation with no sign if the last of those
   words ends in a period, as in "12 Del. Code Ann. 101", and even in "10 Business Days. 30". It's
@@ -44,8 +44,8 @@
 - A comma, a semicolon, "&", "/", "and", "or" and "nor" join a list. Citations that each have their
   own sign, as in "§ 101, § 102", aren't a list.
 - "Through", "thru", "to", "up to", "through and including", "to and including", "up to and
-  including" and any dash join a range. "Et seq", "et. seq", "ff" and "and following" leave one open.
-  All of these, the words that join a list, "of" and "between" may be in any case.
+  including" and any dash join a range. "Et seq", "et. seq", "ff" and "and following" leave one
+  open. All of these, the words that join a list, "of" and "between" may be in any case.
 - A range may give its title after both ends, as in "section 100 of title 12 through section 105 of
   title 12".
 - A citation is checked by hand if it's unclear how it goes on: with no joining word ("§ 100 101"),
@@ -58,8 +58,8 @@
   105", the second is followed.
 - An "of" after "of title 12" is another "of", as in "of title 12 of the Banking Act". One after a
   comma or "and" isn't part of the citation.
-- A paragraph cites another title by "title 12" alone too, and by any number that may be the title of
-  a citation that isn't followed.
+- A paragraph cites another title by "title 12" alone too, and by any number that may be the title
+  of a citation that isn't followed.
 - A title is doubtful if it's the number that ends the citation before, or if words with capitals,
   other than one set of initials, stand between it and the sign. "See" isn't such a word.
 - A title is doubtful straight after the word "chapter", "subchapter", "part", "article", "ch." or

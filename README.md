@@ -15,13 +15,14 @@ Lapsing sections: 3
 
 Sections to review: 2
   7 § 10 Exempt income [in force]
-    cites 12 § 90 [repealed 2010-01-01]
-    cites 12 § 101 [sunset 2027-06-30]
+    cites 12 § 90 [repealed 2010-01-01] at sample/title-07.txt:5
+    cites 12 § 101 [sunset 2027-06-30] at sample/title-07.txt:5, sample/title-07.txt:8
   12 § 102 Reports [in force]
-    cites 12 § 101 [sunset 2027-06-30]
+    cites 12 § 101 [sunset 2027-06-30] at sample/title-12.txt:19
 
 Sections with citations to check by hand: 1
   7 § 11 Interest [in force]
+    at sample/title-07.txt:12
 
 Sections whose repealer is repealed: 2
   12 § 80 Legal rate of interest [in force]
@@ -30,9 +31,11 @@ Sections whose repealer is repealed: 2
     repealed 2010-01-01 by 30 § 1, itself repealed 2015-01-01 by 30 § 2, which doesn't revive it
 ```
 
-Each status is as of the day before the chosen date. The exit code is 0 for a list, 1 for a mistake
-in the titles, 2 for a bad command line or an unreadable file, and 3 if the list couldn't be written
-(141 for a closed pipe).
+Each status is as of the day before the chosen date. A place is a file's name, as given, and the
+first line of a paragraph.
+
+The exit code is 0 for a list, 1 for a mistake in the titles, 2 for a bad command line or an
+unreadable file, and 3 if the list couldn't be written (141 for a closed pipe).
 
 A million sections (1.1 GB) took about 4 seconds and 2 GB of memory on four cores.
 
@@ -53,6 +56,10 @@ Files are UTF-8, and lines end with LF or CR LF. So that a record isn't taken fo
 refused if text follows a carriage return in it, or if it's indented and starts like a sunset, a
 repeal or a revival: that record's word in any case, a colon and a digit.
 
+**Any other near-record is taken for text, and lost with no warning.** That includes an indented
+`Sunset: June 30, 2027` or `repeals: § 101`, an indented `Sunset:` whose date is on the next line,
+and a record after a form feed or a Unicode line separator in a line of text.
+
 Every section needs `enacted`, the day that it and its repeals and revivals take effect. `sunset` is
 the first day that it's no longer in force. `repeals` and `revives` may be repeated, and name a
 section in one of the files given. A section may revive another only if it also repeals an earlier
@@ -64,27 +71,47 @@ A title number is digits and then any capitals (`12`, `2A`). A section number is
 with a period or a hyphen only before a digit (`101`, `101a`, `3.5`, `2000e-2`). Both start with a
 digit from 1 to 9.
 
-In text, `12 § 101`, `12 § 101(a)` and `12 U.S.C. § 101` all cite the same section, however their
-parts are spaced or wrapped. With no number before it, `§ 101` is in the section's own title.
+Titles and sections are in order of their leading digits, as a number, and then of what follows. A
+section's number is compared part by part, split at its periods and hyphens, and capitals come
+before small letters. So the order is 99, 100, 100-1, 100.1, 100.2, 100.10, 100A, 100a, 101, 1010,
+and title 2A comes between 2 and 3.
 
-These aren't followed, so a section that has one is listed to be checked by hand:
-- A list or a range: `§§ 101-105`, `§ 101 and 102`, `§ 101 through 105`, `§ 101 up to § 105`,
-  `§ 101 through and including § 105`, `between § 101 and § 105` or `§ 101 et seq.`
-- A citation with no sign: `section 101 of title 12`, `subsection 101(a)`, `s. 101`, `ss. 101-105`,
-  `12 U.S.C. 101` or `12 Del. C. 101`.
-- A title that may be misread: `12 Del. C. § 101`, `§ 12 AND § 101` or `chapter 5 § 101`, and
-  `12, § 101` if title 12 is in the files.
-- A sign with no title, after a citation of another title in the same paragraph:
-  `12 § 100 and § 101` in title 7.
-- A sign that names no section in the files given, such as `in 2020 § 101` or `§ 101-105`.
+These are followed, however their parts are spaced or wrapped:
+- **Signs and words.** `12 § 101`, `12 § 101(a)`, `12 U.S.C. § 101`, `12 U.S.C. 101` and
+  `section 101 of title 12` all cite the same section. `§§`, `section`, `sections`, `sec.` and
+  `secs.`, in any case, and `s.` and `ss.` work as a sign.
+- **Lists.** Each number is cited, as in `section 100(a), 101, or 105`, and a list may hold ranges.
+  A number that's the next citation's title ends it, as in `§ 100 and 7 § 101`.
+- **Ranges.** `§§ 100 through 105`, `§ 100–105` and `12 § 100 to 12 § 105` cite both ends and every
+  section of that title between them, in the order above. That takes in 101a and 104.5, but not
+  105a. After a plural, `100-105` is a range or one section, whichever the files allow.
+- **Titles.** One before the sign, or `of title 12` after the last number, covers the whole list or
+  range. `of this` and any word, or no title at all, means the section's own.
 
-Such a section may also be flagged for what it seems to cite, so check its flags too. NOTES.md has
-the exact words that count.
+**Any number after a citation and a comma is part of a list,** so `§ 101, 30 days` cites § 30 too.
+
+A citation is followed whole or not at all. These aren't, so a section that has one is listed to be
+checked by hand:
+- One that names a section that isn't in the files given, as `in 2020 § 101` and `§ 101-105` may.
+- A range that runs backward, is open-ended (`§ 101 et seq.`) or follows `between`.
+- Titles that disagree: `12 § 101 of title 7`, or `12 § 100 to 7 § 105`.
+- A plural that names just one section, or `§§ 10-15` if there are a § 10, a § 15 and a § 10-15.
+- A title that may be misread: `12 Del. C. § 101`, `§ 12 AND § 101`, `chapter 5 § 101` or
+  `5 section 101`, and `12, § 101` if title 12 is in the files.
+- Any other `of` after it: `section 101 of the Banking Act`.
+- One with no title and no `of this`, if its paragraph cites another title before it, or names one
+  by `of title` after it: `12 § 100 and § 101`, or `§ 101 or § 100 of title 12`, in title 7.
+- Other citations with no sign: `subsection 101(a)`, `title 12` alone, `12 USC 101` or
+  `12 Del. C. 101`.
+
+A single sign in such a citation still raises a flag for the number straight after it, in the title
+before it or else the section's own, so check that section's flags too. NOTES.md has the exact words
+that count, and a few rarer doubts.
 
 **Any other way of citing is missed, with no warning.** A section that only says
 "the preceding section" or "this chapter" is in neither list when what it means lapses. Nor is one
 whose citation is misread as another section that exists, as `paragraph 5 § 101` is if there's a
-5 § 101.
+5 § 101. In `section 100 through, and including, section 105`, only the two ends are cited.
 
 ## What's proved, and what's tested
 
@@ -102,20 +129,30 @@ Proved:
   in them, never changes a status.
 - **Lapsing sections.** The sweep finds just the sections that have lapsed by its last day. That
   this is the day before the chosen date is only tested.
-- **Finding references.** The search finds each citation of a lapsed section in a paragraph, and
-  nothing else. `12 § 101` counts as one wherever it stands apart from the words around it. Evening
-  out the spaces, and reading the title in the other forms (`§ 101`, `12 U.S.C. § 101`), are only
+- **Finding signs.** The search finds each sign that cites a lapsed section in a paragraph, and
+  nothing else. It may leave a sign out only if that's part of a citation that's followed, and has
+  no number straight before it. So `12 § 101` counts wherever it stands apart from the words around
+  it. Evening out the spaces, and reading the title in the other forms (`§ 101`, `12 U.S.C. § 101`),
+  are only tested.
+- **Following a citation.** Reading a citation's wording into its titles, numbers and ranges is only
+  tested. From there, one that's followed has titles that agree, and cites each of its numbers and
+  ranges as written, all in that title and in the files, with no range backward. One with no title
+  isn't followed after a citation of another title, or before `of title` and another. That every
+  sound citation is followed, and the rules on plurals and on a hyphen's two readings, are only
+  tested.
+- **Ranges.** A range finds exactly the lapsed sections from one end to the other, all in its own
+  title, and a single section finds only itself. That the order matches the words above is only
   tested.
 - **Sections to review.** Every paragraph of every section is searched, and each lapsed section that
-  it cites is found, other than itself and those that it repeals. No section is among the flags
-  twice. That each find ends up as a flag rests on the check below. That nothing else is flagged is
+  it cites is found with that paragraph's line, other than itself and those that it repeals. No
+  section is among the flags twice. That each find ends up as a flag rests on the check below. That
+  nothing else is flagged, and that a paragraph has the right line, are only tested.
+- **Checking by hand.** A paragraph is listed unless each section sign in it, and each citation with
+  no sign, is part of a citation that's followed. Those are looked for at every place in every
+  paragraph. A citation that's recognized as opening with a word such as `subsection`, after
+  `between`, or with a title after `chapter` or before a word, is never followed. Recognizing these
+  at a given place, the other doubts about its wording, and that no other paragraph is listed, are
   only tested.
-- **Checking by hand.** No section sign is passed over: it's read as citing a section in the files,
-  or the section that has it is listed. A section is listed if a sign that's read with no title
-  follows one that's read with another title, in the same paragraph. It's also listed if a list, a
-  range, a doubtful title or a citation with no sign is recognized, and those are looked for at
-  every place in every paragraph. Recognizing them at a given place, and that no other section is
-  listed, are only tested.
 - **Repealed repealers.** An act is said to revive the original exactly when it states that. That
   every such act is shown is only tested.
 - **No partial list.** Nothing of a list is written unless every file was read and accepted, and the
@@ -129,8 +166,9 @@ Checked on every run, since a proof can't follow the board of flags that the wor
 section's flag is raised twice, and the board ends up with all that the workers found. If either
 check fails, the program panics and writes no list.
 
-Also only tested: the order of the list, that the sweep succeeds, and that a line that may hide a
-record is refused. Whole lists and complaints are compared with a slow model's, on generated codes
-that cite in many of the forms above and have slips in their records, and lists under many orders of
-the workers too. Each form that's checked by hand is tried with generated numbers, and at either end
-of a long text. The built program's whole list is checked on 60,000 sections.
+Also only tested: the order of the list and of its places, that the sweep succeeds, and that a line
+that may hide a record is refused. Whole lists and complaints are compared with a slow model's, on
+generated codes that cite in many of the forms above and have slips in their records, and lists
+under many orders of the workers too. Most forms are also tried with generated numbers, and at
+either end of a long text. The built program's whole list is checked on 60,000 sections, and ranges
+that span all of them are timed against narrow ones.
