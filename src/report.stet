@@ -1,4 +1,5 @@
 // Writes the review list.
+import cores
 import printf
 import time { Date }
 import ./citation { Citation }
@@ -23,7 +24,7 @@ pub fn review_list(code: Code, findings: Findings, last_day: Date) -> Text {
   report = Report { code, last_day, labels }
   var out = "Review list, through {last_day}\n"
   add_part(edit out, "Lapsing sections", findings.lapsed.map(lapsed => report.entry(lapsed)))
-  add_part(edit out, "Sections to review", findings.flags.map(flag => report.flag_entry(flag)))
+  add_part(edit out, "Sections to review", report.flag_entries(findings.flags))
   add_part(
     edit out,
     "Sections with citations to check by hand",
@@ -50,6 +51,11 @@ fn Report.entry(self, section: Citation) -> Text {
   heading = @label(section).heading
   shown = if heading.is_empty() { "" } else { " {printf.replace_control_chars(heading)}" }
   "  {section}{shown} [{@status_of(section)}]\n"
+}
+
+// These are most of a long list, so they're written on all cores.
+fn Report.flag_entries(self, flags: [Flag]) -> List<Text> {
+  cores.map(flags.chunks(512).list(), batch => batch.map(flag => @flag_entry(flag))).flatten()
 }
 
 fn Report.flag_entry(self, flag: Flag) -> Text {
