@@ -37,7 +37,7 @@ first line of a paragraph.
 The exit code is 0 for a list, 1 for a mistake in the titles, 2 for a bad command line or an
 unreadable file, and 3 if the list couldn't be written (141 for a closed pipe).
 
-A million sections (1.1 GB) took about 4 seconds and 2 GB of memory on four cores.
+A million sections (1.2 GB) took about 10 seconds and 3.5 GB of memory on four cores.
 
 ## A title's file
 
