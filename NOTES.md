@@ -1,11 +1,11 @@
 # Notes
 
 ## Open questions
-- **Should a title that's given only in the middle of a list or a range cover it?** For now these
-  are checked by hand, in title 7: "§ 100 through 12 § 105", "section 100 of title 12 through 105"
-  and "section 100 of title 12 and 101". So is "§ 101 of this title, 30 days", which reads alike.
-- **Should "section 100 of title 12, section 101 of title 7" be followed?** "12," stands straight
-  before the second citation, which makes its title doubtful, so for now it's checked by hand.
+- **Should "42 U.S.C., § 1983" be passed over?** With a comma or a bracket after the name, the sign
+  may start a citation of this code, as in "Despite title 42 U.S.C., § 101 applies". So for now it
+  raises no flag, but is checked by hand.
+- **Should "section 101 of title 12, United States Code" be passed over?** The comma keeps the name
+  from being straight after the title, so for now it's read as 12 § 101.
 
 ## Rules that must always hold
 1. Every section that incorporates a lapsing section is flagged or listed to check by hand, wherever
@@ -22,7 +22,9 @@
    spaced, or when it follows a carriage return in its line.
 8. A range that's followed raises exactly the flags that citing each section in it would.
 9. A section leaves the list to check by hand only when every citation that put it there is
-   followed. A citation is followed whole or not at all.
+   followed, or is of another code that I've named. A citation is followed whole or not at all.
+10. A citation of a code that I've named never raises a flag.
+11. `--other-code` changes no section's status, and without it no citation is another code's.
 
 ## Other rules
 - A sweep looks back without limit. A section that ended years ago is still listed, and so are the
@@ -69,9 +71,21 @@
   range. A title with no sections counts.
 - A citation of a section that isn't in the files is checked by hand, even if its title wasn't
   given.
-- A citation of another body of law isn't told apart, even if that raises a false flag.
-  "12 C.F.R. § 101" is read as 12 § 101. "§ 101 of the Banking Act" is checked by hand, and still
-  flagged as the section's own title's.
+- A citation of another body of law isn't told apart unless its name is given, even if that raises a
+  false flag. "12 C.F.R. § 101" is then read as 12 § 101. "§ 101 of the Banking Act" is checked by
+  hand, and still flagged as the section's own title's.
+- Another code's title is another title, even if it has the number of the section's own.
+- The words that are checked by hand before a number, other than "title" and "tit", count as a word
+  for a sign after another code's name. "Between" or "chapter" before its title makes no difference.
+- Another code's name may be joined to its title, as in "12U.S.C.", unless the two make a title in
+  the files, as "2A" may.
+- Where no section follows it, as in "of title 12 U.S.C.", a name isn't whole if a capitalized word
+  comes next. If the name ends with a period, that word has to end with one too, as "App." does.
+- A range that ends in another code and starts in this one, as "§ 100 to 12 U.S.C. § 105" does, is
+  checked by hand.
+- Another code's citation raises no flag, but is checked by hand, if its title is the number that
+  ends the citation before, as in "§ 12 U.S.C. § 101". So is one that gives the name last and has
+  titles that disagree, as in "sections 100 of this title and 5 of title 42 U.S.C."
 - A control character in a file's name is shown as U+FFFD in a place, as it is in a heading.
 - The letters in a number are compared exactly, so § 45a and § 45A are different sections.
 - A repeal takes effect on its repealer's enactment, and can't be called off. One that's dated

@@ -95,6 +95,11 @@ checked by hand:
 - One that names a section that isn't in the files given, as `in 2020 § 101` and `§ 101-105` may.
 - A range that runs backward, is open-ended (`§ 101 et seq.`) or follows `between`.
 - Titles that disagree: `12 § 101 of title 7`, or `12 § 100 to 7 § 105`.
+- A title that's given only in the middle of a list, as in `section 100 of title 12 and 101` and
+  `§ 101 of this title, 30 days`. The same goes for a range, as in `§ 100 through 12 § 105` and
+  `section 100 of title 12 through 105`, unless that title is the section's own.
+- A citation straight after a title and a comma, as the second is in
+  `section 100 of title 12, section 101 of title 7`.
 - A plural that names just one section, or `§§ 10-15` if there are a § 10, a § 15 and a § 10-15.
 - A title that may be misread: `12 Del. C. § 101`, `§ 12 AND § 101`, `chapter 5 § 101` or
   `5 section 101`, and `12, § 101` if title 12 is in the files.
