@@ -3,23 +3,28 @@ part proofs/following
 
 import ./citation { Citation, order_of }
 import ./code { Code }
-import ./references { Item, Phrase, is_mark, may_be_retitled, phrases_in, retitled_signs }
+import ./references { CodeName, Item, Phrase, is_mark, may_be_retitled, phrases_in, retitled_signs }
 import ./rules { sections_of }
 import ./spans { Span }
 
 pub data Reading {
   spans: List<Span> = [],
-  retitled: Set<Int> = Set(),  // the signs that would cite another title if they stood alone
-  is_doubtful: Bool = false,   // whether any citation isn't followed
+  // the signs that would cite another title or code if they stood alone
+  retitled: Set<Int> = Set(),
+  is_doubtful: Bool = false,  // whether any citation is neither followed nor passed over
 }
 
-pub fn follow(code: Code, paragraph: Str, own_title: Str) -> Reading {
-  spec all = phrases_in(paragraph, own_title, code.title_numbers)
-  claim result.is_doubtful == any at in 0..all.size { not is_followed(code, all, at, own_title) }
+pub fn follow(code: Code, paragraph: Str, own_title: Str, other_codes: [CodeName]) -> Reading {
+  spec all = phrases_in(paragraph, own_title, code.title_numbers, other_codes)
+  claim result.is_doubtful == any at in 0..all.size { not is_settled(code, all, at, own_title) }
 
-  // A paragraph is off the list to check by hand only if each citation in it is followed.
+  // A paragraph is off the list to check by hand only if each citation in it is followed, or is
+  // another code's.
   claim result.is_doubtful or every mark in 0..paragraph.size {
-    if is_mark(paragraph, mark) { has_followed_mark(code, all, all.size, own_title, mark) }
+    if is_mark(paragraph, mark) {
+      has_followed_mark(code, all, all.size, own_title, mark)
+        or any phrase in all { is_passed_over(phrase) and phrase.marks.has(mark) }
+    }
   }
 
   // All that a followed citation names is cited, and nothing that another one names is.
@@ -28,19 +33,20 @@ pub fn follow(code: Code, paragraph: Str, own_title: Str) -> Reading {
   }
 
   claim every sign in result.retitled {
-    may_be_retitled(paragraph, sign) and has_followed_mark(code, all, all.size, own_title, sign)
+    (may_be_retitled(paragraph, sign) and has_followed_mark(code, all, all.size, own_title, sign))
+      or any phrase in all { is_passed_over(phrase) and phrase.marks.has(sign) }
   }
 
-  phrases = phrases_in(paragraph, own_title, code.title_numbers)
+  phrases = phrases_in(paragraph, own_title, code.title_numbers, other_codes)
   last_of_another = phrases.find_last_where(phrase => phrase.is_of_another_title)
   var reading = Reading {}, has_cited_another = false
   for at, phrase in phrases {
     invariant has_cited_another == any earlier in phrases[..at] {
-      any title in earlier.titles { title != own_title }
+      earlier.is_of_other_code or any title in earlier.titles { title != own_title }
     }
 
     invariant reading.is_doubtful
-      == any done in 0..at { not is_followed(code, all, done, own_title) }
+      == any done in 0..at { not is_settled(code, all, done, own_title) }
     invariant every span: Span {
       reading.spans.has(span) == has_followed_span(code, all, at, own_title, span)
     }
@@ -48,7 +54,9 @@ pub fn follow(code: Code, paragraph: Str, own_title: Str) -> Reading {
     is_near_another = has_cited_another or (last_of_another is some(last) and at < last)
     has_clear_title = not phrase.titles.is_empty() or not is_near_another
     prove has_clear_title == not may_mean_another_title(all, at, own_title)
-    if has_clear_title and spans_of(code, phrase, own_title) is some(spans) {
+    if is_passed_over(phrase) {
+      reading.retitled.extend(phrase.marks)
+    } else if has_clear_title and spans_of(code, phrase, own_title) is some(spans) {
       reading.retitled.extend(
         retitled_signs(paragraph, own_title, phrase.marks, title_of(phrase, own_title))
       )
@@ -57,21 +65,30 @@ pub fn follow(code: Code, paragraph: Str, own_title: Str) -> Reading {
       reading.is_doubtful = true
     }
 
-    if phrase.titles.any(title => title != own_title) { has_cited_another = true }
+    if phrase.is_of_other_code or phrase.titles.any(title => title != own_title) {
+      has_cited_another = true
+    }
   }
 
   reading
 }
 
+fn is_passed_over(phrase: Phrase) -> Bool { phrase.is_of_other_code }
+
+spec fn is_settled(code: Code, phrases: [Phrase], at: Int, own_title: Str) -> Bool {
+  is_passed_over(phrases[at]) or is_followed(code, phrases, at, own_title)
+}
+
 spec fn is_followed(code: Code, phrases: [Phrase], at: Int, own_title: Str) -> Bool {
-  not may_mean_another_title(phrases, at, own_title)
+  not phrases[at].is_of_other_code
+    and not may_mean_another_title(phrases, at, own_title)
     and spans_of(code, phrases[at], own_title) is not none
 }
 
 // The § 101 may be title 12's in "12 § 100 and § 101", and in "§ 101 or § 100 of title 12".
 spec fn may_mean_another_title(phrases: [Phrase], at: Int, own_title: Str) -> Bool {
   follows_another = any earlier in phrases[..at] {
-    any title in earlier.titles { title != own_title }
+    earlier.is_of_other_code or any title in earlier.titles { title != own_title }
   }
 
   precedes_another = any later in phrases[at + 1..] { later.is_of_another_title }

@@ -1,6 +1,7 @@
 // What a text in title 7 is flagged for when every section has lapsed, and whether it's left to be
 // checked by hand.
 import ./helpers { year }
+import ./references { CodeName }
 import ./sweep { sweep }
 import ./title { parse_title }
 
@@ -17,10 +18,10 @@ fn title_text(title: Str) -> Text {
 }
 
 // Each section is written as in "12:101", and a "?" at the end stands for checking by hand.
-fn outcome(text: Str) -> Text {
+pub fn outcome(text: Str, other_codes: [CodeName] = []) -> Text {
   citing = "section: 2000\nenacted: 2000-01-01\n  {text}"
   code = Code.link([parse_title(title_text("7") + citing), parse_title(title_text("12"))])
-  findings = sweep(code, year(2020))
+  findings = sweep(code, year(2020), other_codes: other_codes)
   var words = findings.flags
     .flat_map(flag => flag.cites.keys().map(cite => cite.cited))
     .sorted_by(cited => cited.sort_key())
@@ -133,11 +134,11 @@ test "a citation in brackets is read for itself" {
   expect outcome("section 101 (as in section 5) of title 12") == "12:101 ?"
 }
 
-fn each_plural() -> Text {
+pub fn each_plural() -> Text {
   each("§§ ", "§§", "sections ", "SECTIONS ", "Secs. ", "secs.", "ss. ")
 }
 
-fn each_list_joiner() -> Text {
+pub fn each_list_joiner() -> Text {
   each(", ", ",", "; ", " and ", " AND ", ", or ", " OR ", " and/or ", " Nor ", " & ", "/")
 }
 
@@ -200,7 +201,7 @@ test "a plural that names just one section is checked by hand" {
 
 expect outcome(each("§§§ 100, 101", "between sections 100 and 101", "secs 100 and 101")) == "?"
 
-fn each_range_joiner() -> Text {
+pub fn each_range_joiner() -> Text {
   words = each(
     "through",
     "thru",
@@ -213,7 +214,7 @@ fn each_range_joiner() -> Text {
   each(" {words} ", ", {words} ", " {words.upper_ascii()} ")
 }
 
-fn each_dash() -> Text {
+pub fn each_dash() -> Text {
   each(" - ", "- ", "–", "—", "\u{2010}", "\u{2011}", "\u{2012}", "\u{2212}")
 }
 

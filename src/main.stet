@@ -1,24 +1,28 @@
-// sunset-sweep --before DATE TITLE...
+// sunset-sweep --before DATE [--other-code NAME]... TITLE...
 import cli
 import cores
 import io
 import system
 import time { Date }
 import ./code { Code }
+import ./references { CodeName }
 import ./report { review_list }
 import ./sweep { sweep }
 import ./title { Title, parse_title }
 
 // Lists the sections that lapse before a date, and the sections that cite them.
 data Options {
-  before: Cutoff,  // list what lapses before this date, such as 2028-01-01
-  titles: Files,   // a file for each title of the code
+  before: Cutoff,               // list what lapses before this date, such as 2028-01-01
+  other_codes: List<CodeName>,  // pass over citations of this code, such as U.S.C.
+  titles: Files,                // a file for each title of the code
 }
 
 type Cutoff = Date where it.plus_days(-1) is not none, "has no day before it"
 type Files = List<cli.File> where it.size > 0
 
-Options is cli.Cli { before as "--before DATE", titles as "TITLE" }
+Options is cli.Cli {
+  before as "--before DATE", other_codes as "--other-code NAME", titles as "TITLE"
+}
 
 const bad_code: u8 = 1
 const unreadable: u8 = 2
@@ -102,7 +106,7 @@ fn main() -> u8 {
   claim before io.with_stdout(_) { read_code returned _ and sweep returned _ }
   claim before review_list(listed, findings, day) {
     (any read_code(_) returned whole { identical(whole, listed) })
-      and any sweep(swept, swept_day, _) returned found {
+      and any sweep(swept, swept_day, _, _) returned found {
         identical(swept, listed) and swept_day == day and identical(found, findings)
       }
   }
@@ -122,7 +126,7 @@ fn main() -> u8 {
     return worst
   }
 
-  findings = sweep(code, last_day) catch _ {
+  findings = sweep(code, last_day, other_codes: options.other_codes) catch _ {
     return complain(bad_code, "too many sections lapse to search for them all at once")
   }
 

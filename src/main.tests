@@ -93,9 +93,10 @@ const title_12 = "title: 12\n"
 const title_7 = "title: 7\n" + section("100 Scope") + section("101 Rates")
 
 // Sweeps files that are named for their titles.
-fn run_on(titles: [(Int, Text)]) -> CommandResult {
+fn run_on(titles: [(Int, Text)], options: Str = "") -> CommandResult {
   for (number, text) in titles { write_file("{number}.txt", text) }
-  run_command("--before 2028-01-01 {titles.map(((number, _)) => "{number}.txt").join(" ")}")
+  files = titles.map(((number, _)) => "{number}.txt").join(" ")
+  run_command("--before 2028-01-01 {options} {files}")
 }
 
 // The outcome when one section lapses, and the others that are listed are in force. Each one
@@ -590,6 +591,99 @@ test "a range doesn't flag a section for itself or for what it repeals" with sce
     """
   scenarios.run(main, autostart: false, () => {
     expect run_on([(12, in_12), (30, in_30)]) == CommandResult { stdout }
+  })
+}
+
+// Sweeps title 12, and a title 7 whose sections are numbered from 10. Each has a heading and a
+// text.
+fn run_citing(options: Str, sections: [(Str, Str)]) -> CommandResult {
+  var in_7 = "title: 7\n"
+  for at, (heading, text) in sections {
+    in_7.add("\nsection: {10 + at} {heading}\nenacted: 2010-01-01\n  {text}\n")
+  }
+
+  in_12 =
+    "title: 12\n" + section("100 Definitions") + lapsing("101 Grants") + section("105 Reports")
+  run_on([(7, in_7), (12, in_12)], options)
+}
+
+test "a citation of another code raises no flag, and one of this code still does" with scenarios {
+  scenarios.run(main, autostart: false, () => {
+    outcome = run_citing("--other-code U.S.C.", [
+      ("Federal grants", "A grant under 12 U.S.C. § 101 is exempt."),
+      ("State grants", "A grant under 12 § 101 is exempt."),
+    ])
+    expect outcome == listing([], flagged: [("7 § 11 State grants", "7.txt:9")])
+  })
+}
+
+test "another code's lists, ranges and words are passed over only if it's named" with scenarios {
+  sections = [
+    ("Medicaid", "Aid is paid under 42 U.S.C. 1396 et seq."),
+    ("Banks", "A bank shall obey 12 U.S.C. §§ 100 through 105."),
+    ("Lenders", "A lender is defined in 12 U.S.C. § 100(a), 101, or 999."),
+    ("Audits", "An audit follows 12 U.S.C. sec. 101."),
+  ]
+  scenarios.run(main, autostart: false, () => {
+    expect run_citing("--other-code U.S.C.", sections) == listing([])
+    expect run_citing("", sections)
+      == listing(
+        [
+          ("7 § 10 Medicaid", "7.txt:5"),
+          ("7 § 12 Lenders", "7.txt:13"),
+          ("7 § 13 Audits", "7.txt:17"),
+        ],
+        flagged: [("7 § 11 Banks", "7.txt:9")],
+      )
+  })
+}
+
+test "several codes may be named, and one that isn't is read as ever" with scenarios {
+  scenarios.run(main, autostart: false, () => {
+    outcome = run_citing("--other-code C.F.R. --other-code 'Fed. Reg.'", [
+      ("Rules", "The rules in 12 C.F.R. 101 apply."),
+      ("Notice", "Notice was given at 85 Fed. Reg. 1234."),
+      ("Grants", "A grant under 12 U.S.C. § 101 is exempt."),
+      ("Acts", "The act is printed at 124 Stat. 119."),
+    ])
+    expect outcome
+      == listing([("7 § 13 Acts", "7.txt:17")], flagged: [("7 § 12 Grants", "7.txt:13")])
+  })
+}
+
+test "a name matches whole and letter for letter, however it's spaced" with scenarios {
+  scenarios.run(main, autostart: false, () => {
+    outcome = run_citing("--other-code U.S.C.", [
+      ("Spaced", "A grant under 12 U. S.\n  C. § 101 is exempt."),
+      ("Annotated", "A grant under 12 U.S.C.A. § 101 is exempt."),
+      ("Bare", "A grant under 12 USC § 101 is exempt."),
+    ])
+    expect outcome
+      == listing([], flagged: [("7 § 11 Annotated", "7.txt:10"), ("7 § 12 Bare", "7.txt:14")])
+  })
+}
+
+test "a paragraph that cites only another code isn't among a section's places" with scenarios {
+  paragraphs = [
+    "A grant under 12 U.S.C. § 101 is exempt.",
+    "So is one under section 101 of title 12.",
+    "So is aid under 42 U.S.C. § 1396a(a)(10).",
+    "So is a loan under section 5 of the Banking Act.",
+  ]
+  scenarios.run(main, autostart: false, () => {
+    expect run_citing("--other-code U.S.C.", [("Grants", paragraphs.join("\n\n  "))])
+      == listing([("7 § 10 Grants", "7.txt:11")], flagged: [("7 § 10 Grants", "7.txt:7")])
+  })
+}
+
+test "a name starts with a capital, and has only letters, periods and spaces" with scenarios {
+  name = each("12 U.S.C.", "", " U.S.C.", "u.s.c.", ".", "F.2d", "Gov’t", "É.U.", "A&B", "U.\tS.")
+  scenarios.run(main, autostart: false, () => {
+    outcome = run_citing("--other-code C.F.R. --other-code '{name}'", [
+      ("Grants", "A grant under 12 U.S.C. § 101 is exempt."),
+    ])
+    expect outcome.exit_code == 2 and outcome.stdout == ""
+    expect outcome.stderr.contains("--other-code")
   })
 }
 

@@ -31,16 +31,19 @@ type Sign =
 type Prefix { start: Int, end: Int, form: PrefixForm }
 
 type PrefixForm =
-  | plain  // as in "12 §" or "12 U.S.C. §"
-  | named  // as in "12 Del. C. §"
-  | comma  // as in "12, §"
+  | plain       // as in "12 §" or "12 U.S.C. §"
+  | named       // as in "12 Del. C. §"
+  | comma       // as in "12, §"
+  | other_code  // as in "12 U.S.C. §", if that's named as another code
+
+fn Opening.is_of_other_code(self) -> Bool { @prefix?.form is some(:other_code) }
 
 // Whether there's a section sign here, or the number of a citation that has none.
 pub spec fn is_mark(paragraph: Str, at: Int) -> Bool {
   appears_at(paragraph, "§", at) or is_cited_without_sign_at(paragraph, at)
 }
 
-fn marks_in(paragraph: Str) -> List<Int> {
+fn marks_in(paragraph: Str, titles: Set<TitleNumber>, other_codes: [CodeName]) -> List<Int> {
   claim every at in 0..paragraph.size {
     if is_mark(paragraph, at) { result.has(at) }
   }
@@ -53,23 +56,38 @@ fn marks_in(paragraph: Str) -> List<Int> {
       }
     }
 
-    if is_cited_without_sign_at(paragraph, from + offset) { marks.push(from + offset) }
-    from += offset + 1
+    number = from + offset
+    if is_cited_without_sign_at(paragraph, number)
+        or is_other_codes_number_at(paragraph, number, titles, other_codes) {
+      marks.push(number)
+    }
+
+    from = number + 1
   }
 
   marks.sort()
   marks
 }
 
-fn opening_at(paragraph: Str, mark: Int, titles: Set<TitleNumber>) -> Opening {
+fn opening_at(
+  paragraph: Str,
+  mark: Int,
+  titles: Set<TitleNumber>,
+  other_codes: [CodeName],
+) -> Opening {
   claim result.mark == mark
 
   before = paragraph[..mark].trim_end()
+  other_title = other_title_ending(before, titles, other_codes)
   after_sign = paragraph[mark..].strip_prefix("§") else {
-    word = citing_word_ending(before) else ""
+    word = if other_title is none { citing_word_ending(before) else "" } else { "" }
     start = if word.is_empty() { mark } else { before.size - word.size }
-    prefix = prefix_ending(paragraph[..start].trim_end(), titles)
-    return Opening { mark, start, number: mark, sign: sign_ending(before, word), prefix }
+    sign = sign_ending(before, word)
+    before_word = paragraph[..start].trim_end()
+    prefix = other_title
+      else other_title_before_word(before_word, sign, titles, other_codes)
+      else prefix_ending(before_word, titles)
+    return Opening { mark, start, number: mark, sign, prefix }
   }
 
   is_plural = after_sign.starts_with(" §")
@@ -78,7 +96,7 @@ fn opening_at(paragraph: Str, mark: Int, titles: Set<TitleNumber>) -> Opening {
     start: mark,
     number: paragraph.size - after_sign.trim_prefix(" §").trim_start().size,
     sign: if before.ends_with("§") { :loose } else if is_plural { :plural } else { :single },
-    prefix: prefix_ending(before, titles),
+    prefix: other_title else prefix_ending(before, titles),
   }
 }
 
@@ -112,14 +130,16 @@ fn prefix_of(text: Str, form: PrefixForm) -> Prefix? {
 }
 
 fn is_cited_without_sign_at(paragraph: Str, at: Int) -> Bool {
-  if at == 0 or not first_digits.has(paragraph[at]) or letters_and_digits.has(paragraph[at - 1]) {
-    return false
-  }
+  if not is_number_start(paragraph, at) { return false }
 
   before = paragraph[..at].trim_end()
   citing_word_ending(before) is not none
     or ends_with_title_and_initials(before)
     or ends_with_title_and_short_name(before)
+}
+
+fn is_number_start(paragraph: Str, at: Int) -> Bool {
+  at > 0 and first_digits.has(paragraph[at]) and not letters_and_digits.has(paragraph[at - 1])
 }
 
 fn ends_with_title_and_initials(text: Str) -> Bool {

@@ -8,6 +8,7 @@ pub data Phrase {
   is_plural: Bool = false,
   is_of_another_title: Bool = false,  // whether it says "of title", and not of its section's own
   is_doubtful: Bool = false,
+  is_of_other_code: Bool = false,  // such a phrase is doubtful too, so that it's never followed
 }
 
 // A section's number, or those at the ends of a range.
@@ -28,7 +29,12 @@ type Role = section | listed | title
 type Next = of(start: Int) | listed(start: Int) | range_end(start: Int) | unclear
 
 // The paragraph has to be evenly spaced, as a section's are.
-pub fn phrases_in(paragraph: Str, own_title: Str, titles: Set<TitleNumber>) -> List<Phrase> {
+pub fn phrases_in(
+  paragraph: Str,
+  own_title: Str,
+  titles: Set<TitleNumber>,
+  other_codes: [CodeName] = [],
+) -> List<Phrase> {
   from paragraph, own_title
 
   // No place in the paragraph is passed over.
@@ -38,7 +44,8 @@ pub fn phrases_in(paragraph: Str, own_title: Str, titles: Set<TitleNumber>) -> L
     }
   }
 
-  openings = marks_in(paragraph).map(mark => opening_at(paragraph, mark, titles))
+  openings = marks_in(paragraph, titles, other_codes)
+    .map(mark => opening_at(paragraph, mark, titles, other_codes))
   var reader = PhraseReader { paragraph, own_title, openings }
   var phrases = List<Phrase>(), taken = Set<Int>()
   for done, opening in openings {
@@ -47,7 +54,7 @@ pub fn phrases_in(paragraph: Str, own_title: Str, titles: Set<TitleNumber>) -> L
       any phrase in phrases { phrase.marks.has(mark) }
     }
 
-    if taken.has(opening.mark) { continue }
+    if taken.has(opening.mark) and not opening.is_of_other_code() { continue }
 
     phrase = reader.read(opening)
     taken.extend(phrase.marks)
@@ -71,7 +78,12 @@ spec fn heeds(phrase: Phrase, paragraph: Str, opening: Opening) -> Bool {
 fn PhraseReader.read(edit self, opening: Opening) -> Phrase {
   claim result.marks.has(opening.mark) and heeds(result, @paragraph, opening)
 
-  var phrase = Phrase { marks: marks_of(opening), is_plural: opening.sign is :plural }
+  var phrase = Phrase {
+    marks: marks_of(opening),
+    is_plural: opening.sign is :plural,
+    is_of_other_code: opening.is_of_other_code(),
+  }
+
   before = @paragraph[..opening.start].trim_end()
   if opening.sign is :title {
     title = @number_at(opening.number)
@@ -142,9 +154,12 @@ fn PhraseReader.next_after(self, joint: Joint, is_after_title: Bool) -> Next? {
     return :of(@offset_of(named))
   }
 
-  has_opening = @opening_from(joint.end) is not none
+  opening = @opening_from(joint.end)
+  has_opening = opening is not none
   has_number = not has_opening and starts_with_number(rest)
   match joint.kind {
+    // Another code's citation is always a phrase of its own.
+    :range | :dash | :broken_range if opening is some(next) and next.is_of_other_code() => :unclear
     :bare if has_number and not is_after_title => :unclear
     :list if has_number => :listed(joint.end)
     :range | :dash | :broken_range if has_number or has_opening => :range_end(joint.end)
@@ -190,7 +205,7 @@ fn PhraseReader.read_prefix(self, edit phrase: Phrase, opening: Opening) {
 
   prefix = opening.prefix else return
   role = @number_ends.get(prefix.end)
-  if prefix.form is not :plain and role is some(:section) { return }
+  if prefix.form is :named | :comma and role is some(:section) { return }
 
   phrase.titles.push(@paragraph[prefix.start..prefix.end])
   before_sign = @paragraph[..opening.start].trim_end()

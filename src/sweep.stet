@@ -7,7 +7,7 @@ import ./citation { Citation }
 import ./code { Code }
 import ./flags { Board, Cite, Find, Flag, Flags, flag, is_flagged, raised_flags }
 import ./following { Reading, follow }
-import ./references { Finder, is_cited }
+import ./references { CodeName, Finder, is_cited }
 import ./rules { has_lapsed, sections_of }
 import ./spans { Index, holds }
 import ./title { Paragraph, Section }
@@ -25,7 +25,12 @@ data Scan { finds: List<Find>, doubts: List<Doubt> }
 
 // Titles and sections differ greatly in length, so a worker takes a batch of paragraphs at a time.
 // Several workers may then have parts of one section.
-pub fn sweep(code: Code, last_day: Date, batch_size: Size = 512) -> Findings {
+pub fn sweep(
+  code: Code,
+  last_day: Date,
+  batch_size: Size = 512,
+  other_codes: [CodeName] = [],
+) -> Findings {
   spec all = sections_of(code.titles)
   require batch_size > 0
 
@@ -36,7 +41,7 @@ pub fn sweep(code: Code, last_day: Date, batch_size: Size = 512) -> Findings {
   }
 
   claim if succeeds {
-    every section in all { has_doubts(result.doubts, code, section) }
+    every section in all { has_doubts(result.doubts, code, other_codes, section) }
   }
 
   // Each section that relies on a lapsed one is flagged for it at each such place, and has only the
@@ -46,7 +51,7 @@ pub fn sweep(code: Code, last_day: Date, batch_size: Size = 512) -> Findings {
     every section in all {
       every lapsed in all {
         if has_lapsed(all, lapsed, last_day) {
-          has_flags(result.flags, code, section, lapsed.citation)
+          has_flags(result.flags, code, other_codes, section, lapsed.citation)
         }
       }
     }
@@ -55,7 +60,7 @@ pub fn sweep(code: Code, last_day: Date, batch_size: Size = 512) -> Findings {
   lapsed = all_lapsed(code, last_day)
   finder = Finder.new(lapsed)
   index = Index.new(lapsed)
-  (flags, doubts) = scan_all(code, finder, index, batch_size)
+  (flags, doubts) = scan_all(code, other_codes, finder, index, batch_size)
   Findings {
     lapsed: index.in_order(),
     flags,
@@ -63,21 +68,33 @@ pub fn sweep(code: Code, last_day: Date, batch_size: Size = 512) -> Findings {
   }
 }
 
-spec fn has_flags(flags: [Flag], code: Code, section: Section, cited: Citation) -> Bool {
+spec fn has_flags(
+  flags: [Flag],
+  code: Code,
+  other_codes: [CodeName],
+  section: Section,
+  cited: Citation,
+) -> Bool {
   opaque
 
   every paragraph in section.paragraphs {
-    if relies_in(code, section, paragraph.text, cited) {
+    if relies_in(code, other_codes, section, paragraph.text, cited) {
       is_flagged(flags, section.citation, Cite { cited, line: paragraph.line })
     }
   }
 }
 
 // A section relies on each other one that its text cites, unless it repeals that one.
-spec fn relies_in(code: Code, section: Section, paragraph: Str, cited: Citation) -> Bool {
+spec fn relies_in(
+  code: Code,
+  other_codes: [CodeName],
+  section: Section,
+  paragraph: Str,
+  cited: Citation,
+) -> Bool {
   opaque
 
-  relies_by(follow(code, paragraph, section.citation.title), section, paragraph, cited)
+  relies_by(follow(code, paragraph, section.citation.title, other_codes), section, paragraph, cited)
 }
 
 spec fn relies_by(reading: Reading, section: Section, paragraph: Str, cited: Citation) -> Bool {
@@ -89,18 +106,23 @@ spec fn relies_by(reading: Reading, section: Section, paragraph: Str, cited: Cit
       or is_cited(paragraph, section.citation.title, reading.retitled, cited))
 }
 
-spec fn has_doubts(doubts: [Doubt], code: Code, section: Section) -> Bool {
+spec fn has_doubts(doubts: [Doubt], code: Code, other_codes: [CodeName], section: Section) -> Bool {
   every paragraph in section.paragraphs {
-    if needs_checking(code, section, paragraph.text) {
+    if needs_checking(code, other_codes, section, paragraph.text) {
       doubts.has(Doubt { section: section.citation, line: paragraph.line })
     }
   }
 }
 
-spec fn needs_checking(code: Code, section: Section, paragraph: Str) -> Bool {
+spec fn needs_checking(
+  code: Code,
+  other_codes: [CodeName],
+  section: Section,
+  paragraph: Str,
+) -> Bool {
   opaque
 
-  follow(code, paragraph, section.citation.title).is_doubtful
+  follow(code, paragraph, section.citation.title, other_codes).is_doubtful
 }
 
 fn all_lapsed(code: Code, day: Date) -> List<Citation> {
@@ -127,6 +149,7 @@ fn lapsed_in(code: Code, sections: [Section], day: Date) -> List<Citation> {
 
 fn scan_all(
   code: Code,
+  other_codes: [CodeName],
   finder: Finder,
   index: Index,
   batch_size: Size,
@@ -135,26 +158,29 @@ fn scan_all(
   proved require index.sections == finder.wanted
   claim result.0.all_distinct(raised => raised.section)
   claim every section in sections_of(code.titles) {
-    every cited in finder.wanted { has_flags(result.0, code, section, cited) }
+    every cited in finder.wanted { has_flags(result.0, code, other_codes, section, cited) }
   }
 
-  claim every section in sections_of(code.titles) { has_doubts(result.1, code, section) }
+  claim every section in sections_of(code.titles) {
+    has_doubts(result.1, code, other_codes, section)
+  }
 
   passages = passages_of(code)
   batches = passages.chunks(batch_size).list()
   with Flags = Board.new() {
-    scans = cores.map(batches, batch => scan(code, finder, index, batch))
+    scans = cores.map(batches, batch => scan(code, other_codes, finder, index, batch))
     found = scans.map(each => each.finds)
     doubts = scans.flat_map(each => each.doubts)
     spec finds = found.flat_map(each => each)
     prove every at, batch in batches {
       every passage in batch {
-        covers(found[at], code, finder, passage) and notes(scans[at].doubts, code, passage)
+        covers(found[at], code, other_codes, finder, passage)
+          and notes(scans[at].doubts, code, other_codes, passage)
       }
     }
 
     prove every batch in batches {
-      every passage in batch { covers(finds, code, finder, passage) }
+      every passage in batch { covers(finds, code, other_codes, finder, passage) }
     }
 
     prove every each in scans {
@@ -162,16 +188,16 @@ fn scan_all(
     }
 
     prove every batch in batches {
-      every passage in batch { notes(doubts, code, passage) }
+      every passage in batch { notes(doubts, code, other_codes, passage) }
     }
 
-    prove every passage in passages { covers(finds, code, finder, passage) }
-    prove every passage in passages { notes(doubts, code, passage) }
+    prove every passage in passages { covers(finds, code, other_codes, finder, passage) }
+    prove every passage in passages { notes(doubts, code, other_codes, passage) }
     flags = raised_flags(found)
     prove every section in sections_of(code.titles) {
-      every cited in finder.wanted { has_flags(flags, code, section, cited) }
+      every cited in finder.wanted { has_flags(flags, code, other_codes, section, cited) }
     } by {
-      covered_is_flagged(flags, finds, passages, code, finder, section, cited)
+      covered_is_flagged(flags, finds, passages, code, other_codes, finder, section, cited)
     }
 
     (flags, doubts)
@@ -196,18 +222,24 @@ fn passages_of(code: Code) -> List<Passage> {
 }
 
 // Flags what it finds, and also returns that, for the board to be checked against.
-fn scan(code: Code, finder: Finder, index: Index, batch: [Passage]) -> Scan {
+fn scan(
+  code: Code,
+  other_codes: [CodeName],
+  finder: Finder,
+  index: Index,
+  batch: [Passage],
+) -> Scan {
   proved require index.sections == finder.wanted
-  claim every passage in batch { covers(result.finds, code, finder, passage) }
-  claim every passage in batch { notes(result.doubts, code, passage) }
+  claim every passage in batch { covers(result.finds, code, other_codes, finder, passage) }
+  claim every passage in batch { notes(result.doubts, code, other_codes, passage) }
 
   var finds = List<Find>(), doubts = List<Doubt>()
   for at, passage in batch {
-    invariant every done in batch[..at] { covers(finds, code, finder, done) }
-    invariant every done in batch[..at] { notes(doubts, code, done) }
+    invariant every done in batch[..at] { covers(finds, code, other_codes, finder, done) }
+    invariant every done in batch[..at] { notes(doubts, code, other_codes, done) }
 
     (section, line) = (passage.section.citation, passage.paragraph.line)
-    reading = follow(code, passage.paragraph.text, section.title)
+    reading = follow(code, passage.paragraph.text, section.title, other_codes)
     cites = relied_on(finder, index, passage, reading).map(cited => Cite { cited, line })
     if not cites.is_empty() {
       flag(section, cites)

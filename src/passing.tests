@@ -1,0 +1,90 @@
+// What's passed over as another code's, and what isn't, in a code whose sections have all lapsed.
+import ./following { each_dash, each_list_joiner, each_plural, each_range_joiner, outcome }
+import ./references { CodeName }
+
+const names: List<CodeName> = ["U.S.C.", "Fed. Reg.", "CFR", "Laws of the Nation"]
+
+fn named(text: Str) -> Text { outcome(text, names) }
+
+test "a citation is passed over with a sign, a word for one or neither" {
+  sign =
+    each("", "§ ", "section ", "Sec.", "s. ", "sec ", "subsection ", "Sub-section ", each_plural())
+  expect named("under {each("12", "7", "42")} {each(names)} {sign}{each("101", "9999(a)")}.") == ""
+}
+
+test "a whole list or range is passed over" {
+  joiner = each(each_list_joiner(), each_range_joiner(), each_dash())
+  expect named("12 {each("U.S.C. §", "U.S.C. sections", "Laws of the Nation")} 100{joiner}105")
+    == ""
+}
+
+test "a range is passed over if its second end repeats the sign, the title or the name" {
+  joiner = each(" through ", " TO ", " Up To ", "–", "–2 through ", " through (and including) ")
+  second = each("§", "section", "12 §", "12 U.S.C. §", "12 U.S.C.", "15 Laws of the Nation")
+  expect named("12 {each("U.S.C. §", "Laws of the Nation")} 100{joiner}{second} 105") == ""
+}
+
+test "what would put a citation of this code in doubt makes no difference" {
+  rest = each(
+    " et seq.",
+    " and following",
+    " to 99",
+    " to 101 to 105",
+    "-105",
+    " 105",
+    " (as in (a)) and 101",
+    " of the Banking Act",
+    " of title 7",
+    " of this title",
+  )
+  expect named("{each("", "between ", "chapter ")}12 U.S.C. § 100{rest}") == ""
+}
+
+test "spaces count neither in the name nor in the text" {
+  name = each("Fed. Reg.", "Fed.Reg.", "F e d .  R e g . ")
+  written = each("Fed. Reg.", "Fed.Reg.", "Fed.\n  Reg.", "Fed .\u{a0}R eg.")
+  expect outcome("12{each("", " ")}{written}{each("", " ")}{each("", "§")}101", [name]) == ""
+}
+
+test "a name that wasn't given is read as it is without the option" {
+  name = each(
+    "USC",
+    "U.S.C",
+    "U.S.C.A.",
+    "U. S. C. A.",
+    "U.S.C. App.",
+    "A.U.S.C.",
+    "u.s.c.",
+    "CFR.",
+    "Fed.",
+    "Reg.",
+  )
+  text = "12 {name} {each("§ ", "section ", "")}101"
+  expect named(text) == outcome(text)
+}
+
+test "a name counts only straight after a title" {
+  text = each("U.S.C. § 101", "12, U.S.C. § 101", "12 of the U.S.C. § 101", "12 U.S.C. title 5")
+  expect named(text) == outcome(text) and named(text) != ""
+}
+
+expect named("12CFR § 101") == ""
+
+test "a citation of this code beside another code's is still followed" {
+  other = "12 {each("U.S.C. § 100", "Laws of the Nation 100", "U.S.C. §§ 100, 105")}"
+  joiner = each(", ", " and ", "; ", ". See ")
+  own = each("12 § 101", "12 V.S.A. 101", "section 101 of title 12")
+  expect named(each("{other}{joiner}{own}", "12 § 101{joiner}{other}")) == "12:101"
+  expect named("§ 101 ({other})") == "7:101"
+}
+
+test "a citation with no title is checked by hand after another code's, whatever its title" {
+  other = "{each("7", "12")} U.S.C. § 100"
+  expect named("{other} and § 101") == "7:101 ?"
+  expect named("{other} and section 101") == "?"
+  expect named("{other} and section 101 of this title") == "7:101"
+}
+
+test "a range from this code to another is checked by hand, and flagged only for its first sign" {
+  expect named("{each("§", "7 §")} 100 to 7 U.S.C. § 105{each("", " through § 1010")}") == "7:100 ?"
+}
