@@ -3,7 +3,10 @@ part proofs/following
 
 import ./citation { Citation, order_of }
 import ./code { Code }
-import ./references { CodeName, Item, Phrase, is_mark, may_be_retitled, phrases_in, retitled_signs }
+import ./references {
+  CodeName, Item, Phrase, is_mark, is_passed_over, may_be_retitled, other_code_signs, phrases_in,
+  retitled_signs,
+}
 import ./rules { sections_of }
 import ./spans { Span }
 
@@ -34,7 +37,7 @@ pub fn follow(code: Code, paragraph: Str, own_title: Str, other_codes: [CodeName
 
   claim every sign in result.retitled {
     (may_be_retitled(paragraph, sign) and has_followed_mark(code, all, all.size, own_title, sign))
-      or any phrase in all { is_passed_over(phrase) and phrase.marks.has(sign) }
+      or any phrase in all { phrase.is_of_other_code() and phrase.marks.has(sign) }
   }
 
   phrases = phrases_in(paragraph, own_title, code.title_numbers, other_codes)
@@ -42,7 +45,7 @@ pub fn follow(code: Code, paragraph: Str, own_title: Str, other_codes: [CodeName
   var reading = Reading {}, has_cited_another = false
   for at, phrase in phrases {
     invariant has_cited_another == any earlier in phrases[..at] {
-      earlier.is_of_other_code or any title in earlier.titles { title != own_title }
+      earlier.is_of_other_code() or any title in earlier.titles { title != own_title }
     }
 
     invariant reading.is_doubtful
@@ -54,8 +57,9 @@ pub fn follow(code: Code, paragraph: Str, own_title: Str, other_codes: [CodeName
     is_near_another = has_cited_another or (last_of_another is some(last) and at < last)
     has_clear_title = not phrase.titles.is_empty() or not is_near_another
     prove has_clear_title == not may_mean_another_title(all, at, own_title)
-    if is_passed_over(phrase) {
-      reading.retitled.extend(phrase.marks)
+    if phrase.is_of_other_code() {
+      reading.retitled.extend(other_code_signs(paragraph, phrase, code.title_numbers))
+      if not is_passed_over(phrase) { reading.is_doubtful = true }
     } else if has_clear_title and spans_of(code, phrase, own_title) is some(spans) {
       reading.retitled.extend(
         retitled_signs(paragraph, own_title, phrase.marks, title_of(phrase, own_title))
@@ -65,7 +69,7 @@ pub fn follow(code: Code, paragraph: Str, own_title: Str, other_codes: [CodeName
       reading.is_doubtful = true
     }
 
-    if phrase.is_of_other_code or phrase.titles.any(title => title != own_title) {
+    if phrase.is_of_other_code() or phrase.titles.any(title => title != own_title) {
       has_cited_another = true
     }
   }
@@ -73,14 +77,12 @@ pub fn follow(code: Code, paragraph: Str, own_title: Str, other_codes: [CodeName
   reading
 }
 
-fn is_passed_over(phrase: Phrase) -> Bool { phrase.is_of_other_code }
-
 spec fn is_settled(code: Code, phrases: [Phrase], at: Int, own_title: Str) -> Bool {
   is_passed_over(phrases[at]) or is_followed(code, phrases, at, own_title)
 }
 
 spec fn is_followed(code: Code, phrases: [Phrase], at: Int, own_title: Str) -> Bool {
-  not phrases[at].is_of_other_code
+  not phrases[at].is_of_other_code()
     and not may_mean_another_title(phrases, at, own_title)
     and spans_of(code, phrases[at], own_title) is not none
 }
@@ -88,7 +90,7 @@ spec fn is_followed(code: Code, phrases: [Phrase], at: Int, own_title: Str) -> B
 // The § 101 may be title 12's in "12 § 100 and § 101", and in "§ 101 or § 100 of title 12".
 spec fn may_mean_another_title(phrases: [Phrase], at: Int, own_title: Str) -> Bool {
   follows_another = any earlier in phrases[..at] {
-    earlier.is_of_other_code or any title in earlier.titles { title != own_title }
+    earlier.is_of_other_code() or any title in earlier.titles { title != own_title }
   }
 
   precedes_another = any later in phrases[at + 1..] { later.is_of_another_title }

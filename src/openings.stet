@@ -35,8 +35,9 @@ type PrefixForm =
   | named       // as in "12 Del. C. §"
   | comma       // as in "12, §"
   | other_code  // as in "12 U.S.C. §", if that's named as another code
+  | set_off     // the same, with a comma or a bracket after the name
 
-fn Opening.is_of_other_code(self) -> Bool { @prefix?.form is some(:other_code) }
+fn Opening.is_of_other_code(self) -> Bool { @prefix?.form is some(:other_code | :set_off) }
 
 // Whether there's a section sign here, or the number of a citation that has none.
 pub spec fn is_mark(paragraph: Str, at: Int) -> Bool {

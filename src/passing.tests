@@ -1,6 +1,10 @@
 // What's passed over as another code's, and what isn't, in a code whose sections have all lapsed.
+import ./code { Code }
 import ./following { each_dash, each_list_joiner, each_plural, each_range_joiner, outcome }
+import ./helpers { flag_of, year }
 import ./references { CodeName }
+import ./sweep { sweep }
+import ./title { parse_title }
 
 const names: List<CodeName> = ["U.S.C.", "Fed. Reg.", "CFR", "Laws of the Nation"]
 
@@ -87,4 +91,39 @@ test "a citation with no title is checked by hand after another code's, whatever
 
 test "a range from this code to another is checked by hand, and flagged only for its first sign" {
   expect named("{each("§", "7 §")} 100 to 7 U.S.C. § 105{each("", " through § 1010")}") == "7:100 ?"
+}
+
+test "what may be this code's section after another code's and a range's word is checked by hand" {
+  start = "{each("7", "42")} {each("U.S.C. §", "Laws of the Nation")} 100{each(" to ", "—")}"
+  second = each(
+    "{each("§", "section")} 101 {each("of this title", "and 105 of this title", "of title 12")}",
+    "{each("§", "section")} 99",
+    "{each("7", "12")} {each("V.S.A. §", "V.S.A.", "Del. C. §")} 101",
+  )
+  expect named(start + second) == "?"
+  expect named("{start}12 § 101") == "12:101 ?"
+}
+
+expect named("12CFR § 100 to 7 § 101") == "7:101 ?"
+expect named("42 U.S.C. § 300z through § 300aa") == ""
+expect named("12 U.S.C. § 100 through § 105 {each("of title 12", "of the Banking Act")}") == ""
+
+test "a sign that's set off from another code's name raises no flag, but is checked by hand" {
+  expect named("12 {each(names)}{each(", ", " (")}{each("§", "section")} 101") == "?"
+  expect named("12 {each(names)}{each(", ", " (")}101") == ""
+}
+
+test "a number that ends one citation is doubtful as another code's title" {
+  expect named("§ 12 U.S.C. § 101") == "7:12 ?"
+  expect outcome("§ 12 OR § 101", ["OR"]) == "7:12 ?"
+  expect outcome("§ 12 OR 101", ["OR"]) == "7:12 7:101 ?"
+}
+
+test "the letter of a title in the files isn't a code's name" {
+  citing =
+    "title: 7\nsection: 1\nenacted: 2000-01-01\n  See 2A {each("§ 1", "U.S.C. § 5, 2A § 1")}."
+  cited = "title: 2A\nsection: 1\nenacted: 2000-01-01\nsunset: 2010-01-01"
+  code = Code.link([parse_title(citing), parse_title(cited)])
+  findings = sweep(code, year(2020), other_codes: ["A", "U.S.C."])
+  expect findings.flags == [flag_of("7 § 1", [("2A § 1", 4)])] and findings.doubts.is_empty()
 }

@@ -8,8 +8,17 @@ pub data Phrase {
   is_plural: Bool = false,
   is_of_another_title: Bool = false,  // whether it says "of title", and not of its section's own
   is_doubtful: Bool = false,
-  is_of_other_code: Bool = false,  // such a phrase is doubtful too, so that it's never followed
+  naming: Naming = :unnamed,
+  may_cite_this_code: Bool = false,  // whether part of it may be this code's, whatever it names
 }
+
+// Whether a phrase gives the name of another code, and what that name goes with.
+pub type Naming =
+  | unnamed
+  | only_sign  // as in "12 U.S.C. §§ 100, 101"
+  | shared     // as in "12 U.S.C. § 100 to § 105", where the second sign may have another title
+
+pub fn Phrase.is_of_other_code(self) -> Bool { @naming is not :unnamed }
 
 // A section's number, or those at the ends of a range.
 pub data Item { first: Str, last: Str? = none }
@@ -81,7 +90,7 @@ fn PhraseReader.read(edit self, opening: Opening) -> Phrase {
   var phrase = Phrase {
     marks: marks_of(opening),
     is_plural: opening.sign is :plural,
-    is_of_other_code: opening.is_of_other_code(),
+    naming: if opening.is_of_other_code() { :only_sign } else { :unnamed },
   }
 
   before = @paragraph[..opening.start].trim_end()
@@ -183,11 +192,20 @@ fn PhraseReader.read_range_end(edit self, edit phrase: Phrase, start: Int) -> In
     number_start = opening.number
     phrase.marks.append(marks_of(opening))
     if opening.sign is :loose { phrase.is_doubtful = true }
+    if phrase.naming is :only_sign { phrase.naming = :shared }
+
+    // This may be no range at all, as in "the application of 42 U.S.C. § 1983 to section 101".
+    if phrase.items.last() is some(item) and runs_backward(item.first, @number_at(opening.number)) {
+      phrase.may_cite_this_code = true
+    }
 
     // In "§ 100 THROUGH § 105", what looks like a title is the first end.
     if opening.prefix is some(prefix) and prefix.start == start {
       phrase.titles.push(@paragraph[prefix.start..prefix.end])
       if not has_plain_title(opening) { phrase.is_doubtful = true }
+
+      // The name that it gives isn't that of another code.
+      if not @paragraph[prefix.end..opening.start].is_blank() { phrase.may_cite_this_code = true }
     }
   }
 
@@ -208,6 +226,10 @@ fn PhraseReader.read_prefix(self, edit phrase: Phrase, opening: Opening) {
   if prefix.form is :named | :comma and role is some(:section) { return }
 
   phrase.titles.push(@paragraph[prefix.start..prefix.end])
+  if prefix.form is :set_off or role is some(:section | :listed) {
+    phrase.may_cite_this_code = true
+  }
+
   before_sign = @paragraph[..opening.start].trim_end()
   if not has_plain_title(opening) or role is not none or has_doubtful_title(before_sign) {
     phrase.is_doubtful = true
@@ -224,6 +246,7 @@ fn PhraseReader.read_title(edit self, edit phrase: Phrase, start: Int) -> Int {
   text = @paragraph[start..]
   if after_word(text, "this") is some(word) and not word.is_empty() {
     phrase.titles.push(@own_title)
+    if phrase.naming is not :only_sign { phrase.may_cite_this_code = true }
     return @paragraph.bytes.skip(@offset_of(word), letters_and_digits)
   }
 
