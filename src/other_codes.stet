@@ -8,6 +8,9 @@ pub type CodeName = Text
   where is_code_name(it),
     "has to start with a capital from A to Z, and have only ASCII letters, periods and spaces"
 
+// A title's number, and then another code's name.
+type OtherTitle { start: Int, end: Int, name_end: Int }
+
 fn is_code_name(text: Str) -> Bool {
   is_capitalized(text) and text.bytes.all(byte => byte.is_letter() or byte is '.' | ' ')
 }
@@ -53,6 +56,51 @@ fn other_title_ending(text: Str, titles: Set<TitleNumber>, other_codes: [CodeNam
   none
 }
 
+// Reads "title 12 U.S.C." or "12 U.S.C." after an "of". A whole citation isn't a title, as in "the
+// effect on § 101 of 42 U.S.C. § 1983".
+fn PhraseReader.other_title_after_of(self, start: Int) -> OtherTitle? {
+  if @opening_from(start) is not none { return none }
+
+  text = @paragraph[start..]
+  @other_title_at(@offset_of(after_word(text, "title") else text))
+}
+
+fn PhraseReader.other_title_at(self, start: Int) -> OtherTitle? {
+  if @other_codes.is_empty() or not starts_with_number(@paragraph[start..]) { return none }
+
+  if @opening_from(start) is some(next)
+      and next.prefix is some(prefix)
+      and prefix.form is :other_code {
+    return OtherTitle { start, end: prefix.end, name_end: next.start }
+  }
+
+  // The name may be joined to the digits, unless the two make a title in the files.
+  title = @number_at(start)
+  digit_count = if @titles.has(title) { title.size } else { title.bytes.skip(0, digits) }
+  for name in @other_codes {
+    for end in [start + digit_count, start + title.size] {
+      if after_name(@paragraph[end..], name) is some(rest) and not continues_name(name, rest) {
+        return OtherTitle { start, end, name_end: @offset_of(rest) }
+      }
+    }
+  }
+
+  none
+}
+
+// Returns where to read on, if "et seq." is followed by more of another code's list, or by "of" and
+// another code's title.
+fn PhraseReader.other_code_after_open_end(self, phrase: Phrase, joint: Joint) -> Int? {
+  end = @offset_of((try after_any(@paragraph[joint.end..], open_ends)).trim_prefix("."))
+  goes_on = match try @next_after(joint_at(@paragraph, end), is_after_title: false) {
+    :listed(_) => phrase.is_of_other_code()
+    :of(start) => @other_title_after_of(start) is not none
+    :range_end(_) | :unclear => false
+  }
+
+  if goes_on { end } else { none }
+}
+
 // Whether another code's citation is all that code's, and so needs no checking by hand.
 pub fn is_passed_over(phrase: Phrase) -> Bool {
   not phrase.may_cite_this_code and match phrase.naming {
@@ -91,4 +139,26 @@ fn before_name(text: Str, name: Str) -> Str? {
   }
 
   rest
+}
+
+fn after_name(text: Str, name: Str) -> Str? {
+  from text
+
+  var rest = text
+  for letter in name.bytes {
+    if letter == ' ' { continue }
+    rest = rest.trim_start()
+    if rest.get(0) != letter { return none }
+    rest = rest[1..]
+  }
+
+  rest
+}
+
+// Whether the text after a name makes it a longer one, as "A." and " App." do after "U.S.C." A
+// capitalized word with no period may start the next sentence.
+fn continues_name(name: Str, rest: Str) -> Bool {
+  word = rest.trim_start().cut(' ').0
+  (rest.trim_prefix(".").get(0) is some(next) and letters_and_digits.has(next))
+    or (is_capitalized(word) and (word.has('.') or not name.trim_end().ends_with(".")))
 }

@@ -127,3 +127,55 @@ test "the letter of a title in the files isn't a code's name" {
   findings = sweep(code, year(2020), other_codes: ["A", "U.S.C."])
   expect findings.flags == [flag_of("7 § 1", [("2A § 1", 4)])] and findings.doubts.is_empty()
 }
+
+test "the name may follow a title that comes after the number" {
+  cited = each(
+    "§ 101",
+    "section 101(a)",
+    "sections 100, 101 and 9999",
+    "§ 100 through § 105",
+    "§ 101 et seq.",
+    "12 § 101",
+    "chapter 5",
+  )
+  title = "{each("title 12 ", "TITLE 12", "12 ")}{each(names)}"
+  expect named("{cited} of {title}{each("", ", as amended", ". It applies")}") == ""
+}
+
+test "the word title before another code's title needs no checking by hand" {
+  rest = each("", " § 101", " Section 101", " Sec. 101", " 101", " applies")
+  expect named("{each("title", "Tit.")} 12 {each(names)}{rest}") == ""
+}
+
+test "a name after the last title has to be whole, and straight after it" {
+  name = each(
+    " U.S.C.A.",
+    " U. S. C. A.",
+    " U.S.C. App.",
+    " USC",
+    " CFRs",
+    " CFR.A.",
+    " Laws of the Nation Annotated",
+    ", U.S.C.",
+    ". CFR",
+  )
+  text = "{each("§ 101 of title", "§ 101 of", "title")} 12{name}"
+  expect named(text) == outcome(text) and named(text) != ""
+}
+
+expect named("the effect on § 101 of 42 U.S.C. § 1983") == "7:101 ?"
+expect named("§ 101 of title 12 U.S.C. The rest is void.") == ""
+expect named("section 100 of title 12 U.S.C. to section 105 of title 12 U.S.C.") == ""
+expect named("§ 101 or § 100 of title {each("7", "12")} U.S.C.") == "7:101 ?"
+expect named("§ 101 or chapter 5 of title {each("7", "12")} U.S.C.") == "7:101 ?"
+
+test "a citation that gives the name last is checked by hand if its titles disagree" {
+  expect named("§ 100 of this title {each("and", "to §")} 105 of title {each("7", "12")} CFR")
+    == "?"
+  expect named("7 § 100 to § 105 of title 12 CFR") == "7:100 ?"
+}
+
+test "another code's list goes on after an open end, but no range does" {
+  expect named("12 U.S.C. §§ 5 et seq.{each(", 99 AND 100", " and 100 through § 105")}") == ""
+  expect named("12 U.S.C. § 5 et seq. to § 101") == "7:101 ?"
+}

@@ -16,7 +16,7 @@ pub data Phrase {
 pub type Naming =
   | unnamed
   | only_sign  // as in "12 U.S.C. §§ 100, 101"
-  | shared     // as in "12 U.S.C. § 100 to § 105", where the second sign may have another title
+  | shared     // as in "12 U.S.C. § 100 to § 105" or "§ 101 of title 12 U.S.C."
 
 pub fn Phrase.is_of_other_code(self) -> Bool { @naming is not :unnamed }
 
@@ -26,6 +26,8 @@ pub data Item { first: Str, last: Str? = none }
 type PhraseReader {
   paragraph: Str,
   own_title: Str,
+  titles: read Set<TitleNumber>,
+  other_codes: [CodeName],
   openings: List<Opening>,
   number_ends: Map<Int, Role> = Map(),  // where each number that's been read ends
 }
@@ -44,7 +46,7 @@ pub fn phrases_in(
   titles: Set<TitleNumber>,
   other_codes: [CodeName] = [],
 ) -> List<Phrase> {
-  from paragraph, own_title
+  from paragraph, own_title, titles, other_codes
 
   // No place in the paragraph is passed over.
   claim every at in 0..paragraph.size {
@@ -55,7 +57,7 @@ pub fn phrases_in(
 
   openings = marks_in(paragraph, titles, other_codes)
     .map(mark => opening_at(paragraph, mark, titles, other_codes))
-  var reader = PhraseReader { paragraph, own_title, openings }
+  var reader = PhraseReader { paragraph, own_title, titles, other_codes, openings }
   var phrases = List<Phrase>(), taken = Set<Int>()
   for done, opening in openings {
     invariant every earlier in openings[..done] { taken.has(earlier.mark) }
@@ -97,7 +99,9 @@ fn PhraseReader.read(edit self, opening: Opening) -> Phrase {
   if opening.sign is :title {
     title = @number_at(opening.number)
     phrase.titles.push(title)
-    phrase.is_of_another_title = title != @own_title and ends_with_word(before, "of")
+    if @other_title_at(opening.number) is not none { phrase.naming = :shared }
+    phrase.is_of_another_title =
+      (title != @own_title or phrase.is_of_other_code()) and ends_with_word(before, "of")
     phrase.is_doubtful = true
     return phrase
   }
@@ -143,7 +147,7 @@ fn PhraseReader.read_rest(edit self, edit phrase: Phrase, first_end: Int) {
       :range_end(start) => end = @read_range_end(edit phrase, start)
       :unclear => {
         phrase.is_doubtful = true
-        break
+        end = @other_code_after_open_end(phrase, joint) else break
       }
     }
 
@@ -241,9 +245,18 @@ fn has_plain_title(opening: Opening) -> Bool {
   opening.prefix is some(prefix) and prefix.form is :plain and opening.start == opening.mark
 }
 
-// Reads "title 12" or "this chapter" after an "of", and returns where that ends.
+// Reads "title 12", "12 U.S.C." or "this chapter" after an "of", and returns where that ends.
 fn PhraseReader.read_title(edit self, edit phrase: Phrase, start: Int) -> Int {
   text = @paragraph[start..]
+  if @other_title_after_of(start) is some(other) {
+    if other.start > start { phrase.marks.push(other.start) }
+    phrase.titles.push(@paragraph[other.start..other.end])
+    if phrase.naming is :unnamed { phrase.naming = :shared }
+    phrase.is_of_another_title = true
+    phrase.is_doubtful = true
+    return other.name_end
+  }
+
   if after_word(text, "this") is some(word) and not word.is_empty() {
     phrase.titles.push(@own_title)
     if phrase.naming is not :only_sign { phrase.may_cite_this_code = true }
