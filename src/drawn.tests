@@ -1,5 +1,6 @@
 // Draws a small code at random, and writes it out in all the ways that README.md allows.
 import random { Rng }
+import ./references { CodeName }
 
 // These are in the code's order. The numbers are parts of one another, to tempt a false match. The
 // last title has no sections, and only a slip names it.
@@ -46,14 +47,21 @@ pub table Style  | naming: Naming | reach: Reach  | has_sign: Bool | is_doubtful
   range_of_title | :after         | :range        | false          | false
   own_range      | :untitled      | :range        | false          | false
   hyphen_range   | :before        | :plural_range | false          | false
+  other_code     | :before        | :one          | false          | false
+  other_after    | :after         | :one          | false          | false
 }
+
+pub fn Style.is_of_other_code(self) -> Bool { self is :other_code | :other_after }
+
+// Most of these are nearly names that the other forms use, to tempt a false match.
+pub const other_codes: List<CodeName> = ["U.S.C.A.", "S.C.", "VS", "Del.", "Laws of Guam"]
 
 pub type Naming = before | after | of_this | untitled
 pub type Reach = one | list | plural | range | plural_range
 
 pub fn name(id: Int) -> Text { "{titles[id / 3]} § {numbers[id % 3]}" }
 
-pub fn draw_laws(edit rng: Rng) -> List<Law> {
+pub fn draw_laws(edit rng: Rng, cites_other_codes: Bool = false) -> List<Law> {
   var laws = List<Law>()
   for _ in 0..section_count {
     enacted = 2000 + rng.below(6)
@@ -69,7 +77,7 @@ pub fn draw_laws(edit rng: Rng) -> List<Law> {
       if may_repeal and rng.below(4) == 0 { laws[id].repeals.push(other) }
     }
 
-    laws[id].paragraphs = draw_paragraphs(id, edit rng)
+    laws[id].paragraphs = draw_paragraphs(id, cites_other_codes, edit rng)
   }
 
   for id in 0..section_count {
@@ -84,7 +92,7 @@ pub fn draw_laws(edit rng: Rng) -> List<Law> {
   laws
 }
 
-fn draw_paragraphs(id: Int, edit rng: Rng) -> List<Paragraph> {
+fn draw_paragraphs(id: Int, cites_other_codes: Bool, edit rng: Rng) -> List<Paragraph> {
   var paragraphs = List.filled(3, Paragraph {})
   for other in 0..section_count {
     edit paragraph = paragraphs[rng.below(3)]
@@ -97,6 +105,7 @@ fn draw_paragraphs(id: Int, edit rng: Rng) -> List<Paragraph> {
     second = other / 3 * 3 + rng.below(3)
     styles = Style.all.filter(
       style => (other / 3 == id / 3 or style.naming is :before | :after)
+        and (cites_other_codes or not style.is_of_other_code())
         and (not style.is_doubtful or rng.below(4) == 0)
     )
     paragraphs[rng.below(3)].cites.push(Cite {
@@ -177,6 +186,11 @@ const doubtful_full_forms: List<Text> = [
   "#_§_@_up_to_5",
 ]
 
+const other_code_forms: List<Text> = [
+  "#_U.S.C.A._§_@", "#U._S._C._A.§@(a),_$", "#_S.C._@_et_seq.", "#_VS_§§_@-$", "(#_Del._sec._@)",
+  "#_Laws_of_Guam_@_through_§_30", "title_#_VS_§_@", "#_S.C._§_@_TO_#_§_30", "#_Del._@_AND_$",
+]
+
 fn forms_of(style: Style) -> List<Text> {
   match style {
     :full => full_forms
@@ -198,6 +212,8 @@ fn forms_of(style: Style) -> List<Text> {
       "section_@_up_to_section_$_of_title_#", "s._@_of_title_#_to_s._$_of_title_#",
     ]
     :own_range => ["section_@_thru_$", "(Sec.@_-_$)"]
+    :other_code => other_code_forms
+    :other_after => ["§_@_of_title_#_U.S.C.A.", "§§_@_and_$_et_seq._of_#_Laws_of_Guam"]
   }
 }
 

@@ -3,7 +3,7 @@ import random
 import ./code { Code }
 import ./drawn {
   Cite, Law, Paragraph, add_slip, draw_files, draw_laws, first_line, heading, name, section_count,
-  tag,
+  other_codes, tag,
 }
 import ./helpers { year }
 import ./report { review_list }
@@ -29,12 +29,17 @@ fn status(laws: [Law], id: Int, last_year: Int) -> Text {
   "in force"
 }
 
+fn is_elsewhere(cite: Cite, own_title: Int) -> Bool {
+  cite.id / 3 != own_title or cite.style.is_of_other_code()
+}
+
 fn is_followed(cites: [Cite], at: Int, id: Int) -> Bool {
   own = id / 3
   follows_another = cites[..at].any(
-    cite => cite.id / 3 != own or (cite.style is :after_12 and not name(id).starts_with("12 "))
+    cite => is_elsewhere(cite, own) or (cite.style is :after_12 and not name(id).starts_with("12 "))
   )
-  precedes_another = cites[at + 1..].any(cite => cite.style.naming is :after and cite.id / 3 != own)
+  precedes_another =
+    cites[at + 1..].any(cite => cite.style.naming is :after and is_elsewhere(cite, own))
   style = cites[at].style
   not style.is_doubtful
     and not (style.reach is :plural | :plural_range and cites[at].id == cites[at].second)
@@ -45,6 +50,8 @@ fn is_followed(cites: [Cite], at: Int, id: Int) -> Bool {
 fn flagged_in(paragraph: Paragraph, id: Int) -> List<Int> {
   var cited = List<Int>()
   for at, cite in paragraph.cites {
+    if cite.style.is_of_other_code() { continue }
+
     if is_followed(paragraph.cites, at, id) {
       cited.push(cite.id)
       if cite.style.reach is not :one { cited.push(cite.second) }
@@ -60,8 +67,10 @@ fn flagged_in(paragraph: Paragraph, id: Int) -> List<Int> {
 }
 
 fn needs_checking(paragraph: Paragraph, id: Int) -> Bool {
-  for at in 0..paragraph.cites.size {
-    if not is_followed(paragraph.cites, at, id) { return true }
+  for at, cite in paragraph.cites {
+    if not cite.style.is_of_other_code() and not is_followed(paragraph.cites, at, id) {
+      return true
+    }
   }
 
   paragraph.cites_loosely.size > 0 or paragraph.nearly_cites is not none
@@ -211,6 +220,21 @@ test "the list is the model's, for any order of titles and workers" (
 
   for last_year in 2001..=2007 by 2 {
     findings = simulate(only: [], () => sweep(code, year(last_year), batch_size))
+    expect review_list(code, findings, year(last_year)) == model_list(laws, files, last_year)
+  }
+}
+
+test "the list is the model's when other codes are named, whether or not they're cited" (
+  seed: u64,
+  cites_other_codes: Bool,
+) {
+  var rng = random.new(seed)
+  laws = draw_laws(edit rng, cites_other_codes)
+  files = draw_files(laws, edit rng)
+  code = Code.link(List.filled_by(files.size, file => parse_title(files[file], "{file}")))
+
+  for last_year in 2001..=2007 by 2 {
+    findings = sweep(code, year(last_year), other_codes: other_codes)
     expect review_list(code, findings, year(last_year)) == model_list(laws, files, last_year)
   }
 }

@@ -57,8 +57,9 @@ class TitleFile:
         return place
 
 
-def write_code():
-    """Returns the files' names, and the review list that they should get."""
+def write_code(other_code=""):
+    """Returns the files' names, and the review list that they should get. Any other code is cited
+    in every paragraph, by numbers that this code has too."""
     rng = random.Random(1)
     names, lapsing, to_review, by_hand, chains = [], [], [], [], []
     for title in range(1, TITLES + 1):
@@ -77,7 +78,8 @@ def write_code():
                 for _ in range(3000 if section == 1 else 3):
                     t, s = rng.randint(1, TITLES), rng.randint(1, SECTIONS)
                     text, cited = citation(rng, t, s)
-                    place = file.write(f"{FILLER}  See {text}.\n\n")
+                    other = other_code and f" Compare {t} {other_code} § {s + 1} et seq."
+                    place = file.write(f"{FILLER}  See {text}.{other}\n\n")
                     for number in cited:
                         places[t, number].append(place)
 
@@ -113,16 +115,23 @@ def write_code():
     return names, f"Review list, through 2027-12-31\n{body}"
 
 
-def sweep(names, **settings):
+def sweep(arguments, **settings):
     start = time.monotonic()
-    command = [os.environ["PROGRAM"], "--before", "2028-01-01", *names]
+    command = [os.environ["PROGRAM"], "--before", "2028-01-01", *arguments]
     output = subprocess.check_output(command, env={**os.environ, **settings}, encoding="utf-8")
     print(f"{settings or 'all cores'}: {time.monotonic() - start:.2f} s")
     return output
 
 
+def compare(output, expected):
+    for line, expected_line in zip_longest(output.split("\n"), expected.split("\n")):
+        assert line == expected_line, f"expected {expected_line!r}, but got {line!r}"
+
+
 names, expected = write_code()
 output = sweep(names)
-for line, expected_line in zip_longest(output.split("\n"), expected.split("\n")):
-    assert line == expected_line, f"expected {expected_line!r}, but got {line!r}"
+compare(output, expected)
 assert sweep(names[::-1], STET_CORES="1") == output, "the list depends on the workers"
+
+names, expected = write_code("C.F.R.")
+compare(sweep(["--other-code", "Fed. Reg.", "--other-code", "C.F.R.", *names]), expected)
