@@ -4,8 +4,8 @@ part proofs/following
 import ./citation { Citation, order_of }
 import ./code { Code }
 import ./references {
-  CodeName, Item, Phrase, is_mark, is_passed_over, may_be_retitled, other_code_signs, phrases_in,
-  retitled_signs,
+  CodeName, Item, Phrase, is_behind_other_code, is_left_out, is_mark, is_passed_over,
+  may_be_retitled, other_code_signs, phrases_in, retitled_signs,
 }
 import ./rules { sections_of }
 import ./spans { Span }
@@ -37,7 +37,24 @@ pub fn follow(code: Code, paragraph: Str, own_title: Str, other_codes: [CodeName
 
   claim every sign in result.retitled {
     (may_be_retitled(paragraph, sign) and has_followed_mark(code, all, all.size, own_title, sign))
-      or any phrase in all { phrase.is_of_other_code() and phrase.marks.has(sign) }
+      or any phrase in all {
+        phrase.is_of_other_code() and is_left_out(paragraph, phrase, sign, code.title_numbers)
+      }
+  }
+
+  // The search leaves out each sign behind another code's name, and all of a citation that's passed
+  // over.
+  claim every sign in 0..paragraph.size {
+    if appears_at(paragraph, "§", sign)
+        and is_behind_other_code(paragraph, sign, code.title_numbers, other_codes) {
+      result.retitled.has(sign)
+    }
+  }
+
+  claim every phrase in all {
+    if is_passed_over(phrase) {
+      every mark in phrase.marks { result.retitled.has(mark) }
+    }
   }
 
   phrases = phrases_in(paragraph, own_title, code.title_numbers, other_codes)
@@ -52,6 +69,14 @@ pub fn follow(code: Code, paragraph: Str, own_title: Str, other_codes: [CodeName
       == any done in 0..at { not is_settled(code, all, done, own_title) }
     invariant every span: Span {
       reading.spans.has(span) == has_followed_span(code, all, at, own_title, span)
+    }
+
+    invariant every done in phrases[..at] {
+      every mark in done.marks {
+        if done.is_of_other_code() and is_left_out(paragraph, done, mark, code.title_numbers) {
+          reading.retitled.has(mark)
+        }
+      }
     }
 
     is_near_another = has_cited_another or (last_of_another is some(last) and at < last)

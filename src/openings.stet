@@ -46,13 +46,18 @@ pub spec fn is_mark(paragraph: Str, at: Int) -> Bool {
 
 fn marks_in(paragraph: Str, titles: Set<TitleNumber>, other_codes: [CodeName]) -> List<Int> {
   claim every at in 0..paragraph.size {
-    if is_mark(paragraph, at) { result.has(at) }
+    if is_mark(paragraph, at) or is_other_codes_number_at(paragraph, at, titles, other_codes) {
+      result.has(at)
+    }
   }
 
   var marks = signs_in(paragraph), from = 0
   while paragraph.bytes[from..].find_in(first_digits) is some(offset) {
     invariant every at in 0..paragraph.size {
-      if appears_at(paragraph, "§", at) or (at < from and is_cited_without_sign_at(paragraph, at)) {
+      if appears_at(paragraph, "§", at)
+          or (at < from
+            and (is_cited_without_sign_at(paragraph, at)
+              or is_other_codes_number_at(paragraph, at, titles, other_codes))) {
         marks.has(at)
       }
     }
@@ -77,6 +82,8 @@ fn opening_at(
   other_codes: [CodeName],
 ) -> Opening {
   claim result.mark == mark
+  claim if is_behind_other_code(paragraph, mark, titles, other_codes) { result.is_of_other_code() }
+  claim if other_codes.is_empty() { not result.is_of_other_code() }
 
   before = paragraph[..mark].trim_end()
   other_title = other_title_ending(before, titles, other_codes)

@@ -15,6 +15,24 @@ fn is_code_name(text: Str) -> Bool {
   is_capitalized(text) and text.bytes.all(byte => byte.is_letter() or byte is '.' | ' ')
 }
 
+// Whether a title and then another code's name stand straight before this place.
+pub spec fn is_behind_other_code(
+  paragraph: Str,
+  at: Int,
+  titles: Set<TitleNumber>,
+  other_codes: [CodeName],
+) -> Bool {
+  opaque
+
+  claim if result { not is_behind_own_title(paragraph, at, titles) }
+
+  before = paragraph.slice(0, at) else return false
+  named = before.trim_end().trim_end_chars(separators)
+  not ends_with_title_in(named, titles) and any name in other_codes {
+    before_name(named, name) is some(rest) and number_ending(rest) is not none
+  }
+}
+
 // A name needn't look like a code's, so "12 Laws of Guam 101" is a citation only once it's given.
 fn is_other_codes_number_at(
   paragraph: Str,
@@ -113,8 +131,27 @@ pub fn is_passed_over(phrase: Phrase) -> Bool {
 // Returns the signs that the search has to leave out of another code's citation. If that's checked
 // by hand, a sign that has a title of this code straight before it stays in.
 pub fn other_code_signs(paragraph: Str, phrase: Phrase, titles: Set<TitleNumber>) -> List<Int> {
+  claim every mark in result { is_left_out(paragraph, phrase, mark, titles) }
+  claim every mark in phrase.marks {
+    if is_left_out(paragraph, phrase, mark, titles) { result.has(mark) }
+  }
+
   if is_passed_over(phrase) { return phrase.marks }
-  phrase.marks.filter(mark => not ends_with_title_in(paragraph[..mark].trim_end(), titles))
+  phrase.marks.filter(mark => not is_behind_own_title(paragraph, mark, titles))
+}
+
+pub spec fn is_left_out(
+  paragraph: Str,
+  phrase: Phrase,
+  mark: Int,
+  titles: Set<TitleNumber>,
+) -> Bool {
+  phrase.marks.has(mark)
+    and (is_passed_over(phrase) or not is_behind_own_title(paragraph, mark, titles))
+}
+
+fn is_behind_own_title(paragraph: Str, at: Int, titles: Set<TitleNumber>) -> Bool {
+  ends_with_title_in(paragraph[..at].trim_end(), titles)
 }
 
 // Only the leading digits count, since another code has its own order for the rest.

@@ -55,12 +55,41 @@ pub fn phrases_in(
     }
   }
 
+  // Each citation that opens with another code's name is read as that code's.
+  claim every at in 0..paragraph.size {
+    if (is_mark(paragraph, at) or is_other_codes_number_at(paragraph, at, titles, other_codes))
+        and opening_at(paragraph, at, titles, other_codes).is_of_other_code() {
+      any phrase in result { phrase.marks.has(at) and phrase.is_of_other_code() }
+    }
+  }
+
+  claim every sign in 0..paragraph.size {
+    if appears_at(paragraph, "§", sign)
+        and is_behind_other_code(paragraph, sign, titles, other_codes) {
+      any phrase in result { phrase.marks.has(sign) and phrase.is_of_other_code() }
+    }
+  }
+
+  claim if other_codes.is_empty() {
+    every phrase in result { not phrase.is_of_other_code() }
+  }
+
   openings = marks_in(paragraph, titles, other_codes)
     .map(mark => opening_at(paragraph, mark, titles, other_codes))
   var reader = PhraseReader { paragraph, own_title, titles, other_codes, openings }
   var phrases = List<Phrase>(), taken = Set<Int>()
   for done, opening in openings {
     invariant every earlier in openings[..done] { taken.has(earlier.mark) }
+    invariant every earlier in openings[..done] {
+      if earlier.is_of_other_code() {
+        any phrase in phrases { phrase.marks.has(earlier.mark) and phrase.is_of_other_code() }
+      }
+    }
+
+    invariant if other_codes.is_empty() {
+      every phrase in phrases { not phrase.is_of_other_code() }
+    }
+
     invariant every mark in taken {
       any phrase in phrases { phrase.marks.has(mark) }
     }
@@ -88,6 +117,10 @@ spec fn heeds(phrase: Phrase, paragraph: Str, opening: Opening) -> Bool {
 
 fn PhraseReader.read(edit self, opening: Opening) -> Phrase {
   claim result.marks.has(opening.mark) and heeds(result, @paragraph, opening)
+  claim if opening.is_of_other_code() { result.is_of_other_code() }
+  claim if @other_codes.is_empty() and not opening.is_of_other_code() {
+    not result.is_of_other_code()
+  }
 
   var phrase = Phrase {
     marks: marks_of(opening),
@@ -122,6 +155,8 @@ fn PhraseReader.read_rest(edit self, edit phrase: Phrase, first_end: Int) {
   claim every mark in old phrase.marks { phrase.marks.has(mark) }
   claim every title in old phrase.titles { phrase.titles.has(title) }
   claim if old phrase.is_doubtful { phrase.is_doubtful }
+  claim if old phrase.is_of_other_code() { phrase.is_of_other_code() }
+  claim if @other_codes.is_empty() { phrase.is_of_other_code() == old phrase.is_of_other_code() }
   claim @paragraph == old @paragraph
 
   has_prefix = not phrase.titles.is_empty()

@@ -69,16 +69,16 @@ pub proof fn printed_form_is_cited(
   cited: Citation,
   start: Int,
 ) {
+  spec sign = start + cited.title.size + 1
   spec end = start + cited.text().size
 
   require appears_at(paragraph, cited.text(), start)
   require start == 0 or not is_alphanumeric(paragraph[start - 1])
   require end == paragraph.size or not continues_number(paragraph, end)
-  require every at in retitled { may_be_retitled(paragraph, at) }
+  require if retitled.has(sign) { may_be_retitled(paragraph, sign) }
 
   claim is_cited(paragraph, own_title, retitled, cited)
 
-  spec sign = start + cited.title.size + 1
   prove is_signed_at(paragraph, cited.section, sign)
 }
 
@@ -206,6 +206,7 @@ fn title_ending(text: Str) -> Str? {
 }
 
 fn number_ending(text: Str) -> Str? {
+  claim if result is not none { text.bytes.last() is some(last) and is_alphanumeric(last) }
   claim every title: TitleNumber {
     if ends_with_number(text, title) { result == some(title) }
   }
@@ -237,6 +238,7 @@ fn without_initials(text: Str) -> Str {
 
 // Leaves out whatever is joined to the front of a word or a number, such as a bracket or a dash.
 fn alphanumeric_end(word: Str) -> Str {
+  claim result.is_empty() or (word.bytes.last() is some(last) and is_alphanumeric(last))
   claim every title: TitleNumber {
     if ends_with_number(word, title) { result == title }
   }

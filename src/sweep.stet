@@ -7,7 +7,7 @@ import ./citation { Citation }
 import ./code { Code }
 import ./flags { Board, Cite, Find, Flag, Flags, flag, is_flagged, raised_flags }
 import ./following { Reading, follow }
-import ./references { CodeName, Finder, is_cited }
+import ./references { CodeName, Finder, is_cited, is_passed_over, phrases_in }
 import ./rules { has_lapsed, sections_of }
 import ./spans { Index, holds }
 import ./title { Paragraph, Section }
@@ -65,6 +65,25 @@ pub fn sweep(
     lapsed: index.in_order(),
     flags,
     doubts: doubts.sorted_by(doubt => (doubt.section.sort_key(), doubt.line)),
+  }
+}
+
+// A paragraph whose citations are all passed over relies on no section, and isn't checked by hand.
+pub proof fn other_codes_list_nothing(
+  code: Code,
+  other_codes: [CodeName],
+  section: Section,
+  paragraph: Str,
+  cited: Citation,
+) {
+  require every phrase in phrases_in(
+    paragraph, section.citation.title, code.title_numbers, other_codes,
+  ) {
+    is_passed_over(phrase)
+  }
+
+  claim if follow(code, paragraph, section.citation.title, other_codes) returns reading {
+    not relies_by(reading, section, paragraph, cited) and not reading.is_doubtful
   }
 }
 
