@@ -29,8 +29,10 @@ type PhraseReader {
   titles: read Set<TitleNumber>,
   other_codes: [CodeName],
   openings: List<Opening>,
-  number_ends: Map<Int, Role> = Map(),  // where each number that's been read ends
 }
+
+// The role of each number that's been read, by where it ends.
+type Roles = Map<Int, Role>
 
 // A number that's only listed may be the next citation's title after all, as the 12 may be in
 // "§ 5 and 12, § 101".
@@ -74,10 +76,9 @@ pub fn phrases_in(
     every phrase in result { not phrase.is_of_other_code() }
   }
 
-  openings = marks_in(paragraph, titles, other_codes)
-    .map(mark => opening_at(paragraph, mark, titles, other_codes))
-  var reader = PhraseReader { paragraph, own_title, titles, other_codes, openings }
-  var phrases = List<Phrase>(), taken = Set<Int>()
+  reader = PhraseReader.new(paragraph, own_title, titles, other_codes)
+  openings = reader.openings
+  var phrases = List<Phrase>(), taken = Set<Int>(), roles: Roles = Map()
   for done, opening in openings {
     invariant every earlier in openings[..done] { taken.has(earlier.mark) }
     invariant every earlier in openings[..done] {
@@ -96,12 +97,23 @@ pub fn phrases_in(
 
     if taken.has(opening.mark) and not opening.is_of_other_code() { continue }
 
-    phrase = reader.read(opening)
+    phrase = reader.read(edit roles, opening)
     taken.extend(phrase.marks)
     phrases.push(phrase)
   }
 
   phrases
+}
+
+fn PhraseReader.new(
+  paragraph: Str,
+  own_title: Str,
+  titles: Set<TitleNumber>,
+  other_codes: [CodeName],
+) -> PhraseReader {
+  openings = marks_in(paragraph, titles, other_codes)
+    .map(mark => opening_at(paragraph, mark, titles, other_codes))
+  PhraseReader { paragraph, own_title, titles, other_codes, openings }
 }
 
 // A phrase has the title that stands before it, and is in doubt if the way that it opens is.
@@ -115,7 +127,7 @@ spec fn heeds(phrase: Phrase, paragraph: Str, opening: Opening) -> Bool {
   }
 }
 
-fn PhraseReader.read(edit self, opening: Opening) -> Phrase {
+fn PhraseReader.read(self, edit roles: Roles, opening: Opening) -> Phrase {
   claim result.marks.has(opening.mark) and heeds(result, @paragraph, opening)
   claim if opening.is_of_other_code() { result.is_of_other_code() }
   claim if @other_codes.is_empty() and not opening.is_of_other_code() {
@@ -140,8 +152,9 @@ fn PhraseReader.read(edit self, opening: Opening) -> Phrase {
   }
 
   if opening.sign is :loose or follows_between(before) { phrase.is_doubtful = true }
-  @read_prefix(edit phrase, opening)
-  @read_rest(edit phrase, @read_item(edit phrase, opening.number, :section))
+  @read_prefix(edit phrase, roles, opening)
+  first_end = @read_item(edit phrase, edit roles, opening.number, :section)
+  @read_rest(edit phrase, edit roles, first_end)
   phrase
 }
 
@@ -151,17 +164,22 @@ fn marks_of(opening: Opening) -> List<Int> {
 }
 
 // Reads all that comes after the first number, which ends here.
-fn PhraseReader.read_rest(edit self, edit phrase: Phrase, first_end: Int) {
+fn PhraseReader.read_rest(self, edit phrase: Phrase, edit roles: Roles, first_end: Int) {
+  from self
+
   claim every mark in old phrase.marks { phrase.marks.has(mark) }
   claim every title in old phrase.titles { phrase.titles.has(title) }
   claim if old phrase.is_doubtful { phrase.is_doubtful }
   claim if old phrase.is_of_other_code() { phrase.is_of_other_code() }
   claim if @other_codes.is_empty() { phrase.is_of_other_code() == old phrase.is_of_other_code() }
-  claim @paragraph == old @paragraph
 
   has_prefix = not phrase.titles.is_empty()
   var end = first_end, is_after_title = false
   loop {
+    invariant if @other_codes.is_empty() {
+      phrase.is_of_other_code() == old phrase.is_of_other_code()
+    }
+
     joint = joint_at(@paragraph, end)
 
     // The 101 in "100 AND 101" only looks like a citation of its own, with a code's initials.
@@ -177,9 +195,9 @@ fn PhraseReader.read_rest(edit self, edit phrase: Phrase, first_end: Int) {
     if is_after_title and next is not :range_end(_) { phrase.is_doubtful = true }
 
     match next {
-      :of(start) => end = @read_title(edit phrase, start)
-      :listed(start) => end = @read_item(edit phrase, start, :listed)
-      :range_end(start) => end = @read_range_end(edit phrase, start)
+      :of(start) => end = @read_title(edit phrase, edit roles, start)
+      :listed(start) => end = @read_item(edit phrase, edit roles, start, :listed)
+      :range_end(start) => end = @read_range_end(edit phrase, edit roles, start)
       :unclear => {
         phrase.is_doubtful = true
         end = @other_code_after_open_end(phrase, joint) else break
@@ -217,15 +235,25 @@ fn PhraseReader.next_after(self, joint: Joint, is_after_title: Bool) -> Next? {
 }
 
 // Returns where the number ends.
-fn PhraseReader.read_item(edit self, edit phrase: Phrase, start: Int, role: Role) -> Int {
+fn PhraseReader.read_item(
+  self,
+  edit phrase: Phrase,
+  edit roles: Roles,
+  start: Int,
+  role: Role,
+) -> Int {
+  from self
+
   number = @number_at(start)
   phrase.items.push(Item { first: number })
-  @number_ends[start + number.size] = role
+  roles[start + number.size] = role
   start + number.size
 }
 
 // Reads a range's second end, which may repeat the sign and the title, and returns where it ends.
-fn PhraseReader.read_range_end(edit self, edit phrase: Phrase, start: Int) -> Int {
+fn PhraseReader.read_range_end(self, edit phrase: Phrase, edit roles: Roles, start: Int) -> Int {
+  from self
+
   var number_start = start
   if @opening_from(start) is some(opening) {
     number_start = opening.number
@@ -253,15 +281,15 @@ fn PhraseReader.read_range_end(edit self, edit phrase: Phrase, start: Int) -> In
   is_chained = item.last is not none
   item.last = number
   if is_chained { phrase.is_doubtful = true }
-  @number_ends[number_start + number.size] = :section
+  roles[number_start + number.size] = :section
   number_start + number.size
 }
 
-fn PhraseReader.read_prefix(self, edit phrase: Phrase, opening: Opening) {
+fn PhraseReader.read_prefix(self, edit phrase: Phrase, roles: Roles, opening: Opening) {
   from self
 
   prefix = opening.prefix else return
-  role = @number_ends.get(prefix.end)
+  role = roles.get(prefix.end)
   if prefix.form is :named | :comma and role is some(:section) { return }
 
   phrase.titles.push(@paragraph[prefix.start..prefix.end])
@@ -281,7 +309,9 @@ fn has_plain_title(opening: Opening) -> Bool {
 }
 
 // Reads "title 12", "12 U.S.C." or "this chapter" after an "of", and returns where that ends.
-fn PhraseReader.read_title(edit self, edit phrase: Phrase, start: Int) -> Int {
+fn PhraseReader.read_title(self, edit phrase: Phrase, edit roles: Roles, start: Int) -> Int {
+  from self
+
   text = @paragraph[start..]
   if @other_title_after_of(start) is some(other) {
     if other.start > start { phrase.marks.push(other.start) }
@@ -304,7 +334,7 @@ fn PhraseReader.read_title(edit self, edit phrase: Phrase, start: Int) -> Int {
     phrase.marks.push(mark)
     phrase.titles.push(title)
     if title != @own_title { phrase.is_of_another_title = true }
-    @number_ends[mark + title.size] = :title
+    roles[mark + title.size] = :title
     return mark + title.size
   }
 
