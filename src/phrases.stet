@@ -57,6 +57,13 @@ pub fn phrases_in(
     }
   }
 
+  // A list or a range is looked for at every sign.
+  claim if PhraseReader.new(paragraph, own_title, titles, other_codes) returns whole {
+    every phrase in result {
+      every mark in phrase.marks { whole.reads_on_at(phrase, mark) }
+    }
+  }
+
   // Each citation that opens with another code's name is read as that code's.
   claim every at in 0..paragraph.size {
     if (is_mark(paragraph, at) or is_other_codes_number_at(paragraph, at, titles, other_codes))
@@ -89,6 +96,10 @@ pub fn phrases_in(
 
     invariant if other_codes.is_empty() {
       every phrase in phrases { not phrase.is_of_other_code() }
+    }
+
+    invariant every phrase in phrases {
+      every mark in phrase.marks { reader.reads_on_at(phrase, mark) }
     }
 
     invariant every mark in taken {
@@ -128,6 +139,8 @@ spec fn heeds(phrase: Phrase, paragraph: Str, opening: Opening) -> Bool {
 }
 
 fn PhraseReader.read(self, edit roles: Roles, opening: Opening) -> Phrase {
+  proved require @openings.has(opening)
+  claim every mark in result.marks { @reads_on_at(result, mark) }
   claim result.marks.has(opening.mark) and heeds(result, @paragraph, opening)
   claim if opening.is_of_other_code() { result.is_of_other_code() }
   claim if @other_codes.is_empty() and not opening.is_of_other_code() {
@@ -154,7 +167,7 @@ fn PhraseReader.read(self, edit roles: Roles, opening: Opening) -> Phrase {
   if opening.sign is :loose or follows_between(before) { phrase.is_doubtful = true }
   @read_prefix(edit phrase, roles, opening)
   first_end = @read_item(edit phrase, edit roles, opening.number, :section)
-  @read_rest(edit phrase, edit roles, first_end)
+  @read_rest(edit phrase, edit roles, first_end, proof_only(opening))
   phrase
 }
 
@@ -164,9 +177,18 @@ fn marks_of(opening: Opening) -> List<Int> {
 }
 
 // Reads all that comes after the first number, which ends here.
-fn PhraseReader.read_rest(self, edit phrase: Phrase, edit roles: Roles, first_end: Int) {
+fn PhraseReader.read_rest(
+  self,
+  edit phrase: Phrase,
+  edit roles: Roles,
+  first_end: Int,
+  first: ProofOnly<Opening>,
+) {
   from self
 
+  proved require @is_read_to(phrase, first, first_end)
+  proved require every mark in phrase.marks { is_mark_of(first, mark) }
+  claim every mark in phrase.marks { @reads_on_at(phrase, mark) }
   claim every mark in old phrase.marks { phrase.marks.has(mark) }
   claim every title in old phrase.titles { phrase.titles.has(title) }
   claim if old phrase.is_doubtful { phrase.is_doubtful }
@@ -175,19 +197,32 @@ fn PhraseReader.read_rest(self, edit phrase: Phrase, edit roles: Roles, first_en
 
   has_prefix = not phrase.titles.is_empty()
   var end = first_end, is_after_title = false
+  spec var unread: Opening? = some(first)  // a sign whose number is the last that was read
   loop {
+    invariant if unread is some(sign) { @is_read_to(phrase, sign, end) and not is_after_title }
+    invariant every mark in phrase.marks {
+      @reads_on_at(phrase, mark) or (unread is some(sign) and is_mark_of(sign, mark))
+    }
+
     invariant if @other_codes.is_empty() {
       phrase.is_of_other_code() == old phrase.is_of_other_code()
     }
 
+    spec before = phrase
     joint = joint_at(@paragraph, end)
 
     // The 101 in "100 AND 101" only looks like a citation of its own, with a code's initials.
     if joint.ends_with_joiner and starts_with_number(@paragraph[joint.end..]) {
+      prove @is_joined_from(end, joint.end)
+      prove @is_inner_number(joint.end)
       phrase.marks.push(joint.end)
     }
 
-    next = @next_after(joint, is_after_title) else break
+    next = @next_after(joint, is_after_title) else {
+      prove if unread is some(sign) { @has_next(phrase.items, sign) }
+      break
+    }
+
     if joint.has_nested_brackets or (joint.kind is :broken_range and next is :range_end(_)) {
       phrase.is_doubtful = true
     }
@@ -204,7 +239,10 @@ fn PhraseReader.read_rest(self, edit phrase: Phrase, edit roles: Roles, first_en
       }
     }
 
+    proof still_reads_on(self, before, phrase)
+    prove if unread is some(sign) { phrase.is_doubtful or @has_next(phrase.items, sign) }
     is_after_title = next is :of(_)
+    spec unread = if next is :range_end(start) { @opening_from(start) } else { none }
   }
 
   // A title in the middle doesn't cover both ends, so it has to agree with the section's own.
@@ -244,6 +282,10 @@ fn PhraseReader.read_item(
 ) -> Int {
   from self
 
+  claim phrase.marks == old phrase.marks and @grows(old phrase, phrase)
+  claim phrase.items == old phrase.items + [Item { first: @number_at(start) }]
+  claim result == start + @number_at(start).size
+
   number = @number_at(start)
   phrase.items.push(Item { first: number })
   roles[start + number.size] = role
@@ -253,6 +295,20 @@ fn PhraseReader.read_item(
 // Reads a range's second end, which may repeat the sign and the title, and returns where it ends.
 fn PhraseReader.read_range_end(self, edit phrase: Phrase, edit roles: Roles, start: Int) -> Int {
   from self
+
+  spec second = @opening_from(start)
+  claim @grows(old phrase, phrase) and keeps_items(old phrase, phrase)
+  claim every mark in phrase.marks {
+    (old phrase).marks.has(mark) or (second is some(opening) and is_mark_of(opening, mark))
+  }
+
+  claim if second is some(opening) { @is_read_to(phrase, opening, result) }
+  claim if (old phrase).items.last() is some(open) {
+    phrase.is_doubtful
+      or (open.last is none and any item in phrase.items {
+        item.first == open.first and item.last == some(@number_at(second?.number else start))
+      })
+  }
 
   var number_start = start
   if @opening_from(start) is some(opening) {
@@ -312,8 +368,15 @@ fn has_plain_title(opening: Opening) -> Bool {
 fn PhraseReader.read_title(self, edit phrase: Phrase, edit roles: Roles, start: Int) -> Int {
   from self
 
+  claim phrase.items == old phrase.items and @grows(old phrase, phrase)
+  claim every mark in phrase.marks { (old phrase).marks.has(mark) or @is_inner_number(mark) }
+
   text = @paragraph[start..]
   if @other_title_after_of(start) is some(other) {
+    prove if other.start > start {
+      @is_title_from(start, other.start) and @is_inner_number(other.start)
+    }
+
     if other.start > start { phrase.marks.push(other.start) }
     phrase.titles.push(@paragraph[other.start..other.end])
     if phrase.naming is :unnamed { phrase.naming = :shared }
@@ -330,6 +393,7 @@ fn PhraseReader.read_title(self, edit phrase: Phrase, edit roles: Roles, start: 
 
   if after_word(text, "title") is some(rest) and starts_with_number(rest) {
     mark = @offset_of(rest)
+    prove @is_title_from(start, mark) and @is_inner_number(mark)
     title = @number_at(mark)
     phrase.marks.push(mark)
     phrase.titles.push(title)
