@@ -10,7 +10,11 @@ pub data Phrase {
   is_doubtful: Bool = false,
   naming: Naming = :unnamed,
   may_cite_this_code: Bool = false,  // whether part of it may be this code's, whatever it names
+  second_ends: ProofOnly<List<SecondEnd>> = proof_only([]),
 }
+
+// Where a range's second end stands, with any title and sign that it repeats.
+pub data SecondEnd { start: Int, end: Int }
 
 // Whether a phrase gives the name of another code, and what that name goes with.
 pub type Naming =
@@ -64,6 +68,13 @@ pub fn phrases_in(
     }
   }
 
+  // A title behind a name or a comma is doubtful, at every sign.
+  claim if PhraseReader.new(paragraph, own_title, titles, other_codes) returns whole {
+    every at, phrase in result {
+      every mark in phrase.marks { whole.doubts_title_at(result[..at], phrase, mark) }
+    }
+  }
+
   // Each citation that opens with another code's name is read as that code's.
   claim every at in 0..paragraph.size {
     if (is_mark(paragraph, at) or is_other_codes_number_at(paragraph, at, titles, other_codes))
@@ -100,6 +111,14 @@ pub fn phrases_in(
 
     invariant every phrase in phrases {
       every mark in phrase.marks { reader.reads_on_at(phrase, mark) }
+    }
+
+    invariant every at, phrase in phrases {
+      every mark in phrase.marks { reader.doubts_title_at(phrases[..at], phrase, mark) }
+    }
+
+    invariant every end: Int {
+      if is_section(roles, end) { reader.is_section_end(phrases, end) }
     }
 
     invariant every mark in taken {
@@ -141,6 +160,18 @@ spec fn heeds(phrase: Phrase, paragraph: Str, opening: Opening) -> Bool {
 fn PhraseReader.read(self, edit roles: Roles, opening: Opening) -> Phrase {
   proved require @openings.has(opening)
   claim every mark in result.marks { @reads_on_at(result, mark) }
+  claim every mark in result.marks {
+    is_mark_of(opening, mark) or @doubts_later_title(result, mark)
+  }
+
+  claim doubts_title(result, opening)
+    or (opening.prefix is some(prefix) and is_section(old roles, prefix.end))
+  claim every end: Int {
+    if is_section(roles, end) {
+      is_section(old roles, end) or @is_own_number_end(opening, end) or ends_range(result, end)
+    }
+  }
+
   claim result.marks.has(opening.mark) and heeds(result, @paragraph, opening)
   claim if opening.is_of_other_code() { result.is_of_other_code() }
   claim if @other_codes.is_empty() and not opening.is_of_other_code() {
@@ -189,6 +220,8 @@ fn PhraseReader.read_rest(
   proved require @is_read_to(phrase, first, first_end)
   proved require every mark in phrase.marks { is_mark_of(first, mark) }
   claim every mark in phrase.marks { @reads_on_at(phrase, mark) }
+  claim every mark in phrase.marks { is_mark_of(first, mark) or @doubts_later_title(phrase, mark) }
+  claim adds_only_range_ends(old roles, roles, phrase)
   claim every mark in old phrase.marks { phrase.marks.has(mark) }
   claim every title in old phrase.titles { phrase.titles.has(title) }
   claim if old phrase.is_doubtful { phrase.is_doubtful }
@@ -207,6 +240,12 @@ fn PhraseReader.read_rest(
     invariant if @other_codes.is_empty() {
       phrase.is_of_other_code() == old phrase.is_of_other_code()
     }
+
+    invariant every mark in phrase.marks {
+      is_mark_of(first, mark) or @doubts_later_title(phrase, mark)
+    }
+
+    invariant adds_only_range_ends(old roles, roles, phrase)
 
     spec before = phrase
     joint = joint_at(@paragraph, end)
@@ -285,6 +324,11 @@ fn PhraseReader.read_item(
   claim phrase.marks == old phrase.marks and @grows(old phrase, phrase)
   claim phrase.items == old phrase.items + [Item { first: @number_at(start) }]
   claim result == start + @number_at(start).size
+  claim every end: Int {
+    if is_section(roles, end) {
+      is_section(old roles, end) or (role is :section and end == result)
+    }
+  }
 
   number = @number_at(start)
   phrase.items.push(Item { first: number })
@@ -302,7 +346,11 @@ fn PhraseReader.read_range_end(self, edit phrase: Phrase, edit roles: Roles, sta
     (old phrase).marks.has(mark) or (second is some(opening) and is_mark_of(opening, mark))
   }
 
-  claim if second is some(opening) { @is_read_to(phrase, opening, result) }
+  claim if second is some(opening) {
+    @is_read_to(phrase, opening, result) and doubts_title(phrase, opening)
+  }
+
+  claim adds_only_range_ends(old roles, roles, phrase)
   claim if (old phrase).items.last() is some(open) {
     phrase.is_doubtful
       or (open.last is none and any item in phrase.items {
@@ -337,8 +385,10 @@ fn PhraseReader.read_range_end(self, edit phrase: Phrase, edit roles: Roles, sta
   is_chained = item.last is not none
   item.last = number
   if is_chained { phrase.is_doubtful = true }
-  roles[number_start + number.size] = :section
-  number_start + number.size
+  end = number_start + number.size
+  roles[end] = :section
+  phrase.second_ends = proof_only(phrase.second_ends + [SecondEnd { start, end }])
+  end
 }
 
 fn PhraseReader.read_prefix(self, edit phrase: Phrase, roles: Roles, opening: Opening) {
@@ -369,6 +419,10 @@ fn PhraseReader.read_title(self, edit phrase: Phrase, edit roles: Roles, start: 
   from self
 
   claim phrase.items == old phrase.items and @grows(old phrase, phrase)
+  claim every end: Int {
+    if is_section(roles, end) { is_section(old roles, end) }
+  }
+
   claim every mark in phrase.marks { (old phrase).marks.has(mark) or @is_inner_number(mark) }
 
   text = @paragraph[start..]

@@ -65,10 +65,11 @@ spec fn PhraseReader.is_title_from(self, from: Int, at: Int) -> Bool {
     and rest.size == @paragraph.size - at
 }
 
-// Reading more of a phrase takes back no sign, title, doubt or name.
+// Reading more of a phrase takes back no sign, title, range, doubt or name.
 spec fn PhraseReader.grows(self, before: Phrase, after: Phrase) -> Bool {
   (every mark in before.marks { after.marks.has(mark) })
     and (every title in before.titles { after.titles.has(title) })
+    and (every second in before.second_ends { after.second_ends.has(second) })
     and (after.is_doubtful or not before.is_doubtful)
     and (after.is_of_other_code() == before.is_of_other_code()
       or (after.is_of_other_code() and not @other_codes.is_empty()))
@@ -94,8 +95,55 @@ proof fn still_reads_on(reader: PhraseReader, before: Phrase, after: Phrase) {
 // Whether a phrase has been read as far as the number of this sign, which ends here.
 spec fn PhraseReader.is_read_to(self, phrase: Phrase, opening: Opening, end: Int) -> Bool {
   @openings.has(opening)
-    and @number_at(opening.number) returns _
-    and end == opening.number + @number_at(opening.number).size
+    and @is_own_number_end(opening, end)
     and phrase.items.last() is some(item)
     and (item.last is not none or item.first == @number_at(opening.number))
+}
+
+// Whether a title behind a name or a comma, before the sign that's here, puts the phrase in doubt.
+// It needn't if that number is a section that's been cited, as in "§ 12, § 101", or if the sign is
+// the second end of a range, as in "§ 100 Through § 105".
+spec fn PhraseReader.doubts_title_at(self, earlier: [Phrase], phrase: Phrase, mark: Int) -> Bool {
+  @is_inner_number(mark) or any opening in @openings {
+    is_mark_of(opening, mark)
+      and (doubts_title(phrase, opening)
+        or (opening.prefix is some(prefix) and @is_section_end(earlier, prefix.end)))
+  }
+}
+
+spec fn doubts_title(phrase: Phrase, opening: Opening) -> Bool {
+  if opening.prefix is some(prefix) and prefix.form is not :plain {
+    phrase.is_doubtful or any second in phrase.second_ends { second.start == opening.start }
+  }
+}
+
+// Whether a number ends here that has its own sign, or is the end of one of these phrases' ranges.
+spec fn PhraseReader.is_section_end(self, phrases: [Phrase], end: Int) -> Bool {
+  (any opening in @openings { @is_own_number_end(opening, end) })
+    or any phrase in phrases { ends_range(phrase, end) }
+}
+
+spec fn PhraseReader.is_own_number_end(self, opening: Opening, end: Int) -> Bool {
+  opening.sign is not :title
+    and @number_at(opening.number) returns _
+    and end == opening.number + @number_at(opening.number).size
+}
+
+spec fn ends_range(phrase: Phrase, end: Int) -> Bool {
+  any second in phrase.second_ends { second.end == end }
+}
+
+// The same as `doubts_title_at`, for a sign that's read after a phrase's first.
+spec fn PhraseReader.doubts_later_title(self, phrase: Phrase, mark: Int) -> Bool {
+  @is_inner_number(mark)
+    or any opening in @openings { is_mark_of(opening, mark) and doubts_title(phrase, opening) }
+}
+
+spec fn is_section(roles: Roles, end: Int) -> Bool { roles.get(end) is some(:section) }
+
+// Each number that's newly taken for a section is the end of one of this phrase's ranges.
+spec fn adds_only_range_ends(before: Roles, after: Roles, phrase: Phrase) -> Bool {
+  every end: Int {
+    if is_section(after, end) { is_section(before, end) or ends_range(phrase, end) }
+  }
 }
