@@ -77,6 +77,7 @@
 - Another code's title is another title, even if it has the number of the section's own.
 - The words that are checked by hand before a number, other than "title" and "tit", count as a word
   for a sign after another code's name. "Between" or "chapter" before its title makes no difference.
+- "§ 101 of 12 U.S.C." is passed over too. In "§ 101 of 42 U.S.C. § 1983", only the second sign is.
 - Another code's name may be joined to its title, as in "12U.S.C.", unless the two make a title in
   the files, as "2A" may.
 - Where no section follows it, as in "of title 12 U.S.C.", a name isn't whole if a capitalized word
@@ -85,8 +86,8 @@
   gives another title, "of this" or a name that wasn't given, or if its leading digits are lower
   than the first end's. Then the range is checked by hand, and only an end such as "7 § 105" is
   flagged.
-- A range that ends in another code and starts in this one, as "§ 100 to 12 U.S.C. § 105" does, is
-  checked by hand.
+- A range is passed over whole if its second end repeats the title without the name, as in
+  "12 U.S.C. § 100 to 12 § 105".
 - Another code's citation raises no flag, but is checked by hand, if its title is the number that
   ends the citation before, as in "§ 12 U.S.C. § 101". So is one that gives the name last and has
   titles that disagree, as in "sections 100 of this title and 5 of title 42 U.S.C."

@@ -118,6 +118,35 @@ that count, and a few rarer doubts.
 whose citation is misread as another section that exists, as `paragraph 5 § 101` is if there's a
 5 § 101. In `section 100 through, and including, section 105`, only the two ends are cited.
 
+## Other codes
+
+`12 U.S.C. § 101` is read as this code's 12 § 101, unless you name U.S.C. as another code. Give
+`--other-code NAME` once for each:
+
+    tmp/main --before 2028-01-01 --other-code U.S.C. --other-code "Fed. Reg." sample/*.txt
+
+A citation that gives such a name straight after its title is passed over. It raises no flag and
+needs no checking by hand, whether or not its numbers are in the files. That's so with a sign, a
+word for one or neither, and for its whole list or range, even an open-ended one:
+`12 U.S.C. §§ 100 through 105`, `42 U.S.C. 1396 et seq.`, `title 42 U.S.C. sec. 1983` and
+`section 1983 of title 42 U.S.C.` The option changes no section's status.
+
+A name starts with a capital from A to Z, and has only ASCII letters, periods and spaces. Any other
+is a bad command line. It matches whole and letter for letter, but spaces and line breaks in it
+don't count. So `U.S.C.` matches `U. S. C.`, and not `USC` or `U.S.C.A.` A name that wasn't given is
+read as it is without the option, and so is one after a comma, as in `title 12, United States Code`.
+
+Where the words may cite this code too, the section is still checked by hand:
+- A later citation in the paragraph has no title, as in `12 U.S.C. § 100 and § 101`. That `§ 101`
+  isn't part of a list, so it's flagged as the section's own title's too.
+- A range's second end may be this code's, as in `42 U.S.C. § 1983 to section 101 of this title`, or
+  its first end may, as in `§ 100 to 12 U.S.C. § 105`.
+- A comma or a bracket follows the name, as in `42 U.S.C., § 1983`. NOTES.md has a few rarer doubts.
+
+**Words that read as a sound range of the other code are passed over, with no warning,** as
+`the application of 42 U.S.C. § 5 to section 101` is. So is a sentence that starts with a sign or a
+word for one, straight after a title and a name that end the sentence before.
+
 ## What's proved, and what's tested
 
 The proofs start from the sections that were read, and end at the findings that the list is written
@@ -136,15 +165,31 @@ Proved:
   this is the day before the chosen date is only tested.
 - **Finding signs.** The search finds each sign that cites a lapsed section in a paragraph, and
   nothing else. It may leave a sign out only if that's part of a citation that's followed, and has
-  no number straight before it. So `12 § 101` counts wherever it stands apart from the words around
-  it. Evening out the spaces, and reading the title in the other forms (`§ 101`, `12 U.S.C. § 101`),
-  are only tested.
+  no number straight before it, or part of another code's citation. So `12 § 101` counts wherever it
+  stands apart from the words around it, unless it's part of a citation that's passed over. Evening
+  out the spaces, and reading the title in the other forms (`§ 101`, `12 U.S.C. § 101`), are only
+  tested.
 - **Following a citation.** Reading a citation's wording into its titles, numbers and ranges is only
   tested. From there, one that's followed has titles that agree, and cites each of its numbers and
   ranges as written, all in that title and in the files, with no range backward. One with no title
-  isn't followed after a citation of another title, or before `of title` and another. That every
-  sound citation is followed, and the rules on plurals and on a hyphen's two readings, are only
-  tested.
+  isn't followed after a citation of another title or code, or before `of title` and another. That
+  every sound citation is followed, and the rules on plurals and on a hyphen's two readings, are
+  only tested.
+- **Lists and ranges at every sign.** A list or a range is looked for after the number of every
+  sign, and of every citation with no sign. If one is recognized, the citation takes in the list's
+  next number or both ends of the range, or else isn't followed. One with an open end never is. This
+  leaves out a number straight after a joining word or `title`, which only looks like a citation, as
+  in `100 AND 101`. Recognizing the words that join them is only tested, as is the rest of a list.
+- **Titles behind a name or a comma.** At each of those same places, a citation with such a title
+  isn't followed, unless that number is a section that's cited by its own sign or as the end of a
+  range, or the sign is itself a range's second end, as in `§ 100 Through § 105`. Recognizing the
+  name or the comma is only tested.
+- **Other codes.** The search leaves out every sign that stands behind a title and a name that was
+  given, and a citation that's read as another code's is never followed. A paragraph whose
+  citations are all passed over is read as citing nothing, and as in no doubt. With no name given,
+  no citation is read as another code's. The rules on status and on lapsing sections hold whatever
+  names are given. Matching a name, how far its citation reaches, which ones are still checked by
+  hand, and that the lists without the option are unchanged, are only tested.
 - **Ranges.** A range finds exactly the lapsed sections from one end to the other, all in its own
   title, and a single section finds only itself. That the order matches the words above is only
   tested.
@@ -153,11 +198,11 @@ Proved:
   section is among the flags twice. That each find ends up as a flag rests on the check below. That
   nothing else is flagged, and that a paragraph has the right line, are only tested.
 - **Checking by hand.** A paragraph is listed unless each section sign in it, and each citation with
-  no sign, is part of a citation that's followed. Those are looked for at every place in every
-  paragraph. A citation that's recognized as opening with a word such as `subsection`, after
-  `between`, or with a title after `chapter` or before a word, is never followed. Recognizing these
-  at a given place, the other doubts about its wording, and that no other paragraph is listed, are
-  only tested.
+  no sign, is part of a citation that's followed or passed over. Those are looked for at every place
+  in every paragraph. A citation that's recognized as opening with a word such as `subsection`,
+  after `between`, or with a title after `chapter` or before a word, is never followed. Recognizing
+  these at a given place, the other doubts about its wording, and that no other paragraph is listed,
+  are only tested.
 - **Repealed repealers.** An act is said to revive the original exactly when it states that. That
   every such act is shown is only tested.
 - **No partial list.** Nothing of a list is written unless every file was read and accepted, and the
@@ -175,5 +220,5 @@ Also only tested: the order of the list and of its places, that the sweep succee
 that may hide a record is refused. Whole lists and complaints are compared with a slow model's, on
 generated codes that cite in many of the forms above and have slips in their records, and lists
 under many orders of the workers too. Most forms are also tried with generated numbers, and at
-either end of a long text. The built program's whole list is checked on 60,000 sections, and ranges
-that span all of them are timed against narrow ones.
+either end of a long text. The built program's whole list is checked on 60,000 sections, with and
+without other codes, and ranges that span all of them are timed against narrow ones.

@@ -12,9 +12,8 @@ import ./spans { Span }
 
 pub data Reading {
   spans: List<Span> = [],
-  // the signs that would cite another title or code if they stood alone
-  retitled: Set<Int> = Set(),
-  is_doubtful: Bool = false,  // whether any citation is neither followed nor passed over
+  retitled: Set<Int> = Set(),  // the signs that would be misread if they stood alone
+  is_doubtful: Bool = false,   // whether any citation is neither followed nor passed over
 }
 
 pub fn follow(code: Code, paragraph: Str, own_title: Str, other_codes: [CodeName]) -> Reading {

@@ -54,7 +54,7 @@ pub fn phrases_in(
 ) -> List<Phrase> {
   from paragraph, own_title, titles, other_codes
 
-  // No place in the paragraph is passed over.
+  // No place in the paragraph is missed.
   claim every at in 0..paragraph.size {
     if is_mark(paragraph, at) {
       any phrase in result { phrase.marks.has(at) }
