@@ -40,7 +40,8 @@ fn is_other_codes_number_at(
   titles: Set<TitleNumber>,
   other_codes: [CodeName],
 ) -> Bool {
-  is_number_start(paragraph, at)
+  not other_codes.is_empty()
+    and is_number_start(paragraph, at)
     and other_title_ending(paragraph[..at].trim_end(), titles, other_codes) is some(prefix)
     and prefix.form is :other_code
 }
@@ -52,7 +53,7 @@ fn other_title_before_word(
   titles: Set<TitleNumber>,
   other_codes: [CodeName],
 ) -> Prefix? {
-  if sign is :title { return none }
+  if other_codes.is_empty() or sign is :title { return none }
 
   word_start = if ends_with_word(text, "sub-") { text.size - "sub-".size } else { text.size }
   other_title_ending(text[..word_start].trim_end(), titles, other_codes)
