@@ -81,7 +81,8 @@
 - Another code's name may be joined to its title, as in "12U.S.C.", unless the two make a title in
   the files, as "2A" may.
 - Where no section follows it, as in "of title 12 U.S.C.", a name isn't whole if a capitalized word
-  comes next. If the name ends with a period, that word has to have one too, as "App." does.
+  other than "See" comes next. If the name ends with a period, that word has to have one too, as
+  "App." does.
 - The second end of another code's range may be this code's after all, if it has its own sign and
   gives another title, "of this" or a name that wasn't given, or if its leading digits are lower
   than the first end's. Then the range is checked by hand, and only an end such as "7 § 105" is

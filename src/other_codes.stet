@@ -194,9 +194,11 @@ fn after_name(text: Str, name: Str) -> Str? {
 }
 
 // Whether the text after a name makes it a longer one, as "A." and " App." do after "U.S.C." A
-// capitalized word with no period may start the next sentence.
+// capitalized word with no period may start the next sentence, and "See" is never part of a name.
 fn continues_name(name: Str, rest: Str) -> Bool {
   word = rest.trim_start().cut(' ').0
   (rest.trim_prefix(".").get(0) is some(next) and letters_and_digits.has(next))
-    or (is_capitalized(word) and (word.has('.') or not name.trim_end().ends_with(".")))
+    or (is_capitalized(word)
+      and word != "See"
+      and (word.has('.') or not name.trim_end().ends_with(".")))
 }

@@ -164,6 +164,7 @@ test "a name after the last title has to be whole, and straight after it" {
 }
 
 expect named("the effect on § 101 of 42 U.S.C. § 1983") == "7:101 ?"
+expect named("§§ 5 and 99 et seq. of 12 Laws of the Nation\n  See 12 § 101") == "12:101"
 expect named("§ 101 of title 12 U.S.C. The rest is void.") == ""
 expect named("section 100 of title 12 U.S.C. to section 105 of title 12 U.S.C.") == ""
 expect named("§ 101 or § 100 of title {each("7", "12")} U.S.C.") == "7:101 ?"
