@@ -150,67 +150,68 @@ word for one, straight after a title and a name that end the sentence before.
 ## What's proved, and what's tested
 
 The proofs start from the sections that were read, and end at the findings that the list is written
-from. Reading a file's text into sections, and putting the findings into words, are only tested. A
-proof says nothing of a run that panics. src/rules.stet has the rules on records in full.
+from. Reading the command line and the files, and putting the findings into words, are only tested.
+A proof says nothing of a run that panics. src/rules.stet has the rules on records in full.
 
-Proved:
+Proved of records and status, whatever other codes are named:
 - **Records.** A code is accepted exactly when no section appears twice, each repeal names another
   section that's enacted no later, and each revival comes with the repeal of an earlier repealer.
   Which complaints a refused code gets is only tested.
+- **Citations in records.** A citation's printed form parses back to the same citation, and nothing
+  else parses once its spaces are evened out. Both its numbers pass the program's check for being
+  well-formed. That the check matches the words above is only tested.
 - **Status.** A section is in force exactly when it's been enacted, its sunset hasn't come, and each
   repeal of it so far, in any title, has been followed by an act that states its revival. So
   repealing a repealer doesn't bring the original back. The order of the files, and of the sections
   in them, never changes a status.
 - **Lapsing sections.** The sweep finds just the sections that have lapsed by its last day. That
   this is the day before the chosen date is only tested.
-- **Finding signs.** The search finds each sign that cites a lapsed section in a paragraph, and
-  nothing else. It may leave a sign out only if that's part of a citation that's followed, and has
-  no number straight before it, or part of another code's citation. So `12 § 101` counts wherever it
-  stands apart from the words around it, unless it's part of a citation that's passed over. Evening
-  out the spaces, and reading the title in the other forms (`§ 101`, `12 U.S.C. § 101`), are only
-  tested.
-- **Following a citation.** Reading a citation's wording into its titles, numbers and ranges is only
-  tested. From there, one that's followed has titles that agree, and cites each of its numbers and
-  ranges as written, all in that title and in the files, with no range backward. One with no title
-  isn't followed after a citation of another title or code, or before `of title` and another. That
-  every sound citation is followed, and the rules on plurals and on a hyphen's two readings, are
-  only tested.
-- **Lists and ranges at every sign.** A list or a range is looked for after the number of every
-  sign, and of every citation with no sign. If one is recognized, the citation takes in the list's
-  next number or both ends of the range, or else isn't followed. One with an open end never is. This
-  leaves out a number straight after a joining word or `title`, which only looks like a citation, as
-  in `100 AND 101`. Recognizing the words that join them is only tested, as is the rest of a list.
-- **Titles behind a name or a comma.** At each of those same places, a citation with such a title
-  isn't followed, unless that number is a section that's cited by its own sign or as the end of a
-  range, or the sign is itself a range's second end, as in `§ 100 Through § 105`. Recognizing the
-  name or the comma is only tested.
-- **Other codes.** The search leaves out every sign that stands behind a title and a name that was
-  given, and a citation that's read as another code's is never followed. A paragraph whose
-  citations are all passed over is read as citing nothing, and as in no doubt. With no name given,
-  no citation is read as another code's. The rules on status and on lapsing sections hold whatever
-  names are given. Matching a name, how far its citation reaches, which ones are still checked by
-  hand, and that the lists without the option are unchanged, are only tested.
-- **Ranges.** A range finds exactly the lapsed sections from one end to the other, all in its own
-  title, and a single section finds only itself. That the order matches the words above is only
-  tested.
-- **Sections to review.** Every paragraph of every section is searched, and each lapsed section that
-  it cites is found with that paragraph's line, other than itself and those that it repeals. No
-  section is among the flags twice. That each find ends up as a flag rests on the check below. That
-  nothing else is flagged, and that a paragraph has the right line, are only tested.
-- **Checking by hand.** A paragraph is listed unless each section sign in it, and each citation with
-  no sign, is part of a citation that's followed or passed over. Those are looked for at every place
-  in every paragraph. A citation that's recognized as opening with a word such as `subsection`,
-  after `between`, or with a title after `chapter` or before a word, is never followed. Recognizing
-  these at a given place, the other doubts about its wording, and that no other paragraph is listed,
-  are only tested.
 - **Repealed repealers.** An act is said to revive the original exactly when it states that. That
   every such act is shown is only tested.
 - **No partial list.** Nothing of a list is written unless every file was read and accepted, and the
   sweep finished. If a file or a record is refused, the exit code isn't 0. Which code it is, is only
   tested.
-- **Citations.** A citation's printed form parses back to the same citation, and no other text
-  parses. Both its numbers pass the test of being well-formed. That the test matches the words above
-  is only tested.
+
+**It isn't proved that every section that cites a lapsed one is listed.** Reading a citation's
+wording is only tested: recognizing its words and names, where it starts and ends, and which titles,
+numbers and ranges it gives. The proofs cover what's done with a citation as it was read, so one
+that's misread can still be missed or raise a false flag. REVIEWS.md has examples.
+
+Proved of the citations in a section's text, as they were read:
+- **Sections to review.** Every paragraph is searched, and each lapsed section that it cites is
+  found, other than the section itself and those that it repeals. No section is among the flags
+  twice. That each find becomes a flag is checked on every run, as told below. That nothing else is
+  flagged, and that a paragraph has the right line number, are only tested.
+- **Checking by hand.** Citations are looked for at every place in a paragraph, and it's listed
+  unless each one is followed or passed over. That no other paragraph is listed is only tested.
+- **Finding signs.** The search for signs finds each one that cites a lapsed section, and nothing
+  else. It may skip a sign only in another code's citation, or in a citation that's followed and has
+  no number straight before that sign. So `12 § 101` counts wherever it stands apart from the words
+  around it, unless it's read as part of another code's citation.
+- **Following a citation.** One that's followed cites each of its numbers and ranges. Its titles
+  agree, the sections that it names are in the files, and no range runs backward. That every sound
+  citation is followed, and the rules on plurals and on a hyphen's two readings, are only tested.
+- **Ranges.** A range finds exactly the lapsed sections from one end to the other, all in its own
+  title, and a single section finds only itself. This goes by the program's order of sections. That
+  it's the order described above is only tested.
+- **Lists and ranges at every sign.** A list or a range is looked for straight after the number of
+  every sign, or of a citation with no sign. If one is found, the citation takes in the list's next
+  number or both ends of the range, or else isn't followed. If an open end is found there, it isn't
+  followed. Anything later is only tested, such as the end of `§§ 100, 101 et seq.` A number
+  straight after a joining word or `title`, as in `100 AND 101`, doesn't count as a new citation.
+- **Titles behind a name or a comma.** At each of those same places, a citation with a title like
+  that in `12 Del. C. § 101` or `12, § 101` isn't followed. It may be if that number is really a
+  section, cited by its own sign or as the end of a range, or if the sign starts a range's second
+  end, as in `§ 100 Through § 105`.
+- **Other doubts.** A citation isn't followed if it opens with a word such as `subsection`, after
+  `between`, or with a title as in `chapter 5 § 101` or `5 section 101`. Nor is one with no title,
+  if its paragraph cites another title or code before it, or names another by `of title` after it.
+  The remaining doubts are only tested.
+- **Other codes.** A sign straight after a title and a name that you gave is never searched, and a
+  citation that's read as another code's is never followed. A paragraph whose citations are all
+  passed over cites nothing, and is in no doubt. With no name given, no citation is read as another
+  code's. These are only tested: that no other part of a named code's citation raises a flag, that
+  none of this code's citations is passed over, and that the lists without the option are unchanged.
 
 Checked on every run, since a proof can't follow the board of flags that the workers share: no
 section's flag is raised twice, and the board ends up with all that the workers found. If either
