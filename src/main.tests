@@ -687,6 +687,49 @@ test "a name starts with a capital, and has only letters, periods and spaces" wi
   })
 }
 
+// A title with no headings. The sections that have a * lapse, and the texts are numbered from 200.
+fn bare_title(title: Int, numbers: Str, texts: [Str] = []) -> (Int, Text) {
+  var file = "title: {title}\n"
+  for number in numbers.words() {
+    file.add(
+      if number.strip_suffix("*") is some(lapsed) { lapsing(lapsed) } else { section(number) }
+    )
+  }
+
+  for at, text in texts { file.add(section("{200 + at}", "  {text}\n")) }
+  (title, file)
+}
+
+test "a horizontal bar, or a full-width or small hyphen, joins a range" with scenarios {
+  titles = [
+    bare_title(7, "99 100 101* 105", [
+      "The rules in § 100\u{2015}105 apply.",
+      "The rules in § 100\u{ff0d}105 apply.",
+      "The rules in §§ 99, 100\u{fe63}105 apply.",
+    ]),
+  ]
+  stdout = """
+    Review list, through 2027-12-31
+
+    Lapsing sections: 1
+      7 § 101 [sunset 2027-06-30]
+
+    Sections to review: 3
+      7 § 200 [in force]
+        cites 7 § 101 [sunset 2027-06-30] at 7.txt:18
+      7 § 201 [in force]
+        cites 7 § 101 [sunset 2027-06-30] at 7.txt:22
+      7 § 202 [in force]
+        cites 7 § 101 [sunset 2027-06-30] at 7.txt:26
+
+    Sections with citations to check by hand: 0
+
+    Sections whose repealer is repealed: 0
+
+    """
+  scenarios.run(main, autostart: false, () => { expect run_on(titles) == CommandResult { stdout } })
+}
+
 fn refusal(exit_code: u8, messages: [Str]) -> CommandResult {
   CommandResult { exit_code, stderr: messages.map(message => "sunset-sweep: {message}\n").join("") }
 }
