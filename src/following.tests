@@ -1,5 +1,6 @@
 // What a text in title 7 is flagged for when every section has lapsed, and whether it's left to be
 // checked by hand.
+import unicode
 import ./helpers { year }
 import ./references { CodeName }
 import ./sweep { sweep }
@@ -224,6 +225,16 @@ test "a range cites its ends and what's between them, in its title alone" {
   joiner = each(each_range_joiner(), each_dash())
   (start, end) = each(("12 § ", ""), ("12 U.S.C. ", ""), ("sections ", " of title 12"))
   expect outcome("{start}100{each("", "(a)")}{joiner}105{end}") == from_100_to_105
+}
+
+test "all that Unicode calls dash punctuation reads as an em dash does" {
+  text = each("§ 100 — 105", "§§ 99, 100(a)—105", "section 100—section 105", "§ 100—(a) 105")
+  for range in (unicode.category_ranges("Pd") else panic("no such category")).chunks(2) {
+    for code in range[0]..=range[1] {
+      dash = Char.of(u32(code)) else panic("not a character")
+      expect outcome(text.replace("—", "{dash}")) == outcome(text)
+    }
+  }
 }
 
 test "a range's second end may repeat the sign and the title" {
