@@ -16,9 +16,6 @@ const range_words: List<Text> = [
   "to",
 ]
 
-// A range may be typeset with any kind of hyphen or dash, or a minus sign.
-const dashes: List<Text> = ["-", "\u{2010}", "\u{2011}", "\u{2012}", "–", "—", "\u{2212}"]
-
 const open_ends: List<Text> = ["et seq", "et. seq", "ff", "and following"]
 
 // The joining words and brackets after a number, and where the text goes on after them.
@@ -69,9 +66,17 @@ table joined(earlier: JointKind, later: JointKind) -> JointKind {
 
 fn after_joiner(text: Str) -> (JointKind, Str)? {
   if after_any(text, range_words) is some(rest) { return (:range, rest) }
-  if after_any(text, dashes) is some(rest) { return (:dash, rest) }
+  if after_dash(text) is some(rest) { return (:dash, rest) }
   (:list, try after_any(text, list_joiners))
 }
+
+fn after_dash(text: Str) -> Str? {
+  (first, size) = try text.bytes.decode_char(0)
+  if is_dash(first) { text[size..] } else { none }
+}
+
+// A range may be typeset with any kind of hyphen or dash, or a minus sign.
+fn is_dash(c: Char) -> Bool { unicode.category(c) is :dash_punctuation or c == '\u{2212}' }
 
 // In capitals, such a word could be taken for a code's initials or name.
 fn starts_with_joining_word(text: Str) -> Bool {
