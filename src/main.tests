@@ -730,6 +730,73 @@ test "a horizontal bar, or a full-width or small hyphen, joins a range" with sce
   scenarios.run(main, autostart: false, () => { expect run_on(titles) == CommandResult { stdout } })
 }
 
+test "a range is checked by hand in a title that has a zero after a period" with scenarios {
+  titles = [
+    bare_title(7, "3 3.01 3.015* 3.20 4", [
+      "Sections 3.01 through 3.20 apply.",
+      "Sections 3 through 4 apply.",
+      "Sections 3.01 and 3.015 apply.",
+      "Sections 3.1 through 3.10 of title 12 apply.",
+    ]),
+    bare_title(12, "3.1 3.2* 3.10"),
+  ]
+  stdout = """
+    Review list, through 2027-12-31
+
+    Lapsing sections: 2
+      7 § 3.015 [sunset 2027-06-30]
+      12 § 3.2 [sunset 2027-06-30]
+
+    Sections to review: 3
+      7 § 201 [in force]
+        cites 7 § 3.015 [sunset 2027-06-30] at 7.txt:25
+      7 § 202 [in force]
+        cites 7 § 3.015 [sunset 2027-06-30] at 7.txt:29
+      7 § 203 [in force]
+        cites 12 § 3.2 [sunset 2027-06-30] at 7.txt:33
+
+    Sections with citations to check by hand: 1
+      7 § 200 [in force]
+        at 7.txt:21
+
+    Sections whose repealer is repealed: 0
+
+    """
+  scenarios.run(main, autostart: false, () => { expect run_on(titles) == CommandResult { stdout } })
+}
+
+test "a range is checked by hand in a title that has two letters in a row" with scenarios {
+  titles = [
+    bare_title(7, "", [
+      "Sections 77a through 77aa of title 15 apply.",
+      "Sections 77a through 77c of title 16 apply.",
+    ]),
+    bare_title(15, "77a 77b* 77aa", ["Sections 77a to 77b apply."]),
+    bare_title(16, "77a 77b* 77c"),
+  ]
+  stdout = """
+    Review list, through 2027-12-31
+
+    Lapsing sections: 2
+      15 § 77b [sunset 2027-06-30]
+      16 § 77b [sunset 2027-06-30]
+
+    Sections to review: 1
+      7 § 201 [in force]
+        cites 16 § 77b [sunset 2027-06-30] at 7.txt:9
+
+    Sections with citations to check by hand: 2
+      7 § 200 [in force]
+        at 7.txt:5
+      15 § 200 [in force]
+        at 15.txt:15
+
+    Sections whose repealer is repealed: 0
+
+    """
+  scenarios.run(main, autostart: false, () => { expect run_on(titles) == CommandResult { stdout } })
+}
+
 fn refusal(exit_code: u8, messages: [Str]) -> CommandResult {
   CommandResult { exit_code, stderr: messages.map(message => "sunset-sweep: {message}\n").join("") }
 }
