@@ -49,6 +49,15 @@ pub proof fn printed_form_parses_back(citation: Citation) {
   claim Citation.parse(citation.text()) == some(citation)
 }
 
+// Codes differ on where such a number goes. 3.015 may come before 3.02 or after it, and 77aa before
+// 77b or after 77z.
+pub fn has_disputed_order(number: Str) -> Bool {
+  number.contains(".0")
+    or any at in 1..number.size { number[at - 1].is_letter() and number[at].is_letter() }
+}
+
+pub fn is_plain_digits(number: Str) -> Bool { number.bytes.all(byte => byte.is_digit()) }
+
 // Sorts citations as a code is arranged, with § 9 before § 10, and § 10 before § 10a.
 pub fn Citation.sort_key(self) -> SortKey {
   claim result == order_of(self)

@@ -80,6 +80,33 @@ test "a section that's inside a range that's joined by several words" {
   expect is_listed(text, "{title} § 102")
 }
 
+test "a section that's inside a range, however its code orders such numbers" {
+  in_order = each(
+    "3 3.01 3.015 3.05 3.1 3.20 3.9 4",
+    "3 3.1 3.2 3.05 3.9 3.015 3.20 4",
+    "77 77a 77b 77z 77aa 77bb 77aaa 78",
+    "77 77a 77aa 77ab 77b 77z 78",
+    "9-1A 9-1B 9-1AA 9-2",
+  )
+  numbers = in_order.words().list()
+  joiner = each(" through ", "-")
+  for at, lapsed in numbers {
+    var cited = "title: 12\n", citing = "title: 7\nsection: 1\nenacted: 2000-01-01\n"
+    for number in numbers {
+      cited.add("section: {number}\nenacted: 2000-01-01\n")
+      if number == lapsed { cited.add("sunset: 2010-01-01\n") }
+    }
+
+    for first in numbers[..=at] {
+      for last in numbers[at..] { citing.add("  12 §§ {first}{joiner}{last}\n\n") }
+    }
+
+    findings = sweep(Code.link([parse_title(citing), parse_title(cited)]), year(2020))
+    flagged = findings.flags.sum(flag => flag.cites.size)
+    expect flagged + findings.doubts.size == (at + 1) * (numbers.size - at)
+  }
+}
+
 test "a section that's between two others" {
   (start, title) = each_start()
   opening = each("between ", "what's BETWEEN ", "(Between\n  ", "rules made in 2020 between ")

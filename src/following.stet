@@ -1,7 +1,7 @@
 // Decides which of a paragraph's citations are followed, and what those cite.
 part proofs/following
 
-import ./citation { Citation, order_of }
+import ./citation { Citation, has_disputed_order, is_plain_digits, order_of }
 import ./code { Code }
 import ./references {
   CodeName, Item, Phrase, is_behind_other_code, is_left_out, is_mark, is_passed_over,
@@ -142,6 +142,10 @@ fn spans_of(code: Code, phrase: Phrase, own_title: Str) -> List<Span>? {
     }
   }
 
+  claim if result is some(spans) {
+    every span in spans { is_undisputed(code, covering, span) }
+  }
+
   title = title_of(phrase, own_title)
   if phrase.is_doubtful or phrase.titles.any(other => other != title) { return none }
 
@@ -163,6 +167,15 @@ spec fn is_sound_span(code: Code, title: Str, span: Span) -> Bool {
   is_in(code, title, span.first)
     and is_in(code, title, span.last)
     and order_of(span.first) <= order_of(span.last)
+}
+
+// What it holds doesn't depend on how its title orders numbers such as 3.015 and 77aa.
+spec fn is_undisputed(code: Code, title: Str, span: Span) -> Bool {
+  span.first == span.last
+    or (is_plain_digits(span.first.section) and is_plain_digits(span.last.section))
+    or every section in sections_of(code.titles) {
+      if section.citation.title == title { not has_disputed_order(section.citation.section) }
+    }
 }
 
 spec fn is_in(code: Code, title: Str, cited: Citation) -> Bool {
