@@ -56,6 +56,8 @@
 - A plural has to name two different sections, so "sections 101(a) and 101(b)" is checked by hand.
 - A hyphen is read as a range only if both ends are in the files and in order, and never in a number
   that's itself the end of a range. "§ 1–1" is checked by hand if there's a § 1-1.
+- A title's order is put in doubt by any of its sections, in any file and whatever its status, and
+  by two letters in either case. Even "§ 77a(a) through 77a(c)" is then checked by hand.
 - Only the citation straight after "between" is in doubt for it. In "between section 100 and section
   105", the second is followed.
 - An "of" after "of title 12" is another "of", as in "of title 12 of the Banking Act". One after a

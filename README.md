@@ -76,6 +76,12 @@ section's number is compared part by part, split at its periods and hyphens, and
 before small letters. So the order is 99, 100, 100-1, 100.1, 100.2, 100.10, 100A, 100a, 101, 1010,
 and title 2A comes between 2 and 3.
 
+A leading zero counts as a digit, and fewer digits come first, so the order is 3.9, 3.01, 3.20,
+3.015. Letters go as in a dictionary: 77a, 77aa, 77b. Codes differ on such numbers, so a title that
+has a zero straight after a period, or two letters in a row, has its ranges checked by hand, unless
+both ends are plain digits. **Nothing else is read as a sign of another order.** § 3.105 comes after
+§ 3.11, so in a title with no such number, `§§ 3.10 through 3.11` misses it with no warning.
+
 These are followed, however their parts are spaced or wrapped:
 - **Signs and words.** `12 § 101`, `12 § 101(a)`, `12 U.S.C. § 101`, `12 U.S.C. 101` and
   `section 101 of title 12` all cite the same section. `§§`, `section`, `sections`, `sec.` and
@@ -94,6 +100,7 @@ A citation is followed whole or not at all. These aren't, so a section that has 
 checked by hand:
 - One that names a section that isn't in the files given, as `in 2020 § 101` and `§ 101-105` may.
 - A range that runs backward, is open-ended (`§ 101 et seq.`) or follows `between`.
+- A range in a title whose order is in doubt, as `§§ 3.01 through 3.20` and `§§ 77a–77aa` are.
 - Titles that disagree: `12 § 101 of title 7`, or `12 § 100 to 7 § 105`.
 - A title that's given only in the middle of a list, as in `section 100 of title 12 and 101` and
   `§ 101 of this title, 30 days`. The same goes for a range, as in `§ 100 through 12 § 105` and
@@ -193,7 +200,9 @@ Proved of the citations in a section's text, as they were read:
   citation is followed, and the rules on plurals and on a hyphen's two readings, are only tested.
 - **Ranges.** A range finds exactly the lapsed sections from one end to the other, all in its own
   title, and a single section finds only itself. This goes by the program's order of sections. That
-  it's the order described above is only tested.
+  it's the order described above is only tested. A range over more than one section isn't followed
+  in a title whose order is in doubt, unless both ends are plain digits. Which numbers put the order
+  in doubt is only tested.
 - **Lists and ranges at every sign.** A list or a range is looked for straight after the number of
   every sign, or of a citation with no sign. If one is found, the citation takes in the list's next
   number or both ends of the range, or else isn't followed. If an open end is found there, it isn't

@@ -9,6 +9,8 @@ import ./title { parse_title }
 // In these, # stands for a title's number and @ for a section's.
 const printed_forms: List<Text> = ["# § @", "# § @(a)", "# U.S.C. § @"]
 
+const range_form = "section 100 and @ through @(c) of title #"
+
 // These raise no flag when they're in doubt, as they may be straight after another citation.
 const worded_forms: List<Text> = [
   "# U.S.C. @",
@@ -16,7 +18,7 @@ const worded_forms: List<Text> = [
   "section @ of title #",
   "s. @ of title #",
   "# § 100, @",
-  "section 100 and @ through @(c) of title #",
+  range_form,
   "section 100 and @ of title #",
 ]
 
@@ -132,8 +134,17 @@ test "a citation is checked by hand however far apart its parts are" {
 }
 
 fn check_every_form(title: Str, section: Str) {
+  has_disputed_order = section.contains(".0")
+    or section.bytes
+      .chunks_by(byte => byte.is_letter())
+      .any(run => run[0].is_letter() and run.size > 1)
   for form in followed_forms {
-    expect is_flagged(written(form, title, section), title, section)
+    text = written(form, title, section)
+    if form == range_form and has_disputed_order {
+      expect is_checked_by_hand(text, title, section) and not is_flagged(text, title, section)
+    } else {
+      expect is_flagged(text, title, section)
+    }
   }
 
   for form in loose_forms {
@@ -148,6 +159,10 @@ test "a citation counts whichever digits its numbers start and end with" {
 
 test "a citation counts whatever its numbers are" (cited: Citation) {
   check_every_form(cited.title, cited.section)
+}
+
+test "a zero after a period, or two letters in a row, puts only a range in doubt" {
+  check_every_form("12", each("3.01", "3-1.0", "77aa", "7Ab-1", "3.10", "3-01", "7a1b", "7a-1b"))
 }
 
 test "a citation counts whichever letter is in its numbers or starts its code's name" {

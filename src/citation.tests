@@ -57,8 +57,8 @@ test "a citation needs one section sign between its numbers" {
 
 test "citations sort as a code is arranged" {
   in_order = [
-    "2 § 9", "2 § 10", "2 § 10-1", "2 § 10.1", "2 § 10.2", "2 § 10.10", "2 § 10a", "2A § 1",
-    "10 § 1",
+    "2 § 9", "2 § 10", "2 § 10-1", "2 § 10.1", "2 § 10.2", "2 § 10.01", "2 § 10.10", "2 § 10.11",
+    "2 § 10.015", "2 § 10.105", "2 § 10a", "2 § 10aa", "2 § 10b", "2A § 1", "10 § 1",
   ]
   citations = in_order.reversed().filter_map(text => Citation.parse(text))
   expect citations

@@ -2,7 +2,7 @@
 part proofs/code
 
 import time { Date }
-import ./citation { Citation, TitleNumber }
+import ./citation { Citation, TitleNumber, has_disputed_order }
 import ./rules {
   fits, has_lapsed, is_repealed, is_revived, is_history_of, is_sound, may_repeal, may_revive,
   repeals_of, revivals_of, sections_of,
@@ -13,9 +13,13 @@ import ./title { Section, Title }
 pub type Code {
   pub readonly titles: List<Title>,
   pub readonly title_numbers: Set<TitleNumber>,
+  pub readonly disputed_titles: Set<TitleNumber>,  // those that codes would order differently
   histories: Map<Citation, History>,
 }
   claim every title in @titles { @title_numbers.has(title.number) }
+  claim every section in sections_of(@titles) {
+    if has_disputed_order(section.citation.section) { @disputed_titles.has(section.citation.title) }
+  }
   claim is_sound(sections_of(@titles))
   // Every act in every title is in the history of each section that it names, and nothing else is.
   claim are_histories_of(@histories, sections_of(@titles))
@@ -68,7 +72,20 @@ pub fn Code.link(take titles: List<Title>) -> Code fails Conflicts {
   if not conflicts.is_empty() { fail Conflicts { all: conflicts } }
 
   title_numbers = Set.of(titles.map(title => title.number))
-  Code { titles, title_numbers, histories }
+  Code { titles, title_numbers, disputed_titles: disputed_titles(histories), histories }
+}
+
+fn disputed_titles(histories: Map<Citation, History>) -> Set<TitleNumber> {
+  claim every cited, _ in histories {
+    if has_disputed_order(cited.section) { result.has(cited.title) }
+  }
+
+  var titles = Set<TitleNumber>()
+  for cited, _ in histories {
+    if has_disputed_order(cited.section) { titles.add(cited.title) }
+  }
+
+  titles
 }
 
 pub fn Code.has(self, citation: Citation) -> Bool {

@@ -2,10 +2,8 @@
 import random { Rng }
 import ./references { CodeName }
 
-// These are in the code's order. The numbers are parts of one another, to tempt a false match. The
-// last title has no sections, and only a slip names it.
+// These are in the code's order. The last title has no sections, and only a slip names it.
 const titles: List<Text> = ["1", "2", "12", "21"]
-const numbers: List<Text> = ["2", "2.1", "21"]
 pub const section_count = 9
 
 // A section's id is its position in the code.
@@ -59,7 +57,16 @@ pub const other_codes: List<CodeName> = ["U.S.C.A.", "S.C.", "VS", "Del.", "Laws
 pub type Naming = before | after | of_this | untitled
 pub type Reach = one | list | plural | range | plural_range
 
-pub fn name(id: Int) -> Text { "{titles[id / 3]} § {numbers[id % 3]}" }
+// A title's numbers are in order, and are parts of one another, to tempt a false match.
+pub fn number(id: Int) -> Text {
+  match id % 3 {
+    0 => "2"
+    1 => if id / 3 == 1 { "2.01" } else { "2.1" }
+    else => "21"
+  }
+}
+
+pub fn name(id: Int) -> Text { "{titles[id / 3]} § {number(id)}" }
 
 pub fn draw_laws(edit rng: Rng, cites_other_codes: Bool = false) -> List<Law> {
   var laws = List<Law>()
@@ -168,7 +175,7 @@ fn section_text(law: Law, id: Int, edit rng: Rng) -> Text {
   "{first_line(id)}\n{lines.join("")}"
 }
 
-pub fn first_line(id: Int) -> Text { "section: {numbers[id % 3]} {heading(id)}" }
+pub fn first_line(id: Int) -> Text { "section: {number(id)} {heading(id)}" }
 
 // Marks a paragraph, so that the model can find it in the files.
 pub fn tag(id: Int, paragraph: Int) -> Text { "[{id}:{paragraph}]" }
@@ -248,9 +255,7 @@ const blank_lines: List<Text> = ["\n", " \n"]
 fn paragraph_text(paragraph: Paragraph, edit rng: Rng) -> Text {
   var text = ""
   for cite in paragraph.cites {
-    text.add(
-      sentence(forms_of(cite.style), cite.id, edit rng).replace("$", numbers[cite.second % 3])
-    )
+    text.add(sentence(forms_of(cite.style), cite.id, edit rng).replace("$", number(cite.second)))
   }
 
   for other in paragraph.cites_loosely { text.add(sentence(loose_forms, other, edit rng)) }
@@ -259,7 +264,7 @@ fn paragraph_text(paragraph: Paragraph, edit rng: Rng) -> Text {
 }
 
 fn sentence(forms: [Text], id: Int, edit rng: Rng) -> Text {
-  form = pick(forms, edit rng).replace("#", titles[id / 3]).replace("@", numbers[id % 3])
+  form = pick(forms, edit rng).replace("#", titles[id / 3]).replace("@", number(id))
   var text = "  See"
   for word in form.split('_') {
     text.add(pick(spaces, edit rng))

@@ -155,11 +155,21 @@ fn spans_of(code: Code, phrase: Phrase, own_title: Str) -> List<Span>? {
       is_sound_span(code, title, span) and is_written_as(span, phrase.items[at], phrase.is_plural)
     }
 
-    spans.push(try span_of(code, title, item, phrase.is_plural))
+    span = try span_of(code, title, item, phrase.is_plural)
+    is_range = item.last is not none or span.first.section != item.first
+    if is_range and not has_agreed_order(code, span) { return none }
+
+    spans.push(span)
   }
 
   names_one = spans.all(span => span.first == spans[0].first and span.last == span.first)
   if phrase.is_plural and names_one { none } else { spans }
+}
+
+// Between two plain numbers, every order of a title's sections has the same ones.
+fn has_agreed_order(code: Code, range: Span) -> Bool {
+  (is_plain_digits(range.first.section) and is_plain_digits(range.last.section))
+    or not code.disputed_titles.has(range.first.title)
 }
 
 // Both ends are sections of this title in the files, and it doesn't run backward.

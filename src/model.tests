@@ -2,8 +2,8 @@
 import random
 import ./code { Code }
 import ./drawn {
-  Cite, Law, Paragraph, add_slip, draw_files, draw_laws, first_line, heading, name, section_count,
-  other_codes, tag,
+  Cite, Law, Paragraph, add_slip, draw_files, draw_laws, first_line, heading, name, number,
+  other_codes, section_count, tag,
 }
 import ./helpers { year }
 import ./report { review_list }
@@ -41,9 +41,13 @@ fn is_followed(cites: [Cite], at: Int, id: Int) -> Bool {
   precedes_another =
     cites[at + 1..].any(cite => cite.style.naming is :after and is_elsewhere(cite, own))
   style = cites[at].style
+
+  // The title that has a zero after a period has no other number that isn't plain digits.
+  has_end_with_zero = [cites[at].id, cites[at].second].any(end => number(end).contains(".0"))
   not style.is_doubtful
     and not (style.reach is :plural | :plural_range and cites[at].id == cites[at].second)
     and not (style.reach is :range | :plural_range and cites[at].id > cites[at].second)
+    and not (style.reach is :range | :plural_range and has_end_with_zero)
     and not (style.naming is :untitled and (follows_another or precedes_another))
 }
 
