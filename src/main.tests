@@ -797,6 +797,90 @@ test "a range is checked by hand in a title that has two letters in a row" with 
   scenarios.run(main, autostart: false, () => { expect run_on(titles) == CommandResult { stdout } })
 }
 
+test "inclusive, and the commas around and including, don't end a citation" with scenarios {
+  titles = [
+    bare_title(7, "100 101 102 103* 104 105*", [
+      "Sections 100 to 102, inclusive, and 105 apply.",
+      "Sections 100 to 101 inclusive and 102 to 104, inclusive, apply.",
+      "Section 100 through, and including, 104 applies.",
+      "Section 102 to, and including, section 104 applies.",
+      "Sections 100 to 102, inclusive, of title 12 apply.",
+      "Sections 100 to 105, inclusive, of the Banking Act apply.",
+    ]),
+    bare_title(12, "100 101* 102"),
+  ]
+  stdout = """
+    Review list, through 2027-12-31
+
+    Lapsing sections: 3
+      7 § 103 [sunset 2027-06-30]
+      7 § 105 [sunset 2027-06-30]
+      12 § 101 [sunset 2027-06-30]
+
+    Sections to review: 5
+      7 § 200 [in force]
+        cites 7 § 105 [sunset 2027-06-30] at 7.txt:25
+      7 § 201 [in force]
+        cites 7 § 103 [sunset 2027-06-30] at 7.txt:29
+      7 § 202 [in force]
+        cites 7 § 103 [sunset 2027-06-30] at 7.txt:33
+      7 § 203 [in force]
+        cites 7 § 103 [sunset 2027-06-30] at 7.txt:37
+      7 § 204 [in force]
+        cites 12 § 101 [sunset 2027-06-30] at 7.txt:41
+
+    Sections with citations to check by hand: 1
+      7 § 205 [in force]
+        at 7.txt:45
+
+    Sections whose repealer is repealed: 0
+
+    """
+  scenarios.run(main, autostart: false, () => { expect run_on(titles) == CommandResult { stdout } })
+}
+
+test "a citation that goes on to a number after a few words is checked by hand" with scenarios {
+  titles = [
+    bare_title(7, "30* 100* 101 102*", [
+      "Sections 100, 101, as well as 102 apply.",
+      "Aid is paid under section 101 or, if applicable, 102.",
+      "Aid is paid under §§ 100, 101, and also 102.",
+      "Section 100 applies for 30 days.",
+      "Aid is paid under section 100 and also section 102.",
+      "Aid is paid under section 100 and is then repaid within 30 days.",
+    ]),
+  ]
+  stdout = """
+    Review list, through 2027-12-31
+
+    Lapsing sections: 3
+      7 § 30 [sunset 2027-06-30]
+      7 § 100 [sunset 2027-06-30]
+      7 § 102 [sunset 2027-06-30]
+
+    Sections to review: 3
+      7 § 203 [in force]
+        cites 7 § 100 [sunset 2027-06-30] at 7.txt:32
+      7 § 204 [in force]
+        cites 7 § 100 [sunset 2027-06-30] at 7.txt:36
+        cites 7 § 102 [sunset 2027-06-30] at 7.txt:36
+      7 § 205 [in force]
+        cites 7 § 100 [sunset 2027-06-30] at 7.txt:40
+
+    Sections with citations to check by hand: 3
+      7 § 200 [in force]
+        at 7.txt:20
+      7 § 201 [in force]
+        at 7.txt:24
+      7 § 202 [in force]
+        at 7.txt:28
+
+    Sections whose repealer is repealed: 0
+
+    """
+  scenarios.run(main, autostart: false, () => { expect run_on(titles) == CommandResult { stdout } })
+}
+
 fn refusal(exit_code: u8, messages: [Str]) -> CommandResult {
   CommandResult { exit_code, stderr: messages.map(message => "sunset-sweep: {message}\n").join("") }
 }
