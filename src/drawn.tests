@@ -190,7 +190,7 @@ const own_title_forms: List<Text> = ["§_@", "§@(b)", "(§_@)", "in 2020,_§_@"
 
 const doubtful_full_forms: List<Text> = [
   "chapter_#_§_@", "(Art.#§@)", "PART_#_U.S.C._§_@", "between_#_§_@_and_5", "Between_#_U.S.C._§_@",
-  "#_§_@_up_to_5",
+  "#_§_@_up_to_5", "#_§_@_or,_if_need_be,_$", "#_§_@,_as_well_as_$",
 ]
 
 const other_code_forms: List<Text> = [
@@ -213,10 +213,13 @@ fn forms_of(style: Style) -> List<Text> {
     :full_list => ["#_§_@(a),_$", "#_U.S.C._§_@_AND_$"]
     :list_of_title => ["sections_@(a),_(b)_or_$_of_title_#", "#_§§@;_$_of_title_#"]
     :own_list => ["§§_@_and_$", "(ss.@,$)", "Secs._@_&_$"]
-    :full_range => ["#_§_@_through_$", "#_§_@(a)–$", "#_§_@_TO_#_U.S.C._$"]
+    :full_range => [
+      "#_§_@_through_$", "#_§_@(a)–$", "#_§_@_TO_#_U.S.C._$", "#_§_@_to,_and_including,_$",
+    ]
     :hyphen_range => ["#_§§_@-$", "#_U.S.C._§§@-$(a)"]
     :range_of_title => [
       "section_@_up_to_section_$_of_title_#", "s._@_of_title_#_to_s._$_of_title_#",
+      "s._@_to_$,_inclusive,_of_title_#",
     ]
     :own_range => ["section_@_thru_$", "(Sec.@_-_$)"]
     :other_code => other_code_forms

@@ -247,6 +247,64 @@ test "a range's second end may repeat the sign and the title" {
   expect outcome(text) == from_100_to_105
 }
 
+test "inclusive is read as it is in brackets, with or without commas" {
+  start = each("§§ 99 to 100", "SECTIONS 99–100", "section 100(a) through (c)", "§ 100")
+  word = each(" inclusive", ", inclusive", ", inclusive,", " INCLUSIVE,", ",Inclusive,")
+  rest = each(
+    " apply",
+    " and 105",
+    " AND SECTION 105",
+    " of title 12",
+    " of the Banking Act",
+    " through 105",
+    " et seq.",
+    " as well as 105",
+  )
+  expect outcome("{start}{word}{rest}") == outcome("{start} (inclusive){rest}")
+}
+
+expect outcome("§§ 5 to 10, inclusive, 99 to 100, inclusive, 105")
+  == "7:5 7:5-5 7:10 7:99 7:100 7:105"
+
+expect outcome("section 100 {each("to 101 inclusive", "through, inclusive,")} 105") == "?"
+expect outcome("section 100, inclusively of the rest") == "7:100"
+
+test "the commas around and including change nothing" {
+  words = "{each("through", "thru", "to", "up to")}{each("", ",")} and including{each("", ",")}"
+  joiner = each("", ",") + " " + each(copy words, words.upper_ascii())
+  expect outcome("12 § 100{joiner} {each("", "§ ", "section ")}105") == from_100_to_105
+  expect outcome("§§ 5, 99{joiner} § 100") == "7:5 7:99 7:100"
+}
+
+fn each_conjunction() -> Text {
+  each(
+    " and",
+    ", or",
+    " and/or",
+    " NOR",
+    ", as well as",
+    " through",
+    ", up to",
+    " to and including",
+  )
+}
+
+test "no citation is followed in part when it goes on to a number within three words" {
+  start = each("section 100", "§§ 99, 100(a) or (b)", "ss. 99–100", "s. 100 of title 12")
+  gap = each(" also", ", if applicable,", "—if so applicable—", " (if applicable) also", " e.g.")
+  expect outcome("{start}{each_conjunction()}{gap} 105") == "?"
+}
+
+expect outcome("§ 100{each("", "(a)")} as well as 105") == "7:100 ?"
+
+test "a number that's further on, or is another citation's, is no cause for doubt" {
+  rest =
+    each(" is then repaid within 15 days", " also Sec.100 in 15 days", " also 7 § 100", " item (2)")
+  expect outcome("section 100{each_conjunction()}{rest}") == "7:100"
+  expect outcome("section 100{each(" orders", " totals", "(a) or (b) within", "-based")} 15 days")
+    == "7:100"
+}
+
 test "a list may hold ranges" {
   text = each("§§ 5, 99 to 101 and 105a–1010", "SECTIONS 5 AND 99 TO 101 AND 105a THRU 1010")
   expect outcome(text) == "7:5 7:99 7:100 7:101 7:105a 7:300-1 7:300-2 7:300-3 7:1010"
