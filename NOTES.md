@@ -45,9 +45,13 @@
   followed only if the words are initials that each have a period.
 - A comma, a semicolon, "&", "/", "and", "or" and "nor" join a list. Citations that each have their
   own sign, as in "§ 101, § 102", aren't a list.
-- "Through", "thru", "to", "up to", "through and including", "to and including", "up to and
-  including" and any dash join a range. "Et seq", "et. seq", "ff" and "and following" leave one
-  open. All of these, the words that join a list, "of" and "between" may be in any case.
+- "Through", "thru", "to" and "up to", with or without "and including", join a range, as any dash
+  does. "Et seq", "et. seq", "ff" and "and following" leave one open. All of these, the words that
+  join a list, "as well as", "inclusive", "of" and "between" may be in any case.
+- The comma after "inclusive" joins a list if a number follows, as in "§§ 1 to 3, inclusive, 5".
+- The three words before a number that belongs to no citation are counted from the first joining
+  word after the citation and its subdivisions. Spaces, commas and dashes other than "-" part them,
+  and a sentence's end doesn't stop the count. "(2)" and "$30" are words, and not numbers.
 - A range may give its title after both ends, as in "section 100 of title 12 through section 105 of
   title 12".
 - A citation is checked by hand if it's unclear how it goes on: with no joining word ("§ 100 101"),

@@ -91,6 +91,7 @@ These are followed, however their parts are spaced or wrapped:
 - **Ranges.** `§§ 100 through 105`, `§ 100–105` and `12 § 100 to 12 § 105` cite both ends and every
   section of that title between them, in the order above. That takes in 101a and 104.5, but not
   105a. After a plural, `100-105` is a range or one section, whichever the files allow.
+  `inclusive` is skipped, and `through, and including,` is `through`, with or without the commas.
 - **Titles.** One before the sign, or `of title 12` after the last number, covers the whole list or
   range. `of this` and any word, or no title at all, means the section's own.
 
@@ -99,6 +100,9 @@ These are followed, however their parts are spaced or wrapped:
 A citation is followed whole or not at all. These aren't, so a section that has one is listed to be
 checked by hand:
 - One that names a section that isn't in the files given, as `in 2020 § 101` and `§ 101-105` may.
+- One that goes on, after any comma, with `and`, `or`, `nor`, `as well as` or a range's word, then up
+  to three more words, then a number that belongs to no citation. That's so of
+  `section 100 or, if applicable, 105`, and of `section 100 and within 30 days` too.
 - A range that runs backward, is open-ended (`§ 101 et seq.`) or follows `between`.
 - A range in a title whose order is in doubt, as `§§ 3.01 through 3.20` and `§§ 77a–77aa` are.
 - Titles that disagree: `12 § 101 of title 7`, or `12 § 100 to 7 § 105`.
@@ -123,7 +127,10 @@ that count, and a few rarer doubts.
 **Any other way of citing is missed, with no warning.** A section that only says
 "the preceding section" or "this chapter" is in neither list when what it means lapses. Nor is one
 whose citation is misread as another section that exists, as `paragraph 5 § 101` is if there's a
-5 § 101. In `section 100 through, and including, section 105`, only the two ends are cited.
+5 § 101. § 105 is lost if it's more than three words on, as in
+`section 100 or, as the case may be, 105`, or if other words or a semicolon lead to it, as in
+`section 100 plus 105` and `section 100; and also 105`. In `section 100 through the end of
+section 105`, only the two ends are cited.
 
 ## Other codes
 

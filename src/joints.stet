@@ -5,16 +5,11 @@ const brackets = ascii_set("()")
 
 const list_joiners: List<Text> = [",", ";", "&", "/", "and", "or", "nor"]
 
-// The first that fits is taken, so a phrase comes before any shorter one that it starts with.
-const range_words: List<Text> = [
-  "through and including",
-  "to and including",
-  "up to and including",
-  "up to",
-  "through",
-  "thru",
-  "to",
-]
+const range_words: List<Text> = ["through", "thru", "to", "up to"]
+
+// After these, or a range's word, a citation may go on to a number that's a few words away.
+const conjunctions: List<Text> = ["and/or", "and", "or", "nor", "as well as"]
+const max_words_between = 3
 
 const open_ends: List<Text> = ["et seq", "et. seq", "ff", "and following"]
 
@@ -22,6 +17,7 @@ const open_ends: List<Text> = ["et seq", "et. seq", "ff", "and following"]
 type Joint {
   kind: JointKind = :bare,
   end: Int,
+  tail: Int,                       // where the number's subdivisions end, as in "101(a) or (b)"
   ends_with_joiner: Bool = false,  // as "101(a) and" does, and "101(a) and (b)" doesn't
   has_nested_brackets: Bool = false,
 }
@@ -35,18 +31,30 @@ type JointKind =
   | open_ended    // as in "101 et seq."
 
 fn joint_at(paragraph: Str, start: Int) -> Joint {
-  var joint = Joint { end: start }, rest = paragraph[start..]
+  var joint = Joint { end: start, tail: start }, rest = paragraph[start..]
   loop {
     rest = rest.trim_start()
     joint.end = paragraph.size - rest.size
     if after_any(rest, open_ends) is not none { return Joint { ..joint, kind: :open_ended } }
 
-    if after_joiner(rest) is some((kind, later)) {
+    if after_word(after_comma(rest), "inclusive") is some(later) {
+      rest = if joint.kind is :range { after_comma(later) } else { after_comma_before_of(later) }
+      joint.tail = paragraph.size - rest.size
+      joint.kind = joined(joint.kind, :bare)
+      joint.ends_with_joiner = false
+    } else if after_joiner(rest) is some((kind, later)) {
       rest = later
       joint.kind = joined(joint.kind, kind)
       joint.ends_with_joiner = true
     } else if (after_brackets(rest) else after_nested_brackets(rest)) is some(later) {
       if after_brackets(rest) is none { joint.has_nested_brackets = true }
+
+      // The brackets in "101 or (if need be) also 105" are among the words after the "or".
+      is_aside = joint.tail == start or rest[..rest.size - later.size].has(' ')
+      if not is_aside or after_conjunction(paragraph[joint.tail..]) is none {
+        joint.tail = paragraph.size - later.size
+      }
+
       rest = later
       joint.kind = joined(joint.kind, :bare)
       joint.ends_with_joiner = false
@@ -65,10 +73,43 @@ table joined(earlier: JointKind, later: JointKind) -> JointKind {
 }
 
 fn after_joiner(text: Str) -> (JointKind, Str)? {
-  if after_any(text, range_words) is some(rest) { return (:range, rest) }
+  if after_any(text, range_words) is some(rest) { return (:range, after_including(rest)) }
   if after_dash(text) is some(rest) { return (:dash, rest) }
   (:list, try after_any(text, list_joiners))
 }
+
+// Skips any "and including", with its commas.
+fn after_including(text: Str) -> Str {
+  (after_any(after_comma(text), ["and including"]) else return text).trim_prefix(",")
+}
+
+fn after_comma(text: Str) -> Str { text.trim_start().trim_prefix(",").trim_start() }
+
+// The comma in "inclusive, of title 12" doesn't part the "of" from its citation.
+fn after_comma_before_of(text: Str) -> Str {
+  if after_word(after_comma(text), "of") is none { text } else { after_comma(text) }
+}
+
+// Returns the text from the number on, if this goes on as ", or, if applicable, 105" does.
+fn number_after_words(text: Str) -> Str? {
+  var rest = try after_conjunction(text)
+  for _ in 0..=max_words_between {
+    rest = unicode.split_prefix_where(rest, is_between_words).1
+    if starts_with_number(rest) { return rest }
+    rest = unicode.split_prefix_where(rest, c => not is_between_words(c)).1
+  }
+
+  none
+}
+
+// Skips any comma, and then a whole conjunction or range's word.
+fn after_conjunction(text: Str) -> Str? {
+  words = after_comma(text)
+  rest = try (after_any(words, conjunctions) else after_any(words, range_words))
+  if rest.get(0) is some(next) and next.is_letter() { none } else { after_including(rest) }
+}
+
+fn is_between_words(c: Char) -> Bool { c is ' ' | ',' or (c != '-' and is_dash(c)) }
 
 fn after_dash(text: Str) -> Str? {
   (first, size) = try text.bytes.decode_char(0)
@@ -81,6 +122,7 @@ fn is_dash(c: Char) -> Bool { unicode.category(c) is :dash_punctuation or c == '
 // In capitals, such a word could be taken for a code's initials or name.
 fn starts_with_joining_word(text: Str) -> Bool {
   after_word(text, "of") is not none
+    or after_word(text, "inclusive") is not none
     or (after_joiner(text) is some((_, rest)) and rest.starts_with(" "))
 }
 

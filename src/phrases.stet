@@ -307,8 +307,19 @@ fn PhraseReader.next_after(self, joint: Joint, is_after_title: Bool) -> Next? {
     :list if has_number => :listed(joint.end)
     :range | :dash | :broken_range if has_number or has_opening => :range_end(joint.end)
     :open_ended => :unclear
-    :bare | :list | :range | :dash | :broken_range => none
+    :bare | :list | :range | :dash | :broken_range => if @stray_number_after(joint) is none {
+      none
+    } else {
+      :unclear
+    }
   }
+}
+
+// Returns where a number starts that's a few words on, and that belongs to no citation.
+fn PhraseReader.stray_number_after(self, joint: Joint) -> Int? {
+  start = @offset_of(try number_after_words(@paragraph[joint.tail..]))
+  is_cited = @first_opening(joint.tail) is some(next) and next.mark <= start
+  if is_cited or @opening_from(start) is not none { none } else { start }
 }
 
 // Returns where the number ends.
