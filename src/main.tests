@@ -881,6 +881,46 @@ test "a citation that goes on to a number after a few words is checked by hand" 
   scenarios.run(main, autostart: false, () => { expect run_on(titles) == CommandResult { stdout } })
 }
 
+test "naming another code doesn't hide a citation that may be this code's" with scenarios {
+  titles = [
+    bare_title(7, "101*", [
+      "Relief lies under 42 U.S.C. § 1983 and 101 of this title.",
+      "This is subject to title 42 U.S.C. Section 101 of this title applies.",
+      "The board shall apply 42 U.S.C. § 5 to section 101.",
+      "A reference in 12 V.S.A. § 100 to section 1813 of title 12 U.S.C. includes its amendments.",
+      "A bank shall obey 12 U.S.C. § 100 through § 105.",
+      "A bank shall obey 12 U.S.C. §§ 100 to 105.",
+      "A bank shall obey 12 U.S.C. § 100 to 12 U.S.C. § 105.",
+    ]),
+    bare_title(12, "100 101* 105"),
+  ]
+  stdout = """
+    Review list, through 2027-12-31
+
+    Lapsing sections: 2
+      7 § 101 [sunset 2027-06-30]
+      12 § 101 [sunset 2027-06-30]
+
+    Sections to review: 0
+
+    Sections with citations to check by hand: 4
+      7 § 200 [in force]
+        at 7.txt:9
+      7 § 201 [in force]
+        at 7.txt:13
+      7 § 202 [in force]
+        at 7.txt:17
+      7 § 203 [in force]
+        at 7.txt:21
+
+    Sections whose repealer is repealed: 0
+
+    """
+  scenarios.run(main, autostart: false, () => {
+    expect run_on(titles, "--other-code U.S.C.") == CommandResult { stdout }
+  })
+}
+
 fn refusal(exit_code: u8, messages: [Str]) -> CommandResult {
   CommandResult { exit_code, stderr: messages.map(message => "sunset-sweep: {message}\n").join("") }
 }
