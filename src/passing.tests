@@ -104,6 +104,67 @@ test "what may be this code's section after another code's and a range's word is
   expect named("{start}12 § 101") == "12:101 ?"
 }
 
+// The start of a citation of U.S.C., and any way of going on from it to a § 101.
+fn each_way_to_101() -> Text {
+  start = each("42 U.S.C. § 5", "12 U.S.C. 5(a)", "§§ 5 and 10 of title 12 U.S.C.")
+  joiner = each(
+    " and",
+    ", 99 to",
+    " through section",
+    " et seq. and",
+    " ff. to",
+    " to 10, inclusive, or",
+    " or, if applicable,",
+    " as well as 99 and also 100,",
+    "",
+  )
+  each("{start}{joiner} 101", "title 42 U.S.C. {each("Section", "§")} 101")
+}
+
+test "naming another code never hides a citation that says of this" {
+  rest = each("", "(a)", " et seq.", ", et seq.,", " to 105, inclusive,", " of chapter 5")
+  expect named("{each_way_to_101()}{rest} of this title") == "?"
+}
+
+test "naming another code never hides a citation that ends with a name that wasn't given" {
+  name = each("title 12 V.S.A.", "12 Del. C.", "title 12, Vermont Statutes", "the Revised Code")
+  expect named("{each_way_to_101()} of {name}") == "?"
+}
+
+test "naming another code never hides a citation that starts with a name that wasn't given" {
+  start = each("12 V.S.A. §", "12 V.S.A.", "12 Del. C. §", "12 USC section", "R.C. §")
+  rest = each("", " and 105", " through § 105", " to section 105", " et seq.")
+  expect named("{start} 101{rest} of {each("title ", "")}12 U.S.C.{each("", " chapter 5")}") == "?"
+}
+
+test "words after another code's citation that name nothing of this code's change nothing" {
+  rest = each(
+    " or of this title",
+    " or any part of this title",
+    " and within 30 days",
+    " of the United States Housing Act",
+    " of the Laws of the Nation",
+    " and also section 5 of title 12 CFR",
+  )
+  expect named("12 U.S.C. § 100{rest}") == ""
+}
+
+test "two signs are passed over only if each has the name, or through joins them" {
+  joiner = each(" to ", " UP TO ", "–", " - ", " to and including ", " through 101 to ")
+  through = each(" through ", ", THRU ", " through, and including, ", " to 101 through ")
+  (first, second) = each(
+    ("12 U.S.C. § 100", "§ 105"),
+    ("12 U.S.C. 100", "section 105"),
+    ("section 100 of title 12 U.S.C.", "sec. 105 of title 12"),
+    ("§ 100", "§ 105 of title 12 U.S.C."),
+  )
+  expect named("{first}{joiner}{second}") == "?" and named("{first}{through}{second}") == ""
+  expect named("12 U.S.C. § 100{joiner}{each("12 U.S.C. § 105", "§ 105 of title 12 U.S.C.")}") == ""
+}
+
+expect named("12 U.S.C. § 100 to 12 § 105") == "12:105 ?"
+expect named("§ 101 of title 42 {each(names)} {each("§ ", "section ", "")}1983") == "?"
+
 expect named("12CFR § 100 to 7 § 101") == "7:101 ?"
 expect named("42 U.S.C. § 300z through § 300aa") == ""
 expect named("12 U.S.C. § 100 through § 105 {each("of title 12", "of the Banking Act")}") == ""
