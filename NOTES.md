@@ -25,6 +25,7 @@
    followed, or is of another code that I've named. A citation is followed whole or not at all.
 10. A citation of a code that I've named never raises a flag.
 11. `--other-code` changes no section's status, and without it no citation is another code's.
+12. Naming another code never hides a citation that says "of this" or gives a name that I didn't.
 
 ## Other rules
 - A sweep looks back without limit. A section that ended years ago is still listed, and so are the
@@ -89,12 +90,15 @@
 - Where no section follows it, as in "of title 12 U.S.C.", a name isn't whole if a capitalized word
   other than "See" comes next. If the name ends with a period, that word has to have one too, as
   "App." does.
-- The second end of another code's range may be this code's after all, if it has its own sign and
-  gives another title, "of this" or a name that wasn't given, or if its leading digits are lower
-  than the first end's. Then the range is checked by hand, and only an end such as "7 § 105" is
-  flagged.
-- A range is passed over whole if its second end repeats the title without the name, as in
-  "12 U.S.C. § 100 to 12 § 105".
+- Even after "through", the second end of another code's range may be this code's, if it has its own
+  sign and gives another title, or if its leading digits are lower than the first end's.
+- When another code's citation is checked by hand, only a part such as "12 § 105" is flagged, as in
+  "12 U.S.C. § 100 to 12 § 105". With "through" for "to", that range is passed over whole.
+- A name with no sign counts as the first of two signs, as in "42 U.S.C. 5 to section 101".
+- Another code's citation needs no checking by hand for a number that's a few words on, as in
+  "42 U.S.C. § 5 and within 30 days", unless "of this" or a name that wasn't given follows that.
+- A name that wasn't given is one between a title and a sign, a capital and a period before a sign,
+  as in "R.C. § 101", or capitalized words after the citation's "of" that don't include "Act".
 - Another code's citation raises no flag, but is checked by hand, if its title is the number that
   ends the citation before, as in "§ 12 U.S.C. § 101". So is one that gives the name last and has
   titles that disagree, as in "sections 100 of this title and 5 of title 42 U.S.C."

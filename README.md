@@ -153,13 +153,19 @@ read as it is without the option, and so is one after a comma, as in `title 12, 
 Where the words may cite this code too, the section is still checked by hand:
 - A later citation in the paragraph has no title, as in `12 U.S.C. § 100 and § 101`. That `§ 101`
   isn't part of a list, so it's flagged as the section's own title's too.
-- A range's second end may be this code's, as in `42 U.S.C. § 1983 to section 101 of this title`, or
-  its first end may, as in `§ 100 to 12 U.S.C. § 105`.
+- The citation says `of this`, as in `42 U.S.C. § 1983 and 101 of this title`.
+- It also gives a name that you didn't, as in `12 V.S.A. § 101 of title 12 U.S.C.` and
+  `42 U.S.C. § 1983 and 101 of title 12 V.S.A.` An act's name doesn't count.
+- It has two signs, or words for one, that don't each have the name, as in
+  `apply 42 U.S.C. § 5 to section 101` and `the effect on § 101 of title 42 U.S.C. § 1983`. Two that
+  `through` or `thru` joins raise no such doubt, unless the name comes between them, as in
+  `§ 100 through 12 U.S.C. § 105`.
 - A comma or a bracket follows the name, as in `42 U.S.C., § 1983`. NOTES.md has a few rarer doubts.
 
-**Words that read as a sound range of the other code are passed over, with no warning,** as
-`the application of 42 U.S.C. § 5 to section 101` is. So is a sentence that starts with a sign or a
-word for one, straight after a title and a name that end the sentence before.
+**Other words that read as one citation of the other code are passed over, with no warning,** as
+`apply 42 U.S.C. § 5 to 101`, `42 U.S.C. § 1983 and 101 of title 7` and
+`42 U.S.C. § 5 through section 101` are. So is `Section 101 applies`, straight after a sentence that
+ends with `title 42 U.S.C.`
 
 ## What's proved, and what's tested
 

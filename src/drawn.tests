@@ -47,9 +47,10 @@ pub table Style  | naming: Naming | reach: Reach  | has_sign: Bool | is_doubtful
   hyphen_range   | :before        | :plural_range | false          | false
   other_code     | :before        | :one          | false          | false
   other_after    | :after         | :one          | false          | false
+  doubtful_other | :before        | :one          | false          | true
 }
 
-pub fn Style.is_of_other_code(self) -> Bool { self is :other_code | :other_after }
+pub fn Style.is_of_other_code(self) -> Bool { self is :other_code | :other_after | :doubtful_other }
 
 // Most of these are nearly names that the other forms use, to tempt a false match.
 pub const other_codes: List<CodeName> = ["U.S.C.A.", "S.C.", "VS", "Del.", "Laws of Guam"]
@@ -195,7 +196,7 @@ const doubtful_full_forms: List<Text> = [
 
 const other_code_forms: List<Text> = [
   "#_U.S.C.A._§_@", "#U._S._C._A.§@(a),_$", "#_S.C._@_et_seq.", "#_VS_§§_@-$", "(#_Del._sec._@)",
-  "#_Laws_of_Guam_@_through_§_30", "title_#_VS_§_@", "#_S.C._§_@_TO_#_§_30", "#_Del._@_AND_$",
+  "#_Laws_of_Guam_@_through_§_30", "title_#_VS_§_@", "#_S.C._§_@_THRU_#_§_30", "#_Del._@_AND_$",
 ]
 
 fn forms_of(style: Style) -> List<Text> {
@@ -224,6 +225,7 @@ fn forms_of(style: Style) -> List<Text> {
     :own_range => ["section_@_thru_$", "(Sec.@_-_$)"]
     :other_code => other_code_forms
     :other_after => ["§_@_of_title_#_U.S.C.A.", "§§_@_and_$_et_seq._of_#_Laws_of_Guam"]
+    :doubtful_other => ["#_S.C._§_@_and_$_of_this_title", "#_VS_§_@_to_section_$"]
   }
 }
 

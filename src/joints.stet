@@ -5,7 +5,9 @@ const brackets = ascii_set("()")
 
 const list_joiners: List<Text> = [",", ";", "&", "/", "and", "or", "nor"]
 
-const range_words: List<Text> = ["through", "thru", "to", "up to"]
+// Only these are sure to mean a range, since "to" may be prose, as in "apply § 5 to § 101".
+const through_words: List<Text> = ["through", "thru"]
+const range_words = through_words + ["to", "up to"]
 
 // After these, or a range's word, a citation may go on to a number that's a few words away.
 const conjunctions: List<Text> = ["and/or", "and", "or", "nor", "as well as"]
@@ -20,6 +22,7 @@ type Joint {
   tail: Int,                       // where the number's subdivisions end, as in "101(a) or (b)"
   ends_with_joiner: Bool = false,  // as "101(a) and" does, and "101(a) and (b)" doesn't
   has_nested_brackets: Bool = false,
+  is_through: Bool = false,  // whether its last range's word or dash is "through" or "thru"
 }
 
 type JointKind =
@@ -43,6 +46,10 @@ fn joint_at(paragraph: Str, start: Int) -> Joint {
       joint.kind = joined(joint.kind, :bare)
       joint.ends_with_joiner = false
     } else if after_joiner(rest) is some((kind, later)) {
+      if kind is not :list {
+        joint.is_through = after_any(rest, through_words) is not none
+      }
+
       rest = later
       joint.kind = joined(joint.kind, kind)
       joint.ends_with_joiner = true
@@ -85,7 +92,11 @@ fn after_including(text: Str) -> Str {
 
 fn after_comma(text: Str) -> Str { text.trim_start().trim_prefix(",").trim_start() }
 
-// The comma in "inclusive, of title 12" doesn't part the "of" from its citation.
+fn after_open_end(text: Str) -> Str? {
+  after_comma_before_of((try after_any(text, open_ends)).trim_prefix("."))
+}
+
+// The comma in "inclusive, of title 12" or "et seq., of" doesn't part the "of" from its citation.
 fn after_comma_before_of(text: Str) -> Str {
   if after_word(after_comma(text), "of") is none { text } else { after_comma(text) }
 }

@@ -72,9 +72,8 @@ fn flagged_in(paragraph: Paragraph, id: Int) -> List<Int> {
 
 fn needs_checking(paragraph: Paragraph, id: Int) -> Bool {
   for at, cite in paragraph.cites {
-    if not cite.style.is_of_other_code() and not is_followed(paragraph.cites, at, id) {
-      return true
-    }
+    is_passed_over = cite.style.is_of_other_code() and not cite.style.is_doubtful
+    if not is_passed_over and not is_followed(paragraph.cites, at, id) { return true }
   }
 
   paragraph.cites_loosely.size > 0 or paragraph.nearly_cites is not none

@@ -4,6 +4,12 @@ part of references
 const digits = ascii_set("0123456789")
 const separators = ascii_set(",( ")
 
+// The words for a code's parts, which may have a period.
+const part_words: List<Text> = [
+  "part", "subpart", "pt", "subpt", "chapter", "subchapter", "ch", "subch", "article", "art",
+  "title", "subtitle", "tit", "division", "div",
+]
+
 pub type CodeName = Text
   where is_code_name(it),
     "has to start with a capital from A to Z, and have only ASCII letters, periods and spaces"
@@ -96,11 +102,9 @@ fn PhraseReader.other_title_at(self, start: Int) -> OtherTitle? {
   // The name may be joined to the digits, unless the two make a title in the files.
   title = @number_at(start)
   digit_count = if @titles.has(title) { title.size } else { title.bytes.skip(0, digits) }
-  for name in @other_codes {
-    for end in [start + digit_count, start + title.size] {
-      if after_name(@paragraph[end..], name) is some(rest) and not continues_name(name, rest) {
-        return OtherTitle { start, end, name_end: @offset_of(rest) }
-      }
+  for end in [start + digit_count, start + title.size] {
+    if @after_other_name(@paragraph[end..]) is some(rest) {
+      return OtherTitle { start, end, name_end: @offset_of(rest) }
     }
   }
 
@@ -110,7 +114,7 @@ fn PhraseReader.other_title_at(self, start: Int) -> OtherTitle? {
 // Returns where to read on, if "et seq." is followed by more of another code's list, or by "of" and
 // another code's title.
 fn PhraseReader.other_code_after_open_end(self, phrase: Phrase, joint: Joint) -> Int? {
-  end = @offset_of((try after_any(@paragraph[joint.end..], open_ends)).trim_prefix("."))
+  end = @offset_of(try after_open_end(@paragraph[joint.end..]))
   goes_on = match try @next_after(joint_at(@paragraph, end), is_after_title: false) {
     :listed(_) => phrase.is_of_other_code()
     :of(start) => @other_title_after_of(start) is not none
@@ -120,10 +124,95 @@ fn PhraseReader.other_code_after_open_end(self, phrase: Phrase, joint: Joint) ->
   if goes_on { end } else { none }
 }
 
+// Whether a name that isn't another code's stands before the sign, as in "12 V.S.A. §" or "R.C. §".
+fn PhraseReader.gives_unknown_name(self, opening: Opening) -> Bool {
+  before = @paragraph[..opening.start].trim_end()
+  not opening.is_of_other_code() and match opening.prefix {
+    some(prefix) => prefix.form is not :comma and prefix.end < before.size
+    none => before.bytes.last_items(2) is ['A'..='Z', '.']
+  }
+}
+
+// Whether the numbers that are left where reading stopped may be this code's, as they are in
+// "42 U.S.C. § 5 or, if applicable, 101 of this title".
+fn PhraseReader.goes_on_to_this_code(self, start: Int) -> Bool {
+  var end = start
+  loop {
+    joint = joint_at(@paragraph, end)
+    rest = @paragraph[joint.end..]
+    if not joint.ends_with_joiner and after_word(rest, "of") is some(text) {
+      return @may_name_this_code(text)
+    }
+
+    if after_open_end(rest) is some(later) {
+      end = @offset_of(later)
+    } else if starts_with_number(rest) and @opening_from(joint.end) is none {
+      end = number_end(@paragraph, joint.end)
+    } else {
+      end = number_end(@paragraph, @stray_number_after(joint) else return false)
+    }
+  }
+}
+
+// Whether the text after an "of" says "this", or gives a name that isn't another code's or an
+// act's.
+fn PhraseReader.may_name_this_code(self, text: Str) -> Bool {
+  name = name_after_of(text)
+  after_word(name, "this") is not none
+    or (is_capitalized(name)
+      and after_word(name, "See") is none
+      and not starts_with_joining_word(name)
+      and not starts_with_act(name)
+      and @after_other_name(name) is none)
+}
+
+// Skips to where a name would be in the text after an "of", as in "chapter 5 of title 12, U.S.C."
+fn name_after_of(text: Str) -> Str {
+  var rest = text
+  while after_part(rest) is some(later) and after_word(later.trim_start(), "of") is some(whole) {
+    rest = whole
+  }
+
+  if starts_with_number(rest) { return after_comma(rest[number_end(rest, 0)..]) }
+  after_word(rest, "the") else after_comma(after_part(rest) else rest)
+}
+
+// Skips a part of a code, such as "chapter 5", "subpart A" or "title 12".
+fn after_part(text: Str) -> Str? {
+  word_end = text.bytes.skip(0, letters_and_digits)
+  label = text[word_end..].trim_prefix(".").trim_start()
+  if is_part(text[..word_end], label) { label[number_end(label, 0)..] } else { none }
+}
+
+fn is_part(word: Str, label: Str) -> Bool {
+  (starts_with_number(label) or is_capitalized(label))
+    and part_words.any(part => word.equals_no_case_ascii(part))
+}
+
+fn starts_with_act(text: Str) -> Bool {
+  for word in text.words() {
+    if after_word(word, "Act") is not none { return true }
+    if not is_capitalized(word) or word.bytes.last() is some('.' | ',' | ';') { break }
+  }
+
+  false
+}
+
+// Skips the whole name of another code.
+fn PhraseReader.after_other_name(self, text: Str) -> Str? {
+  from text
+
+  for name in @other_codes {
+    if after_name(text, name) is some(rest) and not continues_name(name, rest) { return rest }
+  }
+
+  none
+}
+
 // Whether another code's citation is all that code's, and so needs no checking by hand.
 pub fn is_passed_over(phrase: Phrase) -> Bool {
   not phrase.may_cite_this_code and match phrase.naming {
-    :unnamed => false
+    :unnamed | :earlier => false
     :only_sign => true
     :shared => phrase.titles.all(title => title == phrase.titles[0])
   }

@@ -22,10 +22,14 @@ test "a whole list or range is passed over" {
     == ""
 }
 
-test "a range is passed over if its second end repeats the sign, the title or the name" {
+test "a range is passed over if its second end repeats the name, or has a sign after through" {
   joiner = each(" through ", " TO ", " Up To ", "–", "–2 through ", " through (and including) ")
-  second = each("§", "section", "12 §", "12 U.S.C. §", "12 U.S.C.", "15 Laws of the Nation")
-  expect named("12 {each("U.S.C. §", "Laws of the Nation")} 100{joiner}{second} 105") == ""
+  first = "12 {each("U.S.C. §", "Laws of the Nation")} 100{joiner}"
+  expect named("{first}{each("12 U.S.C. §", "12 U.S.C.", "15 Laws of the Nation")} 105") == ""
+
+  is_through = joiner.contains("through")
+  expect named("{first}{each("§", "section")} 105") == if is_through { "" } else { "?" }
+  expect named("{first}12 § 105") == if is_through { "" } else { "12:105 ?" }
 }
 
 test "what would put a citation of this code in doubt makes no difference" {
@@ -39,7 +43,6 @@ test "what would put a citation of this code in doubt makes no difference" {
     " (as in (a)) and 101",
     " of the Banking Act",
     " of title 7",
-    " of this title",
   )
   expect named("{each("", "between ", "chapter ")}12 U.S.C. § 100{rest}") == ""
 }
@@ -162,7 +165,6 @@ test "two signs are passed over only if each has the name, or through joins them
   expect named("12 U.S.C. § 100{joiner}{each("12 U.S.C. § 105", "§ 105 of title 12 U.S.C.")}") == ""
 }
 
-expect named("12 U.S.C. § 100 to 12 § 105") == "12:105 ?"
 expect named("§ 101 of title 42 {each(names)} {each("§ ", "section ", "")}1983") == "?"
 
 expect named("12CFR § 100 to 7 § 101") == "7:101 ?"

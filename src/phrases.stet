@@ -20,7 +20,8 @@ pub data SecondEnd { start: Int, end: Int }
 pub type Naming =
   | unnamed
   | only_sign  // as in "12 U.S.C. §§ 100, 101"
-  | shared     // as in "12 U.S.C. § 100 to § 105" or "§ 101 of title 12 U.S.C."
+  | shared     // as in "12 U.S.C. § 100 through § 105" or "§ 101 of title 12 U.S.C."
+  | earlier    // not its last sign, as in "42 U.S.C. § 5 to section 101"
 
 pub fn Phrase.is_of_other_code(self) -> Bool { @naming is not :unnamed }
 
@@ -196,6 +197,7 @@ fn PhraseReader.read(self, edit roles: Roles, opening: Opening) -> Phrase {
   }
 
   if opening.sign is :loose or follows_between(before) { phrase.is_doubtful = true }
+  if @gives_unknown_name(opening) { phrase.may_cite_this_code = true }
   @read_prefix(edit phrase, roles, opening)
   first_end = @read_item(edit phrase, edit roles, opening.number, :section)
   @read_rest(edit phrase, edit roles, first_end, proof_only(opening))
@@ -271,7 +273,7 @@ fn PhraseReader.read_rest(
     match next {
       :of(start) => end = @read_title(edit phrase, edit roles, start)
       :listed(start) => end = @read_item(edit phrase, edit roles, start, :listed)
-      :range_end(start) => end = @read_range_end(edit phrase, edit roles, start)
+      :range_end(start) => end = @read_range_end(edit phrase, edit roles, start, joint.is_through)
       :unclear => {
         phrase.is_doubtful = true
         end = @other_code_after_open_end(phrase, joint) else break
@@ -283,6 +285,8 @@ fn PhraseReader.read_rest(
     is_after_title = next is :of(_)
     spec unread = if next is :range_end(start) { @opening_from(start) } else { none }
   }
+
+  if phrase.is_of_other_code() and @goes_on_to_this_code(end) { phrase.may_cite_this_code = true }
 
   // A title in the middle doesn't cover both ends, so it has to agree with the section's own.
   if not has_prefix and not is_after_title and not phrase.titles.is_empty() {
@@ -348,7 +352,13 @@ fn PhraseReader.read_item(
 }
 
 // Reads a range's second end, which may repeat the sign and the title, and returns where it ends.
-fn PhraseReader.read_range_end(self, edit phrase: Phrase, edit roles: Roles, start: Int) -> Int {
+fn PhraseReader.read_range_end(
+  self,
+  edit phrase: Phrase,
+  edit roles: Roles,
+  start: Int,
+  is_through: Bool,
+) -> Int {
   from self
 
   spec second = @opening_from(start)
@@ -374,9 +384,16 @@ fn PhraseReader.read_range_end(self, edit phrase: Phrase, edit roles: Roles, sta
     number_start = opening.number
     phrase.marks.append(marks_of(opening))
     if opening.sign is :loose { phrase.is_doubtful = true }
-    if phrase.naming is :only_sign { phrase.naming = :shared }
 
-    // This may be no range at all, as in "the application of 42 U.S.C. § 1983 to section 101".
+    // This may be no range at all, as in "the application of 42 U.S.C. § 5 to section 101".
+    if is_through {
+      if phrase.naming is :only_sign { phrase.naming = :shared }
+    } else if phrase.naming is :only_sign | :shared {
+      phrase.naming = :earlier
+    } else {
+      phrase.may_cite_this_code = true
+    }
+
     if phrase.items.last() is some(item) and runs_backward(item.first, @number_at(opening.number)) {
       phrase.may_cite_this_code = true
     }
@@ -385,9 +402,7 @@ fn PhraseReader.read_range_end(self, edit phrase: Phrase, edit roles: Roles, sta
     if opening.prefix is some(prefix) and prefix.start == start {
       phrase.titles.push(@paragraph[prefix.start..prefix.end])
       if not has_plain_title(opening) { phrase.is_doubtful = true }
-
-      // The name that it gives isn't that of another code.
-      if not @paragraph[prefix.end..opening.start].is_blank() { phrase.may_cite_this_code = true }
+      if @gives_unknown_name(opening) { phrase.may_cite_this_code = true }
     }
   }
 
@@ -444,15 +459,23 @@ fn PhraseReader.read_title(self, edit phrase: Phrase, edit roles: Roles, start: 
 
     if other.start > start { phrase.marks.push(other.start) }
     phrase.titles.push(@paragraph[other.start..other.end])
-    if phrase.naming is :unnamed { phrase.naming = :shared }
+    if phrase.naming is :unnamed | :earlier { phrase.naming = :shared }
+
+    // The name goes with the second sign in "the effect on § 101 of title 42 U.S.C. § 1983".
+    if @opening_from(other.start) is some(next) and next.is_of_other_code() {
+      phrase.may_cite_this_code = true
+    }
+
     phrase.is_of_another_title = true
     phrase.is_doubtful = true
     return other.name_end
   }
 
+  if phrase.is_of_other_code() and @may_name_this_code(text) { phrase.may_cite_this_code = true }
+
   if after_word(text, "this") is some(word) and not word.is_empty() {
     phrase.titles.push(@own_title)
-    if phrase.naming is not :only_sign { phrase.may_cite_this_code = true }
+    phrase.may_cite_this_code = true
     return @paragraph.bytes.skip(@offset_of(word), letters_and_digits)
   }
 
