@@ -921,6 +921,86 @@ test "naming another code doesn't hide a citation that may be this code's" with 
   })
 }
 
+test "another code's title isn't a section, and a sign after its part raises no flag"
+    with scenarios {
+  titles = [
+    bare_title(7, "29* 101*", [
+      "An employer shall comply with section 101 and 29 C.F.R. part 1910.",
+      "An employer shall comply with section 101 and 40 C.F.R. part 60.",
+      "An employer shall comply with 40 C.F.R. part 60, § 101.",
+    ]),
+  ]
+  stdout = """
+    Review list, through 2027-12-31
+
+    Lapsing sections: 2
+      7 § 29 [sunset 2027-06-30]
+      7 § 101 [sunset 2027-06-30]
+
+    Sections to review: 2
+      7 § 200 [in force]
+        cites 7 § 101 [sunset 2027-06-30] at 7.txt:13
+      7 § 201 [in force]
+        cites 7 § 101 [sunset 2027-06-30] at 7.txt:17
+
+    Sections with citations to check by hand: 1
+      7 § 202 [in force]
+        at 7.txt:21
+
+    Sections whose repealer is repealed: 0
+
+    """
+  scenarios.run(main, autostart: false, () => {
+    expect run_on(titles, "--other-code C.F.R.") == CommandResult { stdout }
+  })
+}
+
+test "a name with no title, or after a comma, raises no flag but is checked by hand"
+    with scenarios {
+  titles = [
+    bare_title(7, "101*", [
+      "A bank shall obey 12 U.S.C. (2018) § 101.",
+      "Benefits are exempt under I.R.C. § 101.",
+      "A defense lies under 17-A M.R.S. § 101.",
+      "A bank shall obey section 101 of title 12, United States Code.",
+      "Relief lies under 42 U.S.C., § 1983.",
+      "A bank shall obey section 101 of title 12, as amended.",
+    ]),
+    bare_title(12, "101*"),
+  ]
+  stdout = """
+    Review list, through 2027-12-31
+
+    Lapsing sections: 2
+      7 § 101 [sunset 2027-06-30]
+      12 § 101 [sunset 2027-06-30]
+
+    Sections to review: 1
+      7 § 205 [in force]
+        cites 12 § 101 [sunset 2027-06-30] at 7.txt:29
+
+    Sections with citations to check by hand: 5
+      7 § 200 [in force]
+        at 7.txt:9
+      7 § 201 [in force]
+        at 7.txt:13
+      7 § 202 [in force]
+        at 7.txt:17
+      7 § 203 [in force]
+        at 7.txt:21
+      7 § 204 [in force]
+        at 7.txt:25
+
+    Sections whose repealer is repealed: 0
+
+    """
+  options =
+    "--other-code U.S.C. --other-code I.R.C. --other-code M.R.S. --other-code 'United States Code'"
+  scenarios.run(main, autostart: false, () => {
+    expect run_on(titles, options) == CommandResult { stdout }
+  })
+}
+
 fn refusal(exit_code: u8, messages: [Str]) -> CommandResult {
   CommandResult { exit_code, stderr: messages.map(message => "sunset-sweep: {message}\n").join("") }
 }
