@@ -225,7 +225,10 @@ fn forms_of(style: Style) -> List<Text> {
     :own_range => ["section_@_thru_$", "(Sec.@_-_$)"]
     :other_code => other_code_forms
     :other_after => ["§_@_of_title_#_U.S.C.A.", "§§_@_and_$_et_seq._of_#_Laws_of_Guam"]
-    :doubtful_other => ["#_S.C._§_@_and_$_of_this_title", "#_VS_§_@_to_section_$"]
+    :doubtful_other => [
+      "#_S.C._§_@_and_$_of_this_title", "#_VS_§_@_to_section_$", "#_VS_part_#_§_@",
+      "#_S.C._(2018),_§_@", "U.S.C.A._§§_@,_$", "#-A_Laws_of_Guam_§_@",
+    ]
   }
 }
 

@@ -176,6 +176,66 @@ test "a sign that's set off from another code's name raises no flag, but is chec
   expect named("12 {each(names)}{each(", ", " (")}101") == ""
 }
 
+// Ways to cite a § 101, with a sign or a word for one.
+fn each_citation() -> Text {
+  each("§ 101", "section 101(a)", "§§ 100, 101", "§ 100 through § 101", "§ 101 et seq.")
+}
+
+fn each_part() -> Text {
+  each(
+    " part 60",
+    " Part 12",
+    ", ch.5-A",
+    " pt. 60.1, subpart IV",
+    " (2018)",
+    " title 12 (Supp. V)",
+  )
+}
+
+test "a title that has a named code after it is never a section, whatever follows" {
+  start = each("section 101 and", "§ 101,", "§ 101 to", "§ 101", "s. 101 of this title or also")
+  title = each("12 ", "12", "15-A ", "10.5 ")
+  rest = each("", " part 1910", " Part 1910", " Appendix A", " (2018)", ", as amended")
+  expect named("{start} {title}{each(names)}{rest}") == "7:101"
+}
+
+test "a sign after a named code's part or brackets raises no flag, but is checked by hand" {
+  name = each("12 U.S.C.", "7CFR", "the Laws of the Nation")
+  expect named("{name}{each_part()}{each(" ", ", ", " (")}{each_citation()}") == "?"
+}
+
+test "a name with no title, or an ill-formed one, raises no flag, but is checked by hand" {
+  before = each("", "Under ", "the Act. ", "(", "12, ", "17-A ", "12a ", "012 ", "2.12 ", "1 OR ")
+  expect named("{before}{each(names)} {each_citation()}") == "?"
+}
+
+test "a name that comes last, apart from a title, raises no flag, but is checked by hand" {
+  cited = each(each_citation(), "12 § 101", "§ 100 or, if applicable, 101")
+  link = each(", ", " of title 12, ", " of 12, ", " of the ", " of part 5 of title 12 of the ")
+  expect named("{cited}{link}{each(names)}{each("", ", as amended")}") == "?"
+}
+
+test "a citation of this code that only stands near a name is still followed" {
+  other = "12 {each(names)}{each(" part 60", " (2018)")}"
+  text = each(
+    "{other}{each("; ", ". ", " and ", " and any part of ", ", 7 ")}§ 101",
+    "§ 101{each(", ", " and ", " of this title, ")}{other}",
+    "§ 101{each(" and the", " of this title,", ", unlike")} {each(names)}",
+  )
+  expect named(text) == "7:101"
+  expect named("section 101, {each(names)} § 5") == "7:101 ?"
+}
+
+test "the end of a longer name isn't a name with no title" {
+  text = "{each("U. S. C.", "U.S.C.", "NYCFR", "12 Del. CFR")} § 101"
+  expect outcome(text, ["S.C.", "CFR"]) == outcome(text)
+}
+
+test "a long row of citations is read in good time when names are given" {
+  piece = each("(part 5, s. 101) ", "(§ 101) ", "PART 5 ", "5 AND 5 ", "CFR (a) § 101 ")
+  expect named("§ 5 {piece.repeat(20_000)}") succeeds
+}
+
 test "a number that ends one citation is doubtful as another code's title" {
   expect named("§ 12 U.S.C. § 101") == "7:12 ?"
   expect outcome("§ 12 OR § 101", ["OR"]) == "7:12 ?"
