@@ -1,11 +1,7 @@
 # Notes
 
 ## Open questions
-- **Should "42 U.S.C., § 1983" be passed over?** With a comma or a bracket after the name, the sign
-  may start a citation of this code, as in "Despite title 42 U.S.C., § 101 applies". So for now it
-  raises no flag, but is checked by hand.
-- **Should "section 101 of title 12, United States Code" be passed over?** The comma keeps the name
-  from being straight after the title, so for now it's read as 12 § 101.
+None.
 
 ## Rules that must always hold
 1. Every section that incorporates a lapsing section is flagged or listed to check by hand, wherever
@@ -88,8 +84,18 @@
 - Another code's name may be joined to its title, as in "12U.S.C.", unless the two make a title in
   the files, as "2A" may.
 - Where no section follows it, as in "of title 12 U.S.C.", a name isn't whole if a capitalized word
-  other than "See" comes next. If the name ends with a period, that word has to have one too, as
-  "App." does.
+  other than "See" or a part comes next. If the name ends with a period, that word has to have one
+  too, as "App." does.
+- A name with no title isn't whole straight after a letter, as the last of more initials, or after a
+  title and other capitalized words, as "Code" is in "12 Del. Code § 101".
+- A code's part is "part", "subpart", "pt", "subpt", "chapter", "subchapter", "ch", "subch",
+  "article", "art", "title", "subtitle", "tit", "division" or "div", in any case and with or without
+  a period, and then a label that starts with a digit or a capital. Any number of parts and round
+  brackets may stand between a name and a sign, unless those brackets hold a sign or a word for one.
+- A title such as 12a, 012 or 2.5 is ill-formed before another code's name, as 17-A is.
+- "Section 10 to 42 U.S.C. chapter 7" cites § 10 alone, with nothing to check.
+- A name after a comma doesn't go with the citation before it if that ends with "of this title", or
+  ends with its number while a sign or a part follows the name, as in "section 101, I.R.C. § 5".
 - Even after "through", the second end of another code's range may be this code's, if it has its own
   sign and gives another title, or if its leading digits are lower than the first end's.
 - When another code's citation is checked by hand, only a part such as "12 § 105" is flagged, as in
@@ -100,8 +106,9 @@
 - A name that wasn't given is one between a title and a sign, a capital and a period before a sign,
   as in "R.C. § 101", or capitalized words after the citation's "of" that don't include "Act".
 - Another code's citation raises no flag, but is checked by hand, if its title is the number that
-  ends the citation before, as in "§ 12 U.S.C. § 101". So is one that gives the name last and has
-  titles that disagree, as in "sections 100 of this title and 5 of title 42 U.S.C."
+  ends the citation before, as in "§ 12 U.S.C. § 101", whose § 12 isn't flagged either. So is one
+  that gives the name last and has titles that disagree, as in "sections 100 of this title and 5 of
+  title 42 U.S.C."
 - A control character in a file's name is shown as U+FFFD in a place, as it is in a heading.
 - The letters in a number are compared exactly, so § 45a and § 45A are different sections.
 - A repeal takes effect on its repealer's enactment, and can't be called off. One that's dated

@@ -148,9 +148,23 @@ word for one or neither, and for its whole list or range, even an open-ended one
 A name starts with a capital from A to Z, and has only ASCII letters, periods and spaces. Any other
 is a bad command line. It matches whole and letter for letter, but spaces and line breaks in it
 don't count. So `U.S.C.` matches `U. S. C.`, and not `USC` or `U.S.C.A.` A name that wasn't given is
-read as it is without the option, and so is one after a comma, as in `title 12, United States Code`.
+read as it is without the option.
 
-Where the words may cite this code too, the section is still checked by hand:
+A number that has a named code after it is that code's title, and never one of this code's sections.
+So `section 101 and 29 C.F.R. part 1910` cites § 101 alone. By the same rule,
+`sections 99, 100 and 101 I.R.C.` is read as this code's § 99 and § 100, with no warning.
+
+A name that's anywhere else in its citation raises no flag, but the section is checked by hand:
+- A comma, a bracket or a part comes between it and the sign: `42 U.S.C., § 1983`,
+  `12 U.S.C. (2018) § 101` or `40 C.F.R. part 60, § 101`.
+- It has no title, or an ill-formed one: `I.R.C. § 101` or `17-A M.R.S. § 101`.
+- It comes last: `section 101 of title 12, United States Code`, `section 101, I.R.C.` or
+  `§ 101 of the I.R.C.`
+
+**A sign that other words part from the name is read as this code's,** so
+`40 C.F.R. parts 60 and 61, § 101` raises a false flag. NOTES.md has the words that count as parts.
+
+Where the words may cite this code too, the section is checked by hand as well:
 - A later citation in the paragraph has no title, as in `12 U.S.C. § 100 and § 101`. That `§ 101`
   isn't part of a list, so it's flagged as the section's own title's too.
 - The citation says `of this`, as in `42 U.S.C. § 1983 and 101 of this title`.
@@ -160,7 +174,8 @@ Where the words may cite this code too, the section is still checked by hand:
   `apply 42 U.S.C. § 5 to section 101` and `the effect on § 101 of title 42 U.S.C. § 1983`. Two that
   `through` or `thru` joins raise no such doubt, unless the name comes between them, as in
   `§ 100 through 12 U.S.C. § 105`.
-- A comma or a bracket follows the name, as in `42 U.S.C., § 1983`. NOTES.md has a few rarer doubts.
+
+NOTES.md has a few rarer doubts.
 
 **Other words that read as one citation of the other code are passed over, with no warning,** as
 `apply 42 U.S.C. § 5 to 101`, `42 U.S.C. § 1983 and 101 of title 7` and

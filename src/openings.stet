@@ -19,6 +19,7 @@ type Opening {
   number: Int,  // where its number starts
   sign: Sign,
   prefix: Prefix?,
+  is_after_name: Bool = false,  // as in "I.R.C. §" or "40 C.F.R. part 60, §", if that code is named
 }
 
 type Sign =
@@ -35,9 +36,11 @@ type PrefixForm =
   | named       // as in "12 Del. C. §"
   | comma       // as in "12, §"
   | other_code  // as in "12 U.S.C. §", if that's named as another code
-  | set_off     // the same, with a comma or a bracket after the name
+  | set_off     // the same, with a comma or a bracket after the name, or an ill-formed title
 
-fn Opening.is_of_other_code(self) -> Bool { @prefix?.form is some(:other_code | :set_off) }
+fn Opening.is_of_other_code(self) -> Bool {
+  @is_after_name or @prefix?.form is some(:other_code | :set_off)
+}
 
 // Whether there's a section sign here, or the number of a citation that has none.
 pub spec fn is_mark(paragraph: Str, at: Int) -> Bool {
@@ -92,20 +95,34 @@ fn opening_at(
     start = if word.is_empty() { mark } else { before.size - word.size }
     sign = sign_ending(before, word)
     before_word = paragraph[..start].trim_end()
-    prefix = other_title
-      else other_title_before_word(before_word, sign, titles, other_codes)
-      else prefix_ending(before_word, titles)
+
+    // "Title" isn't a word for a sign, and "sub-section" is one.
+    if not other_codes.is_empty() and not word.is_empty() and sign is not :title {
+      named = without_sub(before_word)
+      prefix = other_title_ending(named, titles, other_codes)
+      if prefix is not none or leads_back_to_name(named, titles, other_codes) {
+        return Opening { mark, start, number: mark, sign, prefix, is_after_name: prefix is none }
+      }
+    }
+
+    prefix = other_title else prefix_ending(before_word, titles)
     return Opening { mark, start, number: mark, sign, prefix }
   }
 
   is_plural = after_sign.starts_with(" §")
+  is_after_name = other_title is none and leads_back_to_name(before, titles, other_codes)
   Opening {
     mark,
     start: mark,
     number: paragraph.size - after_sign.trim_prefix(" §").trim_start().size,
     sign: if before.ends_with("§") { :loose } else if is_plural { :plural } else { :single },
-    prefix: other_title else prefix_ending(before, titles),
+    prefix: if is_after_name { none } else { other_title else prefix_ending(before, titles) },
+    is_after_name,
   }
+}
+
+fn without_sub(text: Str) -> Str {
+  if ends_with_word(text, "sub-") { text[..text.size - "sub-".size].trim_end() } else { text }
 }
 
 // What stands for a sign at the end of this text, which is the citing word if it has one.

@@ -3,6 +3,8 @@ part of references
 
 const digits = ascii_set("0123456789")
 const separators = ascii_set(",( ")
+const capitals = ascii_set_where(c => c is 'A'..='Z')
+const label_characters = ascii_set_where(c => c is '0'..='9' | 'A'..='Z' | 'a'..='z' | '.' | '-')
 
 // The words for a code's parts, which may have a period.
 const part_words: List<Text> = [
@@ -52,30 +54,74 @@ fn is_other_codes_number_at(
     and prefix.form is :other_code
 }
 
-// "Title" isn't a word for a sign, and "sub-section" is one.
-fn other_title_before_word(
-  text: Str,
-  sign: Sign,
-  titles: Set<TitleNumber>,
-  other_codes: [CodeName],
-) -> Prefix? {
-  if other_codes.is_empty() or sign is :title { return none }
-
-  word_start = if ends_with_word(text, "sub-") { text.size - "sub-".size } else { text.size }
-  other_title_ending(text[..word_start].trim_end(), titles, other_codes)
-}
-
 // Returns the title if the text ends with one and then the whole name of another code. In "2A", a
 // name of "A" doesn't count if the files have that title.
 fn other_title_ending(text: Str, titles: Set<TitleNumber>, other_codes: [CodeName]) -> Prefix? {
   for name in other_codes {
     named = text.trim_end_chars(separators)
     if before_name(named, name) is some(rest)
-        and prefix_of(rest, if named.size < text.size { :set_off } else { :other_code })
-          is some(prefix)
+        and prefix_of(rest, :other_code) is some(prefix)
         and not ends_with_title_in(named, titles) {
-      return prefix
+      is_clear = named.size == text.size and is_whole_title(text, prefix)
+      return if is_clear { prefix } else { Prefix { ..prefix, form: :set_off } }
     }
+  }
+
+  none
+}
+
+// Whether a title is well-formed, and isn't just the end of a number such as 2.5.
+fn is_whole_title(text: Str, title: Prefix) -> Bool {
+  is_title_number(text[title.start..title.end])
+    and text[..title.start].bytes.last_items(2) is not ['0'..='9', '.' | '-']
+}
+
+// Whether the text ends with another code's name, and then any of its parts and brackets.
+fn leads_back_to_name(text: Str, titles: Set<TitleNumber>, other_codes: [CodeName]) -> Bool {
+  claim if other_codes.is_empty() { not result }
+
+  if other_codes.is_empty() { return false }
+
+  var rest = text
+  loop {
+    rest = rest.trim_end_chars(separators)
+    if other_codes.any(name => ends_with_whole_name(rest, name, titles)) { return true }
+    rest = before_brackets(rest) else before_part(rest) else return false
+  }
+}
+
+// "S.C." isn't whole at the end of "U. S. C.", and nor is "Code" at the end of "12 Del. Code".
+fn ends_with_whole_name(text: Str, name: Str, titles: Set<TitleNumber>) -> Bool {
+  rest = before_name(text, name) else return false
+  is_joined = text[rest.size] != ' ' and rest.bytes.last() is some(last) and last.is_letter()
+  has_more_words = prefix_ending(text, titles) is some(title)
+    and title.end < rest.size
+    and not starts_with_joining_word(text[title.end..].trim_start())
+  has_more_initials = ends_with_initial(rest) and name.get(1) is some('.')
+  not (is_joined or has_more_words or has_more_initials or ends_with_title_in(text, titles))
+}
+
+fn ends_with_initial(text: Str) -> Bool { text.bytes.last_items(2) is ['A'..='Z', '.'] }
+
+// Brackets that hold a sign, or a word for one, aren't skipped, or each in a long row of those
+// would look back over all the others.
+fn before_brackets(text: Str) -> Str? {
+  unclosed = try text.strip_suffix(")")
+  start = try unclosed.bytes.find_last_where(byte => brackets.has(byte))
+  inside = try unclosed[start..].strip_prefix("(")
+  has_sign = inside.contains("§") or any at in 0..inside.size {
+    is_number_start(inside, at) and citing_word_ending(inside[..at].trim_end()) is not none
+  }
+
+  if has_sign { none } else { text[..start] }
+}
+
+// Leaves out a part at the end, which is two words, as in "ch. 5", or one, as in "ch.5".
+fn before_part(text: Str) -> Str? {
+  before_one = text.trim_end_chars(label_characters)
+  before_two = before_one.trim_end().trim_end_chars(label_characters)
+  for before in [before_one, before_two] {
+    if after_part(text[before.size..]) is some("") { return before }
   }
 
   none
@@ -99,16 +145,37 @@ fn PhraseReader.other_title_at(self, start: Int) -> OtherTitle? {
     return OtherTitle { start, end: prefix.end, name_end: next.start }
   }
 
-  // The name may be joined to the digits, unless the two make a title in the files.
-  title = @number_at(start)
-  digit_count = if @titles.has(title) { title.size } else { title.bytes.skip(0, digits) }
-  for end in [start + digit_count, start + title.size] {
+  for end in @title_ends(start) {
     if @after_other_name(@paragraph[end..]) is some(rest) {
       return OtherTitle { start, end, name_end: @offset_of(rest) }
     }
   }
 
   none
+}
+
+// A name may be joined to a title's digits, unless the two make a title in the files.
+fn PhraseReader.title_ends(self, start: Int) -> [Int; 2] {
+  title = @number_at(start)
+  digit_count = if @titles.has(title) { title.size } else { title.bytes.skip(0, digits) }
+  [start + digit_count, start + title.size]
+}
+
+// Whether the number that starts here has another code's name after it, whatever follows that. It
+// may be as ill-formed as 17-A.
+fn PhraseReader.is_other_title(self, start: Int) -> Bool {
+  if @other_codes.is_empty() { return false }
+
+  [digits_end, end] = @title_ends(start)
+  rest = @paragraph[end..]
+  after_letter = (after_dash(rest) else "").trim_start_chars(capitals)
+  [@paragraph[digits_end..], rest, after_letter].any(text => @starts_with_other_name(text))
+}
+
+// A joining word isn't taken for a name, since the 12 in "§§ 5, 12 OR 101" may be a section.
+fn PhraseReader.starts_with_other_name(self, text: Str) -> Bool {
+  @other_codes.any(name => after_name(text, name) is some(rest) and not is_joined_on(rest))
+    and not starts_with_joining_word(text.trim_start())
 }
 
 // Returns where to read on, if "et seq." is followed by more of another code's list, or by "of" and
@@ -129,29 +196,67 @@ fn PhraseReader.gives_unknown_name(self, opening: Opening) -> Bool {
   before = @paragraph[..opening.start].trim_end()
   not opening.is_of_other_code() and match opening.prefix {
     some(prefix) => prefix.form is not :comma and prefix.end < before.size
-    none => before.bytes.last_items(2) is ['A'..='Z', '.']
+    none => ends_with_initial(before)
   }
 }
 
-// Whether the numbers that are left where reading stopped may be this code's, as they are in
-// "42 U.S.C. § 5 or, if applicable, 101 of this title".
-fn PhraseReader.goes_on_to_this_code(self, start: Int) -> Bool {
+// Looks at how a citation ends, past any numbers that are left where reading stopped. It may be
+// this code's after all, as in "42 U.S.C. § 5 and also 101 of this title", or another code's, as in
+// "§ 101 et seq., I.R.C."
+fn PhraseReader.read_ending(self, edit phrase: Phrase, end: Int, is_after_title: Bool) {
+  if @other_codes.is_empty() { return }
+
+  joint = @last_joint(end)
+  after_of = after_word(after_comma(@paragraph[joint.tail..]), "of")
+  if phrase.is_of_other_code() {
+    if after_of is some(text) and @may_name_this_code(text) { phrase.may_cite_this_code = true }
+    return
+  }
+
+  // The name may go with just the chapter in "§ 101 or chapter 5 of title 12 U.S.C."
+  if is_after_title or before_part(@paragraph[..joint.tail]) is not none { return }
+
+  has_name = match after_of {
+    some(text) => @names_other_code(text)
+    none => @ends_with_name_at(end) or @ends_with_name_at(joint.tail)
+  }
+
+  if has_name { phrase.naming = :trailing }
+}
+
+// Returns the joint after the last number or open end that follows on from here.
+fn PhraseReader.last_joint(self, start: Int) -> Joint {
   var end = start
   loop {
     joint = joint_at(@paragraph, end)
     rest = @paragraph[joint.end..]
-    if not joint.ends_with_joiner and after_word(rest, "of") is some(text) {
-      return @may_name_this_code(text)
-    }
-
     if after_open_end(rest) is some(later) {
       end = @offset_of(later)
-    } else if starts_with_number(rest) and @opening_from(joint.end) is none {
+    } else if starts_with_number(rest) and @is_stray_number(joint.end, joint.end) {
       end = number_end(@paragraph, joint.end)
     } else {
-      end = number_end(@paragraph, @stray_number_after(joint) else return false)
+      end = number_end(@paragraph, @stray_number_after(joint) else return joint)
     }
   }
+}
+
+// Whether a citation ends here with another code's name, as in "section 101, I.R.C." After a comma
+// or a bracket, the name may start the next citation instead, as in "section 101, I.R.C. § 5".
+fn PhraseReader.ends_with_name_at(self, at: Int) -> Bool {
+  text = @paragraph[at..].trim_start()
+  name = text.trim_start_chars(separators)
+  rest = (@after_other_name(name) else return false).trim_start()
+  starts_next = @opening_from(@offset_of(rest)) is not none or after_part(rest) is not none
+  not (starts_next and name.size < text.size)
+}
+
+// Whether the text after an "of" gives another code's name, and isn't a whole citation.
+fn PhraseReader.names_other_code(self, text: Str) -> Bool {
+  claim if @other_codes.is_empty() { not result }
+
+  not @other_codes.is_empty()
+    and @opening_from(@offset_of(text)) is none
+    and @after_other_name(name_after_of(text)) is not none
 }
 
 // Whether the text after an "of" says "this", or gives a name that isn't another code's or an
@@ -173,20 +278,19 @@ fn name_after_of(text: Str) -> Str {
     rest = whole
   }
 
-  if starts_with_number(rest) { return after_comma(rest[number_end(rest, 0)..]) }
-  after_word(rest, "the") else after_comma(after_part(rest) else rest)
+  if starts_with_number(rest) { rest = rest[number_end(rest, 0)..] }
+  (after_word(rest, "the") else after_part(rest) else rest).trim_start_chars(separators)
 }
 
 // Skips a part of a code, such as "chapter 5", "subpart A" or "title 12".
 fn after_part(text: Str) -> Str? {
   word_end = text.bytes.skip(0, letters_and_digits)
   label = text[word_end..].trim_prefix(".").trim_start()
-  if is_part(text[..word_end], label) { label[number_end(label, 0)..] } else { none }
-}
+  is_part = (starts_with_number(label) or is_capitalized(label))
+    and part_words.any(word => text[..word_end].equals_no_case_ascii(word))
+  if not is_part { return none }
 
-fn is_part(word: Str, label: Str) -> Bool {
-  (starts_with_number(label) or is_capitalized(label))
-    and part_words.any(part => word.equals_no_case_ascii(part))
+  label.trim_prefix(label[..label.bytes.skip(0, label_characters)].trim_suffix("."))
 }
 
 fn starts_with_act(text: Str) -> Bool {
@@ -212,21 +316,22 @@ fn PhraseReader.after_other_name(self, text: Str) -> Str? {
 // Whether another code's citation is all that code's, and so needs no checking by hand.
 pub fn is_passed_over(phrase: Phrase) -> Bool {
   not phrase.may_cite_this_code and match phrase.naming {
-    :unnamed | :earlier => false
+    :unnamed | :earlier | :trailing => false
     :only_sign => true
     :shared => phrase.titles.all(title => title == phrase.titles[0])
   }
 }
 
 // Returns the signs that the search has to leave out of another code's citation. If that's checked
-// by hand, a sign that has a title of this code straight before it stays in.
+// by hand, a sign that has a title of this code straight before it stays in, unless a name
+// that comes last covers it.
 pub fn other_code_signs(paragraph: Str, phrase: Phrase, titles: Set<TitleNumber>) -> List<Int> {
   claim every mark in result { is_left_out(paragraph, phrase, mark, titles) }
   claim every mark in phrase.marks {
     if is_left_out(paragraph, phrase, mark, titles) { result.has(mark) }
   }
 
-  if is_passed_over(phrase) { return phrase.marks }
+  if is_passed_over(phrase) or phrase.naming is :trailing { return phrase.marks }
   phrase.marks.filter(mark => not is_behind_own_title(paragraph, mark, titles))
 }
 
@@ -237,11 +342,15 @@ pub spec fn is_left_out(
   titles: Set<TitleNumber>,
 ) -> Bool {
   phrase.marks.has(mark)
-    and (is_passed_over(phrase) or not is_behind_own_title(paragraph, mark, titles))
+    and (is_passed_over(phrase)
+      or phrase.naming is :trailing
+      or not is_behind_own_title(paragraph, mark, titles))
 }
 
+// The 12 in "40 C.F.R. part 12 § 101" is no title.
 fn is_behind_own_title(paragraph: Str, at: Int, titles: Set<TitleNumber>) -> Bool {
-  ends_with_title_in(paragraph[..at].trim_end(), titles)
+  before = paragraph[..at].trim_end()
+  ends_with_title_in(before, titles) and before_part(before) is none
 }
 
 // Only the leading digits count, since another code has its own order for the rest.
@@ -283,11 +392,17 @@ fn after_name(text: Str, name: Str) -> Str? {
 }
 
 // Whether the text after a name makes it a longer one, as "A." and " App." do after "U.S.C." A
-// capitalized word with no period may start the next sentence, and "See" is never part of a name.
+// capitalized word with no period may start the next sentence, and neither "See" nor "Part 60" is
+// more of a name.
 fn continues_name(name: Str, rest: Str) -> Bool {
   word = rest.trim_start().cut(' ').0
-  (rest.trim_prefix(".").get(0) is some(next) and letters_and_digits.has(next))
+  is_joined_on(rest)
     or (is_capitalized(word)
       and word != "See"
+      and after_part(rest.trim_start()) is none
       and (word.has('.') or not name.trim_end().ends_with(".")))
+}
+
+fn is_joined_on(rest: Str) -> Bool {
+  rest.trim_prefix(".").get(0) is some(next) and letters_and_digits.has(next)
 }

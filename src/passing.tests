@@ -70,9 +70,9 @@ test "a name that wasn't given is read as it is without the option" {
   expect named(text) == outcome(text)
 }
 
-test "a name counts only straight after a title" {
+test "a citation is passed over only if the name is straight after a title" {
   text = each("U.S.C. § 101", "12, U.S.C. § 101", "12 of the U.S.C. § 101", "12 U.S.C. title 5")
-  expect named(text) == outcome(text) and named(text) != ""
+  expect named(text) == "?"
 }
 
 expect named("12CFR § 101") == ""
@@ -125,7 +125,7 @@ fn each_way_to_101() -> Text {
 }
 
 test "naming another code never hides a citation that says of this" {
-  rest = each("", "(a)", " et seq.", ", et seq.,", " to 105, inclusive,", " of chapter 5")
+  rest = each("", "(a)", ",", " et seq.", ", et seq.,", " to 105, inclusive,", " of chapter 5")
   expect named("{each_way_to_101()}{rest} of this title") == "?"
 }
 
@@ -188,6 +188,7 @@ fn each_part() -> Text {
     ", ch.5-A",
     " pt. 60.1, subpart IV",
     " (2018)",
+    " (2012 Supp. 5)",
     " title 12 (Supp. V)",
   )
 }
@@ -209,9 +210,19 @@ test "a name with no title, or an ill-formed one, raises no flag, but is checked
   expect named("{before}{each(names)} {each_citation()}") == "?"
 }
 
+expect named("the U.S. Laws of the Nation § 101") == "?"
+
 test "a name that comes last, apart from a title, raises no flag, but is checked by hand" {
   cited = each(each_citation(), "12 § 101", "§ 100 or, if applicable, 101")
-  link = each(", ", " of title 12, ", " of 12, ", " of the ", " of part 5 of title 12 of the ")
+  link = each(
+    ", ",
+    " (",
+    ", of the ",
+    " of title 12, ",
+    " of 12, ",
+    " of the ",
+    " of part 5 of title 12 of the ",
+  )
   expect named("{cited}{link}{each(names)}{each("", ", as amended")}") == "?"
 }
 
@@ -237,8 +248,8 @@ test "a long row of citations is read in good time when names are given" {
 }
 
 test "a number that ends one citation is doubtful as another code's title" {
-  expect named("§ 12 U.S.C. § 101") == "7:12 ?"
-  expect outcome("§ 12 OR § 101", ["OR"]) == "7:12 ?"
+  expect named("§ 12 U.S.C. § 101") == "?"
+  expect outcome("§ 12 OR § 101", ["OR"]) == "?"
   expect outcome("§ 12 OR 101", ["OR"]) == "7:12 7:101 ?"
 }
 
@@ -270,7 +281,7 @@ test "the word title before another code's title needs no checking by hand" {
   expect named("{each("title", "Tit.")} 12 {each(names)}{rest}") == ""
 }
 
-test "a name after the last title has to be whole, and straight after it" {
+test "a name after the last title has to be whole, and in the same sentence" {
   name = each(
     " U.S.C.A.",
     " U. S. C. A.",
@@ -279,7 +290,6 @@ test "a name after the last title has to be whole, and straight after it" {
     " CFRs",
     " CFR.A.",
     " Laws of the Nation Annotated",
-    ", U.S.C.",
     ". CFR",
   )
   text = "{each("§ 101 of title", "§ 101 of", "title")} 12{name}"

@@ -22,6 +22,7 @@ pub type Naming =
   | only_sign  // as in "12 U.S.C. §§ 100, 101"
   | shared     // as in "12 U.S.C. § 100 through § 105" or "§ 101 of title 12 U.S.C."
   | earlier    // not its last sign, as in "42 U.S.C. § 5 to section 101"
+  | trailing   // no title, as in "§ 101 of title 12, U.S.C." or "§ 101 of the I.R.C."
 
 pub fn Phrase.is_of_other_code(self) -> Bool { @naming is not :unnamed }
 
@@ -197,7 +198,7 @@ fn PhraseReader.read(self, edit roles: Roles, opening: Opening) -> Phrase {
   }
 
   if opening.sign is :loose or follows_between(before) { phrase.is_doubtful = true }
-  if @gives_unknown_name(opening) { phrase.may_cite_this_code = true }
+  if opening.is_after_name or @gives_unknown_name(opening) { phrase.may_cite_this_code = true }
   @read_prefix(edit phrase, roles, opening)
   first_end = @read_item(edit phrase, edit roles, opening.number, :section)
   @read_rest(edit phrase, edit roles, first_end, proof_only(opening))
@@ -286,7 +287,7 @@ fn PhraseReader.read_rest(
     spec unread = if next is :range_end(start) { @opening_from(start) } else { none }
   }
 
-  if phrase.is_of_other_code() and @goes_on_to_this_code(end) { phrase.may_cite_this_code = true }
+  @read_ending(edit phrase, end, is_after_title)
 
   // A title in the middle doesn't cover both ends, so it has to agree with the section's own.
   if not has_prefix and not is_after_title and not phrase.titles.is_empty() {
@@ -303,7 +304,7 @@ fn PhraseReader.next_after(self, joint: Joint, is_after_title: Bool) -> Next? {
 
   opening = @opening_from(joint.end)
   has_opening = opening is not none
-  has_number = not has_opening and starts_with_number(rest)
+  has_number = not has_opening and starts_with_number(rest) and not @is_other_title(joint.end)
   match joint.kind {
     // Another code's citation is always a phrase of its own.
     :range | :dash | :broken_range if opening is some(next) and next.is_of_other_code() => :unclear
@@ -322,8 +323,14 @@ fn PhraseReader.next_after(self, joint: Joint, is_after_title: Bool) -> Next? {
 // Returns where a number starts that's a few words on, and that belongs to no citation.
 fn PhraseReader.stray_number_after(self, joint: Joint) -> Int? {
   start = @offset_of(try number_after_words(@paragraph[joint.tail..]))
-  is_cited = @first_opening(joint.tail) is some(next) and next.mark <= start
-  if is_cited or @opening_from(start) is not none { none } else { start }
+  if @is_stray_number(joint.tail, start) { start } else { none }
+}
+
+// Whether no citation opens between one place and a number, or has that number as its title.
+fn PhraseReader.is_stray_number(self, from: Int, number: Int) -> Bool {
+  not (@first_opening(from) is some(next) and next.mark <= number)
+    and @opening_from(number) is none
+    and not @is_other_title(number)
 }
 
 // Returns where the number ends.
@@ -471,7 +478,12 @@ fn PhraseReader.read_title(self, edit phrase: Phrase, edit roles: Roles, start: 
     return other.name_end
   }
 
-  if phrase.is_of_other_code() and @may_name_this_code(text) { phrase.may_cite_this_code = true }
+  if phrase.is_of_other_code() {
+    if @may_name_this_code(text) { phrase.may_cite_this_code = true }
+  } else if @names_other_code(text) {
+    phrase.naming = :trailing
+    phrase.is_of_another_title = true
+  }
 
   if after_word(text, "this") is some(word) and not word.is_empty() {
     phrase.titles.push(@own_title)
