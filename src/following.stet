@@ -70,6 +70,13 @@ pub fn follow(code: Code, paragraph: Str, own_title: Str, other_codes: [CodeName
       reading.spans.has(span) == has_followed_span(code, all, at, own_title, span)
     }
 
+    invariant every sign in reading.retitled {
+      (may_be_retitled(paragraph, sign) and has_followed_mark(code, all, at, own_title, sign))
+        or any done in phrases[..at] {
+          done.is_of_other_code() and is_left_out(paragraph, done, sign, code.title_numbers)
+        }
+    }
+
     invariant every done in phrases[..at] {
       every mark in done.marks {
         if done.is_of_other_code() and is_left_out(paragraph, done, mark, code.title_numbers) {

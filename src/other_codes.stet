@@ -344,7 +344,7 @@ pub spec fn is_left_out(
   phrase.marks.has(mark)
     and (is_passed_over(phrase)
       or phrase.naming is :trailing
-      or not is_behind_own_title(paragraph, mark, titles))
+      or if is_behind_own_title(paragraph, mark, titles) returns is_own { not is_own })
 }
 
 // The 12 in "40 C.F.R. part 12 § 101" is no title.
