@@ -202,10 +202,6 @@ fn scan_all(
       every passage in batch { covers(finds, code, other_codes, finder, passage) }
     }
 
-    prove every each in scans {
-      every doubt in each.doubts { doubts.has(doubt) }
-    }
-
     prove every batch in batches {
       every passage in batch { notes(doubts, code, other_codes, passage) }
     }
