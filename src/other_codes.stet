@@ -1,27 +1,8 @@
-// Recognizes the name of another body of law, such as "U.S.C.", next to its title's number.
+// Decides whether a citation is another code's, and whether part of it may be this code's too.
 part of references
-
-const digits = ascii_set("0123456789")
-const separators = ascii_set(",( ")
-const capitals = ascii_set_where(c => c is 'A'..='Z')
-const label_characters = ascii_set_where(c => c is '0'..='9' | 'A'..='Z' | 'a'..='z' | '.' | '-')
-
-// The words for a code's parts, which may have a period.
-const part_words: List<Text> = [
-  "part", "subpart", "pt", "subpt", "chapter", "subchapter", "ch", "subch", "article", "art",
-  "title", "subtitle", "tit", "division", "div",
-]
-
-pub type CodeName = Text
-  where is_code_name(it),
-    "has to start with a capital from A to Z, and have only ASCII letters, periods and spaces"
 
 // A title's number, and then another code's name.
 type OtherTitle { start: Int, end: Int, name_end: Int }
-
-fn is_code_name(text: Str) -> Bool {
-  is_capitalized(text) and text.bytes.all(byte => byte.is_letter() or byte is '.' | ' ')
-}
 
 // Whether a title and then another code's name stand straight before this place.
 pub spec fn is_behind_other_code(
@@ -52,79 +33,6 @@ fn is_other_codes_number_at(
     and is_number_start(paragraph, at)
     and other_title_ending(paragraph[..at].trim_end(), titles, other_codes) is some(prefix)
     and prefix.form is :other_code
-}
-
-// Returns the title if the text ends with one and then the whole name of another code. In "2A", a
-// name of "A" doesn't count if the files have that title.
-fn other_title_ending(text: Str, titles: Set<TitleNumber>, other_codes: [CodeName]) -> Prefix? {
-  for name in other_codes {
-    named = text.trim_end_chars(separators)
-    if before_name(named, name) is some(rest)
-        and prefix_of(rest, :other_code) is some(prefix)
-        and not ends_with_title_in(named, titles) {
-      is_clear = named.size == text.size and is_whole_title(text, prefix)
-      return if is_clear { prefix } else { Prefix { ..prefix, form: :set_off } }
-    }
-  }
-
-  none
-}
-
-// Whether a title is well-formed, and isn't just the end of a number such as 2.5.
-fn is_whole_title(text: Str, title: Prefix) -> Bool {
-  is_title_number(text[title.start..title.end])
-    and text[..title.start].bytes.last_items(2) is not ['0'..='9', '.' | '-']
-}
-
-// Whether the text ends with another code's name, and then any of its parts and brackets.
-fn leads_back_to_name(text: Str, titles: Set<TitleNumber>, other_codes: [CodeName]) -> Bool {
-  claim if other_codes.is_empty() { not result }
-
-  if other_codes.is_empty() { return false }
-
-  var rest = text
-  loop {
-    rest = rest.trim_end_chars(separators)
-    if other_codes.any(name => ends_with_whole_name(rest, name, titles)) { return true }
-    rest = before_brackets(rest) else before_part(rest) else return false
-  }
-}
-
-// "S.C." isn't whole at the end of "U. S. C.", and nor is "Code" at the end of "12 Del. Code".
-fn ends_with_whole_name(text: Str, name: Str, titles: Set<TitleNumber>) -> Bool {
-  rest = before_name(text, name) else return false
-  is_joined = text[rest.size] != ' ' and rest.bytes.last() is some(last) and last.is_letter()
-  has_more_words = prefix_ending(text, titles) is some(title)
-    and title.end < rest.size
-    and not starts_with_joining_word(text[title.end..].trim_start())
-  has_more_initials = ends_with_initial(rest) and name.get(1) is some('.')
-  not (is_joined or has_more_words or has_more_initials or ends_with_title_in(text, titles))
-}
-
-fn ends_with_initial(text: Str) -> Bool { text.bytes.last_items(2) is ['A'..='Z', '.'] }
-
-// Brackets that hold a sign, or a word for one, aren't skipped, or each in a long row of those
-// would look back over all the others.
-fn before_brackets(text: Str) -> Str? {
-  unclosed = try text.strip_suffix(")")
-  start = try unclosed.bytes.find_last_where(byte => brackets.has(byte))
-  inside = try unclosed[start..].strip_prefix("(")
-  has_sign = inside.contains("§") or any at in 0..inside.size {
-    is_number_start(inside, at) and citing_word_ending(inside[..at].trim_end()) is not none
-  }
-
-  if has_sign { none } else { text[..start] }
-}
-
-// Leaves out a part at the end, which is two words, as in "ch. 5", or one, as in "ch.5".
-fn before_part(text: Str) -> Str? {
-  before_one = text.trim_end_chars(label_characters)
-  before_two = before_one.trim_end().trim_end_chars(label_characters)
-  for before in [before_one, before_two] {
-    if after_part(text[before.size..]) is some("") { return before }
-  }
-
-  none
 }
 
 // Reads "title 12 U.S.C." or "12 U.S.C." after an "of". A whole citation isn't a title, as in "the
@@ -271,37 +179,6 @@ fn PhraseReader.may_name_this_code(self, text: Str) -> Bool {
       and @after_other_name(name) is none)
 }
 
-// Skips to where a name would be in the text after an "of", as in "chapter 5 of title 12, U.S.C."
-fn name_after_of(text: Str) -> Str {
-  var rest = text
-  while after_part(rest) is some(later) and after_word(later.trim_start(), "of") is some(whole) {
-    rest = whole
-  }
-
-  if starts_with_number(rest) { rest = rest[number_end(rest, 0)..] }
-  (after_word(rest, "the") else after_part(rest) else rest).trim_start_chars(separators)
-}
-
-// Skips a part of a code, such as "chapter 5", "subpart A" or "title 12".
-fn after_part(text: Str) -> Str? {
-  word_end = text.bytes.skip(0, letters_and_digits)
-  label = text[word_end..].trim_prefix(".").trim_start()
-  is_part = (starts_with_number(label) or is_capitalized(label))
-    and part_words.any(word => text[..word_end].equals_no_case_ascii(word))
-  if not is_part { return none }
-
-  label.trim_prefix(label[..label.bytes.skip(0, label_characters)].trim_suffix("."))
-}
-
-fn starts_with_act(text: Str) -> Bool {
-  for word in text.words() {
-    if after_word(word, "Act") is not none { return true }
-    if not is_capitalized(word) or word.bytes.last() is some('.' | ',' | ';') { break }
-  }
-
-  false
-}
-
 // Skips the whole name of another code.
 fn PhraseReader.after_other_name(self, text: Str) -> Str? {
   from text
@@ -323,8 +200,8 @@ pub fn is_passed_over(phrase: Phrase) -> Bool {
 }
 
 // Returns the signs that the search has to leave out of another code's citation. If that's checked
-// by hand, a sign that has a title of this code straight before it stays in, unless a name
-// that comes last covers it.
+// by hand, a sign that has a title of this code straight before it stays in, unless a name that
+// comes last covers it.
 pub fn other_code_signs(paragraph: Str, phrase: Phrase, titles: Set<TitleNumber>) -> List<Int> {
   claim every mark in result { is_left_out(paragraph, phrase, mark, titles) }
   claim every mark in phrase.marks {
@@ -357,52 +234,4 @@ fn is_behind_own_title(paragraph: Str, at: Int, titles: Set<TitleNumber>) -> Boo
 fn runs_backward(first: Str, last: Str) -> Bool {
   (from, to) = (first[..first.bytes.skip(0, digits)], last[..last.bytes.skip(0, digits)])
   (from.size, from) > (to.size, to)
-}
-
-fn ends_with_title_in(text: Str, titles: Set<TitleNumber>) -> Bool {
-  number_ending(text) is some(number) and titles.has(number)
-}
-
-// Spaces don't count, in the name or in the text.
-fn before_name(text: Str, name: Str) -> Str? {
-  from text
-
-  var rest = text
-  for letter in reverse name.bytes {
-    if letter == ' ' { continue }
-    if rest.bytes.last() != letter { return none }
-    rest = rest[..rest.size - 1].trim_end()
-  }
-
-  rest
-}
-
-fn after_name(text: Str, name: Str) -> Str? {
-  from text
-
-  var rest = text
-  for letter in name.bytes {
-    if letter == ' ' { continue }
-    rest = rest.trim_start()
-    if rest.get(0) != letter { return none }
-    rest = rest[1..]
-  }
-
-  rest
-}
-
-// Whether the text after a name makes it a longer one, as "A." and " App." do after "U.S.C." A
-// capitalized word with no period may start the next sentence, and neither "See" nor "Part 60" is
-// more of a name.
-fn continues_name(name: Str, rest: Str) -> Bool {
-  word = rest.trim_start().cut(' ').0
-  is_joined_on(rest)
-    or (is_capitalized(word)
-      and word != "See"
-      and after_part(rest.trim_start()) is none
-      and (word.has('.') or not name.trim_end().ends_with(".")))
-}
-
-fn is_joined_on(rest: Str) -> Bool {
-  rest.trim_prefix(".").get(0) is some(next) and letters_and_digits.has(next)
 }

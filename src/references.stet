@@ -1,5 +1,5 @@
 // Finds the references to a set of sections, in one pass over each paragraph.
-part openings, other_codes, joints, phrases, proofs/phrases, proofs/references
+part openings, names, other_codes, joints, phrases, proofs/phrases, proofs/references
 
 import unicode
 import extra/multi_search
