@@ -84,6 +84,8 @@ fn before_brackets(text: Str) -> Str? {
 
 // Leaves out a part at the end, which is two words, as in "ch. 5", or one, as in "ch.5".
 fn before_part(text: Str) -> Str? {
+  if alphanumeric_end(text).is_empty() { return none }
+
   before_one = text.trim_end_chars(label_characters)
   before_two = before_one.trim_end().trim_end_chars(label_characters)
   for before in [before_one, before_two] {

@@ -108,6 +108,16 @@ fn PhraseReader.gives_unknown_name(self, opening: Opening) -> Bool {
   }
 }
 
+// Reads any name in the text after a citation's "of", other than one straight after a title.
+fn PhraseReader.read_name(self, edit phrase: Phrase, text: Str) {
+  if phrase.is_of_other_code() {
+    if @may_name_this_code(text) { phrase.may_cite_this_code = true }
+  } else if @names_other_code(text) {
+    phrase.naming = :trailing
+    phrase.is_of_another_title = true
+  }
+}
+
 // Looks at how a citation ends, past any numbers that are left where reading stopped. It may be
 // this code's after all, as in "42 U.S.C. § 5 and also 101 of this title", or another code's, as in
 // "§ 101 et seq., I.R.C."
@@ -121,15 +131,15 @@ fn PhraseReader.read_ending(self, edit phrase: Phrase, end: Int, is_after_title:
     return
   }
 
-  // The name may go with just the chapter in "§ 101 or chapter 5 of title 12 U.S.C."
-  if is_after_title or before_part(@paragraph[..joint.tail]) is not none { return }
+  if is_after_title { return }
 
   has_name = match after_of {
     some(text) => @names_other_code(text)
     none => @ends_with_name_at(end) or @ends_with_name_at(joint.tail)
   }
 
-  if has_name { phrase.naming = :trailing }
+  // The name may go with just the chapter in "§ 101 or chapter 5 of title 12 U.S.C."
+  if has_name and before_part(@paragraph[..joint.tail]) is none { phrase.naming = :trailing }
 }
 
 // Returns the joint after the last number or open end that follows on from here.

@@ -243,7 +243,15 @@ test "the end of a longer name isn't a name with no title" {
 }
 
 test "a long row of citations is read in good time when names are given" {
-  piece = each("(part 5, s. 101) ", "(§ 101) ", "PART 5 ", "5 AND 5 ", "CFR (a) § 101 ")
+  piece = each(
+    "(part 5, s. 101) ",
+    "(§ 101) ",
+    "PART 5 ",
+    "5 AND 5 ",
+    "CFR (a) § 101 ",
+    "of title 12 ",
+    "s.5-",
+  )
   expect named("§ 5 {piece.repeat(20_000)}") succeeds
 }
 

@@ -478,13 +478,6 @@ fn PhraseReader.read_title(self, edit phrase: Phrase, edit roles: Roles, start: 
     return other.name_end
   }
 
-  if phrase.is_of_other_code() {
-    if @may_name_this_code(text) { phrase.may_cite_this_code = true }
-  } else if @names_other_code(text) {
-    phrase.naming = :trailing
-    phrase.is_of_another_title = true
-  }
-
   if after_word(text, "this") is some(word) and not word.is_empty() {
     phrase.titles.push(@own_title)
     phrase.may_cite_this_code = true
@@ -499,9 +492,13 @@ fn PhraseReader.read_title(self, edit phrase: Phrase, edit roles: Roles, start: 
     phrase.titles.push(title)
     if title != @own_title { phrase.is_of_another_title = true }
     roles[mark + title.size] = :title
+
+    // If another "of" follows, any name comes after that one.
+    if after_word(rest[title.size..].trim_start(), "of") is none { @read_name(edit phrase, text) }
     return mark + title.size
   }
 
+  @read_name(edit phrase, text)
   phrase.is_doubtful = true
   start
 }
