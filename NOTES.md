@@ -1,7 +1,12 @@
 # Notes
 
 ## Open questions
-None.
+- **Should the second sign in "12 U.S.C. § 100 and § 101" raise a flag?** It may be either code's,
+  so rule 10 doesn't settle it. For now it's flagged as this title's, and checked by hand.
+- **Is an act's name "a name that I didn't give"?** For now it isn't, since an act isn't this code.
+  So "12 U.S.C. § 100 of the Banking Act" is passed over.
+- **Should "42 U.S.C. § 1983 and 101 of title 7" be checked by hand?** It doesn't say "of this",
+  give a name or have two signs, so for now it's passed over, though 7 § 101 may be this code's.
 
 ## Rules that must always hold
 1. Every section that incorporates a lapsing section is flagged or listed to check by hand, wherever

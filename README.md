@@ -100,8 +100,8 @@ These are followed, however their parts are spaced or wrapped:
 A citation is followed whole or not at all. These aren't, so a section that has one is listed to be
 checked by hand:
 - One that names a section that isn't in the files given, as `in 2020 § 101` and `§ 101-105` may.
-- One that goes on, after any comma, with `and`, `or`, `nor`, `as well as` or a range's word, then up
-  to three more words, then a number that belongs to no citation. That's so of
+- One that goes on, after any comma, with `and`, `or`, `nor`, `as well as` or a range's word, then
+  up to three more words, then a number that belongs to no citation. That's so of
   `section 100 or, if applicable, 105`, and of `section 100 and within 30 days` too.
 - A range that runs backward, is open-ended (`§ 101 et seq.`) or follows `between`.
 - A range in a title whose order is in doubt, as `§§ 3.01 through 3.20` and `§§ 77a–77aa` are.
@@ -161,7 +161,7 @@ A name that's anywhere else in its citation raises no flag, but the section is c
 - It comes last: `section 101 of title 12, United States Code`, `section 101, I.R.C.` or
   `§ 101 of the I.R.C.`
 
-**A sign that other words part from the name is read as this code's,** so
+**With any other words between the name and the sign, the sign is read as this code's,** so
 `40 C.F.R. parts 60 and 61, § 101` raises a false flag. NOTES.md has the words that count as parts.
 
 Where the words may cite this code too, the section is checked by hand as well:
@@ -229,8 +229,8 @@ Proved of the citations in a section's text, as they were read:
 - **Ranges.** A range finds exactly the lapsed sections from one end to the other, all in its own
   title, and a single section finds only itself. This goes by the program's order of sections. That
   it's the order described above is only tested. A range over more than one section isn't followed
-  in a title whose order is in doubt, unless both ends are plain digits. Which numbers put the order
-  in doubt is only tested.
+  in a title whose order is in doubt, unless both ends are plain digits. Telling which numbers are
+  plain, and which put the order in doubt, is only tested.
 - **Lists and ranges at every sign.** A list or a range is looked for straight after the number of
   every sign, or of a citation with no sign. If one is found, the citation takes in the list's next
   number or both ends of the range, or else isn't followed. If an open end is found there, it isn't
