@@ -105,6 +105,7 @@
   sign and gives another title, or if its leading digits are lower than the first end's.
 - When another code's citation is checked by hand, only a part such as "12 § 105" is flagged, as in
   "12 U.S.C. § 100 to 12 § 105". With "through" for "to", that range is passed over whole.
+- "Of this" counts in a citation's brackets too, unless they hold a citation of their own.
 - A name with no sign counts as the first of two signs, as in "42 U.S.C. 5 to section 101".
 - Another code's citation needs no checking by hand for a number that's a few words on, as in
   "42 U.S.C. § 5 and within 30 days", unless "of this" or a name that wasn't given follows that.

@@ -108,6 +108,13 @@ fn PhraseReader.gives_unknown_name(self, opening: Opening) -> Bool {
   }
 }
 
+// Whether a joint's brackets say "of this" and hold no citation, as in "(and 101 of this title)".
+fn PhraseReader.skips_of_this(self, start: Int, joint: Joint) -> Bool {
+  not @other_codes.is_empty()
+    and @paragraph[start..joint.end].lower_ascii().contains("of this")
+    and not (@first_opening(start) is some(next) and next.mark < joint.end)
+}
+
 // Reads any name in the text after a citation's "of", other than one straight after a title.
 fn PhraseReader.read_name(self, edit phrase: Phrase, text: Str) {
   if phrase.is_of_other_code() {

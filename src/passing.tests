@@ -129,6 +129,12 @@ test "naming another code never hides a citation that says of this" {
   expect named("{each_way_to_101()}{rest} of this title") == "?"
 }
 
+test "of this counts in a citation's brackets too, unless they hold a citation of their own" {
+  (start, end) = each(("42 U.S.C. § 5", ""), ("§§ 5", " and 10 of title 12 U.S.C."))
+  expect named("{start} (and 101 {each("of this", "OF THIS")} title){end}") == "?"
+  expect named("{start} (and section 101 of this title){end}") == "7:101"
+}
+
 test "naming another code never hides a citation that ends with a name that wasn't given" {
   name = each("title 12 V.S.A.", "12 Del. C.", "title 12, Vermont Statutes", "the Revised Code")
   expect named("{each_way_to_101()} of {name}") == "?"

@@ -253,6 +253,8 @@ fn PhraseReader.read_rest(
     spec before = phrase
     joint = joint_at(@paragraph, end)
 
+    if @skips_of_this(end, joint) { phrase.may_cite_this_code = true }
+
     // The 101 in "100 AND 101" only looks like a citation of its own, with a code's initials.
     if joint.ends_with_joiner and starts_with_number(@paragraph[joint.end..]) {
       prove @is_joined_from(end, joint.end)
