@@ -1,13 +1,5 @@
 # Notes
 
-## Open questions
-- **Should the second sign in "12 U.S.C. § 100 and § 101" raise a flag?** It may be either code's,
-  so rule 10 doesn't settle it. For now it's flagged as this title's, and checked by hand.
-- **Is an act's name "a name that I didn't give"?** For now it isn't, since an act isn't this code.
-  So "12 U.S.C. § 100 of the Banking Act" is passed over.
-- **Should "42 U.S.C. § 1983 and 101 of title 7" be checked by hand?** It doesn't say "of this",
-  give a name or have two signs, so for now it's passed over, though 7 § 101 may be this code's.
-
 ## Rules that must always hold
 1. Every section that incorporates a lapsing section is flagged or listed to check by hand, wherever
    in its text the citation stands. This covers the ways of citing that README.md gives.
@@ -129,6 +121,7 @@
 - These are mistakes in the titles: a section that appears twice or repeals itself, a sunset before
   the enactment, an indented line that would otherwise be a valid record or that starts as rule 7
   says, and any line in which text follows a carriage return. Spaces after one aren't text.
-- The first mistake in each file is reported. Once the files are sound, duplicates are, and then
-  every repeal and revival that doesn't fit.
+- One mistake is reported for each file. Its first bad line comes ahead of any missing enactment or
+  early sunset, even an earlier section's. If no line is bad, the first such section is reported.
+  Once the files are sound, duplicates are, and then every repeal and revival that doesn't fit.
 - If one file is unreadable and another has a mistake, the exit code is 2, whichever comes first.
