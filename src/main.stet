@@ -101,7 +101,7 @@ fn complain(exit_code: u8, message: Str) -> u8 {
   io.report(exit_code, "sunset-sweep: {system.unquoted_line(message)}")
 }
 
-fn main() -> u8 {
+pub fn main() -> u8 {
   // Nothing of a list is written unless every title was read, and the whole code was swept.
   claim before io.with_stdout(_) { read_code returned _ and sweep returned _ }
   claim before review_list(listed, findings, day) {

@@ -1,0 +1,23 @@
+// What's said of files and records that are refused, and with which exit code.
+import server/scenarios
+import /src/title_files { TitleFile, section, title_file }
+import ./runs { refusal, run_on }
+
+with scenarios
+
+test "a revival is refused unless it comes with the repeal of a repealer" {
+  in_12 = title_file("12", [
+    section("1"),
+    section("2", enacted: "2010-01-01", records: ["repeals: 12 § 1"]),
+    section("3", enacted: "2015-01-01", records: ["revives: 12 § 1"]),
+  ])
+  expect run_on([in_12])
+    == refusal(1, ["12 § 3 revives 12 § 1, but repeals no earlier repealer of it"])
+}
+
+test "a bad line is reported ahead of an earlier section's missing enactment or early sunset" {
+  earlier = each("\n\n", "enacted: 2000-01-01\nsunset: 1999-01-01\n")
+  text = "title: 7\nsection: 1\n{earlier}section: 2\nenacted: 2000-13-01\n"
+  expect run_on([TitleFile { name: "7.txt", text }])
+    == refusal(1, ["7.txt:6: expected a date, such as 2027-06-30"])
+}
