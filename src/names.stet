@@ -20,16 +20,53 @@ fn is_code_name(text: Str) -> Bool {
   is_capitalized(text) and text.bytes.all(byte => byte.is_letter() or byte is '.' | ' ')
 }
 
-// Returns the title if the text ends with one and then the whole name of another code. In "2A", a
-// name of "A" doesn't count if the files have that title.
-fn other_title_ending(text: Str, titles: Set<TitleNumber>, other_codes: [CodeName]) -> Prefix? {
+// The name of another code before a sign, and any title straight before that name.
+type OtherName { title: Prefix?, place: NamePlace }
+
+fn other_name_before(
+  paragraph: Str,
+  opening: Opening,
+  titles: Set<TitleNumber>,
+  other_codes: [CodeName],
+) -> OtherName? {
+  claim if is_behind_other_code(paragraph, opening.mark, titles, other_codes)
+      and opening.start == opening.mark
+      and opening.sign is not :title {
+    result is not none
+  }
+
+  if other_codes.is_empty() { return none }  // For speed, since this may look back a long way.
+  if opening.sign is :title { return none }
+
+  before = paragraph[..opening.start].trim_end()
+  has_word = opening.start < opening.mark
+  text = if has_word { without_sub(before) } else { before }
+  if other_title_ending(text, titles, other_codes) is some(name) { return name }
+
+  // With no title, only a sign or a word for one makes a number the name's.
+  has_sign = opening.start < opening.number
+  if has_sign and leads_back_to_name(text, titles, other_codes) {
+    OtherName { title: none, place: :apart }
+  } else {
+    none
+  }
+}
+
+// Leaves out the start of "sub-section".
+fn without_sub(text: Str) -> Str {
+  if ends_with_word(text, "sub-") { text[..text.size - "sub-".size].trim_end() } else { text }
+}
+
+// Finds a title and then the whole name of another code, at the end of the text. In "2A", a name of
+// "A" doesn't count if the files have that title.
+fn other_title_ending(text: Str, titles: Set<TitleNumber>, other_codes: [CodeName]) -> OtherName? {
   for name in other_codes {
     named = text.trim_end_chars(separators)
     if before_name(named, name) is some(rest)
-        and prefix_of(rest, :other_code) is some(prefix)
+        and prefix_of(rest, :named) is some(title)
         and not ends_with_title_in(named, titles) {
-      is_clear = named.size == text.size and is_whole_title(text, prefix)
-      return if is_clear { prefix } else { Prefix { ..prefix, form: :set_off } }
+      is_clear = named.size == text.size and is_whole_title(text, title)
+      return OtherName { title, place: if is_clear { :after_title } else { :apart } }
     }
   }
 
@@ -45,8 +82,6 @@ fn is_whole_title(text: Str, title: Prefix) -> Bool {
 // Whether the text ends with another code's name, and then any of its parts and brackets.
 fn leads_back_to_name(text: Str, titles: Set<TitleNumber>, other_codes: [CodeName]) -> Bool {
   claim if other_codes.is_empty() { not result }
-
-  if other_codes.is_empty() { return false }
 
   var rest = text
   loop {

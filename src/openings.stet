@@ -18,8 +18,8 @@ type Opening {
   start: Int,   // where its sign, or the word for one, starts
   number: Int,  // where its number starts
   sign: Sign,
-  prefix: Prefix?,
-  is_after_name: Bool = false,  // as in "I.R.C. §" or "40 C.F.R. part 60, §", if that code is named
+  prefix: Prefix? = none,
+  other_name: NamePlace? = none,
 }
 
 type Sign =
@@ -32,15 +32,16 @@ type Sign =
 type Prefix { start: Int, end: Int, form: PrefixForm }
 
 type PrefixForm =
-  | plain       // as in "12 §" or "12 U.S.C. §"
-  | named       // as in "12 Del. C. §"
-  | comma       // as in "12, §"
-  | other_code  // as in "12 U.S.C. §", if that's named as another code
-  | set_off     // the same, with a comma or a bracket after the name, or an ill-formed title
+  | plain  // as in "12 §", or in "12 U.S.C. §" unless that's named as another code
+  | named  // as in "12 Del. C. §", or before the name of another code
+  | comma  // as in "12, §"
 
-fn Opening.is_of_other_code(self) -> Bool {
-  @is_after_name or @prefix?.form is some(:other_code | :set_off)
-}
+// Where the name of another code stands before a sign.
+type NamePlace =
+  | after_title  // straight between a well-formed title and the sign, as in "12 U.S.C. §"
+  | apart        // as in "I.R.C. §", "42 U.S.C., §", "17-A M.R.S. §" or "40 C.F.R. part 60, §"
+
+fn Opening.is_of_other_code(self) -> Bool { @other_name is not none }
 
 // Whether there's a section sign here, or the number of a citation that has none.
 pub spec fn is_mark(paragraph: Str, at: Int) -> Bool {
@@ -88,41 +89,46 @@ fn opening_at(
   claim if is_behind_other_code(paragraph, mark, titles, other_codes) { result.is_of_other_code() }
   claim if other_codes.is_empty() { not result.is_of_other_code() }
 
-  before = paragraph[..mark].trim_end()
-  other_title = other_title_ending(before, titles, other_codes)
-  after_sign = paragraph[mark..].strip_prefix("§") else {
-    word = if other_title is none { citing_word_ending(before) else "" } else { "" }
-    start = if word.is_empty() { mark } else { before.size - word.size }
-    sign = sign_ending(before, word)
-    before_word = paragraph[..start].trim_end()
-
-    // "Title" isn't a word for a sign, and "sub-section" is one.
-    if not other_codes.is_empty() and not word.is_empty() and sign is not :title {
-      named = without_sub(before_word)
-      prefix = other_title_ending(named, titles, other_codes)
-      if prefix is not none or leads_back_to_name(named, titles, other_codes) {
-        return Opening { mark, start, number: mark, sign, prefix, is_after_name: prefix is none }
-      }
+  opening = sign_at(paragraph, mark, titles, other_codes)
+  match other_name_before(paragraph, opening, titles, other_codes) {
+    some(name) => Opening { ..opening, prefix: name.title, other_name: name.place }
+    none => Opening {
+      ..opening,
+      prefix: prefix_ending(paragraph[..opening.start].trim_end(), titles),
     }
-
-    prefix = other_title else prefix_ending(before_word, titles)
-    return Opening { mark, start, number: mark, sign, prefix }
-  }
-
-  is_plural = after_sign.starts_with(" §")
-  is_after_name = other_title is none and leads_back_to_name(before, titles, other_codes)
-  Opening {
-    mark,
-    start: mark,
-    number: paragraph.size - after_sign.trim_prefix(" §").trim_start().size,
-    sign: if before.ends_with("§") { :loose } else if is_plural { :plural } else { :single },
-    prefix: if is_after_name { none } else { other_title else prefix_ending(before, titles) },
-    is_after_name,
   }
 }
 
-fn without_sub(text: Str) -> Str {
-  if ends_with_word(text, "sub-") { text[..text.size - "sub-".size].trim_end() } else { text }
+// Reads just the sign, or what stands for one, and nothing before it.
+fn sign_at(
+  paragraph: Str,
+  mark: Int,
+  titles: Set<TitleNumber>,
+  other_codes: [CodeName],
+) -> Opening {
+  claim if is_behind_other_code(paragraph, mark, titles, other_codes) {
+    result.start == mark and result.sign is not :title
+  }
+
+  before = paragraph[..mark].trim_end()
+  if paragraph[mark..].strip_prefix("§") is some(rest) {
+    is_plural = rest.starts_with(" §")
+    return Opening {
+      mark,
+      start: mark,
+      number: paragraph.size - rest.trim_prefix(" §").trim_start().size,
+      sign: if before.ends_with("§") { :loose } else if is_plural { :plural } else { :single },
+    }
+  }
+
+  // A word that ends another code's name stands for no sign, as in "12 Soc. Sec. 101".
+  word = match citing_word_ending(before) {
+    some(citing) if other_title_ending(before, titles, other_codes) is none => citing
+    else => ""
+  }
+
+  start = if word.is_empty() { mark } else { before.size - word.size }
+  Opening { mark, start, number: mark, sign: sign_ending(before, word) }
 }
 
 // What stands for a sign at the end of this text, which is the citing word if it has one.

@@ -31,8 +31,8 @@ fn is_other_codes_number_at(
 ) -> Bool {
   not other_codes.is_empty()
     and is_number_start(paragraph, at)
-    and other_title_ending(paragraph[..at].trim_end(), titles, other_codes) is some(prefix)
-    and prefix.form is :other_code
+    and other_title_ending(paragraph[..at].trim_end(), titles, other_codes) is some(name)
+    and name.place is :after_title
 }
 
 // Reads "title 12 U.S.C." or "12 U.S.C." after an "of". A whole citation isn't a title, as in "the
@@ -49,7 +49,7 @@ fn PhraseReader.other_title_at(self, start: Int) -> OtherTitle? {
 
   if @opening_from(start) is some(next)
       and next.prefix is some(prefix)
-      and prefix.form is :other_code {
+      and next.other_name is some(:after_title) {
     return OtherTitle { start, end: prefix.end, name_end: next.start }
   }
 

@@ -198,7 +198,10 @@ fn PhraseReader.read(self, edit roles: Roles, opening: Opening) -> Phrase {
   }
 
   if opening.sign is :loose or follows_between(before) { phrase.is_doubtful = true }
-  if opening.is_after_name or @gives_unknown_name(opening) { phrase.may_cite_this_code = true }
+  if opening.other_name is some(:apart) or @gives_unknown_name(opening) {
+    phrase.may_cite_this_code = true
+  }
+
   @read_prefix(edit phrase, roles, opening)
   first_end = @read_item(edit phrase, edit roles, opening.number, :section)
   @read_rest(edit phrase, edit roles, first_end, proof_only(opening))
@@ -429,19 +432,23 @@ fn PhraseReader.read_range_end(
 fn PhraseReader.read_prefix(self, edit phrase: Phrase, roles: Roles, opening: Opening) {
   from self
 
-  prefix = opening.prefix else return
+  prefix = opening.title(roles) else return
   role = roles.get(prefix.end)
-  if prefix.form is :named | :comma and role is some(:section) { return }
-
   phrase.titles.push(@paragraph[prefix.start..prefix.end])
-  if prefix.form is :set_off or role is some(:section | :listed) {
-    phrase.may_cite_this_code = true
-  }
+  if role is some(:section | :listed) { phrase.may_cite_this_code = true }
 
   before_sign = @paragraph[..opening.start].trim_end()
   if not has_plain_title(opening) or role is not none or has_doubtful_title(before_sign) {
     phrase.is_doubtful = true
   }
+}
+
+// The section that was just cited is no title in "§ 12, § 101" or "§ 12 Banking Act § 101". It may
+// be one before initials, or before the name of another code.
+fn Opening.title(self, roles: Roles) -> Prefix? {
+  prefix = try @prefix
+  looks_like_title = prefix.form is :plain or @is_of_other_code()
+  if looks_like_title or roles.get(prefix.end) is not some(:section) { prefix } else { none }
 }
 
 // A title can't stand before a word, as in "5 section 101".
