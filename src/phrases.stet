@@ -8,23 +8,16 @@ pub data Phrase {
   is_plural: Bool = false,
   is_of_another_title: Bool = false,  // whether it says "of title", and not of its section's own
   is_doubtful: Bool = false,
-  naming: Naming = :unnamed,
-  may_cite_this_code: Bool = false,  // whether part of it may be this code's, whatever it names
+  clues: List<Clue> = [],  // to whose citation it is
   second_ends: ProofOnly<List<SecondEnd>> = proof_only([]),
 }
 
 // Where a range's second end stands, with any title and sign that it repeats.
 pub data SecondEnd { start: Int, end: Int }
 
-// Whether a phrase gives the name of another code, and what that name goes with.
-pub type Naming =
-  | unnamed
-  | only_sign  // as in "12 U.S.C. §§ 100, 101"
-  | shared     // as in "12 U.S.C. § 100 through § 105" or "§ 101 of title 12 U.S.C."
-  | earlier    // not its last sign, as in "42 U.S.C. § 5 to section 101"
-  | trailing   // no title, as in "§ 101 of title 12, U.S.C." or "§ 101 of the I.R.C."
-
-pub fn Phrase.is_of_other_code(self) -> Bool { @naming is not :unnamed }
+pub fn Phrase.owner(self) -> Owner { owner_of(@clues, @titles) }
+pub fn Phrase.is_of_other_code(self) -> Bool { gives_name(@clues) }
+pub fn is_passed_over(phrase: Phrase) -> Bool { phrase.owner() is :other_code }
 
 // A section's number, or those at the ends of a range.
 pub data Item { first: Str, last: Str? = none }
@@ -45,7 +38,14 @@ type Roles = Map<Int, Role>
 type Role = section | listed | title
 
 // How a citation goes on after a number or a title.
-type Next = of(start: Int) | listed(start: Int) | range_end(start: Int) | unclear
+type Next = of(start: Int, source: Source) | listed(start: Int) | range_end(start: Int) | unclear
+
+// What comes after a citation's "of".
+type Source =
+  | other_title(OtherTitle)  // "title 12 U.S.C." or "12 U.S.C.", if that's named as another code
+  | this(end: Int)           // "this chapter"
+  | title(number: Int)       // "title 12", by where its number starts
+  | other_words              // "the Banking Act"
 
 // The paragraph has to be evenly spaced, as a section's are.
 pub fn phrases_in(
@@ -180,17 +180,13 @@ fn PhraseReader.read(self, edit roles: Roles, opening: Opening) -> Phrase {
     not result.is_of_other_code()
   }
 
-  var phrase = Phrase {
-    marks: marks_of(opening),
-    is_plural: opening.sign is :plural,
-    naming: if opening.is_of_other_code() { :only_sign } else { :unnamed },
-  }
+  var phrase = Phrase { marks: marks_of(opening), is_plural: opening.sign is :plural }
+  @note_opening(edit phrase.clues, roles, opening)
 
   before = @paragraph[..opening.start].trim_end()
   if opening.sign is :title {
     title = @number_at(opening.number)
     phrase.titles.push(title)
-    if @other_title_at(opening.number) is not none { phrase.naming = :shared }
     phrase.is_of_another_title =
       (title != @own_title or phrase.is_of_other_code()) and ends_with_word(before, "of")
     phrase.is_doubtful = true
@@ -198,10 +194,6 @@ fn PhraseReader.read(self, edit roles: Roles, opening: Opening) -> Phrase {
   }
 
   if opening.sign is :loose or follows_between(before) { phrase.is_doubtful = true }
-  if opening.other_name is some(:apart) or @gives_unknown_name(opening) {
-    phrase.may_cite_this_code = true
-  }
-
   @read_prefix(edit phrase, roles, opening)
   first_end = @read_item(edit phrase, edit roles, opening.number, :section)
   @read_rest(edit phrase, edit roles, first_end, proof_only(opening))
@@ -255,8 +247,8 @@ fn PhraseReader.read_rest(
 
     spec before = phrase
     joint = joint_at(@paragraph, end)
-
-    if @skips_of_this(end, joint) { phrase.may_cite_this_code = true }
+    step = @next_after(joint, is_after_title)
+    @note_step(edit phrase, end, joint, step)
 
     // The 101 in "100 AND 101" only looks like a citation of its own, with a code's initials.
     if joint.ends_with_joiner and starts_with_number(@paragraph[joint.end..]) {
@@ -265,7 +257,7 @@ fn PhraseReader.read_rest(
       phrase.marks.push(joint.end)
     }
 
-    next = @next_after(joint, is_after_title) else {
+    next = step else {
       prove if unread is some(sign) { @has_next(phrase.items, sign) }
       break
     }
@@ -277,9 +269,9 @@ fn PhraseReader.read_rest(
     if is_after_title and next is not :range_end(_) { phrase.is_doubtful = true }
 
     match next {
-      :of(start) => end = @read_title(edit phrase, edit roles, start)
+      :of(start, source) => end = @read_source(edit phrase, edit roles, start, source)
       :listed(start) => end = @read_item(edit phrase, edit roles, start, :listed)
-      :range_end(start) => end = @read_range_end(edit phrase, edit roles, start, joint.is_through)
+      :range_end(start) => end = @read_range_end(edit phrase, edit roles, start)
       :unclear => {
         phrase.is_doubtful = true
         end = @other_code_after_open_end(phrase, joint) else break
@@ -288,11 +280,11 @@ fn PhraseReader.read_rest(
 
     proof still_reads_on(self, before, phrase)
     prove if unread is some(sign) { phrase.is_doubtful or @has_next(phrase.items, sign) }
-    is_after_title = next is :of(_)
+    is_after_title = next is :of(_, _)
     spec unread = if next is :range_end(start) { @opening_from(start) } else { none }
   }
 
-  @read_ending(edit phrase, end, is_after_title)
+  @note_ending(edit phrase.clues, end, is_after_title)
 
   // A title in the middle doesn't cover both ends, so it has to agree with the section's own.
   if not has_prefix and not is_after_title and not phrase.titles.is_empty() {
@@ -304,7 +296,8 @@ fn PhraseReader.read_rest(
 fn PhraseReader.next_after(self, joint: Joint, is_after_title: Bool) -> Next? {
   rest = @paragraph[joint.end..]
   if not joint.ends_with_joiner and after_word(rest, "of") is some(named) {
-    return :of(@offset_of(named))
+    start = @offset_of(named)
+    return :of(start, @source_at(start))
   }
 
   opening = @opening_from(joint.end)
@@ -364,13 +357,7 @@ fn PhraseReader.read_item(
 }
 
 // Reads a range's second end, which may repeat the sign and the title, and returns where it ends.
-fn PhraseReader.read_range_end(
-  self,
-  edit phrase: Phrase,
-  edit roles: Roles,
-  start: Int,
-  is_through: Bool,
-) -> Int {
+fn PhraseReader.read_range_end(self, edit phrase: Phrase, edit roles: Roles, start: Int) -> Int {
   from self
 
   spec second = @opening_from(start)
@@ -397,24 +384,10 @@ fn PhraseReader.read_range_end(
     phrase.marks.append(marks_of(opening))
     if opening.sign is :loose { phrase.is_doubtful = true }
 
-    // This may be no range at all, as in "the application of 42 U.S.C. § 5 to section 101".
-    if is_through {
-      if phrase.naming is :only_sign { phrase.naming = :shared }
-    } else if phrase.naming is :only_sign | :shared {
-      phrase.naming = :earlier
-    } else {
-      phrase.may_cite_this_code = true
-    }
-
-    if phrase.items.last() is some(item) and runs_backward(item.first, @number_at(opening.number)) {
-      phrase.may_cite_this_code = true
-    }
-
     // In "§ 100 THROUGH § 105", what looks like a title is the first end.
     if opening.prefix is some(prefix) and prefix.start == start {
       phrase.titles.push(@paragraph[prefix.start..prefix.end])
       if not has_plain_title(opening) { phrase.is_doubtful = true }
-      if @gives_unknown_name(opening) { phrase.may_cite_this_code = true }
     }
   }
 
@@ -435,8 +408,6 @@ fn PhraseReader.read_prefix(self, edit phrase: Phrase, roles: Roles, opening: Op
   prefix = opening.title(roles) else return
   role = roles.get(prefix.end)
   phrase.titles.push(@paragraph[prefix.start..prefix.end])
-  if role is some(:section | :listed) { phrase.may_cite_this_code = true }
-
   before_sign = @paragraph[..opening.start].trim_end()
   if not has_plain_title(opening) or role is not none or has_doubtful_title(before_sign) {
     phrase.is_doubtful = true
@@ -456,10 +427,42 @@ fn has_plain_title(opening: Opening) -> Bool {
   opening.prefix is some(prefix) and prefix.form is :plain and opening.start == opening.mark
 }
 
-// Reads "title 12", "12 U.S.C." or "this chapter" after an "of", and returns where that ends.
-fn PhraseReader.read_title(self, edit phrase: Phrase, edit roles: Roles, start: Int) -> Int {
+fn PhraseReader.source_at(self, start: Int) -> Source {
+  claim @has_inner_number(start, result)
+
+  if @other_title_after_of(start) is some(other) {
+    prove if other.start > start {
+      @is_title_from(start, other.start) and @is_inner_number(other.start)
+    }
+
+    return :other_title(other)
+  }
+
+  text = @paragraph[start..]
+  if after_word(text, "this") is some(word) and not word.is_empty() {
+    return :this(@paragraph.bytes.skip(@offset_of(word), letters_and_digits))
+  }
+
+  if after_word(text, "title") is some(rest) and starts_with_number(rest) {
+    number = @offset_of(rest)
+    prove @is_title_from(start, number) and @is_inner_number(number)
+    return :title(number)
+  }
+
+  :other_words
+}
+
+// Reads what starts here, after an "of", and returns where that ends.
+fn PhraseReader.read_source(
+  self,
+  edit phrase: Phrase,
+  edit roles: Roles,
+  start: Int,
+  source: Source,
+) -> Int {
   from self
 
+  proved require @has_inner_number(start, source)
   claim phrase.items == old phrase.items and @grows(old phrase, phrase)
   claim every end: Int {
     if is_section(roles, end) { is_section(old roles, end) }
@@ -467,49 +470,31 @@ fn PhraseReader.read_title(self, edit phrase: Phrase, edit roles: Roles, start: 
 
   claim every mark in phrase.marks { (old phrase).marks.has(mark) or @is_inner_number(mark) }
 
-  text = @paragraph[start..]
-  if @other_title_after_of(start) is some(other) {
-    prove if other.start > start {
-      @is_title_from(start, other.start) and @is_inner_number(other.start)
+  match source {
+    :other_title(other) => {
+      if other.start > start { phrase.marks.push(other.start) }
+      phrase.titles.push(@paragraph[other.start..other.end])
+      phrase.is_of_another_title = true
+      phrase.is_doubtful = true
+      other.name_end
     }
-
-    if other.start > start { phrase.marks.push(other.start) }
-    phrase.titles.push(@paragraph[other.start..other.end])
-    if phrase.naming is :unnamed | :earlier { phrase.naming = :shared }
-
-    // The name goes with the second sign in "the effect on § 101 of title 42 U.S.C. § 1983".
-    if @opening_from(other.start) is some(next) and next.is_of_other_code() {
-      phrase.may_cite_this_code = true
+    :this(end) => {
+      phrase.titles.push(@own_title)
+      end
     }
-
-    phrase.is_of_another_title = true
-    phrase.is_doubtful = true
-    return other.name_end
+    :title(number) => {
+      title = @number_at(number)
+      phrase.marks.push(number)
+      phrase.titles.push(title)
+      if title != @own_title { phrase.is_of_another_title = true }
+      roles[number + title.size] = :title
+      number + title.size
+    }
+    :other_words => {
+      phrase.is_doubtful = true
+      start
+    }
   }
-
-  if after_word(text, "this") is some(word) and not word.is_empty() {
-    phrase.titles.push(@own_title)
-    phrase.may_cite_this_code = true
-    return @paragraph.bytes.skip(@offset_of(word), letters_and_digits)
-  }
-
-  if after_word(text, "title") is some(rest) and starts_with_number(rest) {
-    mark = @offset_of(rest)
-    prove @is_title_from(start, mark) and @is_inner_number(mark)
-    title = @number_at(mark)
-    phrase.marks.push(mark)
-    phrase.titles.push(title)
-    if title != @own_title { phrase.is_of_another_title = true }
-    roles[mark + title.size] = :title
-
-    // If another "of" follows, any name comes after that one.
-    if after_word(rest[title.size..].trim_start(), "of") is none { @read_name(edit phrase, text) }
-    return mark + title.size
-  }
-
-  @read_name(edit phrase, text)
-  phrase.is_doubtful = true
-  start
 }
 
 fn PhraseReader.number_at(self, start: Int) -> Str {

@@ -1,11 +1,12 @@
 // Finds the references to a set of sections, in one pass over each paragraph.
-part openings, names, other_codes, joints, phrases, proofs/phrases, proofs/references
+part openings, names, other_codes, joints, phrases, clues, proofs/phrases, proofs/references
 
 import unicode
 import extra/multi_search
 import ./citation {
   Citation, SectionNumber, TitleNumber, continues_number, is_section_number, is_title_number,
 }
+import ./owners { Clue, Owner, gives_name, owner_of }
 
 // A reference may leave out its title, so the needles are a section sign and a section's number.
 // The title is read from what comes before each match.

@@ -32,7 +32,7 @@ fn PhraseReader.sequel_of(self, opening: Opening) -> Sequel {
     some(:listed(start)) => :listed(@number_at(start))
     some(:range_end(start)) => :range(first, @number_at(@opening_from(start)?.number else start))
     some(:unclear) => :unclear
-    some(:of(_)) | none => :nothing
+    some(:of(_, _)) | none => :nothing
   }
 }
 
@@ -50,6 +50,15 @@ spec fn PhraseReader.is_inner_number(self, at: Int) -> Bool {
 
   @paragraph.get(at) is some('1'..='9')
     and any from in 0..=@paragraph.size { @is_joined_from(from, at) or @is_title_from(from, at) }
+}
+
+// Whether the number of any "title 12" in the source that starts here is such a number.
+spec fn PhraseReader.has_inner_number(self, start: Int, source: Source) -> Bool {
+  match source {
+    :other_title(other) => other.start <= start or @is_inner_number(other.start)
+    :title(number) => @is_inner_number(number)
+    :this(_) | :other_words => true
+  }
 }
 
 spec fn PhraseReader.is_joined_from(self, from: Int, at: Int) -> Bool {
