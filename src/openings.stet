@@ -6,10 +6,6 @@ const letters_and_digits = ascii_set_where(c => c is '0'..='9' | 'A'..='Z' | 'a'
 const first_digits = ascii_set("123456789")
 const division_words: List<Text> = ["chapter", "subchapter", "part", "article", "ch.", "art."]
 
-const citing_words: List<Text> = [
-  "section", "sections", "subsection", "subsections", "sec", "secs", "title", "titles", "tit",
-]
-
 const name_joiners: List<Text> = ["of", "&", "("]
 
 // A citation as far as its first number, as in "12 U.S.C. § 101".
@@ -27,6 +23,21 @@ type Sign =
   | plural
   | loose  // is never followed
   | title  // as in "title 12", whose number isn't a section's
+
+// The words that open a citation before a number, and the sign that each stands for.
+table CitingWord | bare: Sign? | with_period: Sign {
+  section        | :single     | :loose
+  sections       | :plural     | :loose
+  subsection     | :loose      | :loose
+  subsections    | :loose      | :loose
+  sec            | :loose      | :single
+  secs           | :loose      | :plural
+  s              | none        | :single
+  ss             | none        | :plural
+  title          | :title      | :title
+  titles         | :title      | :title
+  tit            | :title      | :title
+}
 
 // A number before a sign that may be its title.
 type Prefix { start: Int, end: Int, form: PrefixForm }
@@ -122,29 +133,19 @@ fn sign_at(
   }
 
   // A word that ends another code's name stands for no sign, as in "12 Soc. Sec. 101".
-  word = match citing_word_ending(before) {
-    some(citing) if other_title_ending(before, titles, other_codes) is none => citing
-    else => ""
+  if citing_word_ending(before) is some((start, sign))
+      and other_title_ending(before, titles, other_codes) is none {
+    is_after_sub = ends_with_word(before[..start], "sub-")
+    return Opening { mark, start, number: mark, sign: if is_after_sub { :loose } else { sign } }
   }
 
-  start = if word.is_empty() { mark } else { before.size - word.size }
-  Opening { mark, start, number: mark, sign: sign_ending(before, word) }
-}
-
-// What stands for a sign at the end of this text, which is the citing word if it has one.
-fn sign_ending(text: Str, word: Str) -> Sign {
-  if word.is_empty() {
-    return if ends_with_dotted_initials(text) { :single } else { :loose }
+  has_dotted_initials = ends_with_dotted_initials(before)
+  Opening {
+    mark,
+    start: mark,
+    number: mark,
+    sign: if has_dotted_initials { :single } else { :loose },
   }
-
-  if ends_with_word(text.trim_suffix(word), "sub-") { :loose } else { sign_of(word.lower_ascii()) }
-}
-
-table sign_of(word: Str) -> Sign {
-  "section" or "sec." or "s."    => :single
-  "sections" or "secs." or "ss." => :plural
-  "title" or "title." or "titles" or "titles." or "tit" or "tit." => :title
-  else                           => :loose
 }
 
 fn prefix_ending(text: Str, titles: Set<TitleNumber>) -> Prefix? {
@@ -197,13 +198,15 @@ fn ends_with_title_and_short_name(text: Str) -> Bool {
 
 fn is_capitalized(word: Str) -> Bool { word.get(0) is some('A'..='Z') }
 
-// Returns the word, such as "section" or "sec.", with any period.
-fn citing_word_ending(text: Str) -> Str? {
+// Returns where the word starts, and the sign that it stands for.
+fn citing_word_ending(text: Str) -> (Int, Sign)? {
   unpunctuated = text.trim_suffix(".")
-  word = alphanumeric_end(unpunctuated)
-  is_citing =
-    citing_words.any(citing => word.equals_no_case_ascii(citing)) or ends_with_citing_letter(text)
-  if is_citing { text[unpunctuated.size - word.size..] } else { none }
+  letters = alphanumeric_end(unpunctuated)
+  word = try CitingWord.all.first_where(citing => letters.equals_no_case_ascii(citing.name))
+  if word is :s | :ss and not ends_with_citing_letter(text) { return none }
+
+  sign = if text.ends_with(".") { word.with_period } else { try word.bare }
+  (unpunctuated.size - letters.size, sign)
 }
 
 // Whether the text ends with "s." or "ss." as a word of its own, unlike "lender's." or "cafés."

@@ -77,6 +77,11 @@ test "a citation is passed over only if the name is straight after a title" {
 
 expect named("12CFR § 101") == ""
 
+test "a citing word that ends a name is part of that name" {
+  name: CodeName = each("Soc. Sec.", "Land Titles")
+  expect outcome("12 {name} 101", [name]) == ""
+}
+
 test "a citation of this code beside another code's is still followed" {
   other = "12 {each("U.S.C. § 100", "Laws of the Nation 100", "U.S.C. §§ 100, 105")}"
   joiner = each(", ", " and ", "; ", ". See ")

@@ -113,6 +113,12 @@ test "each citing word opens a citation before a number, in any case, and not be
   expect phrases_in("{written} of 102", "7", Set()).is_empty()
 }
 
+test "a citing word's period decides whether it's followed" {
+  (followed, doubtful) =
+    each(("section", "section."), ("sections", "sections."), ("sec.", "sec"), ("secs.", "secs"))
+  expect not has_loose_citation("{followed} 101") and has_loose_citation("{doubtful} 101")
+}
+
 test "a title in words is loose, even before a section sign" {
   expect has_loose_citation(each("in title 12", "title 12 § 101", "tit. 12, § 101"))
 }
