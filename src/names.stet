@@ -1,16 +1,9 @@
-// Recognizes the name of another body of law, such as "U.S.C.", and the titles and parts beside it.
+// Recognizes the name of another body of law, such as "U.S.C.", and the title before it.
 part of references
 
 const digits = ascii_set("0123456789")
 const separators = ascii_set(",( ")
 const capitals = ascii_set_where(c => c is 'A'..='Z')
-const label_characters = ascii_set_where(c => c is '0'..='9' | 'A'..='Z' | 'a'..='z' | '.' | '-')
-
-// The words for a code's parts, which may have a period.
-const part_words: List<Text> = [
-  "part", "subpart", "pt", "subpt", "chapter", "subchapter", "ch", "subch", "article", "art",
-  "title", "subtitle", "tit", "division", "div",
-]
 
 pub type CodeName = Text
   where is_code_name(it),
@@ -117,19 +110,6 @@ fn before_brackets(text: Str) -> Str? {
   if has_sign { none } else { text[..start] }
 }
 
-// Leaves out a part at the end, which is two words, as in "ch. 5", or one, as in "ch.5".
-fn before_part(text: Str) -> Str? {
-  if alphanumeric_end(text).is_empty() { return none }
-
-  before_one = text.trim_end_chars(label_characters)
-  before_two = before_one.trim_end().trim_end_chars(label_characters)
-  for before in [before_one, before_two] {
-    if after_part(text[before.size..]) is some("") { return before }
-  }
-
-  none
-}
-
 // Skips to where a name would be in the text after an "of", as in "chapter 5 of title 12, U.S.C."
 fn name_after_of(text: Str) -> Str {
   var rest = text
@@ -139,17 +119,6 @@ fn name_after_of(text: Str) -> Str {
 
   if starts_with_number(rest) { rest = rest[number_end(rest, 0)..] }
   (after_word(rest, "the") else after_part(rest) else rest).trim_start_chars(separators)
-}
-
-// Skips a part of a code, such as "chapter 5", "subpart A" or "title 12".
-fn after_part(text: Str) -> Str? {
-  word_end = text.bytes.skip(0, letters_and_digits)
-  label = text[word_end..].trim_prefix(".").trim_start()
-  is_part = (starts_with_number(label) or is_capitalized(label))
-    and part_words.any(word => text[..word_end].equals_no_case_ascii(word))
-  if not is_part { return none }
-
-  label.trim_prefix(label[..label.bytes.skip(0, label_characters)].trim_suffix("."))
 }
 
 fn starts_with_act(text: Str) -> Bool {

@@ -4,8 +4,6 @@ part of references
 
 const letters_and_digits = ascii_set_where(c => c is '0'..='9' | 'A'..='Z' | 'a'..='z')
 const first_digits = ascii_set("123456789")
-const division_words: List<Text> = ["chapter", "subchapter", "part", "article", "ch.", "art."]
-
 const name_joiners: List<Text> = ["of", "&", "("]
 
 // A citation as far as its first number, as in "12 U.S.C. § 101".
@@ -220,9 +218,8 @@ fn ends_with_citing_letter(text: Str) -> Bool {
 // Whether the text before a sign ends with what's read as a title but is part of an earlier
 // citation, as in "§ 105(12", or a division of a title, as in "chapter 5".
 fn has_doubtful_title(before_sign: Str) -> Bool {
-  before_title = without_title(before_sign)
   last_word(without_initials(before_sign)).0.ends_with("§")
-    or division_words.any(word => ends_with_word(before_title, word))
+    or may_number_a_part(without_title(before_sign))
 }
 
 // The text is also tried whole, since "BETWEEN" after a number is read as a code's initials.

@@ -216,6 +216,17 @@ test "a sign after a named code's part or brackets raises no flag, but is checke
   expect named("{name}{each_part()}{each(" ", ", ", " (")}{each_citation()}") == "?"
 }
 
+test "each word for a part counts after a name, but only a few put a title in doubt" {
+  word = each(
+    each("part", "subpart", "pt", "subpt", "chapter", "subchapter", "ch", "subch"),
+    each("article", "art", "subtitle", "division", "div"),
+  ) + each("", ".")
+  expect named("12 CFR {word} 5, § 101") == "?"
+
+  is_doubtful = word is "part" | "chapter" | "subchapter" | "ch." | "article" | "art."
+  expect named("{word} 12 § 101") == if is_doubtful { "12:101 ?" } else { "12:101" }
+}
+
 test "a name with no title, or an ill-formed one, raises no flag, but is checked by hand" {
   before = each("", "Under ", "the Act. ", "(", "12, ", "17-A ", "12a ", "012 ", "2.12 ", "1 OR ")
   expect named("{before}{each(names)} {each_citation()}") == "?"

@@ -1,5 +1,5 @@
 // Finds the references to a set of sections, in one pass over each paragraph.
-part openings, names, other_codes, joints, phrases, clues, proofs/phrases, proofs/references
+part openings, names, parts, other_codes, joints, phrases, clues, proofs/phrases, proofs/references
 
 import unicode
 import extra/multi_search
