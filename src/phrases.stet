@@ -462,13 +462,14 @@ fn PhraseReader.read_source(
 ) -> Int {
   from self
 
-  proved require @has_inner_number(start, source)
   claim phrase.items == old phrase.items and @grows(old phrase, phrase)
   claim every end: Int {
     if is_section(roles, end) { is_section(old roles, end) }
   }
 
-  claim every mark in phrase.marks { (old phrase).marks.has(mark) or @is_inner_number(mark) }
+  claim if @has_inner_number(start, source) {
+    every mark in phrase.marks { (old phrase).marks.has(mark) or @is_inner_number(mark) }
+  }
 
   match source {
     :other_title(other) => {
