@@ -62,18 +62,18 @@ pub fn is_plain_digits(number: Str) -> Bool { number.bytes.all(byte => byte.is_d
 pub fn Citation.sort_key(self) -> SortKey {
   claim result == order_of(self)
 
-  (part_key(@title), @section.split_in(separators).map(part => part_key(part)), @section)
+  (part_key(@title), @section.split_in(number_punctuation).map(part => part_key(part)), @section)
 }
 
 pub type SortKey = ((Int, Text), List<(Int, Text)>, Text)
 
 // The same order, for claims, which can't suppose that code that builds a list returns.
 pub spec fn order_of(citation: Citation) -> ((Int, Text), [(Int, Text)], Text) {
-  parts = citation.section.split_in(separators)
+  parts = citation.section.split_in(number_punctuation)
   (part_key(citation.title), parts.map(part => part_key(part)), citation.section)
 }
 
-const separators = ascii_set(".-")
+const number_punctuation = ascii_set(".-")
 const digits = ascii_set("0123456789")
 
 fn part_key(part: Str) -> (Int, Text) { (part.bytes.skip(0, digits), part) }

@@ -162,7 +162,7 @@ fn PhraseReader.last_joint(self, start: Int) -> Joint {
 // or a bracket, the name may start the next citation instead, as in "section 101, I.R.C. § 5".
 fn PhraseReader.ends_with_name_at(self, at: Int) -> Bool {
   text = @paragraph[at..].trim_start()
-  name = text.trim_start_chars(separators)
+  name = text.trim_start_chars(name_gaps)
   rest = (@after_other_name(name) else return false).trim_start()
   starts_next = @opening_from(@offset_of(rest)) is not none or after_part(rest) is not none
   not (starts_next and name.size < text.size)

@@ -12,8 +12,11 @@ import ./spans { Span }
 
 pub data Reading {
   spans: List<Span> = [],
-  retitled: Set<Int> = Set(),  // the signs that would be misread if they stood alone
-  is_doubtful: Bool = false,   // whether any citation is neither followed nor passed over
+
+  // The places that the search for signs skips: each sign that would get the wrong title if it
+  // stood alone, and another code's signs, with its numbers that have none.
+  skipped_marks: Set<Int> = Set(),
+  is_doubtful: Bool = false,  // whether any citation is neither followed nor passed over
 }
 
 pub fn follow(code: Code, paragraph: Str, own_title: Str, other_codes: [CodeName]) -> Reading {
@@ -34,7 +37,7 @@ pub fn follow(code: Code, paragraph: Str, own_title: Str, other_codes: [CodeName
     result.spans.has(span) == has_followed_span(code, all, all.size, own_title, span)
   }
 
-  claim every sign in result.retitled {
+  claim every sign in result.skipped_marks {
     (may_be_retitled(paragraph, sign) and has_followed_mark(code, all, all.size, own_title, sign))
       or any phrase in all {
         phrase.is_of_other_code() and is_left_out(paragraph, phrase, sign, code.title_numbers)
@@ -46,13 +49,13 @@ pub fn follow(code: Code, paragraph: Str, own_title: Str, other_codes: [CodeName
   claim every sign in 0..paragraph.size {
     if appears_at(paragraph, "§", sign)
         and is_behind_other_code(paragraph, sign, code.title_numbers, other_codes) {
-      result.retitled.has(sign)
+      result.skipped_marks.has(sign)
     }
   }
 
   claim every phrase in all {
     if is_passed_over(phrase) {
-      every mark in phrase.marks { result.retitled.has(mark) }
+      every mark in phrase.marks { result.skipped_marks.has(mark) }
     }
   }
 
@@ -70,7 +73,7 @@ pub fn follow(code: Code, paragraph: Str, own_title: Str, other_codes: [CodeName
       reading.spans.has(span) == has_followed_span(code, all, at, own_title, span)
     }
 
-    invariant every sign in reading.retitled {
+    invariant every sign in reading.skipped_marks {
       (may_be_retitled(paragraph, sign) and has_followed_mark(code, all, at, own_title, sign))
         or any done in phrases[..at] {
           done.is_of_other_code() and is_left_out(paragraph, done, sign, code.title_numbers)
@@ -80,7 +83,7 @@ pub fn follow(code: Code, paragraph: Str, own_title: Str, other_codes: [CodeName
     invariant every done in phrases[..at] {
       every mark in done.marks {
         if done.is_of_other_code() and is_left_out(paragraph, done, mark, code.title_numbers) {
-          reading.retitled.has(mark)
+          reading.skipped_marks.has(mark)
         }
       }
     }
@@ -89,10 +92,10 @@ pub fn follow(code: Code, paragraph: Str, own_title: Str, other_codes: [CodeName
     has_clear_title = not phrase.titles.is_empty() or not is_near_another
     prove has_clear_title == not may_mean_another_title(all, at, own_title)
     if phrase.is_of_other_code() {
-      reading.retitled.extend(other_code_signs(paragraph, phrase, code.title_numbers))
+      reading.skipped_marks.extend(other_code_signs(paragraph, phrase, code.title_numbers))
       if not is_passed_over(phrase) { reading.is_doubtful = true }
     } else if has_clear_title and spans_of(code, phrase, own_title) is some(spans) {
-      reading.retitled.extend(
+      reading.skipped_marks.extend(
         retitled_signs(paragraph, own_title, phrase.marks, title_of(phrase, own_title))
       )
       reading.spans.append(spans)

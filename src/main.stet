@@ -33,9 +33,9 @@ type Complaints { all: List<Complaint> }
 
 // A failure is returned as a value, so that what's reported doesn't depend on which worker is
 // first.
-type Reading = read(Title) | refused(Complaint)
+type FileOutcome = read(Title) | refused(Complaint)
 
-fn read_title(file: cli.File) -> Reading {
+fn read_title(file: cli.File) -> FileOutcome {
   claim if result is :read(title) {
     any io.read_text(path, _) returned text {
       path == file.path()
@@ -70,19 +70,19 @@ fn read_code(files: [cli.File]) -> Code fails Complaints {
   claim if fails Complaints(complaints) { not complaints.all.is_empty() }
 
   var titles = List<Title>(), complaints = List<Complaint>()
-  readings = cores.map(files, read_title)
+  outcomes = cores.map(files, read_title)
   prove every at, file in files {
-    any read_title(named) returned each { named == file and identical(each, readings[at]) }
+    any read_title(named) returned each { named == file and identical(each, outcomes[at]) }
   }
 
-  spec all = readings
-  for done, reading in take readings {
+  spec all = outcomes
+  for done, outcome in take outcomes {
     invariant if complaints.is_empty() {
       titles.size == done
         and every at in 0..done { all[at] is :read(title) and identical(title, titles[at]) }
     }
 
-    match take reading {
+    match take outcome {
       :read(title) => titles.push(title)
       :refused(complaint) => complaints.push(complaint)
     }

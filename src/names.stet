@@ -2,7 +2,7 @@
 part of references
 
 const digits = ascii_set("0123456789")
-const separators = ascii_set(",( ")
+const name_gaps = ascii_set(",( ")  // what may set a name off from a sign or a title
 const capitals = ascii_set_where(c => c is 'A'..='Z')
 
 pub type CodeName = Text
@@ -54,7 +54,7 @@ fn without_sub(text: Str) -> Str {
 // "A" doesn't count if the files have that title.
 fn other_title_ending(text: Str, titles: Set<TitleNumber>, other_codes: [CodeName]) -> OtherName? {
   for name in other_codes {
-    named = text.trim_end_chars(separators)
+    named = text.trim_end_chars(name_gaps)
     if before_name(named, name) is some(rest)
         and prefix_of(rest, :named) is some(title)
         and not ends_with_title_in(named, titles) {
@@ -78,7 +78,7 @@ fn leads_back_to_name(text: Str, titles: Set<TitleNumber>, other_codes: [CodeNam
 
   var rest = text
   loop {
-    rest = rest.trim_end_chars(separators)
+    rest = rest.trim_end_chars(name_gaps)
     if other_codes.any(name => ends_with_whole_name(rest, name, titles)) { return true }
     rest = before_brackets(rest) else before_part(rest) else return false
   }
@@ -118,7 +118,7 @@ fn name_after_of(text: Str) -> Str {
   }
 
   if starts_with_number(rest) { rest = rest[number_end(rest, 0)..] }
-  (after_word(rest, "the") else after_part(rest) else rest).trim_start_chars(separators)
+  (after_word(rest, "the") else after_part(rest) else rest).trim_start_chars(name_gaps)
 }
 
 fn starts_with_act(text: Str) -> Bool {

@@ -17,7 +17,7 @@ pub spec fn is_behind_other_code(
   claim if result { not is_behind_own_title(paragraph, at, titles) }
 
   before = paragraph.slice(0, at) else return false
-  named = before.trim_end().trim_end_chars(separators)
+  named = before.trim_end().trim_end_chars(name_gaps)
   not ends_with_title_in(named, titles) and any name in other_codes {
     before_name(named, name) is some(rest) and number_ending(rest) is not none
   }

@@ -41,13 +41,18 @@ pub fn Finder.new(wanted: [Citation]) -> Finder fails TooManyToFind {
   Finder { wanted: Set.of(wanted), numbers, searcher }
 }
 
-// What it is for a paragraph in this title to cite a section, with no searcher involved. The
-// retitled signs are left out, since the words around them give them another title.
-pub spec fn is_cited(paragraph: Str, own_title: Str, retitled: Set<Int>, cited: Citation) -> Bool {
+// What it is for a paragraph in this title to cite a section, with no searcher involved. A skipped
+// sign doesn't count, since the words around it give it another title or make it another code's.
+pub spec fn is_cited(
+  paragraph: Str,
+  own_title: Str,
+  skipped_marks: Set<Int>,
+  cited: Citation,
+) -> Bool {
   opaque
 
   any at in 0..paragraph.size {
-    is_cited_at(paragraph, own_title, cited, at) and not retitled.has(at)
+    is_cited_at(paragraph, own_title, cited, at) and not skipped_marks.has(at)
   }
 }
 
@@ -66,7 +71,7 @@ spec fn is_signed_at(text: [u8], number: [u8], at: Int) -> Bool {
 pub proof fn printed_form_is_cited(
   paragraph: Str,
   own_title: Str,
-  retitled: Set<Int>,
+  skipped_marks: Set<Int>,
   cited: Citation,
   start: Int,
 ) {
@@ -76,9 +81,9 @@ pub proof fn printed_form_is_cited(
   require appears_at(paragraph, cited.text(), start)
   require start == 0 or not is_alphanumeric(paragraph[start - 1])
   require end == paragraph.size or not continues_number(paragraph, end)
-  require if retitled.has(sign) { may_be_retitled(paragraph, sign) }
+  require if skipped_marks.has(sign) { may_be_retitled(paragraph, sign) }
 
-  claim is_cited(paragraph, own_title, retitled, cited)
+  claim is_cited(paragraph, own_title, skipped_marks, cited)
 
   prove is_signed_at(paragraph, cited.section, sign)
 }
@@ -90,26 +95,26 @@ pub fn Finder.references_in(
   self,
   paragraph: Str,
   own_title: Str,
-  retitled: Set<Int>,
+  skipped_marks: Set<Int>,
 ) -> List<Citation> {
   claim every cited in @wanted {
-    if is_cited(paragraph, own_title, retitled, cited) { result.has(cited) }
+    if is_cited(paragraph, own_title, skipped_marks, cited) { result.has(cited) }
   }
 
   claim every cited in result {
-    @wanted.has(cited) and is_cited(paragraph, own_title, retitled, cited)
+    @wanted.has(cited) and is_cited(paragraph, own_title, skipped_marks, cited)
   }
 
   var found = List<Citation>(), from = 0
   while @searcher.find(paragraph, from) is some(hit) {
     invariant 0 <= from <= paragraph.size
     invariant every cited in found {
-      @wanted.has(cited) and is_cited(paragraph, own_title, retitled, cited)
+      @wanted.has(cited) and is_cited(paragraph, own_title, skipped_marks, cited)
     }
 
     invariant every cited in @wanted {
       every at in 0..from {
-        if is_cited_at(paragraph, own_title, cited, at) and not retitled.has(at) {
+        if is_cited_at(paragraph, own_title, cited, at) and not skipped_marks.has(at) {
           found.has(cited)
         }
       }
@@ -130,7 +135,7 @@ pub fn Finder.references_in(
     // § 101 is also the start of § 1010 and § 101.5.
     is_whole = hit.end == paragraph.size or not continues_number(paragraph, hit.end)
     if is_whole
-        and not retitled.has(hit.start)
+        and not skipped_marks.has(hit.start)
         and title_at(paragraph, hit.start, own_title) is some(title)
         and Citation.of(title, @numbers[hit.index]) is some(cited)
         and @wanted.has(cited) {

@@ -122,7 +122,7 @@ spec fn relies_by(reading: Reading, section: Section, paragraph: Str, cited: Cit
   cited != section.citation
     and not section.repeals.has(cited)
     and ((any span in reading.spans { holds(span, cited) })
-      or is_cited(paragraph, section.citation.title, reading.retitled, cited))
+      or is_cited(paragraph, section.citation.title, reading.skipped_marks, cited))
 }
 
 spec fn has_doubts(doubts: [Doubt], code: Code, other_codes: [CodeName], section: Section) -> Bool {
@@ -277,7 +277,8 @@ fn relied_on(finder: Finder, index: Index, passage: Passage, reading: Reading) -
   }
 
   section = passage.section
-  signed = finder.references_in(passage.paragraph.text, section.citation.title, reading.retitled)
+  signed =
+    finder.references_in(passage.paragraph.text, section.citation.title, reading.skipped_marks)
   var mentioned = Set.of(signed)
   for done, span in reading.spans {
     invariant every cited: Citation {

@@ -14,7 +14,7 @@ spec fn is_next_match(
     some(hit) => from <= hit.start
       and 0 <= hit.index < numbers.size
       and is_signed_at(text, numbers[hit.index], hit.start)
-      and hit.end == hit.start + 3 + numbers[hit.index].size
+      and hit.end == hit.start + "§ ".size + numbers[hit.index].size
       and every number in numbers {
         every at in from..=hit.start {
           if is_signed_at(text, number, at) {
@@ -36,7 +36,7 @@ proof fn only_the_match_is_whole(
 ) {
   require is_next_match(numbers, text, from, some(hit)), numbers.has(number)
 
-  spec end = at + 3 + number.size
+  spec end = at + "§ ".size + number.size
   claim if from <= at < hit.end
       and is_signed_at(text, number, at)
       and (end == text.size or not continues_number(text, end)) {
