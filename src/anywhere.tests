@@ -24,7 +24,7 @@ const worded_forms: List<Text> = [
 
 const followed_forms = printed_forms + worded_forms
 
-const loose_forms: List<Text> = [
+const by_hand_forms: List<Text> = [
   "§§ @-105",
   "# § 100, @ and 7777",
   "sections @ of title #",
@@ -90,8 +90,8 @@ test "a citation is followed wherever it stands" {
   expect is_flagged(each_place(written(each(followed_forms), "12", "101")))
 }
 
-test "a loose citation is checked by hand wherever it stands" {
-  expect is_checked_by_hand(each_place(written(each(loose_forms), "12", "101")))
+test "a doubtful citation is checked by hand wherever it stands" {
+  expect is_checked_by_hand(each_place(written(each(by_hand_forms), "12", "101")))
 }
 
 test "a citation counts whatever joins it to the words around it" {
@@ -105,7 +105,7 @@ test "a citation counts whatever joins it to the words around it" {
     expect is_flagged(text) or (word == "§ 100" and is_checked_by_hand(text))
   }
 
-  for form in loose_forms {
+  for form in by_hand_forms {
     expect is_checked_by_hand("{word}{joiner}{written(form, "12", "101")}{joiner}{word}")
   }
 }
@@ -147,7 +147,7 @@ fn check_every_form(title: Str, section: Str) {
     }
   }
 
-  for form in loose_forms {
+  for form in by_hand_forms {
     expect is_checked_by_hand(written(form, title, section), title, section)
   }
 }

@@ -18,8 +18,8 @@ pub data Law {
 
 pub data Paragraph {
   cites: List<Cite> = [],
-  cites_loosely: List<Int> = [],
-  nearly_cites: Int? = none,  // this comes last, since it may end the paragraph
+  only_by_hand: List<Int> = [],  // cited so as to be checked by hand, with no flag
+  nearly_cites: Int? = none,     // this comes last, since it may end the paragraph
 }
 
 // A list or a range also names a second section, of the same title.
@@ -104,7 +104,7 @@ fn draw_paragraphs(id: Int, cites_other_codes: Bool, edit rng: Rng) -> List<Para
   var paragraphs = List.filled(3, Paragraph {})
   for other in 0..section_count {
     edit paragraph = paragraphs[rng.below(3)]
-    if rng.below(20) == 0 { paragraph.cites_loosely.push(other) }
+    if rng.below(20) == 0 { paragraph.only_by_hand.push(other) }
     if rng.below(20) == 0 { paragraph.nearly_cites = other }
   }
 
@@ -232,7 +232,7 @@ fn forms_of(style: Style) -> List<Text> {
   }
 }
 
-const loose_forms: List<Text> = [
+const by_hand_forms: List<Text> = [
   "#_§§_@,_5", "§§@-30", "#_section_@", "Sections_@_and_5", "(secs._@_to_5)",
   "titles_#_and_5", "(#_USC_@(a))", "sec_@", "subsection_@", "Subsections_@(a)_and_5",
   "s._@_ff.", "(ss.@-30)", "#_Del._C._@", "#_Pa._Cons._Stat._@",
@@ -266,7 +266,7 @@ fn paragraph_text(paragraph: Paragraph, edit rng: Rng) -> Text {
     text.add(sentence(forms_of(cite.style), cite.id, edit rng).replace("$", number(cite.second)))
   }
 
-  for other in paragraph.cites_loosely { text.add(sentence(loose_forms, other, edit rng)) }
+  for other in paragraph.only_by_hand { text.add(sentence(by_hand_forms, other, edit rng)) }
   if paragraph.nearly_cites is some(other) { text.add(sentence(stray_forms, other, edit rng)) }
   text + pick(blank_lines, edit rng)
 }

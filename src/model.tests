@@ -76,7 +76,7 @@ fn needs_checking(paragraph: Paragraph, id: Int) -> Bool {
     if not is_passed_over and not is_followed(paragraph.cites, at, id) { return true }
   }
 
-  paragraph.cites_loosely.size > 0 or paragraph.nearly_cites is not none
+  paragraph.only_by_hand.size > 0 or paragraph.nearly_cites is not none
 }
 
 // The places of those of a section's paragraphs that count. Files are named for their positions.

@@ -9,7 +9,7 @@ fn found_in(text: Str) -> Text {
 }
 
 // Whether the wording alone puts any of the text's citations in doubt.
-fn has_loose_citation(text: Str) -> Bool {
+fn has_doubtful_citation(text: Str) -> Bool {
   phrases_in(text, "7", Set()).any(phrase => phrase.is_doubtful)
 }
 
@@ -64,7 +64,7 @@ expect found_in("12 PA.C.S. § 101") == "12 § 101"
 
 test "a year before the sign is read as a title, and a hyphen as part of the number" {
   text = each("in 2020 § 101", "12 § 101-105")
-  expect found_in(text) == "" and not has_loose_citation(text)
+  expect found_in(text) == "" and not has_doubtful_citation(text)
 }
 
 test "a malformed citation isn't a reference" {
@@ -80,20 +80,20 @@ test "the search finds just the first section of a list or a range after one sig
   expect found_in(text) == "12 § 101"
 }
 
-test "a citation whose title may be misread is loose" {
+test "a citation whose title may be misread is doubtful" {
   (text, read) = each(
     ("12 Del. C. § 101", "7 § 101"),
     ("12 U.S. Code § 101", "7 § 101"),
     ("§ 12 AND § 101", "12 § 101"),
   )
 
-  expect found_in(text) == read and has_loose_citation(text)
+  expect found_in(text) == read and has_doubtful_citation(text)
 }
 
 test "a citation with no sign is read as a phrase, and not by the search" {
   text = each("(12 U.S.C. 101)", "Sec.101", "Section 101 of this title", "(sec. 101)")
   expect phrases_in(text, "7", Set()).flat_map(phrase => phrase.items) == [Item { first: "101" }]
-  expect found_in(text) == "" and not has_loose_citation(text)
+  expect found_in(text) == "" and not has_doubtful_citation(text)
 }
 
 test "each citing word opens a citation before a number, in any case, and not before a word" {
@@ -116,15 +116,17 @@ test "each citing word opens a citation before a number, in any case, and not be
 test "a citing word's period decides whether it's followed" {
   (followed, doubtful) =
     each(("section", "section."), ("sections", "sections."), ("sec.", "sec"), ("secs.", "secs"))
-  expect not has_loose_citation("{followed} 101") and has_loose_citation("{doubtful} 101")
+  expect not has_doubtful_citation("{followed} 101") and has_doubtful_citation("{doubtful} 101")
 }
 
-test "a title in words is loose, even before a section sign" {
-  expect has_loose_citation(each("in title 12", "title 12 § 101", "tit. 12, § 101"))
+test "a title in words is doubtful, even before a section sign" {
+  expect has_doubtful_citation(each("in title 12", "title 12 § 101", "tit. 12, § 101"))
 }
 
-test "other text isn't loose" {
-  expect not has_loose_citation(each("", "12 § 101 and § 5", "subsection (2)", "this section ends"))
+test "other text isn't doubtful" {
+  expect not has_doubtful_citation(
+    each("", "12 § 101 and § 5", "subsection (2)", "this section ends")
+  )
 }
 
 test "a finder of nothing finds nothing" {
@@ -138,5 +140,5 @@ test "any citation is found where it's printed" (cited: Citation, other: Citatio
 
 test "any text can be read, wherever its signs fall" (pieces: List<Text>) {
   paragraph = evenly_spaced(pieces.join("§"))
-  expect has_loose_citation(paragraph) succeeds
+  expect has_doubtful_citation(paragraph) succeeds
 }

@@ -55,10 +55,13 @@ test "only what has lapsed by the last day counts" {
     == Findings { lapsed: [cite("12 § 90")], flags: [flag_of("7 § 1", [("12 § 90", 6)])], doubts }
 }
 
-test "each paragraph with a loose citation is to be checked, once, in the code's order" {
-  (loose, plain) = ("  See §§ 1-3, or §§ 2-3.\n\n", "  No more.\n\n")
-  (text, lines) =
-    each((loose + plain, [4].list()), (plain + loose, [6].list()), (loose + loose, [4, 6].list()))
+test "each paragraph with a doubtful citation is to be checked, once, in the code's order" {
+  (doubtful, plain) = ("  See §§ 1-3, or §§ 2-3.\n\n", "  No more.\n\n")
+  (text, lines) = each(
+    (doubtful + plain, [4].list()),
+    (plain + doubtful, [6].list()),
+    (doubtful + doubtful, [4, 6].list()),
+  )
   section = "enacted: 2000-01-01\n{text}"
   code = code_of([
     "title: 10\nsection: 1\n{section}",
