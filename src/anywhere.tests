@@ -1,10 +1,8 @@
 // Each way of citing that README.md gives counts wherever in a section's text it stands, and
 // whatever its numbers are.
 import ./citation { Citation }
-import ./code { Code }
-import ./helpers { is_flagged_for, year }
-import ./sweep { Findings, sweep }
-import ./title { parse_title }
+import ./helpers { cite, is_flagged_for }
+import ./two_titles { TwoTitles }
 
 // In these, # stands for a title's number and @ for a section's.
 const printed_forms: List<Text> = ["# § @", "# § @(a)", "# U.S.C. § @"]
@@ -54,25 +52,22 @@ fn written(form: Str, title: Str, section: Str) -> Text {
   form.replace("#", title).replace("@", section)
 }
 
-// Sweeps a code in which only this title's section has lapsed, and only one of another title has
-// any text. Both titles have every number, so a citation that's misread still names a section.
-fn swept(text: Str, title: Str, section: Str) -> Findings {
-  var citing = "title: {if title == "777" { 778 } else { 777 }}\n", cited = "title: {title}\n"
-  for number in Set.of([section, title, "100"]) {
-    record = "section: {number}\nenacted: 2000-01-01\n"
-    citing.add(record + if number == "100" { "  {text}\n" } else { "" })
-    cited.add(record + if number == section { "sunset: 2010-01-01\n" } else { "" })
+// Only this section has lapsed, and the text is in another title.
+fn with_lapsed_elsewhere(title: Str, section: Str) -> TwoTitles {
+  TwoTitles {
+    citing: cite(if title == "777" { "778 § 100" } else { "777 § 100" }),
+    other_title: title,
+    numbers: Set.of([section, title, "100"]).map(number => "{number}"),
+    lapsed: :only(cite("{title} § {section}")),
   }
-
-  sweep(Code.link([parse_title(citing), parse_title(cited)]), year(2020))
 }
 
 fn is_flagged(text: Str, title: Str = "12", section: Str = "101") -> Bool {
-  is_flagged_for(swept(text, title, section).flags, "{title} § {section}")
+  is_flagged_for(with_lapsed_elsewhere(title, section).findings(text).flags, "{title} § {section}")
 }
 
 fn is_checked_by_hand(text: Str, title: Str = "12", section: Str = "101") -> Bool {
-  swept(text, title, section).doubts.size == 1
+  with_lapsed_elsewhere(title, section).findings(text).doubts.size == 1
 }
 
 // Text that lists nothing by itself: none, or many words, numbers, signs, lines or paragraphs.

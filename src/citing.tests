@@ -2,35 +2,28 @@
 // tests go by what the drafter means, and not by how the tool reads a citation.
 import ./code { Code }
 import ./helpers { cite, is_flagged_for, year }
-import ./sweep { Findings, sweep }
+import ./sweep { sweep }
 import ./title { parse_title }
+import ./two_titles { TwoTitles }
 
-// Both titles have every number, so a citation that's misread still names a section.
-fn title_text(title: Str, lapsed: Str) -> Text {
-  var text = "title: {title}\n"
-  for number in ["12", "101", "102", "105", "2000e", "2000e-2"] {
-    text.add("section: {number}\nenacted: 2000-01-01\n")
-    if "{title} § {number}" == lapsed { text.add("sunset: 2010-01-01\n") }
+fn with_lapsed(section: Str) -> TwoTitles {
+  TwoTitles {
+    citing: cite("7 § 1"),
+    numbers: ["12", "101", "102", "105", "2000e", "2000e-2"],
+    lapsed: :only(cite(section)),
   }
-
-  text
 }
 
-// Sweeps a code in which one section has lapsed, and only 7 § 1 has any text.
-fn swept(text: Str, lapsed: Str) -> Findings {
-  citing = "section: 1\nenacted: 2000-01-01\n  Subject to {text}, a grant is paid."
-  titles = [parse_title(title_text("7", lapsed) + citing), parse_title(title_text("12", lapsed))]
-  sweep(Code.link(titles), year(2020))
-}
+fn in_sentence(citation: Str) -> Text { "Subject to {citation}, a grant is paid." }
 
 fn is_listed(text: Str, lapsed: Str) -> Bool {
-  findings = swept(text, lapsed)
+  findings = with_lapsed(lapsed).findings(in_sentence(text))
   findings.doubts.map(doubt => doubt.section) == [cite("7 § 1")]
     or is_flagged_for(findings.flags, lapsed)
 }
 
 fn is_only_flagged(text: Str, lapsed: Str) -> Bool {
-  findings = swept(text, lapsed)
+  findings = with_lapsed(lapsed).findings(in_sentence(text))
   findings.doubts.is_empty() and is_flagged_for(findings.flags, lapsed)
 }
 

@@ -1,35 +1,7 @@
 // What a text in title 7 is flagged for when every section has lapsed, and whether it's left to be
 // checked by hand.
 import unicode
-import ./helpers { year }
-import ./references { CodeName }
-import ./sweep { sweep }
-import ./title { parse_title }
-
-// These are in the code's order. Both titles have every one, so a citation that's misread still
-// names a section.
-const numbers: List<Text> = [
-  "5", "5-5", "10", "10-15", "12", "15", "15-5", "99", "100", "101", "101a", "104.5", "105", "105a",
-  "300-1", "300-2", "300-3", "1010",
-]
-
-fn title_text(title: Str) -> Text {
-  "title: {title}\n"
-    + numbers.map(number => "section: {number}\nenacted: 2000-01-01\nsunset: 2010-01-01\n").join("")
-}
-
-// Each section is written as in "12:101", and a "?" at the end stands for checking by hand.
-pub fn outcome(text: Str, other_codes: [CodeName] = []) -> Text {
-  citing = "section: 2000\nenacted: 2000-01-01\n  {text}"
-  code = Code.link([parse_title(title_text("7") + citing), parse_title(title_text("12"))])
-  findings = sweep(code, year(2020), other_codes: other_codes)
-  var words = findings.flags
-    .flat_map(flag => flag.cites.keys().map(cite => cite.cited))
-    .sorted_by(cited => cited.sort_key())
-    .map(cited => "{cited.title}:{cited.section}")
-  if not findings.doubts.is_empty() { words.push("?") }
-  words.join(" ")
-}
+import ./two_titles { numbers, outcome }
 
 test "a title after the number is the citation's, and the section's own isn't cited" {
   aside = each("", "(a)(1)", " (relating to grants)", "(a) and (b)", "(a) through (c)")
