@@ -5,6 +5,7 @@ import ./helpers { cite, is_flagged_for, year }
 import ./sweep { sweep }
 import ./title { parse_title }
 import ./two_titles { TwoTitles }
+import ./wordings { each_clear_list_joiner, each_dash, each_list_joiner }
 
 fn with_lapsed(section: Str) -> TwoTitles {
   TwoTitles {
@@ -37,10 +38,6 @@ fn each_subdivision() -> Text {
   each("", "(a-1)(2)", " (a) and (b)", " (relating to grants)")
 }
 
-fn each_list_joiner() -> Text {
-  each(", ", "; ", " and ", ", or ", " AND/OR ", " nor ", " & ")
-}
-
 test "a section that's named later in a list" {
   (start, title) = each_start()
   text = "{start} 101{each_subdivision()}{each_list_joiner()}102{each("", "(c) and § 105")}"
@@ -49,18 +46,7 @@ test "a section that's named later in a list" {
 
 test "a section that's inside a range" {
   (start, title) = each_start()
-  joiner = each(
-    " through ",
-    " THRU ",
-    " to\n  ",
-    " - ",
-    "–",
-    "—",
-    "\u{2010}",
-    "\u{2011}",
-    "\u{2012}",
-    "\u{2212}",
-  )
+  joiner = each(" through ", " THRU ", " to\n  ", each_dash())
   text = "{start} 101{each_subdivision()}{joiner}{each("", "{start} ")}105"
   expect is_listed(text, "{title} § 102")
 }
@@ -173,7 +159,7 @@ test "a section that's cited with no sign, after its title and a code's short na
 
 test "whole citations in a row are followed, and needn't be checked by hand" {
   (start, title) = each_start()
-  text = "§ 101{each_subdivision()}{each_list_joiner()}{start} 102"
+  text = "§ 101{each_subdivision()}{each_clear_list_joiner()}{start} 102"
   expect is_only_flagged(text, "{title} § 102")
 }
 

@@ -2,6 +2,7 @@
 // checked by hand.
 import unicode
 import ./two_titles { numbers, outcome }
+import ./wordings { each_dash, each_list_joiner, each_plural, each_range_joiner }
 
 test "a title after the number is the citation's, and the section's own isn't cited" {
   aside = each("", "(a)(1)", " (relating to grants)", "(a) and (b)", "(a) through (c)")
@@ -107,14 +108,6 @@ test "a citation in brackets is read for itself" {
   expect outcome("section 101 (as in section 5) of title 12") == "12:101 ?"
 }
 
-pub fn each_plural() -> Text {
-  each("§§ ", "§§", "sections ", "SECTIONS ", "Secs. ", "secs.", "ss. ")
-}
-
-pub fn each_list_joiner() -> Text {
-  each(", ", ",", "; ", " and ", " AND ", ", or ", " OR ", " and/or ", " Nor ", " & ", "/")
-}
-
 test "each number in a list is cited" {
   joiner = each_list_joiner()
   start = each(each_plural(), "§ ", "section ")
@@ -173,23 +166,6 @@ test "a plural that names just one section is checked by hand" {
 }
 
 expect outcome(each("§§§ 100, 101", "between sections 100 and 101", "secs 100 and 101")) == "?"
-
-pub fn each_range_joiner() -> Text {
-  words = each(
-    "through",
-    "thru",
-    "to",
-    "up to",
-    "through and including",
-    "to and including",
-    "up to and including",
-  )
-  each(" {words} ", ", {words} ", " {words.upper_ascii()} ")
-}
-
-pub fn each_dash() -> Text {
-  each(" - ", "- ", "–", "—", "\u{2010}", "\u{2011}", "\u{2012}", "\u{2212}")
-}
 
 const from_100_to_105 = "12:100 12:101 12:101a 12:104.5 12:105"
 

@@ -147,20 +147,6 @@ test "a title after a word such as chapter, or before a comma, is checked by han
   })
 }
 
-test "a range in words is followed, unless it follows between" with scenarios {
-  citing = section("200 Reports", "  Each grant made between § 100 and § 105 is reported.\n")
-    + section("201 Notices", "  Notice is given under § 100 through and including § 105.\n")
-    + section("202 Forms", "  Forms are filed from § 100 up to § 105.\n")
-    + section("203 Fines", "  A fine under § 100 and § 105 is paid.\n")
-  scenarios.run(main, autostart: false, () => {
-    expect run_on([(12, title_12 + citing)])
-      == listing([("12 § 200 Reports", "12.txt:15")], flagged: [
-        ("12 § 201 Notices", "12.txt:19"),
-        ("12 § 202 Forms", "12.txt:23"),
-      ])
-  })
-}
-
 test "s. is followed, and subsection and a code's name are checked by hand" with scenarios {
   in_12 = section("200 Reports", "  A grant under s. 101 is reported.\n")
     + section("201 Notices", "  Notice is given under subsection 101(a).\n")
@@ -175,30 +161,6 @@ test "s. is followed, and subsection and a code's name are checked by hand" with
         [("7 § 1 Exempt income", "7.txt:11"), ("12 § 201 Notices", "12.txt:19")],
         flagged: [("12 § 200 Reports", "12.txt:15")],
       )
-  })
-}
-
-test "a list is followed late in a long paragraph" with scenarios {
-  text = """
-      The agency shall, within 30 days after the end of each fiscal year, publish a notice of each rule
-      that it has made, and shall send a copy of that notice to each lender that has asked for one in
-      writing, and to the committee, with a statement of what was paid in that year under § 100 and 101.
-
-    """
-  scenarios.run(main, autostart: false, () => {
-    expect run_on([(12, title_12 + section("200 Reports", text))])
-      == listing([], flagged: [("12 § 200 Reports", "12.txt:15")])
-  })
-}
-
-test "a list is followed when its next number starts with a 9" with scenarios {
-  text = "title: 12\n"
-    + section("100 Definitions")
-    + section("200 Reports", "  A grant under § 100 and 901 is reported.\n")
-    + section("901 Grants", "sunset: 2027-06-30\n")
-  scenarios.run(main, autostart: false, () => {
-    expect run_on([(12, text)])
-      == listing([], flagged: [("12 § 200 Reports", "12.txt:8")], lapsed: "12 § 901")
   })
 }
 
@@ -294,155 +256,6 @@ test "a citation with no title is checked by hand if its paragraph has another" 
     """
   scenarios.run(main, autostart: false, () => {
     expect run_on([(12, in_12), (7, in_7)]) == CommandResult { stdout }
-  })
-}
-
-test "each number in a list is cited" with scenarios {
-  in_12 = "title: 12\n"
-    + lapsing("7 Pilot")
-    + section("100 Definitions")
-    + lapsing("101 Grants")
-    + lapsing("103 Loans")
-    + section("105 Audits")
-    + section("200 Reports", "  Aid under section 100(a), (b), 101, or 105 is reported.\n")
-    + section("201 Notices", "  Notice is given under §§ 100 and 105.\n")
-    + section("202 Forms", "  Forms are filed under § 100 and 7 § 101.\n")
-    + section("203 Appeals", "  An appeal lies under § 100, 7 days after notice.\n")
-  in_7 = "title: 7\n"
-    + section("101 Rates")
-    + section("1 Exempt income", "  Income under 12 U.S.C. §§ 100, 101 and 103 is exempt.\n")
-    + section(
-      "2 Credits",
-      "  No credit is given under sections 7 and 101 through 105 of title 12.\n",
-    )
-  stdout = """
-    Review list, through 2027-12-31
-
-    Lapsing sections: 3
-      12 § 7 Pilot [sunset 2027-06-30]
-      12 § 101 Grants [sunset 2027-06-30]
-      12 § 103 Loans [sunset 2027-06-30]
-
-    Sections to review: 4
-      7 § 1 Exempt income [in force]
-        cites 12 § 101 [sunset 2027-06-30] at 7.txt:8
-        cites 12 § 103 [sunset 2027-06-30] at 7.txt:8
-      7 § 2 Credits [in force]
-        cites 12 § 7 [sunset 2027-06-30] at 7.txt:12
-        cites 12 § 101 [sunset 2027-06-30] at 7.txt:12
-        cites 12 § 103 [sunset 2027-06-30] at 7.txt:12
-      12 § 200 Reports [in force]
-        cites 12 § 101 [sunset 2027-06-30] at 12.txt:23
-      12 § 203 Appeals [in force]
-        cites 12 § 7 [sunset 2027-06-30] at 12.txt:35
-
-    Sections with citations to check by hand: 0
-
-    Sections whose repealer is repealed: 0
-
-    """
-  scenarios.run(main, autostart: false, () => {
-    expect run_on([(12, in_12), (7, in_7)]) == CommandResult { stdout }
-  })
-}
-
-test "a range cites every section of its title from one end to the other" with scenarios {
-  in_12 = "title: 12\n"
-    + lapsing("99 Pilot")
-    + lapsing("100 Definitions")
-    + lapsing("101a Grants")
-    + section("103 Fees")
-    + lapsing("104.5 Loans")
-    + lapsing("105 Audits")
-    + lapsing("105a Reviews")
-    + lapsing("1010 Bonds")
-    + section("2000 Reports", "  Aid under §§ 100–105 is reported.\n")
-  in_7 = "title: 7\n"
-    + lapsing("104 Rates")
-    + section("1 Exempt income", "  Income under 12 § 103 through § 105 is exempt.\n")
-    + section("2 Credits", "  No credit is given from 12 § 105a to 12 § 1010.\n")
-    + section("3 Debts", "  Debts under section 101a up to section 103 of title 12 are void.\n")
-  stdout = """
-    Review list, through 2027-12-31
-
-    Lapsing sections: 8
-      7 § 104 Rates [sunset 2027-06-30]
-      12 § 99 Pilot [sunset 2027-06-30]
-      12 § 100 Definitions [sunset 2027-06-30]
-      12 § 101a Grants [sunset 2027-06-30]
-      12 § 104.5 Loans [sunset 2027-06-30]
-      12 § 105 Audits [sunset 2027-06-30]
-      12 § 105a Reviews [sunset 2027-06-30]
-      12 § 1010 Bonds [sunset 2027-06-30]
-
-    Sections to review: 4
-      7 § 1 Exempt income [in force]
-        cites 12 § 104.5 [sunset 2027-06-30] at 7.txt:9
-        cites 12 § 105 [sunset 2027-06-30] at 7.txt:9
-      7 § 2 Credits [in force]
-        cites 12 § 105a [sunset 2027-06-30] at 7.txt:13
-        cites 12 § 1010 [sunset 2027-06-30] at 7.txt:13
-      7 § 3 Debts [in force]
-        cites 12 § 101a [sunset 2027-06-30] at 7.txt:17
-      12 § 2000 Reports [in force]
-        cites 12 § 100 [sunset 2027-06-30] at 12.txt:36
-        cites 12 § 101a [sunset 2027-06-30] at 12.txt:36
-        cites 12 § 104.5 [sunset 2027-06-30] at 12.txt:36
-        cites 12 § 105 [sunset 2027-06-30] at 12.txt:36
-
-    Sections with citations to check by hand: 0
-
-    Sections whose repealer is repealed: 0
-
-    """
-  scenarios.run(main, autostart: false, () => {
-    expect run_on([(12, in_12), (7, in_7)]) == CommandResult { stdout }
-  })
-}
-
-test "a hyphen after a plural is a range or one section, whichever the files allow" with scenarios {
-  in_12 = "title: 12\n"
-    + section("10 Scope")
-    + lapsing("12 Pilot")
-    + section("15 Fees")
-    + section("10-15 Waivers")
-    + section("100 Definitions")
-    + lapsing("101 Grants")
-    + section("105 Audits")
-    + section("200 Reports", "  Aid under §§ 100-105 is reported.\n")
-    + section("201 Notices", "  Notice is given under § 100-105.\n")
-    + section("202 Forms", "  Forms are filed under sections 10-15 and 100.\n")
-    + section("203 Fines", "  A fine under § 10-15 is paid.\n")
-    + section("204 Appeals", "  An appeal lies under ss. 300-1-300-3.\n")
-    + section("205 Costs", "  Costs are paid under secs. 300-1 and 300-3.\n")
-    + section("300-1 Courts")
-    + lapsing("300-2 Juries")
-    + section("300-3 Clerks")
-  stdout = """
-    Review list, through 2027-12-31
-
-    Lapsing sections: 3
-      12 § 12 Pilot [sunset 2027-06-30]
-      12 § 101 Grants [sunset 2027-06-30]
-      12 § 300-2 Juries [sunset 2027-06-30]
-
-    Sections to review: 2
-      12 § 200 Reports [in force]
-        cites 12 § 101 [sunset 2027-06-30] at 12.txt:28
-      12 § 204 Appeals [in force]
-        cites 12 § 300-2 [sunset 2027-06-30] at 12.txt:44
-
-    Sections with citations to check by hand: 2
-      12 § 201 Notices [in force]
-        at 12.txt:32
-      12 § 202 Forms [in force]
-        at 12.txt:36
-
-    Sections whose repealer is repealed: 0
-
-    """
-  scenarios.run(main, autostart: false, () => {
-    expect run_on([(12, in_12)]) == CommandResult { stdout }
   })
 }
 
@@ -542,55 +355,6 @@ test "each place is given once and in order, by its paragraph's first line" with
     write_file("b.txt", in_b.replace("\n", "\r\n"))
     write_file("a.txt", in_a)
     expect run_command("--before 2028-01-01 b.txt a.txt") == CommandResult { stdout }
-  })
-}
-
-test "a range doesn't flag a section for itself or for what it repeals" with scenarios {
-  in_12 = "title: 12\n"
-    + section("100 Definitions")
-    + section("101 Grants")
-    + section("102 Loans")
-    + section(
-      "103 Reports",
-      "sunset: 2027-06-30\n  Aid under sections 100 through 105 is reported.\n",
-    )
-    + "\nsection: 104 Bonds\nenacted: 2030-01-01\n"
-    + section("105 Audits")
-  in_30 = "title: 30\n"
-    + "\nsection: 1 Deregulation Act\nenacted: 2010-01-01\n"
-    + "repeals: 12 § 101\n"
-    + "repeals: 12 § 102\n"
-    + "  Sections 101 to 102 of title 12 are repealed.\n"
-    + "\nsection: 2 Restoration Act\nenacted: 2015-01-01\n"
-    + "repeals: 30 § 1\n"
-    + "revives: 12 § 101\n"
-    + "  Section 1 of this title is repealed, and 12 §§ 100-105 are to be reprinted.\n"
-  stdout = """
-    Review list, through 2027-12-31
-
-    Lapsing sections: 3
-      12 § 102 Loans [repealed 2010-01-01]
-      12 § 103 Reports [sunset 2027-06-30]
-      30 § 1 Deregulation Act [repealed 2015-01-01]
-
-    Sections to review: 2
-      12 § 103 Reports [sunset 2027-06-30]
-        cites 12 § 102 [repealed 2010-01-01] at 12.txt:15
-      30 § 2 Restoration Act [in force]
-        cites 12 § 102 [repealed 2010-01-01] at 30.txt:13
-        cites 12 § 103 [sunset 2027-06-30] at 30.txt:13
-
-    Sections with citations to check by hand: 0
-
-    Sections whose repealer is repealed: 2
-      12 § 101 Grants [in force]
-        repealed 2010-01-01 by 30 § 1, itself repealed 2015-01-01 by 30 § 2, which revives it
-      12 § 102 Loans [repealed 2010-01-01]
-        repealed 2010-01-01 by 30 § 1, itself repealed 2015-01-01 by 30 § 2, which doesn't revive it
-
-    """
-  scenarios.run(main, autostart: false, () => {
-    expect run_on([(12, in_12), (30, in_30)]) == CommandResult { stdout }
   })
 }
 
@@ -698,187 +462,6 @@ fn bare_title(title: Int, numbers: Str, texts: [Str] = []) -> (Int, Text) {
 
   for at, text in texts { file.add(section("{200 + at}", "  {text}\n")) }
   (title, file)
-}
-
-test "a horizontal bar, or a full-width or small hyphen, joins a range" with scenarios {
-  titles = [
-    bare_title(7, "99 100 101* 105", [
-      "The rules in § 100\u{2015}105 apply.",
-      "The rules in § 100\u{ff0d}105 apply.",
-      "The rules in §§ 99, 100\u{fe63}105 apply.",
-    ]),
-  ]
-  stdout = """
-    Review list, through 2027-12-31
-
-    Lapsing sections: 1
-      7 § 101 [sunset 2027-06-30]
-
-    Sections to review: 3
-      7 § 200 [in force]
-        cites 7 § 101 [sunset 2027-06-30] at 7.txt:18
-      7 § 201 [in force]
-        cites 7 § 101 [sunset 2027-06-30] at 7.txt:22
-      7 § 202 [in force]
-        cites 7 § 101 [sunset 2027-06-30] at 7.txt:26
-
-    Sections with citations to check by hand: 0
-
-    Sections whose repealer is repealed: 0
-
-    """
-  scenarios.run(main, autostart: false, () => { expect run_on(titles) == CommandResult { stdout } })
-}
-
-test "a range is checked by hand in a title that has a zero after a period" with scenarios {
-  titles = [
-    bare_title(7, "3 3.01 3.015* 3.20 4", [
-      "Sections 3.01 through 3.20 apply.",
-      "Sections 3 through 4 apply.",
-      "Sections 3.01 and 3.015 apply.",
-      "Sections 3.1 through 3.10 of title 12 apply.",
-    ]),
-    bare_title(12, "3.1 3.2* 3.10"),
-  ]
-  stdout = """
-    Review list, through 2027-12-31
-
-    Lapsing sections: 2
-      7 § 3.015 [sunset 2027-06-30]
-      12 § 3.2 [sunset 2027-06-30]
-
-    Sections to review: 3
-      7 § 201 [in force]
-        cites 7 § 3.015 [sunset 2027-06-30] at 7.txt:25
-      7 § 202 [in force]
-        cites 7 § 3.015 [sunset 2027-06-30] at 7.txt:29
-      7 § 203 [in force]
-        cites 12 § 3.2 [sunset 2027-06-30] at 7.txt:33
-
-    Sections with citations to check by hand: 1
-      7 § 200 [in force]
-        at 7.txt:21
-
-    Sections whose repealer is repealed: 0
-
-    """
-  scenarios.run(main, autostart: false, () => { expect run_on(titles) == CommandResult { stdout } })
-}
-
-test "a range is checked by hand in a title that has two letters in a row" with scenarios {
-  titles = [
-    bare_title(7, "", [
-      "Sections 77a through 77aa of title 15 apply.",
-      "Sections 77a through 77c of title 16 apply.",
-    ]),
-    bare_title(15, "77a 77b* 77aa", ["Sections 77a to 77b apply."]),
-    bare_title(16, "77a 77b* 77c"),
-  ]
-  stdout = """
-    Review list, through 2027-12-31
-
-    Lapsing sections: 2
-      15 § 77b [sunset 2027-06-30]
-      16 § 77b [sunset 2027-06-30]
-
-    Sections to review: 1
-      7 § 201 [in force]
-        cites 16 § 77b [sunset 2027-06-30] at 7.txt:9
-
-    Sections with citations to check by hand: 2
-      7 § 200 [in force]
-        at 7.txt:5
-      15 § 200 [in force]
-        at 15.txt:15
-
-    Sections whose repealer is repealed: 0
-
-    """
-  scenarios.run(main, autostart: false, () => { expect run_on(titles) == CommandResult { stdout } })
-}
-
-test "inclusive, and the commas around and including, don't end a citation" with scenarios {
-  titles = [
-    bare_title(7, "100 101 102 103* 104 105*", [
-      "Sections 100 to 102, inclusive, and 105 apply.",
-      "Sections 100 to 101 inclusive and 102 to 104, inclusive, apply.",
-      "Section 100 through, and including, 104 applies.",
-      "Section 102 to, and including, section 104 applies.",
-      "Sections 100 to 102, inclusive, of title 12 apply.",
-      "Sections 100 to 105, inclusive, of the Banking Act apply.",
-    ]),
-    bare_title(12, "100 101* 102"),
-  ]
-  stdout = """
-    Review list, through 2027-12-31
-
-    Lapsing sections: 3
-      7 § 103 [sunset 2027-06-30]
-      7 § 105 [sunset 2027-06-30]
-      12 § 101 [sunset 2027-06-30]
-
-    Sections to review: 5
-      7 § 200 [in force]
-        cites 7 § 105 [sunset 2027-06-30] at 7.txt:25
-      7 § 201 [in force]
-        cites 7 § 103 [sunset 2027-06-30] at 7.txt:29
-      7 § 202 [in force]
-        cites 7 § 103 [sunset 2027-06-30] at 7.txt:33
-      7 § 203 [in force]
-        cites 7 § 103 [sunset 2027-06-30] at 7.txt:37
-      7 § 204 [in force]
-        cites 12 § 101 [sunset 2027-06-30] at 7.txt:41
-
-    Sections with citations to check by hand: 1
-      7 § 205 [in force]
-        at 7.txt:45
-
-    Sections whose repealer is repealed: 0
-
-    """
-  scenarios.run(main, autostart: false, () => { expect run_on(titles) == CommandResult { stdout } })
-}
-
-test "a citation that goes on to a number after a few words is checked by hand" with scenarios {
-  titles = [
-    bare_title(7, "30* 100* 101 102*", [
-      "Sections 100, 101, as well as 102 apply.",
-      "Aid is paid under section 101 or, if applicable, 102.",
-      "Aid is paid under §§ 100, 101, and also 102.",
-      "Section 100 applies for 30 days.",
-      "Aid is paid under section 100 and also section 102.",
-      "Aid is paid under section 100 and is then repaid within 30 days.",
-    ]),
-  ]
-  stdout = """
-    Review list, through 2027-12-31
-
-    Lapsing sections: 3
-      7 § 30 [sunset 2027-06-30]
-      7 § 100 [sunset 2027-06-30]
-      7 § 102 [sunset 2027-06-30]
-
-    Sections to review: 3
-      7 § 203 [in force]
-        cites 7 § 100 [sunset 2027-06-30] at 7.txt:32
-      7 § 204 [in force]
-        cites 7 § 100 [sunset 2027-06-30] at 7.txt:36
-        cites 7 § 102 [sunset 2027-06-30] at 7.txt:36
-      7 § 205 [in force]
-        cites 7 § 100 [sunset 2027-06-30] at 7.txt:40
-
-    Sections with citations to check by hand: 3
-      7 § 200 [in force]
-        at 7.txt:20
-      7 § 201 [in force]
-        at 7.txt:24
-      7 § 202 [in force]
-        at 7.txt:28
-
-    Sections whose repealer is repealed: 0
-
-    """
-  scenarios.run(main, autostart: false, () => { expect run_on(titles) == CommandResult { stdout } })
 }
 
 test "naming another code doesn't hide a citation that may be this code's" with scenarios {

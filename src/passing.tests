@@ -1,11 +1,11 @@
 // What's passed over as another code's, and what isn't, in a code whose sections have all lapsed.
 import ./code { Code }
-import ./following { each_dash, each_list_joiner, each_plural, each_range_joiner }
 import ./helpers { flag_of, year }
 import ./references { CodeName }
 import ./sweep { sweep }
 import ./title { parse_title }
 import ./two_titles { outcome }
+import ./wordings { each_dash, each_list_joiner, each_plural, each_range_joiner }
 
 const names: List<CodeName> = ["U.S.C.", "Fed. Reg.", "CFR", "Laws of the Nation"]
 

@@ -22,3 +22,12 @@ pub fn section(
 pub fn lapsing(heading: Str, text: Str = "", sunset: Str = "2027-06-30") -> Text {
   section(heading, text, records: ["sunset: {sunset}"])
 }
+
+// What most tests cite. Only § 101 lapses.
+pub const grants_sections: List<Text> = [
+  section("100 Definitions"),
+  lapsing("101 Grants"),
+  section("105 Audits"),
+]
+
+pub const grants_title = title_file("12", grants_sections)
