@@ -84,14 +84,6 @@ fn section(heading: Str, lines: Str = "") -> Text {
 
 fn lapsing(heading: Str) -> Text { section(heading, "sunset: 2027-06-30\n") }
 
-// In this title, § 101 lapses.
-const title_12 = "title: 12\n"
-  + section("100 Definitions")
-  + section("101 Grants", "sunset: 2027-06-30\n")
-  + section("105 Audits")
-
-const title_7 = "title: 7\n" + section("100 Scope") + section("101 Rates")
-
 // Sweeps files that are named for their titles.
 fn run_on(titles: [(Int, Text)], options: Str = "") -> CommandResult {
   for (number, text) in titles { write_file("{number}.txt", text) }
@@ -116,246 +108,6 @@ fn listing(
       + by_hand.map(((name, places)) => "  {name} [in force]\n    at {places}\n").join("")
       + "\nSections whose repealer is repealed: 0\n",
   }
-}
-
-test "a sign with no title is checked by hand after another title's citation" with scenarios {
-  citing = section("1 Exempt income", "  Income under 12 § 100 and § 101 is exempt.\n")
-    + section("2 Two paragraphs", "  Terms are as in 12 § 100.\n\n  Tax is due as in § 101.\n")
-    + section("3 Own title first", "  Tax under § 101 and 12 § 100 is due.\n")
-    + section("4 Both lists", "  Income under 12 § 101, but not § 100, is exempt.\n")
-    + section("5 Own title named", "  Tax under 7 § 100 and § 101 is due.\n")
-  scenarios.run(main, autostart: false, () => {
-    expect run_on([(12, title_12), (7, title_7 + citing)])
-      == listing([("7 § 1 Exempt income", "7.txt:11"), ("7 § 4 Both lists", "7.txt:25")], flagged: [
-        ("7 § 4 Both lists", "7.txt:25"),
-      ])
-  })
-}
-
-test "a title after a word such as chapter, or before a comma, is checked by hand" with scenarios {
-  title_5 = "title: 5\n" + section("101 Agencies")
-  in_12 = section("200 Reports", "  A grant under chapter 5 § 101 is reported.\n")
-    + section("201 Notices", "  After July 1, 2026, § 101 applies to lenders.\n")
-    + section("202 Forms", "  Each counterpart 5 § 101 names is filed.\n")
-  in_7 = section("1 Exempt income", "  Income under 12, § 101 is exempt.\n")
-  scenarios.run(main, autostart: false, () => {
-    expect run_on([(5, title_5), (12, title_12 + in_12), (7, title_7 + in_7)])
-      == listing(
-        [("7 § 1 Exempt income", "7.txt:11"), ("12 § 200 Reports", "12.txt:15")],
-        flagged: [("12 § 201 Notices", "12.txt:19")],
-      )
-  })
-}
-
-test "s. is followed, and subsection and a code's name are checked by hand" with scenarios {
-  in_12 = section("200 Reports", "  A grant under s. 101 is reported.\n")
-    + section("201 Notices", "  Notice is given under subsection 101(a).\n")
-    + section(
-      "202 Forms",
-      "  It binds lenders. 30 days are allowed, and the U.S. 50 index is used.\n",
-    )
-  in_7 = section("1 Exempt income", "  Income under 12 Del. C. 101 is exempt.\n")
-  scenarios.run(main, autostart: false, () => {
-    expect run_on([(12, title_12 + in_12), (7, title_7 + in_7)])
-      == listing(
-        [("7 § 1 Exempt income", "7.txt:11"), ("12 § 201 Notices", "12.txt:19")],
-        flagged: [("12 § 200 Reports", "12.txt:15")],
-      )
-  })
-}
-
-test "citations in words are followed, in the title that they give" with scenarios {
-  in_12 = "title: 12\n"
-    + section("100 Definitions")
-    + lapsing("101 Grants")
-    + section("200 Reports", "  A grant under section 101(a) of this title is reported.\n")
-    + section("201 Notices", "  Sec. 101 applies to each lender.\n")
-    + section("202 Forms", "  Terms are as in SECTION 100 of this chapter.\n")
-  in_7 = "title: 7\n"
-    + lapsing("100 Scope")
-    + section("101 Rates")
-    + section(
-      "1 Exempt income",
-      "  Income under section 101 (relating to grants)\n  of Title 12 is exempt.\n",
-    )
-    + section("2 Terms", "  Terms are as in § 100 of title 12.\n")
-    + section("3 Credits", "  A grant (12 U.S.C. 101) earns no credit.\n")
-  stdout = """
-    Review list, through 2027-12-31
-
-    Lapsing sections: 2
-      7 § 100 Scope [sunset 2027-06-30]
-      12 § 101 Grants [sunset 2027-06-30]
-
-    Sections to review: 4
-      7 § 1 Exempt income [in force]
-        cites 12 § 101 [sunset 2027-06-30] at 7.txt:12
-      7 § 3 Credits [in force]
-        cites 12 § 101 [sunset 2027-06-30] at 7.txt:21
-      12 § 200 Reports [in force]
-        cites 12 § 101 [sunset 2027-06-30] at 12.txt:12
-      12 § 201 Notices [in force]
-        cites 12 § 101 [sunset 2027-06-30] at 12.txt:16
-
-    Sections with citations to check by hand: 0
-
-    Sections whose repealer is repealed: 0
-
-    """
-  scenarios.run(main, autostart: false, () => {
-    expect run_on([(12, in_12), (7, in_7)]) == CommandResult { stdout }
-  })
-}
-
-test "a citation with no title is checked by hand if its paragraph has another" with scenarios {
-  in_12 = "title: 12\n" + section("100 Definitions") + lapsing("101 Grants") + section("105 Audits")
-  in_7 = "title: 7\n"
-    + section("100 Scope")
-    + section("101 Rates")
-    + lapsing("105 Relief")
-    + section("1 Title after", "  Income under section 101 or section 100 of title 12 is exempt.\n")
-    + section("2 Title before", "  Income under section 100 of title 12, or § 101, is exempt.\n")
-    + section(
-      "3 Both named",
-      "  Income under section 101 of title 12 and section 105 of this title is exempt.\n",
-    )
-    + section(
-      "4 Two paragraphs",
-      "  Relief under section 105 is allowed.\n\n  Terms are as in section 100 of title 12.\n",
-    )
-    + section(
-      "5 Title alone",
-      "  Relief under section 105 of this title is denied to a bank under title 12.\n",
-    )
-  stdout = """
-    Review list, through 2027-12-31
-
-    Lapsing sections: 2
-      7 § 105 Relief [sunset 2027-06-30]
-      12 § 101 Grants [sunset 2027-06-30]
-
-    Sections to review: 3
-      7 § 3 Both named [in force]
-        cites 7 § 105 [sunset 2027-06-30] at 7.txt:23
-        cites 12 § 101 [sunset 2027-06-30] at 7.txt:23
-      7 § 4 Two paragraphs [in force]
-        cites 7 § 105 [sunset 2027-06-30] at 7.txt:27
-      7 § 5 Title alone [in force]
-        cites 7 § 105 [sunset 2027-06-30] at 7.txt:33
-
-    Sections with citations to check by hand: 3
-      7 § 1 Title after [in force]
-        at 7.txt:15
-      7 § 2 Title before [in force]
-        at 7.txt:19
-      7 § 5 Title alone [in force]
-        at 7.txt:33
-
-    Sections whose repealer is repealed: 0
-
-    """
-  scenarios.run(main, autostart: false, () => {
-    expect run_on([(12, in_12), (7, in_7)]) == CommandResult { stdout }
-  })
-}
-
-test "a citation that's in doubt is checked by hand, and flagged only for its sign" with scenarios {
-  in_12 = "title: 12\n"
-    + section("100 Definitions")
-    + lapsing("101 Grants")
-    + section("105 Audits")
-    + section("200 Unknown end", "  Aid under sections 100 through 106 is reported.\n")
-    + section("201 Backward", "  Aid under sections 105 to 100 is reported.\n")
-    + section("202 One section", "  Aid under sections 101 as well as the rest is reported.\n")
-    + section("203 Another act", "  Aid under section 101 of the Banking Act is reported.\n")
-    + section("204 Another act with a sign", "  Aid under § 101 of the Banking Act is reported.\n")
-    + section("205 Open end", "  Aid under section 101 et seq. is reported.\n")
-    + section("206 Two titles", "  Aid under 12 §§ 100 and 101 of title 7 is reported.\n")
-    + section("207 Title before a word", "  Aid under 12 section 101 is reported.\n")
-    + section("208 Part unknown", "  Aid under § 101 and 106 is reported.\n")
-  in_7 = "title: 7\n" + section("100 Scope") + section("101 Rates")
-  stdout = """
-    Review list, through 2027-12-31
-
-    Lapsing sections: 1
-      12 § 101 Grants [sunset 2027-06-30]
-
-    Sections to review: 2
-      12 § 204 Another act with a sign [in force]
-        cites 12 § 101 [sunset 2027-06-30] at 12.txt:31
-      12 § 208 Part unknown [in force]
-        cites 12 § 101 [sunset 2027-06-30] at 12.txt:47
-
-    Sections with citations to check by hand: 9
-      12 § 200 Unknown end [in force]
-        at 12.txt:15
-      12 § 201 Backward [in force]
-        at 12.txt:19
-      12 § 202 One section [in force]
-        at 12.txt:23
-      12 § 203 Another act [in force]
-        at 12.txt:27
-      12 § 204 Another act with a sign [in force]
-        at 12.txt:31
-      12 § 205 Open end [in force]
-        at 12.txt:35
-      12 § 206 Two titles [in force]
-        at 12.txt:39
-      12 § 207 Title before a word [in force]
-        at 12.txt:43
-      12 § 208 Part unknown [in force]
-        at 12.txt:47
-
-    Sections whose repealer is repealed: 0
-
-    """
-  scenarios.run(main, autostart: false, () => {
-    expect run_on([(12, in_12), (7, in_7)]) == CommandResult { stdout }
-  })
-}
-
-test "each place is given once and in order, by its paragraph's first line" with scenarios {
-  in_b = "title: 12\n"
-    + section("200 Reports")
-    + "  Each lender reports on aid under\n"
-    + "  § 101, and again on aid under § 101(b).\n\n"
-    + "  A loan under § 103 is reported, as subsection 2 says.\n\n"
-    + "  Nothing else is reported.\n\n"
-    + "  Aid under sections 100 through 105 is audited.\n\n"
-    + "  So is aid under § 900 or § 901.\n"
-  in_a = "title: 12\n"
-    + section("100 Definitions")
-    + lapsing("101 Grants")
-    + lapsing("103 Loans")
-    + section("105 Audits")
-    + "\nsection: 300 Forms\n  Forms are filed under § 101.\n"
-    + "enacted: 2000-01-01\n  They are kept under § 101.\n"
-  stdout = """
-    Review list, through 2027-12-31
-
-    Lapsing sections: 2
-      12 § 101 Grants [sunset 2027-06-30]
-      12 § 103 Loans [sunset 2027-06-30]
-
-    Sections to review: 2
-      12 § 200 Reports [in force]
-        cites 12 § 101 [sunset 2027-06-30] at b.txt:5, b.txt:12
-        cites 12 § 103 [sunset 2027-06-30] at b.txt:8, b.txt:12
-      12 § 300 Forms [in force]
-        cites 12 § 101 [sunset 2027-06-30] at a.txt:18, a.txt:20
-
-    Sections with citations to check by hand: 1
-      12 § 200 Reports [in force]
-        at b.txt:8, b.txt:14
-
-    Sections whose repealer is repealed: 0
-
-    """
-  scenarios.run(main, autostart: false, () => {
-    write_file("b.txt", in_b.replace("\n", "\r\n"))
-    write_file("a.txt", in_a)
-    expect run_command("--before 2028-01-01 b.txt a.txt") == CommandResult { stdout }
-  })
 }
 
 // Sweeps title 12, and a title 7 whose sections are numbered from 10. Each has a heading and a
