@@ -21,3 +21,15 @@ test "a bad line is reported ahead of an earlier section's missing enactment or 
   expect run_on([TitleFile { name: "7.txt", text }])
     == refusal(1, ["7.txt:6: expected a date, such as 2027-06-30"])
 }
+
+test "a sunset that's indented, or follows a lone carriage return, is refused" {
+  indented = title_file("12", [
+    section("101 Grants", "Sunset: the director reports on it.\n  Sunset: 2027-6-30"),
+  ])
+  expect run_on([TitleFile { ..indented, text: indented.text.replace("\n", "\r\n") }])
+    == refusal(1, ["12.txt:6: a record can't be indented"])
+
+  lone_return = title_file("12", [section("101 Grants", "A grant is paid.\rsunset: 2027-06-30")])
+  expect run_on([lone_return])
+    == refusal(1, ["12.txt:5: text follows a carriage return; end each line with LF or CR LF"])
+}
