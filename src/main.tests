@@ -1,20 +1,11 @@
-// These tests run the real main on a simulated machine.
-import random
+// Tests the command line and what it prints. The other tests that run main are in end_to_end/.
 import server/scenarios { CommandResult, run_command, start_command, write_file }
-import ./drawn { add_slip, draw_files, draw_laws }
-import ./end_to_end/runs { run_on }
-import ./model { model_complaints, model_list }
-import ./title_files { grants_title, section, title_file }
+import ./end_to_end/runs { lapsed, listing, run_on, with_sample }
+import ./title_files { grants_title, lapsing, section, title_file }
 
-const sample = embed "../sample/"
+with scenarios
+
 const sample_titles = "title-07.txt title-12.txt title-30.txt"
-
-fn with_sample(scene: fn()) {
-  scenarios.run(main, autostart: false, () => {
-    for (name, contents) in sample { write_file(name, contents) }
-    scene()
-  })
-}
 
 const sample_list = """
   Review list, through 2027-12-31
@@ -43,44 +34,38 @@ const sample_list = """
 
   """
 
-test "the sample's review list, with its titles in any order" with scenarios {
+test "the sample's review list, with its titles in any order" {
   titles = each(sample_titles, "title-30.txt title-07.txt title-12.txt")
   with_sample(() => {
     expect run_command("--before 2028-01-01 {titles}") == CommandResult { stdout: sample_list }
   })
 }
 
-test "a sunset on the chosen date isn't before it" with scenarios {
+test "a sunset on the chosen date isn't before it" {
   with_sample(() => {
     expect not run_command("--before 2027-06-30 {sample_titles}").stdout.contains("12 § 101")
     expect run_command("--before 2027-07-01 {sample_titles}").stdout.contains("cites 12 § 101")
   })
 }
 
-test "a heading can't send codes to the terminal" with scenarios {
-  with_sample(() => {
-    write_file("odd", "title: 1\nsection: 1 A\u{1b}[2J\nenacted: 2000-01-01\nsunset: 2001-01-01")
-    expect run_command("--before 2028-01-01 odd").stdout.contains("1 § 1 A\u{fffd}[2J [sunset")
-  })
+test "a heading can't send codes to the terminal" {
+  expect run_on([title_file("1", [lapsing("1 A\u{1b}[2J")])])
+    == listing([lapsed("1 § 1 A\u{fffd}[2J")])
 }
 
-test "a place has its file's name as given, but can't send codes to the terminal" with scenarios {
+test "a place has its file's name as given, but can't send codes to the terminal" {
   with_sample(() => {
-    write_file("a\u{1b}b", "title: 1\nsection: 1\nenacted: 2000-01-01\n  See 12 § 101.")
+    write_file("a\u{1b}b", title_file("1", [section("1", "See 12 § 101.")]).text)
     list = run_command("--before 2028-01-01 a\u{1b}b ./title-12.txt").stdout
-    expect list.contains("] at a\u{fffd}b:4\n") and list.contains("] at ./title-12.txt:19\n")
+    expect list.contains("] at a\u{fffd}b:5\n") and list.contains("] at ./title-12.txt:19\n")
   })
 }
 
-test "a section may have no heading" with scenarios {
-  with_sample(() => {
-    write_file("bare", "title: 1\nsection: 1\nenacted: 2000-01-01\nsunset: 2001-01-01")
-    expect run_command("--before 2028-01-01 bare").stdout
-      .contains("\n  1 § 1 [sunset 2001-01-01]\n")
-  })
+test "a section may have no heading" {
+  expect run_on([title_file("1", [lapsing("1")])]) == listing([lapsed("1 § 1")])
 }
 
-test "a name starts with a capital, and has only letters, periods and spaces" with scenarios {
+test "a name starts with a capital, and has only letters, periods and spaces" {
   name = each("12 U.S.C.", "", " U.S.C.", "u.s.c.", ".", "F.2d", "Gov’t", "É.U.", "A&B", "U.\tS.")
   in_7 = title_file("7", [section("10 Grants", "A grant under 12 U.S.C. § 101 is exempt.")])
   outcome = run_on([in_7, grants_title], "--other-code C.F.R. --other-code '{name}'")
@@ -88,59 +73,7 @@ test "a name starts with a capital, and has only letters, periods and spaces" wi
   expect outcome.stderr.contains("--other-code")
 }
 
-fn refusal(exit_code: u8, messages: [Str]) -> CommandResult {
-  CommandResult { exit_code, stderr: messages.map(message => "sunset-sweep: {message}\n").join("") }
-}
-
-test "every bad title is reported, in order, and there's no list" with scenarios {
-  with_sample(() => {
-    write_file("bad", "title: 1\nsection: 1\nenacted: soon")
-    write_file("latin", [u8(0xa7)])
-    bad_date = "bad:3: expected a date, such as 2027-06-30"
-    expect run_command("--before 2028-01-01 title-07.txt bad") == refusal(1, [bad_date])
-    expect run_command("--before 2028-01-01 gone bad title-07.txt latin")
-      == refusal(2, ["gone: no such file or folder", bad_date, "latin: it isn't UTF-8 text"])
-  })
-}
-
-test "the exit code is the worst file's, wherever that file comes" with scenarios {
-  with_sample(() => {
-    write_file("bad", "")
-    outcome = run_command("--before 2028-01-01 {each("gone bad", "bad gone", "bad gone bad")}")
-    expect outcome.exit_code == 2 and outcome.stdout == ""
-  })
-}
-
-test "every conflict is reported, and there's no list" with scenarios {
-  with_sample(() => {
-    expect run_command("--before 2028-01-01 title-07.txt title-07.txt")
-      == refusal(1, ["7 § 10 appears more than once", "7 § 11 appears more than once"])
-  })
-}
-
-test "a drawn code with slips gets the model's complaints, or else its list" (seed: u64)
-    with scenarios {
-  scenarios.run(main, autostart: false, () => {
-    var rng = random.new(seed)
-    var laws = draw_laws(edit rng)
-    for _ in 0..3 {
-      add_slip(edit laws, edit rng)
-      files = draw_files(laws, edit rng)
-      for file, text in files { write_file("{file}", text) }
-
-      outcome = run_command("--before 2005-01-02 0 1 2 3 4 5")
-      complaints = model_complaints(laws, files)
-      if complaints.is_empty() {
-        expect outcome == CommandResult { stdout: model_list(laws, files, 2005) }
-      } else {
-        expect outcome.exit_code == 1 and outcome.stdout == ""
-        expect outcome.stderr.lines().sorted() == refusal(1, complaints).stderr.lines().sorted()
-      }
-    }
-  })
-}
-
-test "the command line needs a date and a title" with scenarios {
+test "the command line needs a date and a title" {
   arguments = each(
     "title-07.txt",
     "--before 2028-01-01",
@@ -153,7 +86,7 @@ test "the command line needs a date and a title" with scenarios {
   })
 }
 
-test "a reader that goes away ends the tool with 141" with scenarios {
+test "a reader that goes away ends the tool with 141" {
   with_sample(() => {
     process = start_command("--before 2028-01-01 {sample_titles}")
     process.close_output()

@@ -1,7 +1,10 @@
 // What a list makes of enactments, sunsets, repeals and revivals.
-import server/scenarios
+import random
+import server/scenarios { CommandResult, run_command, write_file }
+import /src/drawn { add_slip, draw_files, draw_laws }
+import /src/model { model_complaints, model_list }
 import /src/title_files { lapsing, section, title_file }
-import ./runs { cites, flagged, lapsed, listing, repealer_repealed, run_on }
+import ./runs { cites, flagged, lapsed, listing, refusal, repealer_repealed, run_on, with_files }
 
 with scenarios
 
@@ -80,4 +83,25 @@ test "a repeal or a revival outlasts its act, and no revival undoes a sunset or 
       "repealed 2010-01-01 by 30 § 1, itself repealed 2015-01-01 by 30 § 2, which revives it",
     ),
   ])
+}
+
+test "a drawn code with slips gets the model's complaints, or else its list" (seed: u64) {
+  with_files([], () => {
+    var rng = random.new(seed)
+    var laws = draw_laws(edit rng)
+    for _ in 0..3 {
+      add_slip(edit laws, edit rng)
+      files = draw_files(laws, edit rng)
+      for file, text in files { write_file("{file}", text) }
+
+      outcome = run_command("--before 2005-01-02 0 1 2 3 4 5")
+      complaints = model_complaints(laws, files)
+      if complaints.is_empty() {
+        expect outcome == CommandResult { stdout: model_list(laws, files, 2005) }
+      } else {
+        expect outcome.exit_code == 1 and outcome.stdout == ""
+        expect outcome.stderr.lines().sorted() == refusal(1, complaints).stderr.lines().sorted()
+      }
+    }
+  })
 }

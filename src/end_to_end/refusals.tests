@@ -1,7 +1,7 @@
 // What's said of files and records that are refused, and with which exit code.
-import server/scenarios
+import server/scenarios { run_command, write_file }
 import /src/title_files { TitleFile, section, title_file }
-import ./runs { refusal, run_on }
+import ./runs { refusal, run_on, with_sample }
 
 with scenarios
 
@@ -32,4 +32,30 @@ test "a sunset that's indented, or follows a lone carriage return, is refused" {
   lone_return = title_file("12", [section("101 Grants", "A grant is paid.\rsunset: 2027-06-30")])
   expect run_on([lone_return])
     == refusal(1, ["12.txt:5: text follows a carriage return; end each line with LF or CR LF"])
+}
+
+test "every bad title is reported, in order, and there's no list" {
+  with_sample(() => {
+    write_file("bad", "title: 1\nsection: 1\nenacted: soon")
+    write_file("latin", [u8(0xa7)])
+    bad_date = "bad:3: expected a date, such as 2027-06-30"
+    expect run_command("--before 2028-01-01 title-07.txt bad") == refusal(1, [bad_date])
+    expect run_command("--before 2028-01-01 gone bad title-07.txt latin")
+      == refusal(2, ["gone: no such file or folder", bad_date, "latin: it isn't UTF-8 text"])
+  })
+}
+
+test "the exit code is the worst file's, wherever that file comes" {
+  with_sample(() => {
+    write_file("bad", "")
+    outcome = run_command("--before 2028-01-01 {each("gone bad", "bad gone", "bad gone bad")}")
+    expect outcome.exit_code == 2 and outcome.stdout == ""
+  })
+}
+
+test "every conflict is reported, and there's no list" {
+  with_sample(() => {
+    expect run_command("--before 2028-01-01 title-07.txt title-07.txt")
+      == refusal(1, ["7 § 10 appears more than once", "7 § 11 appears more than once"])
+  })
 }

@@ -3,11 +3,17 @@ import server/scenarios { CommandResult, run_command, write_file }
 import /src/main
 import /src/title_files { TitleFile }
 
+const sample = embed "../../sample/"
+
 pub fn with_files(files: [TitleFile], scene: fn()) {
   scenarios.run(main.main, autostart: false, () => {
     for file in files { write_file(file.name, file.text) }
     scene()
   })
+}
+
+pub fn with_sample(scene: fn()) {
+  with_files(sample.map(((name, bytes)) => TitleFile { name, text: bytes.utf8_lossy() }), scene)
 }
 
 // Sweeps these files for what lapses before 2028.
