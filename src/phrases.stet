@@ -269,7 +269,10 @@ fn PhraseReader.read_rest(
     if is_after_title and next is not :range_end(_) { phrase.is_doubtful = true }
 
     match next {
-      :of(start, source) => end = @read_source(edit phrase, edit roles, start, source)
+      :of(start, source) => {
+        end = @read_source(edit phrase, edit roles, start, source)
+        prove every mark in phrase.marks { before.marks.has(mark) or @is_inner_number(mark) }
+      }
       :listed(start) => end = @read_item(edit phrase, edit roles, start, :listed)
       :range_end(start) => end = @read_range_end(edit phrase, edit roles, start)
       :unclear => {
@@ -294,6 +297,8 @@ fn PhraseReader.read_rest(
 
 // In a list, a citation that has its own sign or title is a phrase of its own.
 fn PhraseReader.next_after(self, joint: Joint, is_after_title: Bool) -> Next? {
+  claim if result is some(:of(start, source)) { @has_inner_number(start, source) }
+
   rest = @paragraph[joint.end..]
   if not joint.ends_with_joiner and after_word(rest, "of") is some(named) {
     start = @offset_of(named)
