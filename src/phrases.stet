@@ -449,9 +449,7 @@ fn PhraseReader.source_at(self, start: Int) -> Source {
   }
 
   if after_word(text, "title") is some(rest) and starts_with_number(rest) {
-    number = @offset_of(rest)
-    prove @is_title_from(start, number) and @is_inner_number(number)
-    return :title(number)
+    return :title(@offset_of(rest))
   }
 
   :other_words
