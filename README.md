@@ -245,10 +245,10 @@ When other codes are named, a citation can still be given to the wrong code:
   `42 U.S.C. § 5 through section 101`. It's missed in `Section 101 applies` too, straight after a
   sentence that ends with `title 42 U.S.C.`
 
-A record can be lost as well, and then the section that it ends isn't listed, nor are those that
-cite it. An indented `Sunset: June 30, 2027` or `repeals: § 101` is taken for text. So is an indented
-`Sunset:` whose date is on the next line, a record after a form feed or a Unicode line separator in
-a line of text, and any other near-record that isn't refused.
+A record can be lost as well. A section that it would have ended then isn't listed, and nor are
+those that cite it. An indented `Sunset: June 30, 2027` or `repeals: § 101` is taken for text. So is
+an indented `Sunset:` whose date is on the next line, a record after a form feed or a Unicode line
+separator in a line of text, and any other near-record that isn't refused.
 
 ## What's proved, and what's tested
 
