@@ -6,23 +6,23 @@ part of references
 fn PhraseReader.needs_clues(self) -> Bool { not @other_codes.is_empty() }
 
 // Notes what stands before a phrase's first sign, or after its "title 12".
-fn PhraseReader.note_opening(self, edit clues: List<Clue>, roles: Roles, opening: Opening) {
+fn PhraseReader.note_opening(self, edit clues: Clues, roles: Roles, opening: Opening) {
   match opening.other_name {
-    some(:after_title) => clues.push(:name_before_sign)
-    some(:apart) => clues.push(:name_apart)
+    some(:after_title) => clues.add(:name_before_sign)
+    some(:apart) => clues.add(:name_apart)
     none => {}
   }
 
   if not @needs_clues() { return }
 
   if opening.sign is :title {
-    if @other_title_at(opening.number) is not none { clues.push(:name_after_title) }
+    if @other_title_at(opening.number) is not none { clues.add(:name_after_title) }
     return
   }
 
-  if @gives_unknown_name(opening) { clues.push(:unknown_name) }
+  if @gives_unknown_name(opening) { clues.add(:unknown_name) }
   if opening.title(roles) is some(title) and roles.get(title.end) is some(:section | :listed) {
-    clues.push(:section_as_title)
+    clues.add(:section_as_title)
   }
 }
 
@@ -33,7 +33,7 @@ fn PhraseReader.note_step(self, edit phrase: Phrase, start: Int, joint: Joint, n
 
   if not @needs_clues() { return }
 
-  if @skips_of_this(start, joint) { phrase.clues.push(:of_this) }
+  if @skips_of_this(start, joint) { phrase.clues.add(:of_this) }
   match next {
     some(:range_end(_)) => @note_range_end(edit phrase, joint)
     some(:of(after_of, source)) => @note_source(edit phrase, after_of, source)
@@ -43,25 +43,25 @@ fn PhraseReader.note_step(self, edit phrase: Phrase, start: Int, joint: Joint, n
 
 fn PhraseReader.note_range_end(self, edit phrase: Phrase, joint: Joint) {
   second = @opening_from(joint.end) else return
-  phrase.clues.push(if joint.is_through { :sign_after_through } else { :sign_after_to })
+  phrase.clues.add(if joint.is_through { :sign_after_through } else { :sign_after_to })
   if phrase.items.last() is some(item) and runs_backward(item.first, @number_at(second.number)) {
-    phrase.clues.push(:backward_signs)
+    phrase.clues.add(:backward_signs)
   }
 
   if second.prefix?.start == joint.end and @gives_unknown_name(second) {
-    phrase.clues.push(:unknown_name)
+    phrase.clues.add(:unknown_name)
   }
 }
 
 fn PhraseReader.note_source(self, edit phrase: Phrase, start: Int, source: Source) {
   clue = @source_clue(phrase.clues, start, source) else return
-  phrase.clues.push(clue)
+  phrase.clues.add(clue)
 
   // An earlier citation with no title may be "of the I.R.C." too, as it may be "of title 12".
   if clue is :name_last { phrase.is_of_another_title = true }
 }
 
-fn PhraseReader.source_clue(self, earlier: [Clue], start: Int, source: Source) -> Clue? {
+fn PhraseReader.source_clue(self, earlier: Clues, start: Int, source: Source) -> Clue? {
   match source {
     :other_title(title) => match @opening_from(title.start) {
       some(next) if next.is_of_other_code() => :name_of_next_sign
@@ -81,12 +81,12 @@ fn PhraseReader.is_before_of(self, at: Int) -> Bool {
 // Notes how a citation ends, past any numbers that are left where reading stopped. It may be this
 // code's after all, as in "42 U.S.C. § 5 and also 101 of this title", or another code's, as in
 // "§ 101 et seq., I.R.C."
-fn PhraseReader.note_ending(self, edit clues: List<Clue>, end: Int, is_after_title: Bool) {
-  if @needs_clues() and @ending_clue(clues, end, is_after_title) is some(clue) { clues.push(clue) }
+fn PhraseReader.note_ending(self, edit clues: Clues, end: Int, is_after_title: Bool) {
+  if @needs_clues() and @ending_clue(clues, end, is_after_title) is some(clue) { clues.add(clue) }
 }
 
-fn PhraseReader.ending_clue(self, earlier: [Clue], end: Int, is_after_title: Bool) -> Clue? {
-  is_named = gives_name(earlier)
+fn PhraseReader.ending_clue(self, earlier: Clues, end: Int, is_after_title: Bool) -> Clue? {
+  is_named = earlier.gives_name()
   if is_after_title and not is_named { return none }
 
   joint = @last_joint(end)
@@ -103,8 +103,8 @@ fn PhraseReader.ending_clue(self, earlier: [Clue], end: Int, is_after_title: Boo
 
 // Until a citation has another code's name, the text after its "of" may give one. From then on,
 // that text may point back to this code.
-fn PhraseReader.clue_after_of(self, earlier: [Clue], text: Str) -> Clue? {
-  if not gives_name(earlier) {
+fn PhraseReader.clue_after_of(self, earlier: Clues, text: Str) -> Clue? {
+  if not earlier.gives_name() {
     return if @names_other_code(text) { :name_last } else { none }
   }
 

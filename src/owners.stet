@@ -23,38 +23,48 @@ pub table Clue       | is_name: Bool | casts_doubt: Bool {
   sign_after_to      | false         | false  // "42 U.S.C. § 5 to section 101", or with a dash
 }
 
-// The clues are in the order of the citation's words, and the titles are all that it gives.
-pub fn owner_of(clues: [Clue], titles: [Str]) -> Owner {
-  claim (result is :this_code) == not gives_name(clues)
-
-  if not gives_name(clues) { return :this_code }
-  if clues.has(:name_last) { return :named_last }
-
-  is_clear = not clues.any(clue => clue.casts_doubt)
-    and names_each_sign(clues)
-    and (names_only_sign(clues) or titles.all(title => title == titles[0]))
-  if is_clear { :other_code } else { :either }
+// What a citation's clues add up to so far. The reader asks about this at each step, so it's kept
+// as a tally, and not as a list to be gone through again.
+pub type Clues {
+  first_name: Clue? = none,
+  has_doubt: Bool = false,
+  has_second_sign: Bool = false,
+  is_last_sign_named: Bool = false,
 }
 
-pub fn gives_name(clues: [Clue]) -> Bool { clues.any(clue => clue.is_name) }
+pub fn Clues.new() -> Clues { Clues {} }
 
-// "To" or a dash may be no range at all, as in "apply 42 U.S.C. § 5 to section 101", so the signs
-// on each side of one need a name of their own. Those that "through" joins can share one.
-fn names_each_sign(clues: [Clue]) -> Bool {
-  var is_named = false
-  for clue in clues {
-    if clue.is_name { is_named = true }
-    if clue is :sign_after_to {
-      if not is_named { return false }
-      is_named = false
-    }
+pub fn Clues.gives_name(self) -> Bool { @first_name is not none }
+
+// The clues have to come in the order of the citation's words.
+pub fn Clues.add(edit self, clue: Clue) {
+  claim @gives_name() == (old @gives_name() or clue.is_name)
+
+  if clue.casts_doubt { @has_doubt = true }
+  if clue.is_name {
+    if @first_name is none { @first_name = clue }
+    @is_last_sign_named = true
   }
 
-  is_named
+  if clue is :sign_after_through | :sign_after_to { @has_second_sign = true }
+
+  // "To" or a dash may be no range at all, as in "apply 42 U.S.C. § 5 to section 101", so the signs
+  // on each side of one need a name of their own. Those that "through" joins can share one.
+  if clue is :sign_after_to {
+    if not @is_last_sign_named { @has_doubt = true }
+    @is_last_sign_named = false
+  }
 }
 
-// Such a name settles it, whatever title follows, as in "42 U.S.C. § 1983 and 101 of title 7".
-fn names_only_sign(clues: [Clue]) -> Bool {
-  clues.has(:name_before_sign)
-    and not clues.any(clue => clue is :sign_after_through | :sign_after_to)
+// The titles are all that the citation gives.
+pub fn Clues.owner(self, titles: [Str]) -> Owner {
+  claim (result is :this_code) == not @gives_name()
+
+  name = @first_name else return :this_code
+  if name is :name_last { return :named_last }
+  if @has_doubt or not @is_last_sign_named { return :either }
+
+  // A name before the only sign settles it, even in "42 U.S.C. § 1983 and 101 of title 7".
+  if name is :name_before_sign and not @has_second_sign { return :other_code }
+  if titles.all(title => title == titles[0]) { :other_code } else { :either }
 }

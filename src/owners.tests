@@ -1,3 +1,9 @@
+fn owner_of(in_order: [Clue], titles: [Str]) -> Owner {
+  var clues = Clues()
+  for clue in in_order { clues.add(clue) }
+  clues.owner(titles)
+}
+
 test owner_of {
   [], []                                      => :this_code
   [:of_this, :sign_after_to], ["7"]           => :this_code

@@ -274,6 +274,7 @@ test "a long row of citations is read in good time when names are given" {
     "CFR (a) § 101 ",
     "of title 12 ",
     "s.5-",
+    "to § 5 of title 12 ",
   )
   expect named("§ 5 {piece.repeat(20_000)}") succeeds
 }

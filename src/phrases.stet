@@ -8,15 +8,15 @@ pub data Phrase {
   is_plural: Bool = false,
   is_of_another_title: Bool = false,  // whether it says "of title", and not of its section's own
   is_doubtful: Bool = false,
-  clues: List<Clue> = [],  // to whose citation it is
+  clues: Clues = Clues(),  // to whose citation it is
   second_ends: ProofOnly<List<SecondEnd>> = proof_only([]),
 }
 
 // Where a range's second end stands, with any title and sign that it repeats.
 pub data SecondEnd { start: Int, end: Int }
 
-pub fn Phrase.owner(self) -> Owner { owner_of(@clues, @titles) }
-pub fn Phrase.is_of_other_code(self) -> Bool { gives_name(@clues) }
+pub fn Phrase.owner(self) -> Owner { @clues.owner(@titles) }
+pub fn Phrase.is_of_other_code(self) -> Bool { @clues.gives_name() }
 pub fn is_passed_over(phrase: Phrase) -> Bool { phrase.owner() is :other_code }
 
 // A section's number, or those at the ends of a range.

@@ -6,7 +6,7 @@ import extra/multi_search
 import ./citation {
   Citation, SectionNumber, TitleNumber, continues_number, is_section_number, is_title_number,
 }
-import ./owners { Clue, Owner, gives_name, owner_of }
+import ./owners { Clue, Clues, Owner }
 
 // A reference may leave out its title, so the needles are a section sign and a section's number.
 // The title is read from what comes before each match.
