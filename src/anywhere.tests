@@ -48,8 +48,17 @@ const by_hand_forms: List<Text> = [
   "in 20# § @",
 ]
 
+// The forms mean 7777 and 105 as sections that aren't in the files.
 fn written(form: Str, title: Str, section: Str) -> Text {
-  form.replace("#", title).replace("@", section)
+  form
+    .replace("7777", unused("7777", [title, section]))
+    .replace("105", unused("105", [title, section]))
+    .replace("#", title)
+    .replace("@", section)
+}
+
+fn unused(number: Str, used: [Str]) -> Text {
+  if used.has(number) { unused("{number}0", used) } else { number }
 }
 
 // Only this section has lapsed, and the text is in another title.
@@ -128,11 +137,17 @@ test "a citation is checked by hand however far apart its parts are" {
   expect is_checked_by_hand(text)
 }
 
-fn check_every_form(title: Str, section: Str) {
-  has_disputed_order = section.contains(".0")
-    or section.bytes
+fn puts_order_in_doubt(number: Str) -> Bool {
+  number.contains(".0")
+    or number.bytes
       .chunks_by(byte => byte.is_letter())
       .any(run => run[0].is_letter() and run.size > 1)
+}
+
+fn check_every_form(title: Str, section: Str) {
+  // The title's number is one of its sections' too.
+  has_disputed_order = (puts_order_in_doubt(section) or puts_order_in_doubt(title))
+    and not section.bytes.all(byte => byte.is_digit())
   for form in followed_forms {
     text = written(form, title, section)
     if form == range_form and has_disputed_order {
@@ -156,8 +171,16 @@ test "a citation counts whatever its numbers are" (cited: Citation) {
   check_every_form(cited.title, cited.section)
 }
 
+test "a citation counts even if it has a number that the forms use" {
+  check_every_form(each("7", "105", "7777"), each("5", "105", "7777"))
+}
+
 test "a zero after a period, or two letters in a row, puts only a range in doubt" {
   check_every_form("12", each("3.01", "3-1.0", "77aa", "7Ab-1", "3.10", "3-01", "7a1b", "7a-1b"))
+}
+
+test "another section's number puts a range in doubt too, unless its ends are plain digits" {
+  check_every_form("1CZ", each("2a", "2"))
 }
 
 test "a citation counts whichever letter is in its numbers or starts its code's name" {
