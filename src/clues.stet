@@ -35,14 +35,13 @@ fn PhraseReader.note_step(self, edit phrase: Phrase, start: Int, joint: Joint, n
 
   if @skips_of_this(start, joint) { phrase.clues.add(:of_this) }
   match next {
-    some(:range_end(_)) => @note_range_end(edit phrase, joint)
+    some(:range_end(_, some(second))) => @note_second_sign(edit phrase, joint, second)
     some(:of(after_of, source)) => @note_source(edit phrase, after_of, source)
-    some(:listed(_) | :unclear) | none => {}
+    some(:range_end(_, none) | :listed(_) | :unclear) | none => {}
   }
 }
 
-fn PhraseReader.note_range_end(self, edit phrase: Phrase, joint: Joint) {
-  second = @opening_from(joint.end) else return
+fn PhraseReader.note_second_sign(self, edit phrase: Phrase, joint: Joint, second: Opening) {
   phrase.clues.add(if joint.is_through { :sign_after_through } else { :sign_after_to })
   if phrase.items.last() is some(item) and runs_backward(item.first, @number_at(second.number)) {
     phrase.clues.add(:backward_signs)
@@ -138,7 +137,9 @@ fn PhraseReader.gives_unknown_name(self, opening: Opening) -> Bool {
 
 // Whether a joint's brackets say "of this" and hold no citation, as in "(and 101 of this title)".
 fn PhraseReader.skips_of_this(self, start: Int, joint: Joint) -> Bool {
-  @paragraph[start..joint.end].lower_ascii().contains("of this")
+  text = @paragraph[start..joint.end]
+  text.has('(')
+    and text.lower_ascii().contains("of this")
     and not (@first_opening(start) is some(next) and next.mark < joint.end)
 }
 

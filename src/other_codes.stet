@@ -96,7 +96,7 @@ fn PhraseReader.other_code_after_open_end(self, phrase: Phrase, joint: Joint) ->
   goes_on = match try @next_after(joint_at(@paragraph, end), is_after_title: false) {
     :listed(_) => phrase.is_of_other_code()
     :of(_, source) => source is :other_title(_)
-    :range_end(_) | :unclear => false
+    :range_end(_, _) | :unclear => false
   }
 
   if goes_on { end } else { none }

@@ -38,7 +38,12 @@ type Roles = Map<Int, Role>
 type Role = section | listed | title
 
 // How a citation goes on after a number or a title.
-type Next = of(start: Int, source: Source) | listed(start: Int) | range_end(start: Int) | unclear
+type Next =
+  | of(start: Int, source: Source)
+  | listed(start: Int)
+  // It has an opening if it repeats the sign or the title.
+  | range_end(start: Int, opening: Opening?)
+  | unclear
 
 // What comes after a citation's "of".
 type Source =
@@ -262,11 +267,11 @@ fn PhraseReader.read_rest(
       break
     }
 
-    if joint.has_nested_brackets or (joint.kind is :broken_range and next is :range_end(_)) {
+    if joint.has_nested_brackets or (joint.kind is :broken_range and next is :range_end(_, _)) {
       phrase.is_doubtful = true
     }
 
-    if is_after_title and next is not :range_end(_) { phrase.is_doubtful = true }
+    if is_after_title and next is not :range_end(_, _) { phrase.is_doubtful = true }
 
     match next {
       :of(start, source) => {
@@ -274,7 +279,7 @@ fn PhraseReader.read_rest(
         prove every mark in phrase.marks { before.marks.has(mark) or @is_inner_number(mark) }
       }
       :listed(start) => end = @read_item(edit phrase, edit roles, start, :listed)
-      :range_end(start) => end = @read_range_end(edit phrase, edit roles, start)
+      :range_end(start, _) => end = @read_range_end(edit phrase, edit roles, start)
       :unclear => {
         phrase.is_doubtful = true
         end = @other_code_after_open_end(phrase, joint) else break
@@ -284,7 +289,7 @@ fn PhraseReader.read_rest(
     proof still_reads_on(self, before, phrase)
     prove if unread is some(sign) { phrase.is_doubtful or @has_next(phrase.items, sign) }
     is_after_title = next is :of(_, _)
-    spec unread = if next is :range_end(start) { @opening_from(start) } else { none }
+    spec unread = if next is :range_end(start, _) { @opening_from(start) } else { none }
   }
 
   @note_ending(edit phrase.clues, end, is_after_title)
@@ -313,7 +318,7 @@ fn PhraseReader.next_after(self, joint: Joint, is_after_title: Bool) -> Next? {
     :range | :dash | :broken_range if opening is some(next) and next.is_of_other_code() => :unclear
     :bare if has_number and not is_after_title => :unclear
     :list if has_number => :listed(joint.end)
-    :range | :dash | :broken_range if has_number or has_opening => :range_end(joint.end)
+    :range | :dash | :broken_range if has_number or has_opening => :range_end(joint.end, opening)
     :open_ended => :unclear
     :bare | :list | :range | :dash | :broken_range => if @stray_number_after(joint) is none {
       none

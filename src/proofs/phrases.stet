@@ -30,7 +30,7 @@ fn PhraseReader.sequel_of(self, opening: Opening) -> Sequel {
   first = @number_at(opening.number)
   match @next_after(joint_at(@paragraph, opening.number + first.size), is_after_title: false) {
     some(:listed(start)) => :listed(@number_at(start))
-    some(:range_end(start)) => :range(first, @number_at(@opening_from(start)?.number else start))
+    some(:range_end(start, _)) => :range(first, @number_at(@opening_from(start)?.number else start))
     some(:unclear) => :unclear
     some(:of(_, _)) | none => :nothing
   }
